@@ -1,0 +1,48 @@
+# Notes
+
+## Open questions
+The brief leaves these open. Each has the answer that the app gives today.
+
+- **A cube is lost after an early test was granted. Who goes without?** The early test. Early tests are withdrawn, newest first, until the required ones are covered again.
+- **Does changing a mix change the pours that are already in the tank?** No. Their cubes were cast for the old tests. The chief changes such a pour on its own page.
+- **May a result be changed at all?** Yes, by the lab and with a reason, since loads get mistyped. The old value stays in the pour's history.
+- **Which standard judges a result?** None. A test is "reached" if the mean of its cubes is at least its target. That isn't a conformity assessment to EN 206 or any other code.
+
+## Rules that always hold
+1. An early test only gets cubes that the remaining required tests don't need, even when two engineers ask at once.
+2. While an early test is waiting, the tank has enough cubes for it and for every required test of that pour.
+3. Each cube is crushed once. It never goes back in the tank, or moves to another test.
+4. An engineer never enters or changes a result, or takes a cube out of the tank.
+5. Only the lab chief decides which tests are required, at what ages and on how many cubes.
+6. An early test is asked for by an engineer in their own name, and no other engineer can cancel it.
+7. No test is crushed before its day, or on more cubes than it takes.
+8. No pour is ever deleted. Every change to one is in its history, which is never edited.
+
+| | Engineer | Technician | Lab chief |
+|-|-|-|-|
+| See every pour, spare, result and history | yes | yes | yes |
+| Ask for an early test | yes | | |
+| Cancel an early test | their own | | any |
+| Register a pour, and edit its description | | yes | yes |
+| Enter or correct a result | | yes | yes |
+| Write off a cube, or put it back | | yes | yes |
+| Set the mixes and the site's time zone | | | yes |
+| Add or cancel a pour's required test, or void the pour | | | yes |
+| Invite people, give roles, and see email addresses | | | yes |
+
+Someone who isn't signed in sees nothing, and nobody joins without an invitation.
+
+## Other rules
+- "Today" is the date in the site's time zone, which is UTC until the chief sets it. An age is in whole days from the day of casting.
+- A pour can't be registered with fewer cubes than its mix's tests take, or as cast in the future or over a year ago.
+- A pour has up to 60 cubes, and a test's age is 1 to 365 days.
+- An early test is granted or refused at once, and whole. Its day is today or later, after the day of casting, and before the pour's last required test.
+- An overdue test keeps its cubes until it's crushed or canceled. Its results show the age at which they were really crushed.
+- A result may be dated back as far as its test's day, for a load that was noted on paper.
+- Strength is the failure load over the cube's face, rounded to 0.1 MPa. A test's mean is that of those strengths, rounded down, so that rounding it never reaches a target.
+- A test has no mean or verdict until all of its cubes are crushed. Canceling it partway frees the rest and keeps the results.
+- A test is marked as scattered if its highest and lowest results differ by more than 15% of its mean.
+- A required test that the chief adds to a pour also comes from the spares, and isn't for a day that has passed.
+- If losses leave too few cubes even for the required tests, the pour is marked as short, and the chief decides which to cancel.
+- Putting a written-off cube back doesn't bring back an early test that was withdrawn.
+- A pour that was registered by mistake can be voided until one of its cubes is crushed. It keeps its number.
