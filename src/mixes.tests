@@ -1,0 +1,58 @@
+import test_tabs { css }
+import server/scenarios
+import ./account { signed_in }
+import ./main { play }
+import ./people { invited }
+
+with scenarios
+
+// The mix that most tests pour. Its tests take five cubes.
+pub fn deck_mix(name: Str = "C40/50 deck") -> MixForm {
+  tests: List<Requirement> = [
+    Requirement { age: 7, cubes: 2 },
+    Requirement { age: 28, cubes: 3, target: 50 },
+  ]
+
+  MixForm { name, tests }
+}
+
+test "the chief adds a mix, and everyone sees its tests in order of age" with test_tabs {
+  play(() => {
+    tab = signed_in("chief").open_tab("/mixes")
+    expect tab.is_visible("No mixes yet")
+    tab.click("Add a mix")
+    tab.type("Name", "C32/40 piles")
+    tab.type("Target of test 2", "40")
+    tab.click("Add a test")
+    tab.type("Age of test 3", "3")
+    tab.type("Cubes for test 3", "1")
+    tab.click("Save mix")
+
+    theirs = invited("ann").0.open_tab("/mixes")
+    expect theirs.texts(css(".mix li"))
+      == ["3 days 1 cube", "7 days 3 cubes", "28 days 3 cubes, to reach 40.0 MPa"]
+    expect theirs.is_visible("Each pour needs at least 7 cubes.")
+    expect not theirs.is_visible("Add a mix")
+  })
+}
+
+test "a mix that makes no sense is refused, with the reason" {
+  play(() => {
+    chief = signed_in("chief")
+    _ = chief.send(Server.mixes.add(deck_mix()))
+    (week, big) = (Requirement { age: 7, cubes: 2 }, Requirement { age: 28, cubes: 59 })
+    (typed, reason) = each(
+      (deck_mix("c40/50 DECK "), "There's already a mix with that name."),
+      (MixForm { name: "A", tests: [] }, "A mix needs at least one required test."),
+      (
+        MixForm { name: "A", tests: [week, week] },
+        "There's more than one 7-day test. Make them one.",
+      ),
+      (
+        MixForm { name: "A", tests: [week, big] },
+        "Those tests take more than the 60 cubes that a pour can have.",
+      ),
+    )
+    expect chief.send(Server.mixes.add(typed)) fails e and e.message == reason
+  })
+}
