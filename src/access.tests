@@ -29,7 +29,7 @@ test "only the chief can tell what someone's email address is" with scenarios {
 
 // What a role may use comes after `except`, so that a route that's added later is refused too.
 const open_to_all = "/_calls/account/* /_calls/reset/* /_calls/session /_calls/sign_out"
-const reads = "/_calls/mixes/list"
+const reads = "/_calls/mixes/list /_calls/mixes/one"
 
 // This is called for each of two names, on one server.
 fn set_up_users(name: Str) -> Customer {

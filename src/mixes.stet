@@ -1,5 +1,5 @@
 // The mixes that the site pours, and the tests that each requires.
-import calls
+import calls { Edit, Seen }
 import unicode
 import server/backend { Tx, User }
 import ../share/units { max_cubes }
@@ -15,6 +15,12 @@ export query list(_: User, db: State) -> List<ListedMix> {
   listed.sorted_by(it => unicode.name_key(it.mix.name))
 }
 
+export query one(_: User, db: State, id: Text) -> ListedMix { shown(id, find(db, id)) }
+
+pub fn find(db: State, id: Str) -> Mix {
+  db.mixes.get(id) else fail calls.not_found("That mix has been removed.")
+}
+
 fn as_form(saved: Mix) -> MixForm { MixForm { name: saved.name, tests: saved.tests } }
 
 fn shown(id: Str, saved: Mix) -> ListedMix {
@@ -26,6 +32,21 @@ export mutation add(edit db: State, edit tx: Tx, typed: MixForm) -> Text {
   id = tx.new_id()
   db.mixes.insert(id, checked(db, id, typed))
   id
+}
+
+// A pour keeps its own copy of its mix's name and tests, so neither of these changes one.
+export mutation update(edit db: State, edit tx: Tx, id: Text, change: Edit<MixForm>) -> MixForm {
+  access.permit(tx.role, :set_tests)
+  edited = checked(db, id, change.over(as_form(find(db, id))))
+  db.mixes.put(id, edited)
+  as_form(edited)
+}
+
+export mutation remove(edit db: State, edit tx: Tx, seen: Seen<ListedMix>) {
+  access.permit(tx.role, :set_tests)
+  id = seen.value.id
+  seen.check_unchanged(shown(id, find(db, id)))
+  db.mixes.remove(id)
 }
 
 // Returns the mix as it's saved, with its tests in order of age.

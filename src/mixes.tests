@@ -56,3 +56,33 @@ test "a mix that makes no sense is refused, with the reason" {
     expect chief.send(Server.mixes.add(typed)) fails e and e.message == reason
   })
 }
+
+test "the chief edits a mix, and then removes it" with test_tabs {
+  play(() => {
+    chief = signed_in("chief")
+    _ = chief.send(Server.mixes.add(deck_mix()))
+    tab = chief.open_tab("/mixes")
+    tab.click("Edit C40/50 deck")
+    tab.click("Remove test 1")
+    tab.type("Cubes for test 1", "4")
+    tab.click("Save mix")
+    expect tab.texts(css(".mix li")) == ["28 days 4 cubes, to reach 50.0 MPa"]
+
+    tab.click("Edit C40/50 deck")
+    tab.click("Remove this mix")
+    tab.click("Remove")
+    expect tab.is_visible("No mixes yet")
+  })
+}
+
+test "a mix isn't overwritten or removed from a screen that's out of date" {
+  play(() => {
+    chief = signed_in("chief")
+    id = chief.send(Server.mixes.add(deck_mix()))
+    seen = chief.send(Server.mixes.one(id))
+    _ = chief.send(Server.mixes.update(id, Edit.of(seen.mix, deck_mix("First"))))
+    expect chief.send(Server.mixes.update(id, Edit.of(seen.mix, deck_mix("Second")))) fails _
+    expect chief.send(Server.mixes.remove(Seen.of(seen))) fails e and e.code == "changed_elsewhere"
+    expect chief.send(Server.mixes.one(id)).mix.name == "First"
+  })
+}

@@ -1,7 +1,9 @@
 // The mixes and their required tests, which the lab chief sets.
+import calls
 import editing { Draft }
 import icons { Icon }
 import router
+import widgets/dialog
 import ../../share/words
 import ../../src/account
 import ../../src/mix { Requirement }
@@ -28,13 +30,20 @@ view MixesScreen() at "/mixes" in Shell {
     </div>
   }
   <div class="cards">
-    for item in @listed { <MixCard item={item}/> }
+    for item in @listed { <MixCard item={item} may_edit={@may_edit}/> }
   </div>
 }
 
-view MixCard(item: ListedMix) {
+view MixCard(item: ListedMix, may_edit: Bool) {
   <article class="card stack mix">
-    <h2>{item.mix.name}</h2>
+    <div class="row">
+      <h2>{item.mix.name}</h2>
+      if may_edit {
+        <a class="button small end" href="/mixes/{item.id}" aria-label="Edit {item.mix.name}">
+          "Edit"
+        </a>
+      }
+    </div>
     <ul class="list">
       for test in item.mix.tests key test.age {
         <li>
@@ -66,6 +75,45 @@ view NewMixScreen() at "/mixes/new" in Shell {
     key={1}
     on.submit={
       _ = await Server.mixes.add(form)
+      router.push("/mixes")
+    }
+  >
+    <MixFields draft={edit @draft}/>
+  </form>
+}
+
+view EditMixScreen(id: Text) at "/mixes/{id}" in Shell {
+  live item = await Server.mixes.one(id)
+  live decision = calls.deciding_on(@item)
+  var draft = Draft.of(@item.mix)
+
+  fn remove() {
+    detail = "No more pours can be registered with it. Those in the register keep their tests."
+    if await dialog.confirm(
+      "Remove {@item.mix.name}?",
+      detail: detail,
+      accept: "Remove",
+      is_destructive: true,
+    ) {
+      await Server.mixes.remove(@decision.seen)
+      router.push("/mixes")
+    }
+  }
+
+  <title>"Edit a mix"</title>
+  <header>
+    <hgroup>
+      <h1>{@item.mix.name}</h1>
+      <p>"A change applies to new pours. To change one that's in the tank, open that pour."</p>
+    </hgroup>
+    <button on.click={await remove()}>"Remove this mix"</button>
+  </header>
+  <form
+    class="card form-card"
+    edits={edit @draft}
+    key={id}
+    on.submit={
+      await Server.mixes.update(id, form)
       router.push("/mixes")
     }
   >
