@@ -4,13 +4,14 @@ import calls
 import ./roles
 import ./roles { Role }
 
-pub table Job | refusal: Str {
-  set_tests   | "Only the lab chief can decide which tests are required."
+pub table Job   | refusal: Str {
+  set_tests     | "Only the lab chief can decide which tests are required."
+  set_time_zone | "Only the lab chief can set the site's time zone."
 }
 
 table may(role: Role, job: Job) -> Bool {
-  :chief | :set_tests => true
-  _      | _          => false
+  :chief | :set_tests or :set_time_zone => true
+  _      | _                            => false
 }
 
 pub fn jobs(rank: Int) -> List<Job> { Job.all.filter(job => may(roles.with_rank(rank), job)) }

@@ -2,6 +2,7 @@ import server/access_test { Customer }
 import server/scenarios { anonymous }
 import server/two_worlds
 import ./account { signed_in }
+import ./calendar
 import ./main { play }
 import ./mixes { deck_mix }
 import ./people { invited }
@@ -29,7 +30,9 @@ test "only the chief can tell what someone's email address is" with scenarios {
 
 // What a role may use comes after `except`, so that a route that's added later is refused too.
 const open_to_all = "/_calls/account/* /_calls/reset/* /_calls/session /_calls/sign_out"
-const reads = "/_calls/mixes/list /_calls/mixes/one"
+const reads = """
+  /_calls/calendar/current /_calls/calendar/time_zones /_calls/mixes/list /_calls/mixes/one
+  """
 
 // This is called for each of two names, on one server.
 fn set_up_users(name: Str) -> Customer {
@@ -37,6 +40,7 @@ fn set_up_users(name: Str) -> Customer {
   (technician, _) = invited("tech-{name}", :technician)
   (leaver, leaver_id) = invited("left-{name}", :chief)
   chief.send(Server.people.set_disabled(leaver_id, true))
+  chief.send(Server.calendar.set_time_zone("Europe/London"))
   _ = chief.send(Server.mixes.add(deck_mix("Mix {name}")))
 
   Customer {

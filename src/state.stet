@@ -15,6 +15,7 @@ pub type State {
   // By user id. Show these to others, and not email addresses.
   pub names: store.Table<Text, UserName> = store.Table(),
   pub mixes: store.Table<Text, Mix> = store.Table(),  // by id
+  pub time_zone: Text? = none,
 }
 
 pub State is store.Tables
@@ -38,7 +39,7 @@ pub State is saved_state.Stored {
   // This runs after every change, whichever mutation made it. If a rule is broken, nothing is
   // saved. Each `proved require` has `stet prove` show that no mutation can break that rule.
   fn rules(before: State, after: State, edit tx: saved_state.Tx) {
-    State { names, mixes } = after
+    State { names, mixes, time_zone } = after
     is_chief = tx.role >= Role.chief.rank()
 
     only_own_name = names.all_changes(before.names, (member_id, _, _) => member_id == tx.user_id)
@@ -47,5 +48,9 @@ pub State is saved_state.Stored {
     chief_sets_mixes = mixes.all_changes(before.mixes, (_, _, _) => is_chief)
     kept_mixes = tx.keeps_rule("only the chief changes a mix", chief_sets_mixes)
     proved require kept_mixes
+
+    kept_zone =
+      tx.keeps_rule("only the chief sets the time zone", is_chief or time_zone == before.time_zone)
+    proved require kept_zone
   }
 }

@@ -32,3 +32,9 @@ test "only the chief changes a mix" {
   expect broken_rule(role, db => db.mixes.remove("deck")) == rule
   expect broken_rule(role, db => db.mixes.put(each("deck", "new"), sample_mix("Other"))) == rule
 }
+
+test "only the chief sets the time zone" {
+  expect broken_rule(:chief, db => { db.time_zone = "Asia/Tokyo" }) is none
+  expect broken_rule(:technician, db => { db.time_zone = "Asia/Tokyo" })
+    == "only the chief sets the time zone"
+}

@@ -10,6 +10,7 @@ import ./mix_screens
 import ./people_screen
 import ./reset_screens
 import ./sign_in { SignInForm }
+import ./site_screen
 
 const config = site.Config {}
 

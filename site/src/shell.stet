@@ -5,12 +5,23 @@ import router
 import widgets/dialog
 import widgets/toasts
 import ../../src/account
+import ../../src/calendar
 import ./layout { Layout }
 
 pub view Shell(children: view()) in Layout {
   live me = await Server.account.me()
+  live site_day = await Server.calendar.current()
 
   task live { await Server.follow_changes() }
+
+  // Nothing is saved at midnight, so a screen that's left open has to look for the new day itself.
+  task watch_the_date {
+    loop {
+      await sleep(1m)
+      latest = await Server.calendar.current() catch _ { continue }
+      if latest.today != @site_day.today { Server.refresh() }
+    }
+  }
 
   <div class="shell">
     <header>
@@ -19,6 +30,7 @@ pub view Shell(children: view()) in Layout {
         <NavLink section="mixes"><Icon name={icons.flask_conical}/>"Mixes"</NavLink>
         if @me.role is :chief {
           <NavLink section="people"><Icon name={icons.users}/>"People"</NavLink>
+          <NavLink section="site"><Icon name={icons.globe}/>"Site"</NavLink>
         }
       </nav>
       <a class="row whoami" href="/account" aria-label="Your account">
@@ -26,7 +38,14 @@ pub view Shell(children: view()) in Layout {
         <Avatar name={@me.name}/>
       </a>
     </header>
-    <main class="flow">children()</main>
+    <main class="flow">
+      if @me.jobs.has(:set_time_zone) and @site_day.time_zone is none {
+        <p class="alert">
+          <span>"Days are counted in UTC for now. " <a href="/site">"Set the time zone"</a></span>
+        </p>
+      }
+      children()
+    </main>
   </div>
   <dialog.ConfirmDialog/>
   <toasts.ToastList/>
