@@ -4,21 +4,40 @@ import server/members
 import server/saved_state
 import server/store
 import ./mix { Mix }
+import ./pour { Pour }
+import ./pour_rules
 import ./roles { Role }
 
 // A form shows the message that follows each `where`.
 pub type UserName = Text
   where not it.is_blank() and it.char_count() <= 100, "Enter a name of up to 100 characters."
 
+// A line in a pour's history.
+pub data Entry { at: Moment, user_id: Text, text: Text }
+
+pub data PourIndexes { is_open: store.Index<Bool> }
+
+pub PourIndexes is store.Indexes<Int, Pour> {
+  fn add_keys(edit self, _number: Int, saved: Pour) { @is_open.add(saved.is_open()) }
+}
+
 // Everyone who is signed in may see all of these rows.
 pub type State {
   // By user id. Show these to others, and not email addresses.
   pub names: store.Table<Text, UserName> = store.Table(),
   pub mixes: store.Table<Text, Mix> = store.Table(),  // by id
+  pub pours: store.Table<Int, Pour, store.InMemory, PourIndexes> = store.Table(),  // by number
+  pub history: store.Table<(Int, Text), Entry> = store.Table(),  // by pour, and then oldest first
   pub time_zone: Text? = none,
 }
 
 pub State is store.Tables
+
+// Saves a pour, with a line for its history that says what was done.
+pub fn State.save_pour(edit self, edit tx: saved_state.Tx, number: Int, changed: Pour, text: Str) {
+  @pours.put(number, changed)
+  @history.insert((number, tx.new_id()), Entry { at: tx.now, user_id: tx.user_id, text })
+}
 
 pub const database = saved_state.Database<State>.new()
 
@@ -39,8 +58,9 @@ pub State is saved_state.Stored {
   // This runs after every change, whichever mutation made it. If a rule is broken, nothing is
   // saved. Each `proved require` has `stet prove` show that no mutation can break that rule.
   fn rules(before: State, after: State, edit tx: saved_state.Tx) {
-    State { names, mixes, time_zone } = after
+    State { names, mixes, pours, history, time_zone } = after
     is_chief = tx.role >= Role.chief.rank()
+    is_lab = tx.role >= Role.technician.rank()
 
     only_own_name = names.all_changes(before.names, (member_id, _, _) => member_id == tx.user_id)
     tx.guard_rule("only the chief sets someone else's name", only_own_name or is_chief)
@@ -52,5 +72,60 @@ pub State is saved_state.Stored {
     kept_zone =
       tx.keeps_rule("only the chief sets the time zone", is_chief or time_zone == before.time_zone)
     proved require kept_zone
+
+    none_removed = pours.all_changes(before.pours, (_, _, now) => now is not none)
+    kept_pours = tx.keeps_rule("no pour is deleted", none_removed)
+    proved require kept_pours
+
+    // A pour begins covered, so one that always stays covered is always covered.
+    stays_covered = pours.all_changes(before.pours, (_, was, now) => {
+      changed = now else return true
+      pour_rules.covers_required_tests(changed)
+        or (was is some(earlier) and not pour_rules.covers_required_tests(earlier))
+    })
+
+    kept_cover = tx.keeps_rule("early tests leave enough for the required ones", stays_covered)
+    proved require kept_cover
+
+    crushed_once = after.all_pour_edits(before, pour_rules.crushes_once)
+    kept_crushed_once = tx.keeps_rule("each cube is crushed once", crushed_once)
+    proved require kept_crushed_once
+
+    same_results = pours.all_changes(before.pours, (_, was, now) => {
+      was is some(earlier)
+        and now is some(later)
+        and pour_rules.leaves_results_alone(earlier, later)
+    })
+
+    kept_results = tx.keeps_rule("only the lab handles cubes and results", is_lab or same_results)
+    proved require kept_results
+
+    same_terms = after.all_pour_edits(before, pour_rules.keeps_terms)
+    kept_terms = tx.keeps_rule("a test's terms never change", same_terms)
+    proved require kept_terms
+
+    same_required = after.all_pour_edits(before, pour_rules.leaves_required_tests_alone)
+    kept_required =
+      tx.keeps_rule("only the chief changes a pour's required tests", is_chief or same_required)
+    proved require kept_required
+
+    is_recorded = pours.all_changes(before.pours, (number, _, _) => {
+      history.count_under(number) > before.history.count_under(number)
+    })
+
+    kept_record = tx.keeps_rule("each change to a pour is in its history", is_recorded)
+    proved require kept_record
+
+    history_is_fixed = history.all_old_rows(before.history, _ => false)
+    kept_history = tx.keeps_rule("the history is never edited", history_is_fixed)
+    proved require kept_history
   }
+}
+
+// Whether `rule` holds of each pour that was edited, as it was and as it is now.
+fn State.all_pour_edits(self, before: State, rule: fn(Pour, Pour) -> Bool) -> Bool {
+  @pours.all_changes(before.pours, (_, was, now) => match (was, now) {
+    (some(earlier), some(later)) => rule(earlier, later)
+    else => true
+  })
 }

@@ -1,10 +1,24 @@
 // These tests break each rule in `State.rules` on purpose. The mutations never do, so nothing else
 // would notice if a rule were weakened or removed.
+import ./pour { Crushing, Cube, Test, early_test, sample_pour }
 
 fn sample_mix(name: Str) -> Mix { Mix { name, tests: [mix.Requirement { age: 28, cubes: 3 }] } }
 
+const first_result = Crushing { test: 0, age: 7, load: 800, entered_by: "technician" }
+
+// Pour 1 has had one cube crushed. Ann is waiting for an early test of two, which leaves one spare.
 fn sample_state() -> State {
-  var sample = State {}
+  var sample = State {}, first = sample_pour(8)
+  first.cubes[0] = :crushed(first_result)
+  first.tests[0].crushed = 1
+  first.tests.push(early_test(10, 2))
+  sample.pours.insert(1, first)
+  sample.history.insert((1, "0"), Entry {
+    at: Moment.epoch(),
+    user_id: "chief",
+    text: "Registered",
+  })
+
   sample.mixes.insert("deck", sample_mix("Deck"))
   sample
 }
@@ -17,6 +31,18 @@ fn broken_rule(role: Role, make_edit: fn(edit State)) -> Text? {
   make_edit(edit after)
   saved_state.run_rules(before, after, edit tx)
   tx.broken_rule.map(rule => "{rule.text()}")
+}
+
+// The same for an edit to pour 1, which is recorded in its history.
+fn rule_against(role: Role, make_edit: fn(edit Pour)) -> Text? {
+  broken_rule(role, db => {
+    _ = db.pours.update(1, saved => make_edit(edit saved))
+    record(edit db, 1)
+  })
+}
+
+fn record(edit db: State, number: Int) {
+  db.history.insert((number, "1"), Entry { at: Moment.epoch(), user_id: "", text: "Changed" })
 }
 
 test "only the chief sets someone else's name" {
@@ -37,4 +63,65 @@ test "only the chief sets the time zone" {
   expect broken_rule(:chief, db => { db.time_zone = "Asia/Tokyo" }) is none
   expect broken_rule(:technician, db => { db.time_zone = "Asia/Tokyo" })
     == "only the chief sets the time zone"
+}
+
+test "early tests leave enough for the required ones" {
+  rule = "early tests leave enough for the required ones"
+  expect rule_against(:engineer, it => it.tests.push(early_test(3, 1, "engineer"))) is none
+  expect rule_against(:engineer, it => it.tests.push(early_test(3, 2, "engineer"))) == rule
+  expect rule_against(:chief, it => it.tests.push(Test { age: 56, cubes: 2 })) == rule
+  expect rule_against(:chief, it => it.cubes[6..].fill(:written_off("Lost"))) == rule
+}
+
+test "each cube is crushed once" {
+  again: Cube = each(
+    Cube.curing,
+    Cube.written_off("Lost"),
+    Cube.crushed(Crushing { ..first_result, test: 1 }),
+    Cube.crushed(Crushing { ..first_result, age: 8 }),
+  )
+
+  expect rule_against(:chief, it => { it.cubes[0] = again }) == "each cube is crushed once"
+  expect rule_against(:chief, it => it.cubes.push(:curing)) == "each cube is crushed once"
+}
+
+test "only the lab handles cubes and results" {
+  rule = "only the lab handles cubes and results"
+  corrected = Cube.crushed(Crushing { ..first_result, load: 900 })
+  expect rule_against(:technician, it => { it.cubes[0] = corrected }) is none
+  expect rule_against(:engineer, it => { it.cubes[each(0, 1)] = corrected }) == rule
+  expect rule_against(:engineer, it => { it.cubes[1] = :written_off("Lost") }) == rule
+  expect rule_against(:engineer, it => { it.cube_size = :small }) == rule
+  expect broken_rule(:engineer, db => {
+    db.pours.insert(2, sample_pour())
+    record(edit db, 2)
+  }) == rule
+}
+
+test "a test's terms never change" {
+  rule = "a test's terms never change"
+  expect rule_against(:chief, it => { it.tests[1].cubes = 1 }) == rule
+  expect rule_against(:chief, it => { it.tests[1].age = 27 }) == rule
+  expect rule_against(:chief, it => { it.tests[1].target = none }) == rule
+  expect rule_against(:chief, it => { it.tests[2].request = none }) == rule
+  expect rule_against(:chief, it => it.tests.truncate(2)) == rule
+}
+
+test "only the chief changes a pour's required tests" {
+  (role, rule) =
+    (each(Role.engineer, Role.technician), "only the chief changes a pour's required tests")
+  expect rule_against(:chief, it => { it.tests[1].cancel_reason = "No need" }) is none
+  expect rule_against(role, it => { it.tests[1].cancel_reason = "No need" }) == rule
+  expect rule_against(role, it => it.tests.push(Test { age: 56, cubes: 1 })) == rule
+}
+
+test "no pour is deleted or changed unrecorded, and the history is never edited" {
+  expect broken_rule(:chief, db => {
+    db.pours.remove(1)
+    record(edit db, 1)
+  }) == "no pour is deleted"
+
+  expect broken_rule(:chief, db => db.pours.insert(2, sample_pour()))
+    == "each change to a pour is in its history"
+  expect broken_rule(:chief, db => db.history.remove((1, "0"))) == "the history is never edited"
 }

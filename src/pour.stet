@@ -1,0 +1,91 @@
+// A pour, with its cubes and its tests, and how its spares are counted.
+import time
+import ../share/units { Age, CubeCount, CubeSize, Load, Target }
+import ./mix { Mix }
+
+pub type Phrase = Text
+  where not it.is_blank() and it.char_count() <= 120, "Enter a few words, up to 120 characters."
+
+pub type Ticket = Text where it.char_count() <= 40, "Enter up to 40 characters."
+
+// `element` is the part of the viaduct that was poured, and `ticket` is from the delivery note.
+pub data Description { element: Phrase, ticket: Ticket = "" }
+
+// `test` is a position in the pour's tests, and `age` is the pour's on the day of crushing.
+pub data Crushing { test: Int, age: Int, load: Load, entered_by: Text }
+
+// A cube has one state, and so one result at most.
+pub type Cube = curing | crushed(Crushing) | written_off(reason: Text)
+
+pub data Request { engineer_id: Text, purpose: Phrase }
+
+// A test is early if it has an engineer's request, and otherwise it's required.
+pub data Test {
+  age: Age,
+  cubes: CubeCount,
+  target: Target? = none,
+  request: Request? = none,
+  crushed: Int = 0,
+  cancel_reason: Text? = none,
+} where 0 <= crushed <= cubes
+
+// Cubes and tests are never removed, so each is known by its position. The number that's written on
+// a cube is its position plus one.
+pub data Pour {
+  description: Description,
+  mix_name: Text,
+  cast_on: time.Date,
+  cube_size: CubeSize,
+  cubes: List<Cube>,
+  tests: List<Test>,
+  void_reason: Text? = none,
+}
+
+pub fn Pour.new(
+  description: Description,
+  of_mix: Mix,
+  cast_on: time.Date,
+  cube_size: CubeSize,
+  cubes: CubeCount,
+) -> Pour {
+  Pour {
+    description,
+    mix_name: of_mix.name,
+    cast_on,
+    cube_size,
+    cubes: List.filled(cubes, Cube.curing),
+    tests: of_mix.tests.map(it => Test { age: it.age, cubes: it.cubes, target: it.target }),
+  }
+}
+
+// How many cubes this test is still waiting for. An overdue test goes on waiting.
+pub fn Test.to_crush(self) -> Int {
+  claim result == if @cancel_reason is none { @cubes - @crushed } else { 0 }
+
+  if @cancel_reason is not none { return 0 }
+  @cubes - @crushed
+}
+
+pub fn Test.is_early(self) -> Bool { @request is not none }
+
+pub fn Pour.in_tank(self) -> Int { @cubes.count(cube => cube is :curing) }
+
+pub fn Pour.held_for_required(self) -> Int {
+  @tests.sum(test => if test.is_early() { 0 } else { test.to_crush() })
+}
+
+pub fn Pour.held_for_early(self) -> Int {
+  @tests.sum(test => if test.is_early() { test.to_crush() } else { 0 })
+}
+
+// The cubes that no test is waiting for. It's negative if losses have left the pour short.
+pub fn Pour.spare(self) -> Int { @in_tank() - @held_for_required() - @held_for_early() }
+
+// Whether the lab still has anything to do with this pour.
+pub fn Pour.is_open(self) -> Bool { @in_tank() > 0 or @tests.any(test => test.to_crush() > 0) }
+
+pub fn Pour.age_on(self, day: time.Date) -> Int { time.days_between(@cast_on, day) }
+
+pub fn Pour.day_at(self, age: Int) -> time.Date {
+  @cast_on.plus_days(age) else panic("no test is thousands of years away")
+}

@@ -1,0 +1,50 @@
+// What may happen to a pour in one change, whatever makes it. `State.rules` holds every change to
+// these. They're written apart from the code that they judge, so that one slip can't alter both.
+import ./pour { Cube, Pour, Test }
+
+// Early tests are only ever waiting for cubes that the required tests can do without.
+pub fn covers_required_tests(judged: Pour) -> Bool {
+  curing = judged.cubes.count(cube => cube is :curing)
+  required = judged.tests.sum(test => if test.request is none { waiting_for(test) } else { 0 })
+  early = judged.tests.sum(test => if test.request is none { 0 } else { waiting_for(test) })
+  early == 0 or required + early <= curing
+}
+
+fn waiting_for(test: Test) -> Int {
+  if test.cancel_reason is none { test.cubes - test.crushed } else { 0 }
+}
+
+// No cube is added or removed, and all that can change about a crushed one is its result.
+pub fn crushes_once(was: Pour, now: Pour) -> Bool {
+  now.cubes.size == was.cubes.size
+    and every i in 0..was.cubes.size { stays_crushed(was.cubes[i], now.cubes[i]) }
+}
+
+fn stays_crushed(was: Cube, now: Cube) -> Bool {
+  :crushed(first) = was else return true
+  now is :crushed(second) and second.test == first.test and second.age == first.age
+}
+
+// A result is a cube's load, and what turns that into a strength at an age.
+pub fn leaves_results_alone(was: Pour, now: Pour) -> Bool {
+  now.cubes == was.cubes and now.cube_size == was.cube_size and now.cast_on == was.cast_on
+}
+
+// No test is removed, and none is moved to another day, or given another size, target or owner.
+pub fn keeps_terms(was: Pour, now: Pour) -> Bool {
+  now.cast_on == was.cast_on
+    and now.tests.size >= was.tests.size
+    and every i in 0..was.tests.size { has_same_terms(was.tests[i], now.tests[i]) }
+}
+
+fn has_same_terms(a: Test, b: Test) -> Bool {
+  a.age == b.age and a.cubes == b.cubes and a.target == b.target and a.request == b.request
+}
+
+// No required test is added, canceled or brought back.
+pub fn leaves_required_tests_alone(was: Pour, now: Pour) -> Bool {
+  every i in 0..now.tests.size {
+    now.tests[i].request is not none
+      or (i < was.tests.size and now.tests[i].cancel_reason == was.tests[i].cancel_reason)
+  }
+}
