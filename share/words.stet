@@ -3,3 +3,10 @@
 pub fn cubes(count: Int) -> Text { count.with_noun("cube", "cubes") }
 
 pub fn days(count: Int) -> Text { count.with_noun("day", "days") }
+
+pub fn pour_mark(number: Int) -> Text { "P-{number.zero_pad(3)}" }
+
+// As in "28-day test" or "3-day early test".
+pub fn test_name(age: Int, is_early: Bool) -> Text {
+  if is_early { "{age}-day early test" } else { "{age}-day test" }
+}

@@ -12,8 +12,29 @@
 
 /* What several screens use */
 .cards { display: grid; gap: 1rem; grid-template-columns: repeat(auto-fill, minmax(min(20rem, 100%), 1fr)) }
-.card h2 { margin: 0 }
+.card :is(h2, h3, p) { margin: 0 }
+.grow { flex: 1 1 12rem; min-width: 0; overflow-wrap: anywhere }
+.fields { display: grid; gap: 1rem; grid-template-columns: repeat(auto-fit, minmax(8.5rem, 1fr)); align-items: start }
+.fields :is(input, select) { width: 100% }
+.mark { color: var(--primary-text); font-variant-numeric: tabular-nums; white-space: nowrap }
 .form-card { max-width: 36rem }
+
+/* A cube, colored by what it's held for. Each kind also has its own shape, for those who can't tell the colors apart. */
+.cube { display: inline-block; flex: none; width: 1em; height: 1em; border-radius: 2px; box-sizing: border-box }
+.cube.required { background: var(--ring) }
+.cube.early { background: repeating-linear-gradient(135deg, var(--warning-mark) 0 3px, var(--warning-soft) 3px 5px); border: 1px solid var(--warning-mark) }
+.cube.spare { background: var(--success-soft); border: 2px solid var(--success-mark) }
+
+/* A pour's page */
+.stats dt { display: flex; align-items: center; gap: .4rem }
+.pour-columns { display: grid; gap: 2rem; grid-template-columns: minmax(0, 3fr) minmax(0, 2fr); align-items: start }
+@media (width < 56rem) { .pour-columns { grid-template-columns: minmax(0, 1fr) } }
+.pour-columns section { border: 0; padding: 0; margin: 0 }
+.pour-columns > .side { --gap: 2rem }
+.pour-columns section, .test { --gap: .75rem }
+.history { list-style: none; margin: 0; padding: 0; display: grid; gap: .75rem }
+.history li { margin: 0; padding-inline-start: .75rem; border-inline-start: 2px solid var(--border) }
+.history p { margin: 0; overflow-wrap: anywhere }
 
 /* A mix's form */
 .requirements { display: grid; grid-template-columns: 1fr 1fr 1fr auto; gap: .5rem; align-items: start }

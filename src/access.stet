@@ -1,21 +1,35 @@
 // Who may do what. Everyone who is signed in may read the whole register, so this is about changes.
 // Mutations ask these functions, and so do the queries that tell the page which buttons to draw.
 import calls
+import ./pour { Pour }
 import ./roles
 import ./roles { Role }
+import ./state { State }
 
 pub table Job   | refusal: Str {
   set_tests     | "Only the lab chief can decide which tests are required."
   set_time_zone | "Only the lab chief can set the site's time zone."
+  handle_cubes  | "Only the lab can register a pour, or take a cube out of the tank."
 }
 
 table may(role: Role, job: Job) -> Bool {
-  :chief | :set_tests or :set_time_zone => true
-  _      | _                            => false
+  :chief                | :set_tests or :set_time_zone => true
+  :chief or :technician | :handle_cubes                => true
+  _                     | _                            => false
 }
 
 pub fn jobs(rank: Int) -> List<Job> { Job.all.filter(job => may(roles.with_rank(rank), job)) }
 
 pub fn permit(rank: Int, job: Job) {
   if not may(roles.with_rank(rank), job) { fail calls.forbidden(job.refusal) }
+}
+
+pub fn pour_to_read(db: State, number: Int) -> Pour {
+  db.pours.get(number) else fail calls.not_found("There's no pour with that number.")
+}
+
+// Returns the pour, if someone of this rank may do `job` to it.
+pub fn pour_to_change(db: State, rank: Int, job: Job, number: Int) -> Pour {
+  permit(rank, job)
+  pour_to_read(db, number)
 }

@@ -6,6 +6,7 @@ import ./calendar
 import ./main { play }
 import ./mixes { deck_mix }
 import ./people { invited }
+import ./pours { new_pour }
 
 // The whole site shares one register, so this checks the roles. It finds each export by itself.
 test "each role is refused what isn't its job" with scenarios {
@@ -32,7 +33,10 @@ test "only the chief can tell what someone's email address is" with scenarios {
 const open_to_all = "/_calls/account/* /_calls/reset/* /_calls/session /_calls/sign_out"
 const reads = """
   /_calls/calendar/current /_calls/calendar/time_zones /_calls/mixes/list /_calls/mixes/one
+  /_calls/pours/one /_calls/pours/history
   """
+
+const for_technicians = "/_calls/pours/register"
 
 // This is called for each of two names, on one server.
 fn set_up_users(name: Str) -> Customer {
@@ -41,14 +45,15 @@ fn set_up_users(name: Str) -> Customer {
   (leaver, leaver_id) = invited("left-{name}", :chief)
   chief.send(Server.people.set_disabled(leaver_id, true))
   chief.send(Server.calendar.set_time_zone("Europe/London"))
-  _ = chief.send(Server.mixes.add(deck_mix("Mix {name}")))
+  mix_id = chief.send(Server.mixes.add(deck_mix("Mix {name}")))
+  _ = chief.send(Server.pours.register(new_pour(mix_id, "Pier {name}", age: 7, cubes: 9)))
 
   Customer {
     people: [chief, copy technician, copy engineer],
     refused: [
       (leaver, "/_calls/* except {open_to_all}"),
       (engineer, "/_calls/* except {open_to_all} {reads}"),
-      (technician, "/_calls/* except {open_to_all} {reads}"),
+      (technician, "/_calls/* except {open_to_all} {reads} {for_technicians}"),
     ],
   }
 }

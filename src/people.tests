@@ -9,14 +9,15 @@ import ./roles { Role }
 // Returns someone whom the chief has invited, and their account's id.
 pub fn invited(name: Str, role: Role = :engineer) -> (TestClient, Text) {
   (chief, since) = (signed_in("chief"), checkpoint())
-  chief.send(Server.people.invite(name, "{name}@example.com", role))
+  chief.send(Server.people.invite(name, "{name.lower_ascii()}@example.com", role))
   anonymous().send(Server.reset.set_password(mailed_code(name, since), "a-password"))
   (signed_in(name), id_of(chief, name))
 }
 
 fn id_of(chief: TestClient, name: Str) -> Text {
   everyone = chief.send(Server.people.list())
-  copy (everyone.first_where(it => it.email == "{name}@example.com") else panic("not listed")).id
+  copy (everyone.first_where(it => it.email == "{name.lower_ascii()}@example.com")
+    else panic("not listed")).id
 }
 
 test "the chief invites a technician, makes them an engineer, and disables them"

@@ -7,7 +7,9 @@ import ./layout { Layout }
 import ./shell { Shell }
 import ./account_screen
 import ./mix_screens
+import ./new_pour_screen
 import ./people_screen
+import ./pour_screen
 import ./reset_screens
 import ./sign_in { SignInForm }
 import ./site_screen

@@ -1,0 +1,74 @@
+// One pour: its spares, its tests and all that has happened to it.
+import locale
+import ../../share/words
+import ../../src/calendar
+import ../../src/pours { HistoryLine }
+import ../../src/shown { Counts, ShownPour, ShownTest }
+import ./shell { Shell }
+import ./test_parts { StatusBadge, Terms }
+
+view PourScreen(number: Int) at "/pours/{number}" in Shell {
+  live site_day = await Server.calendar.current()
+  live pour = await Server.pours.one(number)
+  live history = await Server.pours.history(number)
+
+  <title>"{words.pour_mark(number)} {@pour.description.element}"</title>
+  <header>
+    <Heading pour={@pour}/>
+  </header>
+  <Figures counts={@pour.counts}/>
+  <div class="pour-columns">
+    <section class="stack">
+      <h2>"Tests"</h2>
+      for test in @pour.tests { <TestCard pour={@pour} test={test}/> }
+    </section>
+    <div class="stack side">
+      <History lines={@history} time_zone={@site_day.time_zone else "UTC"}/>
+    </div>
+  </div>
+}
+
+view Heading(pour: ShownPour) {
+  <hgroup>
+    <h1><span class="mark">{words.pour_mark(pour.number)}</span> " {pour.description.element}"</h1>
+    <p>
+      "{pour.mix_name} · cast {locale.date(pour.cast_on)} · {words.days(pour.age)} old"
+      " · {pour.cube_size.side_mm} mm cubes"
+      if not pour.description.ticket.is_blank() { " · ticket {pour.description.ticket}" }
+    </p>
+  </hgroup>
+}
+
+view Figures(counts: Counts) {
+  <dl class="stats">
+    <div><dt>"In the tank"</dt><dd>{counts.in_tank}</dd></div>
+    <div>
+      <dt><span class="cube required"></span>"For required tests"</dt><dd>{counts.required}</dd>
+    </div>
+    <div><dt><span class="cube early"></span>"For early tests"</dt><dd>{counts.early}</dd></div>
+    <div><dt><span class="cube spare"></span>"Spare"</dt><dd>{counts.spare}</dd></div>
+  </dl>
+}
+
+view TestCard(pour: ShownPour, test: ShownTest) {
+  <article class="card stack test">
+    <div class="row">
+      <div class="grow"><h3>{test_parts.name_of(test)}</h3><Terms test={test}/></div>
+      <StatusBadge pour={pour} test={test}/>
+    </div>
+  </article>
+}
+
+view History(lines: List<HistoryLine>, time_zone: Str) {
+  <section class="stack">
+    <h2>"History"</h2>
+    <ol class="history">
+      for line in lines {
+        <li>
+          <p>{line.text}</p>
+          <small class="muted">"{line.name} · {locale.date_time(line.at, zone: time_zone)}"</small>
+        </li>
+      }
+    </ol>
+  </section>
+}

@@ -1,0 +1,23 @@
+// How a test is shown, wherever it appears.
+import locale
+import ../../share/words
+import ../../src/shown { ShownPour, ShownTest }
+
+pub fn name_of(test: ShownTest) -> Text { words.test_name(test.age, false) }
+
+pub view Terms(test: ShownTest) {
+  <p class="muted terms">
+    "{locale.date(test.due, :month_and_day)} · {words.cubes(test.cubes)}"
+    if test.target is some(target) { " · target {target} MPa" }
+  </p>
+}
+
+pub view StatusBadge(pour: ShownPour, test: ShownTest) {
+  match test.status {
+    :upcoming if test.age == pour.age + 1 => <span class="badge">"Tomorrow"</span>
+    :upcoming => <span class="badge">"In {words.days(test.age - pour.age)}"</span>
+    :due => <span class="badge primary">"Due today"</span>
+    :overdue => <span class="badge danger">"{words.days(pour.age - test.age)} overdue"</span>
+    :canceled => <span class="badge">"Canceled"</span>
+  }
+}

@@ -1,0 +1,70 @@
+// Registering a pour, and reading it back.
+import calls
+import time
+import server/backend { Now, Tx, User }
+import ../share/units { CubeCount, CubeSize, max_age }
+import ../share/words
+import ./access
+import ./account
+import ./calendar
+import ./mixes
+import ./pour { Description, Phrase, Pour, Ticket }
+import ./shown { ShownPour, Viewer }
+import ./state { State }
+
+pub data NewPour {
+  element: Phrase,
+  ticket: Ticket = "",
+  mix_id: Text,
+  cast_on: time.Date,
+  cube_size: CubeSize,
+  cubes: CubeCount,
+}
+
+// Returns the pour's number.
+export mutation register(edit db: State, edit tx: Tx, typed: NewPour) -> Int {
+  access.permit(tx.role, :handle_cubes)
+  of_mix = mixes.find(db, typed.mix_id)
+  description = Description { element: typed.element, ticket: typed.ticket }
+  added = Pour(description, of_mix, typed.cast_on, typed.cube_size, typed.cubes)
+  check_new(added, calendar.today(db, tx.now))
+
+  number = db.pours.size() + 1
+  if db.pours.has(number) { panic("pours are numbered from 1, and none is deleted") }
+  db.save_pour(edit tx, number, added, "Registered the pour, with {words.cubes(typed.cubes)}.")
+  number
+}
+
+fn check_new(added: Pour, today: time.Date) {
+  if added.age_on(today) < 0 {
+    fail calls.invalid("That day hasn't come yet.", field: "cast_on")
+  }
+
+  if added.age_on(today) > max_age {
+    fail calls.invalid("That's over a year ago.", field: "cast_on")
+  }
+
+  if added.spare() < 0 {
+    needed = words.cubes(added.held_for_required())
+    fail calls.invalid("This mix's required tests take {needed}.", field: "cubes")
+  }
+}
+
+export query one(user: User, db: State, now: Now, number: Int) -> ShownPour {
+  Viewer(db, user, now).show(number, access.pour_to_read(db, number))
+}
+
+pub data HistoryLine { key id: Text, at: Moment, name: Text, text: Text }
+
+// Newest first.
+export query history(_: User, db: State, number: Int) -> List<HistoryLine> {
+  db.history.all().under(number).reversed().map(row => {
+    entry = row.value()
+    HistoryLine {
+      id: row.key().1,
+      at: entry.at,
+      name: account.name_of(db, entry.user_id),
+      text: entry.text,
+    }
+  })
+}

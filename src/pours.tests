@@ -1,0 +1,85 @@
+import test_tabs { BrowserTab, css }
+import server/scenarios
+import server/scenarios { TestClient, anonymous }
+import ./account { signed_in }
+import ./calendar { day }
+import ./main { play }
+import ./mixes { deck_mix }
+import ./people { invited }
+
+with scenarios
+
+// Tom is a technician, and Ann is an engineer.
+pub data Crew { chief: TestClient, tom: TestClient, ann: TestClient, mix_id: Text }
+
+// Sets up a site that has one mix, whose tests take two cubes at 7 days and three at 28.
+pub fn crew() -> Crew {
+  chief = signed_in("chief")
+  mix_id = chief.send(Server.mixes.add(deck_mix()))
+  Crew { chief, tom: invited("Tom", :technician).0, ann: invited("Ann").0, mix_id }
+}
+
+// `age` is how old it is when the scene starts.
+pub fn new_pour(mix_id: Str, element: Str, age: Int, cubes: Int) -> NewPour {
+  NewPour { element, mix_id, cast_on: day(-age), cube_size: :large, cubes }
+}
+
+pub fn Crew.cast(self, element: Str = "Pier 4", age: Int = 1, cubes: Int = 8) -> Int {
+  @tom.send(Server.pours.register(new_pour(@mix_id, element, age, cubes)))
+}
+
+pub fn Crew.read(self, number: Int = 1) -> ShownPour { @ann.send(Server.pours.one(number)) }
+
+// What a pour's page says is in the tank, held for required tests, held for early ones, and spare.
+pub fn figures(tab: BrowserTab) -> Text { tab.texts(css(".stats dd")).join(" ") }
+
+test "a technician registers a pour, and its page has the mix's tests and the spares"
+    with test_tabs {
+  play(() => {
+    tab = crew().tom.open_tab("/pours/new")
+    tab.type("Part of the viaduct", "Pier 4 stem")
+    tab.type("Day of casting", "2027-02-22")
+    tab.type("Cubes made", "9")
+    expect tab.is_visible("The required tests take 5, which leaves 4 spare.")
+    tab.click("Register the pour")
+
+    expect tab.address() == "/pours/1" and figures(tab) == "9 5 0 4"
+    expect tab.texts(css(".test h3")) == ["7-day test", "28-day test"]
+    expect tab.texts(css(".test .terms"))
+      == ["Mar 1 · 2 cubes", "Mar 22 · 3 cubes · target 50.0 MPa"]
+    expect tab.texts(css(".test .badge")) == ["Due today", "In 21 days"]
+    expect tab.texts(css(".history p")) == ["Registered the pour, with 9 cubes."]
+  })
+}
+
+test "a pour is refused if it has too few cubes, or a day of casting that can't be right" {
+  play(() => {
+    site = crew()
+    expect site.cast(cubes: 4) fails e and e.message == "This mix's required tests take 5 cubes."
+    expect site.cast(age: -1) fails e and e.message == "That day hasn't come yet."
+    expect site.cast(age: 366) fails e and e.message == "That's over a year ago."
+    expect site.cast(age: 0, cubes: 5) == 1 and site.cast(age: 365) == 2
+  })
+}
+
+test "an engineer can't register a pour, and a visitor can't read one" {
+  play(() => {
+    site = crew()
+    registering = Server.pours.register(new_pour(site.mix_id, "Pier 4", 1, 8))
+    expect site.ann.send(registering) fails e and e.kind is :forbidden
+    expect anonymous().send(Server.pours.one(site.cast())) fails e and e.kind is :signed_out
+    expect site.read(2) fails e and e.kind is :not_found
+  })
+}
+
+test "a pour keeps its tests when its mix is removed" {
+  play(() => {
+    site = crew()
+    _ = site.cast()
+    site.chief.send(
+      Server.mixes.remove(calls.Seen.of(site.chief.send(Server.mixes.one(site.mix_id))))
+    )
+    expect site.read().counts.required == 5 and site.read().mix_name == "C40/50 deck"
+    expect site.cast() fails e and e.message == "That mix has been removed."
+  })
+}

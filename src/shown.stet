@@ -1,0 +1,85 @@
+// A pour as the page gets it, with the counting and the dates already worked out.
+import time
+import server/backend { User }
+import ../share/units { CubeSize, Target }
+import ./calendar
+import ./pour { Description, Pour, Test }
+import ./state { State }
+
+pub type TestStatus = upcoming | due | overdue | canceled
+
+// `index` is the test's position in its pour, by which a mutation is told of it.
+pub data ShownTest {
+  key index: Int,
+  age: Int,
+  due: time.Date,
+  cubes: Int,
+  to_crush: Int,
+  target: Target?,
+  status: TestStatus,
+}
+
+// `required`, `early` and `spare` add up to `in_tank`, unless the pour is `short` of some cubes.
+pub data Counts { in_tank: Int, required: Int, early: Int, spare: Int, short: Int }
+
+// Its tests are in order of age.
+pub data ShownPour {
+  key number: Int,
+  description: Description,
+  mix_name: Text,
+  cast_on: time.Date,
+  age: Int,
+  cube_size: CubeSize,
+  counts: Counts,
+  tests: List<ShownTest>,
+}
+
+// Who is looking, and on what day.
+pub type Viewer { user_id: Text, rank: Int, pub readonly today: time.Date }
+
+pub fn Viewer.new(db: State, user: User, now: Moment) -> Viewer {
+  Viewer { user_id: user.id, rank: user.role, today: calendar.today(db, now) }
+}
+
+pub fn Viewer.show(self, number: Int, saved: Pour) -> ShownPour {
+  tests = List.filled_by(saved.tests.size, index => @show_test(saved, index))
+  ShownPour {
+    number,
+    description: saved.description,
+    mix_name: saved.mix_name,
+    cast_on: saved.cast_on,
+    age: saved.age_on(@today),
+    cube_size: saved.cube_size,
+    counts: counts(saved),
+    tests: tests.sorted_by(test => test.age),
+  }
+}
+
+pub fn counts(saved: Pour) -> Counts {
+  Counts {
+    in_tank: saved.in_tank(),
+    required: saved.held_for_required(),
+    early: saved.held_for_early(),
+    spare: max(0, saved.spare()),
+    short: max(0, -saved.spare()),
+  }
+}
+
+fn Viewer.show_test(self, saved: Pour, index: Int) -> ShownTest {
+  test = saved.tests[index]
+  ShownTest {
+    index,
+    age: test.age,
+    due: saved.day_at(test.age),
+    cubes: test.cubes,
+    to_crush: test.to_crush(),
+    target: test.target,
+    status: status(test, saved.age_on(@today)),
+  }
+}
+
+fn status(test: Test, age_today: Int) -> TestStatus {
+  if test.cancel_reason is not none { return :canceled }
+  if age_today < test.age { return :upcoming }
+  if age_today == test.age { :due } else { :overdue }
+}
