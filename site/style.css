@@ -25,6 +25,20 @@
 .cube.early { background: repeating-linear-gradient(135deg, var(--warning-mark) 0 3px, var(--warning-soft) 3px 5px); border: 1px solid var(--warning-mark) }
 .cube.spare { background: var(--success-soft); border: 2px solid var(--success-mark) }
 
+/* The tank */
+.search { width: min(20rem, 100%) }
+.legend { --gap: 1rem; color: var(--muted-foreground) }
+.legend > span { display: inline-flex; align-items: center; gap: .35rem }
+.pour { --gap: .75rem }
+.pour h2 a { color: inherit; text-decoration: none }
+.pour h2 a:hover { text-decoration: underline }
+.pour .top { align-items: start; flex-wrap: nowrap }
+.pour .next { margin-top: auto; min-height: 2rem }
+.spares { text-align: center; color: var(--success); line-height: 1.1 }
+.spares strong { display: block; font-size: 1.9rem }
+.spares.none { color: var(--muted-foreground) }
+.rack { display: flex; flex-wrap: wrap; gap: .3rem; min-height: 2.7rem; padding: .75rem .6rem .6rem; font-size: 1.3rem; border-radius: 0 0 var(--radius) var(--radius); border-top: 2px solid color-mix(in srgb, var(--ring) 35%, transparent); background: var(--selected) }
+
 /* A pour's page */
 .stats dt { display: flex; align-items: center; gap: .4rem }
 .pour-columns { display: grid; gap: 2rem; grid-template-columns: minmax(0, 3fr) minmax(0, 2fr); align-items: start }

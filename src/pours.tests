@@ -1,6 +1,6 @@
 import test_tabs { BrowserTab, css }
 import server/scenarios
-import server/scenarios { TestClient, anonymous }
+import server/scenarios { TestClient, anonymous, becomes_true }
 import ./account { signed_in }
 import ./calendar { day }
 import ./main { play }
@@ -81,5 +81,24 @@ test "a pour keeps its tests when its mix is removed" {
     )
     expect site.read().counts.required == 5 and site.read().mix_name == "C40/50 deck"
     expect site.cast() fails e and e.message == "That mix has been removed."
+  })
+}
+
+test "the tank shows each pour's spares and next test, and can be searched" with test_tabs {
+  play(() => {
+    site = crew()
+    tab = site.ann.open_tab("/")
+    expect tab.is_visible("The tank is empty") and not tab.is_visible("Register a pour")
+
+    _ = site.cast("Pier 4", age: 9, cubes: 8)
+    _ = site.cast("Deck span 2", age: 6, cubes: 5)
+    expect becomes_true(15s, () => tab.is_visible("13 cubes from 2 pours · 3 spare"))
+    expect tab.texts(css(".pour h2")) == ["P-002 Deck span 2", "P-001 Pier 4"]
+    expect tab.texts(css(".spares")) == ["0 spare", "3 spare"]
+    expect tab.texts(css(".next .badge")) == ["Tomorrow", "2 days overdue"]
+
+    tab.type("Find a pour", "pier")
+    expect tab.texts(css(".pour h2")) == ["P-001 Pier 4"]
+    expect tab.count(css(".rack .required")) == 5 and tab.count(css(".rack .spare")) == 3
   })
 }

@@ -13,11 +13,12 @@ import ./pour_screen
 import ./reset_screens
 import ./sign_in { SignInForm }
 import ./site_screen
+import ./tank_screen
 
 const config = site.Config {}
 
 view Home() at "/" in Shell {
-  task go_on { router.replace("/mixes") }
+  task go_on { router.replace("/tank") }
 }
 
 // This takes a screen's place if there's no such address, or if a query that the screen awaits is
