@@ -2,6 +2,8 @@
 
 pub fn cubes(count: Int) -> Text { count.with_noun("cube", "cubes") }
 
+pub fn spare_cubes(count: Int) -> Text { count.with_noun("spare cube", "spare cubes") }
+
 pub fn days(count: Int) -> Text { count.with_noun("day", "days") }
 
 pub fn pour_mark(number: Int) -> Text { "P-{number.zero_pad(3)}" }

@@ -1,7 +1,7 @@
 // Who may do what. Everyone who is signed in may read the whole register, so this is about changes.
 // Mutations ask these functions, and so do the queries that tell the page which buttons to draw.
 import calls
-import ./pour { Pour }
+import ./pour { Pour, Test }
 import ./roles
 import ./roles { Role }
 import ./state { State }
@@ -10,11 +10,13 @@ pub table Job   | refusal: Str {
   set_tests     | "Only the lab chief can decide which tests are required."
   set_time_zone | "Only the lab chief can set the site's time zone."
   handle_cubes  | "Only the lab can register a pour, or take a cube out of the tank."
+  ask_early     | "Only a site engineer can ask for an early test."
 }
 
 table may(role: Role, job: Job) -> Bool {
   :chief                | :set_tests or :set_time_zone => true
   :chief or :technician | :handle_cubes                => true
+  :engineer             | :ask_early                   => true
   _                     | _                            => false
 }
 
@@ -32,4 +34,19 @@ pub fn pour_to_read(db: State, number: Int) -> Pour {
 pub fn pour_to_change(db: State, rank: Int, job: Job, number: Int) -> Pour {
   permit(rank, job)
   pour_to_read(db, number)
+}
+
+pub fn may_cancel(user_id: Str, rank: Int, test: Test) -> Bool {
+  may(roles.with_rank(rank), :set_tests) or test.request?.engineer_id == user_id
+}
+
+pub fn permit_canceling(user_id: Str, rank: Int, test: Test) {
+  if may_cancel(user_id, rank, test) { return }
+  if not test.is_early() {
+    fail calls.forbidden("Only the lab chief can cancel a required test.")
+  }
+
+  fail calls.forbidden(
+    "Only the engineer who asked for that test, or the lab chief, can cancel it."
+  )
 }

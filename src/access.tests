@@ -7,6 +7,7 @@ import ./main { play }
 import ./mixes { deck_mix }
 import ./people { invited }
 import ./pours { new_pour }
+import ./schedule { ask, cancel_test }
 
 // The whole site shares one register, so this checks the roles. It finds each export by itself.
 test "each role is refused what isn't its job" with scenarios {
@@ -20,12 +21,20 @@ test "only the chief can tell what someone's email address is" with scenarios {
   set_time_limit(5m)
   two_worlds.run(play, worlds => {
     (chief, (bo, _)) = (signed_in("chief"), invited("bo"))
+    mix_id = chief.send(Server.mixes.add(deck_mix()))
+    number = chief.send(Server.pours.register(new_pour(mix_id, "Pier 4", age: 7, cubes: 9)))
     _ = worlds.secretly_either(
       owner: chief,
-      outsiders: [bo, anonymous()],
+      outsiders: [copy bo, anonymous()],
       () => chief.post_call(Server.people.invite("Ann", "ann@example.com", :engineer)),
       () => chief.post_call(Server.people.invite("Ann", "amy@example.com", :engineer)),
     )
+
+    // The test can't make up arguments for these.
+    for outsider in [bo, anonymous()] {
+      _ = outsider.post_call(Server.mixes.update(mix_id, calls.Edit.of(deck_mix(), deck_mix("B"))))
+      _ = outsider.post_call(ask(number, cubes: 1))
+    }
   })
 }
 
@@ -36,6 +45,7 @@ const reads = """
   /_calls/pours/one /_calls/pours/open /_calls/pours/history
   """
 
+const for_engineers = "/_calls/schedule/ask_early /_calls/schedule/cancel"
 const for_technicians = "/_calls/pours/register"
 
 // This is called for each of two names, on one server.
@@ -46,13 +56,16 @@ fn set_up_users(name: Str) -> Customer {
   chief.send(Server.people.set_disabled(leaver_id, true))
   chief.send(Server.calendar.set_time_zone("Europe/London"))
   mix_id = chief.send(Server.mixes.add(deck_mix("Mix {name}")))
-  _ = chief.send(Server.pours.register(new_pour(mix_id, "Pier {name}", age: 7, cubes: 9)))
+  number = chief.send(Server.pours.register(new_pour(mix_id, "Pier {name}", age: 7, cubes: 9)))
+  for _ in 0..2 { engineer.send(ask(number, cubes: 1)) }
+  engineer.send(cancel_test(number, index: 2, to_crush: 1))
 
   Customer {
-    people: [chief, copy technician, copy engineer],
+    people: [copy chief, copy technician, copy engineer],
     refused: [
       (leaver, "/_calls/* except {open_to_all}"),
-      (engineer, "/_calls/* except {open_to_all} {reads}"),
+      (engineer, "/_calls/* except {open_to_all} {reads} {for_engineers}"),
+      (chief, "/_calls/schedule/ask_early"),
       (technician, "/_calls/* except {open_to_all} {reads} {for_technicians}"),
     ],
   }

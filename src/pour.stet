@@ -1,6 +1,8 @@
 // A pour, with its cubes and its tests, and how its spares are counted.
+import calls
 import time
 import ../share/units { Age, CubeCount, CubeSize, Load, Target }
+import ../share/words
 import ./mix { Mix }
 
 pub type Phrase = Text
@@ -67,6 +69,14 @@ pub fn Test.to_crush(self) -> Int {
 }
 
 pub fn Test.is_early(self) -> Bool { @request is not none }
+
+pub fn Test.is_in_force(self) -> Bool { @cancel_reason is none }
+
+pub fn Test.name(self) -> Text { words.test_name(@age, @is_early()) }
+
+pub fn Pour.test_at(self, index: Int) -> Test {
+  @tests.get(index) else fail calls.not_found("This pour has no such test.")
+}
 
 pub fn Pour.in_tank(self) -> Int { @cubes.count(cube => cube is :curing) }
 

@@ -48,3 +48,17 @@ pub fn leaves_required_tests_alone(was: Pour, now: Pour) -> Bool {
       or (i < was.tests.size and now.tests[i].cancel_reason == was.tests[i].cancel_reason)
   }
 }
+
+// Whether each early test that's new is in this user's name.
+pub fn asks_only_as(user_id: Str, was: Pour, now: Pour) -> Bool {
+  every i in was.tests.size..now.tests.size {
+    if now.tests[i].request is some(request) { request.engineer_id == user_id } else { true }
+  }
+}
+
+// Whether every test is as it was, apart from those that this user asked for.
+pub fn changes_only_tests_of(user_id: Str, was: Pour, now: Pour) -> Bool {
+  every i in 0..min(was.tests.size, now.tests.size) {
+    now.tests[i] == was.tests[i] or was.tests[i].request?.engineer_id == user_id
+  }
+}

@@ -51,14 +51,14 @@ fn check_new(added: Pour, today: time.Date) {
 }
 
 export query one(user: User, db: State, now: Now, number: Int) -> ShownPour {
-  Viewer(db, user, now).show(number, access.pour_to_read(db, number))
+  Viewer(db, user, now).show(db, number, access.pour_to_read(db, number))
 }
 
 // The pours that still have cubes in the tank or tests to come, newest first.
 export query open(user: User, db: State, now: Now) -> List<ShownPour> {
   viewer = Viewer(db, user, now)
   newest_first = db.pours.all_with_key(it => it.is_open, true).reversed()
-  newest_first.map(row => viewer.show(row.key(), row.value()))
+  newest_first.map(row => viewer.show(db, row.key(), row.value()))
 }
 
 pub data HistoryLine { key id: Text, at: Moment, name: Text, text: Text }

@@ -2,11 +2,15 @@
 import time
 import server/backend { User }
 import ../share/units { CubeSize, Target }
+import ./access
+import ./account
 import ./calendar
 import ./pour { Description, Pour, Test }
 import ./state { State }
 
 pub type TestStatus = upcoming | due | overdue | canceled
+
+pub data ShownRequest { engineer: Text, purpose: Text }
 
 // `index` is the test's position in its pour, by which a mutation is told of it.
 pub data ShownTest {
@@ -16,7 +20,10 @@ pub data ShownTest {
   cubes: Int,
   to_crush: Int,
   target: Target?,
+  request: ShownRequest?,
   status: TestStatus,
+  cancel_reason: Text?,
+  may_cancel: Bool,
 }
 
 // `required`, `early` and `spare` add up to `in_tank`, unless the pour is `short` of some cubes.
@@ -41,8 +48,8 @@ pub fn Viewer.new(db: State, user: User, now: Moment) -> Viewer {
   Viewer { user_id: user.id, rank: user.role, today: calendar.today(db, now) }
 }
 
-pub fn Viewer.show(self, number: Int, saved: Pour) -> ShownPour {
-  tests = List.filled_by(saved.tests.size, index => @show_test(saved, index))
+pub fn Viewer.show(self, db: State, number: Int, saved: Pour) -> ShownPour {
+  tests = List.filled_by(saved.tests.size, index => @show_test(db, saved, index))
   ShownPour {
     number,
     description: saved.description,
@@ -65,7 +72,7 @@ pub fn counts(saved: Pour) -> Counts {
   }
 }
 
-fn Viewer.show_test(self, saved: Pour, index: Int) -> ShownTest {
+fn Viewer.show_test(self, db: State, saved: Pour, index: Int) -> ShownTest {
   test = saved.tests[index]
   ShownTest {
     index,
@@ -74,7 +81,13 @@ fn Viewer.show_test(self, saved: Pour, index: Int) -> ShownTest {
     cubes: test.cubes,
     to_crush: test.to_crush(),
     target: test.target,
+    request: test.request.map(it => ShownRequest {
+      engineer: account.name_of(db, it.engineer_id),
+      purpose: it.purpose,
+    }),
     status: status(test, saved.age_on(@today)),
+    cancel_reason: test.cancel_reason,
+    may_cancel: test.to_crush() > 0 and access.may_cancel(@user_id, @rank, test),
   }
 }
 

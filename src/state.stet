@@ -109,6 +109,14 @@ pub State is saved_state.Stored {
       tx.keeps_rule("only the chief changes a pour's required tests", is_chief or same_required)
     proved require kept_required
 
+    own_requests = after.all_pour_edits(before, (was, now) => {
+      pour_rules.asks_only_as(tx.user_id, was, now)
+        and (is_lab or pour_rules.changes_only_tests_of(tx.user_id, was, now))
+    })
+
+    kept_requests = tx.keeps_rule("an engineer adds and cancels only their own tests", own_requests)
+    proved require kept_requests
+
     is_recorded = pours.all_changes(before.pours, (number, _, _) => {
       history.count_under(number) > before.history.count_under(number)
     })

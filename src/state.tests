@@ -115,6 +115,12 @@ test "only the chief changes a pour's required tests" {
   expect rule_against(role, it => it.tests.push(Test { age: 56, cubes: 1 })) == rule
 }
 
+test "an engineer adds and cancels only their own tests" {
+  rule = "an engineer adds and cancels only their own tests"
+  expect rule_against(:engineer, it => it.tests.push(early_test(3, 1, "ann"))) == rule
+  expect rule_against(:engineer, it => { it.tests[2].cancel_reason = "Mine matters more" }) == rule
+}
+
 test "no pour is deleted or changed unrecorded, and the history is never edited" {
   expect broken_rule(:chief, db => {
     db.pours.remove(1)

@@ -1,0 +1,67 @@
+// Setting cubes aside for a test, and freeing them again.
+import calls
+import ../share/units { CubeCount, Target }
+import ../share/words
+import ./pour { Pour, Request, Test }
+
+// Adds an early test, if the pour has the spares for it.
+pub fn grant_early(
+  edit booked: Pour,
+  age: Int,
+  cubes: CubeCount,
+  target: Target?,
+  request: Request,
+  age_today: Int,
+) {
+  spec was = old booked
+  spec is_early = any test in was.tests {
+    test.request is none and test.cancel_reason is none and age < test.age
+  }
+
+  claim succeeds == (age >= 1 and age >= age_today and is_early and cubes <= was.spare())
+  claim if succeeds { booked.spare() == was.spare() - cubes }
+
+  // The harm to avoid is a required test that finds too few cubes after the early ones are crushed.
+  claim if succeeds {
+    booked.in_tank() - booked.held_for_early() >= was.held_for_required()
+  }
+
+  if age < age_today { fail calls.invalid("That day has passed.", field: "day") }
+  if age < 1 {
+    fail calls.invalid("Cubes have to cure for at least a day.", field: "day")
+  }
+
+  if not booked.tests.any(test => test.is_in_force() and not test.is_early() and age < test.age) {
+    fail calls.invalid("An early test has to come before the last required one.", field: "day")
+  }
+
+  check_spares(booked, cubes)
+  booked.tests.push(Test { age, cubes, target, request })
+}
+
+fn check_spares(booked: Pour, cubes: CubeCount) {
+  spare = booked.spare()
+  if cubes <= spare { return }
+  left = if spare > 0 { "only {words.spare_cubes(spare)}" } else { "no spare cubes" }
+  fail calls.invalid("This pour has {left} now. The rest are held for other tests.", field: "cubes")
+}
+
+// Frees the cubes that a test is still waiting for. Any results that it has stay.
+pub fn cancel(edit booked: Pour, index: Int, reason: Str) {
+  claim if succeeds {
+    booked.spare() == (old booked).spare() + (old booked).tests[index].to_crush()
+  }
+
+  check_waiting(booked.test_at(index))
+  booked.tests[index].cancel_reason = reason
+}
+
+pub fn check_waiting(test: Test) {
+  if test.cancel_reason is some(reason) {
+    fail calls.invalid("That test has been canceled: {reason}")
+  }
+
+  if test.to_crush() == 0 {
+    fail calls.invalid("All of that test's cubes have been crushed.")
+  }
+}

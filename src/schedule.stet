@@ -1,0 +1,45 @@
+// Adding a test to a pour, and canceling one. Each mutation is a transaction, so if two engineers
+// ask at once, the second is judged on the spares that the first has left.
+import calls { Seen }
+import time
+import server/backend { Tx }
+import ../share/units { CubeCount, Target }
+import ../share/words
+import ./access
+import ./booking
+import ./calendar
+import ./pour { Phrase, Request }
+import ./state { State }
+
+pub data EarlyTest { day: time.Date, cubes: CubeCount, target: Target? = none, purpose: Phrase }
+
+export mutation ask_early(edit db: State, edit tx: Tx, number: Int, asked: EarlyTest) {
+  var changed = access.pour_to_change(db, tx.role, :ask_early, number)
+  (age, age_today) = (changed.age_on(asked.day), changed.age_on(calendar.today(db, tx.now)))
+  request = Request { engineer_id: tx.user_id, purpose: asked.purpose }
+  booking.grant_early(edit changed, age, asked.cubes, asked.target, request, age_today)
+
+  text =
+    "Took {words.spare_cubes(asked.cubes)} for an early test at {words.days(age)}: {asked.purpose}"
+  db.save_pour(edit tx, number, changed, text)
+}
+
+// `to_crush` is what the person saw, so that they don't cancel a test that the lab has just begun.
+export mutation cancel(
+  edit db: State,
+  edit tx: Tx,
+  number: Int,
+  index: Int,
+  to_crush: Seen<Int>,
+  reason: Phrase,
+) {
+  var changed = access.pour_to_read(db, number)
+  test = changed.test_at(index)
+  access.permit_canceling(tx.user_id, tx.role, test)
+  booking.cancel(edit changed, index, reason)
+  to_crush.check_unchanged(
+    test.to_crush(),
+    message: "The lab has just crushed a cube for this test.",
+  )
+  db.save_pour(edit tx, number, changed, "Canceled the {test.name()}: {reason}")
+}
