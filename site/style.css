@@ -46,6 +46,10 @@
 .pour-columns section { border: 0; padding: 0; margin: 0 }
 .pour-columns > .side { --gap: 2rem }
 .pour-columns section, .test { --gap: .75rem }
+.test { border-inline-start: 4px solid var(--ring) }
+.test.early { border-inline-start-color: var(--warning-mark) }
+.test.canceled { border-inline-start-color: var(--border); background: var(--muted) }
+.reason { overflow-wrap: anywhere }
 .history { list-style: none; margin: 0; padding: 0; display: grid; gap: .75rem }
 .history li { margin: 0; padding-inline-start: .75rem; border-inline-start: 2px solid var(--border) }
 .history p { margin: 0; overflow-wrap: anywhere }

@@ -1,11 +1,12 @@
 import calls { ExportCall }
 import tasks
+import test_tabs { css }
 import server/scenarios
-import server/scenarios { kill, start }
+import server/scenarios { becomes_true, kill, start, wait }
 import ./calendar { day }
 import ./main { play }
 import ./people { invited }
-import ./pours { crew }
+import ./pours { crew, figures }
 
 with scenarios
 
@@ -74,5 +75,71 @@ test "an early test is canceled by its engineer or the chief, and a required one
     site.chief.send(cancel_test(number, 3, 1))
     site.chief.send(cancel_test(number, 0, 2))
     expect site.read().counts.spare == 5
+  })
+}
+
+// ## Through the page
+
+test "an engineer asks for an early test, and then cancels it" with test_tabs {
+  play(() => {
+    site = crew()
+    tab = site.ann.open_tab("/pours/{site.cast(age: 1, cubes: 8)}")
+    tab.click("Ask for an early test on P-001")
+    tab.type("Day", "2027-03-07")
+    expect tab.has_text(css("dialog"), "7 days old. There's already a test on Mar 7")
+    tab.type("Day", "2027-03-03")
+    tab.type("Cubes", "2")
+    tab.type("Target (MPa)", "15")
+    tab.click("Ask")
+    expect figures(tab) == "8 5 2 1"
+    expect tab.texts(css(".test h3")) == ["3-day early test", "7-day test", "28-day test"]
+    expect tab.is_visible("Mar 3 · 2 cubes · target 15.0 MPa")
+      and tab.is_visible("Strike the formwork, for Ann")
+    expect not tab.is_visible("Cancel the 7-day test of P-001")
+
+    tab.click("Cancel the 3-day early test of P-001")
+    tab.type("Reason", "The crane is late")
+    tab.click("Cancel the test")
+    expect figures(tab) == "8 5 0 3" and tab.is_visible("Canceled: The crane is late")
+  })
+}
+
+test "of two engineers who both see the last spare, the second is told that it has gone"
+    with test_tabs {
+  play(() => {
+    site = crew()
+    _ = site.cast(cubes: 6)
+    (ann, bo) = (site.ann.open_tab("/tank"), invited("bo").0.open_tab("/tank"))
+    ann.click("Ask for an early test on P-001")
+    bo.click("Ask for an early test on P-001")
+    bo.set_network(:late_request(2s))
+    bo.click("Ask")
+    ann.click("Ask")
+    expect becomes_true(10s, () => bo.has_text(css("dialog"), "This pour has no spare cubes now."))
+    expect ann.texts(css(".spares")) == ["0 spare"] and ann.count(css(".rack .early")) == 1
+    expect not ann.is_visible("Ask for an early test on P-001")
+  })
+}
+
+test "a request is granted once, whatever the network does" with test_tabs {
+  play(() => {
+    site = crew()
+    tab = site.ann.open_tab("/pours/{site.cast()}")
+    tab.click("Ask for an early test on P-001")
+    tab.set_network(each(:lost_request(1), :lost_reply(1), :repeat(5s)))
+    tab.click("Ask")
+    wait(45s)
+    expect figures(tab) == "8 5 1 2"
+  })
+}
+
+test "a form that was left open overnight can't ask for yesterday" with test_tabs {
+  play(() => {
+    site = crew()
+    tab = site.ann.open_tab("/pours/{site.cast()}")
+    tab.click("Ask for an early test on P-001")
+    wait(16h)
+    tab.click("Ask")
+    expect tab.is_visible("That day has passed.") and site.read().counts.early == 0
   })
 }

@@ -21,3 +21,11 @@ pub view Entrance(children: view()) in Layout {
 // An input and its label. If what's typed is refused, Stet puts the reason after the label, inside
 // the div.
 pub view Field(label: Str, ...input) {<div><label>{label} <input .../></label></div>}
+
+// The buttons at the end of a dialog's form.
+pub view DialogButtons(accept: Str, decline: Str = "Cancel", on.close) {
+  <footer>
+    <button type="button" on.click={on.close()}>{decline}</button>
+    <button class="primary">{accept}</button>
+  </footer>
+}

@@ -1,13 +1,17 @@
 // One pour: its spares, its tests and all that has happened to it.
 import locale
 import ../../share/words
+import ../../src/account
 import ../../src/calendar
 import ../../src/pours { HistoryLine }
 import ../../src/shown { Counts, ShownPour, ShownTest }
+import ./cancel_form { CancelButton }
+import ./early_test_form { AskButton }
 import ./shell { Shell }
-import ./test_parts { StatusBadge, Terms }
+import ./test_parts { Reasons, StatusBadge, Terms }
 
 view PourScreen(number: Int) at "/pours/{number}" in Shell {
+  live me = await Server.account.me()
   live site_day = await Server.calendar.current()
   live pour = await Server.pours.one(number)
   live history = await Server.pours.history(number)
@@ -15,6 +19,7 @@ view PourScreen(number: Int) at "/pours/{number}" in Shell {
   <title>"{words.pour_mark(number)} {@pour.description.element}"</title>
   <header>
     <Heading pour={@pour}/>
+    if @me.jobs.has(:ask_early) { <AskButton pour={@pour} class="primary"/> }
   </header>
   <Figures counts={@pour.counts}/>
   <div class="pour-columns">
@@ -51,11 +56,17 @@ view Figures(counts: Counts) {
 }
 
 view TestCard(pour: ShownPour, test: ShownTest) {
-  <article class="card stack test">
+  <article
+    class="card stack test"
+    class.early={test.request is not none}
+    class.canceled={test.status is :canceled}
+  >
     <div class="row">
       <div class="grow"><h3>{test_parts.name_of(test)}</h3><Terms test={test}/></div>
+      <CancelButton pour={pour} test={test}/>
       <StatusBadge pour={pour} test={test}/>
     </div>
+    <Reasons test={test}/>
   </article>
 }
 

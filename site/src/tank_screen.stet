@@ -6,6 +6,7 @@ import ../../share/words
 import ../../src/account
 import ../../src/pours
 import ../../src/shown { Counts, ShownPour }
+import ./early_test_form { AskButton }
 import ./shell { Shell }
 import ./test_parts { StatusBadge }
 
@@ -44,7 +45,9 @@ view TankScreen(edit search: Text = "") at "/tank" in Shell {
     </div>
     if @found.is_empty() { <p class="empty">"No pour in the tank matches that."</p> }
     <div class="cards">
-      for pour in @found { <PourCard pour={pour}/> }
+      for pour in @found {
+        <PourCard pour={pour} may_ask={@me.jobs.has(:ask_early)}/>
+      }
     </div>
   }
 }
@@ -63,7 +66,7 @@ view Legend() {
   </div>
 }
 
-view PourCard(pour: ShownPour) {
+view PourCard(pour: ShownPour, may_ask: Bool) {
   <article class="card stack pour">
     <div class="row top">
       <div class="grow">
@@ -88,6 +91,7 @@ view PourCard(pour: ShownPour) {
       } else {
         <span class="muted">"No tests left"</span>
       }
+      if may_ask { <AskButton pour={pour} class="small end"/> }
     </div>
   </article>
 }

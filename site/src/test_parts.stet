@@ -3,13 +3,21 @@ import locale
 import ../../share/words
 import ../../src/shown { ShownPour, ShownTest }
 
-pub fn name_of(test: ShownTest) -> Text { words.test_name(test.age, false) }
+pub fn name_of(test: ShownTest) -> Text { words.test_name(test.age, test.request is not none) }
 
 pub view Terms(test: ShownTest) {
   <p class="muted terms">
     "{locale.date(test.due, :month_and_day)} · {words.cubes(test.cubes)}"
     if test.target is some(target) { " · target {target} MPa" }
   </p>
+}
+
+// Who asked for an early test and why, and why a test was canceled.
+pub view Reasons(test: ShownTest) {
+  if test.request is some(request) {
+    <p class="reason">"{request.purpose}, for {request.engineer}"</p>
+  }
+  if test.cancel_reason is some(reason) { <p class="reason muted">"Canceled: {reason}"</p> }
 }
 
 pub view StatusBadge(pour: ShownPour, test: ShownTest) {

@@ -1,0 +1,77 @@
+// Where an engineer asks for an early test.
+import locale
+import time
+import widgets/dialog
+import widgets/toasts
+import ../../share/words
+import ../../src/schedule
+import ../../src/shown { ShownPour }
+import ./layout { DialogButtons, Field }
+
+// The dialog stays open if the spares go meanwhile, so that the engineer is told why.
+pub view AskButton(pour: ShownPour, ...button) {
+  var is_asking = false
+  live first_age = max(1, pour.age)
+  live has_a_day = pour.tests.any(
+    test => test.request is none and test.status != :canceled and test.age > @first_age
+  )
+
+  if pour.counts.spare > 0 and @has_a_day {
+    <button
+      aria-label="Ask for an early test on {words.pour_mark(pour.number)}"
+      on.click={@is_asking = true}
+      ...
+    >
+      "Ask for an early test"
+    </button>
+  }
+  if @is_asking {
+    <dialog.Dialog aria-label="Ask for an early test" on.close={@is_asking = false}>
+      <AskForm
+        pour={pour}
+        first_day={pour.cast_on.plus_days(@first_age)}
+        on.close={@is_asking = false}
+      />
+    </dialog.Dialog>
+  }
+}
+
+view AskForm(pour: ShownPour, first_day: time.Date?, on.close) {
+  var day = first_day
+  live age = @day.map(chosen => time.days_between(pour.cast_on, chosen))
+
+  <form
+    on.submit={
+      await Server.schedule.ask_early(pour.number, form)
+      toasts.show("Granted. The test is on the lab's list.", kind: :success)
+      on.close()
+    }
+  >
+    <hgroup>
+      <h2>"Ask for an early test"</h2>
+      <p>
+        "{words.pour_mark(pour.number)} {pour.description.element} has {words.spare_cubes(pour.counts.spare)}."
+      </p>
+    </hgroup>
+    <Field label="What it's for" name="purpose" value="Strike the formwork" required/>
+    <div class="fields">
+      <Field label="Day" name="day" type="date" value={edit @day} required/>
+      <Field label="Cubes" name="cubes" inputmode="numeric" value="1" required/>
+      <Field label="Target (MPa)" name="target" inputmode="decimal" placeholder="None"/>
+    </div>
+    if @age is some(days_old) and days_old > 0 { <AgeHint pour={pour} age={days_old}/> }
+    <DialogButtons accept="Ask" on.close={on.close()}/>
+  </form>
+}
+
+// Spares are scarce, so this points out a test that would give the same answer for nothing.
+view AgeHint(pour: ShownPour, age: Int) {
+  <p class="muted" role="status">
+    "The cubes will be {words.days(age)} old."
+    if pour.tests.first_where(test => test.age == age and test.status != :canceled) is some(same) {
+      <strong class="warning">
+        " There's already a test on {locale.date(same.due, :month_and_day)}, whose result you'll see."
+      </strong>
+    }
+  </p>
+}
