@@ -11,13 +11,14 @@ pub table Job   | refusal: Str {
   set_time_zone | "Only the lab chief can set the site's time zone."
   handle_cubes  | "Only the lab can register a pour, or take a cube out of the tank."
   ask_early     | "Only a site engineer can ask for an early test."
+  enter_results | "Only the lab can enter or change a result."
 }
 
 table may(role: Role, job: Job) -> Bool {
-  :chief                | :set_tests or :set_time_zone => true
-  :chief or :technician | :handle_cubes                => true
-  :engineer             | :ask_early                   => true
-  _                     | _                            => false
+  :chief                | :set_tests or :set_time_zone    => true
+  :chief or :technician | :handle_cubes or :enter_results => true
+  :engineer             | :ask_early                      => true
+  _                     | _                               => false
 }
 
 pub fn jobs(rank: Int) -> List<Job> { Job.all.filter(job => may(roles.with_rank(rank), job)) }

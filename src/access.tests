@@ -7,6 +7,7 @@ import ./main { play }
 import ./mixes { deck_mix }
 import ./people { invited }
 import ./pours { new_pour }
+import ./results { crush }
 import ./schedule { ask, cancel_test }
 
 // The whole site shares one register, so this checks the roles. It finds each export by itself.
@@ -46,7 +47,7 @@ const reads = """
   """
 
 const for_engineers = "/_calls/schedule/ask_early /_calls/schedule/cancel"
-const for_technicians = "/_calls/pours/register"
+const for_technicians = "/_calls/pours/register /_calls/results/*"
 
 // This is called for each of two names, on one server.
 fn set_up_users(name: Str) -> Customer {
@@ -59,6 +60,7 @@ fn set_up_users(name: Str) -> Customer {
   number = chief.send(Server.pours.register(new_pour(mix_id, "Pier {name}", age: 7, cubes: 9)))
   for _ in 0..2 { engineer.send(ask(number, cubes: 1)) }
   engineer.send(cancel_test(number, index: 2, to_crush: 1))
+  technician.send(crush(number, index: 0, cube: 1, load: 800))
 
   Customer {
     people: [copy chief, copy technician, copy engineer],

@@ -62,3 +62,17 @@ pub fn changes_only_tests_of(user_id: Str, was: Pour, now: Pour) -> Bool {
     now.tests[i] == was.tests[i] or was.tests[i].request?.engineer_id == user_id
   }
 }
+
+// Each test's count of crushed cubes is right, and none of them was crushed before its day.
+pub fn results_fit_tests(judged: Pour) -> Bool {
+  every i in 0..judged.tests.size {
+    judged.tests[i].crushed == judged.cubes.count(cube => is_for(cube, i))
+  } and judged.cubes.all(cube => is_on_time(cube, judged.tests))
+}
+
+fn is_for(cube: Cube, index: Int) -> Bool { cube is :crushed(crushing) and crushing.test == index }
+
+fn is_on_time(cube: Cube, tests: [Test]) -> Bool {
+  :crushed(crushing) = cube else return true
+  tests.get(crushing.test) is some(test) and crushing.age >= test.age
+}

@@ -8,6 +8,7 @@ import ./mixes
 import ./people
 import ./pours
 import ./reset
+import ./results
 import ./schedule
 import ./state { database }
 
@@ -26,6 +27,7 @@ pub fn add(edit router: backend.Router) {
   people.add_routes(edit router)
   pours.add_routes(edit router)
   reset.add_routes(edit router)
+  results.add_routes(edit router)
   schedule.add_routes(edit router)
   backend.add_sign_out(edit router, database)
   router.background(() => account_mail.send_codes(database))

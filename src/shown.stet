@@ -1,14 +1,20 @@
 // A pour as the page gets it, with the counting and the dates already worked out.
 import time
 import server/backend { User }
-import ../share/units { CubeSize, Target }
+import ../share/units { CubeSize, Load, Strength, Target }
 import ./access
 import ./account
 import ./calendar
 import ./pour { Description, Pour, Test }
 import ./state { State }
+import ./verdict { Outcome }
 
-pub type TestStatus = upcoming | due | overdue | canceled
+pub type TestStatus = upcoming | due | overdue | finished(Outcome) | canceled
+
+pub data ShownResult { key cube: Int, load: Load, strength: Strength, age: Int, entered_by: Text }
+
+pub type CubeState = curing | crushed(Strength) | written_off(reason: Text)
+pub data ShownCube { key number: Int, state: CubeState }
 
 pub data ShownRequest { engineer: Text, purpose: Text }
 
@@ -21,6 +27,7 @@ pub data ShownTest {
   to_crush: Int,
   target: Target?,
   request: ShownRequest?,
+  results: List<ShownResult>,
   status: TestStatus,
   cancel_reason: Text?,
   may_cancel: Bool,
@@ -38,6 +45,7 @@ pub data ShownPour {
   age: Int,
   cube_size: CubeSize,
   counts: Counts,
+  cubes: List<ShownCube>,
   tests: List<ShownTest>,
 }
 
@@ -58,6 +66,7 @@ pub fn Viewer.show(self, db: State, number: Int, saved: Pour) -> ShownPour {
     age: saved.age_on(@today),
     cube_size: saved.cube_size,
     counts: counts(saved),
+    cubes: List.filled_by(saved.cubes.size, position => show_cube(saved, position)),
     tests: tests.sorted_by(test => test.age),
   }
 }
@@ -73,7 +82,7 @@ pub fn counts(saved: Pour) -> Counts {
 }
 
 fn Viewer.show_test(self, db: State, saved: Pour, index: Int) -> ShownTest {
-  test = saved.tests[index]
+  (test, results) = (saved.tests[index], results_of(db, saved, index))
   ShownTest {
     index,
     age: test.age,
@@ -85,14 +94,46 @@ fn Viewer.show_test(self, db: State, saved: Pour, index: Int) -> ShownTest {
       engineer: account.name_of(db, it.engineer_id),
       purpose: it.purpose,
     }),
-    status: status(test, saved.age_on(@today)),
+    results,
+    status: status(test, results, saved.age_on(@today)),
     cancel_reason: test.cancel_reason,
     may_cancel: test.to_crush() > 0 and access.may_cancel(@user_id, @rank, test),
   }
 }
 
-fn status(test: Test, age_today: Int) -> TestStatus {
+fn show_cube(saved: Pour, position: Int) -> ShownCube {
+  state: CubeState = match saved.cubes[position] {
+    :curing => :curing
+    :crushed(crushing) => :crushed(units.strength(crushing.load, saved.cube_size))
+    :written_off(reason) => :written_off(reason)
+  }
+
+  ShownCube { number: position + 1, state }
+}
+
+fn results_of(db: State, saved: Pour, index: Int) -> List<ShownResult> {
+  var results = List<ShownResult>()
+  for position, cube in saved.cubes {
+    :crushed(crushing) = cube else continue
+    if crushing.test != index { continue }
+    results.push(ShownResult {
+      cube: position + 1,
+      load: crushing.load,
+      strength: units.strength(crushing.load, saved.cube_size),
+      age: crushing.age,
+      entered_by: account.name_of(db, crushing.entered_by),
+    })
+  }
+
+  results
+}
+
+fn status(test: Test, results: [ShownResult], age_today: Int) -> TestStatus {
   if test.cancel_reason is not none { return :canceled }
+  if results.size == test.cubes {
+    return :finished(verdict.outcome(results.map(result => result.strength), test.target))
+  }
+
   if age_today < test.age { return :upcoming }
   if age_today == test.age { :due } else { :overdue }
 }

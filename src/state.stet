@@ -128,6 +128,15 @@ pub State is saved_state.Stored {
     kept_history = tx.keeps_rule("the history is never edited", history_is_fixed)
     proved require kept_history
   }
+
+  // These are also tested on all the saved rows when a new release starts.
+  fn invariants(before: State, after: State, edit checks: saved_state.Checks) {
+    results_fit = after.pours.all_changes(before.pours, (_, _, now) => {
+      pour_rules.results_fit_tests(now else return true)
+    })
+
+    checks.guard_rule("each result is for a test that was due, and counts toward it", results_fit)
+  }
 }
 
 // Whether `rule` holds of each pour that was edited, as it was and as it is now.

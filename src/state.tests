@@ -121,6 +121,20 @@ test "an engineer adds and cancels only their own tests" {
   expect rule_against(:engineer, it => { it.tests[2].cancel_reason = "Mine matters more" }) == rule
 }
 
+test "each result is for a test that was due, and counts toward it" {
+  rule = "each result is for a test that was due, and counts toward it"
+  expect rule_against(:technician, it => crush_second(edit it, first_result, counted: true)) is none
+  expect rule_against(:technician, it => crush_second(edit it, first_result, counted: false))
+    == rule
+  too_soon = Crushing { ..first_result, age: 6 }
+  expect rule_against(:technician, it => crush_second(edit it, too_soon, counted: true)) == rule
+}
+
+fn crush_second(edit changed: Pour, crushing: Crushing, counted: Bool) {
+  changed.cubes[1] = :crushed(crushing)
+  if counted { changed.tests[0].crushed += 1 }
+}
+
 test "no pour is deleted or changed unrecorded, and the history is never edited" {
   expect broken_rule(:chief, db => {
     db.pours.remove(1)

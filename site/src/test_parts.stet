@@ -26,6 +26,11 @@ pub view StatusBadge(pour: ShownPour, test: ShownTest) {
     :upcoming => <span class="badge">"In {words.days(test.age - pour.age)}"</span>
     :due => <span class="badge primary">"Due today"</span>
     :overdue => <span class="badge danger">"{words.days(pour.age - test.age)} overdue"</span>
+    :finished(outcome) => match outcome.verdict {
+      :no_target => <span class="badge">"Done"</span>
+      :reached => <span class="badge success">"Target reached"</span>
+      :below => <span class="badge danger">"Below target"</span>
+    }
     :canceled => <span class="badge">"Canceled"</span>
   }
 }

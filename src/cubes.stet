@@ -1,0 +1,44 @@
+// What happens to a cube. Each function takes the number that's written on it, which starts at 1.
+import calls
+import ./booking
+import ./pour { Crushing, Cube, Pour }
+
+pub fn crush(edit changed: Pour, number: Int, crushing: Crushing, age_today: Int) {
+  spec was = old changed
+  claim succeeds
+    == (was.cubes.get(number - 1) == Cube.curing
+      and was.tests.get(crushing.test) is some(wanted)
+      and wanted.to_crush() > 0
+      and wanted.age <= crushing.age <= age_today)
+
+  // A test uses the cubes that were held for it, and never a spare or another test's.
+  claim if succeeds { changed.spare() == was.spare() }
+
+  check_curing(changed, number)
+  test = changed.test_at(crushing.test)
+  booking.check_waiting(test)
+  if age_today < test.age { fail calls.invalid("That test isn't due yet.") }
+  if crushing.age < test.age {
+    fail calls.invalid("The test wasn't due by then.", field: "day")
+  }
+
+  if crushing.age > age_today {
+    fail calls.invalid("That day hasn't come yet.", field: "day")
+  }
+
+  changed.cubes[number - 1] = :crushed(crushing)
+  changed.tests[crushing.test].crushed += 1
+}
+
+fn cube_at(owner: Pour, number: Int) -> Cube {
+  if not (1 <= number <= owner.cubes.size) { fail calls.not_found("This pour has no such cube.") }
+  owner.cubes[number - 1]
+}
+
+fn check_curing(owner: Pour, number: Int) {
+  match cube_at(owner, number) {
+    :curing => {}
+    :crushed(_) => fail calls.invalid("Cube {number} has already been crushed.")
+    :written_off(_) => fail calls.invalid("Cube {number} has been written off.")
+  }
+}

@@ -1,0 +1,30 @@
+// Entering the load at which a cube failed.
+import time
+import server/backend { Tx }
+import ../share/units { Load }
+import ./access
+import ./calendar
+import ./cubes
+import ./pour { Crushing }
+import ./state { State }
+
+// `day` is for a load that was noted on paper. Without it, the cube was crushed today.
+export mutation enter(
+  edit db: State,
+  edit tx: Tx,
+  number: Int,
+  index: Int,
+  cube: Int,
+  load: Load,
+  day: time.Date?,
+) {
+  var changed = access.pour_to_change(db, tx.role, :enter_results, number)
+  today = calendar.today(db, tx.now)
+  age = changed.age_on(day else today)
+  crushing = Crushing { test: index, age, load, entered_by: tx.user_id }
+  cubes.crush(edit changed, cube, crushing, changed.age_on(today))
+
+  strength = units.strength(load, changed.cube_size)
+  text = "Crushed cube {cube} for the {changed.tests[index].name()}: {load} kN, {strength} MPa."
+  db.save_pour(edit tx, number, changed, text)
+}

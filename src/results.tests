@@ -1,0 +1,60 @@
+import calls { ExportCall }
+import tasks
+import server/scenarios
+import ./main { play }
+import ./people { invited }
+import ./pours { crew }
+import ./schedule { ask, cancel_test }
+
+with scenarios
+
+pub fn crush(number: Int, index: Int, cube: Int, load: Load) -> ExportCall<()> {
+  Server.results.enter(number, index, cube, load, none)
+}
+
+test "an engineer can't enter a result, even for their own early test" {
+  play(() => {
+    site = crew()
+    number = site.cast(age: 7)
+    site.ann.send(ask(number, 1, on_day: 0))
+    expect site.ann.send(crush(number, each(0, 2), 1, 900)) fails e
+      and e.message == "Only the lab can enter or change a result."
+    expect site.read().counts.in_tank == 8
+  })
+}
+
+test "a technician who has been made an engineer can't enter any more results" {
+  play(() => {
+    (site, (una, una_id)) = (crew(), invited("una", :technician))
+    number = site.cast(age: 7)
+    una.send(crush(number, 0, 1, 900))
+    site.chief.send(Server.people.set_role(una_id, :engineer))
+    expect una.send(crush(number, 0, 2, 900)) fails e and e.kind is :forbidden
+  })
+}
+
+test "three people enter a result for the same cube at once, and it has one" {
+  play(() => {
+    simulate(only: [], () => {
+      site = crew()
+      number = site.cast(age: 28)
+      lab = [copy site.tom, copy site.chief, invited("una", :technician).0]
+      replies = tasks.map_index(lab.size, i => lab[i].post_call(crush(number, i % 2, 4, 900)))
+      expect replies.count(reply => reply.contains("Cube 4 has already been crushed.")) == 2
+      expect site.read().tests.sum(test => test.results.size) == 1
+    })
+  })
+}
+
+test "a test that the lab has begun is only canceled by someone who has seen that" {
+  play(() => {
+    site = crew()
+    number = site.cast(age: 3)
+    site.ann.send(ask(number, 3, on_day: 0))
+    site.tom.send(crush(number, 2, 1, 450))
+    expect site.ann.send(cancel_test(number, 2, to_crush: 3)) fails e
+      and e.message == "The lab has just crushed a cube for this test."
+    site.ann.send(cancel_test(number, 2, to_crush: 2))
+    expect site.read().counts.spare == 2 and site.read().tests[0].results[0].strength == 20
+  })
+}
