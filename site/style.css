@@ -18,6 +18,13 @@
 .fields :is(input, select) { width: 100% }
 .mark { color: var(--primary-text); font-variant-numeric: tabular-nums; white-space: nowrap }
 .form-card { max-width: 36rem }
+.pour-link { color: inherit; text-decoration: none }
+.pour-link:hover { text-decoration: underline }
+.two-columns { display: grid; gap: 2rem; grid-template-columns: minmax(0, 3fr) minmax(0, 2fr); align-items: start }
+.two-columns.bench { grid-template-columns: minmax(0, 5fr) minmax(0, 2fr) }
+.two-columns section { --gap: .75rem; border: 0; padding: 0; margin: 0 }
+.two-columns > .side { --gap: 2rem }
+@media (width < 56rem) { .two-columns, .two-columns.bench { grid-template-columns: minmax(0, 1fr) } }
 
 /* A cube, colored by what it's held for. Each kind also has its own shape, for those who can't tell the colors apart. */
 .cube { display: inline-block; flex: none; width: 1em; height: 1em; border-radius: 2px; box-sizing: border-box }
@@ -25,13 +32,30 @@
 .cube.early { background: repeating-linear-gradient(135deg, var(--warning-mark) 0 3px, var(--warning-soft) 3px 5px); border: 1px solid var(--warning-mark) }
 .cube.spare { background: var(--success-soft); border: 2px solid var(--success-mark) }
 
+/* A test */
+.test { --gap: .75rem; border-inline-start: 4px solid var(--ring) }
+.test.early { border-inline-start-color: var(--warning-mark) }
+.test.canceled { border-inline-start-color: var(--border); background: var(--muted) }
+.reason { overflow-wrap: anywhere }
+.results { display: grid; grid-template-columns: repeat(auto-fill, minmax(8.25rem, 1fr)); gap: .5rem; list-style: none; margin: 0; padding: 0 }
+.results li { position: relative; display: grid; align-content: start; margin: 0; padding: .5rem .65rem; border-radius: 4px; background: var(--secondary); font-variant-numeric: tabular-nums }
+.results small:not(.warning) { color: var(--muted-foreground) }
+.results strong { font-size: 1.15rem }
+.results .mean { background: var(--selected) }
+.results .reached { background: var(--success-soft); color: var(--success) }
+.results .below { background: var(--destructive-soft); color: var(--destructive) }
+.results .waiting { place-content: center; background: none; border: 1px dashed var(--input) }
+.crush { display: flex; flex-flow: row wrap; align-items: start; gap: .5rem .75rem }
+.crush select { min-width: 4.5rem }
+.crush input[inputmode] { width: 7.5rem }
+.crush > button, .crush > output { margin-top: 1.65rem }
+.crush > output { font-size: 1.15rem; font-weight: 600; line-height: 2.1rem }
+
 /* The tank */
 .search { width: min(20rem, 100%) }
 .legend { --gap: 1rem; color: var(--muted-foreground) }
 .legend > span { display: inline-flex; align-items: center; gap: .35rem }
 .pour { --gap: .75rem }
-.pour h2 a { color: inherit; text-decoration: none }
-.pour h2 a:hover { text-decoration: underline }
 .pour .top { align-items: start; flex-wrap: nowrap }
 .pour .next { margin-top: auto; min-height: 2rem }
 .spares { text-align: center; color: var(--success); line-height: 1.1 }
@@ -41,15 +65,11 @@
 
 /* A pour's page */
 .stats dt { display: flex; align-items: center; gap: .4rem }
-.pour-columns { display: grid; gap: 2rem; grid-template-columns: minmax(0, 3fr) minmax(0, 2fr); align-items: start }
-@media (width < 56rem) { .pour-columns { grid-template-columns: minmax(0, 1fr) } }
-.pour-columns section { border: 0; padding: 0; margin: 0 }
-.pour-columns > .side { --gap: 2rem }
-.pour-columns section, .test { --gap: .75rem }
-.test { border-inline-start: 4px solid var(--ring) }
-.test.early { border-inline-start-color: var(--warning-mark) }
-.test.canceled { border-inline-start-color: var(--border); background: var(--muted) }
-.reason { overflow-wrap: anywhere }
+.cube-grid { display: grid; grid-template-columns: repeat(auto-fill, minmax(4.4rem, 1fr)); gap: .4rem; list-style: none; margin: 0; padding: 0 }
+.cube-grid li { display: grid; place-content: center; aspect-ratio: 1; margin: 0; text-align: center; line-height: 1.3; border: 1px solid var(--border); border-radius: 4px; background: var(--secondary) }
+.cube-grid strong { font-size: 1.2rem }
+.cube-grid .curing { background: var(--selected); border-color: var(--ring); color: var(--primary-text) }
+.cube-grid .written-off { background: none; border: 1px dashed var(--input); color: var(--muted-foreground) }
 .history { list-style: none; margin: 0; padding: 0; display: grid; gap: .75rem }
 .history li { margin: 0; padding-inline-start: .75rem; border-inline-start: 2px solid var(--border) }
 .history p { margin: 0; overflow-wrap: anywhere }

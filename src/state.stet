@@ -1,5 +1,6 @@
 // What the server saves, and the rules that it follows. Rows are held in memory, and each change is
 // synced to a log on disk before the reply is sent.
+import time
 import server/members
 import server/saved_state
 import server/store
@@ -15,10 +16,15 @@ pub type UserName = Text
 // A line in a pour's history.
 pub data Entry { at: Moment, user_id: Text, text: Text }
 
-pub data PourIndexes { is_open: store.Index<Bool> }
+pub data PourIndexes { is_open: store.Index<Bool>, crushed_on: store.Index<time.Date> }
 
 pub PourIndexes is store.Indexes<Int, Pour> {
-  fn add_keys(edit self, _number: Int, saved: Pour) { @is_open.add(saved.is_open()) }
+  fn add_keys(edit self, _number: Int, saved: Pour) {
+    @is_open.add(saved.is_open())
+    for cube in saved.cubes {
+      if cube is :crushed(crushing) { @crushed_on.add(saved.day_at(crushing.age)) }
+    }
+  }
 }
 
 // Everyone who is signed in may see all of these rows.

@@ -3,9 +3,11 @@
 import calls { CallError }
 import router
 import site
+import ../../src/account
 import ./layout { Layout }
 import ./shell { Shell }
 import ./account_screen
+import ./bench_screen
 import ./mix_screens
 import ./new_pour_screen
 import ./people_screen
@@ -17,8 +19,13 @@ import ./tank_screen
 
 const config = site.Config {}
 
+// Each person starts at the screen that their day depends on.
 view Home() at "/" in Shell {
-  task go_on { router.replace("/tank") }
+  live me = await Server.account.me()
+
+  task go_on {
+    router.replace(if @me.jobs.has(:enter_results) { "/today" } else { "/tank" })
+  }
 }
 
 // This takes a screen's place if there's no such address, or if a query that the screen awaits is

@@ -4,11 +4,10 @@ import ../../share/words
 import ../../src/account
 import ../../src/calendar
 import ../../src/pours { HistoryLine }
-import ../../src/shown { Counts, ShownPour, ShownTest }
-import ./cancel_form { CancelButton }
+import ../../src/shown { Counts, ShownCube, ShownPour }
 import ./early_test_form { AskButton }
 import ./shell { Shell }
-import ./test_parts { Reasons, StatusBadge, Terms }
+import ./test_card { TestCard }
 
 view PourScreen(number: Int) at "/pours/{number}" in Shell {
   live me = await Server.account.me()
@@ -22,12 +21,13 @@ view PourScreen(number: Int) at "/pours/{number}" in Shell {
     if @me.jobs.has(:ask_early) { <AskButton pour={@pour} class="primary"/> }
   </header>
   <Figures counts={@pour.counts}/>
-  <div class="pour-columns">
+  <div class="two-columns">
     <section class="stack">
       <h2>"Tests"</h2>
-      for test in @pour.tests { <TestCard pour={@pour} test={test}/> }
+      for test in @pour.tests { <TestCard pour={@pour} test={test} jobs={@me.jobs}/> }
     </section>
     <div class="stack side">
+      <section class="stack"><h2>"Cubes"</h2><Cubes cubes={@pour.cubes}/></section>
       <History lines={@history} time_zone={@site_day.time_zone else "UTC"}/>
     </div>
   </div>
@@ -55,19 +55,20 @@ view Figures(counts: Counts) {
   </dl>
 }
 
-view TestCard(pour: ShownPour, test: ShownTest) {
-  <article
-    class="card stack test"
-    class.early={test.request is not none}
-    class.canceled={test.status is :canceled}
-  >
-    <div class="row">
-      <div class="grow"><h3>{test_parts.name_of(test)}</h3><Terms test={test}/></div>
-      <CancelButton pour={pour} test={test}/>
-      <StatusBadge pour={pour} test={test}/>
-    </div>
-    <Reasons test={test}/>
-  </article>
+view Cubes(cubes: List<ShownCube>) {
+  <ul class="cube-grid">
+    for cube in cubes {
+      match cube.state {
+        :curing => <li class="curing"><strong>{cube.number}</strong><small>" in tank"</small></li>
+        :crushed(strength) => <li>
+          <strong>{cube.number}</strong><small>" {strength} MPa"</small>
+        </li>
+        :written_off(_) => <li class="written-off">
+          <strong>{cube.number}</strong><small>" written off"</small>
+        </li>
+      }
+    }
+  </ul>
 }
 
 view History(lines: List<HistoryLine>, time_zone: Str) {

@@ -27,6 +27,7 @@ pub view Shell(children: view()) in Layout {
     <header>
       <a class="brand" href="/"><Icon name={icons.boxes} class="logo"/>"Curing Tank"</a>
       <nav>
+        <NavLink section="today"><Icon name={icons.hammer}/>"Today"</NavLink>
         <NavLink section="tank"><Icon name={icons.waves}/>"Tank"</NavLink>
         <NavLink section="mixes"><Icon name={icons.flask_conical}/>"Mixes"</NavLink>
         if @me.role is :chief {

@@ -8,7 +8,7 @@ import ../../src/pours
 import ../../src/shown { Counts, ShownPour }
 import ./early_test_form { AskButton }
 import ./shell { Shell }
-import ./test_parts { StatusBadge }
+import ./test_parts { PourLink, StatusBadge }
 
 view TankScreen(edit search: Text = "") at "/tank" in Shell {
   live me = await Server.account.me()
@@ -70,11 +70,7 @@ view PourCard(pour: ShownPour, may_ask: Bool) {
   <article class="card stack pour">
     <div class="row top">
       <div class="grow">
-        <h2>
-          <a href="/pours/{pour.number}">
-            <span class="mark">{words.pour_mark(pour.number)}</span> " {pour.description.element}"
-          </a>
-        </h2>
+        <h2><PourLink pour={pour}/></h2>
         <p class="muted">
           "{pour.mix_name} · cast {locale.date(pour.cast_on, :month_and_day)} · {words.days(pour.age)} old"
         </p>

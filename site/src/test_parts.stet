@@ -5,6 +5,12 @@ import ../../src/shown { ShownPour, ShownTest }
 
 pub fn name_of(test: ShownTest) -> Text { words.test_name(test.age, test.request is not none) }
 
+pub view PourLink(pour: ShownPour) {
+  <a class="pour-link" href="/pours/{pour.number}">
+    <span class="mark">{words.pour_mark(pour.number)}</span> " {pour.description.element}"
+  </a>
+}
+
 pub view Terms(test: ShownTest) {
   <p class="muted terms">
     "{locale.date(test.due, :month_and_day)} · {words.cubes(test.cubes)}"

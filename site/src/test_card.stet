@@ -1,0 +1,64 @@
+// A test with its results, and whatever this person may do about it.
+import ../../share/words
+import ../../src/access { Job }
+import ../../src/shown { ShownPour, ShownResult, ShownTest }
+import ./cancel_form { CancelButton }
+import ./crush_form { CrushForm }
+import ./test_parts { PourLink, Reasons, StatusBadge, Terms }
+
+// `names_pour` is for a list that has the tests of several pours.
+pub view TestCard(pour: ShownPour, test: ShownTest, jobs: List<Job>, names_pour: Bool = false) {
+  <article
+    class="card stack test"
+    class.early={test.request is not none}
+    class.canceled={test.status is :canceled}
+  >
+    <div class="row">
+      <div class="grow">
+        <h3>
+          if names_pour { <PourLink pour={pour}/> " · " }
+          {test_parts.name_of(test)}
+        </h3>
+        <Terms test={test}/>
+      </div>
+      <CancelButton pour={pour} test={test}/>
+      <StatusBadge pour={pour} test={test}/>
+    </div>
+    <Reasons test={test}/>
+    if not test.results.is_empty() { <Results test={test}/> }
+    if test.status is :due | :overdue {
+      if pour.counts.in_tank == 0 {
+        <p class="danger">"No cubes are left for this test. The lab chief can cancel it."</p>
+      } else if jobs.has(:enter_results) {
+        <CrushForm pour={pour} test={test}/>
+      }
+    }
+  </article>
+}
+
+view Results(test: ShownTest) {
+  <ul class="results">
+    for result in test.results { <ResultTile test={test} result={result}/> }
+    if test.status is :finished(outcome) {
+      <li class="mean {outcome.verdict.name}">
+        <small>"Mean "</small><strong>"{outcome.mean} MPa"</strong>
+      </li>
+    } else if test.to_crush > 0 {
+      <li class="waiting"><small>"{test.to_crush} more to crush"</small></li>
+    }
+  </ul>
+  if test.status is :finished(outcome) and outcome.is_scattered {
+    <p class="warning">"These results are scattered by more than 15% of their mean."</p>
+  }
+}
+
+view ResultTile(test: ShownTest, result: ShownResult) {
+  <li>
+    <small>"Cube {result.cube} "</small>
+    <strong>"{result.strength} MPa "</strong>
+    <small>"{result.load} kN · {result.entered_by}"</small>
+    if result.age != test.age {
+      <small class="warning">" Late, at {words.days(result.age)}"</small>
+    }
+  </li>
+}

@@ -1,0 +1,48 @@
+// Tests from across the pours, as each person's list of what's coming.
+import time
+import server/backend { Now, User }
+import ./shown { ShownPour, ShownTest, Viewer }
+import ./state { State }
+
+pub data Item { pour: ShownPour, test: ShownTest }
+
+pub data Day { key date: time.Date, cubes: Int, pours: List<Int> }
+
+// `today` has the tests that are due or overdue, oldest first. Those that were finished today stay
+// in their places, so that nothing moves under a technician's hand.
+pub data Bench { date: time.Date, today: List<Item>, week: List<Day> }
+
+export query bench(user: User, db: State, now: Now) -> Bench {
+  viewer = Viewer(db, user, now)
+  open = db.pours.all_with_key(it => it.is_open, true).keys()
+  crushed = db.pours.all_with_key(it => it.crushed_on, viewer.today).keys()
+  all = items(db, viewer, open + crushed.filter(number => not open.has(number)))
+
+  week = List.filled_by(7, i => day_ahead(all, viewer.today.plus_days(i + 1) else never))
+  Bench { date: viewer.today, today: all.filter(is_for_today), week }
+}
+
+fn is_for_today(item: Item) -> Bool {
+  item.test.status is :due | :overdue or item.test.results.any(it => it.age == item.pour.age)
+}
+
+fn day_ahead(all: [Item], date: time.Date) -> Day {
+  due = all.filter(item => item.test.due == date and item.test.to_crush > 0)
+  var pours = List<Int>()
+  for item in due {
+    if not pours.has(item.pour.number) { pours.push(item.pour.number) }
+  }
+
+  Day { date, cubes: due.sum(item => item.test.to_crush), pours }
+}
+
+// All the tests of these pours, in the order that they're due.
+fn items(db: State, viewer: Viewer, numbers: [Int]) -> List<Item> {
+  var found = List<Item>()
+  for (number, saved) in db.pours.get_all(numbers) {
+    pour = viewer.show(db, number, saved)
+    for test in pour.tests { found.push(Item { pour, test }) }
+  }
+
+  found.sorted_by(item => (item.test.due, item.pour.number))
+}

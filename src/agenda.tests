@@ -1,0 +1,124 @@
+import test_tabs { BrowserTab, css }
+import server/scenarios
+import server/scenarios { becomes_true, wait }
+import ./main { play }
+import ./pours { crew, figures }
+import ./results { crush }
+import ./schedule { ask, cancel_test }
+
+with scenarios
+
+fn enter_load(tab: BrowserTab, load: Str) {
+  tab.type("Load (kN)", load)
+  tab.click("Save")
+}
+
+test "the lab's list has what's due or overdue, and the week ahead" with test_tabs {
+  play(() => {
+    site = crew()
+    (due, late, young) =
+      (site.cast("Pier 1", age: 7), site.cast("Pier 2", age: 9), site.cast("Pier 3", age: 0))
+    site.ann.send(ask(due, 1, on_day: 0))
+    site.ann.send(ask(due, 2, on_day: 7))
+    site.ann.send(ask(young, 3, on_day: 1))
+    site.ann.send(ask(late, 1, on_day: 0))
+    site.ann.send(ask(late, 1, on_day: 2))
+    for index in [2, 3] { site.ann.send(cancel_test(late, index, 1)) }
+    site.tom.send(crush(late, 0, 1, 900))
+
+    tab = site.tom.open_tab("/")
+    expect tab.address() == "/today" and figures(tab) == "4 1 1"
+    expect tab.texts(css(".test h3")) == [
+      "P-002 Pier 2 · 7-day test",
+      "P-001 Pier 1 · 7-day test",
+      "P-001 Pier 1 · 7-day early test",
+    ]
+    expect tab.texts(css(".week li")) == [
+      "Tue, Mar 2 P-003 3 cubes",
+      "Wed, Mar 3 None",
+      "Thu, Mar 4 None",
+      "Fri, Mar 5 None",
+      "Sat, Mar 6 None",
+      "Sun, Mar 7 None",
+      "Mon, Mar 8 P-001 P-003 4 cubes",
+    ]
+    expect site.ann.open_tab("/today").count(css("form")) == 0
+  })
+}
+
+test "a technician crushes a test's cubes, and sees their strengths and mean" with test_tabs {
+  play(() => {
+    site = crew()
+    number = site.cast(age: 28, cubes: 5)
+    site.chief.send(cancel_test(number, 0, 2))
+    tab = site.tom.open_tab("/today")
+    tab.type("Cube", "4")
+    tab.type("Load (kN)", "1170")
+    expect tab.texts(css("output")) == ["52.0 MPa"]
+    tab.click("Save")
+    expect tab.value("Cube") == "1" and tab.value("Load (kN)") == "" and figures(tab) == "2 0 1"
+
+    enter_load(tab, "11250")
+    expect tab.is_visible("Enter a load from 0.1 to 5,000 kN.")
+    enter_load(tab, "1125")
+    enter_load(tab, "990")
+    expect tab.texts(css(".results li")) == [
+      "Cube 1 50.0 MPa 1125.0 kN · Tom",
+      "Cube 2 44.0 MPa 990.0 kN · Tom",
+      "Cube 4 52.0 MPa 1170.0 kN · Tom",
+      "Mean 48.6 MPa",
+    ]
+    expect tab.is_visible("Below target") and tab.has_text(css(".test"), "scattered")
+
+    tab.click("P-001 Pier 4")
+    expect figures(tab) == "2 0 0 2"
+    expect tab.texts(css(".cube-grid li"))
+      == ["1 50.0 MPa", "2 44.0 MPa", "3 in tank", "4 52.0 MPa", "5 in tank"]
+  })
+}
+
+test "a load isn't moved to another cube when someone else takes the one it's for" with test_tabs {
+  play(() => {
+    site = crew()
+    number = site.cast(age: 7)
+    tab = site.tom.open_tab("/today")
+    tab.type("Load (kN)", "800")
+    site.chief.send(crush(number, 0, 1, 800))
+    expect becomes_true(15s, () => tab.is_visible("1 more to crush"))
+    tab.click("Save")
+    expect tab.is_visible("Cube 1 has already been crushed.") and site.read().counts.in_tank == 7
+  })
+}
+
+test "an overdue cube is marked as late, unless it was crushed on time and noted on paper"
+    with test_tabs {
+  play(() => {
+    site = crew()
+    _ = site.cast(age: 9)
+    tab = site.tom.open_tab("/today")
+    enter_load(tab, "900")
+    tab.type("Crushed on, if not today", "2027-02-26")
+    enter_load(tab, "900")
+    expect tab.is_visible("The test wasn't due by then.")
+    tab.type("Crushed on, if not today", "2027-02-27")
+    tab.click("Save")
+    expect tab.texts(css(".results li"))[..2]
+      == ["Cube 1 40.0 MPa 900.0 kN · Tom Late, at 9 days", "Cube 2 40.0 MPa 900.0 kN · Tom"]
+  })
+}
+
+test "a list that's left open overnight drops what's finished, and gets the new day's"
+    with test_tabs {
+  play(() => {
+    site = crew()
+    (first, _) = (site.cast("Pier 1", age: 28, cubes: 5), site.cast("Pier 2", age: 6))
+    for cube in 1..=5 {
+      site.tom.send(crush(first, if cube <= 2 { 0 } else { 1 }, cube, 1200))
+    }
+
+    tab = site.tom.open_tab("/today")
+    expect figures(tab) == "0 0 5"
+    wait(15h + 2m)
+    expect figures(tab) == "2 0 0" and tab.texts(css(".test h3")) == ["P-002 Pier 2 · 7-day test"]
+  })
+}
