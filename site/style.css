@@ -45,6 +45,7 @@
 .results .reached { background: var(--success-soft); color: var(--success) }
 .results .below { background: var(--destructive-soft); color: var(--destructive) }
 .results .waiting { place-content: center; background: none; border: 1px dashed var(--input) }
+.results .correct { position: absolute; inset-block-start: 0; inset-inline-end: 0 }
 .crush { display: flex; flex-flow: row wrap; align-items: start; gap: .5rem .75rem }
 .crush select { min-width: 4.5rem }
 .crush input[inputmode] { width: 7.5rem }

@@ -7,7 +7,7 @@ import ./main { play }
 import ./mixes { deck_mix }
 import ./people { invited }
 import ./pours { new_pour }
-import ./results { crush }
+import ./results { correction, crush }
 import ./schedule { ask, cancel_test }
 
 // The whole site shares one register, so this checks the roles. It finds each export by itself.
@@ -61,6 +61,7 @@ fn set_up_users(name: Str) -> Customer {
   for _ in 0..2 { engineer.send(ask(number, cubes: 1)) }
   engineer.send(cancel_test(number, index: 2, to_crush: 1))
   technician.send(crush(number, index: 0, cube: 1, load: 800))
+  technician.send(correction(number, cube: 1, from: 800, to: 810))
 
   Customer {
     people: [copy chief, copy technician, copy engineer],

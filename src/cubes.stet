@@ -1,5 +1,6 @@
 // What happens to a cube. Each function takes the number that's written on it, which starts at 1.
 import calls
+import ../share/units { Load }
 import ./booking
 import ./pour { Crushing, Cube, Pour }
 
@@ -28,6 +29,22 @@ pub fn crush(edit changed: Pour, number: Int, crushing: Crushing, age_today: Int
 
   changed.cubes[number - 1] = :crushed(crushing)
   changed.tests[crushing.test].crushed += 1
+}
+
+pub fn crushing_of(owner: Pour, number: Int) -> Crushing {
+  :crushed(crushing) =
+    cube_at(owner, number) else fail calls.invalid("Cube {number} has no result.")
+  crushing
+}
+
+pub fn correct(edit changed: Pour, number: Int, load: Load, user_id: Str) {
+  first = crushing_of(changed, number)
+  if load == first.load {
+    fail calls.invalid("That's the load that it has now.", field: "load")
+  }
+
+  changed.cubes[number - 1] =
+    :crushed(Crushing { ..first, load, entered_by: user_id, is_corrected: true })
 }
 
 fn cube_at(owner: Pour, number: Int) -> Cube {

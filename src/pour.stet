@@ -14,7 +14,7 @@ pub type Ticket = Text where it.char_count() <= 40, "Enter up to 40 characters."
 pub data Description { element: Phrase, ticket: Ticket = "" }
 
 // `test` is a position in the pour's tests, and `age` is the pour's on the day of crushing.
-pub data Crushing { test: Int, age: Int, load: Load, entered_by: Text }
+pub data Crushing { test: Int, age: Int, load: Load, entered_by: Text, is_corrected: Bool = false }
 
 // A cube has one state, and so one result at most.
 pub type Cube = curing | crushed(Crushing) | written_off(reason: Text)

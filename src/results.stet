@@ -1,11 +1,12 @@
-// Entering the load at which a cube failed.
+// Entering the load at which a cube failed, and correcting it.
+import calls { Seen }
 import time
 import server/backend { Tx }
 import ../share/units { Load }
 import ./access
 import ./calendar
 import ./cubes
-import ./pour { Crushing }
+import ./pour { Crushing, Phrase }
 import ./state { State }
 
 // `day` is for a load that was noted on paper. Without it, the cube was crushed today.
@@ -27,4 +28,26 @@ export mutation enter(
   strength = units.strength(load, changed.cube_size)
   text = "Crushed cube {cube} for the {changed.tests[index].name()}: {load} kN, {strength} MPa."
   db.save_pour(edit tx, number, changed, text)
+}
+
+// `seen` is the load that the person is correcting, so that they don't undo another's correction.
+export mutation correct(
+  edit db: State,
+  edit tx: Tx,
+  number: Int,
+  cube: Int,
+  seen: Seen<Load>,
+  load: Load,
+  reason: Phrase,
+) {
+  var changed = access.pour_to_change(db, tx.role, :enter_results, number)
+  old_load = cubes.crushing_of(changed, cube).load
+  seen.check_unchanged(old_load, message: "Someone else has just corrected this result.")
+  cubes.correct(edit changed, cube, load, tx.user_id)
+  db.save_pour(
+    edit tx,
+    number,
+    changed,
+    "Corrected cube {cube} from {old_load} to {load} kN: {reason}",
+  )
 }

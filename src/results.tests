@@ -1,5 +1,6 @@
 import calls { ExportCall }
 import tasks
+import test_tabs { css }
 import server/scenarios
 import ./main { play }
 import ./people { invited }
@@ -56,5 +57,47 @@ test "a test that the lab has begun is only canceled by someone who has seen tha
       and e.message == "The lab has just crushed a cube for this test."
     site.ann.send(cancel_test(number, 2, to_crush: 2))
     expect site.read().counts.spare == 2 and site.read().tests[0].results[0].strength == 20
+  })
+}
+
+pub fn correction(number: Int, cube: Int, from: Load, to: Load) -> ExportCall<()> {
+  Server.results.correct(number, cube, Seen.of(from), to, "Mistyped")
+}
+
+test "the lab corrects a load, which changes the mean and is kept in the history" with test_tabs {
+  play(() => {
+    site = crew()
+    number = site.cast(age: 7)
+    site.tom.send(crush(number, 0, 1, 900))
+    site.chief.send(crush(number, 0, 2, 90))
+    tab = site.tom.open_tab("/pours/1")
+    tab.click("Correct cube 2 of P-001")
+    tab.type("Right load (kN)", "945")
+    tab.type("Reason", "A digit was missed")
+    tab.click("Correct it")
+
+    theirs = site.ann.open_tab("/pours/1")
+    expect theirs.texts(css(".results li"))[1..]
+      == ["Cube 2 42.0 MPa 945.0 kN · Tom Corrected", "Mean 41.0 MPa"]
+    expect theirs.texts(css(".history p"))[..2] == [
+      "Corrected cube 2 from 90.0 to 945.0 kN: A digit was missed",
+      "Crushed cube 2 for the 7-day test: 90.0 kN, 4.0 MPa.",
+    ]
+    expect not theirs.is_visible("Correct cube 2 of P-001")
+  })
+}
+
+test "a correction is refused from an engineer, for an uncrushed cube, or over another" {
+  play(() => {
+    site = crew()
+    number = site.cast(age: 7)
+    site.tom.send(crush(number, 0, 1, 900))
+    expect site.ann.send(correction(number, 1, 900, 999)) fails e and e.kind is :forbidden
+    expect site.tom.send(correction(number, 2, 900, 999)) fails e
+      and e.message == "Cube 2 has no result."
+    site.chief.send(correction(number, 1, 900, 910))
+    expect site.tom.send(correction(number, 1, 900, 920)) fails e
+      and e.message == "Someone else has just corrected this result."
+    expect site.read().tests[0].results[0].load == 910
   })
 }

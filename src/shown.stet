@@ -11,7 +11,14 @@ import ./verdict { Outcome }
 
 pub type TestStatus = upcoming | due | overdue | finished(Outcome) | canceled
 
-pub data ShownResult { key cube: Int, load: Load, strength: Strength, age: Int, entered_by: Text }
+pub data ShownResult {
+  key cube: Int,
+  load: Load,
+  strength: Strength,
+  age: Int,
+  entered_by: Text,
+  is_corrected: Bool,
+}
 
 pub type CubeState = curing | crushed(Strength) | written_off(reason: Text)
 pub data ShownCube { key number: Int, state: CubeState }
@@ -122,6 +129,7 @@ fn results_of(db: State, saved: Pour, index: Int) -> List<ShownResult> {
       strength: units.strength(crushing.load, saved.cube_size),
       age: crushing.age,
       entered_by: account.name_of(db, crushing.entered_by),
+      is_corrected: crushing.is_corrected,
     })
   }
 

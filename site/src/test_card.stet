@@ -3,6 +3,7 @@ import ../../share/words
 import ../../src/access { Job }
 import ../../src/shown { ShownPour, ShownResult, ShownTest }
 import ./cancel_form { CancelButton }
+import ./correction_form { CorrectButton }
 import ./crush_form { CrushForm }
 import ./test_parts { PourLink, Reasons, StatusBadge, Terms }
 
@@ -25,7 +26,9 @@ pub view TestCard(pour: ShownPour, test: ShownTest, jobs: List<Job>, names_pour:
       <StatusBadge pour={pour} test={test}/>
     </div>
     <Reasons test={test}/>
-    if not test.results.is_empty() { <Results test={test}/> }
+    if not test.results.is_empty() {
+      <Results number={pour.number} test={test} may_correct={jobs.has(:enter_results)}/>
+    }
     if test.status is :due | :overdue {
       if pour.counts.in_tank == 0 {
         <p class="danger">"No cubes are left for this test. The lab chief can cancel it."</p>
@@ -36,9 +39,14 @@ pub view TestCard(pour: ShownPour, test: ShownTest, jobs: List<Job>, names_pour:
   </article>
 }
 
-view Results(test: ShownTest) {
+view Results(number: Int, test: ShownTest, may_correct: Bool) {
   <ul class="results">
-    for result in test.results { <ResultTile test={test} result={result}/> }
+    for result in test.results {
+      <li>
+        <Reading test={test} result={result}/>
+        if may_correct { <CorrectButton number={number} result={result}/> }
+      </li>
+    }
     if test.status is :finished(outcome) {
       <li class="mean {outcome.verdict.name}">
         <small>"Mean "</small><strong>"{outcome.mean} MPa"</strong>
@@ -52,13 +60,12 @@ view Results(test: ShownTest) {
   }
 }
 
-view ResultTile(test: ShownTest, result: ShownResult) {
-  <li>
-    <small>"Cube {result.cube} "</small>
-    <strong>"{result.strength} MPa "</strong>
-    <small>"{result.load} kN · {result.entered_by}"</small>
-    if result.age != test.age {
-      <small class="warning">" Late, at {words.days(result.age)}"</small>
-    }
-  </li>
+view Reading(test: ShownTest, result: ShownResult) {
+  <small>"Cube {result.cube} "</small>
+  <strong>"{result.strength} MPa "</strong>
+  <small>"{result.load} kN · {result.entered_by}"</small>
+  if result.age != test.age {
+    <small class="warning">" Late, at {words.days(result.age)}"</small>
+  }
+  if result.is_corrected { <small class="warning">" Corrected"</small> }
 }
