@@ -30,6 +30,7 @@
 .cube { display: inline-block; flex: none; width: 1em; height: 1em; border-radius: 2px; box-sizing: border-box }
 .cube.required { background: var(--ring) }
 .cube.early { background: repeating-linear-gradient(135deg, var(--warning-mark) 0 3px, var(--warning-soft) 3px 5px); border: 1px solid var(--warning-mark) }
+.cube.missing { border: 2px dashed var(--destructive) }
 .cube.spare { background: var(--success-soft); border: 2px solid var(--success-mark) }
 
 /* A test */
@@ -61,6 +62,7 @@
 .pour .next { margin-top: auto; min-height: 2rem }
 .spares { text-align: center; color: var(--success); line-height: 1.1 }
 .spares strong { display: block; font-size: 1.9rem }
+.spares.short { color: var(--destructive) }
 .spares.none { color: var(--muted-foreground) }
 .rack { display: flex; flex-wrap: wrap; gap: .3rem; min-height: 2.7rem; padding: .75rem .6rem .6rem; font-size: 1.3rem; border-radius: 0 0 var(--radius) var(--radius); border-top: 2px solid color-mix(in srgb, var(--ring) 35%, transparent); background: var(--selected) }
 
@@ -71,6 +73,8 @@
 .cube-grid strong { font-size: 1.2rem }
 .cube-grid .curing { background: var(--selected); border-color: var(--ring); color: var(--primary-text) }
 .cube-grid .written-off { background: none; border: 1px dashed var(--input); color: var(--muted-foreground) }
+.loss p { margin: 0 }
+.ticks { display: grid; grid-template-columns: repeat(auto-fill, minmax(6rem, 1fr)); gap: .6rem }
 .history { list-style: none; margin: 0; padding: 0; display: grid; gap: .75rem }
 .history li { margin: 0; padding-inline-start: .75rem; border-inline-start: 2px solid var(--border) }
 .history p { margin: 0; overflow-wrap: anywhere }

@@ -3,6 +3,7 @@ import server/scenarios { anonymous }
 import server/two_worlds
 import ./account { signed_in }
 import ./calendar
+import ./losses
 import ./main { play }
 import ./mixes { deck_mix }
 import ./people { invited }
@@ -35,6 +36,7 @@ test "only the chief can tell what someone's email address is" with scenarios {
     for outsider in [bo, anonymous()] {
       _ = outsider.post_call(Server.mixes.update(mix_id, calls.Edit.of(deck_mix(), deck_mix("B"))))
       _ = outsider.post_call(ask(number, cubes: 1))
+      _ = outsider.post_call(correction(number, cube: 1, from: 800, to: 810))
     }
   })
 }
@@ -47,7 +49,7 @@ const reads = """
   """
 
 const for_engineers = "/_calls/schedule/ask_early /_calls/schedule/cancel"
-const for_technicians = "/_calls/pours/register /_calls/results/*"
+const for_technicians = "/_calls/pours/register /_calls/results/* /_calls/losses/*"
 
 // This is called for each of two names, on one server.
 fn set_up_users(name: Str) -> Customer {
@@ -62,6 +64,8 @@ fn set_up_users(name: Str) -> Customer {
   engineer.send(cancel_test(number, index: 2, to_crush: 1))
   technician.send(crush(number, index: 0, cube: 1, load: 800))
   technician.send(correction(number, cube: 1, from: 800, to: 810))
+  technician.send(Server.losses.write_off(number, [8, 9], "Dropped"))
+  technician.send(Server.losses.put_back(number, 8))
 
   Customer {
     people: [copy chief, copy technician, copy engineer],

@@ -56,6 +56,22 @@ pub fn cancel(edit booked: Pour, index: Int, reason: Str) {
   booked.tests[index].cancel_reason = reason
 }
 
+const withdrawal_reason = "Too few cubes were left after a loss."
+
+// Cancels early tests, newest first, until the tank has enough for the tests that remain.
+pub fn withdraw_uncovered(edit booked: Pour) {
+  claim booked.spare() >= 0 or booked.held_for_early() == 0
+  claim booked.held_for_required() == (old booked).held_for_required()
+  claim if (old booked).spare() >= 0 { booked == old booked }
+
+  for index in reverse 0..booked.tests.size {
+    test = booked.tests[index]
+    if booked.spare() < 0 and test.is_early() and test.to_crush() > 0 {
+      booked.tests[index].cancel_reason = withdrawal_reason
+    }
+  }
+}
+
 pub fn check_waiting(test: Test) {
   if test.cancel_reason is some(reason) {
     fail calls.invalid("That test has been canceled: {reason}")

@@ -47,6 +47,22 @@ pub fn correct(edit changed: Pour, number: Int, load: Load, user_id: Str) {
     :crushed(Crushing { ..first, load, entered_by: user_id, is_corrected: true })
 }
 
+// Takes a lost, damaged or unwanted cube out of the tank. If it wasn't a spare, early tests give
+// way.
+pub fn write_off(edit changed: Pour, number: Int, reason: Str) {
+  check_curing(changed, number)
+  changed.cubes[number - 1] = :written_off(reason)
+  booking.withdraw_uncovered(edit changed)
+}
+
+pub fn put_back(edit changed: Pour, number: Int) {
+  if cube_at(changed, number) is not :written_off(_) {
+    fail calls.invalid("Cube {number} isn't written off.")
+  }
+
+  changed.cubes[number - 1] = :curing
+}
+
 fn cube_at(owner: Pour, number: Int) -> Cube {
   if not (1 <= number <= owner.cubes.size) { fail calls.not_found("This pour has no such cube.") }
   owner.cubes[number - 1]

@@ -5,6 +5,7 @@ import ./account
 import ./account_mail
 import ./agenda
 import ./calendar
+import ./losses
 import ./mixes
 import ./people
 import ./pours
@@ -25,6 +26,7 @@ pub fn add(edit router: backend.Router) {
   account.add_routes(edit router)
   agenda.add_routes(edit router)
   calendar.add_routes(edit router)
+  losses.add_routes(edit router)
   mixes.add_routes(edit router)
   people.add_routes(edit router)
   pours.add_routes(edit router)

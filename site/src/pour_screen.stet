@@ -4,7 +4,8 @@ import ../../share/words
 import ../../src/account
 import ../../src/calendar
 import ../../src/pours { HistoryLine }
-import ../../src/shown { Counts, ShownCube, ShownPour }
+import ../../src/shown { Counts, ShownPour }
+import ./cube_grid { CubeGrid }
 import ./early_test_form { AskButton }
 import ./shell { Shell }
 import ./test_card { TestCard }
@@ -20,6 +21,11 @@ view PourScreen(number: Int) at "/pours/{number}" in Shell {
     <Heading pour={@pour}/>
     if @me.jobs.has(:ask_early) { <AskButton pour={@pour} class="primary"/> }
   </header>
+  if @pour.counts.short > 0 {
+    <p class="alert danger">
+      "This pour is {words.cubes(@pour.counts.short)} short of its required tests. The lab chief decides which goes without."
+    </p>
+  }
   <Figures counts={@pour.counts}/>
   <div class="two-columns">
     <section class="stack">
@@ -27,7 +33,7 @@ view PourScreen(number: Int) at "/pours/{number}" in Shell {
       for test in @pour.tests { <TestCard pour={@pour} test={test} jobs={@me.jobs}/> }
     </section>
     <div class="stack side">
-      <section class="stack"><h2>"Cubes"</h2><Cubes cubes={@pour.cubes}/></section>
+      <CubeGrid pour={@pour} may_handle={@me.jobs.has(:handle_cubes)}/>
       <History lines={@history} time_zone={@site_day.time_zone else "UTC"}/>
     </div>
   </div>
@@ -53,22 +59,6 @@ view Figures(counts: Counts) {
     <div><dt><span class="cube early"></span>"For early tests"</dt><dd>{counts.early}</dd></div>
     <div><dt><span class="cube spare"></span>"Spare"</dt><dd>{counts.spare}</dd></div>
   </dl>
-}
-
-view Cubes(cubes: List<ShownCube>) {
-  <ul class="cube-grid">
-    for cube in cubes {
-      match cube.state {
-        :curing => <li class="curing"><strong>{cube.number}</strong><small>" in tank"</small></li>
-        :crushed(strength) => <li>
-          <strong>{cube.number}</strong><small>" {strength} MPa"</small>
-        </li>
-        :written_off(_) => <li class="written-off">
-          <strong>{cube.number}</strong><small>" written off"</small>
-        </li>
-      }
-    }
-  </ul>
 }
 
 view History(lines: List<HistoryLine>, time_zone: Str) {

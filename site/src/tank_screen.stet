@@ -75,9 +75,13 @@ view PourCard(pour: ShownPour, may_ask: Bool) {
           "{pour.mix_name} · cast {locale.date(pour.cast_on, :month_and_day)} · {words.days(pour.age)} old"
         </p>
       </div>
-      <p class="spares" class.none={pour.counts.spare == 0}>
-        <strong>{pour.counts.spare}</strong> " spare"
-      </p>
+      if pour.counts.short > 0 {
+        <p class="spares short"><strong>{pour.counts.short}</strong> " short"</p>
+      } else {
+        <p class="spares" class.none={pour.counts.spare == 0}>
+          <strong>{pour.counts.spare}</strong> " spare"
+        </p>
+      }
     </div>
     <CubeRack counts={pour.counts}/>
     <div class="row next">
@@ -92,7 +96,7 @@ view PourCard(pour: ShownPour, may_ask: Bool) {
   </article>
 }
 
-// Draws each cube that's in the tank.
+// Draws each cube that's in the tank, and a gap for each that's missing.
 view CubeRack(counts: Counts) {
   <div
     class="rack"
@@ -100,6 +104,7 @@ view CubeRack(counts: Counts) {
     aria-label="{counts.required} for required tests, {counts.early} for early tests, {counts.spare} spare"
   >
     for _i in 0..counts.required - counts.short { <span class="cube required"></span> }
+    for _i in 0..counts.short { <span class="cube missing"></span> }
     for _i in 0..counts.early { <span class="cube early"></span> }
     for _i in 0..counts.spare { <span class="cube spare"></span> }
   </div>

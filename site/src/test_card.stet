@@ -33,6 +33,11 @@ pub view TestCard(pour: ShownPour, test: ShownTest, jobs: List<Job>, names_pour:
       if pour.counts.in_tank == 0 {
         <p class="danger">"No cubes are left for this test. The lab chief can cancel it."</p>
       } else if jobs.has(:enter_results) {
+        if names_pour and pour.counts.short > 0 {
+          <p class="danger">
+            "This pour is {words.cubes(pour.counts.short)} short, so check with the lab chief first."
+          </p>
+        }
         <CrushForm pour={pour} test={test}/>
       }
     }

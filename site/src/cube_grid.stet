@@ -1,0 +1,97 @@
+// A pour's cubes by number, where the lab writes them off and puts them back.
+import widgets/dialog
+import ../../share/words
+import ../../src/losses
+import ../../src/shown { ShownCube, ShownPour }
+import ./layout { DialogButtons, Field }
+
+pub view CubeGrid(pour: ShownPour, may_handle: Bool) {
+  var is_writing_off = false
+
+  <section class="stack">
+    <div class="row">
+      <h2>"Cubes"</h2>
+      if may_handle and pour.counts.in_tank > 0 {
+        <button class="small end" on.click={@is_writing_off = true}>"Write off cubes"</button>
+      }
+    </div>
+    <ul class="cube-grid">
+      for cube in pour.cubes { <CubeTile cube={cube}/> }
+    </ul>
+    for cube in pour.cubes {
+      :written_off(reason) = cube.state else continue
+      <div class="row loss">
+        <p class="grow muted">"Cube {cube.number}: {reason}"</p>
+        if may_handle {
+          <button
+            class="small ghost"
+            aria-label="Put back cube {cube.number}"
+            on.click={await Server.losses.put_back(pour.number, cube.number)}
+          >
+            "Put back"
+          </button>
+        }
+      </div>
+    }
+  </section>
+  if @is_writing_off {
+    <dialog.Dialog aria-label="Write off cubes" on.close={@is_writing_off = false}>
+      <WriteOffForm pour={pour} on.close={@is_writing_off = false}/>
+    </dialog.Dialog>
+  }
+}
+
+view CubeTile(cube: ShownCube) {
+  <li class.curing={cube.state is :curing} class.written-off={cube.state is :written_off(_)}>
+    <strong>"{cube.number} "</strong>
+    <small>
+      match cube.state {
+        :curing => "in tank"
+        :crushed(strength) => "{strength} MPa"
+        :written_off(_) => "written off"
+      }
+    </small>
+  </li>
+}
+
+view WriteOffForm(pour: ShownPour, on.close) {
+  var ticked: List<Int> = []
+  live curing = pour.cubes.filter(cube => cube.state is :curing).map(cube => cube.number)
+  live chosen = @ticked.filter(number => @curing.has(number))
+
+  fn tick(number: Int, is_ticked: Bool) {
+    @ticked.retain(other => other != number)
+    if is_ticked { @ticked.push(number) }
+  }
+
+  <form
+    on.submit={
+      await Server.losses.write_off(pour.number, @chosen, form)
+      on.close()
+    }
+  >
+    <hgroup>
+      <h2>"Write off cubes of {words.pour_mark(pour.number)}"</h2>
+      <p>"For cubes that are lost, damaged or no longer needed."</p>
+    </hgroup>
+    <fieldset class="ticks" aria-label="Cubes">
+      for number in @curing {
+        <label>
+          <input type="checkbox" checked={@ticked.has(number)} on.change={tick(number, checked)}/>
+          "Cube {number}"
+        </label>
+      }
+    </fieldset>
+    <Field label="Reason" name="reason" required/>
+    if @chosen.size > pour.counts.spare + pour.counts.early {
+      <p class="alert danger">
+        "That leaves too few for the required tests, and none for early ones."
+      </p>
+    } else if @chosen.size > pour.counts.spare {
+      <p class="alert warning">
+        "That's more than the spares, so an early test will be withdrawn."
+      </p>
+    }
+    <DialogButtons accept="Write off" on.close={on.close()}/>
+  </form>
+}

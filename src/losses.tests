@@ -1,0 +1,83 @@
+import tasks
+import test_tabs { css }
+import server/scenarios
+import ./main { play }
+import ./pours { crew, figures }
+import ./results { crush }
+import ./schedule { ask }
+import ./shown
+
+with scenarios
+
+test "a lost spare harms nobody, and the next loss withdraws the newest early test" with test_tabs {
+  play(() => {
+    site = crew()
+    number = site.cast(age: 1, cubes: 9)
+    site.ann.send(ask(number, 1, on_day: 3))
+    site.ann.send(ask(number, 2, on_day: 1))
+    site.tom.send(Server.losses.write_off(number, [9], "Honeycombed"))
+    tab = site.tom.open_tab("/pours/1")
+    expect figures(tab) == "8 5 3 0"
+
+    tab.click("Write off cubes")
+    tab.click("Cube 2")
+    expect tab.is_visible("That's more than the spares, so an early test will be withdrawn.")
+    tab.type("Reason", "Dropped")
+    tab.click("Write off")
+    expect figures(tab) == "7 5 1 1"
+    expect tab.texts(css(".history p"))[0]
+      == "Wrote off cube 2: Dropped (This withdrew the 2-day early test.)"
+    expect tab.texts(css(".loss p")) == ["Cube 2: Dropped", "Cube 9: Honeycombed"]
+
+    tab.click("Put back cube 2")
+    expect figures(tab) == "8 5 1 2"
+  })
+}
+
+test "a pour that's short says so, and grants nothing" with test_tabs {
+  play(() => {
+    site = crew()
+    number = site.cast(age: 7, cubes: 6)
+    site.ann.send(ask(number, 1, on_day: 0))
+    site.tom.send(Server.losses.write_off(number, [1, 2, 3], "Frozen"))
+    expect site.tom.send(crush(number, 2, 4, 500)) fails e and e.message.contains("after a loss")
+    expect site.ann.send(ask(number, 1)) fails e and e.message.contains("no spare cubes")
+
+    tab = site.tom.open_tab("/tank")
+    expect tab.texts(css(".spares")) == ["2 short"]
+    expect tab.count(css(".rack .required")) == 3 and tab.count(css(".rack .missing")) == 2
+    tab.click("Today")
+    expect tab.is_visible("This pour is 2 cubes short, so check with the lab chief first.")
+  })
+}
+
+test "a crushed cube can't be written off or put back, and an engineer can do neither" {
+  play(() => {
+    site = crew()
+    number = site.cast(age: 7)
+    site.tom.send(crush(number, 0, 1, 900))
+    expect site.tom.send(Server.losses.write_off(number, [2, 1], "Too weak")) fails e
+      and e.message == "Cube 1 has already been crushed."
+    expect site.tom.send(Server.losses.put_back(number, 1)) fails e and e.kind is :invalid
+    expect site.ann.send(Server.losses.write_off(number, [2], "Lost")) fails e
+      and e.kind is :forbidden
+    expect site.read().counts.in_tank == 7
+  })
+}
+
+test "if the last spare is asked for just as it's dropped, the required tests keep their cubes" {
+  play(() => {
+    simulate(only: [], () => {
+      site = crew()
+      number = site.cast(cubes: 6)
+      _ = tasks.map_index(2, i => if i == 0 {
+        site.ann.post_call(ask(number, 1))
+      } else {
+        site.tom.post_call(Server.losses.write_off(number, [6], "Dropped"))
+      })
+
+      expect site.read().counts
+        == shown.Counts { in_tank: 5, required: 5, early: 0, spare: 0, short: 0 }
+    })
+  })
+}
