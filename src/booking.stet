@@ -2,6 +2,7 @@
 import calls
 import ../share/units { CubeCount, Target }
 import ../share/words
+import ./mix { Requirement }
 import ./pour { Pour, Request, Test }
 
 // Adds an early test, if the pour has the spares for it.
@@ -37,6 +38,21 @@ pub fn grant_early(
 
   check_spares(booked, cubes)
   booked.tests.push(Test { age, cubes, target, request })
+}
+
+// Adds a required test to a pour that's already in the tank. It needs spares too, so that it never
+// takes an engineer's cubes unnoticed.
+pub fn add_required(edit booked: Pour, wanted: Requirement, age_today: Int) {
+  claim if succeeds {
+    0 <= booked.spare() and booked.spare() == (old booked).spare() - wanted.cubes
+  }
+
+  if wanted.age < age_today {
+    fail calls.invalid("This pour is already {words.days(age_today)} old.", field: "age")
+  }
+
+  check_spares(booked, wanted.cubes)
+  booked.tests.push(Test { age: wanted.age, cubes: wanted.cubes, target: wanted.target })
 }
 
 fn check_spares(booked: Pour, cubes: CubeCount) {

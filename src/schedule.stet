@@ -8,6 +8,7 @@ import ../share/words
 import ./access
 import ./booking
 import ./calendar
+import ./mix { Requirement }
 import ./pour { Phrase, Request }
 import ./state { State }
 
@@ -21,6 +22,13 @@ export mutation ask_early(edit db: State, edit tx: Tx, number: Int, asked: Early
 
   text =
     "Took {words.spare_cubes(asked.cubes)} for an early test at {words.days(age)}: {asked.purpose}"
+  db.save_pour(edit tx, number, changed, text)
+}
+
+export mutation add_required(edit db: State, edit tx: Tx, number: Int, wanted: Requirement) {
+  var changed = access.pour_to_change(db, tx.role, :set_tests, number)
+  booking.add_required(edit changed, wanted, changed.age_on(calendar.today(db, tx.now)))
+  text = "Required another test, of {words.cubes(wanted.cubes)} at {words.days(wanted.age)}."
   db.save_pour(edit tx, number, changed, text)
 }
 

@@ -78,6 +78,16 @@ test "an early test is canceled by its engineer or the chief, and a required one
   })
 }
 
+test "only the chief requires another test, and not for a day that has passed" {
+  play(() => {
+    site = crew()
+    requiring = Server.schedule.add_required(site.cast(age: 15), Requirement { age: 14, cubes: 1 })
+    expect site.ann.send(requiring) fails e and e.kind is :forbidden
+    expect site.tom.send(requiring) fails e and e.kind is :forbidden
+    expect site.chief.send(requiring) fails e and e.message == "This pour is already 15 days old."
+  })
+}
+
 // ## Through the page
 
 test "an engineer asks for an early test, and then cancels it" with test_tabs {
@@ -141,5 +151,23 @@ test "a form that was left open overnight can't ask for yesterday" with test_tab
     wait(16h)
     tab.click("Ask")
     expect tab.is_visible("That day has passed.") and site.read().counts.early == 0
+  })
+}
+
+test "the chief requires a 56-day test, once an early test has freed the cubes for it"
+    with test_tabs {
+  play(() => {
+    site = crew()
+    site.ann.send(ask(site.cast(cubes: 8), 2))
+    tab = site.chief.open_tab("/pours/1")
+    tab.click("Require another test")
+    tab.type("Age (days)", "56")
+    tab.type("Cubes", "3")
+    tab.click("Add the test")
+    expect tab.has_text(css("dialog"), "This pour has only 1 spare cube now.")
+
+    site.ann.send(cancel_test(1, 2, 2))
+    tab.click("Add the test")
+    expect figures(tab) == "8 8 0 0" and tab.is_visible("Apr 25 · 3 cubes")
   })
 }

@@ -7,6 +7,7 @@ import ../../src/pours { HistoryLine }
 import ../../src/shown { Counts, ShownPour }
 import ./cube_grid { CubeGrid }
 import ./early_test_form { AskButton }
+import ./required_test_form { RequireButton }
 import ./shell { Shell }
 import ./test_card { TestCard }
 
@@ -29,7 +30,10 @@ view PourScreen(number: Int) at "/pours/{number}" in Shell {
   <Figures counts={@pour.counts}/>
   <div class="two-columns">
     <section class="stack">
-      <h2>"Tests"</h2>
+      <div class="row">
+        <h2>"Tests"</h2>
+        if @me.jobs.has(:set_tests) { <RequireButton pour={@pour}/> }
+      </div>
       for test in @pour.tests { <TestCard pour={@pour} test={test} jobs={@me.jobs}/> }
     </section>
     <div class="stack side">

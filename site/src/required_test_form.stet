@@ -1,0 +1,38 @@
+// Where the lab chief requires another test of one pour, such as a 56-day test after a low result.
+import widgets/dialog
+import ../../share/words
+import ../../src/schedule
+import ../../src/shown { ShownPour }
+import ./layout { DialogButtons, Field }
+
+pub view RequireButton(pour: ShownPour) {
+  var is_open = false
+
+  if pour.counts.in_tank > 0 {
+    <button class="small end" on.click={@is_open = true}>"Require another test"</button>
+  }
+  if @is_open {
+    <dialog.Dialog aria-label="Require another test" on.close={@is_open = false}>
+      <form
+        on.submit={
+          await Server.schedule.add_required(pour.number, form)
+          @is_open = false
+        }
+      >
+        <hgroup>
+          <h2>"Require another test"</h2>
+          <p>
+            "This pour is {words.days(pour.age)} old, and has {words.spare_cubes(pour.counts.spare)}."
+            " To free more, cancel a test first."
+          </p>
+        </hgroup>
+        <div class="fields">
+          <Field label="Age (days)" name="age" inputmode="numeric" required/>
+          <Field label="Cubes" name="cubes" inputmode="numeric" required/>
+          <Field label="Target (MPa)" name="target" inputmode="decimal" placeholder="None"/>
+        </div>
+        <DialogButtons accept="Add the test" on.close={@is_open = false}/>
+      </form>
+    </dialog.Dialog>
+  }
+}
