@@ -12,10 +12,11 @@ pub table Job   | refusal: Str {
   handle_cubes  | "Only the lab can register a pour, or take a cube out of the tank."
   ask_early     | "Only a site engineer can ask for an early test."
   enter_results | "Only the lab can enter or change a result."
+  void_pours    | "Only the lab chief can void a pour."
 }
 
 table may(role: Role, job: Job) -> Bool {
-  :chief                | :set_tests or :set_time_zone    => true
+  :chief                | :set_tests or :set_time_zone or :void_pours => true
   :chief or :technician | :handle_cubes or :enter_results => true
   :engineer             | :ask_early                      => true
   _                     | _                               => false

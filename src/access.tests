@@ -36,6 +36,8 @@ test "only the chief can tell what someone's email address is" with scenarios {
     for outsider in [bo, anonymous()] {
       _ = outsider.post_call(Server.mixes.update(mix_id, calls.Edit.of(deck_mix(), deck_mix("B"))))
       _ = outsider.post_call(ask(number, cubes: 1))
+      _ = outsider.post_call(crush(number, index: 0, cube: 1, load: 800))
+      _ = outsider.post_call(Server.losses.put_back(number, 1))
       _ = outsider.post_call(correction(number, cube: 1, from: 800, to: 810))
     }
   })
@@ -49,7 +51,9 @@ const reads = """
   """
 
 const for_engineers = "/_calls/schedule/ask_early /_calls/schedule/cancel"
-const for_technicians = "/_calls/pours/register /_calls/results/* /_calls/losses/*"
+
+const for_technicians =
+  "/_calls/pours/register /_calls/pours/describe /_calls/results/* /_calls/losses/*"
 
 // This is called for each of two names, on one server.
 fn set_up_users(name: Str) -> Customer {

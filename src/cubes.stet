@@ -56,11 +56,32 @@ pub fn write_off(edit changed: Pour, number: Int, reason: Str) {
 }
 
 pub fn put_back(edit changed: Pour, number: Int) {
+  check_not_void(changed)
   if cube_at(changed, number) is not :written_off(_) {
     fail calls.invalid("Cube {number} isn't written off.")
   }
 
   changed.cubes[number - 1] = :curing
+}
+
+// Writes off all of a pour's cubes, and cancels its tests.
+pub fn void_pour(edit changed: Pour, reason: Str) {
+  check_not_void(changed)
+  if changed.cubes.any(cube => cube is :crushed(_)) {
+    fail calls.invalid("This pour has a result, so it can't be voided.")
+  }
+
+  changed.void_reason = reason
+  changed.cubes.fill(:written_off(voided))
+  for edit test in changed.tests {
+    if test.is_in_force() { test.cancel_reason = voided }
+  }
+}
+
+const voided = "The pour was voided."
+
+fn check_not_void(owner: Pour) {
+  if owner.void_reason is not none { fail calls.invalid("This pour has been voided.") }
 }
 
 fn cube_at(owner: Pour, number: Int) -> Cube {

@@ -1,5 +1,5 @@
-// Registering a pour, and reading it back.
-import calls
+// Registering a pour, mending a mistake in it, and reading it back.
+import calls { Edit }
 import time
 import server/backend { Now, Tx, User }
 import ../share/units { CubeCount, CubeSize, max_age }
@@ -7,6 +7,7 @@ import ../share/words
 import ./access
 import ./account
 import ./calendar
+import ./cubes
 import ./mixes
 import ./pour { Description, Phrase, Pour, Ticket }
 import ./shown { ShownPour, Viewer }
@@ -48,6 +49,35 @@ fn check_new(added: Pour, today: time.Date) {
     needed = words.cubes(added.held_for_required())
     fail calls.invalid("This mix's required tests take {needed}.", field: "cubes")
   }
+}
+
+export mutation describe(
+  edit db: State,
+  edit tx: Tx,
+  number: Int,
+  change: Edit<Description>,
+) -> Description {
+  var changed = access.pour_to_change(db, tx.role, :handle_cubes, number)
+  was = copy changed.description
+  changed.description = change.over(was)
+  if changed.description != was {
+    text = "Changed the description from {quoted(was)} to {quoted(changed.description)}."
+    db.save_pour(edit tx, number, changed, text)
+  }
+
+  changed.description
+}
+
+fn quoted(description: Description) -> Text {
+  ticket = if description.ticket.is_blank() { "" } else { ", ticket {description.ticket}" }
+  "“{description.element}{ticket}”"
+}
+
+// For a pour that was registered twice, or with the wrong mix, day or cubes.
+export mutation void(edit db: State, edit tx: Tx, number: Int, reason: Phrase) {
+  var changed = access.pour_to_change(db, tx.role, :void_pours, number)
+  cubes.void_pour(edit changed, reason)
+  db.save_pour(edit tx, number, changed, "Voided the pour: {reason}")
 }
 
 export query one(user: User, db: State, now: Now, number: Int) -> ShownPour {

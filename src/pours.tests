@@ -6,6 +6,9 @@ import ./calendar { day }
 import ./main { play }
 import ./mixes { deck_mix }
 import ./people { invited }
+import ./results { crush }
+import ./schedule { ask }
+import ./losses
 
 with scenarios
 
@@ -100,5 +103,47 @@ test "the tank shows each pour's spares and next test, and can be searched" with
     tab.type("Find a pour", "pier")
     expect tab.texts(css(".pour h2")) == ["P-001 Pier 4"]
     expect tab.count(css(".rack .required")) == 5 and tab.count(css(".rack .spare")) == 3
+  })
+}
+
+test "a technician corrects a pour's description" with test_tabs {
+  play(() => {
+    site = crew()
+    tab = site.tom.open_tab("/pours/{site.cast("Pier 4")}")
+    tab.click("More")
+    expect not tab.is_visible("Void this pour")
+    tab.click("Edit the description")
+    tab.type("Part of the viaduct", "Pier 5")
+    tab.type("Delivery ticket (optional)", "T-81")
+    tab.click("Save changes")
+    expect tab.texts(css("h1")) == ["P-001 Pier 5"]
+    expect tab.is_visible("Changed the description from “Pier 4” to “Pier 5, ticket T-81”.")
+  })
+}
+
+test "the chief voids a pour, which empties it for good" with test_tabs {
+  play(() => {
+    site = crew()
+    site.ann.send(ask(site.cast(), 1))
+    tab = site.chief.open_tab("/pours/1")
+    tab.click("More")
+    tab.click("Void this pour")
+    tab.type("Reason", "Registered twice")
+    tab.click("Void it")
+    expect tab.is_visible("This pour is void: Registered twice") and figures(tab) == "0 0 0 0"
+    expect site.tom.send(Server.losses.put_back(1, 1)) fails e
+      and e.message == "This pour has been voided."
+    expect site.tom.send(Server.pours.open()).is_empty() and site.cast() == 2
+  })
+}
+
+test "only the chief voids a pour, and not once it has a result" {
+  play(() => {
+    site = crew()
+    voiding = Server.pours.void(site.cast(age: 7), "Too weak")
+    expect site.tom.send(voiding) fails e and e.kind is :forbidden
+    site.tom.send(crush(1, 0, 1, 300))
+    expect site.chief.send(voiding) fails e
+      and e.message == "This pour has a result, so it can't be voided."
   })
 }

@@ -54,6 +54,7 @@ pub data ShownPour {
   counts: Counts,
   cubes: List<ShownCube>,
   tests: List<ShownTest>,
+  void_reason: Text?,
 }
 
 // Who is looking, and on what day.
@@ -75,6 +76,7 @@ pub fn Viewer.show(self, db: State, number: Int, saved: Pour) -> ShownPour {
     counts: counts(saved),
     cubes: List.filled_by(saved.cubes.size, position => show_cube(saved, position)),
     tests: tests.sorted_by(test => test.age),
+    void_reason: saved.void_reason,
   }
 }
 

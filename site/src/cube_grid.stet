@@ -18,7 +18,7 @@ pub view CubeGrid(pour: ShownPour, may_handle: Bool) {
     <ul class="cube-grid">
       for cube in pour.cubes { <CubeTile cube={cube}/> }
     </ul>
-    for cube in pour.cubes {
+    for cube in pour.cubes if pour.void_reason is none {
       :written_off(reason) = cube.state else continue
       <div class="row loss">
         <p class="grow muted">"Cube {cube.number}: {reason}"</p>

@@ -7,6 +7,7 @@ import ../../src/pours { HistoryLine }
 import ../../src/shown { Counts, ShownPour }
 import ./cube_grid { CubeGrid }
 import ./early_test_form { AskButton }
+import ./pour_menu { PourMenu }
 import ./required_test_form { RequireButton }
 import ./shell { Shell }
 import ./test_card { TestCard }
@@ -21,7 +22,13 @@ view PourScreen(number: Int) at "/pours/{number}" in Shell {
   <header>
     <Heading pour={@pour}/>
     if @me.jobs.has(:ask_early) { <AskButton pour={@pour} class="primary"/> }
+    if @me.jobs.has(:handle_cubes) and @pour.void_reason is none {
+      <PourMenu pour={@pour} may_void={@me.jobs.has(:void_pours)}/>
+    }
   </header>
+  if @pour.void_reason is some(reason) {
+    <p class="alert warning">"This pour is void: {reason}"</p>
+  }
   if @pour.counts.short > 0 {
     <p class="alert danger">
       "This pour is {words.cubes(@pour.counts.short)} short of its required tests. The lab chief decides which goes without."
