@@ -17,6 +17,8 @@
 .fields { display: grid; gap: 1rem; grid-template-columns: repeat(auto-fit, minmax(8.5rem, 1fr)); align-items: start }
 .fields :is(input, select) { width: 100% }
 .mark { color: var(--primary-text); font-variant-numeric: tabular-nums; white-space: nowrap }
+.stats { margin-bottom: .75rem }
+dialog:has(.fields) { width: 33rem }
 .form-card { max-width: 36rem }
 .pour-link { color: inherit; text-decoration: none }
 .pour-link:hover { text-decoration: underline }
@@ -35,6 +37,7 @@
 
 /* A test */
 .test { --gap: .75rem; border-inline-start: 4px solid var(--ring) }
+.test h3 { font-size: 1rem }
 .test.early { border-inline-start-color: var(--warning-mark) }
 .test.canceled { border-inline-start-color: var(--border); background: var(--muted) }
 .reason { overflow-wrap: anywhere }
@@ -46,7 +49,8 @@
 .results .reached { background: var(--success-soft); color: var(--success) }
 .results .below { background: var(--destructive-soft); color: var(--destructive) }
 .results .waiting { place-content: center; background: none; border: 1px dashed var(--input) }
-.results .correct { position: absolute; inset-block-start: 0; inset-inline-end: 0 }
+.results .correct { position: absolute; inset-block-start: 0; inset-inline-end: 0; color: var(--muted-foreground) }
+.results .correct svg { width: .85rem; height: .85rem }
 .crush { display: flex; flex-flow: row wrap; align-items: start; gap: .5rem .75rem }
 .crush select { min-width: 4.5rem }
 .crush input[inputmode] { width: 7.5rem }
@@ -59,7 +63,8 @@
 .legend > span { display: inline-flex; align-items: center; gap: .35rem }
 .pour { --gap: .75rem }
 .pour .top { align-items: start; flex-wrap: nowrap }
-.pour .next { margin-top: auto; min-height: 2rem }
+.pour .rack { margin-top: auto }
+.pour .next { min-height: 2rem }
 .spares { text-align: center; color: var(--success); line-height: 1.1 }
 .spares strong { display: block; font-size: 1.9rem }
 .spares.short { color: var(--destructive) }

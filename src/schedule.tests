@@ -96,7 +96,7 @@ test "an engineer asks for an early test, and then cancels it" with test_tabs {
     tab = site.ann.open_tab("/pours/{site.cast(age: 1, cubes: 8)}")
     tab.click("Ask for an early test on P-001")
     tab.type("Day", "2027-03-07")
-    expect tab.has_text(css("dialog"), "7 days old. There's already a test on Mar 7")
+    expect tab.has_text(css("dialog"), "7 days old. There's already a test that day")
     tab.type("Day", "2027-03-03")
     tab.type("Cubes", "2")
     tab.type("Target (MPa)", "15")

@@ -1,5 +1,4 @@
 // Where an engineer asks for an early test.
-import locale
 import time
 import widgets/dialog
 import widgets/toasts
@@ -68,10 +67,8 @@ view AskForm(pour: ShownPour, first_day: time.Date?, on.close) {
 view AgeHint(pour: ShownPour, age: Int) {
   <p class="muted" role="status">
     "The cubes will be {words.days(age)} old."
-    if pour.tests.first_where(test => test.age == age and test.status != :canceled) is some(same) {
-      <strong class="warning">
-        " There's already a test on {locale.date(same.due, :month_and_day)}, whose result you'll see."
-      </strong>
+    if pour.tests.any(test => test.age == age and test.status != :canceled) {
+      <strong class="warning">" There's already a test that day, whose result you'll see."</strong>
     }
   </p>
 }

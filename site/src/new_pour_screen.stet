@@ -31,6 +31,7 @@ view NewPourForm(listed: List<ListedMix>, first_id: Text, today: time.Date) {
   var cubes: Int? = none
   live needed = listed.first_where(it => it.id == @mix_id)?.cubes_needed
 
+  // allow(unchecked-edit): this adds a pour, and only suggests today's date and the first mix.
   <form
     class="card form-card"
     on.submit={

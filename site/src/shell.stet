@@ -25,7 +25,7 @@ pub view Shell(children: view()) in Layout {
 
   <div class="shell">
     <header>
-      <a class="brand" href="/"><Icon name={icons.boxes} class="logo"/>"Curing Tank"</a>
+      <a class="brand" href="/"><Icon name={icons.boxes}/>"Curing Tank"</a>
       <nav>
         <NavLink section="today"><Icon name={icons.hammer}/>"Today"</NavLink>
         <NavLink section="tank"><Icon name={icons.waves}/>"Tank"</NavLink>

@@ -23,6 +23,8 @@ view SiteScreen() at "/site" in Shell {
       </p>
     </hgroup>
   </header>
+
+  // allow(unchecked-edit): the field starts empty, and the zone that's chosen is all that it sets.
   <form
     class="card form-card"
     on.submit={
