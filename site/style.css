@@ -58,6 +58,8 @@ dialog:has(.fields) { width: 33rem }
 .crush > output { font-size: 1.15rem; font-weight: 600; line-height: 2.1rem }
 
 /* The tank */
+.my-tests { --gap: .25rem; padding-bottom: .5rem; border-inline-start: 4px solid var(--warning-mark) }
+.my-tests li { flex-wrap: wrap }
 .search { width: min(20rem, 100%) }
 .legend { --gap: 1rem; color: var(--muted-foreground) }
 .legend > span { display: inline-flex; align-items: center; gap: .35rem }

@@ -36,6 +36,19 @@ fn day_ahead(all: [Item], date: time.Date) -> Day {
   Day { date, cubes: due.sum(item => item.test.to_crush), pours }
 }
 
+const recent_days = 7
+
+// The user's early tests that are waiting, or that were due or crushed in the last week. That
+// includes canceled ones, so that they find out if one has been withdrawn.
+export query my_early_tests(user: User, db: State, now: Now) -> List<Item> {
+  numbers = db.pours.all_with_key(it => it.asked_by, user.id).keys()
+  items(db, Viewer(db, user, now), numbers).filter(item => {
+    last_age = item.test.results.map(result => result.age).max() else item.test.age
+    item.test.request?.is_mine == true
+      and (item.test.to_crush > 0 or item.pour.age - last_age <= recent_days)
+  })
+}
+
 // All the tests of these pours, in the order that they're due.
 fn items(db: State, viewer: Viewer, numbers: [Int]) -> List<Item> {
   var found = List<Item>()

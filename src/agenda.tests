@@ -1,7 +1,10 @@
 import test_tabs { BrowserTab, css }
 import server/scenarios
 import server/scenarios { becomes_true, wait }
+import ./calendar { day }
+import ./losses
 import ./main { play }
+import ./people { invited }
 import ./pours { crew, figures }
 import ./results { crush }
 import ./schedule { ask, cancel_test }
@@ -120,5 +123,31 @@ test "a list that's left open overnight drops what's finished, and gets the new 
     expect figures(tab) == "0 0 5"
     wait(15h + 2m)
     expect figures(tab) == "2 0 0" and tab.texts(css(".test h3")) == ["P-002 Pier 2 · 7-day test"]
+  })
+}
+
+test "an engineer sees their own early tests, with results and withdrawals, for a week"
+    with test_tabs {
+  play(() => {
+    (site, bo) = (crew(), invited("bo").0)
+    (first, second) = (site.cast("Pier 1", age: 2, cubes: 9), site.cast("Pier 2", cubes: 6))
+    site.ann.send(ask(first, 1, on_day: 0, target: 15))
+    site.ann.send(ask(first, 1, on_day: 3))
+    bo.send(ask(first, 1))
+    site.ann.send(ask(second, 1, on_day: 1))
+    site.tom.send(crush(first, 2, 1, 360))
+    site.tom.send(Server.losses.write_off(second, [1], "Dropped"))
+
+    tab = site.ann.open_tab("/tank")
+    expect tab.texts(css(".my-tests .badge")) == ["Target reached", "Canceled", "In 3 days"]
+    expect tab.texts(css(".my-tests strong")) == ["16.0 MPa"]
+    expect tab.is_visible("Too few cubes were left after a loss.")
+    tab.close()
+
+    wait(24h * 8)
+    expect site.ann.send(Server.agenda.my_early_tests()).map(item => item.test.due)
+      == [day(1), day(3)]
+    wait(24h * 4)
+    expect site.ann.send(Server.agenda.my_early_tests()).map(item => item.test.due) == [day(3)]
   })
 }

@@ -23,7 +23,7 @@ pub data ShownResult {
 pub type CubeState = curing | crushed(Strength) | written_off(reason: Text)
 pub data ShownCube { key number: Int, state: CubeState }
 
-pub data ShownRequest { engineer: Text, purpose: Text }
+pub data ShownRequest { engineer: Text, purpose: Text, is_mine: Bool }
 
 // `index` is the test's position in its pour, by which a mutation is told of it.
 pub data ShownTest {
@@ -102,6 +102,7 @@ fn Viewer.show_test(self, db: State, saved: Pour, index: Int) -> ShownTest {
     request: test.request.map(it => ShownRequest {
       engineer: account.name_of(db, it.engineer_id),
       purpose: it.purpose,
+      is_mine: it.engineer_id == @user_id,
     }),
     results,
     status: status(test, results, saved.age_on(@today)),

@@ -16,13 +16,21 @@ pub type UserName = Text
 // A line in a pour's history.
 pub data Entry { at: Moment, user_id: Text, text: Text }
 
-pub data PourIndexes { is_open: store.Index<Bool>, crushed_on: store.Index<time.Date> }
+pub data PourIndexes {
+  is_open: store.Index<Bool>,
+  crushed_on: store.Index<time.Date>,
+  asked_by: store.Index<Text>,
+}
 
 pub PourIndexes is store.Indexes<Int, Pour> {
   fn add_keys(edit self, _number: Int, saved: Pour) {
     @is_open.add(saved.is_open())
     for cube in saved.cubes {
       if cube is :crushed(crushing) { @crushed_on.add(saved.day_at(crushing.age)) }
+    }
+
+    for test in saved.tests {
+      if test.request is some(request) { @asked_by.add(request.engineer_id) }
     }
   }
 }

@@ -4,15 +4,18 @@ import locale
 import text_search
 import ../../share/words
 import ../../src/account
+import ../../src/agenda
 import ../../src/pours
 import ../../src/shown { Counts, ShownPour }
 import ./early_test_form { AskButton }
+import ./my_tests { MyEarlyTests }
 import ./shell { Shell }
 import ./test_parts { PourLink, StatusBadge }
 
 view TankScreen(edit search: Text = "") at "/tank" in Shell {
   live me = await Server.account.me()
   live open = await Server.pours.open()
+  live mine = await Server.agenda.my_early_tests()
   live found = @open.filter(pour => matches(pour, @search))
   live in_tank = @open.sum(pour => pour.counts.in_tank)
   live spare = @open.sum(pour => pour.counts.spare)
@@ -27,6 +30,7 @@ view TankScreen(edit search: Text = "") at "/tank" in Shell {
       <a class="button primary" href="/pours/new"><Icon name={icons.plus}/>"Register a pour"</a>
     }
   </header>
+  if not @mine.is_empty() { <MyEarlyTests items={@mine}/> }
   if @open.is_empty() {
     <div class="empty">
       <h2>"The tank is empty"</h2>

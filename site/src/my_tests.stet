@@ -1,0 +1,31 @@
+// An engineer's own early tests, each with its answer so far.
+import ../../src/agenda { Item }
+import ./cancel_form { CancelButton }
+import ./test_parts { PourLink, StatusBadge, Terms }
+
+pub view MyEarlyTests(items: List<Item>) {
+  <div class="card stack my-tests">
+    <h2>"Your early tests"</h2>
+    <ul class="list">
+      for item in items key (item.pour.number, item.test.index) { <MyTest item={item}/> }
+    </ul>
+  </div>
+}
+
+view MyTest(item: Item) {
+  live test = item.test
+
+  <li>
+    <div class="grow">
+      <h3><PourLink pour={item.pour}/> " · {@test.request?.purpose else ""}"</h3>
+      <Terms test={@test}/>
+      if @test.cancel_reason is some(reason) { <p class="warning">{reason}</p> }
+    </div>
+    <CancelButton pour={item.pour} test={@test}/>
+    if @test.status is :finished(outcome) {
+      if outcome.is_scattered { <span class="badge warning">"Scattered"</span> }
+      <strong class="number">"{outcome.mean} MPa"</strong>
+    }
+    <StatusBadge pour={item.pour} test={@test}/>
+  </li>
+}
