@@ -47,7 +47,7 @@ test "only the chief can tell what someone's email address is" with scenarios {
 const open_to_all = "/_calls/account/* /_calls/reset/* /_calls/session /_calls/sign_out"
 const reads = """
   /_calls/calendar/current /_calls/calendar/time_zones /_calls/mixes/list /_calls/mixes/one
-  /_calls/pours/one /_calls/pours/open /_calls/pours/history /_calls/agenda/*
+  /_calls/pours/one /_calls/pours/open /_calls/pours/history /_calls/agenda/* /_calls/register/*
   """
 
 const for_engineers = "/_calls/schedule/ask_early /_calls/schedule/cancel"

@@ -9,6 +9,7 @@ import ./losses
 import ./mixes
 import ./people
 import ./pours
+import ./register
 import ./reset
 import ./results
 import ./schedule
@@ -30,6 +31,7 @@ pub fn add(edit router: backend.Router) {
   mixes.add_routes(edit router)
   people.add_routes(edit router)
   pours.add_routes(edit router)
+  register.add_routes(edit router)
   reset.add_routes(edit router)
   results.add_routes(edit router)
   schedule.add_routes(edit router)

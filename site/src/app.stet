@@ -12,6 +12,7 @@ import ./mix_screens
 import ./new_pour_screen
 import ./people_screen
 import ./pour_screen
+import ./register_screen
 import ./reset_screens
 import ./sign_in { SignInForm }
 import ./site_screen

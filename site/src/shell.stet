@@ -29,6 +29,7 @@ pub view Shell(children: view()) in Layout {
       <nav>
         <NavLink section="today"><Icon name={icons.hammer}/>"Today"</NavLink>
         <NavLink section="tank"><Icon name={icons.waves}/>"Tank"</NavLink>
+        <NavLink section="register"><Icon name={icons.book_open}/>"Register"</NavLink>
         <NavLink section="mixes"><Icon name={icons.flask_conical}/>"Mixes"</NavLink>
         if @me.role is :chief {
           <NavLink section="people"><Icon name={icons.users}/>"People"</NavLink>

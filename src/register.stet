@@ -1,0 +1,91 @@
+// Every pour that the site has had, a page at a time.
+import fields
+import text_search
+import time
+import unicode
+import extra/data_table { Query, ServerPage }
+import server/backend { Now, User }
+import ../share/units { Strength }
+import ../share/words
+import ./shown { ShownPour, ShownTest, Viewer }
+import ./state { State }
+
+// The first of these that applies. An early test that's below its target only means "not yet", so
+// it doesn't count against the pour.
+pub table Standing | title: Str {
+  void             | "Void"
+  below_target     | "Below target"
+  short            | "Short of cubes"
+  testing          | "Testing"
+  cut_short        | "Test canceled"
+  complete         | "Complete"
+}
+
+// `strength` and `strength_age` are from the last test that was finished.
+pub data Line {
+  number: Int,
+  element: Text,
+  ticket: Text,
+  mix_name: Text,
+  cast_on: time.Date,
+  spare: Int,
+  strength: Strength?,
+  strength_age: Int?,
+  standing: Standing,
+}
+
+pub Line is fields.Fields
+
+export query lines(user: User, db: State, now: Now, query: Query) -> ServerPage<Line> {
+  viewer = Viewer(db, user, now)
+  (search, standings) = (query.search_words(), query.filter_values("standing"))
+  var found = db.pours.all().map(row => line(viewer.show(db, row.key(), row.value())))
+  found.retain(it => standings.is_empty() or standings.has(it.standing.name))
+  found.retain(it => search.all(word => has_word(it, word)))
+
+  order = query.order("-number")
+  match order.field {
+    "element" => found.sort_by(it => unicode.name_key(it.element))
+    "mix_name" => found.sort_by(it => unicode.name_key(it.mix_name))
+    "cast_on" => found.sort_by(it => it.cast_on)
+    "spare" => found.sort_by(it => it.spare)
+    "strength" => found.sort_by(it => it.strength?.units else 0)
+    "standing" => found.sort_by(it => Int(it.standing))
+    else => {}
+  }
+
+  if order.is_descending { found.reverse() }
+  query.page_of(found)
+}
+
+fn has_word(it: Line, word: Str) -> Bool {
+  text_search.contains("{words.pour_mark(it.number)} {it.element} {it.ticket} {it.mix_name}", word)
+}
+
+fn line(pour: ShownPour) -> Line {
+  latest = pour.tests.last_where(test => test.status is :finished(_))
+  Line {
+    number: pour.number,
+    element: pour.description.element,
+    ticket: pour.description.ticket,
+    mix_name: pour.mix_name,
+    cast_on: pour.cast_on,
+    spare: pour.counts.spare,
+    strength: if latest?.status is some(:finished(outcome)) { outcome.mean } else { none },
+    strength_age: latest?.results.map(result => result.age).max(),
+    standing: standing(pour),
+  }
+}
+
+fn standing(pour: ShownPour) -> Standing {
+  required = pour.tests.filter(test => test.request is none)
+  if pour.void_reason is not none { return :void }
+  if required.any(is_below_target) { return :below_target }
+  if pour.counts.short > 0 { return :short }
+  if pour.tests.any(test => test.to_crush > 0) { return :testing }
+  if required.any(test => test.status is :canceled) { :cut_short } else { :complete }
+}
+
+fn is_below_target(test: ShownTest) -> Bool {
+  test.status is :finished(outcome) and outcome.verdict is :below
+}

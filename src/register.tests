@@ -1,0 +1,55 @@
+import test_tabs { BrowserTab, css }
+import server/scenarios
+import ./busy_site { busy_site }
+import ./main { play }
+import ./pours { crew }
+import ./results { crush }
+import ./schedule { ask, cancel_test }
+
+with scenarios
+
+fn marks(tab: BrowserTab) -> Text { tab.texts(css(".row-link")).join(" ") }
+
+test "the register has each pour's latest mean and standing, newest first" with test_tabs {
+  play(() => {
+    tab = busy_site().ann.open_tab("/register")
+    expect marks(tab) == "P-007 P-006 P-005 P-004 P-003 P-002 P-001"
+    expect tab.texts(css("tbody .badge"))
+      == ["Testing", "Testing", "Short of cubes", "Testing", "Testing", "Below target", "Complete"]
+    expect tab.texts(css("tbody td:nth-child(5)")) == ["2", "3", "0", "4", "3", "3", "0"]
+    expect tab.texts(css("tbody td:nth-child(6)")) == [
+      "None yet",
+      "22.4 MPa at 3 days",
+      "None yet",
+      "None yet",
+      "39.6 MPa at 7 days",
+      "37.8 MPa at 28 days",
+      "55.2 MPa at 28 days",
+    ]
+  })
+}
+
+test "the register can be searched, filtered and sorted" with test_tabs {
+  play(() => {
+    tab = busy_site().ann.open_tab("/register?search=stem+lift+1")
+    expect marks(tab) == "P-007 P-001"
+    tab.visit("/register?filter=standing:short,standing:below_target")
+    expect marks(tab) == "P-005 P-002"
+    tab.visit("/register?sort=-strength")
+    expect marks(tab).starts_with("P-001 P-003 P-002 P-006")
+  })
+}
+
+test "an early miss doesn't count against a pour, but a canceled required test is never hidden" {
+  play(() => {
+    site = crew()
+    number = site.cast(age: 2)
+    site.ann.send(ask(number, 1, on_day: 0, target: 20))
+    site.tom.send(crush(number, 2, 1, 200))
+    site.chief.send(cancel_test(number, 0, 2))
+    site.chief.send(cancel_test(number, 1, 3))
+    site.chief.send(Server.pours.void(site.cast(), "Registered twice"))
+    listed = site.ann.send(Server.register.lines(Query {})).rows
+    expect listed.map(it => it.standing) == [:void, :cut_short]
+  })
+}
