@@ -1,4 +1,5 @@
 // The whole register, to search, sort and filter.
+import icons { Icon }
 import extra/data_table { DataTable, FilterOption, Query }
 import ../../share/words
 import ../../src/register { Line, Standing }
@@ -44,6 +45,9 @@ view RegisterScreen(
     <hgroup>
       <h1>"Register"</h1><p>"Every pour on the viaduct, with its latest strength."</p>
     </hgroup>
+    <a class="button" href="/results.csv" download>
+      <Icon name={icons.download}/>"Download all results"
+    </a>
   </header>
   <DataTable table={@table} label="Pours" empty="No pours have been registered yet.">
     view cell(line, field) {
