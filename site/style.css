@@ -82,6 +82,13 @@ dialog:has(.fields) { width: 33rem }
 .cube-grid .written-off { background: none; border: 1px dashed var(--input); color: var(--muted-foreground) }
 .loss p { margin: 0 }
 .ticks { display: grid; grid-template-columns: repeat(auto-fill, minmax(6rem, 1fr)); gap: .6rem }
+.chart { width: 100%; max-width: 32rem; height: auto }
+.chart text { fill: var(--muted-foreground); font-size: 11px }
+.chart .grid { stroke: var(--border) }
+.chart .curve { fill: none; stroke: var(--ring); stroke-width: 1.5; opacity: .55 }
+.chart .target { stroke: var(--foreground); stroke-width: 2 }
+.chart circle { fill: var(--ring); stroke: var(--background) }
+.chart circle.early { fill: var(--warning-mark) }
 .history { list-style: none; margin: 0; padding: 0; display: grid; gap: .75rem }
 .history li { margin: 0; padding-inline-start: .75rem; border-inline-start: 2px solid var(--border) }
 .history p { margin: 0; overflow-wrap: anywhere }

@@ -2,6 +2,7 @@ import calls { ExportCall }
 import tasks
 import test_tabs { css }
 import server/scenarios
+import ./calendar { day }
 import ./main { play }
 import ./people { invited }
 import ./pours { crew }
@@ -99,5 +100,26 @@ test "a correction is refused from an engineer, for an uncrushed cube, or over a
     expect site.tom.send(correction(number, 1, 900, 920)) fails e
       and e.message == "Someone else has just corrected this result."
     expect site.read().tests[0].results[0].load == 910
+  })
+}
+
+// The plot runs from x = 34 to 384, and from y = 184 up to 24. Here it's 28 days by 60 MPa, and 7
+// days is halfway along, since ages are spaced by their square roots.
+test "the chart puts each cube, mean and target where it belongs" with test_tabs {
+  play(() => {
+    site = crew()
+    number = site.cast(age: 28)
+    site.tom.send(Server.results.enter(number, 0, 1, 675, day(-21)))
+    site.tom.send(crush(number, 1, 2, 1350))
+    site.tom.send(crush(number, 1, 3, 1012.5))
+    tab = site.ann.open_tab("/pours/1")
+
+    expect tab.texts(css(".chart .strength")) == ["0", "15", "30", "45", "60"]
+    expect tab.texts(css(".chart .age")) == ["0", "7", "28"]
+    dots = [1, 2, 3].map(n => css(".chart circle:nth-of-type({n})"))
+    expect dots.map(dot => tab.attribute(dot, "cx") else "") == ["209", "384", "384"]
+    expect dots.map(dot => tab.attribute(dot, "cy") else "") == ["104", "24", "64"]
+    expect tab.attribute(css(".curve"), "points") == "34,184 209.0,104.0 384.0,44.0"
+    expect tab.attribute(css(".target"), "y1")?.starts_with("50.66") == true
   })
 }

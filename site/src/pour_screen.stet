@@ -10,6 +10,7 @@ import ./early_test_form { AskButton }
 import ./pour_menu { PourMenu }
 import ./required_test_form { RequireButton }
 import ./shell { Shell }
+import ./strength_chart { StrengthChart }
 import ./test_card { TestCard }
 
 view PourScreen(number: Int) at "/pours/{number}" in Shell {
@@ -44,6 +45,9 @@ view PourScreen(number: Int) at "/pours/{number}" in Shell {
       for test in @pour.tests { <TestCard pour={@pour} test={test} jobs={@me.jobs}/> }
     </section>
     <div class="stack side">
+      if @pour.tests.any(test => not test.results.is_empty()) {
+        <section class="stack"><h2>"Strength gain"</h2><StrengthChart pour={@pour}/></section>
+      }
       <CubeGrid pour={@pour} may_handle={@me.jobs.has(:handle_cubes)}/>
       <History lines={@history} time_zone={@site_day.time_zone else "UTC"}/>
     </div>
