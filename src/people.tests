@@ -59,3 +59,16 @@ test "a chief can disable another, even the first, but not themselves" with scen
     expect ann.send(Server.people.set_disabled(ann_id, true)) fails e and e.kind is :forbidden
   })
 }
+
+test "the first chief puts their own name on their account" with scenarios, test_tabs {
+  play(() => {
+    chief = signed_in("chief")
+    tab = chief.open_tab("/people")
+    tab.click("Change chief@example.com")
+    expect not tab.is_visible("Disable")
+    tab.click("Rename")
+    tab.type("Name for chief@example.com", "Ines Duarte")
+    tab.click("Save")
+    expect chief.send(Server.account.me()).name == "Ines Duarte"
+  })
+}

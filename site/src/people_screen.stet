@@ -1,11 +1,13 @@
 // The lab chief's list of accounts. For anyone else the query is refused, and they get the error
 // page.
 import avatar { Avatar }
+import editing { Draft }
 import icons { Icon }
+import widgets/dialog
 import widgets/menus
 import ../../src/people { Person }
 import ../../src/roles { Role }
-import ./layout { Field }
+import ./layout { DialogButtons, Field }
 import ./shell { Shell }
 
 view PeopleScreen() at "/people" in Shell {
@@ -54,25 +56,53 @@ view PersonRow(person: Person) {
     if person.is_invited { <span class="badge warning">"Invited"</span> }
     if person.is_disabled { <span class="badge danger">"Disabled"</span> }
     <span class="badge">{person.role.title}</span>
-    if person.may_change { <PersonMenu person={person}/> }
+    <PersonMenu person={person}/>
   </li>
 }
 
 view PersonMenu(person: Person) {
+  var is_renaming = false
+
   <menus.Menu class="ghost icon" aria-label="Change {person.email}">
     view label() { <Icon name={icons.ellipsis}/> }
-    for role in Role.all if role != person.role {
-      <menus.MenuItem on.click={await Server.people.set_role(person.id, role)}>
-        "Make {role.title.lower_ascii()}"
-      </menus.MenuItem>
-    }
-    <menus.MenuItem on.click={await Server.people.set_disabled(person.id, not person.is_disabled)}>
-      if person.is_disabled { "Enable" } else { "Disable" }
-    </menus.MenuItem>
-    if person.is_invited {
-      <menus.MenuItem on.click={await Server.people.withdraw(person.id)}>
-        "Withdraw the invitation"
-      </menus.MenuItem>
-    }
+    <menus.MenuItem on.click={@is_renaming = true}>"Rename"</menus.MenuItem>
+    if person.may_change { <AccountItems person={person}/> }
   </menus.Menu>
+  if @is_renaming {
+    <dialog.Dialog aria-label="Rename" on.close={@is_renaming = false}>
+      <RenameForm person={person} on.close={@is_renaming = false}/>
+    </dialog.Dialog>
+  }
+}
+
+view AccountItems(person: Person) {
+  for role in Role.all if role != person.role {
+    <menus.MenuItem on.click={await Server.people.set_role(person.id, role)}>
+      "Make {role.title.lower_ascii()}"
+    </menus.MenuItem>
+  }
+  <menus.MenuItem on.click={await Server.people.set_disabled(person.id, not person.is_disabled)}>
+    if person.is_disabled { "Enable" } else { "Disable" }
+  </menus.MenuItem>
+  if person.is_invited {
+    <menus.MenuItem on.click={await Server.people.withdraw(person.id)}>
+      "Withdraw the invitation"
+    </menus.MenuItem>
+  }
+}
+
+view RenameForm(person: Person, on.close) {
+  var draft = Draft.of(person.name)
+
+  <form
+    edits={edit @draft}
+    key={person.id}
+    on.submit={
+      await Server.people.rename(person.id, form)
+      on.close()
+    }
+  >
+    <Field label="Name for {person.email}" value={edit @draft} required/>
+    <DialogButtons accept="Save" on.close={on.close()}/>
+  </form>
 }
