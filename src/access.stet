@@ -22,9 +22,15 @@ table may(role: Role, job: Job) -> Bool {
   _                     | _                               => false
 }
 
+// `State.rules` goes by rank, and this is what makes its "lab" leave out engineers.
+claim Role.engineer.rank() < Role.technician.rank() < Role.chief.rank()
+
 pub fn jobs(rank: Int) -> List<Job> { Job.all.filter(job => may(roles.with_rank(rank), job)) }
 
 pub fn permit(rank: Int, job: Job) {
+  claim if job is :enter_results { succeeds == (rank > Role.engineer.rank()) }
+  claim if job is :ask_early { succeeds == (rank <= Role.engineer.rank()) }
+
   if not may(roles.with_rank(rank), job) { fail calls.forbidden(job.refusal) }
 }
 

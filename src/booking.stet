@@ -81,6 +81,9 @@ pub fn withdraw_uncovered(edit booked: Pour) {
   claim if (old booked).spare() >= 0 { booked == old booked }
 
   for index in reverse 0..booked.tests.size {
+    invariant booked.spare() >= 0
+      or booked.tests[index..].all(it => not it.is_early() or it.to_crush() == 0)
+
     test = booked.tests[index]
     if booked.spare() < 0 and test.is_early() and test.to_crush() > 0 {
       booked.tests[index].cancel_reason = withdrawal_reason

@@ -66,6 +66,8 @@ pub fn put_back(edit changed: Pour, number: Int) {
 
 // Writes off all of a pour's cubes, and cancels its tests.
 pub fn void_pour(edit changed: Pour, reason: Str) {
+  claim if succeeds { changed.tests.all(test => not test.is_in_force()) }
+
   check_not_void(changed)
   if changed.cubes.any(cube => cube is :crushed(_)) {
     fail calls.invalid("This pour has a result, so it can't be voided.")

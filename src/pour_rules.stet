@@ -1,5 +1,6 @@
 // What may happen to a pour in one change, whatever makes it. `State.rules` holds every change to
 // these. They're written apart from the code that they judge, so that one slip can't alter both.
+import ./mix { Mix }
 import ./pour { Cube, Pour, Test }
 
 // Early tests are only ever waiting for cubes that the required tests can do without.
@@ -47,6 +48,15 @@ pub fn leaves_required_tests_alone(was: Pour, now: Pour) -> Bool {
     now.tests[i].request is not none
       or (i < was.tests.size and now.tests[i].cancel_reason == was.tests[i].cancel_reason)
   }
+}
+
+// The pour's tests are just those that the mix requires, and none is canceled.
+pub fn starts_with_tests_of(of_mix: Mix, added: Pour) -> Bool {
+  added.mix_name == of_mix.name
+    and added.tests.size == of_mix.tests.size
+    and every i, wanted in of_mix.tests {
+      added.tests[i] == Test { age: wanted.age, cubes: wanted.cubes, target: wanted.target }
+    }
 }
 
 // Whether each early test that's new is in this user's name.

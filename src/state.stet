@@ -123,6 +123,15 @@ pub State is saved_state.Stored {
       tx.keeps_rule("only the chief changes a pour's required tests", is_chief or same_required)
     proved require kept_required
 
+    follows_mix = pours.all_changes(before.pours, (_, was, now) => match (was, now) {
+      (none, some(added)) =>
+        mixes.all().values().any(it => pour_rules.starts_with_tests_of(it, added))
+      else => true
+    })
+
+    kept_mix_tests = tx.keeps_rule("a new pour has its mix's tests", follows_mix)
+    proved require kept_mix_tests
+
     own_requests = after.all_pour_edits(before, (was, now) => {
       pour_rules.asks_only_as(tx.user_id, was, now)
         and (is_lab or pour_rules.changes_only_tests_of(tx.user_id, was, now))

@@ -1,5 +1,6 @@
 // These tests break each rule in `State.rules` on purpose. The mutations never do, so nothing else
 // would notice if a rule were weakened or removed.
+import ./calendar
 import ./pour { Crushing, Cube, Test, early_test, sample_pour }
 
 fn sample_mix(name: Str) -> Mix { Mix { name, tests: [mix.Requirement { age: 28, cubes: 3 }] } }
@@ -115,6 +116,21 @@ test "only the chief changes a pour's required tests" {
   expect rule_against(role, it => it.tests.push(Test { age: 56, cubes: 1 })) == rule
 }
 
+test "a new pour has its mix's tests" {
+  fair =
+    Pour(pour.Description { element: "Pier 5" }, sample_mix("Deck"), calendar.day(0), :large, 6)
+  expect rule_against_adding(fair) is none
+  skimped = Pour { ..fair, tests: each(List<Test>(), [Test { age: 28, cubes: 2 }]) }
+  expect rule_against_adding(skimped) == "a new pour has its mix's tests"
+}
+
+fn rule_against_adding(added: Pour) -> Text? {
+  broken_rule(:technician, db => {
+    db.pours.insert(2, added)
+    record(edit db, 2)
+  })
+}
+
 test "an engineer adds and cancels only their own tests" {
   rule = "an engineer adds and cancels only their own tests"
   expect rule_against(:engineer, it => it.tests.push(early_test(3, 1, "ann"))) == rule
@@ -141,7 +157,9 @@ test "no pour is deleted or changed unrecorded, and the history is never edited"
     record(edit db, 1)
   }) == "no pour is deleted"
 
-  expect broken_rule(:chief, db => db.pours.insert(2, sample_pour()))
-    == "each change to a pour is in its history"
+  expect broken_rule(:chief, db => {
+    _ = db.pours.update(1, it => { it.description.ticket = "T-1" })
+  }) == "each change to a pour is in its history"
+
   expect broken_rule(:chief, db => db.history.remove((1, "0"))) == "the history is never edited"
 }
