@@ -1,4 +1,5 @@
 import server/access_test { Customer }
+import server/request_search
 import server/scenarios { anonymous }
 import server/two_worlds
 import ./account { signed_in }
@@ -17,7 +18,24 @@ test "each role is refused what isn't its job" with scenarios {
   access_test.run(play, set_up_users, [:shared("/*")])
 }
 
-// The test above lets a `:shared` route send anything. This one plays a scene twice, changing only
+// This sends generated requests as each role, while it moves the clock and restarts the server. It
+// fails if one gets a 500 in place of a refusal that says why.
+test "no request breaks a rule" (seed: request_search.Seed) with scenarios {
+  set_time_limit(10m)
+  request_search.run(play, seed, set_up_users, except: never_saved_by_search, requests: 400)
+}
+
+// Nobody may join. The rest need a value that the search can't follow, and have scenes of their
+// own.
+const never_saved_by_search: [Str] = [
+  "POST /_calls/account/join",
+  "POST /_calls/calendar/set_time_zone",
+  "POST /_calls/people/rename",
+  "POST /_calls/reset/set_password",
+  "POST /_calls/results/correct",
+]
+
+// The first test lets a `:shared` route send anything. This one plays a scene twice, changing only
 // a secret, and fails if any route then sends an outsider something different.
 test "only the chief can tell what someone's email address is" with scenarios {
   set_time_limit(5m)

@@ -31,3 +31,53 @@ test "nothing is crushed for a canceled test, or if there's no such cube or test
   booking.cancel(edit sample, 0, "Not needed")
   expect crush(edit sample, 1, at_age(7), 7) fails e and e.message.contains("has been canceled")
 }
+
+// ## Any run of events
+
+type Small = Int where 0 <= it <= 3
+
+type Event =
+  | ask(days_ahead: Small, more_cubes: Small)
+  | cancel_early(which: Small)
+  | crush_one(test: Small)
+  | lose_a_cube
+  | pass(days: Small)
+
+// This plays the lab's whole month, without looking at how spares are counted.
+test "whatever is asked for, the required tests only go short of the cubes that were lost" (
+  events: List<Event>,
+) {
+  var sample = sample_pour(9), age = 1, lost = 0
+  for event in events {
+    play_event(edit sample, edit age, event) catch _ { continue }
+    if event is :lose_a_cube { lost += 1 }
+  }
+
+  // The early tests go first, so they'd be the ones to find cubes if there were too few.
+  for index in reverse 0..sample.tests.size {
+    while sample.tests[index].to_crush() > 0 and sample.in_tank() > 0 {
+      crush(edit sample, first_curing(sample), at_age(age + 28, test: index), age + 28)
+    }
+  }
+
+  missed = 5 - sample.tests[0].crushed - sample.tests[1].crushed
+  expect missed <= lost
+  expect sample.tests[2..].all(test => test.to_crush() == 0)
+  if sample.tests.size == 2 { expect missed == max(0, lost - 4) }
+}
+
+fn play_event(edit sample: Pour, edit age: Int, event: Event) {
+  match event {
+    :ask(days_ahead, more_cubes) => {
+      request = pour.Request { engineer_id: "ann", purpose: "Strike the forms" }
+      booking.grant_early(edit sample, age + days_ahead, 1 + more_cubes, none, request, age)
+    }
+    :cancel_early(which) => booking.cancel(edit sample, 2 + which, "Not needed")
+    :crush_one(test) => crush(edit sample, first_curing(sample), at_age(age, test: test), age)
+    :lose_a_cube => write_off(edit sample, first_curing(sample), "Dropped")
+    :pass(days) => age += days
+  }
+}
+
+// This is 0 if the tank is empty.
+fn first_curing(sample: Pour) -> Int { (sample.cubes.find(:curing) else -1) + 1 }
