@@ -13,11 +13,12 @@
 /* What several screens use */
 .cards { display: grid; gap: 1rem; grid-template-columns: repeat(auto-fill, minmax(min(20rem, 100%), 1fr)) }
 .card :is(h2, h3, p) { margin: 0 }
-.grow { flex: 1 1 12rem; min-width: 0; overflow-wrap: anywhere }
+.grow { flex: 1 1 14rem; min-width: 0; overflow-wrap: anywhere }
 .fields { display: grid; gap: 1rem; grid-template-columns: repeat(auto-fit, minmax(8.5rem, 1fr)); align-items: start }
 .fields :is(input, select) { width: 100% }
 .mark { color: var(--primary-text); font-variant-numeric: tabular-nums; white-space: nowrap }
-.stats { margin-bottom: .75rem }
+.stats { padding-bottom: 1rem }
+.stats.three { grid-template-columns: repeat(3, 1fr) }
 dialog:has(.fields) { width: 33rem }
 .form-card { max-width: 36rem }
 .pour-link { color: inherit; text-decoration: none }
@@ -40,6 +41,7 @@ dialog:has(.fields) { width: 33rem }
 .test h3 { font-size: 1rem }
 .test.early { border-inline-start-color: var(--warning-mark) }
 .test.canceled { border-inline-start-color: var(--border); background: var(--muted) }
+.standing { flex: none }
 .reason { overflow-wrap: anywhere }
 .results { display: grid; grid-template-columns: repeat(auto-fill, minmax(8.25rem, 1fr)); gap: .5rem; list-style: none; margin: 0; padding: 0 }
 .results li { position: relative; display: grid; align-content: start; margin: 0; padding: .5rem .65rem; border-radius: 4px; background: var(--secondary); font-variant-numeric: tabular-nums }
@@ -59,8 +61,9 @@ dialog:has(.fields) { width: 33rem }
 
 /* The tank */
 .my-tests { --gap: .25rem; padding-bottom: .5rem; border-inline-start: 4px solid var(--warning-mark) }
-.my-tests li { flex-wrap: wrap }
-.search { width: min(20rem, 100%) }
+.my-tests li { flex-wrap: wrap; align-items: center }
+.search { width: 20rem }
+@media (width < 40rem) { .search { width: 100% } }
 .legend { --gap: 1rem; color: var(--muted-foreground) }
 .legend > span { display: inline-flex; align-items: center; gap: .35rem }
 .pour { --gap: .75rem }
@@ -97,6 +100,12 @@ dialog:has(.fields) { width: 33rem }
 .requirements { display: grid; grid-template-columns: 1fr 1fr 1fr auto; gap: .5rem; align-items: start }
 .requirements > span { font-weight: 500 }
 .requirements input { width: 100% }
+
+/* On paper, a pour's page is its test report. */
+@media print {
+  main :is(button, .button, .crush), .whoami { display: none }
+  .test { break-inside: avoid }
+}
 
 /* Signing in */
 .entrance { display: grid; place-items: center; min-height: 100dvh; padding: 1rem; background: linear-gradient(var(--background) 58%, var(--selected) 58%) }

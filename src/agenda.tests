@@ -1,6 +1,7 @@
 import test_tabs { BrowserTab, css }
 import server/scenarios
 import server/scenarios { becomes_true, wait }
+import ./account
 import ./calendar { day }
 import ./losses
 import ./main { play }
@@ -149,5 +150,17 @@ test "an engineer sees their own early tests, with results and withdrawals, for 
       == [day(1), day(3)]
     wait(24h * 4)
     expect site.ann.send(Server.agenda.my_early_tests()).map(item => item.test.due) == [day(3)]
+  })
+}
+
+test "a new site's chief is shown where to start" with test_tabs {
+  play(() => {
+    tab = account.signed_in("chief").open_tab("/")
+    expect tab.is_visible("Nothing to crush today") and figures(tab) == "0 0 0"
+    tab.click("add a mix")
+    tab.type("Name", "C40/50 deck")
+    tab.click("Save mix")
+    tab.click("Today")
+    expect not tab.is_visible("add a mix")
   })
 }

@@ -4,11 +4,13 @@ import locale
 import ../../share/words
 import ../../src/account
 import ../../src/agenda { Day }
+import ../../src/mixes
 import ./shell { Shell }
 import ./test_card { TestCard }
 
 view BenchScreen() at "/today" in Shell {
   live me = await Server.account.me()
+  live listed_mixes = await Server.mixes.list()
   live bench = await Server.agenda.bench()
 
   <title>"To crush today"</title>
@@ -18,6 +20,14 @@ view BenchScreen() at "/today" in Shell {
       <a class="button" href="/pours/new"><Icon name={icons.plus}/>"Register a pour"</a>
     }
   </header>
+  if @listed_mixes.is_empty() and @me.jobs.has(:set_tests) {
+    <p class="alert primary">
+      <span>
+        "To get started, " <a href="/mixes/new">"add a mix"</a> " with its required tests, and "
+        <a href="/people">"invite your technicians and engineers"</a> "."
+      </span>
+    </p>
+  }
   <Totals today={@bench.today}/>
   <div class="two-columns bench">
     <div class="stack">
@@ -44,7 +54,7 @@ view Totals(today: List<agenda.Item>) {
   overdue = today.sum(item => if item.test.status is :overdue { item.test.to_crush } else { 0 })
   crushed = today.sum(item => item.test.results.count(result => result.age == item.pour.age))
 
-  <dl class="stats">
+  <dl class="stats three">
     <div><dt>"Cubes to crush"</dt><dd>{to_crush}</dd></div>
     <div><dt>"Of those, overdue"</dt><dd class.danger={overdue > 0}>{overdue}</dd></div>
     <div><dt>"Crushed today"</dt><dd>{crushed}</dd></div>

@@ -14,7 +14,7 @@ pub view CancelButton(pour: ShownPour, test: ShownTest) {
 
   if test.may_cancel {
     <button class="small ghost" aria-label="Cancel the {@name}" on.click={@is_asking = true}>
-      "Cancel"
+      "Cancel test"
     </button>
   }
   if @is_asking {

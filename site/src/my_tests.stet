@@ -21,11 +21,13 @@ view MyTest(item: Item) {
       <Terms test={@test}/>
       if @test.cancel_reason is some(reason) { <p class="warning">{reason}</p> }
     </div>
-    <CancelButton pour={item.pour} test={@test}/>
-    if @test.status is :finished(outcome) {
-      if outcome.is_scattered { <span class="badge warning">"Scattered"</span> }
-      <strong class="number">"{outcome.mean} MPa"</strong>
-    }
-    <StatusBadge pour={item.pour} test={@test}/>
+    <div class="row standing">
+      if @test.status is :finished(outcome) {
+        <strong class="number">"{outcome.mean} MPa"</strong>
+        if outcome.is_scattered { <span class="badge warning">"Scattered"</span> }
+      }
+      <StatusBadge pour={item.pour} test={@test}/>
+      <CancelButton pour={item.pour} test={@test}/>
+    </div>
   </li>
 }

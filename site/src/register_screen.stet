@@ -1,5 +1,6 @@
 // The whole register, to search, sort and filter.
 import icons { Icon }
+import locale
 import extra/data_table { DataTable, FilterOption, Query }
 import ../../share/words
 import ../../src/register { Line, Standing }
@@ -55,6 +56,7 @@ view RegisterScreen(
         "number" => <a class="row-link mark" href="/pours/{line.number}">
           {words.pour_mark(line.number)}
         </a>
+        "cast_on" => "{locale.date(line.cast_on)}"
         "strength" => <LatestStrength line={line}/>
         "standing" => <span class="badge {tone(line.standing)}">{line.standing.title}</span>
         else => "{@table.cell_text(line, field)}"
@@ -66,7 +68,7 @@ view RegisterScreen(
 fn columns() -> List<data_table.Column> {
   standings = Standing.all.map(it => FilterOption { value: it.name, label: it.title })
   [
-    data_table.column("number", "Pour", cell_class: "pour-number"),
+    data_table.column("number", "Pour"),
     data_table.column("element", "Part of the viaduct", cell_class: "wrap"),
     data_table.column("mix_name", "Mix"),
     data_table.column("cast_on", "Cast"),

@@ -22,8 +22,10 @@ pub view TestCard(pour: ShownPour, test: ShownTest, jobs: List<Job>, names_pour:
         </h3>
         <Terms test={test}/>
       </div>
-      <CancelButton pour={pour} test={test}/>
-      <StatusBadge pour={pour} test={test}/>
+      <div class="row standing">
+        <StatusBadge pour={pour} test={test}/>
+        <CancelButton pour={pour} test={test}/>
+      </div>
     </div>
     <Reasons test={test}/>
     if not test.results.is_empty() {
