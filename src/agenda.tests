@@ -108,6 +108,8 @@ test "an overdue cube is marked as late, unless it was crushed on time and noted
     tab.click("Save")
     expect tab.texts(css(".results li"))[..2]
       == ["Cube 1 40.0 MPa 900.0 kN · Tom Late, at 9 days", "Cube 2 40.0 MPa 900.0 kN · Tom"]
+    tab.visit("/pours/1")
+    expect tab.is_visible("Crushed cube 2 on 2027-02-27 for the 7-day test: 900.0 kN, 40.0 MPa.")
   })
 }
 

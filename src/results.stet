@@ -21,12 +21,14 @@ export mutation enter(
 ) {
   var changed = access.pour_to_change(db, tx.role, :enter_results, number)
   today = calendar.today(db, tx.now)
-  age = changed.age_on(day else today)
+  crushed_on = day else today
+  age = changed.age_on(crushed_on)
   crushing = Crushing { test: index, age, load, entered_by: tx.user_id }
   cubes.crush(edit changed, cube, crushing, changed.age_on(today))
 
-  strength = units.strength(load, changed.cube_size)
-  text = "Crushed cube {cube} for the {changed.tests[index].name()}: {load} kN, {strength} MPa."
+  reading = "{load} kN, {units.strength(load, changed.cube_size)} MPa"
+  dated = if crushed_on == today { "" } else { " on {crushed_on}" }
+  text = "Crushed cube {cube}{dated} for the {changed.tests[index].name()}: {reading}."
   db.save_pour(edit tx, number, changed, text)
 }
 
