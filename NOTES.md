@@ -6,6 +6,7 @@ The brief leaves these open. Each has the answer that the app gives today.
 - **A cube is lost after an early test was granted. Who goes without?** The early test. Early tests are withdrawn, newest first, until the required ones are covered again.
 - **Does changing a mix change the pours that are already in the tank?** No. Their cubes were cast for the old tests. The chief changes such a pour on its own page.
 - **May a result be changed at all?** Yes, by the lab and with a reason, since loads get mistyped. The old value stays in the pour's history.
+- **What if a load is saved under the wrong cube or test?** It stays there, since a crushed cube never goes back. The lab can only correct the load, and say why.
 - **Which standard judges a result?** None. A test is "reached" if the mean of its cubes is at least its target. That isn't a conformity assessment to EN 206 or any other code.
 
 ## Rules that always hold
@@ -28,7 +29,7 @@ The brief leaves these open. Each has the answer that the app gives today.
 | Write off a cube, or put it back | | yes | yes |
 | Set the mixes and the site's time zone | | | yes |
 | Add or cancel a pour's required test, or void the pour | | | yes |
-| Invite people, give roles, and see email addresses | | | yes |
+| Invite people, give roles, change names, and see email addresses | | | yes |
 
 Someone who isn't signed in sees nothing, and nobody joins without an invitation.
 
@@ -40,9 +41,12 @@ Someone who isn't signed in sees nothing, and nobody joins without an invitation
 - An overdue test keeps its cubes until it's crushed or canceled. Its results show the age at which they were really crushed.
 - A result may be dated back as far as its test's day, for a load that was noted on paper.
 - Strength is the failure load over the cube's face, rounded to 0.1 MPa. A test's mean is that of those strengths, rounded down, so that rounding it never reaches a target.
+- The lab can correct a pour's cube size, with a reason. That works out all of its strengths again.
 - A test has no mean or verdict until all of its cubes are crushed. Canceling it partway frees the rest and keeps the results.
 - A test is marked as scattered if its highest and lowest results differ by more than 15% of its mean.
 - A required test that the chief adds to a pour also comes from the spares, and isn't for a day that has passed.
 - If losses leave too few cubes even for the required tests, the pour is marked as short, and the chief decides which to cancel.
 - Putting a written-off cube back doesn't bring back an early test that was withdrawn.
 - A pour that was registered by mistake can be voided until one of its cubes is crushed. It keeps its number.
+- The register only marks a pour as below target for a required test. An early test that misses means "not yet".
+- An engineer's early tests stay on their list while they're waiting, and for a week after they were due or crushed.

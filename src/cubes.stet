@@ -1,6 +1,6 @@
 // What happens to a cube. Each function takes the number that's written on it, which starts at 1.
 import calls
-import ../share/units { Load }
+import ../share/units { CubeSize, Load }
 import ./booking
 import ./pour { Crushing, Cube, Pour }
 
@@ -45,6 +45,16 @@ pub fn correct(edit changed: Pour, number: Int, load: Load, user_id: Str) {
 
   changed.cubes[number - 1] =
     :crushed(Crushing { ..first, load, entered_by: user_id, is_corrected: true })
+}
+
+// The loads stay as they are, so this changes every strength that the pour has.
+pub fn correct_size(edit changed: Pour, size: CubeSize) {
+  check_not_void(changed)
+  if size == changed.cube_size { fail calls.invalid("Its cubes are already {size.side_mm} mm.") }
+  changed.cube_size = size
+  for edit cube in changed.cubes {
+    if edit cube is :crushed(crushing) { crushing.is_corrected = true }
+  }
 }
 
 // Takes a lost, damaged or unwanted cube out of the tank. If it wasn't a spare, early tests give

@@ -2,7 +2,7 @@
 import calls { Seen }
 import time
 import server/backend { Tx }
-import ../share/units { Load }
+import ../share/units { CubeSize, Load }
 import ./access
 import ./calendar
 import ./cubes
@@ -52,4 +52,18 @@ export mutation correct(
     changed,
     "Corrected cube {cube} from {old_load} to {load} kN: {reason}",
   )
+}
+
+// A wrong size tends to be noticed at the first result, when it's too late to void the pour.
+export mutation correct_size(
+  edit db: State,
+  edit tx: Tx,
+  number: Int,
+  size: CubeSize,
+  reason: Phrase,
+) {
+  var changed = access.pour_to_change(db, tx.role, :enter_results, number)
+  text = "Corrected the cubes' size from {changed.cube_size.side_mm} to {size.side_mm} mm: {reason}"
+  cubes.correct_size(edit changed, size)
+  db.save_pour(edit tx, number, changed, text)
 }

@@ -123,3 +123,22 @@ test "the chart puts each cube, mean and target where it belongs" with test_tabs
     expect tab.attribute(css(".target"), "y1")?.starts_with("50.66") == true
   })
 }
+
+test "correcting the cubes' size works out each strength again, and is only for the lab"
+    with test_tabs {
+  play(() => {
+    site = crew()
+    site.tom.send(crush(site.cast(age: 7), 0, 1, 405))
+    resizing = Server.results.correct_size(1, :small, "Measured")
+    expect site.ann.send(resizing) fails e and e.kind is :forbidden
+
+    tab = site.tom.open_tab("/pours/1")
+    tab.click("More")
+    tab.click("Correct the cube size")
+    tab.type("Reason", "Measured")
+    tab.click("Correct it")
+    expect tab.texts(css(".results li"))[0] == "Cube 1 40.5 MPa 405.0 kN · Tom Corrected"
+    expect tab.is_visible("Corrected the cubes' size from 150 to 100 mm: Measured")
+    expect site.chief.send(resizing) fails e and e.message == "Its cubes are already 100 mm."
+  })
+}

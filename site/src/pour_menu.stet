@@ -3,12 +3,14 @@ import editing { Draft }
 import icons { Icon }
 import widgets/dialog
 import widgets/menus
+import ../../share/units { CubeSize }
 import ../../share/words
 import ../../src/pours
+import ../../src/results
 import ../../src/shown { ShownPour }
 import ./layout { DialogButtons, Field }
 
-type Mending = describing | voiding
+type Mending = describing | resizing | voiding
 
 pub view PourMenu(pour: ShownPour, may_void: Bool) {
   var mending: Mending? = none
@@ -16,6 +18,7 @@ pub view PourMenu(pour: ShownPour, may_void: Bool) {
   <menus.Menu class="icon" aria-label="More">
     view label() { <Icon name={icons.ellipsis}/> }
     <menus.MenuItem on.click={@mending = :describing}>"Edit the description"</menus.MenuItem>
+    <menus.MenuItem on.click={@mending = :resizing}>"Correct the cube size"</menus.MenuItem>
     if may_void and pour.tests.all(test => test.results.is_empty()) {
       <menus.MenuItem on.click={@mending = :voiding}>"Void this pour"</menus.MenuItem>
     }
@@ -24,6 +27,7 @@ pub view PourMenu(pour: ShownPour, may_void: Bool) {
     <dialog.Dialog aria-label="Change this pour" on.close={@mending = none}>
       match chosen {
         :describing => <DescriptionForm pour={pour} on.close={@mending = none}/>
+        :resizing => <SizeForm key={pour.number} pour={pour} on.close={@mending = none}/>
         :voiding => <VoidForm pour={pour} on.close={@mending = none}/>
       }
     </dialog.Dialog>
@@ -45,9 +49,28 @@ view DescriptionForm(pour: ShownPour, on.close) {
     <Field label="Part of the viaduct" value={edit @draft.element} required/>
     <Field label="Delivery ticket (optional)" value={edit @draft.ticket}/>
     <p class="muted">
-      "If the mix, the day or the cubes are wrong, the lab chief voids the pour, and it's registered again."
+      "If the mix, the day or the number of cubes is wrong, the lab chief voids the pour, and it's registered again."
     </p>
     <DialogButtons accept="Save changes" on.close={on.close()}/>
+  </form>
+}
+
+view SizeForm(pour: ShownPour, on.close) {
+  // This is fixed when the form opens, so that two people who make the same correction don't undo it.
+  var size: CubeSize = if pour.cube_size is :large { :small } else { :large }
+
+  <form
+    on.submit={
+      await Server.results.correct_size(pour.number, @size, form)
+      on.close()
+    }
+  >
+    <hgroup>
+      <h2>"Are these {@size.side_mm} mm cubes?"</h2>
+      <p>"Each strength of {words.pour_mark(pour.number)} will be worked out again from its load."</p>
+    </hgroup>
+    <Field label="Reason" name="reason" required/>
+    <DialogButtons accept="Correct it" on.close={on.close()}/>
   </form>
 }
 
