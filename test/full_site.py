@@ -1,0 +1,76 @@
+#!/usr/bin/env python3
+"""Fills the built server with several years of pours, and reads back the screens that list them."""
+import datetime
+import http.client
+import json
+import os
+import subprocess
+import time
+import uuid
+from concurrent.futures import ThreadPoolExecutor
+
+POURS = 1500
+PORT = int(os.environ["PORT"])
+CHIEF = {"email": "chief@example.com", "password": "a-long-password"}
+headers = {"Content-Type": "application/json"}
+
+
+def send(method, path, body=None):
+    connection = http.client.HTTPConnection("127.0.0.1", PORT, timeout=60)
+    connection.request(method, path, body, {**headers, "Idempotency-Key": str(uuid.uuid4())})
+    reply = connection.getresponse()
+    text = reply.read().decode()
+    assert reply.status == 200, (path, reply.status, text)
+    return reply, text
+
+
+def call(export, **arguments):
+    return json.loads(send("POST", f"/_calls/{export}", json.dumps(arguments))[1])
+
+
+def sign_in_when_ready():
+    for _ in range(300):
+        try:
+            reply, _ = send("POST", "/_calls/account/sign_in", json.dumps(CHIEF))
+        except ConnectionRefusedError:
+            time.sleep(0.1)
+            continue
+        cookies = reply.headers.get_all("Set-Cookie")
+        headers["Cookie"] = "; ".join(cookie.split(";")[0] for cookie in cookies)
+        return
+    raise SystemExit("the server didn't start")
+
+
+def add_pour(mix_id, cast_on, cubes):
+    """Registers a pour that's past its 7-day test, and crushes one cube for that."""
+    pour = {"element": "Pier", "mix_id": mix_id, "cast_on": cast_on, "cube_size": "large", "cubes": cubes}
+    number = call("pours/register", typed=pour)
+    call("results/enter", number=number, index=0, cube=1, load=900, day=None)
+
+
+def check_full_site():
+    today = datetime.date.fromisoformat(call("calendar/current")["today"])
+    cast_on = str(today - datetime.timedelta(days=10))
+    tests = [{"age": 7, "cubes": 1, "target": None}, {"age": 28, "cubes": 3, "target": 50}]
+    mix_id = call("mixes/add", typed={"name": "Deck", "tests": tests})
+    with ThreadPoolExecutor(8) as pool:
+        list(pool.map(lambda i: add_pour(mix_id, cast_on, 60 if i == 0 else 9), range(POURS)))
+
+    started = time.monotonic()
+    register = call("register/lines", query={})
+    assert register["total"] == POURS and register["rows"][0]["number"] == POURS
+    spares = sum(pour["counts"]["spare"] for pour in call("pours/open"))
+    assert spares == 56 + 5 * (POURS - 1), spares
+    assert len(send("GET", "/results.csv")[1].splitlines()) == POURS + 1
+    print(f"read {POURS} pours three ways in {time.monotonic() - started:.2f} s")
+
+
+settings = {"ADMIN_EMAIL": CHIEF["email"], "ADMIN_PASSWORD": CHIEF["password"]}
+with open("server.log", "w") as log:
+    server = subprocess.Popen([os.environ["PROGRAM"]], env={**os.environ, **settings}, stderr=log)
+    try:
+        sign_in_when_ready()
+        check_full_site()
+    finally:
+        server.terminate()
+        server.wait()
