@@ -33,6 +33,8 @@ test "an early test is from today, after the day of casting, and before the last
   expect ask(edit booked, each(28, 3_000_000), 1) fails e and e.field == "day"
   ask(edit booked, 3, 1, age_today: 3)
   ask(edit booked, 27, 1)
+  cancel(edit booked, 1, "The pier was demolished")
+  expect ask(edit booked, 10, 1) fails e and e.field == "day"
 }
 
 test "canceling a test frees its cubes, once" {

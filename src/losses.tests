@@ -22,6 +22,11 @@ test "a lost spare harms nobody, and the next loss withdraws the newest early te
     tab.click("Write off cubes")
     tab.click("Cube 2")
     expect tab.is_visible("That's more than the spares, so an early test will be withdrawn.")
+    for cube in ["Cube 3", "Cube 4", "Cube 5"] { tab.click(cube) }
+    expect tab.has_text(css("dialog"), "too few for the required tests")
+    tab.click("Cube 5")
+    expect not tab.has_text(css("dialog"), "too few for the required tests")
+    for cube in ["Cube 3", "Cube 4"] { tab.click(cube) }
     tab.type("Reason", "Dropped")
     tab.click("Write off")
     expect figures(tab) == "7 5 1 1"

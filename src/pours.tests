@@ -2,6 +2,7 @@ import test_tabs { BrowserTab, css }
 import server/scenarios
 import server/scenarios { TestClient, anonymous, becomes_true }
 import ./account { signed_in }
+import ./busy_site { busy_site }
 import ./calendar { day }
 import ./main { play }
 import ./mixes { deck_mix }
@@ -103,6 +104,34 @@ test "the tank shows each pour's spares and next test, and can be searched" with
     tab.type("Find a pour", "pier")
     expect tab.texts(css(".pour h2")) == ["P-001 Pier 4"]
     expect tab.count(css(".rack .required")) == 5 and tab.count(css(".rack .spare")) == 3
+  })
+}
+
+test "on a busy site, the tank leaves out what's finished, and counts early tests as taken"
+    with test_tabs {
+  play(() => {
+    tab = busy_site().ann.open_tab("/tank")
+    expect tab.is_visible("41 cubes from 6 pours · 15 spare")
+    expect tab.texts(css(".spares"))
+      == ["2 spare", "3 spare", "1 short", "4 spare", "3 spare", "3 spare"]
+    expect tab.texts(css(".next > span:first-child")) == [
+      "1-day early test", "5-day early test", "7-day test", "7-day test", "28-day test",
+      "56-day test",
+    ]
+    expect tab.texts(css(".next .badge"))
+      == ["Due today", "In 2 days", "In 2 days", "1 day overdue", "Due today", "In 26 days"]
+
+    // This one has spares, but its last required test is today.
+    expect not tab.is_visible("Ask for an early test on P-003")
+  })
+}
+
+test "a pour's history says who did each thing, and when by the site's clock" with test_tabs {
+  play(() => {
+    site = crew()
+    site.chief.send(Server.calendar.set_time_zone("Asia/Tokyo"))
+    tab = site.ann.open_tab("/pours/{site.cast()}")
+    expect tab.has_text(css(".history small"), "Tom · Mar 1, 2027, 6:00")
   })
 }
 
