@@ -50,7 +50,10 @@ pub fn correct(edit changed: Pour, number: Int, load: Load, user_id: Str) {
 // The loads stay as they are, so this changes every strength that the pour has.
 pub fn correct_size(edit changed: Pour, size: CubeSize) {
   check_not_void(changed)
-  if size == changed.cube_size { fail calls.invalid("Its cubes are already {size.side_mm} mm.") }
+  if size == changed.cube_size {
+    fail calls.invalid("Its cubes are already {size.side_mm} mm.")
+  }
+
   changed.cube_size = size
   for edit cube in changed.cubes {
     if edit cube is :crushed(crushing) { crushing.is_corrected = true }

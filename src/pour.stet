@@ -89,7 +89,14 @@ pub fn Pour.held_for_early(self) -> Int {
 }
 
 // The cubes that no test is waiting for. It's negative if losses have left the pour short.
-pub fn Pour.spare(self) -> Int { @in_tank() - @held_for_required() - @held_for_early() }
+pub fn Pour.spare(self) -> Int {
+  // Other claims speak of spares, so this one says what they are without the helpers.
+  claim result
+    == @cubes.count(cube => cube is :curing)
+      - @tests.sum(test => if test.cancel_reason is none { test.cubes - test.crushed } else { 0 })
+
+  @in_tank() - @held_for_required() - @held_for_early()
+}
 
 // Whether the lab still has anything to do with this pour.
 pub fn Pour.is_open(self) -> Bool { @in_tank() > 0 or @tests.any(test => test.to_crush() > 0) }

@@ -56,7 +56,8 @@ view DescriptionForm(pour: ShownPour, on.close) {
 }
 
 view SizeForm(pour: ShownPour, on.close) {
-  // This is fixed when the form opens, so that two people who make the same correction don't undo it.
+  // This is fixed when the form opens, so that two people who make the same correction don't undo
+  // it.
   var size: CubeSize = if pour.cube_size is :large { :small } else { :large }
 
   <form
@@ -67,7 +68,9 @@ view SizeForm(pour: ShownPour, on.close) {
   >
     <hgroup>
       <h2>"Are these {@size.side_mm} mm cubes?"</h2>
-      <p>"Each strength of {words.pour_mark(pour.number)} will be worked out again from its load."</p>
+      <p>
+        "Each strength of {words.pour_mark(pour.number)} will be worked out again from its load."
+      </p>
     </hgroup>
     <Field label="Reason" name="reason" required/>
     <DialogButtons accept="Correct it" on.close={on.close()}/>
