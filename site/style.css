@@ -20,6 +20,7 @@
 .stats { padding-bottom: 1rem }
 .stats.three { grid-template-columns: repeat(3, 1fr) }
 dialog:has(.fields) { width: 33rem }
+main > .alert { max-width: none }
 .form-card { max-width: 36rem }
 .pour-link { color: inherit; text-decoration: none }
 .pour-link:hover { text-decoration: underline }

@@ -56,7 +56,7 @@ view Totals(today: List<agenda.Item>) {
 
   <dl class="stats three">
     <div><dt>"Cubes to crush"</dt><dd>{to_crush}</dd></div>
-    <div><dt>"Of those, overdue"</dt><dd class.danger={overdue > 0}>{overdue}</dd></div>
+    <div><dt>"Overdue"</dt><dd class.danger={overdue > 0}>{overdue}</dd></div>
     <div><dt>"Crushed today"</dt><dd>{crushed}</dd></div>
   </dl>
 }
