@@ -78,9 +78,11 @@ const withdrawal_reason = "Too few cubes were left after a loss."
 pub fn withdraw_uncovered(edit booked: Pour) {
   claim booked.spare() >= 0 or booked.held_for_early() == 0
   claim booked.held_for_required() == (old booked).held_for_required()
+  claim only_withdraws((old booked).tests, booked.tests)
   claim if (old booked).spare() >= 0 { booked == old booked }
 
   for index in reverse 0..booked.tests.size {
+    invariant only_withdraws((old booked).tests, booked.tests)
     invariant booked.spare() >= 0
       or booked.tests[index..].all(it => not it.is_early() or it.to_crush() == 0)
 
@@ -88,6 +90,14 @@ pub fn withdraw_uncovered(edit booked: Pour) {
     if booked.spare() < 0 and test.is_early() and test.to_crush() > 0 {
       booked.tests[index].cancel_reason = withdrawal_reason
     }
+  }
+}
+
+// Each test is as it was, except that an early one may have been canceled.
+pub spec fn only_withdraws(was: [Test], now: [Test]) -> Bool {
+  now.size == was.size and every i in 0..was.size {
+    now[i] == was[i]
+      or (was[i].is_early() and now[i] == Test { ..was[i], cancel_reason: now[i].cancel_reason })
   }
 }
 
