@@ -38,6 +38,7 @@ Someone who isn't signed in sees nothing, and nobody joins without an invitation
 - A pour can't be registered with fewer cubes than its mix's tests take, or as cast in the future or over a year ago.
 - A pour has up to 60 cubes, and a test's age is 1 to 365 days.
 - An early test is granted or refused at once, and whole. Its day is today or later, after the day of casting, and before the pour's last required test.
+- An engineer who is made a technician can no longer cancel the tests that they asked for. Those stay booked, and the chief can cancel them.
 - An overdue test keeps its cubes until it's crushed or canceled. Its results show the age at which they were really crushed.
 - A result may be dated back as far as its test's day, for a load that was noted on paper.
 - Strength is the failure load over the cube's face, rounded to 0.1 MPa. A test's mean is that of those strengths, rounded down, so that rounding it never reaches a target.

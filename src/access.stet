@@ -28,8 +28,11 @@ claim Role.engineer.rank() < Role.technician.rank() < Role.chief.rank()
 pub fn jobs(rank: Int) -> List<Job> { Job.all.filter(job => may(roles.with_rank(rank), job)) }
 
 pub fn permit(rank: Int, job: Job) {
-  claim if job is :enter_results { succeeds == (rank > Role.engineer.rank()) }
-  claim if job is :ask_early { succeeds == (rank <= Role.engineer.rank()) }
+  claim succeeds == match job {
+    :ask_early => rank <= Role.engineer.rank()
+    :handle_cubes | :enter_results => rank > Role.engineer.rank()
+    :set_tests | :set_time_zone | :void_pours => rank >= Role.chief.rank()
+  }
 
   if not may(roles.with_rank(rank), job) { fail calls.forbidden(job.refusal) }
 }
@@ -44,14 +47,20 @@ pub fn pour_to_change(db: State, rank: Int, job: Job, number: Int) -> Pour {
   pour_to_read(db, number)
 }
 
+// Someone who has moved to the lab since they asked for a test no longer has a say in it.
 pub fn may_cancel(user_id: Str, rank: Int, test: Test) -> Bool {
-  may(roles.with_rank(rank), :set_tests) or test.request?.engineer_id == user_id
+  role = roles.with_rank(rank)
+  may(role, :set_tests) or (may(role, :ask_early) and test.request?.engineer_id == user_id)
 }
 
 pub fn permit_canceling(user_id: Str, rank: Int, test: Test) {
   if may_cancel(user_id, rank, test) { return }
   if not test.is_early() {
     fail calls.forbidden("Only the lab chief can cancel a required test.")
+  }
+
+  if test.request?.engineer_id == user_id {
+    fail calls.forbidden("You're no longer an engineer, so ask the lab chief to cancel that test.")
   }
 
   fail calls.forbidden(

@@ -78,6 +78,18 @@ test "an early test is canceled by its engineer or the chief, and a required one
   })
 }
 
+test "an engineer who has been made a technician can't cancel the test that they asked for" {
+  play(() => {
+    (site, (bo, bo_id)) = (crew(), invited("bo"))
+    number = site.cast()
+    bo.send(ask(number, 1))
+    site.chief.send(Server.people.set_role(bo_id, :technician))
+    expect bo.send(cancel_test(number, 2, 1)) fails e and e.kind is :forbidden
+    expect bo.send(Server.pours.one(number)).tests.all(test => not test.may_cancel)
+    site.chief.send(cancel_test(number, 2, 1))
+  })
+}
+
 test "only the chief requires another test, and not for a day that has passed" {
   play(() => {
     site = crew()
