@@ -4,6 +4,7 @@ import ../share/units { CubeCount, Target }
 import ../share/words
 import ./mix { Requirement }
 import ./pour { Pour, Request, Test }
+import ./pour_rules
 
 // Adds an early test, if the pour has the spares for it.
 pub fn grant_early(
@@ -76,15 +77,30 @@ const withdrawal_reason = "Too few cubes were left after a loss."
 
 // Cancels early tests, newest first, until the tank has enough for the tests that remain.
 pub fn withdraw_uncovered(edit booked: Pour) {
+  spec was = old booked
+  claim booked == Pour { ..was, tests: booked.tests }
+  claim withdraws_only_uncovered(was.tests, booked.tests, was.in_tank())
   claim booked.spare() >= 0 or booked.held_for_early() == 0
-  claim booked.held_for_required() == (old booked).held_for_required()
-  claim only_withdraws((old booked).tests, booked.tests)
-  claim if (old booked).spare() >= 0 { booked == old booked }
+  claim booked.held_for_required() == was.held_for_required()
+  claim if was.spare() >= 0 { booked == was }
 
   for index in reverse 0..booked.tests.size {
-    invariant only_withdraws((old booked).tests, booked.tests)
-    invariant booked.spare() >= 0
-      or booked.tests[index..].all(it => not it.is_early() or it.to_crush() == 0)
+    invariant booked.tests.size == was.tests.size
+    invariant booked.tests[..index] == was.tests[..index]
+    invariant every i in index..was.tests.size {
+      booked.tests[i] == after_loss(was.tests, i, was.in_tank())
+    }
+
+    invariant booked.held_for_required() == was.held_for_required()
+    invariant pour_rules.early_cubes(booked.tests[index..]) == 0 or booked.spare() >= 0
+
+    // The newer tests that didn't fit have gone, so the tank is short just if this one doesn't fit.
+    prove pour_rules.early_cubes(booked.tests)
+      == pour_rules.early_cubes(was.tests[..index + 1])
+        + pour_rules.early_cubes(booked.tests[index + 1..])
+    prove pour_rules.early_cubes(booked.tests[index + 1..]) >= 0
+    prove (booked.spare() < 0)
+      == (was.held_for_required() + pour_rules.early_cubes(was.tests[..index + 1]) > was.in_tank())
 
     test = booked.tests[index]
     if booked.spare() < 0 and test.is_early() and test.to_crush() > 0 {
@@ -93,11 +109,16 @@ pub fn withdraw_uncovered(edit booked: Pour) {
   }
 }
 
-// Each test is as it was, except that an early one may have been canceled.
-pub spec fn only_withdraws(was: [Test], now: [Test]) -> Bool {
-  now.size == was.size and every i in 0..was.size {
-    now[i] == was[i]
-      or (was[i].is_early() and now[i] == Test { ..was[i], cancel_reason: now[i].cancel_reason })
+// Every early test that doesn't fit in the tank is withdrawn, and every other test is as it was.
+pub spec fn withdraws_only_uncovered(was: [Test], now: [Test], in_tank: Int) -> Bool {
+  now.size == was.size and every i in 0..was.size { now[i] == after_loss(was, i, in_tank) }
+}
+
+spec fn after_loss(tests: [Test], index: Int, in_tank: Int) -> Test {
+  if pour_rules.must_give_way(tests, index, in_tank) {
+    Test { ..tests[index], cancel_reason: withdrawal_reason }
+  } else {
+    tests[index]
   }
 }
 

@@ -3,6 +3,7 @@ import calls
 import ../share/units { CubeSize, Load }
 import ./booking
 import ./pour { Crushing, Cube, Pour }
+import ./pour_rules
 
 pub fn crush(edit changed: Pour, number: Int, crushing: Crushing, age_today: Int) {
   spec was = old changed
@@ -60,12 +61,44 @@ pub fn correct_size(edit changed: Pour, size: CubeSize) {
   }
 }
 
-// Takes a lost, damaged or unwanted cube out of the tank. If it wasn't a spare, early tests give
+// Takes lost, damaged or unwanted cubes out of the tank. If they weren't spares, early tests give
 // way.
-pub fn write_off(edit changed: Pour, number: Int, reason: Str) {
-  check_curing(changed, number)
-  changed.cubes[number - 1] = :written_off(reason)
+pub fn write_off(edit changed: Pour, numbers: [Int], reason: Str) {
+  spec was = old changed
+  claim succeeds == every at, number in numbers {
+    was.cubes.get(number - 1) == Cube.curing and not numbers[..at].has(number)
+  }
+
+  claim if succeeds {
+    changed == Pour { ..was, cubes: changed.cubes, tests: changed.tests }
+      and writes_off(was.cubes, changed.cubes, numbers, reason)
+      and changed.in_tank() == was.in_tank() - numbers.size
+      and booking.withdraws_only_uncovered(was.tests, changed.tests, changed.in_tank())
+  }
+
+  claim if succeeds { pour_rules.covers_required_tests(changed) }
+  claim if succeeds { changed.held_for_required() == was.held_for_required() }
+
+  for at, number in numbers {
+    invariant writes_off(was.cubes, changed.cubes, numbers[..at], reason)
+    invariant changed.in_tank() == was.in_tank() - at
+
+    check_curing(changed, number)
+    changed.cubes[number - 1] = :written_off(reason)
+  }
+
   booking.withdraw_uncovered(edit changed)
+}
+
+// Just the cubes with these numbers have changed, each from curing to written off.
+spec fn writes_off(was: [Cube], now: [Cube], numbers: [Int], reason: Str) -> Bool {
+  now.size == was.size and every i in 0..was.size {
+    if numbers.has(i + 1) {
+      was[i] is :curing and now[i] == Cube.written_off(reason)
+    } else {
+      now[i] == was[i]
+    }
+  }
 }
 
 pub fn put_back(edit changed: Pour, number: Int) {

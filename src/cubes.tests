@@ -1,4 +1,4 @@
-import ./pour { sample_pour }
+import ./pour { early_test, sample_pour }
 
 fn at_age(age: Int, test: Int = 0) -> Crushing {
   Crushing { test, age, load: 800, entered_by: "tom" }
@@ -30,6 +30,25 @@ test "nothing is crushed for a canceled test, or if there's no such cube or test
   expect crush(edit sample, 1, at_age(7, test: 2), 7) fails e and e.kind is :not_found
   booking.cancel(edit sample, 0, "Not needed")
   expect crush(edit sample, 1, at_age(7), 7) fails e and e.message.contains("has been canceled")
+}
+
+// The required tests take five of the eleven cubes, and one is spare. The newest early test has
+// been canceled already, and the oldest is for the latest day.
+test "a loss withdraws early tests in the reverse of the order that they were asked for" {
+  var sample = sample_pour(11)
+  sample.tests.extend([early_test(6, 2), early_test(2, 1), early_test(4, 2), early_test(3, 1)])
+  booking.cancel(edit sample, 5, "Not needed")
+  (lost, kept) = each((1, [2, 3, 4]), (2, [2, 3]), (3, [2, 3]), (4, [2]), (5, List<Int>()))
+
+  write_off(edit sample, List.filled_by(lost, i => i + 1), "Dropped")
+  expect [0, 1, 2, 3, 4, 5].filter(index => sample.tests[index].is_in_force()) == [0, 1] + kept
+  expect sample.tests[5].cancel_reason == "Not needed"
+}
+
+test "a cube isn't written off twice in one go" {
+  var sample = sample_pour(8)
+  expect write_off(edit sample, [3, 4, 3], "Dropped") fails e
+    and e.message == "Cube 3 has been written off."
 }
 
 // ## Any run of events
@@ -74,7 +93,7 @@ fn play_event(edit sample: Pour, edit age: Int, event: Event) {
     }
     :cancel_early(which) => booking.cancel(edit sample, 2 + which, "Not needed")
     :crush_one(test) => crush(edit sample, first_curing(sample), at_age(age, test: test), age)
-    :lose_a_cube => write_off(edit sample, first_curing(sample), "Dropped")
+    :lose_a_cube => write_off(edit sample, [first_curing(sample)], "Dropped")
     :pass(days) => age += days
   }
 }

@@ -2,7 +2,6 @@
 import calls
 import server/backend { Tx }
 import ./access
-import ./booking
 import ./cubes
 import ./pour { Phrase, Pour }
 import ./state { State }
@@ -17,11 +16,7 @@ export mutation write_off(
   saved = access.pour_to_change(db, tx.role, :handle_cubes, number)
   if chosen.is_empty() { fail calls.invalid("Tick at least one cube.") }
   var changed = copy saved
-  for cube in chosen {
-    invariant booking.only_withdraws(saved.tests, changed.tests)
-
-    cubes.write_off(edit changed, cube, reason)
-  }
+  cubes.write_off(edit changed, chosen, reason)
 
   noun = if chosen.size == 1 { "cube" } else { "cubes" }
   text = "Wrote off {noun} {chosen.sorted().map(cube => "{cube}").join(", ")}: {reason}"

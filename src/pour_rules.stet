@@ -5,10 +5,29 @@ import ./pour { Cube, Pour, Test }
 
 // Early tests are only ever waiting for cubes that the required tests can do without.
 pub fn covers_required_tests(judged: Pour) -> Bool {
-  curing = judged.cubes.count(cube => cube is :curing)
-  required = judged.tests.sum(test => if test.request is none { waiting_for(test) } else { 0 })
-  early = judged.tests.sum(test => if test.request is none { 0 } else { waiting_for(test) })
-  early == 0 or required + early <= curing
+  early = early_cubes(judged.tests)
+  early == 0 or required_cubes(judged.tests) + early <= curing(judged)
+}
+
+// Whether this is a waiting early test that a tank of this many cubes has none left for, once the
+// required tests and the early ones that were asked for before it have had theirs.
+pub fn must_give_way(tests: [Test], index: Int, in_tank: Int) -> Bool {
+  require 0 <= index < tests.size
+  claim never panics
+
+  tests[index].request is not none
+    and waiting_for(tests[index]) > 0
+    and required_cubes(tests) + early_cubes(tests[..index + 1]) > in_tank
+}
+
+fn curing(judged: Pour) -> Int { judged.cubes.count(cube => cube is :curing) }
+
+fn required_cubes(tests: [Test]) -> Int {
+  tests.sum(test => if test.request is none { waiting_for(test) } else { 0 })
+}
+
+pub fn early_cubes(tests: [Test]) -> Int {
+  tests.sum(test => if test.request is none { 0 } else { waiting_for(test) })
 }
 
 fn waiting_for(test: Test) -> Int {
