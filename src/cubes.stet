@@ -2,16 +2,13 @@
 import calls
 import ../share/units { CubeSize, Load }
 import ./booking
-import ./pour { Crushing, Cube, Pour }
+import ./pour { Crushing, Cube, Pour, Test }
 import ./pour_rules
 
 pub fn crush(edit changed: Pour, number: Int, crushing: Crushing, age_today: Int) {
   spec was = old changed
-  claim succeeds
-    == (was.cubes.get(number - 1) == Cube.curing
-      and was.tests.get(crushing.test) is some(wanted)
-      and wanted.to_crush() > 0
-      and wanted.age <= crushing.age <= age_today)
+  claim succeeds == may_crush(was, number, crushing.test, crushing.age, age_today)
+  claim if succeeds { adds_result(was, changed, number, crushing) }
 
   // A test uses the cubes that were held for it, and never a spare or another test's.
   claim if succeeds { changed.spare() == was.spare() }
@@ -32,6 +29,23 @@ pub fn crush(edit changed: Pour, number: Int, crushing: Crushing, age_today: Int
   changed.tests[crushing.test].crushed += 1
 }
 
+// The cube is in the tank, and the test is waiting for it and was due by a day that has come.
+pub spec fn may_crush(was: Pour, number: Int, index: Int, age: Int, age_today: Int) -> Bool {
+  was.cubes.get(number - 1) == Cube.curing
+    and was.tests.get(index) is some(wanted)
+    and wanted.to_crush() > 0
+    and wanted.age <= age <= age_today
+}
+
+// That cube has that result, its test counts one more, and nothing else has changed.
+pub spec fn adds_result(was: Pour, now: Pour, number: Int, crushing: Crushing) -> Bool {
+  test = was.tests[crushing.test]
+  now.cubes == was.cubes.with_item_at(number - 1, :crushed(crushing))
+    and now.tests
+      == was.tests.with_item_at(crushing.test, Test { ..test, crushed: test.crushed + 1 })
+    and now == Pour { ..was, cubes: now.cubes, tests: now.tests }
+}
+
 pub fn crushing_of(owner: Pour, number: Int) -> Crushing {
   :crushed(crushing) =
     cube_at(owner, number) else fail calls.invalid("Cube {number} has no result.")
@@ -48,8 +62,25 @@ pub fn correct(edit changed: Pour, number: Int, load: Load, user_id: Str) {
     :crushed(Crushing { ..first, load, entered_by: user_id, is_corrected: true })
 }
 
+// That cube has the new load, in that user's name and marked as corrected, and nothing else has
+// changed.
+pub spec fn corrects_load(was: Pour, now: Pour, number: Int, load: Load, user_id: Str) -> Bool {
+  was.cubes.get(number - 1) is some(:crushed(first))
+    and now.cubes == was.cubes.with_item_at(number - 1, :crushed(Crushing {
+      ..first,
+      load,
+      entered_by: user_id,
+      is_corrected: true,
+    }))
+    and now == Pour { ..was, cubes: now.cubes }
+}
+
 // The loads stay as they are, so this changes every strength that the pour has.
 pub fn correct_size(edit changed: Pour, size: CubeSize) {
+  spec was = old changed
+  claim succeeds == (was.void_reason is none and size != was.cube_size)
+  claim if succeeds { corrects_size(was, changed, size) }
+
   check_not_void(changed)
   if size == changed.cube_size {
     fail calls.invalid("Its cubes are already {size.side_mm} mm.")
@@ -59,6 +90,19 @@ pub fn correct_size(edit changed: Pour, size: CubeSize) {
   for edit cube in changed.cubes {
     if edit cube is :crushed(crushing) { crushing.is_corrected = true }
   }
+}
+
+// The pour has the new size, each result is marked as corrected, and nothing else has changed.
+pub spec fn corrects_size(was: Pour, now: Pour, size: CubeSize) -> Bool {
+  now == Pour { ..was, cube_size: size, cubes: now.cubes }
+    and now.cubes.size == was.cubes.size
+    and every i, cube in was.cubes {
+      if cube is :crushed(first) {
+        now.cubes[i] == Cube.crushed(Crushing { ..first, is_corrected: true })
+      } else {
+        now.cubes[i] == cube
+      }
+    }
 }
 
 // Takes lost, damaged or unwanted cubes out of the tank. If they weren't spares, early tests give

@@ -7,6 +7,7 @@ import ./access
 import ./calendar
 import ./cubes
 import ./pour { Crushing, Phrase }
+import ./roles { Role }
 import ./state { State }
 
 // `day` is for a load that was noted on paper. Without it, the cube was crushed today.
@@ -19,6 +20,24 @@ export mutation enter(
   load: Load,
   day: time.Date?,
 ) {
+  spec site_day = calendar.today(old db, old tx.now)
+  claim succeeds
+    == (tx.role > Role.engineer.rank()
+      and (old db).pours.row(number) is some(was)
+      and cubes.may_crush(was, cube, index, was.age_on(day else site_day), was.age_on(site_day)))
+
+  claim if succeeds {
+    db.changes_only_pour(old db, number)
+      and (old db).pours.row(number) is some(was)
+      and db.pours.row(number) is some(now)
+      and cubes.adds_result(was, now, cube, Crushing {
+        test: index,
+        age: was.age_on(day else site_day),
+        load,
+        entered_by: tx.user_id,
+      })
+  }
+
   var changed = access.pour_to_change(db, tx.role, :enter_results, number)
   today = calendar.today(db, tx.now)
   crushed_on = day else today
@@ -42,6 +61,20 @@ export mutation correct(
   load: Load,
   reason: Phrase,
 ) {
+  claim succeeds
+    == (tx.role > Role.engineer.rank()
+      and (old db).pours.row(number) is some(was)
+      and was.cubes.get(cube - 1) is some(:crushed(first))
+      and seen.value == first.load
+      and load != first.load)
+
+  claim if succeeds {
+    db.changes_only_pour(old db, number)
+      and (old db).pours.row(number) is some(was)
+      and db.pours.row(number) is some(now)
+      and cubes.corrects_load(was, now, cube, load, tx.user_id)
+  }
+
   var changed = access.pour_to_change(db, tx.role, :enter_results, number)
   old_load = cubes.crushing_of(changed, cube).load
   seen.check_unchanged(old_load, message: "Someone else has just corrected this result.")
@@ -62,6 +95,13 @@ export mutation correct_size(
   size: CubeSize,
   reason: Phrase,
 ) {
+  claim if succeeds {
+    db.changes_only_pour(old db, number)
+      and (old db).pours.row(number) is some(was)
+      and db.pours.row(number) is some(now)
+      and cubes.corrects_size(was, now, size)
+  }
+
   var changed = access.pour_to_change(db, tx.role, :enter_results, number)
   text = "Corrected the cubes' size from {changed.cube_size.side_mm} to {size.side_mm} mm: {reason}"
   cubes.correct_size(edit changed, size)

@@ -53,6 +53,13 @@ pub fn State.save_pour(edit self, edit tx: saved_state.Tx, number: Int, changed:
   @history.insert((number, tx.new_id()), Entry { at: tx.now, user_id: tx.user_id, text })
 }
 
+// Every pour but this one is as it was.
+pub spec fn State.changes_only_pour(self, before: State, number: Int) -> Bool {
+  every other: Int {
+    other == number or @pours.row(other) == before.pours.row(other)
+  }
+}
+
 pub const database = saved_state.Database<State>.new()
 
 // Users sign in with an email address that they've shown is theirs. Their session is in a cookie.
