@@ -16,11 +16,8 @@ pub fn grant_early(
   age_today: Int,
 ) {
   spec was = old booked
-  spec is_early = any test in was.tests {
-    test.request is none and test.cancel_reason is none and age < test.age
-  }
-
-  claim succeeds == (age >= 1 and age >= age_today and is_early and cubes <= was.spare())
+  claim succeeds == may_grant(was, age, cubes, age_today)
+  claim if succeeds { adds_test(was, booked, Test { age, cubes, target, request }) }
   claim if succeeds { booked.spare() == was.spare() - cubes }
 
   // The harm to avoid is a required test that finds too few cubes after the early ones are crushed.
@@ -39,6 +36,20 @@ pub fn grant_early(
 
   check_spares(booked, cubes)
   booked.tests.push(Test { age, cubes, target, request })
+}
+
+// The day is allowed, and the pour has the spares.
+pub spec fn may_grant(was: Pour, age: Int, cubes: Int, age_today: Int) -> Bool {
+  is_early = any test in was.tests {
+    test.request is none and test.cancel_reason is none and age < test.age
+  }
+
+  age >= 1 and age >= age_today and is_early and cubes <= was.spare()
+}
+
+// The pour has this test after its others, and nothing else has changed.
+pub spec fn adds_test(was: Pour, now: Pour, added: Test) -> Bool {
+  now.tests == was.tests + [added] and now == Pour { ..was, tests: now.tests }
 }
 
 // Adds a required test to a pour that's already in the tank. It needs spares too, so that it never
@@ -65,12 +76,25 @@ fn check_spares(booked: Pour, cubes: CubeCount) {
 
 // Frees the cubes that a test is still waiting for. Any results that it has stay.
 pub fn cancel(edit booked: Pour, index: Int, reason: Str) {
+  claim succeeds == is_waiting(old booked, index)
+  claim if succeeds { cancels_test(old booked, booked, index, reason) }
   claim if succeeds {
     booked.spare() == (old booked).spare() + (old booked).tests[index].to_crush()
   }
 
   check_waiting(booked.test_at(index))
   booked.tests[index].cancel_reason = reason
+}
+
+// The pour has such a test, which is neither canceled nor finished.
+pub spec fn is_waiting(was: Pour, index: Int) -> Bool {
+  was.tests.get(index) is some(test) and test.cancel_reason is none and test.crushed < test.cubes
+}
+
+// That test is canceled for that reason, and nothing else has changed.
+pub spec fn cancels_test(was: Pour, now: Pour, index: Int, reason: Str) -> Bool {
+  now.tests == was.tests.with_item_at(index, Test { ..was.tests[index], cancel_reason: reason })
+    and now == Pour { ..was, tests: now.tests }
 }
 
 const withdrawal_reason = "Too few cubes were left after a loss."

@@ -109,17 +109,8 @@ pub spec fn corrects_size(was: Pour, now: Pour, size: CubeSize) -> Bool {
 // way.
 pub fn write_off(edit changed: Pour, numbers: [Int], reason: Str) {
   spec was = old changed
-  claim succeeds == every at, number in numbers {
-    was.cubes.get(number - 1) == Cube.curing and not numbers[..at].has(number)
-  }
-
-  claim if succeeds {
-    changed == Pour { ..was, cubes: changed.cubes, tests: changed.tests }
-      and writes_off(was.cubes, changed.cubes, numbers, reason)
-      and changed.in_tank() == was.in_tank() - numbers.size
-      and booking.withdraws_only_uncovered(was.tests, changed.tests, changed.in_tank())
-  }
-
+  claim succeeds == are_in_tank(was, numbers)
+  claim if succeeds { loses_cubes(was, changed, numbers, reason) }
   claim if succeeds { pour_rules.covers_required_tests(changed) }
   claim if succeeds { changed.held_for_required() == was.held_for_required() }
 
@@ -132,6 +123,22 @@ pub fn write_off(edit changed: Pour, numbers: [Int], reason: Str) {
   }
 
   booking.withdraw_uncovered(edit changed)
+}
+
+// Each of these cubes is in the tank, and none is named twice.
+pub spec fn are_in_tank(was: Pour, numbers: [Int]) -> Bool {
+  every at, number in numbers {
+    was.cubes.get(number - 1) == Cube.curing and not numbers[..at].has(number)
+  }
+}
+
+// These cubes are written off, the early tests that no longer fit are withdrawn, and nothing else
+// has changed.
+pub spec fn loses_cubes(was: Pour, now: Pour, numbers: [Int], reason: Str) -> Bool {
+  now == Pour { ..was, cubes: now.cubes, tests: now.tests }
+    and writes_off(was.cubes, now.cubes, numbers, reason)
+    and now.in_tank() == was.in_tank() - numbers.size
+    and booking.withdraws_only_uncovered(was.tests, now.tests, now.in_tank())
 }
 
 // Just the cubes with these numbers have changed, each from curing to written off.

@@ -4,6 +4,7 @@ import server/backend { Tx }
 import ./access
 import ./cubes
 import ./pour { Phrase, Pour }
+import ./roles { Role }
 import ./state { State }
 
 export mutation write_off(
@@ -13,6 +14,19 @@ export mutation write_off(
   chosen: List<Int>,
   reason: Phrase,
 ) {
+  claim succeeds
+    == (tx.role > Role.engineer.rank()
+      and (old db).pours.row(number) is some(was)
+      and not chosen.is_empty()
+      and cubes.are_in_tank(was, chosen))
+
+  claim if succeeds {
+    db.changes_only_pour(old db, number)
+      and (old db).pours.row(number) is some(was)
+      and db.pours.row(number) is some(now)
+      and cubes.loses_cubes(was, now, chosen, reason)
+  }
+
   saved = access.pour_to_change(db, tx.role, :handle_cubes, number)
   if chosen.is_empty() { fail calls.invalid("Tick at least one cube.") }
   var changed = copy saved

@@ -61,6 +61,21 @@ test "a test that the lab has begun is only canceled by someone who has seen tha
   })
 }
 
+test "a finished test can't be canceled to be rid of its verdict, even by the chief" {
+  play(() => {
+    site = crew()
+    number = site.cast(age: 3)
+    site.ann.send(ask(number, 1, on_day: 0, target: 30))
+    site.tom.send(crush(number, 2, 1, 450))
+    for person in [copy site.ann, copy site.chief] {
+      expect person.send(cancel_test(number, 2, to_crush: 0)) fails e
+        and e.message == "All of that test's cubes have been crushed."
+    }
+
+    expect site.read().tests[0].status is :finished(outcome) and outcome.verdict is :below
+  })
+}
+
 pub fn correction(number: Int, cube: Int, from: Load, to: Load) -> ExportCall<()> {
   Server.results.correct(number, cube, Seen.of(from), to, "Mistyped")
 }

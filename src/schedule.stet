@@ -9,12 +9,31 @@ import ./access
 import ./booking
 import ./calendar
 import ./mix { Requirement }
-import ./pour { Phrase, Request }
+import ./pour { Phrase, Request, Test }
+import ./roles { Role }
 import ./state { State }
 
 pub data EarlyTest { day: time.Date, cubes: CubeCount, target: Target? = none, purpose: Phrase }
 
 export mutation ask_early(edit db: State, edit tx: Tx, number: Int, asked: EarlyTest) {
+  spec site_day = calendar.today(old db, old tx.now)
+  claim succeeds
+    == (tx.role <= Role.engineer.rank()
+      and (old db).pours.row(number) is some(was)
+      and booking.may_grant(was, was.age_on(asked.day), asked.cubes, was.age_on(site_day)))
+
+  claim if succeeds {
+    db.changes_only_pour(old db, number)
+      and (old db).pours.row(number) is some(was)
+      and db.pours.row(number) is some(now)
+      and booking.adds_test(was, now, Test {
+        age: was.age_on(asked.day),
+        cubes: asked.cubes,
+        target: asked.target,
+        request: Request { engineer_id: tx.user_id, purpose: asked.purpose },
+      })
+  }
+
   var changed = access.pour_to_change(db, tx.role, :ask_early, number)
   (age, age_today) = (changed.age_on(asked.day), changed.age_on(calendar.today(db, tx.now)))
   request = Request { engineer_id: tx.user_id, purpose: asked.purpose }
@@ -26,6 +45,23 @@ export mutation ask_early(edit db: State, edit tx: Tx, number: Int, asked: Early
 }
 
 export mutation add_required(edit db: State, edit tx: Tx, number: Int, wanted: Requirement) {
+  claim succeeds
+    == (tx.role >= Role.chief.rank()
+      and (old db).pours.row(number) is some(was)
+      and wanted.age >= was.age_on(calendar.today(old db, tx.now))
+      and wanted.cubes <= was.spare())
+
+  claim if succeeds {
+    db.changes_only_pour(old db, number)
+      and (old db).pours.row(number) is some(was)
+      and db.pours.row(number) is some(now)
+      and booking.adds_test(was, now, Test {
+        age: wanted.age,
+        cubes: wanted.cubes,
+        target: wanted.target,
+      })
+  }
+
   var changed = access.pour_to_change(db, tx.role, :set_tests, number)
   booking.add_required(edit changed, wanted, changed.age_on(calendar.today(db, tx.now)))
   text = "Required another test, of {words.cubes(wanted.cubes)} at {words.days(wanted.age)}."
@@ -41,6 +77,21 @@ export mutation cancel(
   to_crush: Seen<Int>,
   reason: Phrase,
 ) {
+  claim succeeds
+    == ((old db).pours.row(number) is some(was)
+      and booking.is_waiting(was, index)
+      and to_crush.value == was.tests[index].to_crush()
+      and (tx.role >= Role.chief.rank()
+        or (tx.role <= Role.engineer.rank()
+          and was.tests[index].request?.engineer_id == tx.user_id)))
+
+  claim if succeeds {
+    db.changes_only_pour(old db, number)
+      and (old db).pours.row(number) is some(was)
+      and db.pours.row(number) is some(now)
+      and booking.cancels_test(was, now, index, reason)
+  }
+
   var changed = access.pour_to_read(db, number)
   test = changed.test_at(index)
   access.permit_canceling(tx.user_id, tx.role, test)
