@@ -3,6 +3,31 @@
 import ./mix { Mix }
 import ./pour { Cube, Pour, Test }
 
+// What's true of every saved pour.
+pub spec fn is_sound(judged: Pour) -> Bool {
+  results_fit_tests(judged) and covers_required_tests(judged)
+}
+
+// What that comes to for the lab, going by the results themselves and not by any test's count.
+pub proof fn sound_pour_has_its_cubes(judged: Pour) {
+  require is_sound(judged)
+
+  claim every i, test in judged.tests { results_for(judged, i) <= test.cubes }
+  claim if any i, test in judged.tests { test.request is not none and still_needs(judged, i) > 0 } {
+    range_list(0, judged.tests.size).sum(i => still_needs(judged, i))
+      <= judged.cubes.count(cube => cube is :curing)
+  }
+}
+
+spec fn results_for(judged: Pour, index: Int) -> Int {
+  judged.cubes.count(cube => is_for(cube, index))
+}
+
+spec fn still_needs(judged: Pour, index: Int) -> Int {
+  test = judged.tests.get(index) else return 0
+  if test.cancel_reason is none { test.cubes - results_for(judged, index) } else { 0 }
+}
+
 // Early tests are only ever waiting for cubes that the required tests can do without.
 pub fn covers_required_tests(judged: Pour) -> Bool {
   early = early_cubes(judged.tests)

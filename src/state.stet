@@ -98,16 +98,6 @@ pub State is saved_state.Stored {
     kept_pours = tx.keeps_rule("no pour is deleted", none_removed)
     proved require kept_pours
 
-    // A pour begins covered, so one that always stays covered is always covered.
-    stays_covered = pours.all_changes(before.pours, (_, was, now) => {
-      changed = now else return true
-      pour_rules.covers_required_tests(changed)
-        or (was is some(earlier) and not pour_rules.covers_required_tests(earlier))
-    })
-
-    kept_cover = tx.keeps_rule("early tests leave enough for the required ones", stays_covered)
-    proved require kept_cover
-
     crushed_once = after.all_pour_edits(before, pour_rules.crushes_once)
     kept_crushed_once = tx.keeps_rule("each cube is crushed once", crushed_once)
     proved require kept_crushed_once
@@ -157,6 +147,11 @@ pub State is saved_state.Stored {
     history_is_fixed = history.all_old_rows(before.history, _ => false)
     kept_history = tx.keeps_rule("the history is never edited", history_is_fixed)
     proved require kept_history
+
+    // No mutation even tries to save what `invariants` would refuse.
+    if not tx.skips_proof {
+      proved require if before.is_valid() { after.is_valid() }
+    }
   }
 
   // These are also tested on all the saved rows when a new release starts.
@@ -166,8 +161,24 @@ pub State is saved_state.Stored {
     })
 
     checks.guard_rule("each result is for a test that was due, and counts toward it", results_fit)
+
+    is_covered = after.pours.all_changes(before.pours, (_, _, now) => {
+      pour_rules.covers_required_tests(now else return true)
+    })
+
+    checks.guard_rule("early tests leave enough for the required ones", is_covered)
+    proved require if before.is_valid() and checks.have_passed() { after.is_valid() }
   }
 }
+
+// A new server starts out valid, every change keeps it so, and a new release tests the saved rows.
+pub spec fn State.is_valid(self) -> Bool {
+  every number: Int {
+    if @pours.row(number) is some(saved) { pour_rules.is_sound(saved) }
+  }
+}
+
+pub proof fn new_state_is_valid() { claim State {}.is_valid() }
 
 // Whether `rule` holds of each pour that was edited, as it was and as it is now.
 fn State.all_pour_edits(self, before: State, rule: fn(Pour, Pour) -> Bool) -> Bool {

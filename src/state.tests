@@ -144,6 +144,10 @@ test "each result is for a test that was due, and counts toward it" {
     == rule
   too_soon = Crushing { ..first_result, age: 6 }
   expect rule_against(:technician, it => crush_second(edit it, too_soon, counted: true)) == rule
+  no_such_test = Crushing { ..first_result, test: each(-1, 3) }
+  expect rule_against(:technician, it => crush_second(edit it, no_such_test, counted: false))
+    == rule
+  expect rule_against(:technician, it => { it.tests[1].crushed = 1 }) == rule
 }
 
 fn crush_second(edit changed: Pour, crushing: Crushing, counted: Bool) {
