@@ -119,6 +119,7 @@ pub fn write_off(edit changed: Pour, numbers: [Int], reason: Str) {
   for at, number in numbers {
     invariant writes_off(was.cubes, changed.cubes, numbers[..at], reason)
     invariant changed.in_tank() == was.in_tank() - at
+    invariant pour_rules.written_off(changed) == pour_rules.written_off(was) + at
 
     check_curing(changed, number)
     changed.cubes[number - 1] = :written_off(reason)
@@ -140,6 +141,7 @@ pub spec fn loses_cubes(was: Pour, now: Pour, numbers: [Int], reason: Str) -> Bo
   now == Pour { ..was, cubes: now.cubes, tests: now.tests }
     and writes_off(was.cubes, now.cubes, numbers, reason)
     and now.in_tank() == was.in_tank() - numbers.size
+    and pour_rules.written_off(now) == pour_rules.written_off(was) + numbers.size
     and booking.withdraws_only_uncovered(was.tests, now.tests, now.in_tank())
 }
 

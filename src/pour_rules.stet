@@ -103,11 +103,31 @@ pub fn starts_with_tests_of(of_mix: Mix, added: Pour) -> Bool {
     }
 }
 
+// A test that's finished or canceled stays as it is, and no change both cancels a test and crushes
+// a cube for it. So a test that has a verdict is never canceled.
+pub fn cancels_only_waiting_tests(was: Pour, now: Pour) -> Bool {
+  every i in 0..min(was.tests.size, now.tests.size) { may_become(was.tests[i], now.tests[i]) }
+}
+
+fn may_become(was: Test, now: Test) -> Bool {
+  if waiting_for(was) == 0 { return now == was }
+  now.cancel_reason is none or now.crushed == was.crushed
+}
+
+// Each test that's new is waiting for all of its cubes, so it has to be covered like any other.
+pub fn adds_only_fresh_tests(was: Pour, now: Pour) -> Bool {
+  every i in was.tests.size..now.tests.size { waiting_for(now.tests[i]) == now.tests[i].cubes }
+}
+
 // Whether each early test that's new is in this user's name.
 pub fn asks_only_as(user_id: Str, was: Pour, now: Pour) -> Bool {
   every i in was.tests.size..now.tests.size {
     if now.tests[i].request is some(request) { request.engineer_id == user_id } else { true }
   }
+}
+
+pub fn adds_no_early_test(was: Pour, now: Pour) -> Bool {
+  every i in was.tests.size..now.tests.size { now.tests[i].request is none }
 }
 
 // Whether every test is as it was, apart from those that this user asked for.
@@ -116,6 +136,25 @@ pub fn changes_only_tests_of(user_id: Str, was: Pour, now: Pour) -> Bool {
     now.tests[i] == was.tests[i] or was.tests[i].request?.engineer_id == user_id
   }
 }
+
+// Whether each test that's canceled is an early one that a loss in this change has left uncovered.
+pub fn cancels_only_for_a_loss(was: Pour, now: Pour) -> Bool {
+  every i in 0..min(was.tests.size, now.tests.size) {
+    now.tests[i].cancel_reason == was.tests[i].cancel_reason
+      or (cubes_lost(was, now) > 0 and must_give_way(was.tests, i, curing(now)))
+  }
+}
+
+// The required tests lack no more cubes than they did, apart from those that have just been lost.
+pub fn is_only_shorter_by_losses(was: Pour, now: Pour) -> Bool {
+  shortfall(now) <= shortfall(was) + cubes_lost(was, now)
+}
+
+fn shortfall(judged: Pour) -> Int { max(0, required_cubes(judged.tests) - curing(judged)) }
+
+fn cubes_lost(was: Pour, now: Pour) -> Int { max(0, written_off(now) - written_off(was)) }
+
+pub fn written_off(judged: Pour) -> Int { judged.cubes.count(cube => cube is :written_off(_)) }
 
 // Each test's count of crushed cubes is right, and none of them was crushed before its day.
 pub fn results_fit_tests(judged: Pour) -> Bool {

@@ -129,6 +129,17 @@ pub State is saved_state.Stored {
     kept_mix_tests = tx.keeps_rule("a new pour has its mix's tests", follows_mix)
     proved require kept_mix_tests
 
+    were_waiting = after.all_pour_edits(before, pour_rules.cancels_only_waiting_tests)
+    tx.guard_rule("a test that's finished or canceled never changes", were_waiting)
+
+    are_fresh = after.all_pour_edits(before, pour_rules.adds_only_fresh_tests)
+    kept_fresh = tx.keeps_rule("a new test is waiting for all of its cubes", are_fresh)
+    proved require kept_fresh
+
+    lab_asks_for_none = not is_lab or after.all_pour_edits(before, pour_rules.adds_no_early_test)
+    kept_asking = tx.keeps_rule("only an engineer asks for an early test", lab_asks_for_none)
+    proved require kept_asking
+
     own_requests = after.all_pour_edits(before, (was, now) => {
       pour_rules.asks_only_as(tx.user_id, was, now)
         and (is_lab or pour_rules.changes_only_tests_of(tx.user_id, was, now))
@@ -136,6 +147,15 @@ pub State is saved_state.Stored {
 
     kept_requests = tx.keeps_rule("an engineer adds and cancels only their own tests", own_requests)
     proved require kept_requests
+
+    only_withdraws =
+      is_chief or not is_lab or after.all_pour_edits(before, pour_rules.cancels_only_for_a_loss)
+    kept_withdrawals =
+      tx.keeps_rule("a technician only withdraws what a loss leaves uncovered", only_withdraws)
+    proved require kept_withdrawals
+
+    no_shorter = after.all_pour_edits(before, pour_rules.is_only_shorter_by_losses)
+    tx.guard_rule("only a loss leaves the required tests short", no_shorter)
 
     is_recorded = pours.all_changes(before.pours, (number, _, _) => {
       history.count_under(number) > before.history.count_under(number)
@@ -148,8 +168,10 @@ pub State is saved_state.Stored {
     kept_history = tx.keeps_rule("the history is never edited", history_is_fixed)
     proved require kept_history
 
-    // No mutation even tries to save what `invariants` would refuse.
+    // These rest on the saved rows being valid, and the last shows that they stay so.
     if not tx.skips_proof {
+      proved require if before.is_valid() { were_waiting }
+      proved require if before.is_valid() { no_shorter }
       proved require if before.is_valid() { after.is_valid() }
     }
   }

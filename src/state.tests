@@ -27,7 +27,10 @@ fn sample_state() -> State {
 // Returns the name of the rule that stops someone in this role from making the edit. Their id is
 // their role's name.
 fn broken_rule(role: Role, make_edit: fn(edit State)) -> Text? {
-  before = sample_state()
+  broken_rule_from(sample_state(), role, make_edit)
+}
+
+fn broken_rule_from(before: State, role: Role, make_edit: fn(edit State)) -> Text? {
   var after = copy before, tx = saved_state.fake_tx(role.name, Moment.epoch(), role.rank())
   make_edit(edit after)
   saved_state.run_rules(before, after, edit tx)
@@ -36,7 +39,14 @@ fn broken_rule(role: Role, make_edit: fn(edit State)) -> Text? {
 
 // The same for an edit to pour 1, which is recorded in its history.
 fn rule_against(role: Role, make_edit: fn(edit Pour)) -> Text? {
-  broken_rule(role, db => {
+  rule_against_after(_ => {}, role, make_edit)
+}
+
+// The same where pour 1 was saved as `prepare` leaves it.
+fn rule_against_after(prepare: fn(edit Pour), role: Role, make_edit: fn(edit Pour)) -> Text? {
+  var before = sample_state()
+  _ = before.pours.update(1, saved => prepare(edit saved))
+  broken_rule_from(before, role, db => {
     _ = db.pours.update(1, saved => make_edit(edit saved))
     record(edit db, 1)
   })
@@ -135,6 +145,79 @@ test "an engineer adds and cancels only their own tests" {
   rule = "an engineer adds and cancels only their own tests"
   expect rule_against(:engineer, it => it.tests.push(early_test(3, 1, "ann"))) == rule
   expect rule_against(:engineer, it => { it.tests[2].cancel_reason = "Mine matters more" }) == rule
+}
+
+test "only an engineer asks for an early test" {
+  role = each(Role.technician, Role.chief)
+  expect rule_against(role, it => it.tests.push(early_test(3, 1, role.name)))
+    == "only an engineer asks for an early test"
+}
+
+// Makes the waiting early test the engineer's own, and crushes this many of its two cubes.
+fn crush_for_engineer(edit it: Pour, count: Int) {
+  it.tests[2] = Test { ..early_test(10, 2, "engineer"), crushed: count }
+  it.cubes[1..1 + count].fill(:crushed(Crushing { ..first_result, test: 2, age: 10 }))
+}
+
+test "a test that's finished or canceled never changes" {
+  (role, rule) =
+    (each(Role.engineer, Role.chief), "a test that's finished or canceled never changes")
+  expect rule_against_after(it => crush_for_engineer(edit it, 1), role, cancel_early) is none
+  expect rule_against_after(it => crush_for_engineer(edit it, 2), role, cancel_early) == rule
+  expect rule_against_after(
+    it => {
+      crush_for_engineer(edit it, 0)
+      cancel_early(edit it)
+    },
+    role,
+    it => {
+      it.tests[2].cancel_reason = each<Text?>(none, "Another reason")
+    },
+  ) == rule
+
+  expect rule_against_after(it => crush_for_engineer(edit it, 1), :chief, it => {
+    crush_for_engineer(edit it, 2)
+    cancel_early(edit it)
+  }) == rule
+}
+
+fn cancel_early(edit changed: Pour) { changed.tests[2].cancel_reason = "Not needed" }
+
+test "a new test is waiting for all of its cubes" {
+  added = each(
+    Test { ..early_test(3, 1, "engineer"), crushed: 1 },
+    Test { ..early_test(3, 1, "engineer"), cancel_reason: "Not needed" },
+  )
+
+  expect rule_against(:engineer, it => it.tests.push(added))
+    == "a new test is waiting for all of its cubes"
+}
+
+// The sample has one spare, so it's the second loss that leaves Ann's test uncovered.
+test "a technician only withdraws what a loss leaves uncovered" {
+  (lost, rule) = (each(0, 1, 2), "a technician only withdraws what a loss leaves uncovered")
+  broken = rule_against(:technician, it => {
+    it.cubes[8 - lost..].fill(:written_off("Lost"))
+    cancel_early(edit it)
+  })
+
+  expect if lost == 2 { broken is none } else { broken == rule }
+  expect rule_against(:chief, cancel_early) is none
+
+  // With a newer test holding the spare, it's that one which has to go.
+  expect rule_against_after(it => it.tests.push(early_test(3, 1)), :technician, it => {
+    it.cubes[7] = :written_off("Lost")
+    cancel_early(edit it)
+  }) == rule
+}
+
+test "only a loss leaves the required tests short" {
+  expect rule_against_after(cancel_early, :chief, it => it.cubes[1..].fill(:written_off("Lost")))
+    is none
+  expect rule_against_after(cancel_early, :chief, it => it.tests.push(Test { age: 56, cubes: 3 }))
+    is none
+  expect rule_against_after(cancel_early, :chief, it => it.tests.push(Test { age: 56, cubes: 4 }))
+    == "only a loss leaves the required tests short"
 }
 
 test "each result is for a test that was due, and counts toward it" {
