@@ -9,7 +9,7 @@ pub fn crush(edit changed: Pour, number: Int, crushing: Crushing, age_today: Int
   spec was = old changed
   claim succeeds == may_crush(was, number, crushing.test, crushing.age, age_today)
   claim if succeeds { adds_result(was, changed, number, crushing) }
-  claim if succeeds and pour_rules.is_sound(was) { pour_rules.is_sound(changed) }
+  claim if succeeds and pour_rules.is_sound(was) { pour_rules.does_no_harm(was, changed) }
 
   // A test uses the cubes that were held for it, and never a spare or another test's.
   claim if succeeds { changed.spare() == was.spare() }
@@ -113,7 +113,7 @@ pub fn write_off(edit changed: Pour, numbers: [Int], reason: Str) {
   claim succeeds == are_in_tank(was, numbers)
   claim if succeeds { loses_cubes(was, changed, numbers, reason) }
   claim if succeeds { pour_rules.covers_required_tests(changed) }
-  claim if succeeds and pour_rules.is_sound(was) { pour_rules.is_sound(changed) }
+  claim if succeeds and pour_rules.is_sound(was) { pour_rules.does_no_harm(was, changed) }
   claim if succeeds { changed.held_for_required() == was.held_for_required() }
 
   for at, number in numbers {
@@ -167,6 +167,9 @@ pub fn put_back(edit changed: Pour, number: Int) {
 
 // Writes off all of a pour's cubes, and cancels its tests.
 pub fn void_pour(edit changed: Pour, reason: Str) {
+  spec was = old changed
+  claim succeeds == (was.void_reason is none and not was.cubes.any(cube => cube is :crushed(_)))
+  claim if succeeds { changed.void_reason == reason }
   claim if succeeds { changed.tests.all(test => not test.is_in_force()) }
 
   check_not_void(changed)

@@ -5,7 +5,12 @@ import ./pour { Cube, Pour, Test }
 
 // What's true of every saved pour.
 pub spec fn is_sound(judged: Pour) -> Bool {
-  results_fit_tests(judged) and covers_required_tests(judged)
+  opaque
+  results_fit_tests(judged) and covers_required_tests(judged) and is_empty_if_void(judged)
+}
+
+pub spec fn does_no_harm(was: Pour, now: Pour) -> Bool {
+  is_sound(now) and is_only_shorter_by_losses(was, now)
 }
 
 // What that comes to for the lab, going by the results themselves and not by any test's count.
@@ -59,6 +64,13 @@ fn waiting_for(test: Test) -> Int {
   if test.cancel_reason is none { test.cubes - test.crushed } else { 0 }
 }
 
+// A void pour has no result, no cube in the tank and no test in force.
+pub fn is_empty_if_void(judged: Pour) -> Bool {
+  judged.void_reason is none
+    or (judged.cubes.all(cube => cube is :written_off(_))
+      and judged.tests.all(test => test.cancel_reason is not none))
+}
+
 // No cube is added or removed, and all that can change about a crushed one is its result.
 pub fn crushes_once(was: Pour, now: Pour) -> Bool {
   now.cubes.size == was.cubes.size
@@ -75,9 +87,11 @@ pub fn leaves_results_alone(was: Pour, now: Pour) -> Bool {
   now.cubes == was.cubes and now.cube_size == was.cube_size and now.cast_on == was.cast_on
 }
 
-// No test is removed, and none is moved to another day, or given another size, target or owner.
+// The pour keeps its mix. No test is removed, and none is moved to another day, or given another
+// size, target or owner.
 pub fn keeps_terms(was: Pour, now: Pour) -> Bool {
   now.cast_on == was.cast_on
+    and now.mix_name == was.mix_name
     and now.tests.size >= was.tests.size
     and every i in 0..was.tests.size { has_same_terms(was.tests[i], now.tests[i]) }
 }
@@ -101,6 +115,13 @@ pub fn starts_with_tests_of(of_mix: Mix, added: Pour) -> Bool {
     and every i, wanted in of_mix.tests {
       added.tests[i] == Test { age: wanted.age, cubes: wanted.cubes, target: wanted.target }
     }
+}
+
+// The pour isn't void, and all of its cubes are in the tank, which are enough for its tests.
+pub fn starts_whole(added: Pour) -> Bool {
+  added.void_reason is none
+    and added.cubes.all(cube => cube is :curing)
+    and required_cubes(added.tests) <= added.cubes.size
 }
 
 // A test that's finished or canceled stays as it is, and no change both cancels a test and crushes

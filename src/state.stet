@@ -129,6 +129,26 @@ pub State is saved_state.Stored {
     kept_mix_tests = tx.keeps_rule("a new pour has its mix's tests", follows_mix)
     proved require kept_mix_tests
 
+    is_whole = pours.all_changes(before.pours, (_, was, now) => match (was, now) {
+      (none, some(added)) => pour_rules.starts_whole(added)
+      else => true
+    })
+
+    kept_whole = tx.keeps_rule("a new pour has enough cubes, all in the tank", is_whole)
+    proved require kept_whole
+
+    lab_describes =
+      is_lab or after.all_pour_edits(before, (was, now) => now.description == was.description)
+    kept_description = tx.keeps_rule("only the lab edits a description", lab_describes)
+    proved require kept_description
+
+    chief_voids = after.all_pour_edits(before, (was, now) => {
+      now.void_reason == was.void_reason or (is_chief and was.void_reason is none)
+    })
+
+    kept_voiding = tx.keeps_rule("only the chief voids a pour, and it stays void", chief_voids)
+    proved require kept_voiding
+
     were_waiting = after.all_pour_edits(before, pour_rules.cancels_only_waiting_tests)
     tx.guard_rule("a test that's finished or canceled never changes", were_waiting)
 
@@ -178,17 +198,24 @@ pub State is saved_state.Stored {
 
   // These are also tested on all the saved rows when a new release starts.
   fn invariants(before: State, after: State, edit checks: saved_state.Checks) {
-    results_fit = after.pours.all_changes(before.pours, (_, _, now) => {
-      pour_rules.results_fit_tests(now else return true)
-    })
-
+    results_fit = after.all_saved_pours(before, pour_rules.results_fit_tests)
     checks.guard_rule("each result is for a test that was due, and counts toward it", results_fit)
+    prove if before.is_valid() and checks.have_passed() {
+      every number: Int {
+        if after.pours.row(number) is some(it) { pour_rules.results_fit_tests(it) }
+      }
+    }
 
-    is_covered = after.pours.all_changes(before.pours, (_, _, now) => {
-      pour_rules.covers_required_tests(now else return true)
-    })
-
+    is_covered = after.all_saved_pours(before, pour_rules.covers_required_tests)
     checks.guard_rule("early tests leave enough for the required ones", is_covered)
+    prove if before.is_valid() and checks.have_passed() {
+      every number: Int {
+        if after.pours.row(number) is some(it) { pour_rules.covers_required_tests(it) }
+      }
+    }
+
+    void_is_empty = after.all_saved_pours(before, pour_rules.is_empty_if_void)
+    checks.guard_rule("a void pour has no results, cubes or tests", void_is_empty)
     proved require if before.is_valid() and checks.have_passed() { after.is_valid() }
   }
 }
@@ -201,6 +228,11 @@ pub spec fn State.is_valid(self) -> Bool {
 }
 
 pub proof fn new_state_is_valid() { claim State {}.is_valid() }
+
+// Whether `rule` holds of each pour that was added or edited.
+fn State.all_saved_pours(self, before: State, rule: fn(Pour) -> Bool) -> Bool {
+  @pours.all_changes(before.pours, (_, _, now) => rule(now else return true))
+}
 
 // Whether `rule` holds of each pour that was edited, as it was and as it is now.
 fn State.all_pour_edits(self, before: State, rule: fn(Pour, Pour) -> Bool) -> Bool {

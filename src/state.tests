@@ -1,6 +1,7 @@
 // These tests break each rule in `State.rules` on purpose. The mutations never do, so nothing else
 // would notice if a rule were weakened or removed.
 import ./calendar
+import ./cubes
 import ./pour { Crushing, Cube, Test, early_test, sample_pour }
 
 fn sample_mix(name: Str) -> Mix { Mix { name, tests: [mix.Requirement { age: 28, cubes: 3 }] } }
@@ -116,6 +117,8 @@ test "a test's terms never change" {
   expect rule_against(:chief, it => { it.tests[1].target = none }) == rule
   expect rule_against(:chief, it => { it.tests[2].request = none }) == rule
   expect rule_against(:chief, it => it.tests.truncate(2)) == rule
+  expect rule_against(:chief, it => { it.cast_on = calendar.day(-1) }) == rule
+  expect rule_against(:chief, it => { it.mix_name = "Piles" }) == rule
 }
 
 test "only the chief changes a pour's required tests" {
@@ -126,12 +129,26 @@ test "only the chief changes a pour's required tests" {
   expect rule_against(role, it => it.tests.push(Test { age: 56, cubes: 1 })) == rule
 }
 
+fn deck_pour(cubes: Int) -> Pour {
+  Pour(pour.Description { element: "Pier 5" }, sample_mix("Deck"), calendar.day(0), :large, cubes)
+}
+
 test "a new pour has its mix's tests" {
-  fair =
-    Pour(pour.Description { element: "Pier 5" }, sample_mix("Deck"), calendar.day(0), :large, 6)
+  fair = deck_pour(6)
   expect rule_against_adding(fair) is none
   skimped = Pour { ..fair, tests: each(List<Test>(), [Test { age: 28, cubes: 2 }]) }
   expect rule_against_adding(skimped) == "a new pour has its mix's tests"
+}
+
+test "a new pour has enough cubes, all in the tank" {
+  expect rule_against_adding(deck_pour(3)) is none
+  unfair = each(
+    deck_pour(2),
+    Pour { ..deck_pour(3), void_reason: "Never mind" },
+    Pour { ..deck_pour(3), cubes: [:curing, :curing, :curing, :written_off("Lost")] },
+  )
+
+  expect rule_against_adding(unfair) == "a new pour has enough cubes, all in the tank"
 }
 
 fn rule_against_adding(added: Pour) -> Text? {
@@ -139,6 +156,40 @@ fn rule_against_adding(added: Pour) -> Text? {
     db.pours.insert(2, added)
     record(edit db, 2)
   })
+}
+
+test "only the lab edits a description" {
+  expect rule_against(:technician, it => { it.description.element = "Pier 5" }) is none
+  expect rule_against(:engineer, it => { it.description.element = "Pier 5" })
+    == "only the lab edits a description"
+}
+
+fn make_void(edit changed: Pour) {
+  changed = sample_pour(8)
+  cubes.void_pour(edit changed, "Registered twice") catch _ { panic("it has no results") }
+}
+
+test "only the chief voids a pour, and it stays void" {
+  (role, rule) =
+    (each(Role.engineer, Role.technician), "only the chief voids a pour, and it stays void")
+  expect rule_against_after(it => { it = sample_pour(8) }, :chief, make_void) is none
+  expect rule_against(role, it => { it.void_reason = "Too weak" }) == rule
+  expect rule_against_after(make_void, :chief, it => { it.void_reason = none }) == rule
+}
+
+test "a void pour has no results, cubes or tests" {
+  rule = "a void pour has no results, cubes or tests"
+  expect rule_against_after(make_void, :chief, it => { it.cubes[0] = :curing }) == rule
+  expect rule_against_after(it => { it = sample_pour(8) }, :chief, it => {
+    make_void(edit it)
+    it.tests[1].cancel_reason = none
+  }) == rule
+
+  expect rule_against(:chief, it => {
+    it.void_reason = "Too weak"
+    it.cubes[1..].fill(:written_off("Void"))
+    for edit test in it.tests { test.cancel_reason = "Void" }
+  }) == rule
 }
 
 test "an engineer adds and cancels only their own tests" {
