@@ -1,5 +1,6 @@
 // What may happen to a pour in one change, whatever makes it. `State.rules` holds every change to
 // these. They're written apart from the code that they judge, so that one slip can't alter both.
+import time
 import ./mix { Mix }
 import ./pour { Cube, Pour, Test }
 
@@ -85,6 +86,33 @@ fn stays_crushed(was: Cube, now: Cube) -> Bool {
 // A result is a cube's load, and what turns that into a strength at an age.
 pub fn leaves_results_alone(was: Pour, now: Pour) -> Bool {
   now.cubes == was.cubes and now.cube_size == was.cube_size and now.cast_on == was.cast_on
+}
+
+// A load that's new or changed is in this user's name. A result that has changed says so for good.
+pub fn owns_up_to_results(user_id: Str, was: Pour, now: Pour) -> Bool {
+  every i in 0..min(was.cubes.size, now.cubes.size) {
+    match (was.cubes[i], now.cubes[i]) {
+      (:crushed(first), :crushed(second)) => if second.load == first.load {
+        second.entered_by == first.entered_by
+          and second.is_corrected == (first.is_corrected or now.cube_size != was.cube_size)
+      } else {
+        second.entered_by == user_id and second.is_corrected
+      }
+      (_, :crushed(added)) => added.entered_by == user_id
+      else => true
+    }
+  }
+}
+
+// Whether each new result is dated no later than today. Otherwise a cube could be crushed too soon,
+// and be put down to its test's day.
+pub fn crushes_by(today: time.Date, was: Pour, now: Pour) -> Bool {
+  every i in 0..min(was.cubes.size, now.cubes.size) {
+    match (was.cubes[i], now.cubes[i]) {
+      (:curing | :written_off(_), :crushed(added)) => added.age <= time.days_between(was.cast_on, today)
+      else => true
+    }
+  }
 }
 
 // The pour keeps its mix. No test is removed, and none is moved to another day, or given another

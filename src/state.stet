@@ -4,6 +4,7 @@ import time
 import server/members
 import server/saved_state
 import server/store
+import ./calendar
 import ./mix { Mix }
 import ./pour { Pour }
 import ./pour_rules
@@ -83,8 +84,13 @@ pub State is saved_state.Stored {
     is_chief = tx.role >= Role.chief.rank()
     is_lab = tx.role >= Role.technician.rank()
 
-    only_own_name = names.all_changes(before.names, (member_id, _, _) => member_id == tx.user_id)
-    tx.guard_rule("only the chief sets someone else's name", only_own_name or is_chief)
+    // The first chief's name is saved as their account is made.
+    only_own_first_name = names.all_changes(before.names, (member_id, was, _) => {
+      member_id == tx.user_id and was is none
+    })
+
+    kept_names = tx.keeps_rule("only the chief changes a name", is_chief or only_own_first_name)
+    proved require kept_names
 
     chief_sets_mixes = mixes.all_changes(before.mixes, (_, _, _) => is_chief)
     kept_mixes = tx.keeps_rule("only the chief changes a mix", chief_sets_mixes)
@@ -110,6 +116,20 @@ pub State is saved_state.Stored {
 
     kept_results = tx.keeps_rule("only the lab handles cubes and results", is_lab or same_results)
     proved require kept_results
+
+    are_signed = after.all_pour_edits(
+      before,
+      (was, now) => pour_rules.owns_up_to_results(tx.user_id, was, now),
+    )
+    kept_signed = tx.keeps_rule("a result says who entered it, and if it was corrected", are_signed)
+    proved require kept_signed
+
+    days_have_come = after.all_pour_edits(before, (was, now) => {
+      pour_rules.crushes_by(calendar.today(before, tx.now), was, now)
+    })
+
+    kept_days = tx.keeps_rule("no result is dated in the future", days_have_come)
+    proved require kept_days
 
     same_terms = after.all_pour_edits(before, pour_rules.keeps_terms)
     kept_terms = tx.keeps_rule("a test's terms never change", same_terms)
@@ -183,6 +203,14 @@ pub State is saved_state.Stored {
 
     kept_record = tx.keeps_rule("each change to a pour is in its history", is_recorded)
     proved require kept_record
+
+    is_truthful = history.all_changes(before.history, (_, was, now) => match (was, now) {
+      (none, some(added)) => added.user_id == tx.user_id and added.at == tx.now
+      else => true
+    })
+
+    kept_truth = tx.keeps_rule("the history says who made each change, and when", is_truthful)
+    proved require kept_truth
 
     history_is_fixed = history.all_old_rows(before.history, _ => false)
     kept_history = tx.keeps_rule("the history is never edited", history_is_fixed)

@@ -1,12 +1,16 @@
 // These tests break each rule in `State.rules` on purpose. The mutations never do, so nothing else
 // would notice if a rule were weakened or removed.
-import ./calendar
 import ./cubes
 import ./pour { Crushing, Cube, Test, early_test, sample_pour }
 
 fn sample_mix(name: Str) -> Mix { Mix { name, tests: [mix.Requirement { age: 28, cubes: 3 }] } }
 
 const first_result = Crushing { test: 0, age: 7, load: 800, entered_by: "technician" }
+
+// Every change is made at this time, when the sample pour is ten days old.
+fn change_time() -> Moment {
+  time.parse("2027-03-11T23:00:00Z") else panic("that's a time")
+}
 
 // Pour 1 has had one cube crushed. Ann is waiting for an early test of two, which leaves one spare.
 fn sample_state() -> State {
@@ -32,7 +36,7 @@ fn broken_rule(role: Role, make_edit: fn(edit State)) -> Text? {
 }
 
 fn broken_rule_from(before: State, role: Role, make_edit: fn(edit State)) -> Text? {
-  var after = copy before, tx = saved_state.fake_tx(role.name, Moment.epoch(), role.rank())
+  var after = copy before, tx = saved_state.fake_tx(role.name, change_time(), role.rank())
   make_edit(edit after)
   saved_state.run_rules(before, after, edit tx)
   tx.broken_rule.map(rule => "{rule.text()}")
@@ -49,19 +53,23 @@ fn rule_against_after(prepare: fn(edit Pour), role: Role, make_edit: fn(edit Pou
   _ = before.pours.update(1, saved => prepare(edit saved))
   broken_rule_from(before, role, db => {
     _ = db.pours.update(1, saved => make_edit(edit saved))
-    record(edit db, 1)
+    record(edit db, 1, role)
   })
 }
 
-fn record(edit db: State, number: Int) {
-  db.history.insert((number, "1"), Entry { at: Moment.epoch(), user_id: "", text: "Changed" })
+fn record(edit db: State, number: Int, role: Role) {
+  db.history.insert((number, "1"), Entry { at: change_time(), user_id: role.name, text: "Changed" })
 }
 
-test "only the chief sets someone else's name" {
+test "only the chief changes a name" {
+  rule = "only the chief changes a name"
   expect broken_rule(:engineer, db => db.names.put("engineer", "Ann")) is none
   expect broken_rule(:chief, db => db.names.put("engineer", "Ann")) is none
-  expect broken_rule(:technician, db => db.names.put("engineer", "Ann"))
-    == "only the chief sets someone else's name"
+  expect broken_rule(:technician, db => db.names.put("engineer", "Ann")) == rule
+
+  var named = sample_state()
+  named.names.put("technician", "Tom")
+  expect broken_rule_from(named, :technician, db => db.names.put("technician", "Ann")) == rule
 }
 
 test "only the chief changes a mix" {
@@ -99,15 +107,42 @@ test "each cube is crushed once" {
 
 test "only the lab handles cubes and results" {
   rule = "only the lab handles cubes and results"
-  corrected = Cube.crushed(Crushing { ..first_result, load: 900 })
+  corrected = Cube.crushed(Crushing { ..first_result, load: 900, is_corrected: true })
   expect rule_against(:technician, it => { it.cubes[0] = corrected }) is none
   expect rule_against(:engineer, it => { it.cubes[each(0, 1)] = corrected }) == rule
   expect rule_against(:engineer, it => { it.cubes[1] = :written_off("Lost") }) == rule
   expect rule_against(:engineer, it => { it.cube_size = :small }) == rule
   expect broken_rule(:engineer, db => {
     db.pours.insert(2, sample_pour())
-    record(edit db, 2)
+    record(edit db, 2, :engineer)
   }) == rule
+}
+
+test "a result says who entered it, and if it was corrected" {
+  rule = "a result says who entered it, and if it was corrected"
+  unfair = each(
+    Crushing { ..first_result, load: 900, entered_by: "chief" },
+    Crushing { ..first_result, load: 900, is_corrected: true },
+    Crushing { ..first_result, entered_by: "chief" },
+  )
+
+  expect rule_against(:chief, it => { it.cubes[0] = :crushed(unfair) }) == rule
+  expect rule_against(:chief, it => crush_second(edit it, first_result, counted: true)) == rule
+  expect rule_against(:chief, it => { it.cube_size = :small }) == rule
+}
+
+test "no result is dated in the future, by the site's calendar" {
+  var sample = sample_state()
+  (zone, age_today) = each<(Text?, Int)>((none, 10), ("Asia/Tokyo", 11))
+  sample.time_zone = zone
+  days_ahead = each(0, 1)
+  broken = broken_rule_from(sample, :technician, db => {
+    crushing = Crushing { ..first_result, age: age_today + days_ahead }
+    _ = db.pours.update(1, it => crush_second(edit it, crushing, counted: true))
+    record(edit db, 1, :technician)
+  })
+
+  expect if days_ahead == 0 { broken is none } else { broken == "no result is dated in the future" }
 }
 
 test "a test's terms never change" {
@@ -154,7 +189,7 @@ test "a new pour has enough cubes, all in the tank" {
 fn rule_against_adding(added: Pour) -> Text? {
   broken_rule(:technician, db => {
     db.pours.insert(2, added)
-    record(edit db, 2)
+    record(edit db, 2, :technician)
   })
 }
 
@@ -207,7 +242,12 @@ test "only an engineer asks for an early test" {
 // Makes the waiting early test the engineer's own, and crushes this many of its two cubes.
 fn crush_for_engineer(edit it: Pour, count: Int) {
   it.tests[2] = Test { ..early_test(10, 2, "engineer"), crushed: count }
-  it.cubes[1..1 + count].fill(:crushed(Crushing { ..first_result, test: 2, age: 10 }))
+  it.cubes[1..1 + count].fill(:crushed(Crushing {
+    test: 2,
+    age: 10,
+    load: 500,
+    entered_by: "chief",
+  }))
 }
 
 test "a test that's finished or canceled never changes" {
@@ -292,7 +332,7 @@ fn crush_second(edit changed: Pour, crushing: Crushing, counted: Bool) {
 test "no pour is deleted or changed unrecorded, and the history is never edited" {
   expect broken_rule(:chief, db => {
     db.pours.remove(1)
-    record(edit db, 1)
+    record(edit db, 1, :chief)
   }) == "no pour is deleted"
 
   expect broken_rule(:chief, db => {
@@ -300,4 +340,10 @@ test "no pour is deleted or changed unrecorded, and the history is never edited"
   }) == "each change to a pour is in its history"
 
   expect broken_rule(:chief, db => db.history.remove((1, "0"))) == "the history is never edited"
+}
+
+test "the history says who made each change, and when" {
+  (user_id, at) = each(("technician", change_time()), ("chief", change_time() - 1h))
+  expect broken_rule(:chief, db => db.history.insert((1, "1"), Entry { at, user_id, text: "Did" }))
+    == "the history says who made each change, and when"
 }
