@@ -1,13 +1,15 @@
+import calls { Edit, Seen }
 import server/access_test { Customer }
 import server/request_search
 import server/scenarios { anonymous }
 import server/two_worlds
+import ../share/units { Load }
 import ./account { signed_in }
 import ./calendar
 import ./losses
 import ./main { play }
 import ./mixes { deck_mix }
-import ./people { invited }
+import ./people { id_of, invited }
 import ./pours { new_pour }
 import ./results { correction, crush }
 import ./schedule { ask, cancel_test }
@@ -25,14 +27,10 @@ test "no request breaks a rule" (seed: request_search.Seed) with scenarios {
   request_search.run(play, seed, set_up_users, except: never_saved_by_search, requests: 400)
 }
 
-// Nobody may join. The rest need a value that the search can't follow, and have scenes of their
-// own.
+// Nobody may join. A password's link is only sent by mail, and has scenes of its own.
 const never_saved_by_search: [Str] = [
   "POST /_calls/account/join",
-  "POST /_calls/calendar/set_time_zone",
-  "POST /_calls/people/rename",
   "POST /_calls/reset/set_password",
-  "POST /_calls/results/correct",
 ]
 
 // The first test lets a `:shared` route send anything. This one plays a scene twice, changing only
@@ -52,7 +50,7 @@ test "only the chief can tell what someone's email address is" with scenarios {
 
     // The test can't make up arguments for these.
     for outsider in [bo, anonymous()] {
-      _ = outsider.post_call(Server.mixes.update(mix_id, calls.Edit.of(deck_mix(), deck_mix("B"))))
+      _ = outsider.post_call(Server.mixes.update(mix_id, Edit.of(deck_mix(), deck_mix("B"))))
       _ = outsider.post_call(ask(number, cubes: 1))
       _ = outsider.post_call(crush(number, index: 0, cube: 1, load: 800))
       _ = outsider.post_call(Server.losses.put_back(number, 1))
@@ -79,15 +77,36 @@ fn set_up_users(name: Str) -> Customer {
   (technician, _) = invited("tech-{name}", :technician)
   (leaver, leaver_id) = invited("left-{name}", :chief)
   chief.send(Server.people.set_disabled(leaver_id, true))
-  chief.send(Server.calendar.set_time_zone("Europe/London"))
   mix_id = chief.send(Server.mixes.add(deck_mix("Mix {name}")))
   number = chief.send(Server.pours.register(new_pour(mix_id, "Pier {name}", age: 7, cubes: 9)))
   for _ in 0..2 { engineer.send(ask(number, cubes: 1)) }
   engineer.send(cancel_test(number, index: 2, to_crush: 1))
   technician.send(crush(number, index: 0, cube: 1, load: 800))
-  technician.send(correction(number, cube: 1, from: 800, to: 810))
   technician.send(Server.losses.write_off(number, [8, 9], "Dropped"))
+
+  // Each of these is done and then undone, so that it can succeed when the search sends it again.
   technician.send(Server.losses.put_back(number, 8))
+  technician.send(Server.losses.write_off(number, [8], "Dropped again"))
+  for (from, to) in [(Load(800), Load(810)), (Load(810), Load(800))] {
+    technician.send(correction(number, cube: 1, from: from, to: to))
+  }
+
+  for (from, to) in [("Mix {name}", "Other {name}"), ("Other {name}", "Mix {name}")] {
+    _ = chief.send(Server.mixes.update(mix_id, Edit.of(deck_mix(from), deck_mix(to))))
+  }
+
+  for (from, to) in [("left-{name}", "Gone"), ("Gone", "left-{name}")] {
+    _ = chief.send(Server.people.rename(leaver_id, Edit.of(from, to)))
+  }
+
+  for zone in ["Europe/Paris", "Europe/London"] { chief.send(Server.calendar.set_time_zone(zone)) }
+  spare_mix = chief.send(Server.mixes.add(deck_mix("Spare {name}")))
+  chief.send(Server.mixes.remove(Seen.of(chief.send(Server.mixes.one(spare_mix)))))
+  for guest in ["wrong-{name}", "slow-{name}"] {
+    chief.send(Server.people.invite(guest, "{guest}@example.com", :engineer))
+  }
+
+  chief.send(Server.people.withdraw(id_of(chief, "wrong-{name}")))
 
   Customer {
     people: [copy chief, copy technician, copy engineer],

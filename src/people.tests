@@ -14,7 +14,7 @@ pub fn invited(name: Str, role: Role = :engineer) -> (TestClient, Text) {
   (signed_in(name), id_of(chief, name))
 }
 
-fn id_of(chief: TestClient, name: Str) -> Text {
+pub fn id_of(chief: TestClient, name: Str) -> Text {
   everyone = chief.send(Server.people.list())
   copy (everyone.first_where(it => it.email == "{name.lower_ascii()}@example.com")
     else panic("not listed")).id
