@@ -9,6 +9,9 @@ limits src/main.stet
   may edit ($DATA or data) including $MORE_DATA
   // A change that skipped its proof could break the rules in src/state.stet unnoticed.
   nobody may use saved_state.Tx.skip_proof
+  // An account holds its email address, which is for the chief alone.
+  only src/people, src/account, src/reset, src/routes may use members.Members.get
+  only src/people may use members.Members.list
 
 // The sites that the page may load from or send to. It checks each address against this as it runs (stet doc NEEDS, Pages).
 limits site

@@ -1,10 +1,10 @@
 import calls { Edit, Seen }
 import server/access_test { Customer }
 import server/request_search
-import server/scenarios { anonymous }
+import server/scenarios { Reply, TestClient, anonymous, checkpoint }
 import server/two_worlds
 import ../share/units { Load }
-import ./account { signed_in }
+import ./account { mailed_code, signed_in }
 import ./calendar
 import ./losses
 import ./main { play }
@@ -13,6 +13,7 @@ import ./people { id_of, invited }
 import ./pours { new_pour }
 import ./results { correction, crush }
 import ./schedule { ask, cancel_test }
+import ./reset
 
 // The whole site shares one register, so this checks the roles. It finds each export by itself.
 test "each role is refused what isn't its job" with scenarios {
@@ -38,25 +39,42 @@ const never_saved_by_search: [Str] = [
 test "only the chief can tell what someone's email address is" with scenarios {
   set_time_limit(5m)
   two_worlds.run(play, worlds => {
-    (chief, (bo, _)) = (signed_in("chief"), invited("bo"))
+    (chief, (bo, _), (tom, _)) = (signed_in("chief"), invited("bo"), invited("tom", :technician))
     mix_id = chief.send(Server.mixes.add(deck_mix()))
     number = chief.send(Server.pours.register(new_pour(mix_id, "Pier 4", age: 7, cubes: 9)))
     _ = worlds.secretly_either(
       owner: chief,
-      outsiders: [copy bo, anonymous()],
-      () => chief.post_call(Server.people.invite("Ann", "ann@example.com", :engineer)),
-      () => chief.post_call(Server.people.invite("Ann", "amy@example.com", :engineer)),
+      outsiders: [copy bo, copy tom, anonymous()],
+      () => work_as_ann(chief, "ann", number),
+      () => work_as_ann(chief, "amy", number),
     )
 
     // The test can't make up arguments for these.
-    for outsider in [bo, anonymous()] {
+    for outsider in [bo, tom, anonymous()] {
+      _ = outsider.post_call(cancel_test(number, index: 2, to_crush: 1))
       _ = outsider.post_call(Server.mixes.update(mix_id, Edit.of(deck_mix(), deck_mix("B"))))
       _ = outsider.post_call(ask(number, cubes: 1))
       _ = outsider.post_call(crush(number, index: 0, cube: 1, load: 800))
-      _ = outsider.post_call(Server.losses.put_back(number, 1))
+      _ = outsider.post_call(Server.losses.write_off(number, [9], "Dropped"))
+      _ = outsider.post_call(Server.losses.put_back(number, 9))
       _ = outsider.post_call(correction(number, cube: 1, from: 800, to: 810))
     }
   })
+}
+
+// Ann joins with an address that begins with `mailbox`. She asks for a test, moves to the lab and
+// enters a result, so that she's named wherever a person can be.
+fn work_as_ann(chief: TestClient, mailbox: Str, number: Int) -> Reply {
+  since = checkpoint()
+  chief.send(Server.people.invite("Ann", "{mailbox}@example.com", :engineer))
+  anonymous().send(Server.reset.set_password(mailed_code(mailbox, since), "a-password"))
+  ann = signed_in(mailbox)
+  ann.send(ask(number, cubes: 1))
+  chief.send(Server.people.set_role(id_of(chief, mailbox), :technician))
+  ann.send(crush(number, index: 0, cube: 1, load: 800))
+
+  // The outsiders repeat this scene's sign-ins, and mustn't have her password.
+  ann.post_call(Server.account.change_password("a-password", "known-only-to-ann"))
 }
 
 // What a role may use comes after `except`, so that a route that's added later is refused too.

@@ -109,7 +109,8 @@ pub fn owns_up_to_results(user_id: Str, was: Pour, now: Pour) -> Bool {
 pub fn crushes_by(today: time.Date, was: Pour, now: Pour) -> Bool {
   every i in 0..min(was.cubes.size, now.cubes.size) {
     match (was.cubes[i], now.cubes[i]) {
-      (:curing | :written_off(_), :crushed(added)) => added.age <= time.days_between(was.cast_on, today)
+      (:curing | :written_off(_), :crushed(added)) =>
+        added.age <= time.days_between(was.cast_on, today)
       else => true
     }
   }
