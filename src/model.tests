@@ -1,0 +1,334 @@
+// Plays runs of steps on the real server and on a plain model of one pour. The model is written
+// from NOTES.md, and shares no code with the server. It covers what the claims don't: the dates,
+// what the screens are sent, and that each step adds one line to the history.
+import calls { ExportCall, Seen }
+import server/scenarios
+import server/scenarios { TestClient, kill, start, wait }
+import ../share/units { Load, Strength }
+import ./account { signed_in }
+import ./agenda
+import ./calendar { day }
+import ./losses
+import ./main { play }
+import ./mix { Requirement }
+import ./mixes { MixForm }
+import ./people { invited }
+import ./pours { new_pour }
+import ./results
+import ./schedule { ask }
+import ./shown { Counts, ShownPour, ShownTest }
+
+with scenarios
+
+table Person | shown_name: Str {
+  ann        | "Ann"
+  bo         | "Bo"
+  tom        | "Tom"
+  chief      | "Lab chief"
+}
+
+type Small = Int where 0 <= it <= 3
+
+// A cube or a test is picked by a remainder, so that every number finds one.
+type Pick = Int where 0 <= it <= 11
+
+// Each of these is a strength of a whole number of megapascals, on a cube of either size.
+table Reading | kilonewtons: Int {
+  weak        | 450
+  fair        | 900
+  strong      | 1_350
+}
+
+type Step =
+  | ask(days_ahead: Small, more_cubes: Small)
+  | require(days_ahead: Small)
+  | cancel(test: Pick)
+  | crush(test: Pick, cube: Pick, Reading, days_back: Small)
+  | crush_next(Reading)
+  | correct(result: Pick, Reading)
+  | resize
+  | lose(cube: Pick, more_cubes: Small)
+  | put_back(cube: Pick)
+  | next_day
+  | restart
+
+// Everyone tries each step, beginning with `first`, until it's done.
+data Turn { step: Step, first: Person }
+type Turns = List<Turn> where it.size <= 30
+
+// ## The model
+
+data Result { test: Int, age: Int, reading: Reading, by: Person, is_corrected: Bool = false }
+type ModelCube = in_tank | lost | crushed(Result)
+data ModelTest { age: Int, cubes: Int, asked_by: Person? = none, is_canceled: Bool = false }
+
+// The pour is cast on the day before the scene starts. Every test has a target of 40 MPa.
+data Model {
+  age: Int = 1,
+  side_mm: Int = 150,
+  cubes: List<ModelCube> = List.filled(12, ModelCube.in_tank),
+  tests: List<ModelTest> = [ModelTest { age: 2, cubes: 2 }, ModelTest { age: 5, cubes: 3 }],
+  history_lines: Int = 1,
+}
+
+fn Model.results(self, index: Int) -> List<(Int, Result)> {
+  var found = List<(Int, Result)>()
+  for at, cube in @cubes {
+    if cube is :crushed(result) and result.test == index { found.push((at + 1, result)) }
+  }
+
+  found
+}
+
+fn Model.needs(self, index: Int) -> Int {
+  if @tests[index].is_canceled { 0 } else { @tests[index].cubes - @results(index).size }
+}
+
+fn Model.indexes(self) -> List<Int> { List.filled_by(@tests.size, index => index) }
+
+fn Model.spare(self) -> Int {
+  @cubes.count(it => it is :in_tank) - @indexes().sum(it => @needs(it))
+}
+
+fn Model.strength(self, reading: Reading) -> Int {
+  reading.kilonewtons * 1_000 / (@side_mm * @side_mm)
+}
+
+// The position of a cube that has a result, or of any cube if none has.
+fn Model.pick_result(self, pick: Int) -> Int {
+  crushed = List.filled_by(12, at => at).filter(at => @cubes[at] is :crushed(_))
+  if crushed.is_empty() { pick } else { crushed[pick % crushed.size] }
+}
+
+// Turns `crush_next` into the first cube in the tank, for the first test that's due.
+fn Model.spelled_out(self, step: Step) -> Step {
+  :crush_next(reading) = step else return step
+  index = @indexes().first_where(it => @needs(it) > 0 and @tests[it].age <= @age) else 0
+  :crush(min(index, 11), @cubes.find_where(it => it is :in_tank) else 0, reading, 0)
+}
+
+// The table in NOTES.md.
+fn Model.permits(self, person: Person, step: Step) -> Bool {
+  match step {
+    :ask(_, _) => person is :ann | :bo
+    :require(_) => person is :chief
+    :cancel(pick) => person is :chief or @tests[pick % @tests.size].asked_by == person
+    else => person is :tom | :chief
+  }
+}
+
+// Returns false if the step is refused, and then changes nothing.
+fn Model.apply(edit self, person: Person, step: Step) -> Bool {
+  match step {
+    :ask(days_ahead, more_cubes) => {
+      age = @age + days_ahead
+      is_early = @tests.any(it => it.asked_by is none and not it.is_canceled and age < it.age)
+      if not is_early or 1 + more_cubes > @spare() { return false }
+      @tests.push(ModelTest { age, cubes: 1 + more_cubes, asked_by: person })
+    }
+    :require(days_ahead) => {
+      if @spare() < 1 { return false }
+      @tests.push(ModelTest { age: @age + days_ahead, cubes: 1 })
+    }
+    :cancel(pick) => {
+      index = pick % @tests.size
+      if @needs(index) == 0 { return false }
+      @tests[index].is_canceled = true
+    }
+    :crush(pick, at, reading, days_back) => {
+      (test, age) = (pick % @tests.size, @age - days_back)
+      if @cubes[at] is not :in_tank or @needs(test) == 0 or age < @tests[test].age { return false }
+      @cubes[at] = :crushed(Result { test, age, reading, by: person })
+    }
+    :correct(pick, reading) => {
+      at = @pick_result(pick)
+      :crushed(first) = @cubes[at] else return false
+      if first.reading == reading { return false }
+      @cubes[at] = :crushed(Result { ..first, reading, by: person, is_corrected: true })
+    }
+    :resize => {
+      @side_mm = 250 - @side_mm
+      for edit cube in @cubes {
+        if edit cube is :crushed(result) { result.is_corrected = true }
+      }
+    }
+    :lose(at, more_cubes) => {
+      positions = run_of(at, more_cubes)
+      if positions.any(it => @cubes[it] is not :in_tank) { return false }
+      for position in positions { @cubes[position] = :lost }
+      while @spare() < 0 {
+        newest = @indexes().last_where(it => @tests[it].asked_by is not none and @needs(it) > 0)
+        @tests[newest else break].is_canceled = true
+      }
+    }
+    :put_back(at) => {
+      if @cubes[at] is not :lost { return false }
+      @cubes[at] = :in_tank
+    }
+    :crush_next(_) | :next_day | :restart => panic("that isn't a request")
+  }
+
+  @history_lines += 1
+  true
+}
+
+fn run_of(at: Int, more: Int) -> List<Int> { List.filled_by(1 + more, i => (at + i) % 12) }
+
+// ## The server
+
+fn request(model: Model, step: Step) -> ExportCall<()> {
+  today = model.age - 1
+  match step {
+    :ask(days_ahead, more_cubes) => ask(1, 1 + more_cubes, on_day: today + days_ahead, target: 40)
+    :require(days_ahead) => Server.schedule.add_required(1, Requirement {
+      age: model.age + days_ahead,
+      cubes: 1,
+      target: 40,
+    })
+    :cancel(pick) => {
+      index = pick % model.tests.size
+      Server.schedule.cancel(1, index, Seen.of(model.needs(index)), "Not needed")
+    }
+    :crush(pick, at, reading, days_back) => {
+      dated = if days_back == 0 { none } else { some(day(today - days_back)) }
+      Server.results.enter(1, pick % model.tests.size, at + 1, load_of(reading), dated)
+    }
+    :correct(pick, reading) => {
+      at = model.pick_result(pick)
+      seen = if model.cubes[at] is :crushed(first) { first.reading } else { Reading.weak }
+      Server.results.correct(1, at + 1, Seen.of(load_of(seen)), load_of(reading), "Mistyped")
+    }
+    :resize =>
+      Server.results.correct_size(1, if model.side_mm == 150 { :small } else { :large }, "Measured")
+    :lose(at, more_cubes) =>
+      Server.losses.write_off(1, run_of(at, more_cubes).map(it => it + 1), "Dropped")
+    :put_back(at) => Server.losses.put_back(1, at + 1)
+    :crush_next(_) | :next_day | :restart => panic("that isn't a request")
+  }
+}
+
+fn load_of(reading: Reading) -> Load { Load.units(reading.kilonewtons * 10) }
+
+// Plays the turns on both, and returns how many of them saved a change.
+fn play_turns(turns: [Turn]) -> Int {
+  chief = signed_in("chief")
+  clients = [invited("Ann").0, invited("Bo").0, invited("Tom", :technician).0, copy chief]
+  var model = Model {}
+  tests = model.tests.map(it => Requirement { age: it.age, cubes: it.cubes, target: 40 })
+  mix_id = chief.send(Server.mixes.add(MixForm { name: "Deck", tests }))
+  _ = chief.send(Server.pours.register(new_pour(mix_id, "Pier 4", age: 1, cubes: 12)))
+
+  for turn in turns {
+    match model.spelled_out(turn.step) {
+      :next_day => {
+        wait(24h)
+        model.age += 1
+      }
+      :restart => {
+        kill()
+        start([])
+      }
+      step => for offset in 0..4 {
+        person = Person.all[(Int(turn.first) + offset) % 4]
+        (client, call) = (copy clients[Int(person)], request(model, step))
+        if not model.permits(person, step) {
+          expect client.send(call) fails e and e.kind is :forbidden
+        } else if model.apply(person, step) {
+          client.send(call)
+          break
+        } else {
+          expect client.send(call) fails e and e.kind is :invalid
+        }
+      }
+    }
+
+    compare(model, turn.first, clients[Int(turn.first)])
+  }
+
+  model.history_lines - 1
+}
+
+fn compare(model: Model, person: Person, client: TestClient) {
+  pour = client.send(Server.pours.one(1))
+  early =
+    model.indexes().filter(it => model.tests[it].asked_by is not none).sum(it => model.needs(it))
+  in_tank = model.cubes.count(it => it is :in_tank)
+  expect pour.counts == Counts {
+    in_tank,
+    required: in_tank - early - model.spare(),
+    early,
+    spare: max(0, model.spare()),
+    short: max(0, -model.spare()),
+  }
+
+  expect pour.cubes.map(it => it.state) == model.cubes.map(cube => match cube {
+    :in_tank => shown.CubeState.curing
+    :lost => :written_off("Dropped")
+    :crushed(result) => :crushed(Strength.units(model.strength(result.reading) * 10))
+  })
+
+  expect pour.tests.map(it => it.index) == model.indexes().sorted_by(it => model.tests[it].age)
+  for test in pour.tests { compare_test(model, person, test) }
+  expect client.send(Server.pours.history(1)).size == model.history_lines
+
+  // The lab's list has what's due, and what it has worked on today.
+  listed = model.indexes().filter(index => {
+    (model.needs(index) > 0 and model.tests[index].age <= model.age)
+      or model.results(index).any(((_, result)) => result.age == model.age)
+  })
+
+  expect client.send(Server.agenda.bench()).today.map(it => it.test.index).sorted() == listed
+}
+
+fn compare_test(model: Model, person: Person, test: ShownTest) {
+  (wanted, results) = (model.tests[test.index], model.results(test.index))
+  expect (test.due, test.to_crush) == (day(wanted.age - 1), model.needs(test.index))
+  expect test.request?.engineer == wanted.asked_by.map(it => Text(it.shown_name))
+  expect test.may_cancel == (test.to_crush > 0 and (person is :chief or wanted.asked_by == person))
+  expect test.results.map(it => (it.cube, it.age, it.load, copy it.entered_by, it.is_corrected))
+    == results.map(((cube, it)) => {
+      (cube, it.age, load_of(it.reading), Text(it.by.shown_name), it.is_corrected)
+    })
+
+  total = results.sum(((_, it)) => model.strength(it.reading))
+  expect match test.status {
+    :canceled => wanted.is_canceled
+    :finished(outcome) => not wanted.is_canceled
+      and results.size == wanted.cubes
+      and outcome.mean == Strength.units(total * 10 / wanted.cubes)
+      and (outcome.verdict is :reached) == (total >= 40 * wanted.cubes)
+    :upcoming => test.to_crush > 0 and model.age < wanted.age
+    :due => test.to_crush > 0 and model.age == wanted.age
+    :overdue => test.to_crush > 0 and model.age > wanted.age
+  }
+}
+
+// ## The runs
+
+// This leaves two early tests, one of them begun, and two spares. So most steps can succeed.
+const opening: List<Turn> = [
+  Turn { step: :ask(0, 2), first: :ann },
+  Turn { step: :ask(2, 1), first: :bo },
+  Turn { step: :crush_next(:fair), first: :tom },
+  Turn { step: :crush_next(:weak), first: :chief },
+]
+
+test "the server agrees with a plain model of a pour" (turns: Turns) {
+  set_time_limit(5m)
+  play(() => { expect play_turns(opening + turns) >= opening.size })
+}
+
+test "every kind of step is saved, in a pour's whole life" {
+  steps: List<Step> = [
+    :correct(1, :strong), :require(1), :crush_next(:weak), :next_day, :next_day, :restart,
+    :crush(0, 3, :fair, 1), :correct(0, :weak), :resize, :lose(9, 1), :put_back(9), :ask(1, 0),
+    :cancel(5), :crush_next(:fair), :crush_next(:strong), :next_day, :next_day, :lose(6, 1),
+    :crush_next(:weak), :crush_next(:weak), :cancel(1),
+  ]
+
+  requests = steps.count(step => step is not :next_day | :restart)
+  first = each(Person.ann, Person.chief)
+  play(() => {
+    expect play_turns(opening + steps.map(step => Turn { step, first })) == opening.size + requests
+  })
+}
