@@ -81,6 +81,7 @@ pub fn correct_size(edit changed: Pour, size: CubeSize) {
   spec was = old changed
   claim succeeds == (was.void_reason is none and size != was.cube_size)
   claim if succeeds { corrects_size(was, changed, size) }
+  claim if succeeds and pour_rules.is_sound(was) { pour_rules.does_no_harm(was, changed) }
 
   check_not_void(changed)
   if size == changed.cube_size {
@@ -157,6 +158,15 @@ spec fn writes_off(was: [Cube], now: [Cube], numbers: [Int], reason: Str) -> Boo
 }
 
 pub fn put_back(edit changed: Pour, number: Int) {
+  spec was = old changed
+  claim succeeds == (was.void_reason is none and was.cubes.get(number - 1) is some(:written_off(_)))
+  claim if succeeds {
+    changed.cubes == was.cubes.with_item_at(number - 1, :curing)
+      and changed == Pour { ..was, cubes: changed.cubes }
+  }
+
+  claim if succeeds and pour_rules.is_sound(was) { pour_rules.does_no_harm(was, changed) }
+
   check_not_void(changed)
   if cube_at(changed, number) is not :written_off(_) {
     fail calls.invalid("Cube {number} isn't written off.")
@@ -171,6 +181,7 @@ pub fn void_pour(edit changed: Pour, reason: Str) {
   claim succeeds == (was.void_reason is none and not was.cubes.any(cube => cube is :crushed(_)))
   claim if succeeds { changed.void_reason == reason }
   claim if succeeds { changed.tests.all(test => not test.is_in_force()) }
+  claim if succeeds and pour_rules.is_sound(was) { pour_rules.does_no_harm(was, changed) }
 
   check_not_void(changed)
   if changed.cubes.any(cube => cube is :crushed(_)) {

@@ -4,6 +4,7 @@ import time
 import ../share/units { Age, CubeCount, CubeSize, Load, Target }
 import ../share/words
 import ./mix { Mix }
+import ./pour_rules
 
 pub type Phrase = Text
   where not it.is_blank() and it.char_count() <= 120, "Enter a few words, up to 120 characters."
@@ -50,6 +51,8 @@ pub fn Pour.new(
   cube_size: CubeSize,
   cubes: CubeCount,
 ) -> Pour {
+  claim pour_rules.is_sound(result)
+
   Pour {
     description,
     mix_name: of_mix.name,

@@ -10,6 +10,8 @@ import ./calendar
 import ./cubes
 import ./mixes
 import ./pour { Description, Phrase, Pour, Ticket }
+import ./pour_rules
+import ./roles { Role }
 import ./shown { ShownPour, Viewer }
 import ./state { State }
 
@@ -24,6 +26,22 @@ pub data NewPour {
 
 // Returns the pour's number.
 export mutation register(edit db: State, edit tx: Tx, typed: NewPour) -> Int {
+  claim succeeds
+    == (tx.role > Role.engineer.rank()
+      and (old db).mixes.row(typed.mix_id) is some(chosen)
+      and chosen.tests.sum(test => test.cubes) <= typed.cubes
+      and 0 <= time.days_between(typed.cast_on, calendar.today(old db, tx.now)) <= max_age)
+
+  claim if succeeds {
+    db.changes_only_pour(old db, result)
+      and (old db).pours.row(result) is none
+      and (old db).mixes.row(typed.mix_id) is some(chosen)
+      and db.pours.row(result) is some(saved)
+      and pour_rules.starts_with_tests_of(chosen, saved)
+      and (saved.cast_on, saved.cube_size) == (typed.cast_on, typed.cube_size)
+      and saved.cubes.size == typed.cubes
+  }
+
   access.permit(tx.role, :handle_cubes)
   of_mix = mixes.find(db, typed.mix_id)
   description = Description { element: typed.element, ticket: typed.ticket }

@@ -104,6 +104,11 @@ pub State is saved_state.Stored {
     kept_pours = tx.keeps_rule("no pour is deleted", none_removed)
     proved require kept_pours
 
+    // A job or a visitor has an engineer's rank, but no id. This is only checked as it runs, since
+    // a proof doesn't know that every account has an id.
+    is_someone = pours.all_changes(before.pours, (_, _, _) => tx.user_id != "")
+    tx.guard_rule("only someone who is signed in changes a pour", is_someone)
+
     crushed_once = after.all_pour_edits(before, pour_rules.crushes_once)
     kept_crushed_once = tx.keeps_rule("each cube is crushed once", crushed_once)
     proved require kept_crushed_once

@@ -93,6 +93,17 @@ test "early tests leave enough for the required ones" {
   expect rule_against(:chief, it => it.cubes[6..].fill(:written_off("Lost"))) == rule
 }
 
+test "only someone who is signed in changes a pour" {
+  before = sample_state()
+  var after = copy before, tx = saved_state.fake_tx("", change_time(), 0)
+  var changed = after.pours.get(1) else panic("that's the sample")
+  changed.tests.push(early_test(3, 1, ""))
+  after.save_pour(edit tx, 1, changed, "Asked")
+  saved_state.run_rules(before, after, edit tx)
+  expect tx.broken_rule.map(rule => "{rule.text()}")
+    == "only someone who is signed in changes a pour"
+}
+
 test "each cube is crushed once" {
   again: Cube = each(
     Cube.curing,
