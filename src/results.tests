@@ -76,6 +76,25 @@ test "a finished test can't be canceled to be rid of its verdict, even by the ch
   })
 }
 
+test "if a test is canceled just as its last cube is crushed, only one of those happens" {
+  play(() => {
+    simulate(only: [], () => {
+      site = crew()
+      number = site.cast(age: 3)
+      site.ann.send(ask(number, 1, on_day: 0, target: 30))
+      replies = tasks.map_index(2, i => if i == 0 {
+        site.ann.post_call(cancel_test(number, 2, to_crush: 1))
+      } else {
+        site.tom.post_call(crush(number, 2, 1, 450))
+      })
+
+      (early, statuses) = (site.read().tests[0], replies.map(reply => Int(reply.status())))
+      expect (statuses == [200, 400] and early.status is :canceled and early.results.is_empty())
+        or (statuses == [400, 200] and early.status is :finished(_))
+    })
+  })
+}
+
 pub fn correction(number: Int, cube: Int, from: Load, to: Load) -> ExportCall<()> {
   Server.results.correct(number, cube, Seen.of(from), to, "Mistyped")
 }
@@ -115,6 +134,26 @@ test "a correction is refused from an engineer, for an uncrushed cube, or over a
     expect site.tom.send(correction(number, 1, 900, 920)) fails e
       and e.message == "Someone else has just corrected this result."
     expect site.read().tests[0].results[0].load == 910
+  })
+}
+
+test "of two corrections to one load at once, one is saved, and a third to another load is too" {
+  play(() => {
+    simulate(only: [], () => {
+      site = crew()
+      number = site.cast(age: 7)
+      for cube in 1..=2 { site.tom.send(crush(number, 0, cube, 900)) }
+      replies = tasks.map_index(3, i => match i {
+        0 => site.tom.post_call(correction(number, 1, 900, 910))
+        1 => site.chief.post_call(correction(number, 1, 900, 920))
+        else => site.tom.post_call(correction(number, 2, 900, 930))
+      })
+
+      (winner, load) = if replies[0].status() == 200 { (0, Load(910)) } else { (1, Load(920)) }
+      expect replies[winner].status() == 200 and replies[2].status() == 200
+      expect replies[1 - winner].contains("Someone else has just corrected this result.")
+      expect site.read().tests[0].results.map(result => result.load) == [load, 930]
+    })
   })
 }
 
