@@ -19,7 +19,7 @@ pub fn grant_early(
   claim succeeds == may_grant(was, age, cubes, age_today)
   claim if succeeds { adds_test(was, booked, Test { age, cubes, target, request }) }
   claim if succeeds { booked.spare() == was.spare() - cubes }
-  claim if succeeds and pour_rules.is_sound(was) { pour_rules.is_sound(booked) }
+  claim if succeeds and pour_rules.is_sound(was) { pour_rules.does_no_harm(was, booked) }
 
   // The harm to avoid is a required test that finds too few cubes after the early ones are crushed.
   claim if succeeds {
@@ -60,7 +60,9 @@ pub fn add_required(edit booked: Pour, wanted: Requirement, age_today: Int) {
     0 <= booked.spare() and booked.spare() == (old booked).spare() - wanted.cubes
   }
 
-  claim if succeeds and pour_rules.is_sound(old booked) { pour_rules.is_sound(booked) }
+  claim if succeeds and pour_rules.is_sound(old booked) {
+    pour_rules.does_no_harm(old booked, booked)
+  }
 
   if wanted.age < age_today {
     fail calls.invalid("This pour is already {words.days(age_today)} old.", field: "age")
@@ -81,7 +83,10 @@ fn check_spares(booked: Pour, cubes: CubeCount) {
 pub fn cancel(edit booked: Pour, index: Int, reason: Str) {
   claim succeeds == is_waiting(old booked, index)
   claim if succeeds { cancels_test(old booked, booked, index, reason) }
-  claim if succeeds and pour_rules.is_sound(old booked) { pour_rules.is_sound(booked) }
+  claim if succeeds and pour_rules.is_sound(old booked) {
+    pour_rules.does_no_harm(old booked, booked)
+  }
+
   claim if succeeds {
     booked.spare() == (old booked).spare() + (old booked).tests[index].to_crush()
   }

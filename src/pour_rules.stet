@@ -10,6 +10,7 @@ pub spec fn is_sound(judged: Pour) -> Bool {
   results_fit_tests(judged) and covers_required_tests(judged) and is_empty_if_void(judged)
 }
 
+// Each function that changes a pour claims this, so that the proofs of `State.rules` stay short.
 pub spec fn does_no_harm(was: Pour, now: Pour) -> Bool {
   is_sound(now) and is_only_shorter_by_losses(was, now)
 }

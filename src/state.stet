@@ -80,151 +80,17 @@ pub State is saved_state.Stored {
   // This runs after every change, whichever mutation made it. If a rule is broken, nothing is
   // saved. Each `proved require` has `stet prove` show that no mutation can break that rule.
   fn rules(before: State, after: State, edit tx: saved_state.Tx) {
-    State { names, mixes, pours, history, time_zone } = after
-    is_chief = tx.role >= Role.chief.rank()
-    is_lab = tx.role >= Role.technician.rank()
+    // so none is forgotten
+    // A new table won't compile until it's listed here, so that it's given its rules.
+    State { names: _, mixes: _, pours: _, history: _, time_zone: _ } = after
+    keep_site_rules(before, after, edit tx)
+    keep_result_rules(before, after, edit tx)
+    keep_test_rules(before, after, edit tx)
+    keep_pour_rules(before, after, edit tx)
+    keep_history_rules(before, after, edit tx)
 
-    // The first chief's name is saved as their account is made.
-    only_own_first_name = names.all_changes(before.names, (member_id, was, _) => {
-      member_id == tx.user_id and was is none
-    })
-
-    kept_names = tx.keeps_rule("only the chief changes a name", is_chief or only_own_first_name)
-    proved require kept_names
-
-    chief_sets_mixes = mixes.all_changes(before.mixes, (_, _, _) => is_chief)
-    kept_mixes = tx.keeps_rule("only the chief changes a mix", chief_sets_mixes)
-    proved require kept_mixes
-
-    kept_zone =
-      tx.keeps_rule("only the chief sets the time zone", is_chief or time_zone == before.time_zone)
-    proved require kept_zone
-
-    none_removed = pours.all_changes(before.pours, (_, _, now) => now is not none)
-    kept_pours = tx.keeps_rule("no pour is deleted", none_removed)
-    proved require kept_pours
-
-    // A job or a visitor has an engineer's rank, but no id. This is only checked as it runs, since
-    // a proof doesn't know that every account has an id.
-    is_someone = pours.all_changes(before.pours, (_, _, _) => tx.user_id != "")
-    tx.guard_rule("only someone who is signed in changes a pour", is_someone)
-
-    crushed_once = after.all_pour_edits(before, pour_rules.crushes_once)
-    kept_crushed_once = tx.keeps_rule("each cube is crushed once", crushed_once)
-    proved require kept_crushed_once
-
-    same_results = pours.all_changes(before.pours, (_, was, now) => {
-      was is some(earlier)
-        and now is some(later)
-        and pour_rules.leaves_results_alone(earlier, later)
-    })
-
-    kept_results = tx.keeps_rule("only the lab handles cubes and results", is_lab or same_results)
-    proved require kept_results
-
-    are_signed = after.all_pour_edits(
-      before,
-      (was, now) => pour_rules.owns_up_to_results(tx.user_id, was, now),
-    )
-    kept_signed = tx.keeps_rule("a result says who entered it, and if it was corrected", are_signed)
-    proved require kept_signed
-
-    days_have_come = after.all_pour_edits(before, (was, now) => {
-      pour_rules.crushes_by(calendar.today(before, tx.now), was, now)
-    })
-
-    kept_days = tx.keeps_rule("no result is dated in the future", days_have_come)
-    proved require kept_days
-
-    same_terms = after.all_pour_edits(before, pour_rules.keeps_terms)
-    kept_terms = tx.keeps_rule("a test's terms never change", same_terms)
-    proved require kept_terms
-
-    same_required = after.all_pour_edits(before, pour_rules.leaves_required_tests_alone)
-    kept_required =
-      tx.keeps_rule("only the chief changes a pour's required tests", is_chief or same_required)
-    proved require kept_required
-
-    follows_mix = pours.all_changes(before.pours, (_, was, now) => match (was, now) {
-      (none, some(added)) =>
-        mixes.all().values().any(it => pour_rules.starts_with_tests_of(it, added))
-      else => true
-    })
-
-    kept_mix_tests = tx.keeps_rule("a new pour has its mix's tests", follows_mix)
-    proved require kept_mix_tests
-
-    is_whole = pours.all_changes(before.pours, (_, was, now) => match (was, now) {
-      (none, some(added)) => pour_rules.starts_whole(added)
-      else => true
-    })
-
-    kept_whole = tx.keeps_rule("a new pour has enough cubes, all in the tank", is_whole)
-    proved require kept_whole
-
-    lab_describes =
-      is_lab or after.all_pour_edits(before, (was, now) => now.description == was.description)
-    kept_description = tx.keeps_rule("only the lab edits a description", lab_describes)
-    proved require kept_description
-
-    chief_voids = after.all_pour_edits(before, (was, now) => {
-      now.void_reason == was.void_reason or (is_chief and was.void_reason is none)
-    })
-
-    kept_voiding = tx.keeps_rule("only the chief voids a pour, and it stays void", chief_voids)
-    proved require kept_voiding
-
-    were_waiting = after.all_pour_edits(before, pour_rules.cancels_only_waiting_tests)
-    tx.guard_rule("a test that's finished or canceled never changes", were_waiting)
-
-    are_fresh = after.all_pour_edits(before, pour_rules.adds_only_fresh_tests)
-    kept_fresh = tx.keeps_rule("a new test is waiting for all of its cubes", are_fresh)
-    proved require kept_fresh
-
-    lab_asks_for_none = not is_lab or after.all_pour_edits(before, pour_rules.adds_no_early_test)
-    kept_asking = tx.keeps_rule("only an engineer asks for an early test", lab_asks_for_none)
-    proved require kept_asking
-
-    own_requests = after.all_pour_edits(before, (was, now) => {
-      pour_rules.asks_only_as(tx.user_id, was, now)
-        and (is_lab or pour_rules.changes_only_tests_of(tx.user_id, was, now))
-    })
-
-    kept_requests = tx.keeps_rule("an engineer adds and cancels only their own tests", own_requests)
-    proved require kept_requests
-
-    only_withdraws =
-      is_chief or not is_lab or after.all_pour_edits(before, pour_rules.cancels_only_for_a_loss)
-    kept_withdrawals =
-      tx.keeps_rule("a technician only withdraws what a loss leaves uncovered", only_withdraws)
-    proved require kept_withdrawals
-
-    no_shorter = after.all_pour_edits(before, pour_rules.is_only_shorter_by_losses)
-    tx.guard_rule("only a loss leaves the required tests short", no_shorter)
-
-    is_recorded = pours.all_changes(before.pours, (number, _, _) => {
-      history.count_under(number) > before.history.count_under(number)
-    })
-
-    kept_record = tx.keeps_rule("each change to a pour is in its history", is_recorded)
-    proved require kept_record
-
-    is_truthful = history.all_changes(before.history, (_, was, now) => match (was, now) {
-      (none, some(added)) => added.user_id == tx.user_id and added.at == tx.now
-      else => true
-    })
-
-    kept_truth = tx.keeps_rule("the history says who made each change, and when", is_truthful)
-    proved require kept_truth
-
-    history_is_fixed = history.all_old_rows(before.history, _ => false)
-    kept_history = tx.keeps_rule("the history is never edited", history_is_fixed)
-    proved require kept_history
-
-    // These rest on the saved rows being valid, and the last shows that they stay so.
+    // No mutation even tries to save what `invariants` would refuse.
     if not tx.skips_proof {
-      proved require if before.is_valid() { were_waiting }
-      proved require if before.is_valid() { no_shorter }
       proved require if before.is_valid() { after.is_valid() }
     }
   }
@@ -261,6 +127,169 @@ pub spec fn State.is_valid(self) -> Bool {
 }
 
 pub proof fn new_state_is_valid() { claim State {}.is_valid() }
+
+inline fn keep_site_rules(before: State, after: State, edit tx: saved_state.Tx) {
+  State { names, mixes, time_zone, .. } = after
+  is_chief = tx.role >= Role.chief.rank()
+
+  // The first chief's name is saved as their account is made.
+  only_own_first_name = names.all_changes(before.names, (member_id, was, _) => {
+    member_id == tx.user_id and was is none
+  })
+
+  kept_names = tx.keeps_rule("only the chief changes a name", is_chief or only_own_first_name)
+  proved require kept_names
+
+  chief_sets_mixes = mixes.all_changes(before.mixes, (_, _, _) => is_chief)
+  kept_mixes = tx.keeps_rule("only the chief changes a mix", chief_sets_mixes)
+  proved require kept_mixes
+
+  kept_zone =
+    tx.keeps_rule("only the chief sets the time zone", is_chief or time_zone == before.time_zone)
+  proved require kept_zone
+}
+
+inline fn keep_result_rules(before: State, after: State, edit tx: saved_state.Tx) {
+  is_lab = tx.role >= Role.technician.rank()
+
+  crushed_once = after.all_pour_edits(before, pour_rules.crushes_once)
+  kept_crushed_once = tx.keeps_rule("each cube is crushed once", crushed_once)
+  proved require kept_crushed_once
+
+  same_results = after.pours.all_changes(before.pours, (_, was, now) => {
+    was is some(earlier) and now is some(later) and pour_rules.leaves_results_alone(earlier, later)
+  })
+
+  kept_results = tx.keeps_rule("only the lab handles cubes and results", is_lab or same_results)
+  proved require kept_results
+
+  are_signed =
+    after.all_pour_edits(before, (was, now) => pour_rules.owns_up_to_results(tx.user_id, was, now))
+  kept_signed = tx.keeps_rule("a result says who entered it, and if it was corrected", are_signed)
+  proved require kept_signed
+
+  days_have_come = after.all_pour_edits(before, (was, now) => {
+    pour_rules.crushes_by(calendar.today(before, tx.now), was, now)
+  })
+
+  kept_days = tx.keeps_rule("no result is dated in the future", days_have_come)
+  proved require kept_days
+}
+
+inline fn keep_test_rules(before: State, after: State, edit tx: saved_state.Tx) {
+  is_chief = tx.role >= Role.chief.rank()
+  is_lab = tx.role >= Role.technician.rank()
+
+  same_terms = after.all_pour_edits(before, pour_rules.keeps_terms)
+  kept_terms = tx.keeps_rule("a test's terms never change", same_terms)
+  proved require kept_terms
+
+  same_required = after.all_pour_edits(before, pour_rules.leaves_required_tests_alone)
+  kept_required =
+    tx.keeps_rule("only the chief changes a pour's required tests", is_chief or same_required)
+  proved require kept_required
+
+  were_waiting = after.all_pour_edits(before, pour_rules.cancels_only_waiting_tests)
+  tx.guard_rule("a test that's finished or canceled never changes", were_waiting)
+
+  are_fresh = after.all_pour_edits(before, pour_rules.adds_only_fresh_tests)
+  kept_fresh = tx.keeps_rule("a new test is waiting for all of its cubes", are_fresh)
+  proved require kept_fresh
+
+  lab_asks_for_none = not is_lab or after.all_pour_edits(before, pour_rules.adds_no_early_test)
+  kept_asking = tx.keeps_rule("only an engineer asks for an early test", lab_asks_for_none)
+  proved require kept_asking
+
+  own_requests = after.all_pour_edits(before, (was, now) => {
+    pour_rules.asks_only_as(tx.user_id, was, now)
+      and (is_lab or pour_rules.changes_only_tests_of(tx.user_id, was, now))
+  })
+
+  kept_requests = tx.keeps_rule("an engineer adds and cancels only their own tests", own_requests)
+  proved require kept_requests
+
+  only_withdraws =
+    is_chief or not is_lab or after.all_pour_edits(before, pour_rules.cancels_only_for_a_loss)
+  kept_withdrawals =
+    tx.keeps_rule("a technician only withdraws what a loss leaves uncovered", only_withdraws)
+  proved require kept_withdrawals
+
+  no_shorter = after.all_pour_edits(before, pour_rules.is_only_shorter_by_losses)
+  tx.guard_rule("only a loss leaves the required tests short", no_shorter)
+
+  // These two rest on the saved rows being valid.
+  if not tx.skips_proof {
+    proved require if before.is_valid() { were_waiting }
+    proved require if before.is_valid() { no_shorter }
+  }
+}
+
+inline fn keep_pour_rules(before: State, after: State, edit tx: saved_state.Tx) {
+  State { mixes, pours, .. } = after
+  is_chief = tx.role >= Role.chief.rank()
+  is_lab = tx.role >= Role.technician.rank()
+
+  none_removed = pours.all_changes(before.pours, (_, _, now) => now is not none)
+  kept_pours = tx.keeps_rule("no pour is deleted", none_removed)
+  proved require kept_pours
+
+  // A job or a visitor has an engineer's rank, but no id. This is only checked as it runs, since
+  // a proof doesn't know that every account has an id.
+  is_someone = pours.all_changes(before.pours, (_, _, _) => tx.user_id != "")
+  tx.guard_rule("only someone who is signed in changes a pour", is_someone)
+
+  follows_mix = pours.all_changes(before.pours, (_, was, now) => match (was, now) {
+    (none, some(added)) =>
+      mixes.all().values().any(it => pour_rules.starts_with_tests_of(it, added))
+    else => true
+  })
+
+  kept_mix_tests = tx.keeps_rule("a new pour has its mix's tests", follows_mix)
+  proved require kept_mix_tests
+
+  is_whole = pours.all_changes(before.pours, (_, was, now) => match (was, now) {
+    (none, some(added)) => pour_rules.starts_whole(added)
+    else => true
+  })
+
+  kept_whole = tx.keeps_rule("a new pour has enough cubes, all in the tank", is_whole)
+  proved require kept_whole
+
+  lab_describes =
+    is_lab or after.all_pour_edits(before, (was, now) => now.description == was.description)
+  kept_description = tx.keeps_rule("only the lab edits a description", lab_describes)
+  proved require kept_description
+
+  chief_voids = after.all_pour_edits(before, (was, now) => {
+    now.void_reason == was.void_reason or (is_chief and was.void_reason is none)
+  })
+
+  kept_voiding = tx.keeps_rule("only the chief voids a pour, and it stays void", chief_voids)
+  proved require kept_voiding
+}
+
+inline fn keep_history_rules(before: State, after: State, edit tx: saved_state.Tx) {
+  State { pours, history, .. } = after
+
+  is_recorded = pours.all_changes(before.pours, (number, _, _) => {
+    history.count_under(number) > before.history.count_under(number)
+  })
+
+  kept_record = tx.keeps_rule("each change to a pour is in its history", is_recorded)
+  proved require kept_record
+
+  is_truthful = history.all_changes(before.history, (_, was, now) => match (was, now) {
+    (none, some(added)) => added.user_id == tx.user_id and added.at == tx.now
+    else => true
+  })
+
+  kept_truth = tx.keeps_rule("the history says who made each change, and when", is_truthful)
+  proved require kept_truth
+
+  history_is_fixed = history.all_old_rows(before.history, _ => false)
+  kept_history = tx.keeps_rule("the history is never edited", history_is_fixed)
+  proved require kept_history
+}
 
 // Whether `rule` holds of each pour that was added or edited.
 fn State.all_saved_pours(self, before: State, rule: fn(Pour) -> Bool) -> Bool {
