@@ -7,6 +7,7 @@ The brief leaves these open. Each has the answer that the app gives today.
 - **Does changing a mix change the pours that are already in the tank?** No. Their cubes were cast for the old tests. The chief changes such a pour on its own page.
 - **May a result be changed at all?** Yes, by the lab and with a reason, since loads get mistyped. The old value stays in the pour's history.
 - **What if a load is saved under the wrong cube or test?** It stays there, since a crushed cube never goes back. The lab can only correct the load, and say why.
+- **May an engineer who has been made a technician cancel the tests that they asked for?** No, since the table below gives technicians no cancellations. The tests stay booked, and the chief can cancel them.
 - **Which standard judges a result?** None. A test is "reached" if the mean of its cubes is at least its target. That isn't a conformity assessment to EN 206 or any other code.
 
 ## Rules that always hold
@@ -18,6 +19,8 @@ The brief leaves these open. Each has the answer that the app gives today.
 6. An early test is asked for by an engineer in their own name, and no other engineer can cancel it.
 7. No test is crushed before its day, or on more cubes than it takes.
 8. No pour is ever deleted. Every change to one is in its history, which is never edited.
+9. A test that's finished or canceled never changes, so a verdict can't be canceled away.
+10. Only a loss leaves the required tests short. It withdraws early tests newest first, and stops as soon as the rest are covered.
 
 | | Engineer | Technician | Lab chief |
 |-|-|-|-|
@@ -38,7 +41,6 @@ Someone who isn't signed in sees nothing, and nobody joins without an invitation
 - A pour can't be registered with fewer cubes than its mix's tests take, or as cast in the future or over a year ago.
 - A pour has up to 60 cubes, and a test's age is 1 to 365 days.
 - An early test is granted or refused at once, and whole. Its day is today or later, after the day of casting, and before the pour's last required test.
-- An engineer who is made a technician can no longer cancel the tests that they asked for. Those stay booked, and the chief can cancel them.
 - An overdue test keeps its cubes until it's crushed or canceled. Its results show the age at which they were really crushed.
 - A result may be dated back as far as its test's day, for a load that was noted on paper.
 - Strength is the failure load over the cube's face, rounded to 0.1 MPa. A test's mean is that of those strengths, rounded down, so that rounding it never reaches a target.
