@@ -127,6 +127,7 @@ pub fn write_off(edit changed: Pour, numbers: [Int], reason: Str) {
   }
 
   booking.withdraw_uncovered(edit changed)
+  prove pour_rules.early_cubes(changed.tests) == changed.held_for_early()
 }
 
 // Each of these cubes is in the tank, and none is named twice.

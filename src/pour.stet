@@ -52,6 +52,7 @@ pub fn Pour.new(
   cubes: CubeCount,
 ) -> Pour {
   claim pour_rules.is_sound(result)
+  claim result.spare() == cubes - of_mix.tests.sum(test => test.cubes)
 
   Pour {
     description,
