@@ -2,10 +2,14 @@
 // tests change the site under someone who has begun such a form, and look at what's saved.
 import test_tabs { BrowserTab, css }
 import server/scenarios
-import server/scenarios { wait }
+import server/scenarios { becomes_true, wait }
+import ../share/units { Load }
+import ./losses
 import ./main { play }
+import ./mix { Requirement }
 import ./pours { Crew, crew }
 import ./results { crush }
+import ./schedule { cancel_test }
 
 with scenarios
 
@@ -13,6 +17,29 @@ with scenarios
 fn resume(tab: BrowserTab) {
   if tab.is_visible("Continue here") { tab.click("Continue here") }
 }
+
+// How someone may lose sight of a form that they've begun.
+type Detour = stay | reload | back | link
+
+// `change` happens while they're away from the form, which is at `address`.
+fn take_detour(tab: BrowserTab, address: Str, detour: Detour, change: fn()) {
+  if detour is :back | :link { tab.click("Mixes") }
+  change()
+  wait(15s)
+  match detour {
+    :stay => {}
+    :reload => tab.reload()
+    :back => tab.back()
+    :link => tab.visit(address)
+  }
+
+  resume(tab)
+}
+
+// ## The cube that a load is for
+
+// The technician goes on as soon as the form lets them.
+fn wait_for_form(tab: BrowserTab) { expect becomes_true(10s, () => tab.is_enabled("Cube")) }
 
 fn Crew.crushed_cubes(self) -> List<Int> {
   @read().tests.flat_map(test => test.results).map(result => result.cube)
@@ -42,16 +69,68 @@ test "a load that's typed during a slow save doesn't go to a cube that wasn't pi
     tab.type("Load (kN)", "800")
     tab.set_network(:late_request(3s))
     tab.click("Save")
+    wait_for_form(tab)
     tab.type("Cube", "5")
     tab.type("Load (kN)", "950")
     wait(10s)
     tab.click("Save")
     wait(10s)
-    expect site.crushed_cubes().all(cube => cube is 1 | 5)
-
-    tab.type("Cube", "5")
-    tab.click("Save")
-    wait(10s)
     expect site.crushed_cubes() == [1, 5] and site.read().tests[0].results[1].load == 950
+  })
+}
+
+// What the chief does to the first cube in the tank, or to the first that's written off.
+type Meddling = nothing | crushes | loses | puts_back
+
+// The technician types a load and saves it.
+data Round { picks_a_cube: Bool, meddling: Meddling, detour: Detour, is_slow: Bool }
+type Rounds = List<Round> where 1 <= it.size <= 3
+
+fn Crew.meddle(self, meddling: Meddling) {
+  cubes = @read().cubes
+  first = cubes.first_where(it => it.state is :curing)?.number else panic("there are plenty")
+  match meddling {
+    :nothing => {}
+    :crushes => @chief.send(crush(1, 2, first, 500))
+    :loses => @chief.send(Server.losses.write_off(1, [first], "Dropped"))
+    :puts_back => if cubes.first_where(it => it.state is :written_off(_)) is some(lost) {
+      @chief.send(Server.losses.put_back(1, lost.number))
+    }
+  }
+}
+
+test "a load is only saved under the cube that the form showed as it was typed" (rounds: Rounds)
+    with test_tabs {
+  set_time_limit(5m)
+  play(() => {
+    site = crew()
+    site.chief.send(cancel_test(site.cast(age: 7, cubes: 20), 0, 2))
+    site.chief.send(Server.schedule.add_required(1, Requirement { age: 7, cubes: 9 }))
+    site.meddle(:loses)
+    tab = site.tom.open_tab("/today")
+
+    var meant = List<(Text, Load)>()
+    for i, round in rounds {
+      load = Load.units(8_000 + i)
+      wait_for_form(tab)
+      if round.picks_a_cube { tab.type("Cube", "{20 - i}") }
+      tab.type("Load (kN)", "{load}")
+      meant.push((tab.value("Cube"), load))
+
+      wait(5s)
+      take_detour(tab, "/today", round.detour, () => site.meddle(round.meddling))
+      if round.is_slow { tab.set_network(:late_request(3s), optional: true) }
+      tab.click("Save")
+    }
+
+    wait(15s)
+    results = site.read().tests.flat_map(test => test.results)
+    saved = results.filter(it => it.entered_by == "Tom").map(it => ("{it.cube}", it.load))
+    expect saved.all(it => meant.has(it))
+
+    // Nothing has taken the first round's cube, so its load has to be there.
+    if rounds[0].picks_a_cube or rounds[0].meddling is :nothing | :puts_back {
+      expect saved.has(meant[0])
+    }
   })
 }
