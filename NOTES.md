@@ -43,6 +43,7 @@ Someone who isn't signed in sees nothing, and nobody joins without an invitation
 - An early test is granted or refused at once, and whole. Its day is today or later, after the day of casting, and before the pour's last required test.
 - An overdue test keeps its cubes until it's crushed or canceled. Its results show the age at which they were really crushed.
 - A result may be dated back as far as its test's day, for a load that was noted on paper.
+- A result's form offers the first cube in the tank, and holds to its cube once the technician has begun, even through a reload. It takes no typing while it's being saved, and keeps the day of crushing for the next cube.
 - Strength is the failure load over the cube's face, rounded to 0.1 MPa. A test's mean is that of those strengths, rounded down, so that rounding it never reaches a target.
 - The lab can correct a pour's cube size, with a reason. That works out all of its strengths again.
 - A test has no mean or verdict until all of its cubes are crushed. Canceling it partway frees the rest and keeps the results.

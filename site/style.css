@@ -58,6 +58,7 @@ main > .alert { max-width: none }
 .crush select { min-width: 4.5rem }
 .crush input[inputmode] { width: 7.5rem }
 .crush > button, .crush > output { margin-top: 1.65rem }
+.crush button + button { margin-inline-start: .5rem }
 .crush > output { font-size: 1.15rem; font-weight: 600; line-height: 2.1rem }
 
 /* The tank */

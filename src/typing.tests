@@ -79,6 +79,24 @@ test "a load that's typed during a slow save doesn't go to a cube that wasn't pi
   })
 }
 
+test "the day of crushing is kept for the next cube, and a load outlasts its canceled test"
+    with test_tabs {
+  play(() => {
+    site = crew()
+    number = site.cast(age: 9)
+    tab = site.tom.open_tab("/today")
+    tab.type("Crushed on, if not today", "2027-02-27")
+    tab.type("Load (kN)", "800")
+    tab.click("Save")
+    expect tab.value("Crushed on, if not today") == "2027-02-27" and tab.value("Cube") == "2"
+
+    tab.type("Load (kN)", "812.5")
+    site.chief.send(cancel_test(number, 0, 1))
+    expect becomes_true(15s, () => tab.is_visible("Nothing to crush today"))
+    expect tab.is_visible("812.5")
+  })
+}
+
 // What the chief does to the first cube in the tank, or to the first that's written off.
 type Meddling = nothing | crushes | loses | puts_back
 

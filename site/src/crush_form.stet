@@ -1,4 +1,6 @@
 // Where a technician enters the load at which a cube failed.
+import drafts
+import editing { Draft }
 import time
 import widgets/toasts
 import ../../share/units { Load }
@@ -8,54 +10,82 @@ import ../../src/shown { ShownPour, ShownTest }
 import ./layout { Field }
 import ./test_parts
 
+data Reading { cube: Int, load: Load, day: time.Date? = none }
+
 pub view CrushForm(pour: ShownPour, test: ShownTest) {
-  var typed: Load? = none
-
-  // The form offers the next cube until the technician begins. From then on it holds to its cube,
-  // or a load could be saved under another's number when someone else takes this one.
-  var chosen: Int? = none
   live curing = pour.cubes.filter(it => it.state is :curing).map(it => it.number)
-  live cube = @chosen else @curing.first() else 0
 
-  fn save(number: Int, load: Load, day: time.Date? = none) {
+  // Loads that were noted on paper tend to share a day, so it's kept from one cube to the next.
+  var last_day: time.Date? = none
+
+  // The form offers the next cube until the technician begins. From then on the draft holds to its
+  // cube, even through a reload, or a load could be saved under another's number.
+  var draft = Draft<Reading>.blank().preset((edit new) => {
+    new.cube.set(@curing.first() else 0)
+    new.day.set(@last_day)
+  })
+
+  live cube = @draft.cube.value() else 0
+
+  // A form that's being sent may keep just part of what's entered meanwhile. That could pair one
+  // cube with another's load, so it's locked until the answer has come.
+  var is_saving = false
+
+  fn save(reading: Reading) {
+    Reading { cube: number, load, day } = reading
     strength = units.strength(load, pour.cube_size)
-    await Server.results.enter(pour.number, test.index, number, load, day)
+    @is_saving = true
+    await Server.results.enter(pour.number, test.index, number, load, day) catch error {
+      @is_saving = false
+      fail error
+    }
+
+    @is_saving = false
     toasts.show(
       "Cube {number} of {words.pour_mark(pour.number)}: {strength} MPa",
       kind: :success,
       duration: 3s,
     )
-    @chosen = none
-    @typed = none
+    @last_day = day
   }
 
   <form
     class="crush"
     aria-label="Result for the {test_parts.name_of(test)} of {words.pour_mark(pour.number)}"
-    on.submit={await save(@cube, form)}
+    edits={edit @draft}
+    key={(pour.number, test.index)}
+    on.submit={
+      await save(form)
+      form.reset()
+    }
   >
     <label>
       "Cube"
-      <select value={@cube} on.change={@chosen = value}>
+      <select value={edit @draft.cube} disabled={@is_saving}>
         if not @curing.has(@cube) { <option value={@cube}>"{@cube} (gone)"</option> }
         for number in @curing { <option value={number}>{number}</option> }
       </select>
     </label>
     <Field
       label="Load (kN)"
-      name="load"
       inputmode="decimal"
       autocomplete="off"
-      value={edit @typed}
-      on.input={@chosen = @cube}
+      value={edit @draft.load}
+      readonly={@is_saving}
       required
     />
     if test.status is :overdue {
-      <Field label="Crushed on, if not today" name="day" type="date"/>
+      <Field
+        label="Crushed on, if not today"
+        type="date"
+        value={edit @draft.day}
+        readonly={@is_saving}
+      />
     }
     <button class="primary">"Save"</button>
     <output>
-      if @typed is some(load) { "{units.strength(load, pour.cube_size)} MPa" }
+      if @draft.load.value() is some(load) { "{units.strength(load, pour.cube_size)} MPa" }
     </output>
+    <drafts.Autosave name="result for test {test.index} of pour {pour.number}"/>
   </form>
 }

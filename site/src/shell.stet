@@ -1,5 +1,6 @@
 // The frame around the screens that need an account.
 import avatar { Avatar }
+import drafts
 import icons { Icon }
 import router
 import widgets/dialog
@@ -47,6 +48,7 @@ pub view Shell(children: view()) in Layout {
           <span>"Days are counted in UTC for now. " <a href="/site">"Set the time zone"</a></span>
         </p>
       }
+      <drafts.UnsavedDrafts/>
       children()
     </main>
   </div>
