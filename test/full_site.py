@@ -4,14 +4,17 @@ import datetime
 import http.client
 import json
 import os
+import re
 import subprocess
 import time
 import uuid
 from concurrent.futures import ThreadPoolExecutor
 
 POURS = 1500
+CANCELED_TESTS = 2000
 PORT = int(os.environ["PORT"])
 CHIEF = {"email": "chief@example.com", "password": "a-long-password"}
+ENGINEER = {"email": "ann@example.com", "password": "another-password"}
 headers = {"Content-Type": "application/json"}
 
 
@@ -28,10 +31,10 @@ def call(export, **arguments):
     return json.loads(send("POST", f"/_calls/{export}", json.dumps(arguments))[1])
 
 
-def sign_in_when_ready():
+def sign_in_when_ready(account):
     for _ in range(300):
         try:
-            reply, _ = send("POST", "/_calls/account/sign_in", json.dumps(CHIEF))
+            reply, _ = send("POST", "/_calls/account/sign_in", json.dumps(account))
         except ConnectionRefusedError:
             time.sleep(0.1)
             continue
@@ -65,12 +68,37 @@ def check_full_site():
     print(f"read {POURS} pours three ways in {time.monotonic() - started:.2f} s")
 
 
-settings = {"ADMIN_EMAIL": CHIEF["email"], "ADMIN_PASSWORD": CHIEF["password"]}
+def become_an_engineer():
+    call("people/invite", name="Ann", email=ENGINEER["email"], role="engineer")
+    for _ in range(300):
+        with open("server.log") as log:
+            link = re.search(r"/reset#(\w+)", log.read())
+        if link:
+            call("reset/set_password", code=link[1], password=ENGINEER["password"])
+            return sign_in_when_ready(ENGINEER)
+        time.sleep(0.1)
+    raise SystemExit("no invitation was sent")
+
+
+def check_canceled_tests():
+    """A canceled test stays in its pour for good, so any engineer can pile them up."""
+    asked = {"day": call("calendar/current")["today"], "cubes": 1, "target": None, "purpose": "Strike"}
+    for index in range(2, 2 + CANCELED_TESTS):
+        call("schedule/ask_early", number=1, asked=asked)
+        call("schedule/cancel", number=1, index=index, to_crush=1, reason="Not needed")
+
+    assert len(call("agenda/bench")["today"]) == POURS
+    assert len(call("agenda/my_early_tests")) == CANCELED_TESTS
+
+
+settings = {"ADMIN_EMAIL": CHIEF["email"], "ADMIN_PASSWORD": CHIEF["password"], "SMTP": "log"}
 with open("server.log", "w") as log:
     server = subprocess.Popen([os.environ["PROGRAM"]], env={**os.environ, **settings}, stderr=log)
     try:
-        sign_in_when_ready()
+        sign_in_when_ready(CHIEF)
         check_full_site()
+        become_an_engineer()
+        check_canceled_tests()
     finally:
         server.terminate()
         server.wait()
