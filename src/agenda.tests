@@ -1,6 +1,6 @@
 import test_tabs { BrowserTab, css }
 import server/scenarios
-import server/scenarios { becomes_true, wait }
+import server/scenarios { TestClient, becomes_true, wait }
 import ./account
 import ./calendar { day }
 import ./losses
@@ -164,5 +164,39 @@ test "a new site's chief is shown where to start" with test_tabs {
     tab.click("Save mix")
     tab.click("Today")
     expect not tab.is_visible("add a mix")
+  })
+}
+
+// The bytes that each query about pours sends to this person.
+fn reply_sizes(client: TestClient) -> List<Int> {
+  replies = [
+    client.post_call(Server.agenda.bench()),
+    client.post_call(Server.agenda.my_early_tests()),
+    client.post_call(Server.pours.open()),
+    client.post_call(Server.pours.one(1)),
+    client.post_call(Server.pours.history(1)),
+  ]
+
+  expect replies.all(reply => reply.status() == 200)
+  replies.map(reply => reply.body.size)
+}
+
+test "no reply grows faster than a pour's tests, and a list only grows by those that it shows" {
+  play(() => {
+    (site, bo) = (crew(), invited("bo").0)
+    number = site.cast(age: 7)
+    bo.send(ask(number, 1, on_day: 0))
+    others_lists = reply_sizes(bo)[..2]
+
+    var sizes = List<List<Int>>()
+    for index in 3..23 {
+      site.ann.send(ask(number, 1))
+      site.ann.send(cancel_test(number, index, 1))
+      if index is 12 | 22 { sizes.push(reply_sizes(site.ann)) }
+    }
+
+    // Twice the tests take at most twice the bytes, and a little more for their longer numbers.
+    for query, size in sizes[1] { expect size <= 2 * sizes[0][query] + 20 }
+    expect reply_sizes(bo)[..2] == others_lists
   })
 }
