@@ -1,10 +1,10 @@
 // Tests from across the pours, as each person's list of what's coming.
 import time
 import server/backend { Now, User }
-import ./shown { ShownPour, ShownTest, Viewer }
+import ./shown { PourSummary, ShownTest, Viewer }
 import ./state { State }
 
-pub data Item { pour: ShownPour, test: ShownTest }
+pub data Item { pour: PourSummary, test: ShownTest }
 
 pub data Day { key date: time.Date, cubes: Int, pours: List<Int> }
 
@@ -54,7 +54,7 @@ fn items(db: State, viewer: Viewer, numbers: [Int]) -> List<Item> {
   var found = List<Item>()
   for (number, saved) in db.pours.get_all(numbers) {
     pour = viewer.show(db, number, saved)
-    for test in pour.tests { found.push(Item { pour, test }) }
+    for test in pour.tests { found.push(Item { pour: pour.summary, test }) }
   }
 
   found.sorted_by(item => (item.test.due, item.pour.number))

@@ -43,6 +43,18 @@ pub data ShownTest {
 // `required`, `early` and `spare` add up to `in_tank`, unless the pour is `short` of some cubes.
 pub data Counts { in_tank: Int, required: Int, early: Int, spare: Int, short: Int }
 
+// What's needed of a pour to show one of its tests. A list sends this with each test, so it mustn't
+// have the other tests, of which there can be any number. `curing` has the numbers of the cubes
+// that are in the tank.
+pub data PourSummary {
+  number: Int,
+  element: Text,
+  age: Int,
+  cube_size: CubeSize,
+  short: Int,
+  curing: List<Int>,
+}
+
 // Its tests are in order of age.
 pub data ShownPour {
   key number: Int,
@@ -55,6 +67,7 @@ pub data ShownPour {
   cubes: List<ShownCube>,
   tests: List<ShownTest>,
   void_reason: Text?,
+  summary: PourSummary,
 }
 
 // Who is looking, and on what day.
@@ -77,6 +90,19 @@ pub fn Viewer.show(self, db: State, number: Int, saved: Pour) -> ShownPour {
     cubes: List.filled_by(saved.cubes.size, position => show_cube(saved, position)),
     tests: tests.sorted_by(test => test.age),
     void_reason: saved.void_reason,
+    summary: @summarize(number, saved),
+  }
+}
+
+fn Viewer.summarize(self, number: Int, saved: Pour) -> PourSummary {
+  numbers = List.filled_by(saved.cubes.size, position => position + 1)
+  PourSummary {
+    number,
+    element: saved.description.element,
+    age: saved.age_on(@today),
+    cube_size: saved.cube_size,
+    short: counts(saved).short,
+    curing: numbers.filter(cube => saved.cubes[cube - 1] is :curing),
   }
 }
 

@@ -3,11 +3,11 @@ import calls
 import widgets/dialog
 import ../../share/words
 import ../../src/schedule
-import ../../src/shown { ShownPour, ShownTest }
+import ../../src/shown { PourSummary, ShownTest }
 import ./layout { DialogButtons, Field }
 import ./test_parts
 
-pub view CancelButton(pour: ShownPour, test: ShownTest) {
+pub view CancelButton(pour: PourSummary, test: ShownTest) {
   live name = "{test_parts.name_of(test)} of {words.pour_mark(pour.number)}"
   live decision = calls.deciding_on(test.to_crush)
   var is_asking = false

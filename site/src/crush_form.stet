@@ -6,22 +6,20 @@ import widgets/toasts
 import ../../share/units { Load }
 import ../../share/words
 import ../../src/results
-import ../../src/shown { ShownPour, ShownTest }
+import ../../src/shown { PourSummary, ShownTest }
 import ./layout { Field }
 import ./test_parts
 
 data Reading { cube: Int, load: Load, day: time.Date? = none }
 
-pub view CrushForm(pour: ShownPour, test: ShownTest) {
-  live curing = pour.cubes.filter(it => it.state is :curing).map(it => it.number)
-
+pub view CrushForm(pour: PourSummary, test: ShownTest) {
   // Loads that were noted on paper tend to share a day, so it's kept from one cube to the next.
   var last_day: time.Date? = none
 
   // The form offers the next cube until the technician begins. From then on the draft holds to its
   // cube, even through a reload, or a load could be saved under another's number.
   var draft = Draft<Reading>.blank().preset((edit new) => {
-    new.cube.set(@curing.first() else 0)
+    new.cube.set(pour.curing.first() else 0)
     new.day.set(@last_day)
   })
 
@@ -62,8 +60,8 @@ pub view CrushForm(pour: ShownPour, test: ShownTest) {
     <label>
       "Cube"
       <select value={edit @draft.cube} disabled={@is_saving}>
-        if not @curing.has(@cube) { <option value={@cube}>"{@cube} (gone)"</option> }
-        for number in @curing { <option value={number}>{number}</option> }
+        if not pour.curing.has(@cube) { <option value={@cube}>"{@cube} (gone)"</option> }
+        for number in pour.curing { <option value={number}>{number}</option> }
       </select>
     </label>
     <Field

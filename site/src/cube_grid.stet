@@ -56,7 +56,7 @@ view CubeTile(cube: ShownCube) {
 
 view WriteOffForm(pour: ShownPour, on.close) {
   var ticked: List<Int> = []
-  live curing = pour.cubes.filter(cube => cube.state is :curing).map(cube => cube.number)
+  live curing = pour.summary.curing
   live chosen = @ticked.filter(number => @curing.has(number))
 
   fn tick(number: Int, is_ticked: Bool) {

@@ -74,7 +74,7 @@ view PourCard(pour: ShownPour, may_ask: Bool) {
   <article class="card stack pour">
     <div class="row top">
       <div class="grow">
-        <h2><PourLink pour={pour}/></h2>
+        <h2><PourLink pour={pour.summary}/></h2>
         <p class="muted">
           "{pour.mix_name} · cast {locale.date(pour.cast_on, :month_and_day)} · {words.days(pour.age)} old"
         </p>
@@ -91,7 +91,7 @@ view PourCard(pour: ShownPour, may_ask: Bool) {
     <div class="row next">
       if pour.tests.first_where(test => test.to_crush > 0) is some(next) {
         <span>{test_parts.name_of(next)}</span>
-        <StatusBadge pour={pour} test={next}/>
+        <StatusBadge pour={pour.summary} test={next}/>
       } else {
         <span class="muted">"No tests left"</span>
       }

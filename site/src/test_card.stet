@@ -1,14 +1,14 @@
 // A test with its results, and whatever this person may do about it.
 import ../../share/words
 import ../../src/access { Job }
-import ../../src/shown { ShownPour, ShownResult, ShownTest }
+import ../../src/shown { PourSummary, ShownResult, ShownTest }
 import ./cancel_form { CancelButton }
 import ./correction_form { CorrectButton }
 import ./crush_form { CrushForm }
 import ./test_parts { PourLink, Reasons, StatusBadge, Terms }
 
 // `names_pour` is for a list that has the tests of several pours.
-pub view TestCard(pour: ShownPour, test: ShownTest, jobs: List<Job>, names_pour: Bool = false) {
+pub view TestCard(pour: PourSummary, test: ShownTest, jobs: List<Job>, names_pour: Bool = false) {
   <article
     class="card stack test"
     class.early={test.request is not none}
@@ -32,12 +32,12 @@ pub view TestCard(pour: ShownPour, test: ShownTest, jobs: List<Job>, names_pour:
       <Results number={pour.number} test={test} may_correct={jobs.has(:enter_results)}/>
     }
     if test.status is :due | :overdue {
-      if pour.counts.in_tank == 0 {
+      if pour.curing.is_empty() {
         <p class="danger">"No cubes are left for this test. The lab chief can cancel it."</p>
       } else if jobs.has(:enter_results) {
-        if names_pour and pour.counts.short > 0 {
+        if names_pour and pour.short > 0 {
           <p class="danger">
-            "This pour is {words.cubes(pour.counts.short)} short, so check with the lab chief first."
+            "This pour is {words.cubes(pour.short)} short, so check with the lab chief first."
           </p>
         }
         <CrushForm pour={pour} test={test}/>

@@ -1,13 +1,13 @@
 // How a test is shown, wherever it appears.
 import locale
 import ../../share/words
-import ../../src/shown { ShownPour, ShownTest }
+import ../../src/shown { PourSummary, ShownTest }
 
 pub fn name_of(test: ShownTest) -> Text { words.test_name(test.age, test.request is not none) }
 
-pub view PourLink(pour: ShownPour) {
+pub view PourLink(pour: PourSummary) {
   <a class="pour-link" href="/pours/{pour.number}">
-    <span class="mark">{words.pour_mark(pour.number)}</span> " {pour.description.element}"
+    <span class="mark">{words.pour_mark(pour.number)}</span> " {pour.element}"
   </a>
 }
 
@@ -26,7 +26,7 @@ pub view Reasons(test: ShownTest) {
   if test.cancel_reason is some(reason) { <p class="reason muted">"Canceled: {reason}"</p> }
 }
 
-pub view StatusBadge(pour: ShownPour, test: ShownTest) {
+pub view StatusBadge(pour: PourSummary, test: ShownTest) {
   match test.status {
     :upcoming if test.age == pour.age + 1 => <span class="badge">"Tomorrow"</span>
     :upcoming => <span class="badge">"In {words.days(test.age - pour.age)}"</span>
