@@ -4,6 +4,7 @@ import test_tabs { BrowserTab, css }
 import server/scenarios
 import server/scenarios { becomes_true, wait }
 import ../share/units { Load }
+import ./calendar { day }
 import ./losses
 import ./main { play }
 import ./mix { Requirement }
@@ -150,5 +151,26 @@ test "a load is only saved under the cube that the form showed as it was typed" 
     if rounds[0].picks_a_cube or rounds[0].meddling is :nothing | :puts_back {
       expect saved.has(meant[0])
     }
+  })
+}
+
+// ## A new pour's day and mix
+
+// Opens the form five minutes before midnight on March 1, and fills in all but what it suggests.
+fn Crew.begin_night_pour(self) -> BrowserTab {
+  wait(14h + 55m)
+  tab = @tom.open_tab("/pours/new")
+  tab.type("Part of the viaduct", "Deck span 2")
+  tab.type("Cubes made", "8")
+  tab
+}
+
+test "a pour's day of casting doesn't change at midnight, once its form is begun" with test_tabs {
+  play(() => {
+    site = crew()
+    tab = site.begin_night_pour()
+    wait(9m)
+    tab.click("Register the pour")
+    expect site.read().cast_on == day(0)
   })
 }
