@@ -8,6 +8,7 @@ import ./calendar { day }
 import ./losses
 import ./main { play }
 import ./mix { Requirement }
+import ./mixes { deck_mix }
 import ./pours { Crew, crew }
 import ./results { crush }
 import ./schedule { cancel_test }
@@ -172,5 +173,31 @@ test "a pour's day of casting doesn't change at midnight, once its form is begun
     wait(9m)
     tab.click("Register the pour")
     expect site.read().cast_on == day(0)
+  })
+}
+
+test "a pour is only registered with the day and the mix that its form showed" with test_tabs {
+  play(() => {
+    site = crew()
+    tab = site.begin_night_pour()
+    detour = each(Detour.stay, Detour.reload, Detour.back, Detour.link)
+    take_detour(tab, "/pours/new", detour, () => match each("midnight", "zone", "mix") {
+      "midnight" => wait(9m)
+      "zone" => site.chief.send(Server.calendar.set_time_zone("Asia/Tokyo"))
+      else => { _ = site.chief.send(Server.mixes.add(deck_mix("Abutments"))) }
+    })
+
+    tab.click("Register the pour")
+    expect site.read().cast_on == day(0) and site.read().mix_name == "C40/50 deck"
+  })
+}
+
+test "a form that nobody has begun suggests the new day after midnight" with test_tabs {
+  play(() => {
+    site = crew()
+    wait(14h + 55m)
+    tab = site.tom.open_tab("/pours/new")
+    wait(9m)
+    expect tab.value("Day of casting") == "2027-03-02"
   })
 }
