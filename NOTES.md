@@ -39,6 +39,7 @@ Someone who isn't signed in sees nothing, and nobody joins without an invitation
 ## Other rules
 - "Today" is the date in the site's time zone, which is UTC until the chief sets it. An age is in whole days from the day of casting.
 - A pour can't be registered with fewer cubes than its mix's tests take, or as cast in the future or over a year ago.
+- A new pour's form suggests today as its day of casting, and holds to that day once it's begun, even past midnight.
 - A pour has up to 60 cubes, and a test's age is 1 to 365 days.
 - An early test is granted or refused at once, and whole. Its day is today or later, after the day of casting, and before the pour's last required test.
 - An overdue test keeps its cubes until it's crushed or canceled. Its results show the age at which they were really crushed.

@@ -201,3 +201,19 @@ test "a form that nobody has begun suggests the new day after midnight" with tes
     expect tab.value("Day of casting") == "2027-03-02"
   })
 }
+
+test "a new pour's form shows why it's refused, and is blank again once it's canceled or saved"
+    with test_tabs {
+  play(() => {
+    site = crew()
+    tab = site.begin_night_pour()
+    tab.type("Cubes made", "4")
+    tab.click("Register the pour")
+    expect tab.texts(css(".field-error")) == ["This mix's required tests take 5 cubes."]
+
+    tab.type("Cubes made", "5")
+    tab.click(each("Cancel", "Register the pour"))
+    tab.visit("/pours/new")
+    expect tab.value("Part of the viaduct") == "" and not tab.is_visible("Discard")
+  })
+}

@@ -1,10 +1,12 @@
 // Where the lab registers a pour as its cubes arrive.
+import drafts
+import editing { Draft }
 import router
 import time
 import ../../share/units { CubeSize }
 import ../../src/calendar
 import ../../src/mixes { ListedMix }
-import ../../src/pours
+import ../../src/pours { NewPour }
 import ./layout { Field }
 import ./shell { Shell }
 
@@ -27,13 +29,19 @@ view NewPourScreen() at "/pours/new" in Shell {
 }
 
 view NewPourForm(listed: List<ListedMix>, first_id: Text, today: time.Date) {
-  var mix_id = first_id
-  var cubes: Int? = none
-  live needed = listed.first_where(it => it.id == @mix_id)?.cubes_needed
+  // Once the technician has begun, the draft holds to what was suggested, even past midnight.
+  var draft = Draft<NewPour>.blank().preset((edit new) => {
+    new.mix_id.set(first_id)
+    new.cast_on.set(today)
+    new.cube_size.set(:large)
+  })
 
-  // allow(unchecked-edit): this adds a pour, and only suggests today's date and the first mix.
+  live needed = listed.first_where(it => it.id == @draft.mix_id.value())?.cubes_needed
+
   <form
     class="card form-card"
+    edits={edit @draft}
+    key={1}
     on.submit={
       number = await Server.pours.register(form)
       router.push("/pours/{number}")
@@ -41,7 +49,7 @@ view NewPourForm(listed: List<ListedMix>, first_id: Text, today: time.Date) {
   >
     <Field
       label="Part of the viaduct"
-      name="element"
+      value={edit @draft.element}
       placeholder="Pier 4 stem, lift 2"
       required
       autofocus
@@ -49,24 +57,24 @@ view NewPourForm(listed: List<ListedMix>, first_id: Text, today: time.Date) {
     <div class="fields">
       <label>
         "Mix"
-        <select name="mix_id" value={edit @mix_id}>
+        <select value={edit @draft.mix_id}>
           for item in listed { <option value={item.id}>{item.mix.name}</option> }
         </select>
       </label>
-      <Field label="Delivery ticket (optional)" name="ticket"/>
+      <Field label="Delivery ticket (optional)" value={edit @draft.ticket}/>
     </div>
     <div class="fields">
-      <Field label="Day of casting" name="cast_on" type="date" value={today} required/>
+      <Field label="Day of casting" type="date" value={edit @draft.cast_on} required/>
       <label>
         "Cube size"
-        <select name="cube_size">
+        <select value={edit @draft.cube_size}>
           for size in CubeSize.all { <option value={size}>"{size.side_mm} mm"</option> }
         </select>
       </label>
-      <Field label="Cubes made" name="cubes" inputmode="numeric" value={edit @cubes} required/>
+      <Field label="Cubes made" inputmode="numeric" value={edit @draft.cubes} required/>
     </div>
     <p class="muted" role="status">
-      match (@needed, @cubes) {
+      match (@needed, @draft.cubes.value()) {
         (some(required), some(made))
           if made
             >= required => "The required tests take {required}, which leaves {made - required} spare."
@@ -77,8 +85,9 @@ view NewPourForm(listed: List<ListedMix>, first_id: Text, today: time.Date) {
         else => ""
       }
     </p>
+    <drafts.Autosave name="new pour"/>
     <footer>
-      <button type="button" on.click={router.push("/")}>"Cancel"</button>
+      <button type="button" on.click={form.reset(); router.push("/")}>"Cancel"</button>
       <button class="primary">"Register the pour"</button>
     </footer>
   </form>
