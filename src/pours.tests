@@ -1,3 +1,4 @@
+import calls { ExportCall }
 import test_tabs { BrowserTab, css }
 import server/scenarios
 import server/scenarios { TestClient, anonymous, becomes_true }
@@ -174,5 +175,28 @@ test "only the chief voids a pour, and not once it has a result" {
     site.tom.send(crush(1, 0, 1, 300))
     expect site.chief.send(voiding) fails e
       and e.message == "This pour has a result, so it can't be voided."
+  })
+}
+
+pub fn redescribe(number: Int, from: Str, to: Str) -> ExportCall<Description> {
+  change = Edit.of(Description { element: from }, Description { element: to })
+  Server.pours.describe(number, change)
+}
+
+test "a duplicate that the lab has just made into another pour isn't voided" with test_tabs {
+  play(() => {
+    site = crew()
+    (_, duplicate) = (site.cast("Pier 4"), site.cast("Pier 4"))
+    tab = site.chief.open_tab("/pours/{duplicate}")
+    tab.click("More")
+    tab.click("Void this pour")
+    tab.type("Reason", "Registered twice")
+    _ = site.tom.send(redescribe(duplicate, from: "Pier 4", to: "Pier 5"))
+    tab.click("Void it")
+    expect site.read(duplicate).void_reason is none
+
+    // The chief has now been told, and may still go ahead.
+    tab.click("Void it")
+    expect site.read(duplicate).void_reason == "Registered twice"
   })
 }
