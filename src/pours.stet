@@ -1,5 +1,5 @@
 // Registering a pour, mending a mistake in it, and reading it back.
-import calls { Edit }
+import calls { Edit, Seen }
 import time
 import server/backend { Now, Tx, User }
 import ../share/units { CubeCount, CubeSize, max_age }
@@ -91,9 +91,28 @@ fn quoted(description: Description) -> Text {
   "“{description.element}{ticket}”"
 }
 
-// For a pour that was registered twice, or with the wrong mix, day or cubes.
-export mutation void(edit db: State, edit tx: Tx, number: Int, reason: Phrase) {
+// For a pour that was registered twice, or with the wrong mix, day or cubes. `seen` is what the
+// chief saw, so that they don't void a pour that the lab has just mended.
+export mutation void(
+  edit db: State,
+  edit tx: Tx,
+  number: Int,
+  seen: Seen<Description>,
+  reason: Phrase,
+) {
+  claim succeeds
+    == (tx.role >= Role.chief.rank()
+      and (old db).pours.row(number) is some(was)
+      and seen.value == was.description
+      and was.void_reason is none
+      and not was.cubes.any(cube => cube is :crushed(_)))
+
+  claim if succeeds {
+    db.changes_only_pour(old db, number) and db.pours.row(number)?.void_reason == reason
+  }
+
   var changed = access.pour_to_change(db, tx.role, :void_pours, number)
+  seen.check_unchanged(changed.description, message: "Someone has just edited this pour.")
   cubes.void_pour(edit changed, reason)
   db.save_pour(edit tx, number, changed, "Voided the pour: {reason}")
 }

@@ -170,12 +170,16 @@ test "the chief voids a pour, which empties it for good" with test_tabs {
 test "only the chief voids a pour, and not once it has a result" {
   play(() => {
     site = crew()
-    voiding = Server.pours.void(site.cast(age: 7), "Too weak")
+    voiding = site.voiding(site.cast(age: 7), "Too weak")
     expect site.tom.send(voiding) fails e and e.kind is :forbidden
     site.tom.send(crush(1, 0, 1, 300))
     expect site.chief.send(voiding) fails e
       and e.message == "This pour has a result, so it can't be voided."
   })
+}
+
+pub fn Crew.voiding(self, number: Int, reason: Str) -> ExportCall<()> {
+  Server.pours.void(number, Seen.of(@read(number).description), reason)
 }
 
 pub fn redescribe(number: Int, from: Str, to: Str) -> ExportCall<Description> {

@@ -48,7 +48,7 @@ test "an early miss doesn't count against a pour, but a canceled required test i
     site.tom.send(crush(number, 2, 1, 200))
     site.chief.send(cancel_test(number, 0, 2))
     site.chief.send(cancel_test(number, 1, 3))
-    site.chief.send(Server.pours.void(site.cast(), "Registered twice"))
+    site.chief.send(site.voiding(site.cast(), "Registered twice"))
     listed = site.ann.send(Server.register.lines(Query {})).rows
     expect listed.map(it => it.standing) == [:void, :cut_short]
   })

@@ -1,10 +1,12 @@
 // The ways to mend a pour that was registered wrongly.
+import calls { Seen }
 import editing { Draft }
 import icons { Icon }
 import widgets/dialog
 import widgets/menus
 import ../../share/units { CubeSize }
 import ../../share/words
+import ../../src/pour { Description }
 import ../../src/pours
 import ../../src/results
 import ../../src/shown { ShownPour }
@@ -14,6 +16,7 @@ type Mending = describing | resizing | voiding
 
 pub view PourMenu(pour: ShownPour, may_void: Bool) {
   var mending: Mending? = none
+  live decision = calls.deciding_on(pour.description)
 
   <menus.Menu class="icon" aria-label="More">
     view label() { <Icon name={icons.ellipsis}/> }
@@ -28,7 +31,7 @@ pub view PourMenu(pour: ShownPour, may_void: Bool) {
       match chosen {
         :describing => <DescriptionForm pour={pour} on.close={@mending = none}/>
         :resizing => <SizeForm key={pour.number} pour={pour} on.close={@mending = none}/>
-        :voiding => <VoidForm pour={pour} on.close={@mending = none}/>
+        :voiding => <VoidForm pour={pour} seen={@decision.seen} on.close={@mending = none}/>
       }
     </dialog.Dialog>
   }
@@ -77,15 +80,15 @@ view SizeForm(pour: ShownPour, on.close) {
   </form>
 }
 
-view VoidForm(pour: ShownPour, on.close) {
+view VoidForm(pour: ShownPour, seen: Seen<Description>, on.close) {
   <form
     on.submit={
-      await Server.pours.void(pour.number, form)
+      await Server.pours.void(pour.number, seen, form)
       on.close()
     }
   >
     <hgroup>
-      <h2>"Void {words.pour_mark(pour.number)}?"</h2>
+      <h2>"Void {words.pour_mark(pour.number)} {pour.description.element}?"</h2>
       <p>
         "This cancels all its tests, including any early ones, and can't be undone. The pour stays in the register."
       </p>
