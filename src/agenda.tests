@@ -200,3 +200,16 @@ test "no reply grows faster than a pour's tests, and a list only grows by those 
     expect reply_sizes(bo)[..2] == others_lists
   })
 }
+
+test "an engineer's list says when their test was crushed late" with test_tabs {
+  play(() => {
+    site = crew()
+    number = site.cast(age: 3)
+    for _ in 0..2 { site.ann.send(ask(number, 1, on_day: 0, target: 30)) }
+    site.tom.send(crush(number, 2, 1, 450))
+    wait(24h * 3)
+    site.tom.send(crush(number, 3, 2, 720))
+    expect site.ann.open_tab("/tank").texts(css(".my-tests .standing"))
+      == ["20.0 MPa Below target", "32.0 MPa Late, at 6 days Target reached"]
+  })
+}

@@ -1,5 +1,6 @@
 import test_tabs { BrowserTab, css }
 import server/scenarios
+import server/scenarios { wait }
 import ./busy_site { busy_site }
 import ./main { play }
 import ./pours { crew }
@@ -51,5 +52,19 @@ test "an early miss doesn't count against a pour, but a canceled required test i
     site.chief.send(site.voiding(site.cast(), "Registered twice"))
     listed = site.ann.send(Server.register.lines(Query {})).rows
     expect listed.map(it => it.standing) == [:void, :cut_short]
+  })
+}
+
+test "the latest mean is from the test that was crushed last, even if it was due first" {
+  play(() => {
+    site = crew()
+    number = site.cast(age: 3)
+    site.ann.send(ask(number, 1, on_day: 0))
+    wait(24h * 4)
+    for cube in 1..=2 { site.tom.send(crush(number, 0, cube, 675)) }
+    wait(24h * 3)
+    site.tom.send(crush(number, 2, 3, 900))
+    listed = site.ann.send(Server.register.lines(Query {})).rows[0]
+    expect listed.strength == 40 and listed.strength_age == 10
   })
 }
