@@ -2,6 +2,7 @@
 // from NOTES.md, and shares no code with the server. It covers what the claims don't: the dates,
 // what the screens are sent, and that each step adds one line to the history.
 import calls { ExportCall, Seen }
+import extra/data_table { Query }
 import server/scenarios
 import server/scenarios { TestClient, kill, start, wait }
 import ../share/units { Load, Strength }
@@ -14,6 +15,7 @@ import ./mix { Requirement }
 import ./mixes { MixForm }
 import ./people { invited }
 import ./pours { new_pour }
+import ./register { Line }
 import ./results
 import ./schedule { ask }
 import ./shown { Counts, ShownPour, ShownTest }
@@ -278,6 +280,24 @@ fn compare(model: Model, person: Person, client: TestClient) {
   })
 
   expect client.send(Server.agenda.bench()).today.map(it => it.test.index).sorted() == listed
+  compare_register(model, client.send(Server.register.lines(Query {})).rows[0])
+}
+
+// Its mean is that of a finished test, and no other was finished later. Nor was a required one on
+// that day, if it's an early test's.
+fn compare_register(model: Model, line: Line) {
+  finished = model.indexes().filter(it => model.results(it).size == model.tests[it].cubes)
+  last_age = finished.flat_map(it => model.results(it)).map(((_, result)) => result.age).max()
+  expect line.strength_age == last_age
+
+  latest = finished.filter(it => model.results(it).any(((_, result)) => result.age == last_age))
+  required = latest.filter(it => model.tests[it].asked_by is none)
+  means = (if required.is_empty() { latest } else { required }).map(index => {
+    total = model.results(index).sum(((_, it)) => model.strength(it.reading))
+    Strength.units(total * 10 / model.tests[index].cubes)
+  })
+
+  expect if line.strength is some(mean) { means.has(mean) } else { means.is_empty() }
 }
 
 fn compare_test(model: Model, person: Person, test: ShownTest) {
@@ -330,5 +350,17 @@ test "every kind of step is saved, in a pour's whole life" {
   first = each(Person.ann, Person.chief)
   play(() => {
     expect play_turns(opening + steps.map(step => Turn { step, first })) == opening.size + requests
+  })
+}
+
+test "the server agrees with the model when tests are finished out of order, and on one day" {
+  steps: List<Step> = [
+    :next_day, :crush_next(:strong), :crush_next(:strong), :next_day, :crush_next(:weak), :next_day,
+    :next_day, :crush_next(:fair), :crush_next(:fair), :crush_next(:fair), :crush_next(:weak),
+    :crush_next(:weak),
+  ]
+
+  play(() => {
+    expect play_turns(opening + steps.map(step => Turn { step, first: :tom })) == opening.size + 8
   })
 }
