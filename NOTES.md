@@ -53,5 +53,6 @@ Someone who isn't signed in sees nothing, and nobody joins without an invitation
 - If losses leave too few cubes even for the required tests, the pour is marked as short, and the chief decides which to cancel.
 - Putting a written-off cube back doesn't bring back an early test that was withdrawn.
 - A pour that was registered by mistake can be voided until one of its cubes is crushed. It keeps its number. If its description has changed since the chief opened it, they're told, and have to press again.
+- The register's latest mean is from the test that was finished last. If that's two on one day, it's the required one.
 - The register only marks a pour as below target for a required test. An early test that misses means "not yet".
 - An engineer's early tests stay on their list while they're waiting, and for a week after they were due or crushed.

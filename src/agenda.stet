@@ -43,7 +43,7 @@ const recent_days = 7
 export query my_early_tests(user: User, db: State, now: Now) -> List<Item> {
   numbers = db.pours.all_with_key(it => it.asked_by, user.id).keys()
   items(db, Viewer(db, user, now), numbers).filter(item => {
-    last_age = item.test.results.map(result => result.age).max() else item.test.age
+    last_age = item.test.last_crushed_at else item.test.age
     item.test.request?.is_mine == true
       and (item.test.to_crush > 0 or item.pour.age - last_age <= recent_days)
   })

@@ -21,7 +21,8 @@ pub table Standing | title: Str {
   complete         | "Complete"
 }
 
-// `strength` and `strength_age` are from the last test that was finished.
+// `strength` and `strength_age` are from the last test that was finished, which may not be the last
+// that was due. Of two on one day, a required test comes before an early one.
 pub data Line {
   number: Int,
   element: Text,
@@ -63,7 +64,8 @@ fn has_word(it: Line, word: Str) -> Bool {
 }
 
 fn line(pour: ShownPour) -> Line {
-  latest = pour.tests.last_where(test => test.status is :finished(_))
+  finished = pour.tests.filter(test => test.status is :finished(_))
+  latest = finished.max_by(test => (test.last_crushed_at else never, test.request is none))
   Line {
     number: pour.number,
     element: pour.description.element,
@@ -72,7 +74,7 @@ fn line(pour: ShownPour) -> Line {
     cast_on: pour.cast_on,
     spare: pour.counts.spare,
     strength: if latest?.status is some(:finished(outcome)) { outcome.mean } else { none },
-    strength_age: latest?.results.map(result => result.age).max(),
+    strength_age: latest?.last_crushed_at,
     standing: standing(pour),
   }
 }

@@ -25,7 +25,8 @@ pub data ShownCube { key number: Int, state: CubeState }
 
 pub data ShownRequest { engineer: Text, purpose: Text, is_mine: Bool }
 
-// `index` is the test's position in its pour, by which a mutation is told of it.
+// `index` is the test's position in its pour, by which a mutation is told of it. `age` is when it's
+// due, and `last_crushed_at` is the pour's age at its latest result.
 pub data ShownTest {
   key index: Int,
   age: Int,
@@ -35,6 +36,7 @@ pub data ShownTest {
   target: Target?,
   request: ShownRequest?,
   results: List<ShownResult>,
+  last_crushed_at: Int?,
   status: TestStatus,
   cancel_reason: Text?,
   may_cancel: Bool,
@@ -131,6 +133,7 @@ fn Viewer.show_test(self, db: State, saved: Pour, index: Int) -> ShownTest {
       is_mine: it.engineer_id == @user_id,
     }),
     results,
+    last_crushed_at: results.map(result => result.age).max(),
     status: status(test, results, saved.age_on(@today)),
     cancel_reason: test.cancel_reason,
     may_cancel: test.to_crush() > 0 and access.may_cancel(@user_id, @rank, test),

@@ -1,7 +1,7 @@
 // An engineer's own early tests, each with its answer so far.
 import ../../src/agenda { Item }
 import ./cancel_form { CancelButton }
-import ./test_parts { PourLink, StatusBadge, Terms }
+import ./test_parts { Lateness, PourLink, StatusBadge, Terms }
 
 pub view MyEarlyTests(items: List<Item>) {
   <div class="card stack my-tests">
@@ -24,6 +24,7 @@ view MyTest(item: Item) {
     <div class="row standing">
       if @test.status is :finished(outcome) {
         <strong class="number">"{outcome.mean} MPa"</strong>
+        if @test.last_crushed_at is some(age) { <Lateness test={@test} crushed_at={age}/> }
         if outcome.is_scattered { <span class="badge warning">"Scattered"</span> }
       }
       <StatusBadge pour={item.pour} test={@test}/>

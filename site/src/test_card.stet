@@ -5,7 +5,7 @@ import ../../src/shown { PourSummary, ShownResult, ShownTest }
 import ./cancel_form { CancelButton }
 import ./correction_form { CorrectButton }
 import ./crush_form { CrushForm }
-import ./test_parts { PourLink, Reasons, StatusBadge, Terms }
+import ./test_parts { Lateness, PourLink, Reasons, StatusBadge, Terms }
 
 // `names_pour` is for a list that has the tests of several pours.
 pub view TestCard(pour: PourSummary, test: ShownTest, jobs: List<Job>, names_pour: Bool = false) {
@@ -71,8 +71,6 @@ view Reading(test: ShownTest, result: ShownResult) {
   <small>"Cube {result.cube} "</small>
   <strong>"{result.strength} MPa "</strong>
   <small>"{result.load} kN · {result.entered_by}"</small>
-  if result.age != test.age {
-    <small class="warning">" Late, at {words.days(result.age)}"</small>
-  }
+  <Lateness test={test} crushed_at={result.age}/>
   if result.is_corrected { <small class="warning">" Corrected"</small> }
 }

@@ -40,3 +40,8 @@ pub view StatusBadge(pour: PourSummary, test: ShownTest) {
     :canceled => <span class="badge">"Canceled"</span>
   }
 }
+
+// Goes beside a strength, which would otherwise be taken for that at the test's own age.
+pub view Lateness(test: ShownTest, crushed_at: Int) {
+  if crushed_at != test.age { <small class="warning">" Late, at {words.days(crushed_at)}"</small> }
+}
