@@ -86,3 +86,21 @@ test "a mix isn't overwritten or removed from a screen that's out of date" {
     expect chief.send(Server.mixes.one(id)).mix.name == "First"
   })
 }
+
+test "a double click on a test's Remove takes just that test" with test_tabs {
+  play(() => {
+    chief = signed_in("chief")
+    tab = chief.open_tab("/mixes/new")
+    tab.type("Name", "Deck")
+    tab.click("Add a test")
+    tab.type("Age of test 3", "56")
+    tab.double_click("Remove test 1")
+    tab.click("Save mix")
+    expect chief.send(Server.mixes.list())[0].mix.tests.map(test => test.age) == [28, 56]
+
+    tab.click("Edit Deck")
+    tab.press_in("Remove test 2", "enter")
+    tab.click("Save mix")
+    expect chief.send(Server.mixes.list())[0].mix.tests.map(test => test.age) == [28]
+  })
+}
