@@ -3,11 +3,16 @@
 ## Open questions
 The brief leaves these open. Each has the answer that the app gives today.
 
-- **A cube is lost after an early test was granted. Who goes without?** The early test. Early tests are withdrawn, newest first, until the required ones are covered again.
+- **Does a test that's crushed late still count?** Yes, however late. A 28-day test that reaches its target at 90 days is "Target reached", and its pour is "Complete". Its results are marked as late, but its verdict isn't.
+- **What if a test is canceled after its cube is broken, but before the load is saved?** The load is refused, and the cube counts as a spare until the lab writes it off. If it's granted again first, the write-off withdraws that test. The lab can't record the load instead.
+- **May a test be canceled after a poor first result?** Yes, by the chief, or by its engineer if it's early. It then has no verdict, so its pour is never "Below target" for it. The spreadsheet has its results, and doesn't say that it was canceled.
+- **A cube is lost after an early test was granted. Who goes without?** The early test. Early tests are withdrawn, newest first, until the required ones are covered again. That includes one that's begun, and a small new one that would have fitted once a larger old one had gone. The write-off's warning doesn't say which or how many, and doesn't stop for a test that's granted just as it's sent.
 - **Does changing a mix change the pours that are already in the tank?** No. Their cubes were cast for the old tests. The chief changes such a pour on its own page.
-- **May a result be changed at all?** Yes, by the lab and with a reason, since loads get mistyped. The old value stays in the pour's history.
-- **What if a load is saved under the wrong cube or test?** It stays there, since a crushed cube never goes back. The lab can only correct the load, and say why.
+- **May a result be changed at all?** Yes, by the lab and with a reason, since loads get mistyped. The old value stays in the pour's history. Correcting a load or the cube size can change a finished test's verdict, and a technician needs nobody's approval for it.
+- **What if a load is saved under the wrong cube, test or day?** It stays there, since a crushed cube never goes back. The lab can only correct the load, and say why. Nor can a pour's day of casting or mix be mended once it has a result.
 - **May an engineer who has been made a technician cancel the tests that they asked for?** No, since the table below gives technicians no cancellations. The tests stay booked, and the chief can cancel them.
+- **Does renaming someone change their past work?** Yes. Results and histories show each person's present name, and nothing records the renaming, or a change of role, mix or time zone.
+- **How many early tests may an engineer ask for?** Any number, and they may take every spare. A canceled test stays in its pour for good, so thousands of them slow that pour down.
 - **Which standard judges a result?** None. A test is "reached" if the mean of its cubes is at least its target. That isn't a conformity assessment to EN 206 or any other code.
 
 ## Rules that always hold
@@ -19,7 +24,7 @@ The brief leaves these open. Each has the answer that the app gives today.
 6. An early test is asked for by an engineer in their own name, and no other engineer can cancel it.
 7. No test is crushed before its day, or on more cubes than it takes.
 8. No pour is ever deleted. Every change to one is in its history, which is never edited.
-9. A test that's finished or canceled never changes, so a verdict can't be canceled away.
+9. A finished test is never canceled, and a canceled one never comes back.
 10. Only a loss leaves the required tests short. It withdraws early tests newest first, and stops as soon as the rest are covered.
 
 | | Engineer | Technician | Lab chief |
@@ -55,4 +60,4 @@ Someone who isn't signed in sees nothing, and nobody joins without an invitation
 - A pour that was registered by mistake can be voided until one of its cubes is crushed. It keeps its number. If its description has changed since the chief opened it, they're told, and have to press again.
 - The register's latest mean is from the test that was finished last. If that's two on one day, it's the required one.
 - The register only marks a pour as below target for a required test. An early test that misses means "not yet".
-- An engineer's early tests stay on their list while they're waiting, and for a week after they were due or crushed.
+- An engineer's early tests stay on their list while they're waiting, and for a week after they were due or crushed. So one that's withdrawn when it's over a week overdue just leaves the list.

@@ -12,32 +12,34 @@ Open http://127.0.0.1:8081 and sign in with those, as the lab chief. Set the sit
 - A new pour has the tests of the mix that it names, and enough cubes for them. Only a write-off can leave its required tests short, and by no more than the cubes that it takes.
 - A crushed cube stays crushed, for the same test and at the same age. No test has more results than it takes cubes, and no result is dated before its test's day or after today.
 - An engineer never enters or changes a result, touches a cube, or registers or describes a pour. A load is in the name of whoever entered or last corrected it, and a result that has changed is marked as corrected.
-- A test that's finished or canceled never changes, so nobody can cancel away a verdict. No test's day, cubes or target ever changes.
-- Only an engineer asks for an early test, in their own name, and they change nobody else's. A technician only cancels one by a write-off that leaves too few cubes for it.
+- A finished test is never canceled, and a canceled one never comes back. No test's day, cubes or target ever changes. A verdict can still change, if the lab corrects a load or the cube size.
+- Only an engineer asks for an early test, in their own name, and they change nobody else's. A technician only cancels one by a write-off that leaves too few cubes for it, once the required tests and all the older early ones are counted.
 - Only the chief changes a mix, the time zone or someone's name, adds or cancels a required test, or voids a pour. A void pour stays void, and has no results, no cubes in the tank and no tests in force.
-- No pour is deleted. Each change to one adds a line to its history, with who made it and when, and no line is ever edited.
+- No pour is deleted. Each change to one adds a line to its history, with who made it and when, and no line is ever edited. It's the account that's recorded, and the chief can change the name on that.
 
-**Of today's mutations,** it also shows that a valid request is accepted, and what it saves. None of these changes another pour.
+**Of the requests below,** it also shows when each is accepted, and what it saves. None of these changes another pour.
 - An early test is granted exactly when an engineer asks, its day is allowed and the pour has the spares. The chief's extra required test is likewise added exactly when its day hasn't passed and there are the spares. Each is saved as it was asked for.
 - A cancellation is accepted exactly when it comes from the chief or the test's own engineer, and the test is still waiting for the cubes that they saw. It changes only that test.
-- The lab's load is accepted exactly when its cube is in the tank, and its test is still waiting and was due by the day of crushing, which isn't in the future. A correction is accepted exactly when the cube has the load that they saw, and the new one differs. Each saves that load on that cube, and leaves every other result as it was. Correcting the cube size changes no load.
+- The lab's load is accepted exactly when its cube is in the tank, and its test is still waiting and was due by the day of crushing, which isn't in the future. A correction is accepted exactly when the cube has the load that they saw, and the new one differs. Each saves that load on that cube, and leaves every other result as it was. Of correcting the cube size, it only shows that no load changes.
 - The lab's write-off is accepted exactly when it names cubes that are in the tank, each once. It withdraws just those waiting early tests that no longer fit after the required tests and the older early ones.
 - The lab's new pour is accepted exactly when its mix exists, it has enough cubes, and it was cast today or up to 365 days ago. It's saved with that mix's tests, and that day, size and number of cubes.
+- The chief's voiding is accepted exactly when the pour isn't void, has no result, and is still described as they saw it.
 
 **Of the functions that work them out,** it shows that a strength is its load over the cube's face, to the nearest 0.1 MPa, and that a target is reached exactly when the mean of the strengths meets it. That the screens give them the right loads is only tested.
 
 **Where the proofs stop.**
 - They trust Stet's store, and its word for the time, and for who is calling and in what role.
 - "Today" and a pour's age are whatever `calendar.today` and `Pour.age_on` say, and those are only tested.
-- They're about what's saved, and not what a screen is sent.
+- They're about what's saved. They don't cover what a screen is sent, or that a form sends the cube and the day that its user meant.
+- "In the tank" means by the register. A cube that's lost or broken counts until the lab enters that.
 - They're about this build's changes. A new release checks the pours that it finds for the cover of the required tests, results that fit their tests, and empty void pours, and doesn't start if one fails.
 
 ## What's only checked or tested
 That nothing changes a pour without a signed-in user is checked on every change, and isn't proved.
 
-These are only tested: everything on the page, the lists and the spreadsheet, the history's wording, the site's date, and accounts, including who may invite people and give roles. So is the rule that only the chief sees an email address, by playing a scene with two different ones and comparing all that the others are sent. package.stet also limits which files may look up an account by its id, or list them.
+These are only tested: everything on the page, the lists and the spreadsheet, the history's wording, the site's date, what's saved for a mix, a description or a cube that's put back, and accounts, including who may invite people and give roles. So is the rule that only the chief sees an email address, by playing a scene with two different ones and comparing all that the others are sent. package.stet also limits which files may look up an account by its id, or list them.
 
-src/model.tests compares the server with a plain model of a pour, over generated runs in which every role tries each step. Other tests have people acting at once, in about ten orders each, and stale screens, lost replies, crashes and generated requests. test/full_site.py runs the built server with 1,500 pours, one of which has 2,000 canceled tests.
+src/model.tests compares the server with a plain model of a pour, over generated runs in which every role tries each step. src/typing.tests and src/decisions.tests change the site under someone who has begun a form. Other tests have people acting at once, in about ten orders each, and stale screens, lost replies, crashes and generated requests. test/full_site.py runs the built server with 1,500 pours, one of which has 2,000 canceled tests.
 
 ## The code
 - src/pour.stet has a pour and counts its spares. booking.stet and cubes.stet change one, and state.stet and pour_rules.stet hold every change to the rules.
