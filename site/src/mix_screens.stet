@@ -169,7 +169,12 @@ view RequirementFields(number: Int, edit test: Draft<Requirement>, on.remove) {
   </div>
 
   // The next test takes this one's place, so it would get a double click's second half.
-  <button type="button" class="ghost icon" aria-label="Remove test {number}" on.click={if event.click_count <= 1 { on.remove() }}>
+  <button
+    type="button"
+    class="ghost icon"
+    aria-label="Remove test {number}"
+    on.click={if event.click_count <= 1 { on.remove() }}
+  >
     <Icon name={icons.x}/>
   </button>
 }

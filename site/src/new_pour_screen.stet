@@ -87,7 +87,15 @@ view NewPourForm(listed: List<ListedMix>, first_id: Text, today: time.Date) {
     </p>
     <drafts.Autosave name="new pour"/>
     <footer>
-      <button type="button" on.click={form.reset(); router.push("/")}>"Cancel"</button>
+      <button
+        type="button"
+        on.click={
+          form.reset()
+          router.push("/")
+        }
+      >
+        "Cancel"
+      </button>
       <button class="primary">"Register the pour"</button>
     </footer>
   </form>

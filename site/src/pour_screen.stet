@@ -42,7 +42,9 @@ view PourScreen(number: Int) at "/pours/{number}" in Shell {
         <h2>"Tests"</h2>
         if @me.jobs.has(:set_tests) { <RequireButton pour={@pour}/> }
       </div>
-      for test in @pour.tests { <TestCard pour={@pour.summary} test={test} jobs={@me.jobs}/> }
+      for test in @pour.tests {
+        <TestCard pour={@pour.summary} test={test} jobs={@me.jobs}/>
+      }
     </section>
     <div class="stack side">
       if @pour.tests.any(test => not test.results.is_empty()) {

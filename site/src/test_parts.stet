@@ -43,5 +43,7 @@ pub view StatusBadge(pour: PourSummary, test: ShownTest) {
 
 // Goes beside a strength, which would otherwise be taken for that at the test's own age.
 pub view Lateness(test: ShownTest, crushed_at: Int) {
-  if crushed_at != test.age { <small class="warning">" Late, at {words.days(crushed_at)}"</small> }
+  if crushed_at != test.age {
+    <small class="warning">" Late, at {words.days(crushed_at)}"</small>
+  }
 }
