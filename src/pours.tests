@@ -2,11 +2,13 @@ import calls { ExportCall }
 import test_tabs { BrowserTab, css }
 import server/scenarios
 import server/scenarios { TestClient, anonymous, becomes_true }
+import ../share/units { Load, Target }
 import ./account { signed_in }
 import ./busy_site { busy_site }
 import ./calendar { day }
 import ./main { play }
-import ./mixes { deck_mix }
+import ./mix { Requirement }
+import ./mixes { MixForm, deck_mix }
 import ./people { invited }
 import ./results { crush }
 import ./schedule { ask }
@@ -18,9 +20,16 @@ with scenarios
 pub data Crew { chief: TestClient, tom: TestClient, ann: TestClient, mix_id: Text }
 
 // Sets up a site that has one mix, whose tests take two cubes at 7 days and three at 28.
-pub fn crew() -> Crew {
+pub fn crew() -> Crew { crew_requiring(deck_mix().tests) }
+
+// The same with just three cubes at 28 days.
+pub fn crew_for_28_days(target: Target? = 50) -> Crew {
+  crew_requiring([Requirement { age: 28, cubes: 3, target }])
+}
+
+pub fn crew_requiring(tests: List<Requirement>) -> Crew {
   chief = signed_in("chief")
-  mix_id = chief.send(Server.mixes.add(deck_mix()))
+  mix_id = chief.send(Server.mixes.add(MixForm { ..deck_mix(), tests }))
   Crew { chief, tom: invited("Tom", :technician).0, ann: invited("Ann").0, mix_id }
 }
 
@@ -34,6 +43,25 @@ pub fn Crew.cast(self, element: Str = "Pier 4", age: Int = 1, cubes: Int = 8) ->
 }
 
 pub fn Crew.read(self, number: Int = 1) -> ShownPour { @ann.send(Server.pours.one(number)) }
+
+// Tom crushes the next cube in the tank for that test, at each of these ages.
+pub fn Crew.crush_at(self, number: Int, index: Int, load: Load, ages: [Int]) {
+  for age in ages {
+    pour = @read(number)
+    crushed_on = pour.cast_on.plus_days(age) else panic("that's a date")
+    @tom.send(Server.results.enter(number, index, pour.summary.curing[0], load, crushed_on))
+  }
+}
+
+// The badge of each of a pour's tests, in order of age.
+pub fn Crew.badges(self, number: Int) -> List<Text> {
+  @ann.open_tab("/pours/{number}").texts(css(".test .badge"))
+}
+
+// Each pour's standing in the register, oldest first.
+pub fn Crew.standings(self, filter: Str = "") -> List<Text> {
+  @ann.open_tab("/register?sort=number&filter={filter}").texts(css("tbody .badge"))
+}
 
 // What a pour's page says is in the tank, held for required tests, held for early ones, and spare.
 pub fn figures(tab: BrowserTab) -> Text { tab.texts(css(".stats dd")).join(" ") }
