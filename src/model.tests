@@ -96,6 +96,24 @@ fn Model.strength(self, reading: Reading) -> Int {
   reading.kilonewtons * 1_000 / (@side_mm * @side_mm)
 }
 
+// The name of a test's verdict, once all of its cubes are crushed.
+fn Model.verdict(self, index: Int) -> Text? {
+  (test, results) = (@tests[index], @results(index))
+  if results.size < test.cubes { return none }
+  if results.sum(((_, it)) => @strength(it.reading)) < 40 * test.cubes { return "below" }
+  is_on_time = results.all(((_, it)) => it.age - test.age <= test.age / 10)
+  if is_on_time or test.asked_by is not none { "reached" } else { "reached_late" }
+}
+
+fn Model.standing(self) -> Str {
+  required = @indexes().filter(it => @tests[it].asked_by is none)
+  if required.any(it => @verdict(it) == "below") { return "Below target" }
+  if @spare() < 0 { return "Short of cubes" }
+  if required.any(it => @verdict(it) == "reached_late") { return "Reached late" }
+  if @indexes().any(it => @needs(it) > 0) { return "Testing" }
+  if required.any(it => @tests[it].is_canceled) { "Test canceled" } else { "Complete" }
+}
+
 // The position of a cube that has a result, or of any cube if none has.
 fn Model.pick_result(self, pick: Int) -> Int {
   crushed = List.filled_by(12, at => at).filter(at => @cubes[at] is :crushed(_))
@@ -280,7 +298,9 @@ fn compare(model: Model, person: Person, client: TestClient) {
   })
 
   expect client.send(Server.agenda.bench()).today.map(it => it.test.index).sorted() == listed
-  compare_register(model, client.send(Server.register.lines(Query {})).rows[0])
+  line = client.send(Server.register.lines(Query {})).rows[0]
+  expect line.standing.title == model.standing()
+  compare_register(model, line)
 }
 
 // Its mean is that of a finished test, and no other was finished later. Nor was a required one on
@@ -316,7 +336,7 @@ fn compare_test(model: Model, person: Person, test: ShownTest) {
     :finished(outcome) => not wanted.is_canceled
       and results.size == wanted.cubes
       and outcome.mean == Strength.units(total * 10 / wanted.cubes)
-      and (outcome.verdict is :reached) == (total >= 40 * wanted.cubes)
+      and model.verdict(test.index) == outcome.verdict.name
     :upcoming => test.to_crush > 0 and model.age < wanted.age
     :due => test.to_crush > 0 and model.age == wanted.age
     :overdue => test.to_crush > 0 and model.age > wanted.age
@@ -362,5 +382,17 @@ test "the server agrees with the model when tests are finished out of order, and
 
   play(() => {
     expect play_turns(opening + steps.map(step => Turn { step, first: :tom })) == opening.size + 8
+  })
+}
+
+test "the server agrees with the model when a required and an early test pass late" {
+  steps: List<Step> = [
+    :next_day, :next_day, :next_day, :crush_next(:strong), :crush_next(:strong),
+    :crush_next(:strong), :crush_next(:strong), :crush_next(:strong), :lose(7, 2), :put_back(7),
+    :correct(2, :weak), :correct(3, :weak),
+  ]
+
+  play(() => {
+    expect play_turns(opening + steps.map(step => Turn { step, first: :tom })) == opening.size + 9
   })
 }

@@ -119,6 +119,11 @@ pub fn counts(saved: Pour) -> Counts {
 }
 
 fn Viewer.show_test(self, db: State, saved: Pour, index: Int) -> ShownTest {
+  // Concrete goes on gaining strength, so a cube that's crushed late can't vouch for its test's day.
+  claim if result.status is :finished(outcome) and outcome.verdict is :reached {
+    not verdict.has_late_cube(saved, index)
+  }
+
   (test, results) = (saved.tests[index], results_of(db, saved, index))
   ShownTest {
     index,

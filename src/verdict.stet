@@ -1,5 +1,6 @@
 // What the strengths of a test's cubes say together.
 import ../share/units { Strength, Target }
+import ./pour { Pour }
 
 pub type Verdict = no_target | reached | below
 
@@ -7,6 +8,14 @@ pub type Verdict = no_target | reached | below
 pub data Outcome { mean: Strength, verdict: Verdict, is_scattered: Bool }
 
 const scatter_limit_percent = 15
+
+// It's a required test, and one of its cubes was overdue by more than a tenth of the test's age.
+pub spec fn has_late_cube(saved: Pour, index: Int) -> Bool {
+  test = saved.tests[index]
+  test.request is none and any cube in saved.cubes {
+    cube is :crushed(it) and it.test == index and 10 * (it.age - test.age) > test.age
+  }
+}
 
 pub fn outcome(strengths: [Strength], target: Target?) -> Outcome {
   require not strengths.is_empty()
