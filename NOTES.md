@@ -3,7 +3,6 @@
 ## Open questions
 The brief leaves these open. Each has the answer that the app gives today.
 
-- **Does a test that's crushed late still count?** Yes, however late. A 28-day test that reaches its target at 90 days is "Target reached", and its pour is "Complete". Its results are marked as late, but its verdict isn't.
 - **What if a test is canceled after its cube is broken, but before the load is saved?** The load is refused, and the cube counts as a spare until the lab writes it off. If it's granted again first, the write-off withdraws that test. The lab can't record the load instead.
 - **May a test be canceled after a poor first result?** Yes, by the chief, or by its engineer if it's early. It then has no verdict, so its pour is never "Below target" for it. The spreadsheet has its results, and doesn't say that it was canceled.
 - **A cube is lost after an early test was granted. Who goes without?** The early test. Early tests are withdrawn, newest first, until the required ones are covered again. That includes one that's begun, and a small new one that would have fitted once a larger old one had gone. The write-off's warning doesn't say which or how many, and doesn't stop for a test that's granted just as it's sent.
@@ -26,6 +25,7 @@ The brief leaves these open. Each has the answer that the app gives today.
 8. No pour is ever deleted. Every change to one is in its history, which is never edited.
 9. A finished test is never canceled, and a canceled one never comes back.
 10. Only a loss leaves the required tests short. It withdraws early tests newest first, and stops as soon as the rest are covered.
+11. A required test is never "Target reached" if one of its cubes was crushed after its allowance.
 
 | | Engineer | Technician | Lab chief |
 |-|-|-|-|
@@ -53,11 +53,13 @@ Someone who isn't signed in sees nothing, and nobody joins without an invitation
 - Strength is the failure load over the cube's face, rounded to 0.1 MPa. A test's mean is that of those strengths, rounded down, so that rounding it never reaches a target.
 - The lab can correct a pour's cube size, with a reason. That works out all of its strengths again.
 - A test has no mean or verdict until all of its cubes are crushed. Canceling it partway frees the rest and keeps the results.
+- A required test's allowance is a tenth of its age, rounded down: no days at 7, two at 28 and five at 56. If its mean reaches its target but any cube was crushed later than that, it's "Reached late", which is a warning. A miss is "Below target" however late, and lateness doesn't change the verdict of an early test or of one with no target.
 - A test is marked as scattered if its highest and lowest results differ by more than 15% of its mean.
 - A required test that the chief adds to a pour also comes from the spares, and isn't for a day that has passed.
 - If losses leave too few cubes even for the required tests, the pour is marked as short, and the chief decides which to cancel.
 - Putting a written-off cube back doesn't bring back an early test that was withdrawn.
 - A pour that was registered by mistake can be voided until one of its cubes is crushed. It keeps its number. If its description has changed since the chief opened it, they're told, and have to press again.
 - The register's latest mean is from the test that was finished last. If that's two on one day, it's the required one.
+- A pour's standing in the register is the first that applies of Void, Below target, Short of cubes, Reached late, Testing, Test canceled and Complete.
 - The register only marks a pour as below target for a required test. An early test that misses means "not yet".
 - An engineer's early tests stay on their list while they're waiting, and for a week after they were due or crushed. So one that's withdrawn when it's over a week overdue just leaves the list.

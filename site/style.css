@@ -50,6 +50,7 @@ main > .alert { max-width: none }
 .results strong { font-size: 1.15rem }
 .results .mean { background: var(--selected) }
 .results .reached { background: var(--success-soft); color: var(--success) }
+.results .reached_late { background: var(--warning-soft); color: var(--warning) }
 .results .below { background: var(--destructive-soft); color: var(--destructive) }
 .results .waiting { place-content: center; background: none; border: 1px dashed var(--input) }
 .results .correct { position: absolute; inset-block-start: 0; inset-inline-end: 0; color: var(--muted-foreground) }

@@ -9,6 +9,7 @@ import ../share/units { Strength }
 import ../share/words
 import ./shown { ShownPour, ShownTest, Viewer }
 import ./state { State }
+import ./verdict { Verdict }
 
 // The first of these that applies. An early test that's below its target only means "not yet", so
 // it doesn't count against the pour.
@@ -16,6 +17,7 @@ pub table Standing | title: Str {
   void             | "Void"
   below_target     | "Below target"
   short            | "Short of cubes"
+  reached_late     | "Reached late"
   testing          | "Testing"
   cut_short        | "Test canceled"
   complete         | "Complete"
@@ -82,12 +84,13 @@ fn line(pour: ShownPour) -> Line {
 fn standing(pour: ShownPour) -> Standing {
   required = pour.tests.filter(test => test.request is none)
   if pour.void_reason is not none { return :void }
-  if required.any(is_below_target) { return :below_target }
+  if required.any(test => has_verdict(test, :below)) { return :below_target }
   if pour.counts.short > 0 { return :short }
+  if required.any(test => has_verdict(test, :reached_late)) { return :reached_late }
   if pour.tests.any(test => test.to_crush > 0) { return :testing }
   if required.any(test => test.status is :canceled) { :cut_short } else { :complete }
 }
 
-fn is_below_target(test: ShownTest) -> Bool {
-  test.status is :finished(outcome) and outcome.verdict is :below
+fn has_verdict(test: ShownTest, wanted: Verdict) -> Bool {
+  test.status is :finished(outcome) and outcome.verdict == wanted
 }

@@ -119,7 +119,8 @@ pub fn counts(saved: Pour) -> Counts {
 }
 
 fn Viewer.show_test(self, db: State, saved: Pour, index: Int) -> ShownTest {
-  // Concrete goes on gaining strength, so a cube that's crushed late can't vouch for its test's day.
+  // Concrete goes on gaining strength, so a cube that's crushed late can't vouch for its test's
+  // day.
   claim if result.status is :finished(outcome) and outcome.verdict is :reached {
     not verdict.has_late_cube(saved, index)
   }
@@ -139,7 +140,7 @@ fn Viewer.show_test(self, db: State, saved: Pour, index: Int) -> ShownTest {
     }),
     results,
     last_crushed_at: results.map(result => result.age).max(),
-    status: status(test, results, saved.age_on(@today)),
+    status: status(saved, index, saved.age_on(@today)),
     cancel_reason: test.cancel_reason,
     may_cancel: test.to_crush() > 0 and access.may_cancel(@user_id, @rank, test),
   }
@@ -173,12 +174,10 @@ fn results_of(db: State, saved: Pour, index: Int) -> List<ShownResult> {
   results
 }
 
-fn status(test: Test, results: [ShownResult], age_today: Int) -> TestStatus {
+fn status(saved: Pour, index: Int, age_today: Int) -> TestStatus {
+  test = saved.tests[index]
   if test.cancel_reason is not none { return :canceled }
-  if results.size == test.cubes {
-    return :finished(verdict.outcome(results.map(result => result.strength), test.target))
-  }
-
+  if verdict.of_test(saved, index) is some(outcome) { return :finished(outcome) }
   if age_today < test.age { return :upcoming }
   if age_today == test.age { :due } else { :overdue }
 }

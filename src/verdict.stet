@@ -1,13 +1,35 @@
-// What the strengths of a test's cubes say together.
+// What a test's cubes say together.
 import ../share/units { Strength, Target }
 import ./pour { Pour }
 
-pub type Verdict = no_target | reached | below
+pub table Verdict | title: Str {
+  no_target       | "Done"
+  reached         | "Target reached"
+  reached_late    | "Reached late"
+  below           | "Below target"
+}
 
 // `is_scattered` suggests a badly made cube, or a mistyped load.
 pub data Outcome { mean: Strength, verdict: Verdict, is_scattered: Bool }
 
 const scatter_limit_percent = 15
+
+// This is none until all of the test's cubes are crushed.
+pub fn of_test(saved: Pour, index: Int) -> Outcome? {
+  claim if result?.verdict == Verdict.reached { not has_late_cube(saved, index) }
+  claim if result?.verdict == Verdict.reached_late { has_late_cube(saved, index) }
+
+  test = saved.tests[index]
+  if test.crushed < test.cubes { return none }
+
+  crushings = saved.cubes.filter_map(cube => {
+    if cube is :crushed(it) and it.test == index { some(it) } else { none }
+  })
+
+  last_allowed_age = test.age + test.age / 10
+  is_late = not test.is_early() and crushings.any(it => it.age > last_allowed_age)
+  outcome(crushings.map(it => units.strength(it.load, saved.cube_size)), test.target, is_late)
+}
 
 // It's a required test, and one of its cubes was overdue by more than a tenth of the test's age.
 pub spec fn has_late_cube(saved: Pour, index: Int) -> Bool {
@@ -17,17 +39,20 @@ pub spec fn has_late_cube(saved: Pour, index: Int) -> Bool {
   }
 }
 
-pub fn outcome(strengths: [Strength], target: Target?) -> Outcome {
+fn outcome(strengths: [Strength], target: Target?, is_late: Bool = false) -> Outcome {
   require not strengths.is_empty()
 
   // Forms come off on this answer, so rounding mustn't turn a miss into a pass.
-  claim (result.verdict is :reached)
-    == (target is some(wanted) and strengths.sum(it => it.units) >= wanted.units * strengths.size)
+  spec meets_target =
+    target is some(wanted) and strengths.sum(it => it.units) >= wanted.units * strengths.size
+  claim (result.verdict is :reached) == (meets_target and not is_late)
+  claim (result.verdict is :reached_late) == (meets_target and is_late)
 
   mean = Strength.units(strengths.sum(it => it.units).floor_div(strengths.size))
   spread = (strengths.max() else never) - (strengths.min() else never)
   verdict: Verdict = match target {
-    some(wanted) => if mean >= wanted { :reached } else { :below }
+    some(wanted) if mean < wanted => :below
+    some(_) => if is_late { :reached_late } else { :reached }
     none => :no_target
   }
 

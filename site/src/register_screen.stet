@@ -87,9 +87,9 @@ view LatestStrength(line: Line) {
 }
 
 table tone(standing: Standing) -> Literal {
-  :below_target or :short => "danger"
-  :cut_short              => "warning"
-  :testing                => "primary"
-  :complete               => "success"
-  :void                   => "muted"
+  :below_target or :short     => "danger"
+  :reached_late or :cut_short => "warning"
+  :testing                    => "primary"
+  :complete                   => "success"
+  :void                       => "muted"
 }

@@ -2,6 +2,7 @@
 import locale
 import ../../share/words
 import ../../src/shown { PourSummary, ShownTest }
+import ../../src/verdict { Verdict }
 
 pub fn name_of(test: ShownTest) -> Text { words.test_name(test.age, test.request is not none) }
 
@@ -32,13 +33,16 @@ pub view StatusBadge(pour: PourSummary, test: ShownTest) {
     :upcoming => <span class="badge">"In {words.days(test.age - pour.age)}"</span>
     :due => <span class="badge primary">"Due today"</span>
     :overdue => <span class="badge danger">"{words.days(pour.age - test.age)} overdue"</span>
-    :finished(outcome) => match outcome.verdict {
-      :no_target => <span class="badge">"Done"</span>
-      :reached => <span class="badge success">"Target reached"</span>
-      :below => <span class="badge danger">"Below target"</span>
-    }
+    :finished(outcome) => <span class="badge {tone(outcome.verdict)}">{outcome.verdict.title}</span>
     :canceled => <span class="badge">"Canceled"</span>
   }
+}
+
+table tone(verdict: Verdict) -> Literal {
+  :no_target    => ""
+  :reached      => "success"
+  :reached_late => "warning"
+  :below        => "danger"
 }
 
 // Goes beside a strength, which would otherwise be taken for that at the test's own age.
