@@ -8,7 +8,7 @@ The brief leaves these open. Each has the answer that the app gives today.
 - **A cube is lost after an early test was granted. Who goes without?** The early test. Early tests are withdrawn, newest first, until the required ones are covered again. That includes one that's begun, and a small new one that would have fitted once a larger old one had gone. The write-off's warning doesn't say which or how many, and doesn't stop for a test that's granted just as it's sent.
 - **Does changing a mix change the pours that are already in the tank?** No. Their cubes were cast for the old tests. The chief changes such a pour on its own page.
 - **May a result be changed at all?** Yes, by the lab and with a reason, since loads get mistyped. The old value stays in the pour's history. Correcting a load or the cube size can change a finished test's verdict, and a technician needs nobody's approval for it.
-- **What if a load is saved under the wrong cube, test or day?** It stays there, since a crushed cube never goes back. The lab can only correct the load, and say why. Nor can a pour's day of casting or mix be mended once it has a result.
+- **What if a load is saved under the wrong cube or test?** It stays there, since a crushed cube never goes back. The lab can only correct the load or the day, and say why. Nor can a pour's day of casting or mix be mended once it has a result.
 - **May an engineer who has been made a technician cancel the tests that they asked for?** No, since the table below gives technicians no cancellations. The tests stay booked, and the chief can cancel them.
 - **Does renaming someone change their past work?** Yes. Results and histories show each person's present name, and nothing records the renaming, or a change of role, mix or time zone.
 - **How many early tests may an engineer ask for?** Any number, and they may take every spare. A canceled test stays in its pour for good, so thousands of them slow that pour down.
@@ -17,11 +17,11 @@ The brief leaves these open. Each has the answer that the app gives today.
 ## Rules that always hold
 1. An early test only gets cubes that the remaining required tests don't need, even when two engineers ask at once.
 2. While an early test is waiting, the tank has enough cubes for it and for every required test of that pour.
-3. Each cube is crushed once. It never goes back in the tank, or moves to another test.
-4. An engineer never enters or changes a result, or takes a cube out of the tank.
+3. Each cube is crushed once. It never goes back in the tank, or moves to another test, and a canceled test gains no result.
+4. An engineer never enters a result, changes its load or its day, or takes a cube out of the tank.
 5. Only the lab chief decides which tests are required, at what ages and on how many cubes.
 6. An early test is asked for by an engineer in their own name, and no other engineer can cancel it.
-7. No test is crushed before its day, or on more cubes than it takes.
+7. No result is dated before its test's day or after today, and no test is crushed on more cubes than it takes.
 8. No pour is ever deleted. Every change to one is in its history, which is never edited.
 9. A finished test is never canceled, and a canceled one never comes back.
 10. Only a loss leaves the required tests short. It withdraws early tests newest first, and stops as soon as the rest are covered.
@@ -49,6 +49,7 @@ Someone who isn't signed in sees nothing, and nobody joins without an invitation
 - An early test is granted or refused at once, and whole. Its day is today or later, after the day of casting, and before the pour's last required test.
 - An overdue test keeps its cubes until it's crushed or canceled. Its results show the age at which they were really crushed.
 - A result may be dated back as far as its test's day, for a load that was noted on paper.
+- The lab can correct a result's day, with a reason, to any other from its test's day to today. The result is then in their name and marked as corrected, and the history gives both days. They're stopped if someone else has just changed that day, but not by a change to the load.
 - A result's form offers the first cube in the tank, and holds to its cube once the technician has begun, even through a reload. It takes no typing while it's being saved, and keeps the day of crushing for the next cube.
 - Strength is the failure load over the cube's face, rounded to 0.1 MPa. A test's mean is that of those strengths, rounded down, so that rounding it never reaches a target.
 - The lab can correct a pour's cube size, with a reason. That works out all of its strengths again.

@@ -10,9 +10,9 @@ Open http://127.0.0.1:8081 and sign in with those, as the lab chief. Set the sit
 **For every mutation,** including any that's added later, `stet prove` shows these. The server also checks them before it saves a change.
 - While an early test is waiting, the tank has enough cubes for it and for all of that pour's required tests, going by the results that each test really has. Changes are saved one at a time, so that covers two engineers asking at once.
 - A new pour has the tests of the mix that it names, and enough cubes for them. Only a write-off can leave its required tests short, and by no more than the cubes that it takes.
-- A crushed cube stays crushed, for the same test and at the same age. No test has more results than it takes cubes, and no result is dated before its test's day or after today.
-- An engineer never enters or changes a result, touches a cube, or registers or describes a pour. A load is in the name of whoever entered or last corrected it, and a result that has changed is marked as corrected.
-- A finished test is never canceled, and a canceled one never comes back. No test's day, cubes or target ever changes. A verdict can still change, if the lab corrects a load or the cube size.
+- A crushed cube stays crushed, for the same test. No test has more results than it takes cubes, and a canceled one gains none. No result is dated before its test's day, or after the day on which that date is saved.
+- An engineer never enters or changes a result, touches a cube, or registers or describes a pour. A result is in the name of whoever entered it or last corrected its load or its day, and a result that has changed is marked as corrected.
+- A finished test is never canceled, and a canceled one never comes back. No test's day, cubes or target ever changes. A verdict can still change, if the lab corrects a load, a day or the cube size.
 - Only an engineer asks for an early test, in their own name, and they change nobody else's. A technician only cancels one by a write-off that leaves too few cubes for it, once the required tests and all the older early ones are counted.
 - Only the chief changes a mix, the time zone or someone's name, adds or cancels a required test, or voids a pour. A void pour stays void, and has no results, no cubes in the tank and no tests in force.
 - No pour is deleted. Each change to one adds a line to its history, with who made it and when, and no line is ever edited. It's the account that's recorded, and the chief can change the name on that.
@@ -20,7 +20,8 @@ Open http://127.0.0.1:8081 and sign in with those, as the lab chief. Set the sit
 **Of the requests below,** it also shows when each is accepted, and what it saves. None of these changes another pour.
 - An early test is granted exactly when an engineer asks, its day is allowed and the pour has the spares. The chief's extra required test is likewise added exactly when its day hasn't passed and there are the spares. Each is saved as it was asked for.
 - A cancellation is accepted exactly when it comes from the chief or the test's own engineer, and the test is still waiting for the cubes that they saw. It changes only that test.
-- The lab's load is accepted exactly when its cube is in the tank, and its test is still waiting and was due by the day of crushing, which isn't in the future. A correction is accepted exactly when the cube has the load that they saw, and the new one differs. Each saves that load on that cube, and leaves every other result as it was. Of correcting the cube size, it only shows that no load changes.
+- The lab's load is accepted exactly when its cube is in the tank, and its test is still waiting and was due by the day of crushing, which isn't in the future. A load's correction is accepted exactly when the cube has the load that they saw, and the new one differs. Each saves that load on that cube, and leaves every other result as it was. Of correcting the cube size, it only shows that no load changes.
+- The lab's correction of a day is accepted exactly when the result has the day that they saw, and the new one differs and is from its test's day to today. It changes only that result's day, its name and its mark.
 - The lab's write-off is accepted exactly when it names cubes that are in the tank, each once. It withdraws just those waiting early tests that no longer fit after the required tests and the older early ones.
 - The lab's new pour is accepted exactly when its mix exists, it has enough cubes, and it was cast today or up to 365 days ago. It's saved with that mix's tests, and that day, size and number of cubes.
 - The chief's voiding is accepted exactly when the pour isn't void, has no result, and is still described as they saw it.

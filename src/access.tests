@@ -11,7 +11,7 @@ import ./main { play }
 import ./mixes { deck_mix }
 import ./people { id_of, invited }
 import ./pours { new_pour }
-import ./results { correction, crush }
+import ./results { correction, crush, day_correction }
 import ./schedule { ask, cancel_test }
 import ./reset
 
@@ -41,7 +41,7 @@ test "only the chief can tell what someone's email address is" with scenarios {
   two_worlds.run(play, worlds => {
     (chief, (bo, _), (tom, _)) = (signed_in("chief"), invited("bo"), invited("tom", :technician))
     mix_id = chief.send(Server.mixes.add(deck_mix()))
-    number = chief.send(Server.pours.register(new_pour(mix_id, "Pier 4", age: 7, cubes: 9)))
+    number = chief.send(Server.pours.register(new_pour(mix_id, "Pier 4", age: 8, cubes: 9)))
     _ = worlds.secretly_either(
       owner: chief,
       outsiders: [copy bo, copy tom, anonymous()],
@@ -58,6 +58,7 @@ test "only the chief can tell what someone's email address is" with scenarios {
       _ = outsider.post_call(Server.losses.write_off(number, [9], "Dropped"))
       _ = outsider.post_call(Server.losses.put_back(number, 9))
       _ = outsider.post_call(correction(number, cube: 1, from: 800, to: 810))
+      _ = outsider.post_call(day_correction(number, cube: 1, from: 0, to: -1))
     }
   })
 }
@@ -96,7 +97,7 @@ fn set_up_users(name: Str) -> Customer {
   (leaver, leaver_id) = invited("left-{name}", :chief)
   chief.send(Server.people.set_disabled(leaver_id, true))
   mix_id = chief.send(Server.mixes.add(deck_mix("Mix {name}")))
-  number = chief.send(Server.pours.register(new_pour(mix_id, "Pier {name}", age: 7, cubes: 9)))
+  number = chief.send(Server.pours.register(new_pour(mix_id, "Pier {name}", age: 8, cubes: 9)))
   for _ in 0..2 { engineer.send(ask(number, cubes: 1)) }
   engineer.send(cancel_test(number, index: 2, to_crush: 1))
   technician.send(crush(number, index: 0, cube: 1, load: 800))
@@ -109,6 +110,10 @@ fn set_up_users(name: Str) -> Customer {
     technician.send(correction(number, cube: 1, from: from, to: to))
   }
 
+  for (from, to) in [(0, -1), (-1, 0)] {
+    technician.send(day_correction(number, cube: 1, from: from, to: to))
+  }
+
   for (from, to) in [("Mix {name}", "Other {name}"), ("Other {name}", "Mix {name}")] {
     _ = chief.send(Server.mixes.update(mix_id, Edit.of(deck_mix(from), deck_mix(to))))
   }
@@ -118,6 +123,9 @@ fn set_up_users(name: Str) -> Customer {
   }
 
   for zone in ["Europe/Paris", "Europe/London"] { chief.send(Server.calendar.set_time_zone(zone)) }
+  duplicate = chief.send(Server.pours.register(new_pour(mix_id, "Pier {name}", age: 8, cubes: 9)))
+  description = chief.send(Server.pours.one(duplicate)).description
+  chief.send(Server.pours.void(duplicate, Seen.of(description), "Registered twice"))
   spare_mix = chief.send(Server.mixes.add(deck_mix("Spare {name}")))
   chief.send(Server.mixes.remove(Seen.of(chief.send(Server.mixes.one(spare_mix)))))
   for guest in ["wrong-{name}", "slow-{name}"] {

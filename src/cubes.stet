@@ -18,16 +18,20 @@ pub fn crush(edit changed: Pour, number: Int, crushing: Crushing, age_today: Int
   test = changed.test_at(crushing.test)
   booking.check_waiting(test)
   if age_today < test.age { fail calls.invalid("That test isn't due yet.") }
-  if crushing.age < test.age {
-    fail calls.invalid("The test wasn't due by then.", field: "day")
-  }
-
-  if crushing.age > age_today {
-    fail calls.invalid("That day hasn't come yet.", field: "day")
-  }
+  check_day(test, crushing.age, age_today)
 
   changed.cubes[number - 1] = :crushed(crushing)
   changed.tests[crushing.test].crushed += 1
+}
+
+fn check_day(test: Test, age: Int, age_today: Int) {
+  if age < test.age {
+    fail calls.invalid("The test wasn't due by then.", field: "day")
+  }
+
+  if age > age_today {
+    fail calls.invalid("That day hasn't come yet.", field: "day")
+  }
 }
 
 // The cube is in the tank, and the test is waiting for it and was due by a day that has come.
@@ -70,6 +74,45 @@ pub spec fn corrects_load(was: Pour, now: Pour, number: Int, load: Load, user_id
     and now.cubes == was.cubes.with_item_at(number - 1, :crushed(Crushing {
       ..first,
       load,
+      entered_by: user_id,
+      is_corrected: true,
+    }))
+    and now == Pour { ..was, cubes: now.cubes }
+}
+
+// `age` is the pour's on the day that the cube was really crushed.
+pub fn correct_day(edit changed: Pour, number: Int, age: Int, age_today: Int, user_id: Str) {
+  spec was = old changed
+  claim succeeds == may_correct_day(was, number, age, age_today)
+  claim if succeeds { corrects_day(was, changed, number, age, user_id) }
+  claim if succeeds and pour_rules.is_sound(was) { pour_rules.does_no_harm(was, changed) }
+
+  first = crushing_of(changed, number)
+  if age == first.age {
+    fail calls.invalid("That's the day that it has now.", field: "day")
+  }
+
+  check_day(changed.test_at(first.test), age, age_today)
+
+  changed.cubes[number - 1] =
+    :crushed(Crushing { ..first, age, entered_by: user_id, is_corrected: true })
+}
+
+// The cube has a result of another day, and the new one is from its test's day to today.
+pub spec fn may_correct_day(was: Pour, number: Int, age: Int, age_today: Int) -> Bool {
+  was.cubes.get(number - 1) is some(:crushed(first))
+    and age != first.age
+    and was.tests.get(first.test) is some(test)
+    and test.age <= age <= age_today
+}
+
+// That cube has the new age, in that user's name and marked as corrected, and nothing else has
+// changed.
+pub spec fn corrects_day(was: Pour, now: Pour, number: Int, age: Int, user_id: Str) -> Bool {
+  was.cubes.get(number - 1) is some(:crushed(first))
+    and now.cubes == was.cubes.with_item_at(number - 1, :crushed(Crushing {
+      ..first,
+      age,
       entered_by: user_id,
       is_corrected: true,
     }))

@@ -16,7 +16,7 @@ import ./mixes { MixForm }
 import ./people { invited }
 import ./pours { new_pour }
 import ./register { Line }
-import ./results
+import ./results { day_correction }
 import ./schedule { ask }
 import ./shown { Counts, ShownPour, ShownTest }
 
@@ -48,6 +48,7 @@ type Step =
   | crush(test: Pick, cube: Pick, Reading, days_back: Small)
   | crush_next(Reading)
   | correct(result: Pick, Reading)
+  | redate(result: Pick, days_back: Small)
   | resize
   | lose(cube: Pick, more_cubes: Small)
   | put_back(cube: Pick)
@@ -166,6 +167,12 @@ fn Model.apply(edit self, person: Person, step: Step) -> Bool {
       if first.reading == reading { return false }
       @cubes[at] = :crushed(Result { ..first, reading, by: person, is_corrected: true })
     }
+    :redate(pick, days_back) => {
+      (at, age) = (@pick_result(pick), @age - days_back)
+      :crushed(first) = @cubes[at] else return false
+      if age == first.age or age < @tests[first.test].age { return false }
+      @cubes[at] = :crushed(Result { ..first, age, by: person, is_corrected: true })
+    }
     :resize => {
       @side_mm = 250 - @side_mm
       for edit cube in @cubes {
@@ -217,6 +224,11 @@ fn request(model: Model, step: Step) -> ExportCall<()> {
       at = model.pick_result(pick)
       seen = if model.cubes[at] is :crushed(first) { first.reading } else { Reading.weak }
       Server.results.correct(1, at + 1, Seen.of(load_of(seen)), load_of(reading), "Mistyped")
+    }
+    :redate(pick, days_back) => {
+      at = model.pick_result(pick)
+      seen = if model.cubes[at] is :crushed(first) { first.age - 1 } else { today }
+      day_correction(1, at + 1, from: seen, to: today - days_back)
     }
     :resize =>
       Server.results.correct_size(1, if model.side_mm == 150 { :small } else { :large }, "Measured")
@@ -363,7 +375,7 @@ test "every kind of step is saved, in a pour's whole life" {
     :correct(1, :strong), :require(1), :crush_next(:weak), :next_day, :next_day, :restart,
     :crush(0, 3, :fair, 1), :correct(0, :weak), :resize, :lose(9, 1), :put_back(9), :ask(1, 0),
     :cancel(5), :crush_next(:fair), :crush_next(:strong), :next_day, :next_day, :lose(6, 1),
-    :crush_next(:weak), :crush_next(:weak), :cancel(1),
+    :crush_next(:weak), :crush_next(:weak), :cancel(1), :redate(0, 1),
   ]
 
   requests = steps.count(step => step is not :next_day | :restart)
@@ -389,10 +401,10 @@ test "the server agrees with the model when a required and an early test pass la
   steps: List<Step> = [
     :next_day, :next_day, :next_day, :crush_next(:strong), :crush_next(:strong),
     :crush_next(:strong), :crush_next(:strong), :crush_next(:strong), :lose(7, 2), :put_back(7),
-    :correct(2, :weak), :correct(3, :weak),
+    :redate(3, 2), :redate(4, 2), :redate(4, 0), :correct(2, :weak), :correct(3, :weak),
   ]
 
   play(() => {
-    expect play_turns(opening + steps.map(step => Turn { step, first: :tom })) == opening.size + 9
+    expect play_turns(opening + steps.map(step => Turn { step, first: :tom })) == opening.size + 12
   })
 }

@@ -81,7 +81,7 @@ pub fn crushes_once(was: Pour, now: Pour) -> Bool {
 
 fn stays_crushed(was: Cube, now: Cube) -> Bool {
   :crushed(first) = was else return true
-  now is :crushed(second) and second.test == first.test and second.age == first.age
+  now is :crushed(second) and second.test == first.test
 }
 
 // A result is a cube's load, and what turns that into a strength at an age.
@@ -89,11 +89,13 @@ pub fn leaves_results_alone(was: Pour, now: Pour) -> Bool {
   now.cubes == was.cubes and now.cube_size == was.cube_size and now.cast_on == was.cast_on
 }
 
-// A load that's new or changed is in this user's name. A result that has changed says so for good.
+// A result whose load or day is new or changed is in this user's name. One that has changed says so
+// for good.
 pub fn owns_up_to_results(user_id: Str, was: Pour, now: Pour) -> Bool {
   every i in 0..min(was.cubes.size, now.cubes.size) {
     match (was.cubes[i], now.cubes[i]) {
-      (:crushed(first), :crushed(second)) => if second.load == first.load {
+      (:crushed(first), :crushed(second)) => if (second.load, second.age)
+          == (first.load, first.age) {
         second.entered_by == first.entered_by
           and second.is_corrected == (first.is_corrected or now.cube_size != was.cube_size)
       } else {
@@ -105,13 +107,15 @@ pub fn owns_up_to_results(user_id: Str, was: Pour, now: Pour) -> Bool {
   }
 }
 
-// Whether each new result is dated no later than today. Otherwise a cube could be crushed too soon,
-// and be put down to its test's day.
+// Whether each day of crushing that's new or changed is no later than today. Otherwise a cube could
+// be crushed too soon, and be put down to its test's day.
 pub fn crushes_by(today: time.Date, was: Pour, now: Pour) -> Bool {
   every i in 0..min(was.cubes.size, now.cubes.size) {
     match (was.cubes[i], now.cubes[i]) {
       (:curing | :written_off(_), :crushed(added)) =>
         added.age <= time.days_between(was.cast_on, today)
+      (:crushed(first), :crushed(second)) =>
+        second.age == first.age or second.age <= time.days_between(was.cast_on, today)
       else => true
     }
   }

@@ -1,4 +1,4 @@
-// Entering the load at which a cube failed, and correcting it.
+// Entering the load at which a cube failed, and correcting that or its day.
 import calls { Seen }
 import time
 import server/backend { Tx }
@@ -85,6 +85,40 @@ export mutation correct(
     changed,
     "Corrected cube {cube} from {old_load} to {load} kN: {reason}",
   )
+}
+
+// `seen` is the day that the person is correcting.
+export mutation correct_day(
+  edit db: State,
+  edit tx: Tx,
+  number: Int,
+  cube: Int,
+  seen: Seen<time.Date>,
+  day: time.Date,
+  reason: Phrase,
+) {
+  spec site_day = calendar.today(old db, old tx.now)
+  claim succeeds
+    == (tx.role > Role.engineer.rank()
+      and (old db).pours.row(number) is some(was)
+      and was.cubes.get(cube - 1) is some(:crushed(first))
+      and seen.value == was.day_at(first.age)
+      and cubes.may_correct_day(was, cube, was.age_on(day), was.age_on(site_day)))
+
+  claim if succeeds {
+    db.changes_only_pour(old db, number)
+      and (old db).pours.row(number) is some(was)
+      and db.pours.row(number) is some(now)
+      and cubes.corrects_day(was, now, cube, was.age_on(day), tx.user_id)
+  }
+
+  var changed = access.pour_to_change(db, tx.role, :enter_results, number)
+  old_day = changed.day_at(cubes.crushing_of(changed, cube).age)
+  seen.check_unchanged(old_day, message: "Someone else has just corrected this result's day.")
+  (age, age_today) = (changed.age_on(day), changed.age_on(calendar.today(db, tx.now)))
+  cubes.correct_day(edit changed, cube, age, age_today, tx.user_id)
+  text = "Corrected cube {cube}'s day of crushing from {old_day} to {day}: {reason}"
+  db.save_pour(edit tx, number, changed, text)
 }
 
 // A wrong size tends to be noticed at the first result, when it's too late to void the pour.

@@ -5,7 +5,7 @@ import server/scenarios
 import ./calendar { day }
 import ./main { play }
 import ./people { invited }
-import ./pours { crew }
+import ./pours { crew, crew_for_28_days }
 import ./schedule { ask, cancel_test }
 
 with scenarios
@@ -153,6 +153,54 @@ test "of two corrections to one load at once, one is saved, and a third to anoth
       expect replies[winner].status() == 200 and replies[2].status() == 200
       expect replies[1 - winner].contains("Someone else has just corrected this result.")
       expect site.read().tests[0].results.map(result => result.load) == [load, 930]
+    })
+  })
+}
+
+// `from` and `to` count days from the start of the scene.
+pub fn day_correction(number: Int, cube: Int, from: Int, to: Int) -> ExportCall<()> {
+  Server.results.correct_day(number, cube, Seen.of(day(from)), day(to), "Noted on paper")
+}
+
+test "a day is only corrected by the lab, to another from its test's day to today" {
+  play(() => {
+    site = crew_for_28_days()
+    site.crush_at(site.cast(age: 31), 0, 1130, [28, 28, 31])
+    for (to, refusal) in [
+      (-4, "The test wasn't due by then."),
+      (1, "That day hasn't come yet."),
+      (0, "That's the day that it has now."),
+    ] {
+      expect site.tom.send(day_correction(1, 3, from: 0, to: to)) fails e and e.message == refusal
+    }
+
+    for to in -4..=1 {
+      expect site.ann.send(day_correction(1, 3, from: 0, to: to)) fails e and e.kind is :forbidden
+    }
+
+    expect site.tom.send(day_correction(1, 4, from: 0, to: -3)) fails e
+      and e.message == "Cube 4 has no result."
+    site.chief.send(day_correction(1, 3, from: 0, to: -3))
+    expect site.read().tests[0].results.map(it => (it.age, copy it.entered_by, it.is_corrected))
+      == [(28, "Tom", false), (28, "Tom", false), (28, "Lab chief", true)]
+  })
+}
+
+test "of two corrections to one day at once, one is saved, and so is one to that cube's load" {
+  play(() => {
+    simulate(only: [], () => {
+      site = crew()
+      site.tom.send(crush(site.cast(age: 9), 0, 1, 900))
+      replies = tasks.map_index(3, i => match i {
+        0 => site.tom.post_call(day_correction(1, 1, from: 0, to: -2))
+        1 => site.chief.post_call(day_correction(1, 1, from: 0, to: -1))
+        else => site.tom.post_call(correction(1, 1, 900, 930))
+      })
+
+      winner = if replies[0].status() == 200 { 0 } else { 1 }
+      expect replies[winner].status() == 200 and replies[2].status() == 200
+      expect replies[1 - winner].contains("Someone else has just corrected this result's day.")
+      expect site.read().tests[0].results.map(it => (it.age, it.load)) == [(7 + winner, 930)]
     })
   })
 }

@@ -105,12 +105,8 @@ test "only someone who is signed in changes a pour" {
 }
 
 test "each cube is crushed once" {
-  again: Cube = each(
-    Cube.curing,
-    Cube.written_off("Lost"),
-    Cube.crushed(Crushing { ..first_result, test: 1 }),
-    Cube.crushed(Crushing { ..first_result, age: 8 }),
-  )
+  again: Cube =
+    each(Cube.curing, Cube.written_off("Lost"), Cube.crushed(Crushing { ..first_result, test: 1 }))
 
   expect rule_against(:chief, it => { it.cubes[0] = again }) == "each cube is crushed once"
   expect rule_against(:chief, it => it.cubes.push(:curing)) == "each cube is crushed once"
@@ -135,6 +131,9 @@ test "a result says who entered it, and if it was corrected" {
     Crushing { ..first_result, load: 900, entered_by: "chief" },
     Crushing { ..first_result, load: 900, is_corrected: true },
     Crushing { ..first_result, entered_by: "chief" },
+    Crushing { ..first_result, age: 8 },
+    Crushing { ..first_result, age: 8, entered_by: "chief" },
+    Crushing { ..first_result, age: 8, is_corrected: true },
   )
 
   expect rule_against(:chief, it => { it.cubes[0] = :crushed(unfair) }) == rule
@@ -154,6 +153,19 @@ test "no result is dated in the future, by the site's calendar" {
   })
 
   expect if days_ahead == 0 { broken is none } else { broken == "no result is dated in the future" }
+}
+
+test "a result's day is only changed by the lab, to one from its test's day to today" {
+  (role, age, rule) = each<(Role, Int, Text?)>(
+    (:technician, 8, none),
+    (:chief, 10, none),
+    (:engineer, 8, "only the lab handles cubes and results"),
+    (:chief, 11, "no result is dated in the future"),
+    (:chief, 6, "each result is for a test that was due, and counts toward it"),
+  )
+
+  corrected = Crushing { ..first_result, age, entered_by: role.name, is_corrected: true }
+  expect rule_against(role, it => { it.cubes[0] = :crushed(corrected) }) == rule
 }
 
 test "a test's terms never change" {
