@@ -53,7 +53,8 @@ main > .alert { max-width: none }
 .results .reached_late { background: var(--warning-soft); color: var(--warning) }
 .results .below { background: var(--destructive-soft); color: var(--destructive) }
 .results .waiting { place-content: center; background: none; border: 1px dashed var(--input) }
-.results .correct { position: absolute; inset-block-start: 0; inset-inline-end: 0; color: var(--muted-foreground) }
+.results .correct { position: absolute; inset-block-start: 0; inset-inline-end: 0; display: flex }
+.results .correct button { color: var(--muted-foreground) }
 .results .correct svg { width: .85rem; height: .85rem }
 .crush { display: flex; flex-flow: row wrap; align-items: start; gap: .5rem .75rem }
 .crush select { min-width: 4.5rem }

@@ -1,7 +1,8 @@
 import calls { ExportCall }
 import tasks
-import test_tabs { css }
+import test_tabs { BrowserTab, css }
 import server/scenarios
+import server/scenarios { wait }
 import ./calendar { day }
 import ./main { play }
 import ./people { invited }
@@ -183,6 +184,49 @@ test "a day is only corrected by the lab, to another from its test's day to toda
     site.chief.send(day_correction(1, 3, from: 0, to: -3))
     expect site.read().tests[0].results.map(it => (it.age, copy it.entered_by, it.is_corrected))
       == [(28, "Tom", false), (28, "Tom", false), (28, "Lab chief", true)]
+  })
+}
+
+fn begin_correcting_day(tab: BrowserTab, to: Int) {
+  tab.click("Correct the day of cube 3 of P-001")
+  tab.type("Crushed on", "{day(to)}")
+  tab.type("Reason", "Noted on paper")
+}
+
+test "correcting a day wins back a pass, and stops someone who was correcting it too"
+    with test_tabs {
+  play(() => {
+    site = crew_for_28_days()
+    site.crush_at(site.cast(age: 31), 0, 1130, [28, 28, 31])
+    (tab, chiefs) = (site.tom.open_tab("/today"), site.chief.open_tab(each("/today", "/pours/1")))
+    begin_correcting_day(chiefs, to: -1)
+    begin_correcting_day(tab, to: -4)
+    tab.click("Correct it")
+    expect tab.texts(css(".field-error")) == ["The test wasn't due by then."]
+    tab.type("Crushed on", "{day(-3)}")
+    tab.click("Correct it")
+    expect tab.is_visible("Nothing to crush today") and tab.count(css("dialog")) == 0
+
+    expect site.badges(1) == ["Target reached"] and site.standings() == ["Complete"]
+    expect site.ann.get("/results.csv").body
+      .replace("\"", "")
+      .lines()[3]
+      .contains(",2027-02-26,28,1130.0,50.2,Tom,yes")
+    theirs = site.ann.open_tab("/pours/1")
+    expect theirs.texts(css(".results li"))[2] == "Cube 3 50.2 MPa 1130.0 kN · Tom Corrected"
+    expect theirs.texts(css(".history p"))[0]
+      == "Corrected cube 3's day of crushing from 2027-03-01 to 2027-02-26: Noted on paper"
+    expect not theirs.is_visible("Correct the day of cube 3 of P-001")
+
+    wait(15s)
+    chiefs.click("Correct it")
+    expect site.read().tests[0].results[2].age == 28
+    expect chiefs.has_text(css("dialog"), "It's dated Feb 26, 2027 now")
+    expect chiefs.has_text(css("dialog [role=alert]"), "this has changed since you opened it")
+
+    // The chief has now been told, and may still go ahead.
+    chiefs.click("Correct it")
+    expect site.read().tests[0].results[2].age == 30
   })
 }
 

@@ -16,6 +16,7 @@ pub data ShownResult {
   load: Load,
   strength: Strength,
   age: Int,
+  day: time.Date,
   entered_by: Text,
   is_corrected: Bool,
 }
@@ -166,6 +167,7 @@ fn results_of(db: State, saved: Pour, index: Int) -> List<ShownResult> {
       load: crushing.load,
       strength: units.strength(crushing.load, saved.cube_size),
       age: crushing.age,
+      day: saved.day_at(crushing.age),
       entered_by: account.name_of(db, crushing.entered_by),
       is_corrected: crushing.is_corrected,
     })

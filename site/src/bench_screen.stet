@@ -5,6 +5,7 @@ import ../../share/words
 import ../../src/account
 import ../../src/agenda { Day }
 import ../../src/mixes
+import ./correction_form { DayDialog, Redating }
 import ./shell { Shell }
 import ./test_card { TestCard }
 
@@ -12,6 +13,7 @@ view BenchScreen() at "/today" in Shell {
   live me = await Server.account.me()
   live listed_mixes = await Server.mixes.list()
   live bench = await Server.agenda.bench()
+  var redating: Redating? = none
 
   <title>"To crush today"</title>
   <header>
@@ -37,7 +39,7 @@ view BenchScreen() at "/today" in Shell {
         </div>
       }
       for item in @bench.today key (item.pour.number, item.test.index) {
-        <TestCard pour={item.pour} test={item.test} jobs={@me.jobs} names_pour/>
+        <TestCard pour={item.pour} test={item.test} jobs={@me.jobs} names_pour on.redate={@redating = value}/>
       }
     </div>
     <section class="stack">
@@ -47,6 +49,7 @@ view BenchScreen() at "/today" in Shell {
       </ul>
     </section>
   </div>
+  if @redating is some(begun) { <DayDialog redating={begun} on.close={@redating = none}/> }
 }
 
 view Totals(today: List<agenda.Item>) {

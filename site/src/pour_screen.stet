@@ -5,6 +5,7 @@ import ../../src/account
 import ../../src/calendar
 import ../../src/pours { HistoryLine }
 import ../../src/shown { Counts, ShownPour }
+import ./correction_form { DayDialog, Redating }
 import ./cube_grid { CubeGrid }
 import ./early_test_form { AskButton }
 import ./pour_menu { PourMenu }
@@ -18,6 +19,7 @@ view PourScreen(number: Int) at "/pours/{number}" in Shell {
   live site_day = await Server.calendar.current()
   live pour = await Server.pours.one(number)
   live history = await Server.pours.history(number)
+  var redating: Redating? = none
 
   <title>"{words.pour_mark(number)} {@pour.description.element}"</title>
   <header>
@@ -43,7 +45,7 @@ view PourScreen(number: Int) at "/pours/{number}" in Shell {
         if @me.jobs.has(:set_tests) { <RequireButton pour={@pour}/> }
       </div>
       for test in @pour.tests {
-        <TestCard pour={@pour.summary} test={test} jobs={@me.jobs}/>
+        <TestCard pour={@pour.summary} test={test} jobs={@me.jobs} on.redate={@redating = value}/>
       }
     </section>
     <div class="stack side">
@@ -54,6 +56,7 @@ view PourScreen(number: Int) at "/pours/{number}" in Shell {
       <History lines={@history} time_zone={@site_day.time_zone else "UTC"}/>
     </div>
   </div>
+  if @redating is some(begun) { <DayDialog redating={begun} on.close={@redating = none}/> }
 }
 
 view Heading(pour: ShownPour) {

@@ -3,12 +3,12 @@ import ../../share/words
 import ../../src/access { Job }
 import ../../src/shown { PourSummary, ShownResult, ShownTest }
 import ./cancel_form { CancelButton }
-import ./correction_form { CorrectButton }
+import ./correction_form { CorrectButtons, Redating }
 import ./crush_form { CrushForm }
 import ./test_parts { Lateness, PourLink, Reasons, StatusBadge, Terms }
 
 // `names_pour` is for a list that has the tests of several pours.
-pub view TestCard(pour: PourSummary, test: ShownTest, jobs: List<Job>, names_pour: Bool = false) {
+pub view TestCard(pour: PourSummary, test: ShownTest, jobs: List<Job>, on.redate: Redating, names_pour: Bool = false) {
   <article
     class="card stack test"
     class.early={test.request is not none}
@@ -29,7 +29,7 @@ pub view TestCard(pour: PourSummary, test: ShownTest, jobs: List<Job>, names_pou
     </div>
     <Reasons test={test}/>
     if not test.results.is_empty() {
-      <Results number={pour.number} test={test} may_correct={jobs.has(:enter_results)}/>
+      <Results number={pour.number} test={test} may_correct={jobs.has(:enter_results)} on.redate={on.redate(value)}/>
     }
     if test.status is :due | :overdue {
       if pour.curing.is_empty() {
@@ -46,12 +46,12 @@ pub view TestCard(pour: PourSummary, test: ShownTest, jobs: List<Job>, names_pou
   </article>
 }
 
-view Results(number: Int, test: ShownTest, may_correct: Bool) {
+view Results(number: Int, test: ShownTest, may_correct: Bool, on.redate: Redating) {
   <ul class="results">
     for result in test.results {
       <li>
         <Reading test={test} result={result}/>
-        if may_correct { <CorrectButton number={number} result={result}/> }
+        if may_correct { <CorrectButtons number={number} result={result} on.redate={on.redate(value)}/> }
       </li>
     }
     if test.status is :finished(outcome) {
