@@ -1,10 +1,12 @@
 import tasks
-import test_tabs { css }
+import test_tabs { BrowserTab, css }
 import server/scenarios
+import server/scenarios { becomes_true }
 import ./main { play }
-import ./pours { crew, figures }
+import ./people { invited }
+import ./pours { crew, crew_for_28_days, figures }
 import ./results { crush }
-import ./schedule { ask }
+import ./schedule { ask, cancel_test }
 import ./shown
 
 with scenarios
@@ -36,6 +38,36 @@ test "a lost spare harms nobody, and the next loss withdraws the newest early te
 
     tab.click("Put back cube 2")
     expect figures(tab) == "8 5 1 2"
+  })
+}
+
+// The early tests that a write-off's warning names.
+pub fn warned_of(tab: BrowserTab) -> List<Text> { tab.texts(css(".withdrawals li")) }
+
+test "a write-off's warning names the tests that it would withdraw, and keeps up" with test_tabs {
+  play(() => {
+    (site, bo) = (crew_for_28_days(), invited("Bo").0)
+    site.ann.send(ask(site.cast(age: 1, cubes: 9), 3, on_day: 2))
+    bo.send(ask(1, 2, on_day: 4))
+    (anns, bos) = ("Ann's 3-day early test, due Mar 3", "Bo's 5-day early test, due Mar 5")
+    tab = site.tom.open_tab("/pours/1")
+    tab.click("Write off cubes")
+    for ticked in 1..=7 {
+      tab.click("Cube {ticked}")
+      named: List<Text> = match ticked {
+        1 => []
+        2 | 3 => [bos]
+        else => [anns, bos]
+      }
+
+      expect warned_of(tab) == named and (tab.count(css("dialog .alert")) == 0) == (ticked == 1)
+      expect tab.has_text(css("dialog"), "too few for the required tests") == (ticked == 7)
+    }
+
+    bo.send(cancel_test(1, 2, to_crush: 2))
+    expect becomes_true(15s, () => warned_of(tab) == [anns])
+    bo.send(ask(1, 1, on_day: 4))
+    expect becomes_true(15s, () => warned_of(tab) == [anns, bos])
   })
 }
 
