@@ -71,6 +71,50 @@ test "a write-off's warning names the tests that it would withdraw, and keeps up
   })
 }
 
+type Small = Int where 0 <= it <= 2
+type Progress = waiting | begun | canceled
+data Booking { is_bos: Bool, days_ahead: Small, more_cubes: Small, progress: Progress }
+type Bookings = List<Booking> where it.size <= 4
+type Ticks = Int where 1 <= it <= 11
+
+test "a write-off withdraws just the tests that its warning named" (
+  bookings: Bookings,
+  ticks: Ticks,
+) with test_tabs {
+  set_time_limit(5m)
+  play(() => {
+    (site, bo) = (crew_for_28_days(), invited("Bo").0)
+    _ = site.cast(age: 1, cubes: 4 + bookings.sum(it => 1 + it.more_cubes))
+    for i, booking in bookings {
+      (index, cubes) = (i + 1, 1 + booking.more_cubes)
+      engineer = if booking.is_bos { copy bo } else { copy site.ann }
+      engineer.send(ask(1, cubes, on_day: booking.days_ahead))
+      if booking.progress is :canceled { engineer.send(cancel_test(1, index, cubes)) }
+      if booking.progress is :begun and booking.days_ahead == 0 {
+        site.crush_at(1, index, 400, [1])
+      }
+    }
+
+    (before, tab) = (site.read(), site.tom.open_tab("/pours/1"))
+    tab.click("Write off cubes")
+    for cube in before.summary.curing[..min(ticks, before.counts.in_tank)] {
+      tab.click("Cube {cube}")
+    }
+
+    named = warned_of(tab)
+    tab.type("Reason", "Dropped")
+    tab.click("Write off")
+
+    withdrawn = site.read().tests.filter(test => not before.tests.any(it => {
+      it.index == test.index and it.status == test.status
+    }))
+
+    expect named == withdrawn.map(test => {
+      "{test.request?.engineer else "Nobody"}'s {test.age}-day early test, due Mar {test.due.day}"
+    })
+  })
+}
+
 test "a pour that's short says so, and grants nothing" with test_tabs {
   play(() => {
     site = crew()
