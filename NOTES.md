@@ -5,7 +5,7 @@ The brief leaves these open. Each has the answer that the app gives today.
 
 - **What if a test is canceled after its cube is broken, but before the load is saved?** The load is refused, and the cube counts as a spare until the lab writes it off. If it's granted again first, the write-off withdraws that test. The lab can't record the load instead.
 - **May a test be canceled after a poor first result?** Yes, by the chief, or by its engineer if it's early. It then has no verdict, so its pour is never "Below target" for it. The spreadsheet has its results, and doesn't say that it was canceled.
-- **A cube is lost after an early test was granted. Who goes without?** The early test. Early tests are withdrawn, newest first, until the required ones are covered again. That includes one that's begun, and a small new one that would have fitted once a larger old one had gone. The write-off's warning doesn't say which or how many, and doesn't stop for a test that's granted just as it's sent.
+- **A cube is lost after an early test was granted. Who goes without?** The early test. Early tests are withdrawn, newest first, until the required ones are covered again. That includes one that's begun, and a small new one that would have fitted once a larger old one had gone. The write-off's warning names each, with its day and its engineer, and keeps up while it's open. It doesn't stop for a test that's granted just as it's sent.
 - **Does changing a mix change the pours that are already in the tank?** No. Their cubes were cast for the old tests. The chief changes such a pour on its own page.
 - **May a result be changed at all?** Yes, by the lab and with a reason, since loads get mistyped. The old value stays in the pour's history. Correcting a load or the cube size can change a finished test's verdict, and a technician needs nobody's approval for it.
 - **What if a load is saved under the wrong cube or test?** It stays there, since a crushed cube never goes back. The lab can only correct the load or the day, and say why. Nor can a pour's day of casting or mix be mended once it has a result.

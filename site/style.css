@@ -89,6 +89,8 @@ main > .alert { max-width: none }
 .cube-grid .written-off { background: none; border: 1px dashed var(--input); color: var(--muted-foreground) }
 .loss p { margin: 0 }
 .ticks { display: grid; grid-template-columns: repeat(auto-fill, minmax(6rem, 1fr)); gap: .6rem }
+.withdrawals { display: block; overflow-wrap: anywhere }
+.withdrawals :is(p, ul) { margin: 0 }
 .chart { width: 100%; max-width: 32rem; height: auto }
 .chart text { fill: var(--muted-foreground); font-size: 11px }
 .chart .grid { stroke: var(--border) }

@@ -142,6 +142,20 @@ pub fn withdraw_uncovered(edit booked: Pour) {
   }
 }
 
+// A waiting early test is withdrawn if a loss leaves fewer cubes than this in the tank. No other
+// test ever is.
+pub fn withdrawn_below(booked: Pour, index: Int) -> Int? {
+  claim every left: Int {
+    pour_rules.must_give_way(booked.tests, index, left)
+      == (result is some(needed) and left < needed)
+  }
+
+  test = booked.tests[index]
+  if not test.is_early() or test.to_crush() == 0 { return none }
+  booked.held_for_required()
+    + booked.tests[..index + 1].sum(it => if it.is_early() { it.to_crush() } else { 0 })
+}
+
 // Every early test that doesn't fit in the tank is withdrawn, and every other test is as it was.
 pub spec fn withdraws_only_uncovered(was: [Test], now: [Test], in_tank: Int) -> Bool {
   now.size == was.size and every i in 0..was.size { now[i] == after_loss(was, i, in_tank) }

@@ -23,7 +23,7 @@ test "a lost spare harms nobody, and the next loss withdraws the newest early te
 
     tab.click("Write off cubes")
     tab.click("Cube 2")
-    expect tab.is_visible("That's more than the spares, so an early test will be withdrawn.")
+    expect warned_of(tab) == ["Ann's 2-day early test, due Mar 2"]
     for cube in ["Cube 3", "Cube 4", "Cube 5"] { tab.click(cube) }
     expect tab.has_text(css("dialog"), "too few for the required tests")
     tab.click("Cube 5")

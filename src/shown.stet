@@ -4,6 +4,7 @@ import server/backend { User }
 import ../share/units { CubeSize, Load, Strength, Target }
 import ./access
 import ./account
+import ./booking
 import ./calendar
 import ./pour { Description, Pour, Test }
 import ./state { State }
@@ -27,7 +28,8 @@ pub data ShownCube { key number: Int, state: CubeState }
 pub data ShownRequest { engineer: Text, purpose: Text, is_mine: Bool }
 
 // `index` is the test's position in its pour, by which a mutation is told of it. `age` is when it's
-// due, and `last_crushed_at` is the pour's age at its latest result.
+// due, and `last_crushed_at` is the pour's age at its latest result. A loss withdraws it if that
+// leaves fewer cubes in the tank than `withdrawn_below`.
 pub data ShownTest {
   key index: Int,
   age: Int,
@@ -41,6 +43,7 @@ pub data ShownTest {
   status: TestStatus,
   cancel_reason: Text?,
   may_cancel: Bool,
+  withdrawn_below: Int?,
 }
 
 // `required`, `early` and `spare` add up to `in_tank`, unless the pour is `short` of some cubes.
@@ -144,6 +147,7 @@ fn Viewer.show_test(self, db: State, saved: Pour, index: Int) -> ShownTest {
     status: status(saved, index, saved.age_on(@today)),
     cancel_reason: test.cancel_reason,
     may_cancel: test.to_crush() > 0 and access.may_cancel(@user_id, @rank, test),
+    withdrawn_below: booking.withdrawn_below(saved, index),
   }
 }
 

@@ -39,7 +39,13 @@ view BenchScreen() at "/today" in Shell {
         </div>
       }
       for item in @bench.today key (item.pour.number, item.test.index) {
-        <TestCard pour={item.pour} test={item.test} jobs={@me.jobs} names_pour on.redate={@redating = value}/>
+        <TestCard
+          pour={item.pour}
+          test={item.test}
+          jobs={@me.jobs}
+          names_pour
+          on.redate={@redating = value}
+        />
       }
     </div>
     <section class="stack">
@@ -49,7 +55,9 @@ view BenchScreen() at "/today" in Shell {
       </ul>
     </section>
   </div>
-  if @redating is some(begun) { <DayDialog redating={begun} on.close={@redating = none}/> }
+  if @redating is some(begun) {
+    <DayDialog redating={begun} on.close={@redating = none}/>
+  }
 }
 
 view Totals(today: List<agenda.Item>) {

@@ -1,9 +1,11 @@
 // A pour's cubes by number, where the lab writes them off and puts them back.
+import locale
 import widgets/dialog
 import ../../share/words
 import ../../src/losses
 import ../../src/shown { ShownCube, ShownPour }
 import ./layout { DialogButtons, Field }
+import ./test_parts
 
 pub view CubeGrid(pour: ShownPour, may_handle: Bool) {
   var is_writing_off = false
@@ -83,15 +85,33 @@ view WriteOffForm(pour: ShownPour, on.close) {
       }
     </fieldset>
     <Field label="Reason" name="reason" required/>
-    if @chosen.size > pour.counts.spare + pour.counts.early {
-      <p class="alert danger">
-        "That leaves too few for the required tests, and none for early ones."
-      </p>
-    } else if @chosen.size > pour.counts.spare {
-      <p class="alert warning">
-        "That's more than the spares, so an early test will be withdrawn."
-      </p>
-    }
+    <LossWarning pour={pour} lost={@chosen.size}/>
     <DialogButtons accept="Write off" on.close={on.close()}/>
   </form>
+}
+
+// Says who would go without, if this many of the pour's cubes were written off.
+pub view LossWarning(pour: ShownPour, lost: Int) {
+  live left = pour.counts.in_tank - lost
+  live withdrawn =
+    pour.tests.filter(test => test.withdrawn_below is some(needed) and @left < needed)
+
+  if not @withdrawn.is_empty() {
+    <div class="alert warning withdrawals" role="status">
+      <p>"That's more than the spares, so it will withdraw:"</p>
+      <ul>
+        for test in @withdrawn {
+          request = test.request else continue
+          <li>
+            "{request.engineer}'s {test_parts.name_of(test)}, due {locale.date(test.due, :month_and_day)}"
+          </li>
+        }
+      </ul>
+    </div>
+  }
+  if lost > pour.counts.spare + pour.counts.early {
+    <p class="alert danger">
+      "That leaves too few for the required tests, and none for early ones."
+    </p>
+  }
 }

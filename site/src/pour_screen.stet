@@ -56,7 +56,9 @@ view PourScreen(number: Int) at "/pours/{number}" in Shell {
       <History lines={@history} time_zone={@site_day.time_zone else "UTC"}/>
     </div>
   </div>
-  if @redating is some(begun) { <DayDialog redating={begun} on.close={@redating = none}/> }
+  if @redating is some(begun) {
+    <DayDialog redating={begun} on.close={@redating = none}/>
+  }
 }
 
 view Heading(pour: ShownPour) {

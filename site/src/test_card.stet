@@ -8,7 +8,13 @@ import ./crush_form { CrushForm }
 import ./test_parts { Lateness, PourLink, Reasons, StatusBadge, Terms }
 
 // `names_pour` is for a list that has the tests of several pours.
-pub view TestCard(pour: PourSummary, test: ShownTest, jobs: List<Job>, on.redate: Redating, names_pour: Bool = false) {
+pub view TestCard(
+  pour: PourSummary,
+  test: ShownTest,
+  jobs: List<Job>,
+  on.redate: Redating,
+  names_pour: Bool = false,
+) {
   <article
     class="card stack test"
     class.early={test.request is not none}
@@ -29,7 +35,12 @@ pub view TestCard(pour: PourSummary, test: ShownTest, jobs: List<Job>, on.redate
     </div>
     <Reasons test={test}/>
     if not test.results.is_empty() {
-      <Results number={pour.number} test={test} may_correct={jobs.has(:enter_results)} on.redate={on.redate(value)}/>
+      <Results
+        number={pour.number}
+        test={test}
+        may_correct={jobs.has(:enter_results)}
+        on.redate={on.redate(value)}
+      />
     }
     if test.status is :due | :overdue {
       if pour.curing.is_empty() {
@@ -51,7 +62,9 @@ view Results(number: Int, test: ShownTest, may_correct: Bool, on.redate: Redatin
     for result in test.results {
       <li>
         <Reading test={test} result={result}/>
-        if may_correct { <CorrectButtons number={number} result={result} on.redate={on.redate(value)}/> }
+        if may_correct {
+          <CorrectButtons number={number} result={result} on.redate={on.redate(value)}/>
+        }
       </li>
     }
     if test.status is :finished(outcome) {
