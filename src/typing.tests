@@ -4,14 +4,16 @@ import test_tabs { BrowserTab, css }
 import server/scenarios
 import server/scenarios { becomes_true, wait }
 import ../share/units { Load }
+import ./broken_cubes { told }
 import ./calendar { day }
 import ./losses
 import ./main { play }
 import ./mix { Requirement }
 import ./mixes { deck_mix }
-import ./pours { Crew, crew }
+import ./pours { Crew, crew, crew_for_28_days }
 import ./results { crush }
-import ./schedule { cancel_test }
+import ./schedule { ask, cancel_test }
+import ./shown { CubeState }
 
 with scenarios
 
@@ -152,6 +154,91 @@ test "a load is only saved under the cube that the form showed as it was typed" 
     if rounds[0].picks_a_cube or rounds[0].meddling is :nothing | :puts_back {
       expect saved.has(meant[0])
     }
+  })
+}
+
+// ## A load whose test is canceled
+
+type Ending = by_its_engineer | by_the_chief | by_a_loss | by_voiding
+
+// Ends Ann's test of 3 cubes, which still needs this many, on a pour that had 10.
+fn Crew.end_early_test(self, ending: Ending, to_crush: Int) {
+  match ending {
+    :by_its_engineer => @ann.send(cancel_test(1, 1, to_crush))
+    :by_the_chief => @chief.send(cancel_test(1, 1, to_crush))
+    :by_a_loss => @chief.send(Server.losses.write_off(1, [6, 7, 8, 9, 10], "Frozen"))
+    :by_voiding => @chief.send(@voiding(1, "Registered twice"))
+  }
+}
+
+// If it `is_second`, the technician has just saved a load that was noted on paper. If it `is_sent`,
+// they've pressed Save, and the cancellation gets there first.
+data Mishap {
+  is_on_bench: Bool,
+  is_second: Bool,
+  picks_a_cube: Bool,
+  is_sent: Bool,
+  ending: Ending,
+  loses_first_cube: Bool,
+  detour: Detour,
+}
+
+test "however a test ends under a typed load, its cube is named, and one press gets it out of the tank" (
+  mishap: Mishap,
+) with test_tabs {
+  set_time_limit(5m)
+  Mishap { is_on_bench, is_second, picks_a_cube, is_sent, ending, loses_first_cube, detour } =
+    mishap
+  play(() => {
+    site = crew_for_28_days()
+    site.ann.send(ask(site.cast(age: 3, cubes: 10), 3, on_day: 0))
+    wait(24h)
+    address = if is_on_bench { "/today" } else { "/pours/1" }
+    tab = site.tom.open_tab(address)
+
+    // A pour that has a result can't be voided.
+    results = if is_second and ending != :by_voiding { 1 } else { 0 }
+    if results == 1 {
+      tab.type("Crushed on, if not today", "{day(0)}")
+      tab.type("Load (kN)", "390")
+      tab.click("Save")
+    }
+
+    first = 1 + results
+    cube = if picks_a_cube { 5 } else { first }
+    if picks_a_cube { tab.type("Cube", "{cube}") }
+    tab.type("Load (kN)", "412.5")
+    if loses_first_cube {
+      site.chief.send(Server.losses.write_off(1, [first], "Dropped"))
+      wait(15s)
+    }
+
+    if is_sent {
+      tab.set_network(:late_request(5s))
+      tab.click("Save")
+      site.end_early_test(ending, 3 - results)
+      wait(15s)
+    }
+
+    take_detour(tab, address, detour, () => if not is_sent {
+      site.end_early_test(ending, 3 - results)
+    })
+
+    expect told(tab) == [
+      "The 3-day early test of P-001 Pier 4 was canceled before you saved 412.5 kN for cube {cube}.",
+    ]
+    expect tab.count(css("button", text: "Discard")) == 1
+
+    was_in_tank = site.read().summary.curing.has(cube)
+    expect tab.is_visible("Write off cube {cube}") == was_in_tank
+    if was_in_tank {
+      tab.click("Write off cube {cube}")
+      wait(15s)
+      expect site.read().cubes[cube - 1].state
+        == CubeState.written_off("Crushed at 412.5 kN for a canceled test")
+    }
+
+    expect site.crushed_cubes().size == results
   })
 }
 
