@@ -3,7 +3,6 @@
 ## Open questions
 The brief leaves these open. Each has the answer that the app gives today.
 
-- **What if a test is canceled after its cube is broken, but before the load is saved?** The load is refused, and the cube counts as a spare until the lab writes it off. If it's granted again first, the write-off withdraws that test. The lab can't record the load instead.
 - **May a test be canceled after a poor first result?** Yes, by the chief, or by its engineer if it's early. It then has no verdict, so its pour is never "Below target" for it. The spreadsheet has its results, and doesn't say that it was canceled.
 - **A cube is lost after an early test was granted. Who goes without?** The early test. Early tests are withdrawn, newest first, until the required ones are covered again. That includes one that's begun, and a small new one that would have fitted once a larger old one had gone. The write-off's warning names each, with its day and its engineer, and keeps up while it's open. It doesn't stop for a test that's granted just as it's sent.
 - **Does changing a mix change the pours that are already in the tank?** No. Their cubes were cast for the old tests. The chief changes such a pour on its own page.
@@ -51,6 +50,7 @@ Someone who isn't signed in sees nothing, and nobody joins without an invitation
 - A result may be dated back as far as its test's day, for a load that was noted on paper.
 - The lab can correct a result's day, with a reason, to any other from its test's day to today. The result is then in their name and marked as corrected, and the history gives both days. They're stopped if someone else has just changed that day, but not by a change to the load.
 - A result's form offers the first cube in the tank, and holds to its cube once the technician has begun, even through a reload. It takes no typing while it's being saved, and keeps the day of crushing for the next cube.
+- If a test is canceled or withdrawn under a typed load, whoever typed it is told the pour, the test and the cube, on every screen of that browser, until they discard the load or write the cube off. That's an ordinary write-off with its warning, for the reason "Crushed at 800.0 kN for a canceled test", and adds no result. They can mend the load first. It isn't offered if the cube has left the tank.
 - Strength is the failure load over the cube's face, rounded to 0.1 MPa. A test's mean is that of those strengths, rounded down, so that rounding it never reaches a target.
 - The lab can correct a pour's cube size, with a reason. That works out all of its strengths again.
 - A test has no mean or verdict until all of its cubes are crushed. Canceling it partway frees the rest and keeps the results.

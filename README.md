@@ -6,6 +6,8 @@ A viaduct site's register of concrete test cubes. The lab chief sets each mix's 
 
 Open http://127.0.0.1:8081 and sign in with those, as the lab chief. Set the site's time zone, add a mix, and invite the others. With no mail settings, their links are printed in the terminal. That command and `stet test` need Node 22.15 or later.
 
+**If a test is canceled after its cube is crushed,** the app only knows of the broken cube from a load that has been typed, and only in the browser where it was typed. It then offers to write that cube off. If nothing was typed, the lab has to write the cube off by hand, on its pour's page. Until then it counts as a spare.
+
 ## What's proved
 **For every mutation,** including any that's added later, `stet prove` shows these. The server also checks them before it saves a change.
 - While an early test is waiting, the tank has enough cubes for it and for all of that pour's required tests, going by the results that each test really has. Changes are saved one at a time, so that covers two engineers asking at once.
@@ -40,7 +42,7 @@ That nothing changes a pour without a signed-in user is checked on every change,
 
 These are only tested: everything on the page, the lists and the spreadsheet, the history's wording, the site's date, what's saved for a mix, a description or a cube that's put back, and accounts, including who may invite people and give roles. So is the rule that only the chief sees an email address, by playing a scene with two different ones and comparing all that the others are sent. package.stet also limits which files may look up an account by its id, or list them.
 
-src/model.tests compares the server with a plain model of a pour, over generated runs in which every role tries each step. src/typing.tests and src/decisions.tests change the site under someone who has begun a form. Other tests have people acting at once, in about ten orders each, and stale screens, lost replies, crashes and generated requests. test/full_site.py runs the built server with 1,500 pours, one of which has 2,000 canceled tests.
+src/model.tests compares the server with a plain model of a pour, over generated runs in which every role tries each step. src/typing.tests, src/broken_cubes.tests and src/decisions.tests change the site under someone who has begun a form. Other tests have people acting at once, in about ten orders each, and stale screens, lost replies, crashes and generated requests. test/full_site.py runs the built server with 1,500 pours, one of which has 2,000 canceled tests.
 
 ## The code
 - src/pour.stet has a pour and counts its spares. booking.stet and cubes.stet change one, and state.stet and pour_rules.stet hold every change to the rules.

@@ -62,6 +62,9 @@ main > .alert { max-width: none }
 .crush > button, .crush > output { margin-top: 1.65rem }
 .crush button + button { margin-inline-start: .5rem }
 .crush > output { font-size: 1.15rem; font-weight: 600; line-height: 2.1rem }
+.broken-cube { gap: .6rem; max-width: none; border-inline-start: 4px solid var(--warning-mark); overflow-wrap: anywhere; scroll-margin: 5rem }
+.broken-cube input { width: 7.5rem }
+.other-drafts:empty { display: none }
 
 /* The tank */
 .my-tests { --gap: .25rem; padding-bottom: .5rem; border-inline-start: 4px solid var(--warning-mark) }

@@ -1,7 +1,7 @@
 // A technician has crushed a cube and typed its load, and the test is canceled before that's saved.
 import test_tabs { BrowserTab, css }
 import server/scenarios
-import server/scenarios { becomes_true, wait }
+import server/scenarios { TestClient, becomes_true, wait }
 import ./losses { warned_of }
 import ./main { play }
 import ./people { invited }
@@ -16,11 +16,16 @@ pub fn told(tab: BrowserTab) -> List<Text> { tab.texts(css(".broken-cube [role=a
 
 const news = "The 3-day early test of P-001 Pier 4 was canceled before you saved 400 kN for cube 1."
 
-// Ann's test takes the pour's one spare, and she cancels it once Tom has typed its load.
-fn Crew.cancel_under_tom(self) -> BrowserTab {
+// Ann's test takes the pour's one spare, and this person types its load.
+fn Crew.type_load(self, technician: TestClient, load: Str) -> BrowserTab {
   @ann.send(ask(@cast(age: 3, cubes: 4), 1, on_day: 0))
-  tab = @tom.open_tab(each("/today", "/pours/1"))
-  tab.type("Load (kN)", "400")
+  tab = technician.open_tab(each("/today", "/pours/1"))
+  tab.type("Load (kN)", load)
+  tab
+}
+
+fn Crew.cancel_under_tom(self) -> BrowserTab {
+  tab = @type_load(@tom, "400")
   @ann.send(cancel_test(1, 1, to_crush: 1))
   expect becomes_true(15s, () => told(tab) == [news])
   tab
@@ -67,5 +72,85 @@ test "a broken cube that has been granted again is written off with a warning" w
 
     expect site.read().tests.map(it => (it.age, it.to_crush)) == [(3, 0), (4, 0), (28, 3)]
     expect site.read().counts == Counts { in_tank: 3, required: 3, early: 0, spare: 0, short: 0 }
+  })
+}
+
+test "the technician is told on any screen, and in a new tab" with test_tabs {
+  play(() => {
+    site = crew_for_28_days()
+    tab = site.cancel_under_tom()
+    tab.click("Mixes")
+    expect told(tab) == [news]
+    tab.close()
+
+    later = site.tom.open_tab("/tank")
+    expect told(later) == [news]
+    later.click("Write off cube 1")
+    expect site.read().counts.in_tank == 3 and told(later).is_empty()
+  })
+}
+
+test "a load that was mistyped is mended before it goes in the reason" with test_tabs {
+  play(() => {
+    site = crew_for_28_days()
+    tab = site.type_load(site.tom, "11300")
+    site.ann.send(cancel_test(1, 1, to_crush: 1))
+    wait(15s)
+    tab.click("Write off cube 1")
+    expect tab.is_visible("Enter a load from 0.1 to 5,000 kN.") and site.read().counts.in_tank == 4
+
+    tab.type("Crushed at (kN)", "1130")
+    tab.click("Write off cube 1")
+    expect site.read().cubes[0].state
+      == CubeState.written_off("Crushed at 1130.0 kN for a canceled test")
+    expect not tab.is_visible("Discard")
+  })
+}
+
+test "nothing is offered for a load that was rubbed out, or that was saved in time" with test_tabs {
+  play(() => {
+    site = crew_for_28_days()
+    site.ann.send(ask(site.cast(age: 3, cubes: 5), 2, on_day: 0))
+    (tab, results) = (site.tom.open_tab("/today"), each(0, 1))
+    tab.type("Load (kN)", "400")
+    if results == 0 {
+      tab.type("Load (kN)", "")
+    } else {
+      tab.set_network(:lost_reply(1))
+      tab.click("Save")
+    }
+
+    site.ann.send(cancel_test(1, 1, to_crush: 2 - results))
+    wait(1m)
+    expect told(tab).is_empty() and site.read().tests[0].results.size == results
+  })
+}
+
+test "a technician who has been made an engineer is told, but can't write the cube off"
+    with test_tabs {
+  play(() => {
+    (site, (una, una_id)) = (crew_for_28_days(), invited("una", :technician))
+    tab = site.type_load(una, "400")
+    site.ann.send(cancel_test(1, 1, to_crush: 1))
+    site.chief.send(Server.people.set_role(una_id, :engineer))
+    tab.reload()
+    expect told(tab) == [news] and not tab.is_visible("Write off cube 1")
+  })
+}
+
+test "other unsaved typing is shown again once the broken cube is dealt with" with test_tabs {
+  play(() => {
+    site = crew_for_28_days()
+    site.ann.send(ask(site.cast("Pier 3", age: 3, cubes: 4), 1, on_day: 0))
+    tab = site.tom.open_tab("/today")
+    tab.type("Load (kN)", "555")
+    site.crush_at(1, 1, 555, [3])
+    site.ann.send(ask(site.cast(age: 3, cubes: 4), 1, on_day: 0))
+    wait(15s)
+    tab.type("Load (kN)", "400")
+    site.ann.send(cancel_test(2, 1, to_crush: 1))
+    expect becomes_true(15s, () => told(tab).size == 1)
+    tab.click("Write off cube 1")
+    expect tab.is_visible("555") and not tab.is_visible("400")
   })
 }

@@ -97,7 +97,8 @@ test "the day of crushing is kept for the next cube, and a load outlasts its can
     tab.type("Load (kN)", "812.5")
     site.chief.send(cancel_test(number, 0, 1))
     expect becomes_true(15s, () => tab.is_visible("Nothing to crush today"))
-    expect tab.is_visible("812.5")
+    expect told(tab)
+      == ["The 7-day test of P-001 Pier 4 was canceled before you saved 812.5 kN for cube 2."]
   })
 }
 

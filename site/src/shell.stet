@@ -1,6 +1,5 @@
 // The frame around the screens that need an account.
 import avatar { Avatar }
-import drafts
 import icons { Icon }
 import router
 import widgets/dialog
@@ -8,6 +7,7 @@ import widgets/toasts
 import ../../src/account
 import ../../src/calendar
 import ./layout { Layout }
+import ./unsaved_typing { UnsavedTyping }
 
 pub view Shell(children: view()) in Layout {
   live me = await Server.account.me()
@@ -48,7 +48,7 @@ pub view Shell(children: view()) in Layout {
           <span>"Days are counted in UTC for now. " <a href="/site">"Set the time zone"</a></span>
         </p>
       }
-      <drafts.UnsavedDrafts/>
+      <UnsavedTyping may_write_off={@me.jobs.has(:handle_cubes)}/>
       children()
     </main>
   </div>
