@@ -1,8 +1,9 @@
 import server/scenarios
-import server/scenarios { anonymous }
+import server/scenarios { TestClient, anonymous }
 import ./main { play }
-import ./pours { NewPour, crew, new_pour }
+import ./pours { NewPour, crew, crew_for_28_days, new_pour }
 import ./results { correction, crush }
+import ./schedule { cancel_test }
 
 test "the spreadsheet has a row for each crushed cube, and is only for the site" with scenarios {
   play(() => {
@@ -22,5 +23,23 @@ test "the spreadsheet has a row for each crushed cube, and is only for the site"
       "P-001,'=Pier 4,T-9,C40/50 deck,2027-01-30,5,100,28-day test,50.0,2027-03-01,30,520.5,52.1,Tom,yes",
     ]
     expect anonymous().get("/results.csv").status() == 401
+  })
+}
+
+// The last cell of each row, beginning with the heading.
+pub fn last_column(client: TestClient) -> List<Text> {
+  lines = client.get("/results.csv").body.replace("\"", "").lines()
+  lines.map(line => Text(line.cut_last(',').1 else line))
+}
+
+test "each row ends with its test's status, so a cancellation isn't hidden" with scenarios {
+  play(() => {
+    site = crew_for_28_days()
+    site.crush_at(site.cast(age: 28), 0, 600, [28])
+    expect last_column(site.ann) == ["Test status", "Waiting"]
+    site.chief.send(cancel_test(1, 0, to_crush: 2))
+    expect last_column(site.ann) == ["Test status", "Canceled"]
+    site.crush_at(site.cast(age: 31), 0, 1130, [28, 28, 31])
+    expect last_column(site.ann)[2..] == ["Reached late", "Reached late", "Reached late"]
   })
 }
