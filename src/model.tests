@@ -19,6 +19,7 @@ import ./register { Line }
 import ./results { day_correction }
 import ./schedule { ask }
 import ./shown { Counts, ShownPour, ShownTest }
+import ./spreadsheet { last_column }
 
 with scenarios
 
@@ -104,6 +105,17 @@ fn Model.verdict(self, index: Int) -> Text? {
   if results.sum(((_, it)) => @strength(it.reading)) < 40 * test.cubes { return "below" }
   is_on_time = results.all(((_, it)) => it.age - test.age <= test.age / 10)
   if is_on_time or test.asked_by is not none { "reached" } else { "reached_late" }
+}
+
+// What the spreadsheet says of a test.
+fn Model.status(self, index: Int) -> Text {
+  if @tests[index].is_canceled { return "Canceled" }
+  match @verdict(index) else "" {
+    "reached" => "Target reached"
+    "reached_late" => "Reached late"
+    "below" => "Below target"
+    else => "Waiting"
+  }
 }
 
 fn Model.standing(self) -> Str {
@@ -310,6 +322,13 @@ fn compare(model: Model, person: Person, client: TestClient) {
   })
 
   expect client.send(Server.agenda.bench()).today.map(it => it.test.index).sorted() == listed
+  var statuses = List<Text>()
+  for cube in model.cubes {
+    if cube is :crushed(result) { statuses.push(model.status(result.test)) }
+  }
+
+  expect last_column(client)[1..] == statuses
+
   line = client.send(Server.register.lines(Query {})).rows[0]
   expect line.standing.title == model.standing()
   compare_register(model, line)
