@@ -3,7 +3,7 @@
 ## Open questions
 The brief leaves these open. Each has the answer that the app gives today.
 
-- **May a test be canceled after a poor first result?** Yes, by the chief, or by its engineer if it's early. It then has no verdict, so its pour is never "Below target" for it. The spreadsheet has its results, and doesn't say that it was canceled.
+- **May a test be canceled after a poor first result?** Yes, by the chief, or by its engineer if it's early. It then has no verdict, so its pour is never "Below target" for it. The spreadsheet has its results, and says that it was canceled.
 - **A cube is lost after an early test was granted. Who goes without?** The early test. Early tests are withdrawn, newest first, until the required ones are covered again. That includes one that's begun, and a small new one that would have fitted once a larger old one had gone. The write-off's warning names each, with its day and its engineer, and keeps up while it's open. It doesn't stop for a test that's granted just as it's sent.
 - **Does changing a mix change the pours that are already in the tank?** No. Their cubes were cast for the old tests. The chief changes such a pour on its own page.
 - **May a result be changed at all?** Yes, by the lab and with a reason, since loads get mistyped. The old value stays in the pour's history. Correcting a load or the cube size can change a finished test's verdict, and a technician needs nobody's approval for it.
@@ -60,6 +60,7 @@ Someone who isn't signed in sees nothing, and nobody joins without an invitation
 - If losses leave too few cubes even for the required tests, the pour is marked as short, and the chief decides which to cancel.
 - Putting a written-off cube back doesn't bring back an early test that was withdrawn.
 - A pour that was registered by mistake can be voided until one of its cubes is crushed. It keeps its number. If its description has changed since the chief opened it, they're told, and have to press again.
+- The spreadsheet's last column, "Test status", is Waiting, Canceled, Done, Target reached, Reached late or Below target.
 - The register's latest mean is from the test that was finished last. If that's two on one day, it's the required one.
 - A pour's standing in the register is the first that applies of Void, Below target, Short of cubes, Reached late, Testing, Test canceled and Complete.
 - The register only marks a pour as below target for a required test. An early test that misses means "not yet".

@@ -9,10 +9,11 @@ import ../share/words
 import ./account
 import ./pour { Crushing, Pour }
 import ./state { database, State }
+import ./verdict
 
 const headings: List<Text> = [
   "Pour", "Part", "Ticket", "Mix", "Cast", "Cube", "Size (mm)", "Test", "Target (MPa)", "Crushed",
-  "Age (days)", "Load (kN)", "Strength (MPa)", "Entered by", "Corrected",
+  "Age (days)", "Load (kN)", "Strength (MPa)", "Entered by", "Corrected", "Test status",
 ]
 
 pub fn add_download(edit router: backend.Router) {
@@ -53,5 +54,12 @@ fn cube_cells(db: State, saved: Pour, number: Int, crushing: Crushing) -> List<T
     "{units.strength(crushing.load, saved.cube_size)}",
     account.name_of(db, crushing.entered_by),
     if crushing.is_corrected { "yes" } else { "no" },
+    test_status(saved, crushing.test),
   ]
+}
+
+fn test_status(saved: Pour, index: Int) -> Text {
+  if not saved.tests[index].is_in_force() { return "Canceled" }
+  outcome = verdict.of_test(saved, index) else return "Waiting"
+  outcome.verdict.title
 }

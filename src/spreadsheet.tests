@@ -20,7 +20,7 @@ test "the spreadsheet has a row for each crushed cube, and is only for the site"
 
     lines = site.ann.get("/results.csv").body.replace("\"", "").lines()
     expect lines[1..] == [
-      "P-001,'=Pier 4,T-9,C40/50 deck,2027-01-30,5,100,28-day test,50.0,2027-03-01,30,520.5,52.1,Tom,yes",
+      "P-001,'=Pier 4,T-9,C40/50 deck,2027-01-30,5,100,28-day test,50.0,2027-03-01,30,520.5,52.1,Tom,yes,Waiting",
     ]
     expect anonymous().get("/results.csv").status() == 401
   })
