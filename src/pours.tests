@@ -136,6 +136,21 @@ test "the tank shows each pour's spares and next test, and can be searched" with
   })
 }
 
+test "the tank's search finds the pours that have all of its words" with test_tabs {
+  play(() => {
+    site = crew()
+    _ = (site.cast("Pier 4 stem, lift 2"), site.cast("Pier 3 crosshead"))
+    tab = site.ann.open_tab("/tank")
+    for (search, found) in [
+      ("stem lift", "P-001"), ("LIFT pier", "P-001"), ("pier", "P-002 P-001"),
+      ("stem crosshead", ""),
+    ] {
+      tab.type("Find a pour", search)
+      expect tab.texts(css(".pour .mark")).join(" ") == found
+    }
+  })
+}
+
 test "on a busy site, the tank leaves out what's finished, and counts early tests as taken"
     with test_tabs {
   play(() => {
