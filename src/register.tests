@@ -3,7 +3,7 @@ import server/scenarios
 import server/scenarios { wait }
 import ./busy_site { busy_site }
 import ./main { play }
-import ./pours { crew }
+import ./pours { NewPour, crew, new_pour }
 import ./results { crush }
 import ./schedule { ask, cancel_test }
 
@@ -38,6 +38,25 @@ test "the register can be searched, filtered and sorted" with test_tabs {
     expect marks(tab) == "P-005 P-002"
     tab.visit("/register?sort=-strength")
     expect marks(tab).starts_with("P-001 P-003 P-002 P-006")
+  })
+}
+
+// These come from a pour's part, mark, ticket and mix, or from none.
+const terms: List<Text> = ["", "stem", "LIFT", "4", "culee", "p-002", "t-81", "deck", "x"]
+
+test "the tank finds the same pours as the register, for any two terms" with test_tabs {
+  set_time_limit(2m)
+  play(() => {
+    (site, gap) = (crew(), each(" ", "   ", ", ", "\u{a0}"))
+    _ = (site.cast("Pier 4 stem, lift 2"), site.cast("Culée nord, lift 4"))
+    ticketed = NewPour { ..new_pour(site.mix_id, "Pier 3", age: 1, cubes: 8), ticket: "T-81" }
+    _ = site.tom.send(Server.pours.register(ticketed))
+    tab = site.ann.open_tab("/tank")
+    for search in terms.flat_map(first => terms.map(second => "{first}{gap}{second}")) {
+      tab.type("Find a pour", search)
+      listed = site.ann.send(Server.register.lines(Query { search })).rows
+      expect tab.texts(css(".pour .mark")) == listed.map(it => words.pour_mark(it.number))
+    }
   })
 }
 
