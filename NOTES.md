@@ -60,6 +60,7 @@ Someone who isn't signed in sees nothing, and nobody joins without an invitation
 - If losses leave too few cubes even for the required tests, the pour is marked as short, and the chief decides which to cancel.
 - Putting a written-off cube back doesn't bring back an early test that was withdrawn.
 - A pour that was registered by mistake can be voided until one of its cubes is crushed. It keeps its number. If its description has changed since the chief opened it, they're told, and have to press again.
+- A search of the tank or the register finds the pours that have all of its words, in any order, in their mark, part, ticket or mix.
 - The spreadsheet's last column, "Test status", is Waiting, Canceled, Done, Target reached, Reached late or Below target.
 - The register's latest mean is from the test that was finished last. If that's two on one day, it's the required one.
 - A pour's standing in the register is the first that applies of Void, Below target, Short of cubes, Reached late, Testing, Test canceled and Complete.

@@ -2,6 +2,7 @@
 import icons { Icon }
 import locale
 import text_search
+import extra/data_table { Query }
 import ../../share/words
 import ../../src/account
 import ../../src/agenda
@@ -16,7 +17,8 @@ view TankScreen(edit search: Text = "") at "/tank" in Shell {
   live me = await Server.account.me()
   live open = await Server.pours.open()
   live mine = await Server.agenda.my_early_tests()
-  live found = @open.filter(pour => matches(pour, @search))
+  live wanted = Query { search: @search }.search_words()
+  live found = @open.filter(pour => has_words(pour, @wanted))
   live in_tank = @open.sum(pour => pour.counts.in_tank)
   live spare = @open.sum(pour => pour.counts.spare)
 
@@ -56,10 +58,11 @@ view TankScreen(edit search: Text = "") at "/tank" in Shell {
   }
 }
 
-fn matches(pour: ShownPour, search: Str) -> Bool {
+// This looks where the register's search does.
+fn has_words(pour: ShownPour, wanted: [Text]) -> Bool {
   about = pour.description
   text = "{words.pour_mark(pour.number)} {about.element} {about.ticket} {pour.mix_name}"
-  text_search.contains(text, search.trim())
+  wanted.all(word => text_search.contains(text, word))
 }
 
 view Legend() {
