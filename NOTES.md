@@ -1,17 +1,10 @@
 # Notes
 
 ## Open questions
-The brief leaves these open. Each has the answer that the app gives today.
+Each has the answer that the app gives today.
 
-- **May a test be canceled after a poor first result?** Yes, by the chief, or by its engineer if it's early. It then has no verdict, so its pour is never "Below target" for it. The spreadsheet has its results, and says that it was canceled.
-- **A cube is lost after an early test was granted. Who goes without?** The early test. Early tests are withdrawn, newest first, until the required ones are covered again. That includes one that's begun, and a small new one that would have fitted once a larger old one had gone. The write-off's warning names each, with its day and its engineer, and keeps up while it's open. It doesn't stop for a test that's granted just as it's sent.
-- **Does changing a mix change the pours that are already in the tank?** No. Their cubes were cast for the old tests. The chief changes such a pour on its own page.
-- **May a result be changed at all?** Yes, by the lab and with a reason, since loads get mistyped. The old value stays in the pour's history. Correcting a load or the cube size can change a finished test's verdict, and a technician needs nobody's approval for it.
-- **What if a load is saved under the wrong cube or test?** It stays there, since a crushed cube never goes back. The lab can only correct the load or the day, and say why. Nor can a pour's day of casting or mix be mended once it has a result.
-- **May an engineer who has been made a technician cancel the tests that they asked for?** No, since the table below gives technicians no cancellations. The tests stay booked, and the chief can cancel them.
-- **Does renaming someone change their past work?** Yes. Results and histories show each person's present name, and nothing records the renaming, or a change of role, mix or time zone.
-- **How many early tests may an engineer ask for?** Any number, and they may take every spare. A canceled test stays in its pour for good, so thousands of them slow that pour down.
-- **Which standard judges a result?** None. A test is "reached" if the mean of its cubes is at least its target. That isn't a conformity assessment to EN 206 or any other code.
+- **What if a colleague finishes a test with another cube, under a typed load?** That isn't a cancellation, so no write-off is offered. The technician is shown the cube and the load, with Discard, and the cube counts as a spare until the lab writes it off by hand.
+- **May the chief set a time zone in which today's results are dated tomorrow?** Yes. A result's day is only checked as it's entered or corrected, so a move west can leave one dated after today for some hours.
 
 ## Rules that always hold
 1. An early test only gets cubes that the remaining required tests don't need, even when two engineers ask at once.
@@ -44,22 +37,32 @@ Someone who isn't signed in sees nothing, and nobody joins without an invitation
 - "Today" is the date in the site's time zone, which is UTC until the chief sets it. An age is in whole days from the day of casting.
 - A pour can't be registered with fewer cubes than its mix's tests take, or as cast in the future or over a year ago.
 - A new pour's form suggests today as its day of casting, and holds to that day once it's begun, even past midnight.
+- Changing a mix doesn't change the pours that are already in the tank, since their cubes were cast for the old tests. The chief changes such a pour on its own page.
 - A pour has up to 60 cubes, and a test's age is 1 to 365 days.
 - An early test is granted or refused at once, and whole. Its day is today or later, after the day of casting, and before the pour's last required test.
+- An engineer may ask for any number of early tests, and take every spare. A canceled test stays in its pour for good, so thousands of them slow that pour down.
+- An engineer who has been made a technician can't cancel the tests that they asked for. Those stay booked, and the chief can cancel them.
 - An overdue test keeps its cubes until it's crushed or canceled. Its results show the age at which they were really crushed.
 - A result may be dated back as far as its test's day, for a load that was noted on paper.
+- The lab can correct a result's load, with a reason, and the old one stays in the pour's history. Correcting a load, a day or the cube size can change a finished test's verdict, and a technician needs nobody's approval for it.
+- A load that's saved under the wrong cube or test stays there. Nor can a pour's day of casting or mix be mended once it has a result.
 - The lab can correct a result's day, with a reason, to any other from its test's day to today. The result is then in their name and marked as corrected, and the history gives both days. They're stopped if someone else has just changed that day, but not by a change to the load.
 - A result's form offers the first cube in the tank, and holds to its cube once the technician has begun, even through a reload. It takes no typing while it's being saved, and keeps the day of crushing for the next cube.
 - If a test is canceled or withdrawn under a typed load, whoever typed it is told the pour, the test and the cube, on every screen of that browser, until they discard the load or write the cube off. That's an ordinary write-off with its warning, for the reason "Crushed at 800.0 kN for a canceled test", and adds no result. They can mend the load first. It isn't offered if the cube has left the tank.
 - Strength is the failure load over the cube's face, rounded to 0.1 MPa. A test's mean is that of those strengths, rounded down, so that rounding it never reaches a target.
 - The lab can correct a pour's cube size, with a reason. That works out all of its strengths again.
 - A test has no mean or verdict until all of its cubes are crushed. Canceling it partway frees the rest and keeps the results.
+- A test may be canceled after a poor first result, by the chief, or by its engineer if it's early. It then has no verdict, so its pour is never "Below target" for it.
+- A test reaches its target if the mean of its cubes is at least that. That isn't a conformity assessment to EN 206 or any other code.
 - A required test's allowance is a tenth of its age, rounded down: no days at 7, two at 28 and five at 56. If its mean reaches its target but any cube was crushed later than that, it's "Reached late", which is a warning. A miss is "Below target" however late, and lateness doesn't change the verdict of an early test or of one with no target.
 - A test is marked as scattered if its highest and lowest results differ by more than 15% of its mean.
 - A required test that the chief adds to a pour also comes from the spares, and isn't for a day that has passed.
+- A loss can withdraw an early test that's begun, and a small new one that would have fitted once a larger old one had gone.
+- A write-off's warning names each early test that it would withdraw, with its day and its engineer, and keeps up while it's open. The write-off doesn't stop for a test that's granted just as it's sent.
 - If losses leave too few cubes even for the required tests, the pour is marked as short, and the chief decides which to cancel.
 - Putting a written-off cube back doesn't bring back an early test that was withdrawn.
 - A pour that was registered by mistake can be voided until one of its cubes is crushed. It keeps its number. If its description has changed since the chief opened it, they're told, and have to press again.
+- Results and histories show each person's present name. Nothing records a renaming, or a change of role, mix or time zone.
 - A search of the tank or the register finds the pours that have all of its words, in any order, in their mark, part, ticket or mix.
 - The spreadsheet's last column, "Test status", is Waiting, Canceled, Done, Target reached, Reached late or Below target.
 - The register's latest mean is from the test that was finished last. If that's two on one day, it's the required one.

@@ -46,6 +46,7 @@ src/model.tests compares the server with a plain model of a pour, over generated
 
 ## The code
 - src/pour.stet has a pour and counts its spares. booking.stet and cubes.stet change one, and state.stet and pour_rules.stet hold every change to the rules.
+- src/verdict.stet judges a finished test, for the screens and the spreadsheet alike.
 - src/access.stet says who may do what. No table is private, since everyone who is signed in may read the whole register.
 - The other files in src/ are what the screens in site/src/ call, and share/ is used by both sides.
 - The page uses Stet's data table, dialogs, menus, toasts and combobox. A test's results are tiles and not a data table, since there are only a few and nothing to sort. Stet has no chart part, so that's drawn by hand.
