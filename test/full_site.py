@@ -91,6 +91,15 @@ def check_canceled_tests():
     assert len(call("agenda/my_early_tests")) == CANCELED_TESTS
 
 
+def check_corrected_day():
+    """Moves the result of the pour with all those tests back to its test's day."""
+    test = call("pours/one", number=1)["tests"][0]
+    seen, due = test["results"][0]["day"], test["due"]
+    call("results/correct_day", number=1, cube=1, seen=seen, day=due, reason="Noted on paper")
+    first_row = send("GET", "/results.csv")[1].splitlines()[1].replace('"', "")
+    assert f",{due},7,900.0," in first_row and first_row.endswith(",yes,Done"), first_row
+
+
 settings = {"ADMIN_EMAIL": CHIEF["email"], "ADMIN_PASSWORD": CHIEF["password"], "SMTP": "log"}
 with open("server.log", "w") as log:
     server = subprocess.Popen([os.environ["PROGRAM"]], env={**os.environ, **settings}, stderr=log)
@@ -99,6 +108,8 @@ with open("server.log", "w") as log:
         check_full_site()
         become_an_engineer()
         check_canceled_tests()
+        sign_in_when_ready(CHIEF)
+        check_corrected_day()
     finally:
         server.terminate()
         server.wait()
