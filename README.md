@@ -28,7 +28,9 @@ Open http://127.0.0.1:8081 and sign in with those, as the lab chief. Set the sit
 - The lab's new pour is accepted exactly when its mix exists, it has enough cubes, and it was cast today or up to 365 days ago. It's saved with that mix's tests, and that day, size and number of cubes.
 - The chief's voiding is accepted exactly when the pour isn't void, has no result, and is still described as they saw it.
 
-**Of the functions that work them out,** it shows that a strength is its load over the cube's face, to the nearest 0.1 MPa, and that a target is reached, on time or late, exactly when the mean of the strengths meets it. That the screens give them the right loads is only tested. A required test is never sent to a screen as "Target reached" if one of its cubes was crushed after its allowance, and only such a test is "Reached late". A pour's standing in the register is only tested. The number of cubes that each early test needs in the tank, which the write-off's warning goes by, is exactly the one below which a write-off withdraws it. The warning itself is only tested.
+**Of the functions that work them out,** it shows that a strength is its load over the cube's face, to the nearest 0.1 MPa, and that a target is reached, on time or late, exactly when the mean of the strengths meets it. That they're given the right loads is only tested.
+- A required test's verdict is never "Target reached" if one of its cubes was crushed after its allowance, and only such a test is "Reached late". Putting that verdict on the page, in the spreadsheet and in a pour's standing is only tested.
+- The number of cubes that a waiting early test is said to need in the tank is exactly the one below which a write-off withdraws it. The warning that goes by that number is only tested.
 
 **Where the proofs stop.**
 - They trust Stet's store, and its word for the time, and for who is calling and in what role.
