@@ -1,10 +1,7 @@
 # Notes
 
 ## Open questions
-Each has the answer that the app gives today.
-
-- **What if a colleague finishes a test with another cube, under a typed load?** That isn't a cancellation, so no write-off is offered. The technician is shown the cube and the load, with Discard, and the cube counts as a spare until the lab writes it off by hand.
-- **May the chief set a time zone in which today's results are dated tomorrow?** Yes. A result's day is only checked as it's entered or corrected, so a move west can leave one dated after today for some hours.
+There are none.
 
 ## Rules that always hold
 1. An early test only gets cubes that the remaining required tests don't need, even when two engineers ask at once.
@@ -13,15 +10,19 @@ Each has the answer that the app gives today.
 4. An engineer never enters a result, changes its load or its day, or takes a cube out of the tank.
 5. Only the lab chief decides which tests are required, at what ages and on how many cubes.
 6. An early test is asked for by an engineer in their own name, and no other engineer can cancel it.
-7. No result is dated before its test's day or after today, and no test is crushed on more cubes than it takes.
+7. A result's day is checked as it's saved, and is then from its test's day to today. No test is crushed on more cubes than it takes.
 8. No pour is ever deleted. Every change to one is in its history, which is never edited.
 9. A finished test is never canceled, and a canceled one never comes back.
 10. Only a loss leaves the required tests short. It withdraws early tests newest first, and stops as soon as the rest are covered.
 11. A required test is never "Target reached" if one of its cubes was crushed after its allowance.
+12. A certificate is never removed, and never changes except to be withdrawn, once and for good. Numbers run from C-001 with no gaps, and none is used twice.
+13. A pour has at most one certificate in force. While it has one, the pour is just as that says, even if a correction was sent at the moment of signing.
+14. Only the chief signs or reopens a pour.
+15. No certificate says "Passed" if a required test with a target was missed, reached late, scattered or canceled.
 
 | | Engineer | Technician | Lab chief |
 |-|-|-|-|
-| See every pour, spare, result and history | yes | yes | yes |
+| See every pour, spare, result, history and certificate | yes | yes | yes |
 | Ask for an early test | yes | | |
 | Cancel an early test | their own | | any |
 | Register a pour, and edit its description | | yes | yes |
@@ -29,12 +30,14 @@ Each has the answer that the app gives today.
 | Write off a cube, or put it back | | yes | yes |
 | Set the mixes and the site's time zone | | | yes |
 | Add or cancel a pour's required test, or void the pour | | | yes |
+| Sign a pour off, or reopen it | | | yes |
 | Invite people, give roles, change names, and see email addresses | | | yes |
 
 Someone who isn't signed in sees nothing, and nobody joins without an invitation.
 
 ## Other rules
 - "Today" is the date in the site's time zone, which is UTC until the chief sets it. An age is in whole days from the day of casting.
+- The chief may set a time zone in which today's results are dated tomorrow, so a move west can leave one dated after today for some hours.
 - A pour can't be registered with fewer cubes than its mix's tests take, or as cast in the future or over a year ago.
 - A new pour's form suggests today as its day of casting, and holds to that day once it's begun, even past midnight.
 - Changing a mix doesn't change the pours that are already in the tank, since their cubes were cast for the old tests. The chief changes such a pour on its own page.
@@ -49,6 +52,7 @@ Someone who isn't signed in sees nothing, and nobody joins without an invitation
 - The lab can correct a result's day, with a reason, to any other from its test's day to today. The result is then in their name and marked as corrected, and the history gives both days. They're stopped if someone else has just changed that day, but not by a change to the load.
 - A result's form offers the first cube in the tank, and holds to its cube once the technician has begun, even through a reload. It takes no typing while it's being saved, and keeps the day of crushing for the next cube.
 - If a test is canceled or withdrawn under a typed load, whoever typed it is told the pour, the test and the cube, on every screen of that browser, until they discard the load or write the cube off. That's an ordinary write-off with its warning, for the reason "Crushed at 800.0 kN for a canceled test", and adds no result. They can mend the load first. It isn't offered if the cube has left the tank.
+- If a colleague finishes a test with another cube under a typed load, that isn't a cancellation, so no write-off is offered. The technician is shown the cube and the load, with Discard, and the cube counts as a spare until the lab writes it off by hand.
 - Strength is the failure load over the cube's face, rounded to 0.1 MPa. A test's mean is that of those strengths, rounded down, so that rounding it never reaches a target.
 - The lab can correct a pour's cube size, with a reason. That works out all of its strengths again.
 - A test has no mean or verdict until all of its cubes are crushed. Canceling it partway frees the rest and keeps the results.
@@ -62,10 +66,23 @@ Someone who isn't signed in sees nothing, and nobody joins without an invitation
 - If losses leave too few cubes even for the required tests, the pour is marked as short, and the chief decides which to cancel.
 - Putting a written-off cube back doesn't bring back an early test that was withdrawn.
 - A pour that was registered by mistake can be voided until one of its cubes is crushed. It keeps its number. If its description has changed since the chief opened it, they're told, and have to press again.
-- Results and histories show each person's present name. Nothing records a renaming, or a change of role, mix or time zone.
-- A search of the tank or the register finds the pours that have all of its words, in any order, in their mark, part, ticket or mix.
-- The spreadsheet's last column, "Test status", is Waiting, Canceled, Done, Target reached, Reached late or Below target.
+- A pour's results and history show each person's present name. Nothing records a renaming, or a change of role, mix or time zone.
+- A search of the tank or the register finds the pours that have all of its words, in any order, in their mark, part, ticket or mix. In the register, a word may also be the whole number of one of a pour's certificates, such as C-001, even a withdrawn one.
+- The spreadsheet's "Test status" is Waiting, Canceled, Done, Target reached, Reached late or Below target. Its last column, "Certificate", has the number in force, or nothing.
+- The register's "Certificate" has the number and finding of the one in force, or "Ready to sign", or nothing. It can be filtered by each finding and by "Ready to sign". It sorts from nothing, to ready, to the certificates by number.
 - The register's latest mean is from the test that was finished last. If that's two on one day, it's the required one.
 - A pour's standing in the register is the first that applies of Void, Below target, Short of cubes, Reached late, Testing, Test canceled and Complete.
 - The register only marks a pour as below target for a required test. An early test that misses means "not yet".
 - An engineer's early tests stay on their list while they're waiting, and for a week after they were due or crushed. So one that's withdrawn when it's over a week overdue just leaves the list.
+
+### Signing off
+- A pour is "Ready to sign" when it isn't void or signed, and no test is waiting, required or early.
+- The chief first sees the certificate as it will be, apart from its number, and how many cubes will be discarded. Any change to the pour after that stops them, even one that has been undone. A renaming or a new day doesn't, and the certificate has the names and the date as they are at signing.
+- Signing writes off the cubes left in the tank, as "Discarded at sign-off".
+- The finding goes by the required tests that have a target, and no others. It's "Failed" if one is "Below target". Otherwise it's "Passed" if there's at least one, and each is "Target reached" and isn't scattered. Otherwise it's "Inconclusive".
+- The chief may add a remark of up to 500 characters, and has to unless it's "Passed". A blank one counts as none.
+- A certificate has its own page, without the app's menus, which is linked from its pour. It gives the pour's mark, part, ticket, mix, day of casting and cube size; every test with its target, mean, status, and any scatter or reason for canceling; each result; each written-off cube and its reason; and the finding, the remark, who signed and the site's date then. It says that it isn't a conformity assessment to any code.
+- A signed pour refuses every change but reopening, even the chief's, and says why. No screen offers one. A dialog that was already open stays, so that whoever sends it is told.
+- Reopening takes a reason, of up to 120 characters like any other. It's refused unless the certificate in force is the one that the chief began with, however often they press.
+- A withdrawn certificate stays readable and linked, and is marked "Withdrawn", on each printed sheet too. It keeps who withdrew it, by their name then, with the site's date and the reason.
+- A reopened pour works as before, and its discarded cubes stay written off unless they're put back. Signing it again issues a new number. Signing and reopening are both in its history.
