@@ -8,6 +8,13 @@ pub fn days(count: Int) -> Text { count.with_noun("day", "days") }
 
 pub fn pour_mark(number: Int) -> Text { "P-{number.zero_pad(3)}" }
 
+pub fn certificate_mark(number: Int) -> Text { "C-{number.zero_pad(3)}" }
+
+pub fn signed_notice(certificate: Int) -> Text {
+  mark = certificate_mark(certificate)
+  "This pour is signed, as {mark}, so it can't change unless the lab chief reopens it."
+}
+
 // As in "28-day test" or "3-day early test".
 pub fn test_name(age: Int, is_early: Bool) -> Text {
   if is_early { "{age}-day early test" } else { "{age}-day test" }

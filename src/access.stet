@@ -1,6 +1,8 @@
 // Who may do what. Everyone who is signed in may read the whole register, so this is about changes.
 // Mutations ask these functions, and so do the queries that tell the page which buttons to draw.
 import calls
+import ../share/words
+import ./certificate { Certificate }
 import ./pour { Pour, Test }
 import ./roles
 import ./roles { Role }
@@ -13,10 +15,11 @@ pub table Job   | refusal: Str {
   ask_early     | "Only a site engineer can ask for an early test."
   enter_results | "Only the lab can enter or change a result."
   void_pours    | "Only the lab chief can void a pour."
+  sign_pours    | "Only the lab chief can sign a pour off, or reopen it."
 }
 
 table may(role: Role, job: Job) -> Bool {
-  :chief                | :set_tests or :set_time_zone or :void_pours => true
+  :chief                | :set_tests or :set_time_zone or :void_pours or :sign_pours => true
   :chief or :technician | :handle_cubes or :enter_results => true
   :engineer             | :ask_early                      => true
   _                     | _                               => false
@@ -31,7 +34,7 @@ pub fn permit(rank: Int, job: Job) {
   claim succeeds == match job {
     :ask_early => rank <= Role.engineer.rank()
     :handle_cubes | :enter_results => rank > Role.engineer.rank()
-    :set_tests | :set_time_zone | :void_pours => rank >= Role.chief.rank()
+    :set_tests | :set_time_zone | :void_pours | :sign_pours => rank >= Role.chief.rank()
   }
 
   if not may(roles.with_rank(rank), job) { fail calls.forbidden(job.refusal) }
@@ -41,10 +44,20 @@ pub fn pour_to_read(db: State, number: Int) -> Pour {
   db.pours.get(number) else fail calls.not_found("There's no pour with that number.")
 }
 
-// Returns the pour, if someone of this rank may do `job` to it.
+pub fn certificate_to_read(db: State, number: Int) -> Certificate {
+  db.certificates.get(number) else fail calls.not_found("There's no certificate with that number.")
+}
+
+// Returns the pour, if someone of this rank may do `job` to it, and it isn't signed.
 pub fn pour_to_change(db: State, rank: Int, job: Job, number: Int) -> Pour {
   permit(rank, job)
-  pour_to_read(db, number)
+  saved = pour_to_read(db, number)
+  check_unsigned(saved)
+  saved
+}
+
+pub fn check_unsigned(saved: Pour) {
+  if saved.certificate is some(in_force) { fail calls.invalid(words.signed_notice(in_force)) }
 }
 
 // Someone who has moved to the lab since they asked for a test no longer has a say in it.

@@ -6,6 +6,7 @@ import server/two_worlds
 import ../share/units { Load }
 import ./account { mailed_code, signed_in }
 import ./calendar
+import ./certificates
 import ./losses
 import ./main { play }
 import ./mixes { deck_mix }
@@ -78,11 +79,17 @@ fn work_as_ann(chief: TestClient, mailbox: Str, number: Int) -> Reply {
   ann.post_call(Server.account.change_password("a-password", "known-only-to-ann"))
 }
 
+fn sign_off(chief: TestClient, number: Int) -> Int {
+  revision = chief.send(Server.certificates.preview(number)).revision
+  chief.send(Server.certificates.sign(number, Seen.of(revision), "Cut short"))
+}
+
 // What a role may use comes after `except`, so that a route that's added later is refused too.
 const open_to_all = "/_calls/account/* /_calls/reset/* /_calls/session /_calls/sign_out"
 const reads = """
   /_calls/calendar/current /_calls/calendar/time_zones /_calls/mixes/list /_calls/mixes/one
   /_calls/pours/one /_calls/pours/open /_calls/pours/history /_calls/agenda/* /_calls/register/*
+  /_calls/certificates/one
   """
 
 const for_engineers = "/_calls/schedule/ask_early /_calls/schedule/cancel"
@@ -126,6 +133,9 @@ fn set_up_users(name: Str) -> Customer {
   duplicate = chief.send(Server.pours.register(new_pour(mix_id, "Pier {name}", age: 8, cubes: 9)))
   description = chief.send(Server.pours.one(duplicate)).description
   chief.send(Server.pours.void(duplicate, Seen.of(description), "Registered twice"))
+  finished = chief.send(Server.pours.register(new_pour(mix_id, "Deck {name}", age: 8, cubes: 9)))
+  for (index, to_crush) in [(0, 2), (1, 3)] { chief.send(cancel_test(finished, index, to_crush)) }
+  _ = sign_off(chief, finished)
   spare_mix = chief.send(Server.mixes.add(deck_mix("Spare {name}")))
   chief.send(Server.mixes.remove(Seen.of(chief.send(Server.mixes.one(spare_mix)))))
   for guest in ["wrong-{name}", "slow-{name}"] {

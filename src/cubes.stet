@@ -241,6 +241,16 @@ pub fn void_pour(edit changed: Pour, reason: Str) {
 
 const voided = "The pour was voided."
 
+// The pour as signing leaves it, with the cubes that were still in the tank written off.
+pub fn with_tank_emptied(saved: Pour) -> Pour {
+  Pour {
+    ..saved,
+    cubes: saved.cubes.map(cube => if cube is :curing { :written_off(discarded) } else { cube }),
+  }
+}
+
+const discarded = "Discarded at sign-off"
+
 fn check_not_void(owner: Pour) {
   if owner.void_reason is not none { fail calls.invalid("This pour has been voided.") }
 }

@@ -17,6 +17,7 @@ export mutation write_off(
   claim succeeds
     == (tx.role > Role.engineer.rank()
       and (old db).pours.row(number) is some(was)
+      and was.certificate is none
       and not chosen.is_empty()
       and cubes.are_in_tank(was, chosen))
 

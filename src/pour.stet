@@ -33,7 +33,7 @@ pub data Test {
 } where 0 <= crushed <= cubes
 
 // Cubes and tests are never removed, so each is known by its position. The number that's written on
-// a cube is its position plus one.
+// a cube is its position plus one. `certificate` is the number of the one in force.
 pub data Pour {
   description: Description,
   mix_name: Text,
@@ -42,6 +42,7 @@ pub data Pour {
   cubes: List<Cube>,
   tests: List<Test>,
   void_reason: Text? = none,
+  certificate: Int? = none,
 }
 
 pub fn Pour.new(
@@ -104,6 +105,10 @@ pub fn Pour.spare(self) -> Int {
 
 // Whether the lab still has anything to do with this pour.
 pub fn Pour.is_open(self) -> Bool { @in_tank() > 0 or @tests.any(test => test.to_crush() > 0) }
+
+pub fn Pour.is_ready_to_sign(self) -> Bool {
+  @void_reason is none and @certificate is none and @tests.all(test => test.to_crush() == 0)
+}
 
 pub fn Pour.age_on(self, day: time.Date) -> Int { time.days_between(@cast_on, day) }
 

@@ -103,6 +103,7 @@ export mutation void(
   claim succeeds
     == (tx.role >= Role.chief.rank()
       and (old db).pours.row(number) is some(was)
+      and was.certificate is none
       and seen.value == was.description
       and was.void_reason is none
       and not was.cubes.any(cube => cube is :crushed(_)))

@@ -6,6 +6,8 @@ import ../share/units { Load, Target }
 import ./account { signed_in }
 import ./busy_site { busy_site }
 import ./calendar { day }
+import ./certificate { Remark }
+import ./certificates { Preview, ShownCertificate }
 import ./main { play }
 import ./mix { Requirement }
 import ./mixes { MixForm, deck_mix }
@@ -61,6 +63,34 @@ pub fn Crew.badges(self, number: Int) -> List<Text> {
 // Each pour's standing in the register, oldest first.
 pub fn Crew.standings(self, filter: Str = "") -> List<Text> {
   @ann.open_tab("/register?sort=number&filter={filter}").texts(css("tbody .badge"))
+}
+
+// Registers a pour of six cubes that's 28 days old, and enters these loads for its first test.
+pub fn Crew.tested(self, loads: [Load] = [1130, 1150, 1200]) -> Int {
+  number = @cast(age: 28, cubes: 6)
+  for at, load in loads { @tom.send(crush(number, 0, at + 1, load)) }
+  number
+}
+
+pub fn Crew.preview(self, number: Int) -> Preview {
+  @chief.send(Server.certificates.preview(number))
+}
+
+// The call that signs the pour as it is now.
+pub fn Crew.signing(self, number: Int, remark: Remark? = none) -> ExportCall<Int> {
+  Server.certificates.sign(number, Seen.of(@preview(number).revision), remark)
+}
+
+pub fn Crew.sign(self, number: Int, remark: Remark? = none) -> Int {
+  @chief.send(@signing(number, remark: remark))
+}
+
+pub fn Crew.certificate(self, number: Int) -> ShownCertificate {
+  @ann.send(Server.certificates.one(number))
+}
+
+pub fn Crew.history(self, number: Int = 1) -> List<Text> {
+  @ann.send(Server.pours.history(number)).map(line => copy line.text)
 }
 
 // What a pour's page says is in the tank, held for required tests, held for early ones, and spare.

@@ -24,6 +24,7 @@ export mutation enter(
   claim succeeds
     == (tx.role > Role.engineer.rank()
       and (old db).pours.row(number) is some(was)
+      and was.certificate is none
       and cubes.may_crush(was, cube, index, was.age_on(day else site_day), was.age_on(site_day)))
 
   claim if succeeds {
@@ -64,6 +65,7 @@ export mutation correct(
   claim succeeds
     == (tx.role > Role.engineer.rank()
       and (old db).pours.row(number) is some(was)
+      and was.certificate is none
       and was.cubes.get(cube - 1) is some(:crushed(first))
       and seen.value == first.load
       and load != first.load)
@@ -101,6 +103,7 @@ export mutation correct_day(
   claim succeeds
     == (tx.role > Role.engineer.rank()
       and (old db).pours.row(number) is some(was)
+      and was.certificate is none
       and was.cubes.get(cube - 1) is some(:crushed(first))
       and seen.value == was.day_at(first.age)
       and cubes.may_correct_day(was, cube, was.age_on(day), was.age_on(site_day)))

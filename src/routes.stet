@@ -5,6 +5,7 @@ import ./account
 import ./account_mail
 import ./agenda
 import ./calendar
+import ./certificates
 import ./losses
 import ./mixes
 import ./people
@@ -28,6 +29,7 @@ pub fn add(edit router: backend.Router) {
   account.add_routes(edit router)
   agenda.add_routes(edit router)
   calendar.add_routes(edit router)
+  certificates.add_routes(edit router)
   losses.add_routes(edit router)
   mixes.add_routes(edit router)
   people.add_routes(edit router)

@@ -20,6 +20,7 @@ export mutation ask_early(edit db: State, edit tx: Tx, number: Int, asked: Early
   claim succeeds
     == (tx.role <= Role.engineer.rank()
       and (old db).pours.row(number) is some(was)
+      and was.certificate is none
       and booking.may_grant(was, was.age_on(asked.day), asked.cubes, was.age_on(site_day)))
 
   claim if succeeds {
@@ -48,6 +49,7 @@ export mutation add_required(edit db: State, edit tx: Tx, number: Int, wanted: R
   claim succeeds
     == (tx.role >= Role.chief.rank()
       and (old db).pours.row(number) is some(was)
+      and was.certificate is none
       and wanted.age >= was.age_on(calendar.today(old db, tx.now))
       and wanted.cubes <= was.spare())
 
@@ -79,6 +81,7 @@ export mutation cancel(
 ) {
   claim succeeds
     == ((old db).pours.row(number) is some(was)
+      and was.certificate is none
       and booking.is_waiting(was, index)
       and to_crush.value == was.tests[index].to_crush()
       and (tx.role >= Role.chief.rank()
@@ -95,6 +98,7 @@ export mutation cancel(
   var changed = access.pour_to_read(db, number)
   test = changed.test_at(index)
   access.permit_canceling(tx.user_id, tx.role, test)
+  access.check_unsigned(changed)
   booking.cancel(edit changed, index, reason)
   to_crush.check_unchanged(
     test.to_crush(),

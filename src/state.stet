@@ -5,6 +5,7 @@ import server/members
 import server/saved_state
 import server/store
 import ./calendar
+import ./certificate { Certificate }
 import ./mix { Mix }
 import ./pour { Pour }
 import ./pour_rules
@@ -44,6 +45,7 @@ pub type State {
   pub pours: store.Table<Int, Pour, store.InMemory, PourIndexes> = store.Table(),  // by number
   pub history: store.Table<(Int, Text), Entry> = store.Table(),  // by pour, and then oldest first
   pub time_zone: Text? = none,
+  pub certificates: store.Table<Int, Certificate> = store.Table(),  // by number
 }
 
 pub State is store.Tables
@@ -82,7 +84,7 @@ pub State is saved_state.Stored {
   fn rules(before: State, after: State, edit tx: saved_state.Tx) {
     // so none is forgotten
     // A new table won't compile until it's listed here, so that it's given its rules.
-    State { names: _, mixes: _, pours: _, history: _, time_zone: _ } = after
+    State { names: _, mixes: _, pours: _, history: _, time_zone: _, certificates: _ } = after
     keep_site_rules(before, after, edit tx)
     keep_result_rules(before, after, edit tx)
     keep_test_rules(before, after, edit tx)

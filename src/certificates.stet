@@ -1,0 +1,88 @@
+// Signing a pour off, and reading its certificates.
+import calls { Seen }
+import server/backend { Now, Tx, User }
+import ../share/words
+import ./access
+import ./account
+import ./calendar
+import ./certificate { Certificate, Contents, Remark, Signature }
+import ./cubes
+import ./pour { Pour }
+import ./state { State }
+
+pub type Prospect = ready(contents: Contents, discards: Int) | not_ready(reason: Text)
+
+// `revision` is different after each change to the pour.
+pub data Preview { revision: Int, prospect: Prospect }
+
+// The certificate that signing would issue now. A pour that isn't ready is no refusal here, so that
+// the chief's screen stays if it changes under them.
+export query preview(user: User, db: State, now: Now, number: Int) -> Preview {
+  access.permit(user.role, :sign_pours)
+  saved = access.pour_to_read(db, number)
+  prospect: Prospect = if saved.is_ready_to_sign() {
+    :ready(contents_of(db, number, cubes.with_tank_emptied(saved), user.id, now), saved.in_tank())
+  } else {
+    :not_ready(why_not_ready(saved))
+  }
+
+  Preview { revision: revision_of(db, number), prospect }
+}
+
+// `seen` is the revision that the chief previewed. Returns the certificate's number.
+export mutation sign(
+  edit db: State,
+  edit tx: Tx,
+  number: Int,
+  seen: Seen<Int>,
+  remark: Remark?,
+) -> Int {
+  saved = access.pour_to_change(db, tx.role, :sign_pours, number)
+  if not saved.is_ready_to_sign() { fail calls.invalid(why_not_ready(saved)) }
+  seen.check_unchanged(
+    revision_of(db, number),
+    message: "Someone has just changed this pour. Check the certificate again before you sign.",
+  )
+
+  issued = db.certificates.size() + 1
+  if db.certificates.has(issued) {
+    panic("certificates are numbered from 1, and none is removed")
+  }
+
+  signed = Pour { ..cubes.with_tank_emptied(saved), certificate: issued }
+  contents = contents_of(db, number, signed, tx.user_id, tx.now)
+  written = if remark?.is_blank() == false { remark } else { none }
+  if written is none and contents.finding is not :passed {
+    fail calls.invalid("Add a remark, since the finding isn't “Passed”.", field: "remark")
+  }
+
+  discarded = if saved.in_tank() == 0 { "" } else { " Discarded {words.cubes(saved.in_tank())}." }
+  text = "Signed {words.certificate_mark(issued)}: {contents.finding.title}.{discarded}"
+  db.certificates.insert(issued, Certificate { contents, remark: written })
+  db.save_pour(edit tx, number, signed, text)
+  issued
+}
+
+pub data ShownCertificate { contents: Contents, remark: Text? }
+
+export query one(_: User, db: State, number: Int) -> ShownCertificate {
+  saved = access.certificate_to_read(db, number)
+  ShownCertificate { contents: saved.contents, remark: saved.remark }
+}
+
+// Each change to a pour adds a line to its history, even one that undoes another.
+fn revision_of(db: State, number: Int) -> Int { db.history.count_under(number) }
+
+fn why_not_ready(saved: Pour) -> Text {
+  if saved.certificate is some(in_force) { return words.signed_notice(in_force) }
+  if saved.void_reason is not none { return "This pour has been voided." }
+  "This pour isn't ready to sign, since a test is still waiting."
+}
+
+fn contents_of(db: State, number: Int, emptied: Pour, user_id: Str, now: Moment) -> Contents {
+  Contents(number, emptied, signature(db, user_id, now), id => account.name_of(db, id))
+}
+
+fn signature(db: State, user_id: Str, now: Moment) -> Signature {
+  Signature { name: account.name_of(db, user_id), day: calendar.today(db, now) }
+}
