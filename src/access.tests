@@ -6,7 +6,7 @@ import server/two_worlds
 import ../share/units { Load }
 import ./account { mailed_code, signed_in }
 import ./calendar
-import ./certificates
+import ./certificates { reopening }
 import ./losses
 import ./main { play }
 import ./mixes { deck_mix }
@@ -43,11 +43,12 @@ test "only the chief can tell what someone's email address is" with scenarios {
     (chief, (bo, _), (tom, _)) = (signed_in("chief"), invited("bo"), invited("tom", :technician))
     mix_id = chief.send(Server.mixes.add(deck_mix()))
     number = chief.send(Server.pours.register(new_pour(mix_id, "Pier 4", age: 8, cubes: 9)))
+    finished = cut_short(chief, mix_id, "Pier 5")
     _ = worlds.secretly_either(
       owner: chief,
       outsiders: [copy bo, copy tom, anonymous()],
-      () => work_as_ann(chief, "ann", number),
-      () => work_as_ann(chief, "amy", number),
+      () => work_as_ann(chief, "ann", number, finished),
+      () => work_as_ann(chief, "amy", number, finished),
     )
 
     // The test can't make up arguments for these.
@@ -60,13 +61,18 @@ test "only the chief can tell what someone's email address is" with scenarios {
       _ = outsider.post_call(Server.losses.put_back(number, 9))
       _ = outsider.post_call(correction(number, cube: 1, from: 800, to: 810))
       _ = outsider.post_call(day_correction(number, cube: 1, from: 0, to: -1))
+      _ = outsider.post_call(Server.certificates.sign(finished, Seen.of(5), "Cut short"))
+      _ = outsider.post_call(reopening(finished, 1))
+      _ = outsider.post_call(Server.certificates.one(1))
+      _ = outsider.post_call(Server.calendar.set_time_zone("Europe/Paris"))
     }
   })
 }
 
 // Ann joins with an address that begins with `mailbox`. She asks for a test, moves to the lab and
-// enters a result, so that she's named wherever a person can be.
-fn work_as_ann(chief: TestClient, mailbox: Str, number: Int) -> Reply {
+// enters a result. Then as a chief she signs a pour and reopens it, so that she's named wherever a
+// person can be.
+fn work_as_ann(chief: TestClient, mailbox: Str, number: Int, finished: Int) -> Reply {
   since = checkpoint()
   chief.send(Server.people.invite("Ann", "{mailbox}@example.com", :engineer))
   anonymous().send(Server.reset.set_password(mailed_code(mailbox, since), "a-password"))
@@ -74,9 +80,19 @@ fn work_as_ann(chief: TestClient, mailbox: Str, number: Int) -> Reply {
   ann.send(ask(number, cubes: 1))
   chief.send(Server.people.set_role(id_of(chief, mailbox), :technician))
   ann.send(crush(number, index: 0, cube: 1, load: 800))
+  chief.send(Server.people.set_role(id_of(chief, mailbox), :chief))
+  ann.send(reopening(finished, sign_off(ann, finished)))
 
   // The outsiders repeat this scene's sign-ins, and mustn't have her password.
   ann.post_call(Server.account.change_password("a-password", "known-only-to-ann"))
+}
+
+// Returns a pour that's ready to sign, since its tests were canceled after one result.
+fn cut_short(chief: TestClient, mix_id: Str, element: Str) -> Int {
+  number = chief.send(Server.pours.register(new_pour(mix_id, element, age: 8, cubes: 9)))
+  chief.send(crush(number, index: 0, cube: 1, load: 800))
+  for (index, to_crush) in [(0, 1), (1, 3)] { chief.send(cancel_test(number, index, to_crush)) }
+  number
 }
 
 fn sign_off(chief: TestClient, number: Int) -> Int {
@@ -89,7 +105,7 @@ const open_to_all = "/_calls/account/* /_calls/reset/* /_calls/session /_calls/s
 const reads = """
   /_calls/calendar/current /_calls/calendar/time_zones /_calls/mixes/list /_calls/mixes/one
   /_calls/pours/one /_calls/pours/open /_calls/pours/history /_calls/agenda/* /_calls/register/*
-  /_calls/certificates/one
+  /_calls/certificates/one /_calls/certificates/of_pour
   """
 
 const for_engineers = "/_calls/schedule/ask_early /_calls/schedule/cancel"
@@ -133,8 +149,8 @@ fn set_up_users(name: Str) -> Customer {
   duplicate = chief.send(Server.pours.register(new_pour(mix_id, "Pier {name}", age: 8, cubes: 9)))
   description = chief.send(Server.pours.one(duplicate)).description
   chief.send(Server.pours.void(duplicate, Seen.of(description), "Registered twice"))
-  finished = chief.send(Server.pours.register(new_pour(mix_id, "Deck {name}", age: 8, cubes: 9)))
-  for (index, to_crush) in [(0, 2), (1, 3)] { chief.send(cancel_test(finished, index, to_crush)) }
+  finished = cut_short(chief, mix_id, "Deck {name}")
+  chief.send(reopening(finished, sign_off(chief, finished)))
   _ = sign_off(chief, finished)
   spare_mix = chief.send(Server.mixes.add(deck_mix("Spare {name}")))
   chief.send(Server.mixes.remove(Seen.of(chief.send(Server.mixes.one(spare_mix)))))

@@ -47,7 +47,9 @@ pub data Contents {
   signed: Signature,
 }
 
-pub data Certificate { contents: Contents, remark: Remark? }
+pub data Withdrawal { by: Signature, reason: Phrase }
+
+pub data Certificate { contents: Contents, remark: Remark?, withdrawal: Withdrawal? = none }
 
 // `name_of` gives the name on an account.
 pub fn Contents.new(

@@ -1,13 +1,14 @@
-// Signing a pour off, and reading its certificates.
+// Signing a pour off, reopening it, and reading its certificates.
 import calls { Seen }
 import server/backend { Now, Tx, User }
 import ../share/words
 import ./access
 import ./account
 import ./calendar
-import ./certificate { Certificate, Contents, Remark, Signature }
+import ./certificate { Certificate, Contents, Remark, Signature, Withdrawal }
 import ./cubes
-import ./pour { Pour }
+import ./finding { Finding }
+import ./pour { Phrase, Pour }
 import ./state { State }
 
 pub type Prospect = ready(contents: Contents, discards: Int) | not_ready(reason: Text)
@@ -63,11 +64,43 @@ export mutation sign(
   issued
 }
 
-pub data ShownCertificate { contents: Contents, remark: Text? }
+// `seen` is the number of the certificate that the chief means to withdraw.
+export mutation reopen(edit db: State, edit tx: Tx, number: Int, seen: Seen<Int>, reason: Phrase) {
+  access.permit(tx.role, :sign_pours)
+  saved = access.pour_to_read(db, number)
+  in_force = saved.certificate else fail calls.invalid("This pour has no certificate in force.")
+  mark = words.certificate_mark(in_force)
+  seen.check_unchanged(in_force, message: "Someone has signed this pour again, as {mark}.")
+
+  withdrawal = Withdrawal { by: signature(db, tx.user_id, tx.now), reason }
+  db.certificates.put(in_force, Certificate {
+    ..access.certificate_to_read(db, in_force),
+    withdrawal,
+  })
+
+  text = "Reopened the pour, which withdrew {mark}: {reason}"
+  db.save_pour(edit tx, number, Pour { ..saved, certificate: none }, text)
+}
+
+pub data ShownCertificate { contents: Contents, remark: Text?, withdrawal: Withdrawal? }
 
 export query one(_: User, db: State, number: Int) -> ShownCertificate {
   saved = access.certificate_to_read(db, number)
-  ShownCertificate { contents: saved.contents, remark: saved.remark }
+  ShownCertificate { contents: saved.contents, remark: saved.remark, withdrawal: saved.withdrawal }
+}
+
+pub data ListedCertificate { key number: Int, finding: Finding, is_withdrawn: Bool }
+
+// Newest first.
+export query of_pour(_: User, db: State, number: Int) -> List<ListedCertificate> {
+  db.certificates.all_with_key(it => it.of_pour, number).reversed().map(row => {
+    saved = row.value()
+    ListedCertificate {
+      number: row.key(),
+      finding: saved.contents.finding,
+      is_withdrawn: saved.withdrawal is not none,
+    }
+  })
 }
 
 // Each change to a pour adds a line to its history, even one that undoes another.

@@ -1,5 +1,7 @@
+import calls { ExportCall }
+import tasks
 import server/scenarios
-import server/scenarios { TestClient, anonymous }
+import server/scenarios { anonymous, kill, start }
 import ../share/units { Strength }
 import ./calendar { day }
 import ./certificate { CertifiedCube }
@@ -7,6 +9,7 @@ import ./losses
 import ./main { play }
 import ./mix { Requirement }
 import ./mixes { MixForm }
+import ./people { invited }
 import ./pours { Crew, crew_for_28_days, crew_requiring, new_pour, redescribe }
 import ./results { correction, crush, day_correction }
 import ./schedule { ask, cancel_test }
@@ -37,7 +40,8 @@ test "the chief signs a pour once its tests are done, which discards its spares"
     :ready(shown, discards) = site.preview(number).prospect else panic("it's ready")
     expect shown.finding is :passed and discards == 3 and site.read().counts.in_tank == 3
     expect site.sign(number) == 1
-    expect site.certificate(1) == ShownCertificate { contents: shown, remark: none }
+    expect site.certificate(1)
+      == ShownCertificate { contents: shown, remark: none, withdrawal: none }
     expect strengths(shown) == [50.2, 51.1, 53.3] and shown.tests[0].outcome?.mean == 51.5
     expect shown.cubes[3..] == [CertifiedCube.written_off("Discarded at sign-off"); 3]
     expect shown.signed == Signature { name: "Lab chief", day: day(0) }
@@ -150,5 +154,125 @@ test "a signing is stopped by a change to the pour since its preview, even one t
     expect site.chief.send(signing) fails e
       and e.message.starts_with("Someone has just changed this pour.")
     expect site.sign(1) == 1
+  })
+}
+
+pub fn reopening(number: Int, certificate: Int) -> ExportCall<()> {
+  Server.certificates.reopen(number, Seen.of(certificate), "Cube 3 misread")
+}
+
+test "reopening withdraws a certificate for good, and signing again issues a new one" {
+  play(() => {
+    site = crew_for_28_days()
+    expect site.sign(site.tested()) == 1 and site.sign(site.tested()) == 2
+    (first, second) = (site.certificate(1), site.certificate(2))
+    for other in [copy site.tom, copy site.ann] {
+      expect other.send(reopening(1, 1)) fails e and e.kind is :forbidden
+    }
+
+    expect site.chief.send(reopening(1, 2)) fails e and e.message.ends_with("as C-001.")
+    site.chief.send(reopening(1, 1))
+    expect site.chief.send(reopening(1, 1)) fails e
+      and e.message == "This pour has no certificate in force."
+    expect site.read().cubes[3..].all(it => it.state == :written_off("Discarded at sign-off"))
+
+    site.tom.send(correction(1, 3, from: 1200, to: 1175))
+    expect site.sign(1) == 3
+    third = site.certificate(3).contents
+    expect strengths(third) == [50.2, 51.1, 52.2] and third.tests[0].outcome?.mean == 51.1
+    expect third.cubes.map(cube => cube is :crushed(it) and it.is_corrected)
+      == [false, false, true, false, false, false]
+
+    expect site.chief.send(reopening(1, 1)) fails e
+      and e.message == "Someone has signed this pour again, as C-003."
+    by = Signature { name: "Lab chief", day: day(0) }
+    expect site.certificate(1)
+      == ShownCertificate { ..first, withdrawal: Withdrawal { by, reason: "Cube 3 misread" } }
+    expect site.certificate(2) == second
+    expect site.ann.send(Server.certificates.of_pour(1)).map(it => (it.number, it.is_withdrawn))
+      == [(3, false), (1, true)]
+    expect site.history()[..3] == [
+      "Signed C-003: Passed.",
+      "Corrected cube 3 from 1200.0 to 1175.0 kN: Mistyped",
+      "Reopened the pour, which withdrew C-001: Cube 3 misread",
+    ]
+  })
+}
+
+test "a reopened pour can have a cube put back and tested, or be voided" {
+  play(() => {
+    site = crew_for_28_days()
+    site.chief.send(reopening(1, site.sign(site.tested())))
+    site.tom.send(Server.losses.put_back(1, 4))
+    site.chief.send(Server.schedule.add_required(1, Requirement { age: 28, cubes: 1, target: 50 }))
+    expect site.sign(1) fails e and e.message == not_ready
+    site.tom.send(crush(1, 1, 4, 1100))
+    expect site.certificate(site.sign(1, remark: "Retested")).contents.finding is :failed
+
+    site.chief.send(cancel_test(site.tested([]), 0, to_crush: 3))
+    site.chief.send(reopening(2, site.sign(2, remark: "Never tested")))
+    site.chief.send(site.voiding(2, "Never cast"))
+    expect site.certificate(3).contents.tests[0].cancel_reason == "Not needed"
+  })
+}
+
+// ## At the same moment
+
+test "of a correction and a signing that are sent at once, exactly one is accepted" {
+  play(() => {
+    simulate(only: [], () => {
+      site = crew_for_28_days()
+      signing = site.signing(site.tested(), remark: "So that a failure could be signed too")
+      replies = tasks.map_index(2, i => if i == 0 {
+        site.chief.post_call(signing)
+      } else {
+        site.tom.post_call(correction(1, 1, from: 1130, to: 1000))
+      })
+
+      load = site.read().tests[0].results[0].load
+      if replies[0].status() == 200 {
+        expect replies[1].contains(is_signed) and load == 1130
+        expect strengths(site.certificate(1).contents) == [50.2, 51.1, 53.3]
+      } else {
+        expect replies[0].contains("Someone has just changed this pour.")
+        expect replies[1].status() == 200 and load == 1000
+        expect site.certificate(1) fails e and e.kind is :not_found
+      }
+    })
+  })
+}
+
+test "two chiefs who act at once get a number for each pour, and withdraw a certificate once" {
+  play(() => {
+    simulate(only: [], () => {
+      site = crew_for_28_days()
+      chiefs = [copy site.chief, invited("Una", :chief).0]
+      signings = [1, 2, 3].map(_ => site.signing(site.tested()))
+      expect tasks.map_index(2, i => chiefs[i].send(signings[i])).sorted() == [1, 2]
+
+      replies = tasks.map_index(2, i => chiefs[i].post_call(signings[2]))
+      expect replies.count(it => it.status() == 200) == 1
+      expect replies.count(it => it.contains("This pour is signed, as C-003")) == 1
+      expect site.certificate(4) fails e and e.kind is :not_found
+
+      answers = tasks.map_index(2, i => chiefs[i].post_call(reopening(3, 3)))
+      expect answers.count(it => it.contains("This pour has no certificate in force.")) == 1
+      winner = if answers[0].status() == 200 { "Lab chief" } else { "Una" }
+      expect site.certificate(3).withdrawal?.by.name == winner
+    })
+  })
+}
+
+test "a signing that's sent again issues one certificate, even after a crash or a disk's failure" {
+  play(() => {
+    site = crew_for_28_days()
+    signing = site.signing(site.tested())
+    same_call = site.chief.with_header("idempotency-key", "first-signing")
+    _ = simulate(() => same_call.post_call(signing))
+    expect same_call.send(signing) == 1
+    kill()
+    start([])
+    expect site.sign(site.tested()) == 2
+    expect site.history().count(line => line.starts_with("Signed")) == 1
   })
 }

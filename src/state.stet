@@ -37,6 +37,12 @@ pub PourIndexes is store.Indexes<Int, Pour> {
   }
 }
 
+pub data CertificateIndexes { of_pour: store.Index<Int> }
+
+pub CertificateIndexes is store.Indexes<Int, Certificate> {
+  fn add_keys(edit self, _number: Int, saved: Certificate) { @of_pour.add(saved.contents.pour) }
+}
+
 // Everyone who is signed in may see all of these rows.
 pub type State {
   // By user id. Show these to others, and not email addresses.
@@ -45,7 +51,10 @@ pub type State {
   pub pours: store.Table<Int, Pour, store.InMemory, PourIndexes> = store.Table(),  // by number
   pub history: store.Table<(Int, Text), Entry> = store.Table(),  // by pour, and then oldest first
   pub time_zone: Text? = none,
-  pub certificates: store.Table<Int, Certificate> = store.Table(),  // by number
+
+  // By number.
+  pub certificates: store.Table<Int, Certificate, store.InMemory, CertificateIndexes> =
+    store.Table(),
 }
 
 pub State is store.Tables
