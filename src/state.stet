@@ -6,6 +6,7 @@ import server/saved_state
 import server/store
 import ./calendar
 import ./certificate { Certificate }
+import ./certificate_rules
 import ./mix { Mix }
 import ./pour { Pour }
 import ./pour_rules
@@ -99,6 +100,7 @@ pub State is saved_state.Stored {
     keep_test_rules(before, after, edit tx)
     keep_pour_rules(before, after, edit tx)
     keep_history_rules(before, after, edit tx)
+    keep_certificate_rules(before, after, edit tx)
 
     // No mutation even tries to save what `invariants` would refuse.
     if not tx.skips_proof {
@@ -126,6 +128,21 @@ pub State is saved_state.Stored {
 
     void_is_empty = after.all_saved_pours(before, pour_rules.is_empty_if_void)
     checks.guard_rule("a void pour has no results, cubes or tests", void_is_empty)
+
+    have_no_gaps = after.certificates.all_changes(before.certificates, (number, _, now) => {
+      now is not none and (number == 1 or (number > 1 and after.certificates.has(number - 1)))
+    })
+
+    checks.guard_rule("certificates are numbered from 1, with no gaps", have_no_gaps)
+
+    are_paired = after.certificates.all_changes(before.certificates, (number, was, now) => {
+      after.agrees(was?.contents.pour, number) and after.agrees(now?.contents.pour, number)
+    })
+      and after.pours.all_changes(before.pours, (number, was, now) => {
+        after.agrees(number, was?.certificate) and after.agrees(number, now?.certificate)
+      })
+
+    checks.guard_rule("a certificate is in force just while its pour names it", are_paired)
     proved require if before.is_valid() and checks.have_passed() { after.is_valid() }
   }
 }
@@ -300,6 +317,57 @@ inline fn keep_history_rules(before: State, after: State, edit tx: saved_state.T
   history_is_fixed = history.all_old_rows(before.history, _ => false)
   kept_history = tx.keeps_rule("the history is never edited", history_is_fixed)
   proved require kept_history
+}
+
+inline fn keep_certificate_rules(before: State, after: State, edit tx: saved_state.Tx) {
+  is_chief = tx.role >= Role.chief.rank()
+
+  chief_signs = after.certificates.all_changes(before.certificates, (_, _, _) => is_chief)
+    and (is_chief or after.all_pour_edits(before, (was, now) => now.certificate == was.certificate))
+  tx.guard_rule("only the chief signs or reopens a pour", chief_signs)
+
+  is_locked = after.all_pour_edits(before, certificate_rules.stays_locked)
+  tx.guard_rule("a signed pour is locked", is_locked)
+
+  are_fixed = after.certificates.all_changes(before.certificates, (_, was, now) => {
+    earlier = was else return true
+    now is some(later) and certificate_rules.is_only_withdrawn(earlier, later)
+  })
+
+  tx.guard_rule("a certificate only changes by being withdrawn, once", are_fixed)
+
+  are_true = after.all_new_certificates(before, (issued, signed) => {
+    issued.withdrawal is none
+      and certificate_rules.is_finished(signed)
+      and certificate_rules.describes(issued.contents, signed)
+  })
+
+  tx.guard_rule("a new certificate is true of a finished pour", are_true)
+
+  passes_are_earned = after.all_new_certificates(before, (issued, signed) => {
+    issued.contents.finding is not :passed or certificate_rules.may_pass(signed)
+  })
+
+  tx.guard_rule("only a pour that's beyond doubt has passed", passes_are_earned)
+}
+
+// The pour names the certificate exactly if that's its own, and is in force.
+fn State.agrees(self, pour_number: Int?, certificate_number: Int?) -> Bool {
+  (some(number), some(issued)) = (pour_number, certificate_number) else return true
+  is_named = @pours.get(number)?.certificate == issued
+  is_named
+    == (@certificates.get(issued) is some(it)
+      and it.contents.pour == number
+      and it.withdrawal is none)
+}
+
+// Whether `rule` holds of each certificate that was added, and its pour as that is now.
+fn State.all_new_certificates(self, before: State, rule: fn(Certificate, Pour) -> Bool) -> Bool {
+  @certificates.all_changes(before.certificates, (_, was, now) => match (was, now) {
+    (none, some(issued)) =>
+      @pours.get(issued.contents.pour) is some(signed) and rule(issued, signed)
+    else => true
+  })
 }
 
 // Whether `rule` holds of each pour that was added or edited.

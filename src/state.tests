@@ -1,5 +1,7 @@
 // These tests break each rule in `State.rules` on purpose. The mutations never do, so nothing else
 // would notice if a rule were weakened or removed.
+import ../share/units { Load }
+import ./certificate { Contents, Signature, Withdrawal }
 import ./cubes
 import ./pour { Crushing, Cube, Test, early_test, sample_pour }
 
@@ -369,4 +371,176 @@ test "the history says who made each change, and when" {
   (user_id, at) = each(("technician", change_time()), ("chief", change_time() - 1h))
   expect broken_rule(:chief, db => db.history.insert((1, "1"), Entry { at, user_id, text: "Did" }))
     == "the history says who made each change, and when"
+}
+
+// ## Certificates
+
+// Pour 1 is ready to sign. Its one test has two results of 53.3 MPa, against a target of 50.
+fn finished_state() -> State {
+  var sample = sample_state()
+  _ = sample.pours.update(1, it => {
+    it = sample_pour(3)
+    it.tests = [Test { age: 7, cubes: 2, target: 50, crushed: 2 }]
+    it.cubes[..2].fill(:crushed(Crushing { ..first_result, load: 1200 }))
+  })
+
+  sample
+}
+
+fn by_chief() -> Signature { Signature { name: "Lab chief", day: calendar.day(10) } }
+
+// Signs pour 1 as the mutation would, and then lets `tamper` change the certificate.
+fn issue(edit db: State, number: Int, role: Role, tamper: fn(edit Certificate)) {
+  saved = db.pours.get(1) else panic("that's the sample")
+  signed = Pour { ..cubes.with_tank_emptied(saved), certificate: number }
+  var issued = Certificate {
+    contents: Contents(1, signed, by_chief(), id => Text(id)),
+    remark: none,
+  }
+
+  tamper(edit issued)
+  db.certificates.put(number, issued)
+  db.pours.put(1, signed)
+  record_next(edit db, role)
+}
+
+fn record_next(edit db: State, role: Role) {
+  entry = Entry { at: change_time(), user_id: role.name, text: "Changed" }
+  db.history.insert((1, "{db.history.size()}"), entry)
+}
+
+fn withdraw(edit db: State) {
+  _ = db.certificates.update(1, it => {
+    it.withdrawal = Withdrawal { by: by_chief(), reason: "Misread" }
+  })
+}
+
+fn unlock(edit db: State, role: Role) {
+  _ = db.pours.update(1, it => { it.certificate = none })
+  record_next(edit db, role)
+}
+
+fn reopen(edit db: State, role: Role) {
+  withdraw(edit db)
+  unlock(edit db, role)
+}
+
+fn signed_state() -> State {
+  var sample = finished_state()
+  issue(edit sample, 1, :chief, _ => {})
+  sample
+}
+
+fn reopened_state() -> State {
+  var sample = signed_state()
+  reopen(edit sample, :chief)
+  sample
+}
+
+test "only the chief signs or reopens a pour" {
+  role = each(Role.technician, Role.chief, Role.engineer)
+  rule = if role is :chief { none } else { some("only the chief signs or reopens a pour") }
+  expect broken_rule_from(signed_state(), role, db => reopen(edit db, role)) == rule
+  expect broken_rule_from(reopened_state(), role, db => issue(edit db, 2, role, _ => {})) == rule
+}
+
+test "a signed pour is locked, even in the change that reopens it" {
+  broken = broken_rule_from(signed_state(), :chief, db => {
+    if each(false, true) { reopen(edit db, :chief) }
+    _ = db.pours.update(1, it => if each(false, true) {
+      it.description.ticket = "T-1"
+    } else {
+      it.cubes[2] = :curing
+    })
+
+    record_next(edit db, :chief)
+  })
+
+  expect broken == "a signed pour is locked"
+}
+
+test "a certificate only changes by being withdrawn, once" {
+  rule = "a certificate only changes by being withdrawn, once"
+  before = each(signed_state(), reopened_state())
+  first = before.certificates.get(1) else panic("that's the sample")
+  expect broken_rule_from(before, :chief, db => db.certificates.remove(1)) == rule
+  for changed in [
+    Certificate { ..first, remark: "An afterthought" },
+    Certificate { ..first, contents: Contents { ..first.contents, finding: :failed } },
+  ] {
+    expect broken_rule_from(before, :chief, db => db.certificates.put(1, changed)) == rule
+  }
+
+  withdrawal = each<Withdrawal?>(none, Withdrawal { by: by_chief(), reason: "Another reason" })
+  expect broken_rule_from(reopened_state(), :chief, db => {
+    db.certificates.put(1, Certificate { ..first, withdrawal })
+  }) == rule
+}
+
+test "certificates are numbered from 1, with no gaps" {
+  expect broken_rule_from(
+    reopened_state(),
+    :chief,
+    db => issue(edit db, each(0, 3), :chief, _ => {}),
+  ) == "certificates are numbered from 1, with no gaps"
+}
+
+test "a certificate is in force just while its pour names it" {
+  rule = "a certificate is in force just while its pour names it"
+  expect broken_rule_from(signed_state(), :chief, withdraw) == rule
+  expect broken_rule_from(signed_state(), :chief, db => unlock(edit db, :chief)) == rule
+  expect broken_rule_from(signed_state(), :chief, db => {
+    db.certificates.insert(2, db.certificates.get(1) else panic("that's the sample"))
+  }) == rule
+
+  expect broken_rule_from(reopened_state(), :chief, db => {
+    _ = db.pours.update(1, it => { it.certificate = each(1, 2) })
+    record_next(edit db, :chief)
+  }) == rule
+}
+
+test "a new certificate is true of a finished pour" {
+  rule = "a new certificate is true of a finished pour"
+  expect broken_rule_from(finished_state(), :chief, db => issue(edit db, 1, :chief, _ => {}))
+    is none
+  expect broken_rule(:chief, db => {
+    _ = db.pours.update(1, cancel_early)
+    issue(edit db, 1, :chief, _ => {})
+  }) == rule
+
+  slip = each(0..11)
+  expect broken_rule_from(finished_state(), :chief, db => issue(edit db, 1, :chief, it => {
+    edit said = it.contents
+    match slip {
+      0 => said.description.ticket = "T-1"
+      1 => said.cube_size = :small
+      2 => said.tests.clear()
+      3 => said.tests[0].target = 40
+      4 => said.tests[0].outcome = none
+      5 => said.cubes[2] = :written_off("Lost")
+      6 => said.cubes[0] = :written_off("Lost")
+      7 => if edit said.cubes[0] is :crushed(given) { given.load = 1201 }
+      8 => if edit said.cubes[0] is :crushed(given) { given.strength = 60 }
+      9 => if edit said.cubes[0] is :crushed(given) { given.day = calendar.day(8) }
+      else => if edit said.cubes[0] is :crushed(given) { given.is_corrected = true }
+    }
+  })) == rule
+}
+
+type Doubt = missed | late | scattered | canceled | no_target
+
+test "only a pour that's beyond doubt has passed" {
+  var before = finished_state()
+  _ = before.pours.update(1, it => match each(Doubt.all) {
+    :missed => it.cubes[0] = :crushed(Crushing { ..first_result, load: 1040 })
+    :late => it.cubes[0] = :crushed(Crushing { ..first_result, load: 1200, age: 8 })
+    :scattered => it.cubes[0] = :crushed(Crushing { ..first_result, load: 1400 })
+    :canceled => it.tests.push(Test { age: 28, cubes: 1, target: 50, cancel_reason: "No need" })
+    :no_target => it.tests[0].target = none
+  })
+
+  expect broken_rule_from(before, :chief, db => issue(edit db, 1, :chief, _ => {})) is none
+  expect broken_rule_from(before, :chief, db => {
+    issue(edit db, 1, :chief, it => { it.contents.finding = :passed })
+  }) == "only a pour that's beyond doubt has passed"
 }
