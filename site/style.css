@@ -105,6 +105,25 @@ main > .alert { max-width: none }
 .history li { margin: 0; padding-inline-start: .75rem; border-inline-start: 2px solid var(--border) }
 .history p { margin: 0; overflow-wrap: anywhere }
 
+/* A certificate */
+.paper { max-width: 58rem; margin-inline: auto; padding: 1.5rem 1rem 3rem }
+.certificate { display: grid; grid-template-columns: minmax(0, 1fr); gap: 1.5rem; overflow-wrap: anywhere }
+.certificate :is(h1, p, ul) { margin: 0 }
+.certificate h2 { margin: 0 0 .5rem; font-size: 1.05rem; break-after: avoid }
+.facts { display: grid; grid-template-columns: repeat(auto-fill, minmax(max(9rem, 30%), 1fr)); gap: .75rem 1.5rem; margin: 0; padding-block: 1rem; border-block: 1px solid var(--border) }
+.facts dt { color: var(--muted-foreground); font-weight: normal }
+.facts dd { margin: 0; font-weight: 600 }
+.losses ul { padding: 0; list-style: none; columns: 16rem }
+.losses li { margin: 0; break-inside: avoid }
+.conclusion { display: grid; gap: .5rem; padding-top: 1rem; border-top: 2px solid var(--foreground); break-inside: avoid }
+.conclusion h2 { margin: 0; font-size: 1.35rem }
+.remark { white-space: pre-wrap }
+.signature { font-weight: 600 }
+/* These are borders and text, since a printer may leave backgrounds out. What's fixed is printed on every sheet. */
+.withdrawal { padding: .75rem 1rem; border: 3px solid var(--destructive); border-radius: var(--radius) }
+.withdrawal strong { color: var(--destructive); font-size: 1.35rem }
+.watermark { position: fixed; inset: 0; z-index: 5; display: grid; place-items: center; font-size: 14vmin; font-weight: 700; text-transform: uppercase; white-space: nowrap; color: var(--destructive); opacity: .16; rotate: -30deg; pointer-events: none; user-select: none }
+
 /* A mix's form */
 .requirements { display: grid; grid-template-columns: 1fr 1fr 1fr auto; gap: .5rem; align-items: start }
 .requirements > span { font-weight: 500 }
@@ -112,7 +131,8 @@ main > .alert { max-width: none }
 
 /* On paper, a pour's page is its test report. */
 @media print {
-  main :is(button, .button, .crush), .whoami { display: none }
+  main :is(button, .button, .crush), .whoami, .tools { display: none }
+  .paper { max-width: none; padding: 0 }
   .test { break-inside: avoid }
 }
 

@@ -8,6 +8,7 @@ import ./layout { Layout }
 import ./shell { Shell }
 import ./account_screen
 import ./bench_screen
+import ./certificate_screen
 import ./mix_screens
 import ./new_pour_screen
 import ./people_screen

@@ -3,8 +3,10 @@ import locale
 import ../../share/words
 import ../../src/account
 import ../../src/calendar
+import ../../src/certificates { ListedCertificate }
 import ../../src/pours { HistoryLine }
 import ../../src/shown { Counts, ShownPour }
+import ./certificate_sheet
 import ./correction_form { DayDialog, Redating }
 import ./cube_grid { CubeGrid }
 import ./early_test_form { AskButton }
@@ -19,6 +21,7 @@ view PourScreen(number: Int) at "/pours/{number}" in Shell {
   live site_day = await Server.calendar.current()
   live pour = await Server.pours.one(number)
   live history = await Server.pours.history(number)
+  live issued = await Server.certificates.of_pour(number)
   var redating: Redating? = none
 
   <title>"{words.pour_mark(number)} {@pour.description.element}"</title>
@@ -49,6 +52,7 @@ view PourScreen(number: Int) at "/pours/{number}" in Shell {
       }
     </section>
     <div class="stack side">
+      if not @issued.is_empty() { <Certificates issued={@issued}/> }
       if @pour.tests.any(test => not test.results.is_empty()) {
         <section class="stack"><h2>"Strength gain"</h2><StrengthChart pour={@pour}/></section>
       }
@@ -81,6 +85,24 @@ view Figures(counts: Counts) {
     <div><dt><span class="cube early"></span>"For early tests"</dt><dd>{counts.early}</dd></div>
     <div><dt><span class="cube spare"></span>"Spare"</dt><dd>{counts.spare}</dd></div>
   </dl>
+}
+
+view Certificates(issued: List<ListedCertificate>) {
+  <section class="stack">
+    <h2>"Certificates"</h2>
+    <ul class="list certificates">
+      for it in issued {
+        <li>
+          <a href="/certificates/{it.number}">{words.certificate_mark(it.number)}</a> " "
+          if it.is_withdrawn {
+            <span class="badge">"Withdrawn"</span>
+          } else {
+            <span class="badge {certificate_sheet.tone(it.finding)}">{it.finding.title}</span>
+          }
+        </li>
+      }
+    </ul>
+  </section>
 }
 
 view History(lines: List<HistoryLine>, time_zone: Str) {
