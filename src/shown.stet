@@ -51,7 +51,7 @@ pub data Counts { in_tank: Int, required: Int, early: Int, spare: Int, short: In
 
 // What's needed of a pour to show one of its tests. A list sends this with each test, so it mustn't
 // have the other tests, of which there can be any number. `curing` has the numbers of the cubes
-// that are in the tank.
+// that are in the tank, and `certificate` is the number of the one in force.
 pub data PourSummary {
   number: Int,
   element: Text,
@@ -59,6 +59,7 @@ pub data PourSummary {
   cube_size: CubeSize,
   short: Int,
   curing: List<Int>,
+  certificate: Int?,
 }
 
 // Its tests are in order of age.
@@ -73,6 +74,7 @@ pub data ShownPour {
   cubes: List<ShownCube>,
   tests: List<ShownTest>,
   void_reason: Text?,
+  is_ready_to_sign: Bool,
   summary: PourSummary,
 }
 
@@ -96,6 +98,7 @@ pub fn Viewer.show(self, db: State, number: Int, saved: Pour) -> ShownPour {
     cubes: List.filled_by(saved.cubes.size, position => show_cube(saved, position)),
     tests: tests.sorted_by(test => test.age),
     void_reason: saved.void_reason,
+    is_ready_to_sign: saved.is_ready_to_sign(),
     summary: @summarize(number, saved),
   }
 }
@@ -109,6 +112,7 @@ fn Viewer.summarize(self, number: Int, saved: Pour) -> PourSummary {
     cube_size: saved.cube_size,
     short: counts(saved).short,
     curing: numbers.filter(cube => saved.cubes[cube - 1] is :curing),
+    certificate: saved.certificate,
   }
 }
 

@@ -16,6 +16,7 @@ import ./pour_screen
 import ./register_screen
 import ./reset_screens
 import ./sign_in { SignInForm }
+import ./sign_off_screen
 import ./site_screen
 import ./tank_screen
 

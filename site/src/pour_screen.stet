@@ -28,6 +28,12 @@ view PourScreen(number: Int) at "/pours/{number}" in Shell {
   <header>
     <Heading pour={@pour}/>
     if @me.jobs.has(:ask_early) { <AskButton pour={@pour} class="primary"/> }
+    if @pour.is_ready_to_sign {
+      <span class="badge primary">"Ready to sign"</span>
+      if @me.jobs.has(:sign_pours) {
+        <a class="button primary" href="/pours/{number}/sign">"Sign off"</a>
+      }
+    }
     if @me.jobs.has(:handle_cubes) and @pour.void_reason is none {
       <PourMenu pour={@pour} may_void={@me.jobs.has(:void_pours)}/>
     }
