@@ -5,11 +5,13 @@ import calls { Edit }
 import test_tabs { BrowserTab }
 import server/scenarios
 import server/scenarios { wait }
+import ./certificates { reopening }
 import ./main { play }
 import ./mixes { deck_mix }
 import ./people { invited }
 import ./pours { Crew, crew, redescribe }
 import ./results { crush }
+import ./schedule { cancel_test }
 
 with scenarios
 
@@ -17,28 +19,42 @@ table Decision | last_button: Str {
   void_pour    | "Void it"
   cancel_test  | "Cancel the test"
   remove_mix   | "Remove"
+  sign_pour    | "Sign the certificate"
+  reopen_pour  | "Withdraw it"
 }
 
 // Takes the chief as far as the last button.
 fn Crew.begin(self, decision: Decision) -> BrowserTab {
+  if decision is :sign_pour | :reopen_pour {
+    for (index, to_crush) in [(0, 2), (1, 3)] { @chief.send(cancel_test(1, index, to_crush)) }
+  }
+
+  if decision is :reopen_pour { _ = @sign(1, remark: "Never tested") }
   tab = @chief.open_tab(if decision is :remove_mix { "/mixes/{@mix_id}" } else { "/pours/1" })
   match decision {
     :void_pour => for label in ["More", "Void this pour"] { tab.click(label) }
     :cancel_test => tab.click("Cancel the 7-day test of P-001")
     :remove_mix => tab.click("Remove this mix")
+    :sign_pour => tab.click("Sign off")
+    :reopen_pour => tab.click("Reopen")
   }
 
-  if decision != :remove_mix { tab.type("Reason", "A mistake") }
+  field = if decision is :sign_pour { "Remark" } else { "Reason" }
+  if decision != :remove_mix { tab.type(field, "A mistake") }
   tab
 }
 
 fn Crew.change_grounds(self, decision: Decision) {
   match decision {
-    :void_pour => { _ = @tom.send(redescribe(1, from: "Pier 4", to: "Pier 5")) }
+    :void_pour | :sign_pour => { _ = @tom.send(redescribe(1, from: "Pier 4", to: "Pier 5")) }
     :cancel_test => @tom.send(crush(1, 0, 1, 900))
     :remove_mix => {
       renaming = Server.mixes.update(@mix_id, Edit.of(deck_mix(), deck_mix("Piles")))
       _ = invited("una", :chief).0.send(renaming)
+    }
+    :reopen_pour => {
+      @chief.send(reopening(1, 1))
+      _ = @sign(1, remark: "Signed again")
     }
   }
 }
@@ -48,6 +64,8 @@ fn Crew.is_decided(self, decision: Decision) -> Bool {
     :void_pour => @read().void_reason is not none
     :cancel_test => @read().tests[0].status is :canceled
     :remove_mix => @ann.send(Server.mixes.list()).is_empty()
+    :sign_pour => @read().summary.certificate is not none
+    :reopen_pour => @read().summary.certificate is none
   }
 }
 

@@ -2,9 +2,12 @@
 import test_tabs { css }
 import server/scenarios
 import server/scenarios { becomes_true, wait }
+import ../share/words
 import ./certificate_pages { rows }
+import ./certificates { reopening }
 import ./main { play }
 import ./mix { Requirement }
+import ./people { invited }
 import ./pours { crew_for_28_days }
 import ./results { correction, crush }
 import ./schedule { cancel_test }
@@ -105,5 +108,84 @@ test "a signing whose reply is lost issues one certificate, and ends on its page
     expect tab.address() == "/certificates/4"
       and site.certificate(5) fails e
       and e.kind is :not_found
+  })
+}
+
+test "no screen offers a change to a signed pour, until it's reopened" with test_tabs {
+  play(() => {
+    (site, is_chief) = (crew_for_28_days(), each(false, true))
+    _ = site.sign(site.tested())
+    tab = (if is_chief { site.chief } else { site.tom }).open_tab("/today")
+    expect tab.count(css(".results li")) == 4 and tab.count(css("main :is(button, input)")) == 0
+    tab.visit("/pours/1")
+    expect tab.texts(css("main :is(button, .button, input)"))
+      == if is_chief { ["Reopen"] } else { [] }
+    expect tab.is_visible(words.signed_notice(1)) and not tab.is_visible("Ready to sign")
+    expect site.ann.open_tab("/pours/1").count(css("main button")) == 0
+
+    site.chief.send(reopening(1, 1))
+    expect becomes_true(15s, () => tab.is_visible("Ready to sign"))
+    for label in [
+      "More",
+      "Correct cube 1 of P-001",
+      "Correct the day of cube 1 of P-001",
+      "Put back cube 4",
+    ] {
+      expect tab.is_visible(label)
+    }
+  })
+}
+
+test "someone whose correction was open as the pour was signed is told so" with test_tabs {
+  play(() => {
+    site = crew_for_28_days()
+    tab = site.tom.open_tab("/pours/{site.tested()}")
+    match each("load", "day", "size") {
+      "load" => {
+        tab.click("Correct cube 1 of P-001")
+        tab.type("Right load (kN)", "1000")
+      }
+      "day" => {
+        tab.click("Correct the day of cube 1 of P-001")
+        tab.type("Crushed on", "2027-02-28")
+      }
+      else => for label in ["More", "Correct the cube size"] { tab.click(label) }
+    }
+
+    tab.type("Reason", "Misread")
+    _ = site.sign(1)
+    wait(15s)
+    tab.click("Correct it")
+    expect tab.texts(css("dialog [role=alert]")) == [words.signed_notice(1)]
+  })
+}
+
+test "the chief reopens a pour, and one who had its old certificate open is stopped every time"
+    with test_tabs {
+  play(() => {
+    site = crew_for_28_days()
+    for _ in 0..2 { _ = site.sign(site.tested()) }
+    (tab, unas) = (site.chief.open_tab("/pours/1"), invited("Una", :chief).0.open_tab("/pours/1"))
+    for each_tab in [copy tab, copy unas] {
+      each_tab.click("Reopen")
+      each_tab.type("Reason", "Cube 3 misread")
+    }
+
+    tab.click("Withdraw it")
+    expect tab.is_visible("Ready to sign") and tab.count(css("dialog")) == 0
+    wait(15s)
+    site.tom.send(correction(1, 3, from: 1200, to: 1175))
+    expect site.sign(1) == 3
+    wait(15s)
+    for _ in 0..2 {
+      unas.click("Withdraw it")
+      expect unas.has_text(
+        css("dialog [role=alert]"),
+        "Someone has signed this pour again, as C-003.",
+      )
+    }
+
+    expect unas.texts(css(".certificates li")) == ["C-003 Passed", "C-001 Withdrawn"]
+    expect site.certificate(1).withdrawal?.reason == "Cube 3 misread"
   })
 }

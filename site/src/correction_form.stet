@@ -9,29 +9,32 @@ import ../../src/results
 import ../../src/shown { ShownResult }
 import ./layout { DialogButtons, Field }
 
-pub view CorrectButtons(number: Int, result: ShownResult, on.redate: Redating) {
+// The dialog stays open if the pour is signed meanwhile, so that whoever sends it is told why not.
+pub view CorrectButtons(number: Int, result: ShownResult, is_signed: Bool, on.redate: Redating) {
   live name = "cube {result.cube} of {words.pour_mark(number)}"
   live decision = calls.deciding_on(result.load)
   var is_open = false
 
-  <div class="correct">
-    <button
-      class="ghost icon small"
-      aria-label="Correct {@name}"
-      title="Correct the load"
-      on.click={@is_open = true}
-    >
-      <Icon name={icons.pencil}/>
-    </button>
-    <button
-      class="ghost icon small"
-      aria-label="Correct the day of {@name}"
-      title="Correct the day"
-      on.click={on.redate(Redating { number, result })}
-    >
-      <Icon name={icons.calendar}/>
-    </button>
-  </div>
+  if not is_signed {
+    <div class="correct">
+      <button
+        class="ghost icon small"
+        aria-label="Correct {@name}"
+        title="Correct the load"
+        on.click={@is_open = true}
+      >
+        <Icon name={icons.pencil}/>
+      </button>
+      <button
+        class="ghost icon small"
+        aria-label="Correct the day of {@name}"
+        title="Correct the day"
+        on.click={on.redate(Redating { number, result })}
+      >
+        <Icon name={icons.calendar}/>
+      </button>
+    </div>
+  }
   if @is_open {
     <dialog.Dialog aria-label="Correct a result" on.close={@is_open = false}>
       <form

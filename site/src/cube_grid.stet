@@ -24,7 +24,7 @@ pub view CubeGrid(pour: ShownPour, may_handle: Bool) {
       :written_off(reason) = cube.state else continue
       <div class="row loss">
         <p class="grow muted">"Cube {cube.number}: {reason}"</p>
-        if may_handle {
+        if may_handle and pour.summary.certificate is none {
           <button
             class="small ghost"
             aria-label="Put back cube {cube.number}"

@@ -18,14 +18,16 @@ pub view PourMenu(pour: ShownPour, may_void: Bool) {
   var mending: Mending? = none
   live decision = calls.deciding_on(pour.description)
 
-  <menus.Menu class="icon" aria-label="More">
-    view label() { <Icon name={icons.ellipsis}/> }
-    <menus.MenuItem on.click={@mending = :describing}>"Edit the description"</menus.MenuItem>
-    <menus.MenuItem on.click={@mending = :resizing}>"Correct the cube size"</menus.MenuItem>
-    if may_void and pour.tests.all(test => test.results.is_empty()) {
-      <menus.MenuItem on.click={@mending = :voiding}>"Void this pour"</menus.MenuItem>
-    }
-  </menus.Menu>
+  if pour.summary.certificate is none {
+    <menus.Menu class="icon" aria-label="More">
+      view label() { <Icon name={icons.ellipsis}/> }
+      <menus.MenuItem on.click={@mending = :describing}>"Edit the description"</menus.MenuItem>
+      <menus.MenuItem on.click={@mending = :resizing}>"Correct the cube size"</menus.MenuItem>
+      if may_void and pour.tests.all(test => test.results.is_empty()) {
+        <menus.MenuItem on.click={@mending = :voiding}>"Void this pour"</menus.MenuItem>
+      }
+    </menus.Menu>
+  }
   if @mending is some(chosen) {
     <dialog.Dialog aria-label="Change this pour" on.close={@mending = none}>
       match chosen {

@@ -11,6 +11,7 @@ import ./correction_form { DayDialog, Redating }
 import ./cube_grid { CubeGrid }
 import ./early_test_form { AskButton }
 import ./pour_menu { PourMenu }
+import ./reopen_form { ReopenButton }
 import ./required_test_form { RequireButton }
 import ./shell { Shell }
 import ./strength_chart { StrengthChart }
@@ -34,12 +35,16 @@ view PourScreen(number: Int) at "/pours/{number}" in Shell {
         <a class="button primary" href="/pours/{number}/sign">"Sign off"</a>
       }
     }
+    if @me.jobs.has(:sign_pours) { <ReopenButton pour={@pour.summary}/> }
     if @me.jobs.has(:handle_cubes) and @pour.void_reason is none {
       <PourMenu pour={@pour} may_void={@me.jobs.has(:void_pours)}/>
     }
   </header>
   if @pour.void_reason is some(reason) {
     <p class="alert warning">"This pour is void: {reason}"</p>
+  }
+  if @pour.summary.certificate is some(in_force) {
+    <p class="alert primary">{words.signed_notice(in_force)}</p>
   }
   if @pour.counts.short > 0 {
     <p class="alert danger">

@@ -36,7 +36,7 @@ pub view TestCard(
     <Reasons test={test}/>
     if not test.results.is_empty() {
       <Results
-        number={pour.number}
+        pour={pour}
         test={test}
         may_correct={jobs.has(:enter_results)}
         on.redate={on.redate(value)}
@@ -57,13 +57,18 @@ pub view TestCard(
   </article>
 }
 
-view Results(number: Int, test: ShownTest, may_correct: Bool, on.redate: Redating) {
+view Results(pour: PourSummary, test: ShownTest, may_correct: Bool, on.redate: Redating) {
   <ul class="results">
     for result in test.results {
       <li>
         <Reading test={test} result={result}/>
         if may_correct {
-          <CorrectButtons number={number} result={result} on.redate={on.redate(value)}/>
+          <CorrectButtons
+            number={pour.number}
+            result={result}
+            is_signed={pour.certificate is not none}
+            on.redate={on.redate(value)}
+          />
         }
       </li>
     }
