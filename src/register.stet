@@ -7,6 +7,7 @@ import extra/data_table { Query, ServerPage }
 import server/backend { Now, User }
 import ../share/units { Strength }
 import ../share/words
+import ./finding { Finding }
 import ./shown { ShownPour, ShownTest, Viewer }
 import ./state { State }
 import ./verdict { Verdict }
@@ -24,7 +25,8 @@ pub table Standing | title: Str {
 }
 
 // `strength` and `strength_age` are from the last test that was finished, which may not be the last
-// that was due. Of two on one day, a required test comes before an early one.
+// that was due. Of two on one day, a required test comes before an early one. `certificate` and
+// `finding` are of the one in force.
 pub data Line {
   number: Int,
   element: Text,
@@ -35,6 +37,9 @@ pub data Line {
   strength: Strength?,
   strength_age: Int?,
   standing: Standing,
+  certificate: Int?,
+  finding: Finding?,
+  is_ready_to_sign: Bool,
 }
 
 pub Line is fields.Fields
@@ -42,9 +47,14 @@ pub Line is fields.Fields
 export query lines(user: User, db: State, now: Now, query: Query) -> ServerPage<Line> {
   viewer = Viewer(db, user, now)
   (search, standings) = (query.search_words(), query.filter_values("standing"))
-  var found = db.pours.all().map(row => line(viewer.show(db, row.key(), row.value())))
+  var found = db.pours.all().map(row => line(db, viewer.show(db, row.key(), row.value())))
   found.retain(it => standings.is_empty() or standings.has(it.standing.name))
-  found.retain(it => search.all(word => has_word(it, word)))
+  stages = query.filter_values("certificate")
+  found.retain(it => stages.is_empty() or stages.any(stage => is_at(it, stage)))
+  for word in search {
+    certified = pour_certified_as(db, word)
+    found.retain(it => it.number == certified or has_word(it, word))
+  }
 
   order = query.order("-number")
   match order.field {
@@ -54,6 +64,7 @@ export query lines(user: User, db: State, now: Now, query: Query) -> ServerPage<
     "spare" => found.sort_by(it => it.spare)
     "strength" => found.sort_by(it => it.strength?.units else 0)
     "standing" => found.sort_by(it => Int(it.standing))
+    "certificate" => found.sort_by(it => (it.certificate else 0, it.is_ready_to_sign))
     else => {}
   }
 
@@ -61,11 +72,24 @@ export query lines(user: User, db: State, now: Now, query: Query) -> ServerPage<
   query.page_of(found)
 }
 
+// `stage` is a finding's name, or "ready".
+fn is_at(it: Line, stage: Str) -> Bool {
+  if stage == "ready" { it.is_ready_to_sign } else { it.finding?.name == stage }
+}
+
+// The pour that has this certificate, even if it's withdrawn. Only a whole number counts, or the 4
+// of "pier 4" would find the pour of C-004.
+fn pour_certified_as(db: State, word: Str) -> Int? {
+  number = try (try word.strip_prefix("c-")).to_int()
+  if word != words.certificate_mark(number).lower_ascii() { return none }
+  db.certificates.read(number, it => it.contents.pour)
+}
+
 fn has_word(it: Line, word: Str) -> Bool {
   text_search.contains("{words.pour_mark(it.number)} {it.element} {it.ticket} {it.mix_name}", word)
 }
 
-fn line(pour: ShownPour) -> Line {
+fn line(db: State, pour: ShownPour) -> Line {
   finished = pour.tests.filter(test => test.status is :finished(_))
   latest = finished.max_by(test => (test.last_crushed_at else never, test.request is none))
   Line {
@@ -78,6 +102,11 @@ fn line(pour: ShownPour) -> Line {
     strength: if latest?.status is some(:finished(outcome)) { outcome.mean } else { none },
     strength_age: latest?.last_crushed_at,
     standing: standing(pour),
+    certificate: pour.summary.certificate,
+    finding: pour.summary.certificate.map(number => {
+      db.certificates.read(number, it => it.contents.finding) else panic("none is ever removed")
+    }),
+    is_ready_to_sign: pour.is_ready_to_sign,
   }
 }
 

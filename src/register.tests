@@ -1,9 +1,11 @@
 import test_tabs { BrowserTab, css }
 import server/scenarios
 import server/scenarios { wait }
+import ../share/units { Load }
 import ./busy_site { busy_site }
+import ./certificates { reopening }
 import ./main { play }
-import ./pours { NewPour, crew, new_pour }
+import ./pours { NewPour, crew, crew_for_28_days, new_pour }
 import ./results { crush }
 import ./schedule { ask, cancel_test }
 
@@ -85,5 +87,50 @@ test "the latest mean is from the test that was crushed last, even if it was due
     site.tom.send(crush(number, 2, 3, 900))
     listed = site.ann.send(Server.register.lines(Query {})).rows[0]
     expect listed.strength == 40 and listed.strength_age == 10
+  })
+}
+
+test "the register has each pour's certificate, to filter, sort and search by" with test_tabs {
+  play(() => {
+    site = crew_for_28_days()
+    for loads in [[1130, 1150, 1200], [1100, 1100, 1100], [1600, 1600, 400], [1130, 1150, 1200]] {
+      _ = site.tested(loads.map(load => Load.units(load * 10)))
+    }
+
+    _ = site.tested([1130, 1150])
+    site.chief.send(site.voiding(site.tested([]), "Registered twice"))
+    for number in [1, 4, 3, 2] { _ = site.sign(number, remark: "Seen") }
+    site.chief.send(reopening(4, 2))
+    site.chief.send(reopening(1, 1))
+    _ = site.sign(1)
+
+    tab = site.ann.open_tab("/register?sort=number")
+    expect tab.texts(css("tbody td:nth-child(8)"))
+      == ["C-005 Passed", "C-004 Failed", "C-003 Inconclusive", "Ready to sign", "", ""]
+    expect site.standings()
+      == ["Complete", "Below target", "Complete", "Complete", "Testing", "Void"]
+    for (query, found) in [
+      ("filter=certificate:passed", "P-001"),
+      ("filter=certificate:failed", "P-002"),
+      ("filter=certificate:inconclusive", "P-003"),
+      ("filter=certificate:ready", "P-004"),
+      ("filter=certificate:ready,certificate:failed", "P-004 P-002"),
+      ("filter=certificate:ready,certificate:failed,standing:complete", "P-004"),
+      ("sort=-certificate", "P-001 P-002 P-003 P-004 P-006 P-005"),
+      ("search=C-001", "P-001"),
+      ("search=c-005+pier", "P-001"),
+      ("search=C-002", "P-004"),
+      ("search=C-002+stem", ""),
+      ("search=C-006", ""),
+      ("search=002", "P-002"),
+    ] {
+      tab.visit("/register?{query}")
+      expect marks(tab) == found
+    }
+
+    tab.visit("/register")
+    tab.click(css("button:not(th button)", text: "Certificate"))
+    tab.click(css("label", text: "Ready to sign"))
+    expect marks(tab) == "P-004"
   })
 }

@@ -3,7 +3,9 @@ import icons { Icon }
 import locale
 import extra/data_table { DataTable, FilterOption, Query }
 import ../../share/words
+import ../../src/finding { Finding }
 import ../../src/register { Line, Standing }
+import ./certificate_sheet
 import ./shell { Shell }
 
 view RegisterScreen(
@@ -59,6 +61,7 @@ view RegisterScreen(
         "cast_on" => "{locale.date(line.cast_on)}"
         "strength" => <LatestStrength line={line}/>
         "standing" => <span class="badge {tone(line.standing)}">{line.standing.title}</span>
+        "certificate" => <SignOff line={line}/>
         else => "{@table.cell_text(line, field)}"
       }
     }
@@ -67,6 +70,8 @@ view RegisterScreen(
 
 fn columns() -> List<data_table.Column> {
   standings = Standing.all.map(it => FilterOption { value: it.name, label: it.title })
+  stages = Finding.all.map(it => FilterOption { value: it.name, label: it.title })
+    + [FilterOption { value: "ready", label: "Ready to sign" }]
   [
     data_table.column("number", "Pour"),
     data_table.column("element", "Part of the viaduct", cell_class: "wrap"),
@@ -75,6 +80,7 @@ fn columns() -> List<data_table.Column> {
     data_table.column("spare", "Spare"),
     data_table.column("strength", "Latest mean"),
     data_table.column("standing", "Standing", options: standings),
+    data_table.column("certificate", "Certificate", options: stages),
   ]
 }
 
@@ -83,6 +89,15 @@ view LatestStrength(line: Line) {
     "{mean} MPa " <small class="muted">"at {words.days(age)}"</small>
   } else {
     <span class="muted">"None yet"</span>
+  }
+}
+
+view SignOff(line: Line) {
+  if line.certificate is some(number) and line.finding is some(found) {
+    "{words.certificate_mark(number)} "
+    <span class={certificate_sheet.tone(found)}>{found.title}</span>
+  } else if line.is_ready_to_sign {
+    <span class="primary">"Ready to sign"</span>
   }
 }
 
