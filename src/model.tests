@@ -19,7 +19,7 @@ import ./register { Line }
 import ./results { day_correction }
 import ./schedule { ask }
 import ./shown { Counts, ShownPour, ShownTest }
-import ./spreadsheet { last_column }
+import ./spreadsheet { status_column }
 
 with scenarios
 
@@ -327,7 +327,7 @@ fn compare(model: Model, person: Person, client: TestClient) {
     if cube is :crushed(result) { statuses.push(model.status(result.test)) }
   }
 
-  expect last_column(client)[1..] == statuses
+  expect status_column(client)[1..] == statuses
 
   line = client.send(Server.register.lines(Query {})).rows[0]
   expect line.standing.title == model.standing()

@@ -14,6 +14,7 @@ import ./verdict
 const headings: List<Text> = [
   "Pour", "Part", "Ticket", "Mix", "Cast", "Cube", "Size (mm)", "Test", "Target (MPa)", "Crushed",
   "Age (days)", "Load (kN)", "Strength (MPa)", "Entered by", "Corrected", "Test status",
+  "Certificate",
 ]
 
 pub fn add_download(edit router: backend.Router) {
@@ -55,6 +56,7 @@ fn cube_cells(db: State, saved: Pour, number: Int, crushing: Crushing) -> List<T
     account.name_of(db, crushing.entered_by),
     if crushing.is_corrected { "yes" } else { "no" },
     test_status(saved, crushing.test),
+    saved.certificate.map(words.certificate_mark) else "",
   ]
 }
 

@@ -1,5 +1,6 @@
 import server/scenarios
 import server/scenarios { TestClient, anonymous }
+import ./certificates { reopening }
 import ./main { play }
 import ./pours { NewPour, crew, crew_for_28_days, new_pour }
 import ./results { correction, crush }
@@ -20,26 +21,43 @@ test "the spreadsheet has a row for each crushed cube, and is only for the site"
 
     lines = site.ann.get("/results.csv").body.replace("\"", "").lines()
     expect lines[1..] == [
-      "P-001,'=Pier 4,T-9,C40/50 deck,2027-01-30,5,100,28-day test,50.0,2027-03-01,30,520.5,52.1,Tom,yes,Waiting",
+      "P-001,'=Pier 4,T-9,C40/50 deck,2027-01-30,5,100,28-day test,50.0,2027-03-01,30,520.5,52.1,Tom,yes,Waiting,",
     ]
     expect anonymous().get("/results.csv").status() == 401
   })
 }
 
-// The last cell of each row, beginning with the heading.
-pub fn last_column(client: TestClient) -> List<Text> {
+// One cell of each row, beginning with the heading.
+fn column(client: TestClient, from_end: Int) -> List<Text> {
   lines = client.get("/results.csv").body.replace("\"", "").lines()
-  lines.map(line => Text(line.cut_last(',').1 else line))
+  lines.map(line => Text(line.split(',').list().reversed()[from_end]))
 }
 
-test "each row ends with its test's status, so a cancellation isn't hidden" with scenarios {
+pub fn status_column(client: TestClient) -> List<Text> { column(client, from_end: 1) }
+
+pub fn certificate_column(client: TestClient) -> List<Text> { column(client, from_end: 0) }
+
+test "each row has its test's status, so a cancellation isn't hidden" with scenarios {
   play(() => {
     site = crew_for_28_days()
     site.crush_at(site.cast(age: 28), 0, 600, [28])
-    expect last_column(site.ann) == ["Test status", "Waiting"]
+    expect status_column(site.ann) == ["Test status", "Waiting"]
     site.chief.send(cancel_test(1, 0, to_crush: 2))
-    expect last_column(site.ann) == ["Test status", "Canceled"]
+    expect status_column(site.ann) == ["Test status", "Canceled"]
     site.crush_at(site.cast(age: 31), 0, 1130, [28, 28, 31])
-    expect last_column(site.ann)[2..] == ["Reached late", "Reached late", "Reached late"]
+    expect status_column(site.ann)[2..] == ["Reached late", "Reached late", "Reached late"]
+  })
+}
+
+test "each row ends with its pour's certificate, while that's in force" with scenarios {
+  play(() => {
+    site = crew_for_28_days()
+    _ = (site.tested([1130]), site.sign(site.tested()))
+    expect status_column(site.ann)[2..] == ["Target reached", "Target reached", "Target reached"]
+    expect certificate_column(site.ann) == ["Certificate", "", "C-001", "C-001", "C-001"]
+    site.chief.send(reopening(2, 1))
+    expect certificate_column(site.ann)[1..] == ["", "", "", ""]
+    _ = site.sign(2)
+    expect certificate_column(site.ann)[1..] == ["", "C-002", "C-002", "C-002"]
   })
 }

@@ -6,7 +6,7 @@ import ./main { play }
 import ./mix { Requirement }
 import ./pours { crew_for_28_days, crew_requiring }
 import ./schedule { ask }
-import ./spreadsheet { last_column }
+import ./spreadsheet { status_column }
 
 with scenarios
 
@@ -33,7 +33,7 @@ test "a test with no target is done however late" with test_tabs {
     site = crew_for_28_days(target: none)
     site.crush_at(site.cast(age: 90), 0, 1100, [90, 90, 90])
     expect site.badges(1) == ["Done"] and site.standings() == ["Complete"]
-    expect last_column(site.ann)[1..] == ["Done", "Done", "Done"]
+    expect status_column(site.ann)[1..] == ["Done", "Done", "Done"]
   })
 }
 

@@ -97,7 +97,7 @@ def check_corrected_day():
     seen, due = test["results"][0]["day"], test["due"]
     call("results/correct_day", number=1, cube=1, seen=seen, day=due, reason="Noted on paper")
     first_row = send("GET", "/results.csv")[1].splitlines()[1].replace('"', "")
-    assert f",{due},7,900.0," in first_row and first_row.endswith(",yes,Done"), first_row
+    assert f",{due},7,900.0," in first_row and first_row.endswith(",yes,Done,"), first_row
 
 
 settings = {"ADMIN_EMAIL": CHIEF["email"], "ADMIN_PASSWORD": CHIEF["password"], "SMTP": "log"}
