@@ -110,6 +110,7 @@ main > .alert { max-width: none }
 .certificate { display: grid; grid-template-columns: minmax(0, 1fr); gap: 1.5rem; overflow-wrap: anywhere }
 .certificate :is(h1, p, ul) { margin: 0 }
 .certificate h2 { margin: 0 0 .5rem; font-size: 1.05rem; break-after: avoid }
+.certificate :is(th, td:not(.wrap)) { white-space: nowrap }
 .facts { display: grid; grid-template-columns: repeat(auto-fill, minmax(max(9rem, 30%), 1fr)); gap: .75rem 1.5rem; margin: 0; padding-block: 1rem; border-block: 1px solid var(--border) }
 .facts dt { color: var(--muted-foreground); font-weight: normal }
 .facts dd { margin: 0; font-weight: 600 }
@@ -122,7 +123,8 @@ main > .alert { max-width: none }
 /* These are borders and text, since a printer may leave backgrounds out. What's fixed is printed on every sheet. */
 .withdrawal { padding: .75rem 1rem; border: 3px solid var(--destructive); border-radius: var(--radius) }
 .withdrawal strong { color: var(--destructive); font-size: 1.35rem }
-.watermark { position: fixed; inset: 0; z-index: 5; display: grid; place-items: center; font-size: 14vmin; font-weight: 700; text-transform: uppercase; white-space: nowrap; color: var(--destructive); opacity: .16; rotate: -30deg; pointer-events: none; user-select: none }
+.watermark { position: fixed; inset: 0; z-index: 5; display: grid; place-items: center; font-size: 14vmin; font-weight: 700; text-transform: uppercase; white-space: nowrap; color: var(--destructive); opacity: .16; overflow: hidden; pointer-events: none; user-select: none }
+.watermark span { rotate: -30deg }
 
 /* A mix's form */
 .requirements { display: grid; grid-template-columns: 1fr 1fr 1fr auto; gap: .5rem; align-items: start }
@@ -133,6 +135,7 @@ main > .alert { max-width: none }
 @media print {
   main :is(button, .button, .crush), .whoami, .tools { display: none }
   .paper { max-width: none; padding: 0 }
+  .certificate :is(th, td) { padding: .3rem .4rem; min-width: 0; font-size: .8rem }
   .test { break-inside: avoid }
 }
 

@@ -1,7 +1,7 @@
 // The signed record of a pour. It keeps each name, strength and verdict as it was at signing, so
 // that neither a renaming nor a later release can change what it says.
 import time
-import ../share/units { Age, CubeCount, CubeSize, Load, Strength, Target }
+import ../share/units { Age, CubeSize, Load, Strength, Target }
 import ./finding { Finding }
 import ./pour { Description, Phrase, Pour }
 import ./verdict { Outcome }
@@ -12,7 +12,6 @@ pub type Remark = Text where it.char_count() <= 500, "Enter up to 500 characters
 pub data CertifiedTest {
   age: Age,
   is_early: Bool,
-  cubes: CubeCount,
   target: Target?,
   outcome: Outcome?,
   cancel_reason: Text?,
@@ -88,7 +87,6 @@ fn certify_test(saved: Pour, index: Int) -> CertifiedTest {
   CertifiedTest {
     age: test.age,
     is_early: test.is_early(),
-    cubes: test.cubes,
     target: test.target,
     outcome: verdict.of_test(saved, index),
     cancel_reason: test.cancel_reason,

@@ -1,6 +1,6 @@
 // A certificate's page, as someone reads it or prints it.
-import calls { Edit }
-import test_tabs { BrowserTab, css, open_tab }
+import calls { Edit, Seen }
+import test_tabs { BrowserTab, browser_only, css, open_tab }
 import server/scenarios
 import server/scenarios { becomes_true, kill, start, wait }
 import ../share/units { Load }
@@ -40,12 +40,12 @@ test "a certificate has its own page, with no menus, for anyone who is signed in
     expect tab.texts(css(".facts dd"))
       == ["P-001", "Pier 4", "T-81", "C40/50 deck", "Jan 31, 2027", "150 mm"]
     expect rows(tab, "tests") == [
-      "28-day test | 3 | 50.0 MPa | 53.3 MPa | Target reached, scattered by more than 15% of the mean",
+      "28-day test | 1, 2, 3 | 50.0 MPa | 53.3 MPa | Target reached, scattered by more than 15% of the mean",
     ]
     expect rows(tab, "readings") == [
-      "1 | 28-day test | Feb 28, 2027 | 28 days | 1600.0 kN | 71.1 MPa | Tom | No",
-      "2 | 28-day test | Feb 28, 2027 | 28 days | 1600.0 kN | 71.1 MPa | Tom | No",
-      "3 | 28-day test | Mar 1, 2027 | 29 days | 400.0 kN | 17.8 MPa | Lab chief | Yes",
+      "Cube 1 | 28-day test | Feb 28, 2027 | 28 days | 1600.0 kN | 71.1 MPa | Tom | No",
+      "Cube 2 | 28-day test | Feb 28, 2027 | 28 days | 1600.0 kN | 71.1 MPa | Tom | No",
+      "Cube 3 | 28-day test | Mar 1, 2027 | 29 days | 400.0 kN | 17.8 MPa | Lab chief | Yes",
     ]
     expect tab.texts(css(".losses li"))
       == ["Cube 4: Discarded at sign-off", "Cube 5: Dropped", "Cube 6: Discarded at sign-off"]
@@ -82,9 +82,9 @@ test "a certificate lists early and canceled tests, which needn't count against 
 
     tab = site.ann.open_tab("/certificates/{site.sign(1)}")
     expect rows(tab, "tests") == [
-      "3-day early test | 1 | 30.0 MPa | 17.8 MPa | Below target",
-      "7-day test | 1 | None | None | Canceled: Not needed",
-      "28-day test | 3 | 50.0 MPa | 51.5 MPa | Target reached",
+      "3-day early test | 4 | 30.0 MPa | 17.8 MPa | Below target",
+      "7-day test | None | None | None | Canceled: Not needed",
+      "28-day test | 1, 2, 3 | 50.0 MPa | 51.5 MPa | Target reached",
     ]
     expect tab.is_visible("Finding: Passed") and tab.count(css(".losses li")) == 2
     expect site.standings() == ["Test canceled"]
@@ -123,7 +123,7 @@ test "a certificate keeps its names and its date, through a renaming, a new zone
     expect tab.texts(css(".results li"))[0] == "Cube 1 50.2 MPa 1130.0 kN · Thomas"
     tab.click("C-001")
     expect rows(tab, "readings")[0]
-      == "1 | 28-day test | Mar 1, 2027 | 28 days | 1130.0 kN | 50.2 MPa | Tom | No"
+      == "Cube 1 | 28-day test | Mar 1, 2027 | 28 days | 1130.0 kN | 50.2 MPa | Tom | No"
     expect tab.is_visible("Signed by Lab chief on Mar 1, 2027")
 
     // The next one has the new names, and the site's date.
@@ -149,5 +149,25 @@ test "a certificate that's withdrawn while it's open says so, and stays linked" 
     expect rows(tab, "readings") == before and rows(tab, "tests")[0].contains("51.5 MPa")
     tab.click("Back to P-001")
     expect tab.texts(css(".certificates li")) == ["C-002 Passed", "C-001 Withdrawn"]
+  })
+}
+
+test "on paper, a withdrawn certificate says so, and long names and reasons fit" with test_tabs {
+  browser_only()
+  play(() => {
+    site = crew_for_28_days()
+    _ = site.chief.send(
+      Server.people.rename(id_of(site.chief, "tom"), Edit.of("Tom", "T".repeat(100)))
+    )
+    site.tom.send(crush(site.cast("P".repeat(120), age: 28, cubes: 6), 0, 1, 5_000))
+    site.chief.send(Server.schedule.cancel(1, 0, Seen.of(2), "W".repeat(120)))
+    site.chief.send(reopening(1, site.sign(1, remark: "R".repeat(500))))
+
+    tab = site.ann.open_tab("/certificates/1")
+    tab.resize(680, 1_000)
+    tab.set_printing(true)
+    expect tab.is_visible(css(".withdrawal")) and tab.is_visible(css(".watermark"))
+    expect not tab.is_visible("Print") and not tab.is_visible("Back to P-001")
+    expect tab.bounding_boxes(css("td, dd, .remark")).all(box => box.x + box.width <= 681)
   })
 }

@@ -40,7 +40,6 @@ fn describes_test(said: CertifiedTest, judged: Pour, index: Int) -> Bool {
   test = judged.tests[index]
   said.age == test.age
     and said.is_early == (test.request is not none)
-    and said.cubes == test.cubes
     and said.target == test.target
     and said.cancel_reason == test.cancel_reason
     and said.outcome == verdict.of_test(judged, index)

@@ -25,8 +25,8 @@ pub table Standing | title: Str {
 }
 
 // `strength` and `strength_age` are from the last test that was finished, which may not be the last
-// that was due. Of two on one day, a required test comes before an early one. `certificate` and
-// `finding` are of the one in force.
+// that was due. Of two on one day, a required test comes before an early one. `in_force` and
+// `finding` are its certificate's number and finding.
 pub data Line {
   number: Int,
   element: Text,
@@ -37,7 +37,7 @@ pub data Line {
   strength: Strength?,
   strength_age: Int?,
   standing: Standing,
-  certificate: Int?,
+  in_force: Int?,
   finding: Finding?,
   is_ready_to_sign: Bool,
 }
@@ -64,7 +64,7 @@ export query lines(user: User, db: State, now: Now, query: Query) -> ServerPage<
     "spare" => found.sort_by(it => it.spare)
     "strength" => found.sort_by(it => it.strength?.units else 0)
     "standing" => found.sort_by(it => Int(it.standing))
-    "certificate" => found.sort_by(it => (it.certificate else 0, it.is_ready_to_sign))
+    "certificate" => found.sort_by(it => (it.in_force else 0, it.is_ready_to_sign))
     else => {}
   }
 
@@ -102,7 +102,7 @@ fn line(db: State, pour: ShownPour) -> Line {
     strength: if latest?.status is some(:finished(outcome)) { outcome.mean } else { none },
     strength_age: latest?.last_crushed_at,
     standing: standing(pour),
-    certificate: pour.summary.certificate,
+    in_force: pour.summary.certificate,
     finding: pour.summary.certificate.map(number => {
       db.certificates.read(number, it => it.contents.finding) else panic("none is ever removed")
     }),

@@ -58,7 +58,7 @@ test "a chief who was about to sign a pass is stopped by a correction, and shown
     expect tab.has_text(css("form [role=alert]"), "changed")
     expect tab.is_visible("Finding: Failed")
     expect rows(tab, "tests") == [
-      "28-day test | 3 | 50.0 MPa | 49.6 MPa | Below target, scattered by more than 15% of the mean",
+      "28-day test | 1, 2, 3 | 50.0 MPa | 49.6 MPa | Below target, scattered by more than 15% of the mean",
     ]
 
     // The chief has now been told, and may still go ahead with a remark.

@@ -28,7 +28,7 @@ view CertificateScreen(number: Int) at "/certificates/{number}" in Layout {
           <strong>"Withdrawn"</strong>
           " by {withdrawal.by.name} on {locale.date(withdrawal.by.day)}: {withdrawal.reason}"
         </p>
-        <div class="watermark" aria-hidden="true">"Withdrawn"</div>
+        <div class="watermark" aria-hidden="true"><span>"Withdrawn"</span></div>
       }
       <CertificateSheet contents={@contents}>
         if @issued.remark is some(remark) { <p class="remark">{remark}</p> }

@@ -50,18 +50,21 @@ pub table tone(finding: Finding) -> Literal {
   :inconclusive => "warning"
 }
 
-data TestRow { index: Int, test: Text, cubes: Int, target: Text, mean: Text, status: Text }
+// `cubes` has the numbers of its cubes, since two tests may have one name.
+data TestRow { index: Int, test: Text, cubes: Text, target: Text, mean: Text, status: Text }
 
 TestRow is fields.Fields
 
 // In order of age.
 fn test_rows(contents: Contents) -> List<TestRow> {
+  numbers = List.filled_by(contents.cubes.size, position => position + 1)
   rows = List.filled_by(contents.tests.size, index => {
     test = contents.tests[index]
+    crushed = numbers.filter(cube => contents.cubes[cube - 1] is :crushed(it) and it.test == index)
     TestRow {
       index,
       test: words.test_name(test.age, test.is_early),
-      cubes: test.cubes,
+      cubes: if crushed.is_empty() { "None" } else { crushed.map(cube => "{cube}").join(", ") },
       target: test.target.map(target => "{target} MPa") else "None",
       mean: test.outcome.map(outcome => "{outcome.mean} MPa") else "None",
       status: status_of(test),
@@ -81,7 +84,7 @@ fn status_of(test: CertifiedTest) -> Text {
 view TestTable(rows: List<TestRow>) {
   live columns = [
     column("test", "Test"),
-    column("cubes", "Cubes", numeric: true),
+    data_table.column("cubes", "Cube numbers", sortable: false, cell_class: "wrap"),
     column("target", "Target", numeric: true),
     column("mean", "Mean", numeric: true),
     data_table.column("status", "Status", sortable: false, cell_class: "wrap"),
@@ -93,7 +96,7 @@ view TestTable(rows: List<TestRow>) {
 }
 
 data ResultRow {
-  cube: Int,
+  cube: Text,
   test: Text,
   day: Text,
   age: Text,
@@ -111,7 +114,7 @@ fn result_rows(contents: Contents) -> List<ResultRow> {
     :crushed(result) = cube else continue
     test = contents.tests[result.test]
     rows.push(ResultRow {
-      cube: position + 1,
+      cube: "Cube {position + 1}",
       test: words.test_name(test.age, test.is_early),
       day: locale.date(result.day),
       age: words.days(result.age),
@@ -128,7 +131,7 @@ fn result_rows(contents: Contents) -> List<ResultRow> {
 view ResultTable(rows: List<ResultRow>) {
   live columns = [
     column("cube", "Cube"),
-    data_table.column("test", "Test", sortable: false, cell_class: "wrap"),
+    column("test", "Test"),
     column("day", "Crushed"),
     column("age", "Age", numeric: true),
     column("load", "Load", numeric: true),
@@ -137,7 +140,7 @@ view ResultTable(rows: List<ResultRow>) {
     column("corrected", "Corrected"),
   ]
 
-  live table = data_table.table(rows, row => "{row.cube}", @columns, one_page(rows.size))
+  live table = data_table.table(rows, row => row.cube, @columns, one_page(rows.size))
 
   <data_table.Table table={@table} label="Results"/>
 }

@@ -93,7 +93,7 @@ view LatestStrength(line: Line) {
 }
 
 view SignOff(line: Line) {
-  if line.certificate is some(number) and line.finding is some(found) {
+  if line.in_force is some(number) and line.finding is some(found) {
     "{words.certificate_mark(number)} "
     <span class={certificate_sheet.tone(found)}>{found.title}</span>
   } else if line.is_ready_to_sign {
