@@ -2,6 +2,7 @@
 // from NOTES.md, and shares no code with the server. It covers what the claims don't: the dates,
 // what the screens are sent, and that each step adds one line to the history.
 import calls { ExportCall, Seen }
+import time
 import extra/data_table { Query }
 import server/scenarios
 import server/scenarios { TestClient, kill, start, wait }
@@ -9,6 +10,7 @@ import ../share/units { Load, Strength }
 import ./account { signed_in }
 import ./agenda
 import ./calendar { day }
+import ./certificates { reopening }
 import ./losses
 import ./main { play }
 import ./mix { Requirement }
@@ -19,7 +21,7 @@ import ./register { Line }
 import ./results { day_correction }
 import ./schedule { ask }
 import ./shown { Counts, ShownPour, ShownTest }
-import ./spreadsheet { status_column }
+import ./spreadsheet { certificate_column, status_column }
 
 with scenarios
 
@@ -53,6 +55,9 @@ type Step =
   | resize
   | lose(cube: Pick, more_cubes: Small)
   | put_back(cube: Pick)
+  | cancel_next
+  | sign(has_remark: Bool)
+  | reopen
   | next_day
   | restart
 
@@ -63,8 +68,11 @@ type Turns = List<Turn> where it.size <= 30
 // ## The model
 
 data Result { test: Int, age: Int, reading: Reading, by: Person, is_corrected: Bool = false }
-type ModelCube = in_tank | lost | crushed(Result)
+type ModelCube = in_tank | lost | discarded | crushed(Result)
 data ModelTest { age: Int, cubes: Int, asked_by: Person? = none, is_canceled: Bool = false }
+
+// `strengths` has none for a cube that's written off.
+data Issued { finding: Text, strengths: List<Int?>, age: Int, is_withdrawn: Bool = false }
 
 // The pour is cast on the day before the scene starts. Every test has a target of 40 MPa.
 data Model {
@@ -73,7 +81,12 @@ data Model {
   cubes: List<ModelCube> = List.filled(12, ModelCube.in_tank),
   tests: List<ModelTest> = [ModelTest { age: 2, cubes: 2 }, ModelTest { age: 5, cubes: 3 }],
   history_lines: Int = 1,
+  issued: List<Issued> = [],
 }
+
+fn Model.is_signed(self) -> Bool { @issued.any(it => not it.is_withdrawn) }
+
+fn Model.is_ready(self) -> Bool { not @is_signed() and @indexes().all(it => @needs(it) == 0) }
 
 fn Model.results(self, index: Int) -> List<(Int, Result)> {
   var found = List<(Int, Result)>()
@@ -127,14 +140,31 @@ fn Model.standing(self) -> Str {
   if required.any(it => @tests[it].is_canceled) { "Test canceled" } else { "Complete" }
 }
 
+fn Model.is_scattered(self, index: Int) -> Bool {
+  found = @results(index).map(((_, it)) => @strength(it.reading))
+  found.any(high => found.any(low => (high - low) * 100 * found.size > 15 * found.sum()))
+}
+
+fn Model.finding(self) -> Str {
+  required = @indexes().filter(it => @tests[it].asked_by is none)
+  if required.any(it => @status(it) == "Below target") { return "Failed" }
+  are_clear = required.all(it => @status(it) == "Target reached" and not @is_scattered(it))
+  if are_clear { "Passed" } else { "Inconclusive" }
+}
+
 // The position of a cube that has a result, or of any cube if none has.
 fn Model.pick_result(self, pick: Int) -> Int {
   crushed = List.filled_by(12, at => at).filter(at => @cubes[at] is :crushed(_))
   if crushed.is_empty() { pick } else { crushed[pick % crushed.size] }
 }
 
-// Turns `crush_next` into the first cube in the tank, for the first test that's due.
+// Turns `crush_next` into the first cube in the tank, for the first test that's due, and
+// `cancel_next` into the first test that's waiting.
 fn Model.spelled_out(self, step: Step) -> Step {
+  if step is :cancel_next {
+    return :cancel(min(@indexes().first_where(it => @needs(it) > 0) else 0, 11))
+  }
+
   :crush_next(reading) = step else return step
   index = @indexes().first_where(it => @needs(it) > 0 and @tests[it].age <= @age) else 0
   :crush(min(index, 11), @cubes.find_where(it => it is :in_tank) else 0, reading, 0)
@@ -144,7 +174,7 @@ fn Model.spelled_out(self, step: Step) -> Step {
 fn Model.permits(self, person: Person, step: Step) -> Bool {
   match step {
     :ask(_, _) => person is :ann | :bo
-    :require(_) => person is :chief
+    :require(_) | :sign(_) | :reopen => person is :chief
     :cancel(pick) => person is :chief or @tests[pick % @tests.size].asked_by == person
     else => person is :tom | :chief
   }
@@ -152,6 +182,7 @@ fn Model.permits(self, person: Person, step: Step) -> Bool {
 
 // Returns false if the step is refused, and then changes nothing.
 fn Model.apply(edit self, person: Person, step: Step) -> Bool {
+  if @is_signed() and step is not :reopen { return false }
   match step {
     :ask(days_ahead, more_cubes) => {
       age = @age + days_ahead
@@ -201,10 +232,24 @@ fn Model.apply(edit self, person: Person, step: Step) -> Bool {
       }
     }
     :put_back(at) => {
-      if @cubes[at] is not :lost { return false }
+      if @cubes[at] is not :lost | :discarded { return false }
       @cubes[at] = :in_tank
     }
-    :crush_next(_) | :next_day | :restart => panic("that isn't a request")
+    :sign(has_remark) => {
+      if not @is_ready() or not (has_remark or @finding() == "Passed") { return false }
+      for edit cube in @cubes {
+        if cube is :in_tank { cube = :discarded }
+      }
+
+      strengths =
+        @cubes.map(cube => if cube is :crushed(it) { some(@strength(it.reading)) } else { none })
+      @issued.push(Issued { finding: @finding(), strengths, age: @age })
+    }
+    :reopen => {
+      if not @is_signed() { return false }
+      @issued[@issued.size - 1].is_withdrawn = true
+    }
+    :cancel_next | :crush_next(_) | :next_day | :restart => panic("that isn't a request")
   }
 
   @history_lines += 1
@@ -214,6 +259,13 @@ fn Model.apply(edit self, person: Person, step: Step) -> Bool {
 fn run_of(at: Int, more: Int) -> List<Int> { List.filled_by(1 + more, i => (at + i) % 12) }
 
 // ## The server
+
+fn send_step(client: TestClient, model: Model, step: Step) {
+  :sign(has_remark) = step else return client.send(request(model, step))
+  remark = if has_remark { some("Seen") } else { none }
+  issued = client.send(Server.certificates.sign(1, Seen.of(model.history_lines), remark))
+  expect issued == model.issued.size + 1
+}
 
 fn request(model: Model, step: Step) -> ExportCall<()> {
   today = model.age - 1
@@ -247,7 +299,9 @@ fn request(model: Model, step: Step) -> ExportCall<()> {
     :lose(at, more_cubes) =>
       Server.losses.write_off(1, run_of(at, more_cubes).map(it => it + 1), "Dropped")
     :put_back(at) => Server.losses.put_back(1, at + 1)
-    :crush_next(_) | :next_day | :restart => panic("that isn't a request")
+    :reopen => reopening(1, model.issued.size)
+    :sign(_) | :cancel_next | :crush_next(_) | :next_day | :restart =>
+      panic("that isn't such a request")
   }
 }
 
@@ -274,14 +328,14 @@ fn play_turns(turns: [Turn]) -> Int {
       }
       step => for offset in 0..4 {
         person = Person.all[(Int(turn.first) + offset) % 4]
-        (client, call) = (copy clients[Int(person)], request(model, step))
+        (client, before) = (copy clients[Int(person)], copy model)
         if not model.permits(person, step) {
-          expect client.send(call) fails e and e.kind is :forbidden
+          expect send_step(client, before, step) fails e and e.kind is :forbidden
         } else if model.apply(person, step) {
-          client.send(call)
+          send_step(client, before, step)
           break
         } else {
-          expect client.send(call) fails e and e.kind is :invalid
+          expect send_step(client, before, step) fails e and e.kind is :invalid
         }
       }
     }
@@ -308,6 +362,7 @@ fn compare(model: Model, person: Person, client: TestClient) {
   expect pour.cubes.map(it => it.state) == model.cubes.map(cube => match cube {
     :in_tank => shown.CubeState.curing
     :lost => :written_off("Dropped")
+    :discarded => :written_off("Discarded at sign-off")
     :crushed(result) => :crushed(Strength.units(model.strength(result.reading) * 10))
   })
 
@@ -332,6 +387,30 @@ fn compare(model: Model, person: Person, client: TestClient) {
   line = client.send(Server.register.lines(Query {})).rows[0]
   expect line.standing.title == model.standing()
   compare_register(model, line)
+  compare_certificates(model, line, client)
+}
+
+fn compare_certificates(model: Model, line: Line, client: TestClient) {
+  in_force = if model.is_signed() { some(model.issued.size) } else { none }
+  expect line.in_force == in_force and line.is_ready_to_sign == model.is_ready()
+  expect line.finding?.title == in_force.map(_ => model.finding())
+  mark = in_force.map(number => "C-{number.zero_pad(3)}") else ""
+  expect certificate_column(client)[1..].all(cell => cell == mark)
+
+  expect client.send(Server.certificates.of_pour(1)).size == model.issued.size
+  for at, wanted in model.issued {
+    found = client.send(Server.certificates.one(at + 1))
+    expect wanted == Issued {
+      finding: found.contents.finding.title,
+      strengths: found.contents.cubes.map(cube => if cube is :crushed(it) {
+        some(it.strength.units / 10)
+      } else {
+        none
+      }),
+      age: time.days_between(day(-1), found.contents.signed.day),
+      is_withdrawn: found.withdrawal is not none,
+    }
+  }
 }
 
 // Its mean is that of a finished test, and no other was finished later. Nor was a required one on
@@ -425,5 +504,37 @@ test "the server agrees with the model when a required and an early test pass la
 
   play(() => {
     expect play_turns(opening + steps.map(step => Turn { step, first: :tom })) == opening.size + 12
+  })
+}
+
+// This leaves a pour that passed, and has been reopened with a spare put back.
+fn signed_and_reopened() -> List<Turn> {
+  steps: List<Step> = [
+    :next_day, :crush_next(:strong), :crush_next(:strong), :next_day, :next_day, :next_day,
+    :crush_next(:fair), :crush_next(:fair), :crush_next(:fair), :sign(false), :reopen,
+    :put_back(11),
+  ]
+
+  steps.map(step => Turn { step, first: :ann })
+}
+
+test "the server agrees with the model from a pour's signing on" (turns: Turns) {
+  set_time_limit(5m)
+  again = [Turn { step: :sign(true), first: :tom }]
+  play(() => {
+    expect play_turns(signed_and_reopened() + again + turns) >= 9
+  })
+}
+
+test "the server agrees with the model on a pour that's signed with each finding" {
+  steps: List<Step> = [
+    :correct(2, :strong), :sign(false), :sign(true), :resize, :next_day, :reopen, :reopen,
+    :correct(3, :weak), :correct(2, :fair), :restart, :sign(true), :reopen, :correct(3, :fair),
+    :put_back(11), :require(1), :sign(true), :cancel_next, :sign(true), :put_back(11),
+  ]
+
+  play(() => {
+    expect play_turns(signed_and_reopened() + steps.map(step => Turn { step, first: :bo }))
+      == 8 + 12
   })
 }
