@@ -100,6 +100,33 @@ def check_corrected_day():
     assert f",{due},7,900.0," in first_row and first_row.endswith(",yes,Done,"), first_row
 
 
+def sign_off(number):
+    """Cancels the pour's 28-day test, which leaves it ready, and signs it with the longest remark."""
+    if not call("pours/one", number=number)["is_ready_to_sign"]:
+        call("schedule/cancel", number=number, index=1, to_crush=3, reason="Cores were taken")
+    revision = call("certificates/preview", number=number)["revision"]
+    return call("certificates/sign", number=number, seen=revision, remark="é" * 500)
+
+
+def check_certificates():
+    """Signs the pour with all those tests twice, and then every other pour, eight at a time."""
+    started = time.monotonic()
+    call("certificates/reopen", number=1, seen=sign_off(1), reason="Signed too soon")
+    assert len(call("certificates/one", number=sign_off(1))["contents"]["tests"]) == 2 + CANCELED_TESTS
+    print(f"signed the largest pour twice in {time.monotonic() - started:.2f} s")
+    with ThreadPoolExecutor(8) as pool:
+        assert sorted(pool.map(sign_off, range(2, POURS + 1))) == list(range(3, POURS + 2))
+
+    started = time.monotonic()
+    assert call("register/lines", query={"filter": "certificate:inconclusive"})["total"] == POURS
+    assert [row["in_force"] for row in call("register/lines", query={"search": "C-001"})["rows"]] == [2]
+    assert call("register/lines", query={"search": "C-100"})["total"] == 1
+    assert call("pours/open") == []
+    rows = send("GET", "/results.csv")[1].replace('"', "").splitlines()[1:]
+    assert {row.split(",")[-1] for row in rows} == {f"C-{n:03}" for n in range(2, POURS + 2)}
+    print(f"read {POURS} signed pours five ways in {time.monotonic() - started:.2f} s")
+
+
 settings = {"ADMIN_EMAIL": CHIEF["email"], "ADMIN_PASSWORD": CHIEF["password"], "SMTP": "log"}
 with open("server.log", "w") as log:
     server = subprocess.Popen([os.environ["PROGRAM"]], env={**os.environ, **settings}, stderr=log)
@@ -110,6 +137,7 @@ with open("server.log", "w") as log:
         check_canceled_tests()
         sign_in_when_ready(CHIEF)
         check_corrected_day()
+        check_certificates()
     finally:
         server.terminate()
         server.wait()
