@@ -2,6 +2,7 @@
 // that neither a renaming nor a later release can change what it says.
 import time
 import ../share/units { Age, CubeSize, Load, Strength, Target }
+import ./certificate_rules
 import ./finding { Finding }
 import ./pour { Description, Phrase, Pour }
 import ./verdict { Outcome }
@@ -57,6 +58,10 @@ pub fn Contents.new(
   signed: Signature,
   name_of: fn(Str) -> Text,
 ) -> Contents {
+  claim certificate_rules.describes(result, emptied)
+  claim result.pour == number and result.signed == signed
+  claim result.finding == finding.of_pour(emptied)
+
   Contents {
     pour: number,
     description: emptied.description,

@@ -1,6 +1,5 @@
 // What a certificate may say, and what signing leaves of a pour. `State.rules` holds every change
 // to these. They're written apart from the code that they judge, so that one slip can't alter both.
-import time
 import ../share/units { Target }
 import ./certificate { Certificate, CertifiedCube, CertifiedTest, Contents }
 import ./pour { Cube, Pour }
@@ -72,18 +71,21 @@ pub fn may_pass(judged: Pour) -> Bool {
 
 // This goes by the loads themselves, and not by the test's verdict or its rounded mean.
 pub fn is_beyond_doubt(judged: Pour, index: Int, target: Target) -> Bool {
+  require 0 <= index < judged.tests.size
+  claim never panics
+
   test = judged.tests[index]
   crushings = judged.cubes.filter_map(cube => {
     if cube is :crushed(it) and it.test == index { some(it) } else { none }
   })
 
   strengths = crushings.map(it => units.strength(it.load, judged.cube_size))
-  total = strengths.sum(it => it.units)
+  (count, total) = (i128(strengths.size), strengths.sum(it => i128(it.units)))
   test.cancel_reason is none
     and test.crushed == test.cubes
-    and total >= target.units * strengths.size
-    and crushings.all(it => 10 * (it.age - test.age) <= test.age)
+    and total >= count * target.units
+    and crushings.all(it => it.age <= test.age + test.age / 10)
     and strengths.all(high => {
-      strengths.all(low => 100 * (high.units - low.units) * strengths.size <= 15 * total)
+      strengths.all(low => 100 * count * (high.units - low.units) <= 15 * total)
     })
 }

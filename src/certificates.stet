@@ -6,9 +6,11 @@ import ./access
 import ./account
 import ./calendar
 import ./certificate { Certificate, Contents, Remark, Signature, Withdrawal }
+import ./certificate_rules
 import ./cubes
 import ./finding { Finding }
 import ./pour { Phrase, Pour }
+import ./roles { Role }
 import ./state { State }
 
 pub type Prospect = ready(contents: Contents, discards: Int) | not_ready(reason: Text)
@@ -38,6 +40,33 @@ export mutation sign(
   seen: Seen<Int>,
   remark: Remark?,
 ) -> Int {
+  spec has_remark = remark is some(typed) and not typed.is_blank()
+  claim succeeds
+    == (tx.role >= Role.chief.rank()
+      and (old db).pours.row(number) is some(was)
+      and was.certificate is none
+      and certificate_rules.is_finished(was)
+      and seen.value == (old db).history.count_in(:under(number))
+      and (has_remark or finding.of_pour(cubes.with_tank_emptied(was)) is :passed))
+
+  claim if succeeds {
+    db.changes_only_pour(old db, number)
+      and (old db).pours.row(number) is some(was)
+      and db.pours.row(number) is some(now)
+      and now.certificate == result
+      and cubes.empties_tank(was, Pour { ..now, certificate: none })
+  }
+
+  claim if succeeds {
+    db.certificates.differs_only_at((old db).certificates, result)
+      and (old db).certificates.row(result) is none
+      and db.certificates.row(result) is some(added)
+      and db.pours.row(number) is some(now)
+      and added.contents.finding == finding.of_pour(Pour { ..now, certificate: none })
+      and added.contents.signed == signature(old db, tx.user_id, tx.now)
+      and added.remark == if has_remark { remark } else { none }
+  }
+
   saved = access.pour_to_change(db, tx.role, :sign_pours, number)
   if not saved.is_ready_to_sign() { fail calls.invalid(why_not_ready(saved)) }
   seen.check_unchanged(
@@ -45,13 +74,9 @@ export mutation sign(
     message: "Someone has just changed this pour. Check the certificate again before you sign.",
   )
 
-  issued = db.certificates.size() + 1
-  if db.certificates.has(issued) {
-    panic("certificates are numbered from 1, and none is removed")
-  }
-
-  signed = Pour { ..cubes.with_tank_emptied(saved), certificate: issued }
-  contents = contents_of(db, number, signed, tx.user_id, tx.now)
+  issued = (db.certificates.all().keys().last() else 0) + 1
+  emptied = cubes.with_tank_emptied(saved)
+  contents = contents_of(db, number, emptied, tx.user_id, tx.now)
   written = if remark?.is_blank() == false { remark } else { none }
   if written is none and contents.finding is not :passed {
     fail calls.invalid("Add a remark, since the finding isn't “Passed”.", field: "remark")
@@ -60,12 +85,26 @@ export mutation sign(
   discarded = if saved.in_tank() == 0 { "" } else { " Discarded {words.cubes(saved.in_tank())}." }
   text = "Signed {words.certificate_mark(issued)}: {contents.finding.title}.{discarded}"
   db.certificates.insert(issued, Certificate { contents, remark: written })
-  db.save_pour(edit tx, number, signed, text)
+  db.save_pour(edit tx, number, Pour { ..emptied, certificate: issued }, text)
   issued
 }
 
 // `seen` is the number of the certificate that the chief means to withdraw.
 export mutation reopen(edit db: State, edit tx: Tx, number: Int, seen: Seen<Int>, reason: Phrase) {
+  claim if (old db).is_valid() {
+    succeeds
+      == (tx.role >= Role.chief.rank() and (old db).pours.row(number)?.certificate == seen.value)
+  }
+
+  claim if succeeds {
+    db.changes_only_pour(old db, number)
+      and (old db).pours.row(number) is some(was)
+      and db.pours.row(number) == Pour { ..was, certificate: none }
+      and db.certificates.differs_only_at((old db).certificates, seen.value)
+      and db.certificates.row(seen.value)?.withdrawal
+        == Withdrawal { by: signature(old db, tx.user_id, tx.now), reason }
+  }
+
   access.permit(tx.role, :sign_pours)
   saved = access.pour_to_read(db, number)
   in_force = saved.certificate else fail calls.invalid("This pour has no certificate in force.")

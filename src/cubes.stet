@@ -243,10 +243,24 @@ const voided = "The pour was voided."
 
 // The pour as signing leaves it, with the cubes that were still in the tank written off.
 pub fn with_tank_emptied(saved: Pour) -> Pour {
+  claim empties_tank(saved, result)
+  claim if saved.is_ready_to_sign() and pour_rules.is_sound(saved) {
+    pour_rules.does_no_harm(saved, result)
+  }
+
   Pour {
     ..saved,
     cubes: saved.cubes.map(cube => if cube is :curing { :written_off(discarded) } else { cube }),
   }
+}
+
+// Each cube that was in the tank is written off for the sign-off, and nothing else has changed.
+pub spec fn empties_tank(was: Pour, now: Pour) -> Bool {
+  now == Pour { ..was, cubes: now.cubes }
+    and now.cubes.size == was.cubes.size
+    and every i, cube in was.cubes {
+      now.cubes[i] == if cube is :curing { Cube.written_off("Discarded at sign-off") } else { cube }
+    }
 }
 
 const discarded = "Discarded at sign-off"

@@ -128,6 +128,11 @@ pub State is saved_state.Stored {
 
     void_is_empty = after.all_saved_pours(before, pour_rules.is_empty_if_void)
     checks.guard_rule("a void pour has no results, cubes or tests", void_is_empty)
+    prove if before.is_valid() and checks.have_passed() {
+      every number: Int {
+        if after.pours.row(number) is some(it) { pour_rules.is_sound(it) }
+      }
+    }
 
     have_no_gaps = after.certificates.all_changes(before.certificates, (number, _, now) => {
       now is not none and (number == 1 or (number > 1 and after.certificates.has(number - 1)))
@@ -151,6 +156,28 @@ pub State is saved_state.Stored {
 pub spec fn State.is_valid(self) -> Bool {
   every number: Int {
     if @pours.row(number) is some(saved) { pour_rules.is_sound(saved) }
+  }
+    and @numbers_have_no_gaps()
+    and @certificates_are_paired()
+}
+
+spec fn State.numbers_have_no_gaps(self) -> Bool {
+  every number: Int {
+    if @certificates.row(number) is not none {
+      number == 1 or (number > 1 and @certificates.row(number - 1) is not none)
+    }
+  }
+}
+
+// A pour names a certificate exactly if that's its own and is in force, so it has one at most.
+spec fn State.certificates_are_paired(self) -> Bool {
+  every number: Int {
+    every issued: Int {
+      (@pours.row(number)?.certificate == issued)
+        == (@certificates.row(issued) is some(it)
+          and it.contents.pour == number
+          and it.withdrawal is none)
+    }
   }
 }
 
@@ -324,10 +351,12 @@ inline fn keep_certificate_rules(before: State, after: State, edit tx: saved_sta
 
   chief_signs = after.certificates.all_changes(before.certificates, (_, _, _) => is_chief)
     and (is_chief or after.all_pour_edits(before, (was, now) => now.certificate == was.certificate))
-  tx.guard_rule("only the chief signs or reopens a pour", chief_signs)
+  kept_signing = tx.keeps_rule("only the chief signs or reopens a pour", chief_signs)
+  proved require kept_signing
 
   is_locked = after.all_pour_edits(before, certificate_rules.stays_locked)
-  tx.guard_rule("a signed pour is locked", is_locked)
+  kept_lock = tx.keeps_rule("a signed pour is locked", is_locked)
+  proved require kept_lock
 
   are_fixed = after.certificates.all_changes(before.certificates, (_, was, now) => {
     earlier = was else return true
@@ -342,13 +371,20 @@ inline fn keep_certificate_rules(before: State, after: State, edit tx: saved_sta
       and certificate_rules.describes(issued.contents, signed)
   })
 
-  tx.guard_rule("a new certificate is true of a finished pour", are_true)
+  kept_truth = tx.keeps_rule("a new certificate is true of a finished pour", are_true)
+  proved require kept_truth
 
   passes_are_earned = after.all_new_certificates(before, (issued, signed) => {
     issued.contents.finding is not :passed or certificate_rules.may_pass(signed)
   })
 
-  tx.guard_rule("only a pour that's beyond doubt has passed", passes_are_earned)
+  kept_passes = tx.keeps_rule("only a pour that's beyond doubt has passed", passes_are_earned)
+  proved require kept_passes
+
+  // This rests on the saved rows being valid.
+  if not tx.skips_proof {
+    proved require if before.is_valid() { are_fixed }
+  }
 }
 
 // The pour names the certificate exactly if that's its own, and is in force.

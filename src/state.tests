@@ -1,6 +1,5 @@
 // These tests break each rule in `State.rules` on purpose. The mutations never do, so nothing else
 // would notice if a rule were weakened or removed.
-import ../share/units { Load }
 import ./certificate { Contents, Signature, Withdrawal }
 import ./cubes
 import ./pour { Crushing, Cube, Test, early_test, sample_pour }

@@ -47,6 +47,14 @@ fn outcome(strengths: [Strength], target: Target?, is_late: Bool = false) -> Out
     target is some(wanted) and strengths.sum(it => it.units) >= wanted.units * strengths.size
   claim (result.verdict is :reached) == (meets_target and not is_late)
   claim (result.verdict is :reached_late) == (meets_target and is_late)
+  claim (result.verdict is :below) == (target is not none and not meets_target)
+  claim if not result.is_scattered {
+    every high in strengths {
+      every low in strengths {
+        100 * (high.units - low.units) * strengths.size <= 15 * strengths.sum(it => it.units)
+      }
+    }
+  }
 
   mean = Strength.units(strengths.sum(it => it.units).floor_div(strengths.size))
   spread = (strengths.max() else never) - (strengths.min() else never)

@@ -15,7 +15,10 @@ pub view CertificateSheet(contents: Contents, children: view()) {
     <div><dt>"Pour"</dt><dd>{words.pour_mark(contents.pour)}</dd></div>
     <div><dt>"Part of the viaduct"</dt><dd>{@about.element}</dd></div>
     <div>
-      <dt>"Delivery ticket"</dt><dd>{if @about.ticket.is_blank() { "None" } else { @about.ticket }}</dd>
+      <dt>"Delivery ticket"</dt>
+      <dd>
+        {if @about.ticket.is_blank() { "None" } else { @about.ticket }}
+      </dd>
     </div>
     <div><dt>"Mix"</dt><dd>{contents.mix_name}</dd></div>
     <div><dt>"Cast"</dt><dd>{locale.date(contents.cast_on)}</dd></div>

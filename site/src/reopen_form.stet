@@ -18,8 +18,9 @@ pub view ReopenButton(pour: PourSummary) {
     <dialog.Dialog aria-label="Reopen this pour" on.close={@withdrawing = none}>
       <form
         on.submit={
+          // allow(unchecked-edit): `seen` is fixed as the dialog opens, so no refresh changes it.
           await Server.certificates.reopen(pour.number, Seen.of(seen), form)
-          @withdrawing = none
+          if @withdrawing == seen { @withdrawing = none }
         }
       >
         <hgroup>

@@ -31,8 +31,8 @@ view SignOffScreen(number: Int) at "/pours/{number}/sign" in Shell {
     </article>
   }
 
-  // The remark outlasts a time when the pour isn't ready. The server says when one is needed, so that
-  // a chief whose pass has just become a failure is told that first.
+  // The remark outlasts a time when the pour isn't ready. The server says when one is needed, so
+  // that a chief whose pass has just become a failure is told that first.
   <form
     class="form-card"
     hidden={@preview.prospect is :not_ready(_)}
@@ -42,8 +42,12 @@ view SignOffScreen(number: Int) at "/pours/{number}/sign" in Shell {
     }
   >
     <div>
-      <label>"Remark" <textarea name="remark" rows="3" aria-describedby="remark-hint"></textarea></label>
-      <small id="remark-hint" class="muted">"Up to 500 characters. It's needed unless the finding is “Passed”."</small>
+      <label>
+        "Remark" <textarea name="remark" rows="3" aria-describedby="remark-hint"></textarea>
+      </label>
+      <small id="remark-hint" class="muted">
+        "Up to 500 characters. It's needed unless the finding is “Passed”."
+      </small>
     </div>
     if @preview.prospect is :ready(_, discards) {
       <p class="discards">"Signing will discard {words.cubes(discards)}, and lock the pour."</p>
