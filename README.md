@@ -1,6 +1,6 @@
 # Curing Tank
 
-A viaduct site's register of concrete test cubes. The lab chief sets each mix's required tests. Technicians register pours, see what to crush today and enter the loads. Site engineers see each pour's spares, and ask for early tests, which are granted at once if the required tests can do without those cubes. NOTES.md says who may do what, and has the rules.
+A viaduct site's register of concrete test cubes. The lab chief sets each mix's required tests. Technicians register pours, see what to crush today and enter the loads. Site engineers see each pour's spares, and ask for early tests, which are granted at once if the required tests can do without those cubes. Once a pour's tests are over, the chief signs it off, which locks it and issues a certificate to print for the client. NOTES.md says who may do what, and has the rules.
 
     ADMIN_EMAIL=you@example.com ADMIN_PASSWORD=a-long-password stet run --watch
 
@@ -14,12 +14,16 @@ Open http://127.0.0.1:8081 and sign in with those, as the lab chief. Set the sit
 - A new pour has the tests of the mix that it names, and enough cubes for them. Only a write-off can leave its required tests short, and by no more than the cubes that it takes.
 - A crushed cube stays crushed, for the same test. No test has more results than it takes cubes, and a canceled one gains none. No result is dated before its test's day, or after the day on which that date is saved.
 - An engineer never enters or changes a result, touches a cube, or registers or describes a pour. A result is in the name of whoever entered it or last corrected its load or its day, and a result that has changed is marked as corrected.
-- A finished test is never canceled, and a canceled one never comes back. No test's day, cubes or target ever changes. A verdict can still change, if the lab corrects a load, a day or the cube size.
+- A finished test is never canceled, and a canceled one never comes back. No test's day, cubes or target ever changes. A verdict can still change, if the lab corrects a load, a day or the cube size while the pour isn't signed.
 - Only an engineer asks for an early test, in their own name, and they change nobody else's. A technician only cancels one by a write-off that leaves too few cubes for it, once the required tests and all the older early ones are counted.
 - Only the chief changes a mix, the time zone or someone's name, adds or cancels a required test, or voids a pour. A void pour stays void, and has no results, no cubes in the tank and no tests in force.
 - No pour is deleted. Each change to one adds a line to its history, with who made it and when, and no line is ever edited. It's the account that's recorded, and the chief can change the name on that.
+- Only the chief signs or reopens a pour. Nothing about a signed pour changes, apart from its being reopened.
+- A certificate is never removed, and never changes except to be withdrawn, once and for good. The numbers run from 1 with no gaps, so none is used twice.
+- A pour is signed exactly while it has a certificate in force, and it has one at most. When that's issued, the pour isn't void and no test is waiting, and it has the description, mix, day of casting, cube size, tests, results and write-offs that the certificate gives. So it still has, for as long as that's in force. The means and verdicts there are those of `verdict.of_test`. The names are only tested.
+- A certificate only says "Passed" if some required test has a target, and none that has was missed, reached late, scattered or canceled. That goes by the loads and their days, and not by the verdicts.
 
-**Of the requests below,** it also shows when each is accepted, and what it saves. None of these changes another pour.
+**Of the requests below,** it also shows when each is accepted, and what it saves. None of these changes another pour. All but reopening are refused on a signed pour, which their lines leave unsaid.
 - An early test is granted exactly when an engineer asks, its day is allowed and the pour has the spares. The chief's extra required test is likewise added exactly when its day hasn't passed and there are the spares. Each is saved as it was asked for.
 - A cancellation is accepted exactly when it comes from the chief or the test's own engineer, and the test is still waiting for the cubes that they saw. It changes only that test.
 - The lab's load is accepted exactly when its cube is in the tank, and its test is still waiting and was due by the day of crushing, which isn't in the future. A load's correction is accepted exactly when the cube has the load that they saw, and the new one differs. Each saves that load on that cube, and leaves every other result as it was. Of correcting the cube size, it only shows that no load changes.
@@ -27,9 +31,12 @@ Open http://127.0.0.1:8081 and sign in with those, as the lab chief. Set the sit
 - The lab's write-off is accepted exactly when it names cubes that are in the tank, each once. It withdraws just those waiting early tests that no longer fit after the required tests and the older early ones.
 - The lab's new pour is accepted exactly when its mix exists, it has enough cubes, and it was cast today or up to 365 days ago. It's saved with that mix's tests, and that day, size and number of cubes.
 - The chief's voiding is accepted exactly when the pour isn't void, has no result, and is still described as they saw it.
+- The chief's signing is accepted exactly when the pour isn't void, no test is waiting, its history has as many lines as they say they saw, and there's a remark that isn't blank or the finding is "Passed". It writes off just the cubes that were in the tank, and adds one certificate, with that remark and the pour's finding. That the preview shows that certificate, and counts those lines, is only tested.
+- The chief's reopening is accepted exactly when the certificate that they name is the pour's one in force. It withdraws just that one, with their reason, and leaves the rest of the pour as it was.
 
 **Of the functions that work them out,** it shows that a strength is its load over the cube's face, to the nearest 0.1 MPa, and that a target is reached, on time or late, exactly when the mean of the strengths meets it. That they're given the right loads is only tested.
 - A required test's verdict is never "Target reached" if one of its cubes was crushed after its allowance, and only such a test is "Reached late". Putting that verdict on the page, in the spreadsheet and in a pour's standing is only tested.
+- A finding is "Failed" exactly when a required test with a target is "Below target", and "Passed" exactly when there's such a test and each is "Target reached" and isn't scattered. That a test is only called scattered when it is, is only tested.
 - The number of cubes that a waiting early test is said to need in the tank is exactly the one below which a write-off withdraws it. The warning that goes by that number is only tested.
 
 **Where the proofs stop.**
@@ -37,18 +44,19 @@ Open http://127.0.0.1:8081 and sign in with those, as the lab chief. Set the sit
 - "Today" and a pour's age are whatever `calendar.today` and `Pour.age_on` say, and those are only tested.
 - They're about what's saved. They don't cover what a screen is sent, or that a form sends the cube and the day that its user meant.
 - "In the tank" means by the register. A cube that's lost or broken counts until the lab enters that.
-- They're about this build's changes. A new release checks the pours that it finds for the cover of the required tests, results that fit their tests, and empty void pours, and doesn't start if one fails.
+- They're about this build's changes. A new release checks the pours that it finds for the cover of the required tests, results that fit their tests, empty void pours, and certificates that have no gaps and pair with their pours, and doesn't start if one fails.
 
 ## What's only checked or tested
 That nothing changes a pour without a signed-in user is checked on every change, and isn't proved.
 
-These are only tested: everything on the page, the lists and the spreadsheet, the history's wording, the site's date, what's saved for a mix, a description or a cube that's put back, and accounts, including who may invite people and give roles. So is the rule that only the chief sees an email address, by playing a scene with two different ones and comparing all that the others are sent. package.stet also limits which files may look up an account by its id, or list them.
+These are only tested: everything on the page, the lists and the spreadsheet, the history's wording, the site's date, the names and dates of a certificate's signing and withdrawal, what's saved for a mix, a description or a cube that's put back, and accounts, including who may invite people and give roles. So is the rule that only the chief sees an email address, by playing a scene with two different ones and comparing all that the others are sent. package.stet also limits which files may look up an account by its id, or list them.
 
-src/model.tests compares the server with a plain model of a pour, over generated runs in which every role tries each step. src/typing.tests, src/broken_cubes.tests and src/decisions.tests change the site under someone who has begun a form. Other tests have people acting at once, in about ten orders each, and stale screens, lost replies, crashes and generated requests. test/full_site.py runs the built server with 1,500 pours, one of which has 2,000 canceled tests.
+src/model.tests compares the server with a plain model of a pour, over generated runs in which every role tries each step. src/typing.tests, src/broken_cubes.tests and src/decisions.tests change the site under someone who has begun a form. Other tests have people acting at once, in about ten orders each, and stale screens, lost replies, crashes and generated requests. test/full_site.py runs the built server with 1,500 pours, one of which has 2,000 canceled tests, and signs them all. The test of a certificate's print styles needs Chromium, so it only runs with `stet test --browser`.
 
 ## The code
 - src/pour.stet has a pour and counts its spares. booking.stet and cubes.stet change one, and state.stet and pour_rules.stet hold every change to the rules.
 - src/verdict.stet judges a finished test, for the screens and the spreadsheet alike.
+- src/certificates.stet signs and reopens a pour. certificate.stet has what's saved, finding.stet works out the finding, and certificate_rules.stet judges both.
 - src/access.stet says who may do what. No table is private, since everyone who is signed in may read the whole register.
 - The other files in src/ are what the screens in site/src/ call, and share/ is used by both sides.
 - The page uses Stet's data table, dialogs, menus, toasts and combobox. A test's results are tiles and not a data table, since there are only a few and nothing to sort. Stet has no chart part, so that's drawn by hand.
@@ -59,6 +67,6 @@ Stet's pages are experimental.
 For a hosting service, run `stet release --verify --target x86_64-linux-gnu` and then `stet deploy docker`, which adds a Dockerfile and out/backup. Ship everything in out/, and give it these settings. `stet doc DEPLOY BACKUPS` has the rest.
 - HOST=0.0.0.0 serves other machines, and PORT is 8080 by default. HOSTS lists the names that people call it by, separated by commas, such as notes.example.com or a router's nas.lan or nas.fritz.box. The server refuses any other, apart from an address or a local name such as localhost.
 - STET_BEHIND_PROXY=https says that a proxy in front of it handles TLS. With no proxy, as on a local network, set it to `none`. Passwords and cookies then travel unencrypted.
-- DATA is the folder that it saves in, which has to be on a disk that lasts. After the first start, set DATA_THERE=1, so that it won't start empty if that disk is missing. Back it up with `out/backup --from FOLDER --to NEW_FOLDER`, and never with cp.
+- DATA is the folder that it saves in, which has to be on a disk that lasts. After the first start, set DATA_THERE=1, so that it won't start empty if that disk is missing. Back it up with `out/backup --from FOLDER --to NEW_FOLDER`, and never with cp. A release from before certificates refuses the data of this one, so going back to it takes a backup.
 - ADMIN_EMAIL and ADMIN_PASSWORD add a lab chief. Use an address that's yours, since its mail can reset the password. If no chief can sign in, a new address adds another. Any chief can demote or disable the others.
 - SMTP is the mail relay's HOST:PORT, and SMTP_LOGIN is user:password@HOST if it needs a login. MAIL_FROM is the sender's address, and SITE_URL is where a mail's links lead.
