@@ -1,12 +1,13 @@
 # Notes
 
 ## Open questions
-There are none.
+1. **Should lowering a pour's number of cubes withdraw early tests, or leave the pour short?** The ticket doesn't say what happens when a test is waiting for the cubes that would go. They aren't losses, and rules 2 and 10 give way only to a loss, so for now the correction is refused. A test has to be canceled first, or the cubes written off, with the usual warning.
+2. **May a pour that's already short lose its written-off cubes that way?** For now it may, since its tank doesn't change and it's no shorter. It can then be "Short of cubes" with no loss on its page, though the write-off stays in its history.
 
 ## Rules that always hold
 1. An early test only gets cubes that the remaining required tests don't need, even when two engineers ask at once.
 2. While an early test is waiting, the tank has enough cubes for it and for every required test of that pour.
-3. Each cube is crushed once. It never goes back in the tank, or moves to another test, and a canceled test gains no result.
+3. Each cube is crushed once. It's never taken away, put back in the tank or moved to another test, and a canceled test gains no result.
 4. An engineer never enters a result, changes its load or its day, or takes a cube out of the tank.
 5. Only the lab chief decides which tests are required, at what ages and on how many cubes.
 6. An early test is asked for by an engineer in their own name, and no other engineer can cancel it.
@@ -19,6 +20,8 @@ There are none.
 13. A pour has at most one certificate in force. While it has one, the pour is just as that says, even if a correction was sent at the moment of signing.
 14. Only the chief signs or reopens a pour.
 15. No certificate says "Passed" if a required test with a target was missed, reached late, scattered or canceled.
+16. Only a technician or the chief changes a pour's number of cubes.
+17. Once a correction of that number is accepted, the pour has exactly that many cubes, numbered from 1 with no gaps, and each cube that it keeps is as it was.
 
 | | Engineer | Technician | Lab chief |
 |-|-|-|-|
@@ -26,6 +29,7 @@ There are none.
 | Ask for an early test | yes | | |
 | Cancel an early test | their own | | any |
 | Register a pour, and edit its description | | yes | yes |
+| Correct a pour's number of cubes | | yes | yes |
 | Enter or correct a result | | yes | yes |
 | Write off a cube, or put it back | | yes | yes |
 | Set the mixes and the site's time zone | | | yes |
@@ -74,6 +78,14 @@ Someone who isn't signed in sees nothing, and nobody joins without an invitation
 - A pour's standing in the register is the first that applies of Void, Below target, Short of cubes, Reached late, Testing, Test canceled and Complete.
 - The register only marks a pour as below target for a required test. An early test that misses means "not yet".
 - An engineer's early tests stay on their list while they're waiting, and for a week after they were due or crushed. So one that's withdrawn when it's over a week overdue just leaves the list.
+
+### Correcting the number of cubes
+- It's done from the pour's page, which shows the present number. The right one is from 1 to 60, counts all the cubes that were cast, and takes a reason. The history gains one line, with both numbers and the reason.
+- Raising it adds cubes to the tank, numbered on from the last, even if they're too few to end a shortage. It doesn't bring back an early test that was withdrawn.
+- Lowering it takes away the highest-numbered cubes, including any that were written off. They aren't losses, and neither the pour's page nor a new certificate lists them. The history and a withdrawn certificate still do.
+- Lowering is refused if it would take away a cube that has a result (rule 3), or more cubes from the tank than the pour has spare (rules 2 and 10). So a correction never changes a test.
+- The same number is refused, and so is a void or signed pour.
+- Whoever is correcting it is stopped and told if someone else has changed the number since they opened the form, even if it has been changed back. They may then press again. No other change stops them.
 
 ### Signing off
 - A pour is "Ready to sign" when it isn't void or signed, and no test is waiting, required or early.
