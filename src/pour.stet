@@ -32,8 +32,9 @@ pub data Test {
   cancel_reason: Text? = none,
 } where 0 <= crushed <= cubes
 
-// Cubes and tests are never removed, so each is known by its position. The number that's written on
-// a cube is its position plus one. `certificate` is the number of the one in force.
+// Tests are never removed, and cubes only from the end, so each is known by its position. The number
+// that's written on a cube is its position plus one. `certificate` is the number of the one in
+// force, and `recounts` is how many times the number of cubes has been corrected.
 pub data Pour {
   description: Description,
   mix_name: Text,
@@ -43,6 +44,7 @@ pub data Pour {
   tests: List<Test>,
   void_reason: Text? = none,
   certificate: Int? = none,
+  recounts: Int = 0,
 }
 
 pub fn Pour.new(

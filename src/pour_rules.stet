@@ -73,15 +73,24 @@ pub fn is_empty_if_void(judged: Pour) -> Bool {
       and judged.tests.all(test => test.cancel_reason is not none))
 }
 
-// No cube is added or removed, and all that can change about a crushed one is its result.
+// A crushed cube is never taken away, and all that can change about it is its result.
 pub fn crushes_once(was: Pour, now: Pour) -> Bool {
-  now.cubes.size == was.cubes.size
-    and every i in 0..was.cubes.size { stays_crushed(was.cubes[i], now.cubes[i]) }
+  every i in 0..was.cubes.size { stays_crushed(was.cubes[i], now.cubes.get(i)) }
 }
 
-fn stays_crushed(was: Cube, now: Cube) -> Bool {
+fn stays_crushed(was: Cube, now: Cube?) -> Bool {
   :crushed(first) = was else return true
-  now is :crushed(second) and second.test == first.test
+  now is some(:crushed(second)) and second.test == first.test
+}
+
+// A change to the number of cubes leaves 1 to 60, and is counted. The cubes that are kept stay as
+// they were, any new ones are in the tank, and nothing else changes.
+pub fn recounts_cleanly(was: Pour, now: Pour) -> Bool {
+  if now.cubes.size == was.cubes.size { return now.recounts == was.recounts }
+  1 <= now.cubes.size <= 60
+    and now.recounts > was.recounts
+    and now == Pour { ..was, cubes: now.cubes, recounts: now.recounts }
+    and every i in 0..now.cubes.size { now.cubes[i] == (was.cubes.get(i) else Cube.curing) }
 }
 
 // A result is a cube's load, and what turns that into a strength at an age.

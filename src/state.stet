@@ -218,6 +218,10 @@ inline fn keep_result_rules(before: State, after: State, edit tx: saved_state.Tx
   kept_results = tx.keeps_rule("only the lab handles cubes and results", is_lab or same_results)
   proved require kept_results
 
+  are_clean = after.all_pour_edits(before, pour_rules.recounts_cleanly)
+  kept_clean = tx.keeps_rule("a new number of cubes changes nothing else", are_clean)
+  proved require kept_clean
+
   are_signed =
     after.all_pour_edits(before, (was, now) => pour_rules.owns_up_to_results(tx.user_id, was, now))
   kept_signed = tx.keeps_rule("a result says who entered it, and if it was corrected", are_signed)

@@ -110,7 +110,48 @@ test "each cube is crushed once" {
     each(Cube.curing, Cube.written_off("Lost"), Cube.crushed(Crushing { ..first_result, test: 1 }))
 
   expect rule_against(:chief, it => { it.cubes[0] = again }) == "each cube is crushed once"
-  expect rule_against(:chief, it => it.cubes.push(:curing)) == "each cube is crushed once"
+  expect rule_against_after(it => it.cubes.swap(0, 7), :chief, it => recount(edit it, 7))
+    == "each cube is crushed once"
+}
+
+fn recount(edit changed: Pour, count: Int) {
+  changed.cubes = List.filled_by(count, at => changed.cubes.get(at) else Cube.curing)
+  changed.recounts += 1
+}
+
+test "only the lab changes the number of cubes" {
+  count = each(7, 9, 60)
+  expect rule_against(each(Role.technician, Role.chief), it => recount(edit it, count)) is none
+  expect rule_against(:engineer, it => recount(edit it, count))
+    == "only the lab handles cubes and results"
+}
+
+test "a new number of cubes changes nothing else" {
+  slip = each(0..8)
+  expect rule_against(:chief, it => {
+    recount(edit it, 9)
+    match slip {
+      0 => it.cubes[1] = :written_off("Lost")
+      1 => it.cubes[8] = :written_off("Lost")
+      2 => it.cubes[8] = :crushed(first_result)
+      3 => cancel_early(edit it)
+      4 => it.description.ticket = "T-1"
+      5 => it.recounts = 0
+      6 => it.cubes.truncate(8)
+      else => recount(edit it, 61)
+    }
+  }) == "a new number of cubes changes nothing else"
+
+  expect rule_against_after(it => { it = sample_pour(8) }, :chief, it => recount(edit it, 0))
+    == "a new number of cubes changes nothing else"
+}
+
+test "a lower number of cubes takes none that a test is waiting for" {
+  expect rule_against(:chief, it => recount(edit it, 6))
+    == "early tests leave enough for the required ones"
+  expect rule_against_after(cancel_early, :chief, it => recount(edit it, 5)) is none
+  expect rule_against_after(cancel_early, :chief, it => recount(edit it, 4))
+    == "only a loss leaves the required tests short"
 }
 
 test "only the lab handles cubes and results" {
