@@ -12,6 +12,7 @@ pub table Job   | refusal: Str {
   set_tests     | "Only the lab chief can decide which tests are required."
   set_time_zone | "Only the lab chief can set the site's time zone."
   handle_cubes  | "Only the lab can register a pour, or take a cube out of the tank."
+  count_cubes   | "Only the lab can correct a pour's number of cubes."
   ask_early     | "Only a site engineer can ask for an early test."
   enter_results | "Only the lab can enter or change a result."
   void_pours    | "Only the lab chief can void a pour."
@@ -20,9 +21,9 @@ pub table Job   | refusal: Str {
 
 table may(role: Role, job: Job) -> Bool {
   :chief                | :set_tests or :set_time_zone or :void_pours or :sign_pours => true
-  :chief or :technician | :handle_cubes or :enter_results => true
-  :engineer             | :ask_early                      => true
-  _                     | _                               => false
+  :chief or :technician | :handle_cubes or :count_cubes or :enter_results => true
+  :engineer             | :ask_early => true
+  _                     | _          => false
 }
 
 // `State.rules` goes by rank, and this is what makes its "lab" leave out engineers.
@@ -33,7 +34,7 @@ pub fn jobs(rank: Int) -> List<Job> { Job.all.filter(job => may(roles.with_rank(
 pub fn permit(rank: Int, job: Job) {
   claim succeeds == match job {
     :ask_early => rank <= Role.engineer.rank()
-    :handle_cubes | :enter_results => rank > Role.engineer.rank()
+    :handle_cubes | :count_cubes | :enter_results => rank > Role.engineer.rank()
     :set_tests | :set_time_zone | :void_pours | :sign_pours => rank >= Role.chief.rank()
   }
 

@@ -12,6 +12,7 @@ import ./main { play }
 import ./mixes { deck_mix }
 import ./people { id_of, invited }
 import ./pours { new_pour }
+import ./recounts { recounting }
 import ./results { correction, crush, day_correction }
 import ./schedule { ask, cancel_test }
 import ./reset
@@ -59,6 +60,7 @@ test "only the chief can tell what someone's email address is" with scenarios {
       _ = outsider.post_call(crush(number, index: 0, cube: 1, load: 800))
       _ = outsider.post_call(Server.losses.write_off(number, [9], "Dropped"))
       _ = outsider.post_call(Server.losses.put_back(number, 9))
+      _ = outsider.post_call(recounting(number, 10))
       _ = outsider.post_call(correction(number, cube: 1, from: 800, to: 810))
       _ = outsider.post_call(day_correction(number, cube: 1, from: 0, to: -1))
       _ = outsider.post_call(Server.certificates.sign(finished, Seen.of(5), "Cut short"))
@@ -110,8 +112,10 @@ const reads = """
 
 const for_engineers = "/_calls/schedule/ask_early /_calls/schedule/cancel"
 
-const for_technicians =
-  "/_calls/pours/register /_calls/pours/describe /_calls/results/* /_calls/losses/*"
+const for_technicians = """
+  /_calls/pours/register /_calls/pours/describe /_calls/pours/recount /_calls/results/*
+  /_calls/losses/*
+  """
 
 // This is called for each of two names, on one server.
 fn set_up_users(name: Str) -> Customer {
@@ -125,6 +129,7 @@ fn set_up_users(name: Str) -> Customer {
   engineer.send(cancel_test(number, index: 2, to_crush: 1))
   technician.send(crush(number, index: 0, cube: 1, load: 800))
   technician.send(Server.losses.write_off(number, [8, 9], "Dropped"))
+  technician.send(recounting(number, 10))
 
   // Each of these is done and then undone, so that it can succeed when the search sends it again.
   technician.send(Server.losses.put_back(number, 8))

@@ -11,6 +11,7 @@ import ./mix { Requirement }
 import ./mixes { MixForm }
 import ./people { invited }
 import ./pours { Crew, crew_for_28_days, crew_requiring, new_pour, redescribe }
+import ./recounts { recounting }
 import ./results { correction, crush, day_correction }
 import ./schedule { ask, cancel_test }
 
@@ -121,6 +122,8 @@ test "a signed pour refuses every change, even the chief's, and says why" {
         Server.losses.put_back(1, 4),
         Server.losses.write_off(1, [4], "Dropped"),
         crush(1, 0, 4, 1130),
+        recounting(1, 5),
+        recounting(1, 7),
       ] {
         expect lab.send(change) fails e and e.message == is_signed
       }

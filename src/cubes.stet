@@ -1,6 +1,7 @@
 // What happens to a cube. Each function takes the number that's written on it, which starts at 1.
 import calls
-import ../share/units { CubeSize, Load }
+import ../share/units { CubeCount, CubeSize, Load }
+import ../share/words
 import ./booking
 import ./pour { Crushing, Cube, Pour, Test }
 import ./pour_rules
@@ -147,6 +148,72 @@ pub spec fn corrects_size(was: Pour, now: Pour, size: CubeSize) -> Bool {
       } else {
         now.cubes[i] == cube
       }
+    }
+}
+
+// Adds cubes to the tank, or takes away the highest-numbered. Those never existed, so they aren't a
+// loss, and no test gives way for them.
+pub fn recount(edit changed: Pour, count: CubeCount) {
+  spec was = old changed
+  claim succeeds == may_recount(was, count)
+  claim if succeeds { recounts_to(was, changed, count) }
+  claim if succeeds and pour_rules.is_sound(was) { pour_rules.does_no_harm(was, changed) }
+
+  // The harms to avoid are a result that vanishes, and a test that loses a cube it was counting on.
+  claim if succeeds {
+    changed.cubes.count(cube => cube is :crushed(_)) == was.cubes.count(cube => cube is :crushed(_))
+      and changed.spare() >= min(0, was.spare())
+  }
+
+  check_not_void(changed)
+  if count == changed.cubes.size {
+    fail calls.invalid("That's the number that it has now.", field: "count")
+  }
+
+  if count > changed.cubes.size {
+    changed.cubes.grow_by(count - changed.cubes.size, :curing)
+  } else {
+    check_unneeded(changed, count)
+    changed.cubes.truncate(count)
+  }
+
+  changed.recounts += 1
+}
+
+// Fails unless the pour can do without every cube after the first `kept`.
+fn check_unneeded(owner: Pour, kept: Int) {
+  going = owner.cubes[kept..]
+  if going.find_last_where(cube => cube is :crushed(_)) is some(at) {
+    fail calls.invalid("Cube {kept + at + 1} has a result, so it has to stay.", field: "count")
+  }
+
+  (taken, spare) = (going.count(cube => cube is :curing), max(0, owner.spare()))
+  if taken <= spare { return }
+  left = if spare > 0 { "only {words.spare_cubes(spare)}" } else { "no spare cubes" }
+  fail calls.invalid(
+    "That takes {words.cubes(taken)} from the tank, and this pour has {left}. A test has to be canceled first.",
+    field: "count",
+  )
+}
+
+// The pour isn't void, and the number is new. Of the cubes that would go, none has a result, and
+// any that are in the tank are spares.
+pub spec fn may_recount(was: Pour, count: Int) -> Bool {
+  going = was.cubes[min(count, was.cubes.size)..]
+  was.void_reason is none
+    and count != was.cubes.size
+    and not going.any(cube => cube is :crushed(_))
+    and going.count(cube => cube is :curing) <= max(0, was.spare())
+}
+
+// The pour has that many cubes. Those that it keeps are as they were, any new ones are in the tank,
+// and nothing else has changed but its count of recounts.
+pub spec fn recounts_to(was: Pour, now: Pour, count: Int) -> Bool {
+  now == Pour { ..was, cubes: now.cubes, recounts: now.recounts }
+    and now.recounts == was.recounts + 1
+    and now.cubes.size == count
+    and every i, cube in now.cubes {
+      cube == if i < was.cubes.size { was.cubes[i] } else { Cube.curing }
     }
 }
 

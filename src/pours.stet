@@ -91,8 +91,44 @@ fn quoted(description: Description) -> Text {
   "“{description.element}{ticket}”"
 }
 
-// For a pour that was registered twice, or with the wrong mix, day or cubes. `seen` is what the
-// chief saw, so that they don't void a pour that the lab has just mended.
+// `count` is all the cubes that were cast. `seen` is the pour's `recounts` as the person saw it, so
+// that they're stopped even by a change that has been undone.
+export mutation recount(
+  edit db: State,
+  edit tx: Tx,
+  number: Int,
+  seen: Seen<Int>,
+  count: CubeCount,
+  reason: Phrase,
+) {
+  claim succeeds
+    == (tx.role > Role.engineer.rank()
+      and (old db).pours.row(number) is some(was)
+      and was.certificate is none
+      and seen.value == was.recounts
+      and cubes.may_recount(was, count))
+
+  claim if succeeds {
+    db.changes_only_pour(old db, number)
+      and (old db).pours.row(number) is some(was)
+      and db.pours.row(number) is some(now)
+      and cubes.recounts_to(was, now, count)
+  }
+
+  var changed = access.pour_to_change(db, tx.role, :count_cubes, number)
+  old_count = changed.cubes.size
+  seen.check_unchanged(
+    changed.recounts,
+    message: "Someone else has just changed the number of cubes. It's {old_count} now.",
+  )
+
+  cubes.recount(edit changed, count)
+  text = "Corrected the number of cubes from {old_count} to {count}: {reason}"
+  db.save_pour(edit tx, number, changed, text)
+}
+
+// For a pour that was registered twice, or with the wrong mix or day. `seen` is what the chief saw,
+// so that they don't void a pour that the lab has just mended.
 export mutation void(
   edit db: State,
   edit tx: Tx,

@@ -72,6 +72,7 @@ pub data ShownPour {
   cube_size: CubeSize,
   counts: Counts,
   cubes: List<ShownCube>,
+  recounts: Int,
   tests: List<ShownTest>,
   void_reason: Text?,
   is_ready_to_sign: Bool,
@@ -96,6 +97,7 @@ pub fn Viewer.show(self, db: State, number: Int, saved: Pour) -> ShownPour {
     cube_size: saved.cube_size,
     counts: counts(saved),
     cubes: List.filled_by(saved.cubes.size, position => show_cube(saved, position)),
+    recounts: saved.recounts,
     tests: tests.sorted_by(test => test.age),
     void_reason: saved.void_reason,
     is_ready_to_sign: saved.is_ready_to_sign(),
