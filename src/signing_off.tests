@@ -140,7 +140,7 @@ test "someone whose correction was open as the pour was signed is told so" with 
   play(() => {
     site = crew_for_28_days()
     tab = site.tom.open_tab("/pours/{site.tested()}")
-    match each("load", "day", "size") {
+    match each("load", "day", "number", "size") {
       "load" => {
         tab.click("Correct cube 1 of P-001")
         tab.type("Right load (kN)", "1000")
@@ -148,6 +148,10 @@ test "someone whose correction was open as the pour was signed is told so" with 
       "day" => {
         tab.click("Correct the day of cube 1 of P-001")
         tab.type("Crushed on", "2027-02-28")
+      }
+      "number" => {
+        for label in ["More", "Correct the number of cubes"] { tab.click(label) }
+        tab.type("Right number of cubes", "7")
       }
       else => for label in ["More", "Correct the cube size"] { tab.click(label) }
     }

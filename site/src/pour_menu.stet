@@ -12,9 +12,9 @@ import ../../src/results
 import ../../src/shown { ShownPour }
 import ./layout { DialogButtons, Field }
 
-type Mending = describing | resizing | voiding
+type Mending = describing | resizing | recounting | voiding
 
-pub view PourMenu(pour: ShownPour, may_void: Bool) {
+pub view PourMenu(pour: ShownPour, may_recount: Bool, may_void: Bool) {
   var mending: Mending? = none
   live decision = calls.deciding_on(pour.description)
 
@@ -23,6 +23,9 @@ pub view PourMenu(pour: ShownPour, may_void: Bool) {
       view label() { <Icon name={icons.ellipsis}/> }
       <menus.MenuItem on.click={@mending = :describing}>"Edit the description"</menus.MenuItem>
       <menus.MenuItem on.click={@mending = :resizing}>"Correct the cube size"</menus.MenuItem>
+      if may_recount {
+        <menus.MenuItem on.click={@mending = :recounting}>"Correct the number of cubes"</menus.MenuItem>
+      }
       if may_void and pour.tests.all(test => test.results.is_empty()) {
         <menus.MenuItem on.click={@mending = :voiding}>"Void this pour"</menus.MenuItem>
       }
@@ -33,6 +36,7 @@ pub view PourMenu(pour: ShownPour, may_void: Bool) {
       match chosen {
         :describing => <DescriptionForm pour={pour} on.close={@mending = none}/>
         :resizing => <SizeForm key={pour.number} pour={pour} on.close={@mending = none}/>
+        :recounting => <RecountForm key={pour.number} pour={pour} on.close={@mending = none}/>
         :voiding => <VoidForm pour={pour} seen={@decision.seen} on.close={@mending = none}/>
       }
     </dialog.Dialog>
@@ -54,7 +58,7 @@ view DescriptionForm(pour: ShownPour, on.close) {
     <Field label="Part of the viaduct" value={edit @draft.element} required/>
     <Field label="Delivery ticket (optional)" value={edit @draft.ticket}/>
     <p class="muted">
-      "If the mix, the day or the number of cubes is wrong, the lab chief voids the pour, and it's registered again."
+      "If the mix or the day is wrong, the lab chief voids the pour, and it's registered again."
     </p>
     <DialogButtons accept="Save changes" on.close={on.close()}/>
   </form>
@@ -77,6 +81,29 @@ view SizeForm(pour: ShownPour, on.close) {
         "Each strength of {words.pour_mark(pour.number)} will be worked out again from its load."
       </p>
     </hgroup>
+    <Field label="Reason" name="reason" required/>
+    <DialogButtons accept="Correct it" on.close={on.close()}/>
+  </form>
+}
+
+view RecountForm(pour: ShownPour, on.close) {
+  // This begins as the form opens, so that no earlier correction stops anyone.
+  live decision = calls.deciding_on(pour.recounts)
+
+  <form
+    on.submit={
+      await Server.pours.recount(pour.number, @decision.seen, form)
+      on.close()
+    }
+  >
+    <hgroup>
+      <h2>"Correct the number of cubes of {words.pour_mark(pour.number)}"</h2>
+      <p>
+        "It has {words.cubes(pour.cubes.size)} now. Count all that were cast, and not just those in the tank."
+        " A lower number takes away the highest-numbered cubes, even if they were written off."
+      </p>
+    </hgroup>
+    <Field label="Right number of cubes" name="count" inputmode="numeric" required/>
     <Field label="Reason" name="reason" required/>
     <DialogButtons accept="Correct it" on.close={on.close()}/>
   </form>
