@@ -17,6 +17,7 @@ import ./mix { Requirement }
 import ./mixes { MixForm }
 import ./people { invited }
 import ./pours { new_pour }
+import ./recounts { recounting }
 import ./register { Line }
 import ./results { day_correction }
 import ./schedule { ask }
@@ -35,7 +36,10 @@ table Person | shown_name: Str {
 type Small = Int where 0 <= it <= 3
 
 // A cube or a test is picked by a remainder, so that every number finds one.
-type Pick = Int where 0 <= it <= 11
+type Pick = Int where 0 <= it <= 15
+
+// The pour starts with 12 cubes.
+type Count = Int where 1 <= it <= 16
 
 // Each of these is a strength of a whole number of megapascals, on a cube of either size.
 table Reading | kilonewtons: Int {
@@ -53,6 +57,7 @@ type Step =
   | correct(result: Pick, Reading)
   | redate(result: Pick, days_back: Small)
   | resize
+  | recount(Count)
   | lose(cube: Pick, more_cubes: Small)
   | put_back(cube: Pick)
   | cancel_next
@@ -81,6 +86,7 @@ data Model {
   cubes: List<ModelCube> = List.filled(12, ModelCube.in_tank),
   tests: List<ModelTest> = [ModelTest { age: 2, cubes: 2 }, ModelTest { age: 5, cubes: 3 }],
   history_lines: Int = 1,
+  recounts: Int = 0,
   issued: List<Issued> = [],
 }
 
@@ -154,20 +160,27 @@ fn Model.finding(self) -> Str {
 
 // The position of a cube that has a result, or of any cube if none has.
 fn Model.pick_result(self, pick: Int) -> Int {
-  crushed = List.filled_by(12, at => at).filter(at => @cubes[at] is :crushed(_))
-  if crushed.is_empty() { pick } else { crushed[pick % crushed.size] }
+  crushed = List.filled_by(@cubes.size, at => at).filter(at => @cubes[at] is :crushed(_))
+  if crushed.is_empty() { @pick_cube(pick) } else { crushed[pick % crushed.size] }
+}
+
+fn Model.pick_cube(self, pick: Int) -> Int { pick % @cubes.size }
+
+// The positions of a cube and of some that follow it, each once.
+fn Model.run_of(self, pick: Int, more: Int) -> List<Int> {
+  List.filled_by(min(1 + more, @cubes.size), i => @pick_cube(pick + i))
 }
 
 // Turns `crush_next` into the first cube in the tank, for the first test that's due, and
 // `cancel_next` into the first test that's waiting.
 fn Model.spelled_out(self, step: Step) -> Step {
   if step is :cancel_next {
-    return :cancel(min(@indexes().first_where(it => @needs(it) > 0) else 0, 11))
+    return :cancel(min(@indexes().first_where(it => @needs(it) > 0) else 0, 15))
   }
 
   :crush_next(reading) = step else return step
   index = @indexes().first_where(it => @needs(it) > 0 and @tests[it].age <= @age) else 0
-  :crush(min(index, 11), @cubes.find_where(it => it is :in_tank) else 0, reading, 0)
+  :crush(min(index, 15), @cubes.find_where(it => it is :in_tank) else 0, reading, 0)
 }
 
 // The table in NOTES.md.
@@ -199,8 +212,8 @@ fn Model.apply(edit self, person: Person, step: Step) -> Bool {
       if @needs(index) == 0 { return false }
       @tests[index].is_canceled = true
     }
-    :crush(pick, at, reading, days_back) => {
-      (test, age) = (pick % @tests.size, @age - days_back)
+    :crush(pick, cube, reading, days_back) => {
+      (test, at, age) = (pick % @tests.size, @pick_cube(cube), @age - days_back)
       if @cubes[at] is not :in_tank or @needs(test) == 0 or age < @tests[test].age { return false }
       @cubes[at] = :crushed(Result { test, age, reading, by: person })
     }
@@ -222,8 +235,19 @@ fn Model.apply(edit self, person: Person, step: Step) -> Bool {
         if edit cube is :crushed(result) { result.is_corrected = true }
       }
     }
+    :recount(count) => {
+      var after = copy self
+      while after.cubes.size < count { after.cubes.push(:in_tank) }
+      while after.cubes.size > count {
+        if after.cubes.pop() is some(:crushed(_)) { return false }
+      }
+
+      if count == @cubes.size or (after.spare() < 0 and after.spare() < @spare()) { return false }
+      @cubes = after.cubes
+      @recounts += 1
+    }
     :lose(at, more_cubes) => {
-      positions = run_of(at, more_cubes)
+      positions = @run_of(at, more_cubes)
       if positions.any(it => @cubes[it] is not :in_tank) { return false }
       for position in positions { @cubes[position] = :lost }
       while @spare() < 0 {
@@ -231,7 +255,8 @@ fn Model.apply(edit self, person: Person, step: Step) -> Bool {
         @tests[newest else break].is_canceled = true
       }
     }
-    :put_back(at) => {
+    :put_back(cube) => {
+      at = @pick_cube(cube)
       if @cubes[at] is not :lost | :discarded { return false }
       @cubes[at] = :in_tank
     }
@@ -256,8 +281,6 @@ fn Model.apply(edit self, person: Person, step: Step) -> Bool {
   true
 }
 
-fn run_of(at: Int, more: Int) -> List<Int> { List.filled_by(1 + more, i => (at + i) % 12) }
-
 // ## The server
 
 fn send_step(client: TestClient, model: Model, step: Step) {
@@ -280,7 +303,8 @@ fn request(model: Model, step: Step) -> ExportCall<()> {
       index = pick % model.tests.size
       Server.schedule.cancel(1, index, Seen.of(model.needs(index)), "Not needed")
     }
-    :crush(pick, at, reading, days_back) => {
+    :crush(pick, cube, reading, days_back) => {
+      at = model.pick_cube(cube)
       dated = if days_back == 0 { none } else { some(day(today - days_back)) }
       Server.results.enter(1, pick % model.tests.size, at + 1, load_of(reading), dated)
     }
@@ -296,9 +320,10 @@ fn request(model: Model, step: Step) -> ExportCall<()> {
     }
     :resize =>
       Server.results.correct_size(1, if model.side_mm == 150 { :small } else { :large }, "Measured")
+    :recount(count) => recounting(1, count, seen: model.recounts)
     :lose(at, more_cubes) =>
-      Server.losses.write_off(1, run_of(at, more_cubes).map(it => it + 1), "Dropped")
-    :put_back(at) => Server.losses.put_back(1, at + 1)
+      Server.losses.write_off(1, model.run_of(at, more_cubes).map(it => it + 1), "Dropped")
+    :put_back(cube) => Server.losses.put_back(1, model.pick_cube(cube) + 1)
     :reopen => reopening(1, model.issued.size)
     :sign(_) | :cancel_next | :crush_next(_) | :next_day | :restart =>
       panic("that isn't such a request")
@@ -473,7 +498,7 @@ test "every kind of step is saved, in a pour's whole life" {
     :correct(1, :strong), :require(1), :crush_next(:weak), :next_day, :next_day, :restart,
     :crush(0, 3, :fair, 1), :correct(0, :weak), :resize, :lose(9, 1), :put_back(9), :ask(1, 0),
     :cancel(5), :crush_next(:fair), :crush_next(:strong), :next_day, :next_day, :lose(6, 1),
-    :crush_next(:weak), :crush_next(:weak), :cancel(1), :redate(0, 1),
+    :crush_next(:weak), :crush_next(:weak), :cancel(1), :redate(0, 1), :recount(14),
   ]
 
   requests = steps.count(step => step is not :next_day | :restart)
@@ -504,6 +529,18 @@ test "the server agrees with the model when a required and an early test pass la
 
   play(() => {
     expect play_turns(opening + steps.map(step => Turn { step, first: :tom })) == opening.size + 12
+  })
+}
+
+test "the server agrees with the model as the number of cubes goes up and down" {
+  saved: List<Step> = [
+    :recount(10), :recount(16), :lose(13, 2), :recount(12), :crush(2, 10, :fair, 0), :recount(11),
+  ]
+
+  refused: List<Step> = [:recount(11), :recount(10)]
+  play(() => {
+    turns = opening + ([Step.recount(9)] + saved + refused).map(step => Turn { step, first: :bo })
+    expect play_turns(turns) == opening.size + saved.size
   })
 }
 
