@@ -32,9 +32,9 @@ pub data Test {
   cancel_reason: Text? = none,
 } where 0 <= crushed <= cubes
 
-// Tests are never removed, and cubes only from the end, so each is known by its position. The number
-// that's written on a cube is its position plus one. `certificate` is the number of the one in
-// force, and `recounts` is how many times the number of cubes has been corrected.
+// Tests are never removed, and cubes only from the end, so each is known by its position. The
+// number that's written on a cube is its position plus one. `certificate` is the number of the one
+// in force, and `recounts` is how many times the number of cubes has been corrected.
 pub data Pour {
   description: Description,
   mix_name: Text,

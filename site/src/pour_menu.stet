@@ -24,7 +24,9 @@ pub view PourMenu(pour: ShownPour, may_recount: Bool, may_void: Bool) {
       <menus.MenuItem on.click={@mending = :describing}>"Edit the description"</menus.MenuItem>
       <menus.MenuItem on.click={@mending = :resizing}>"Correct the cube size"</menus.MenuItem>
       if may_recount {
-        <menus.MenuItem on.click={@mending = :recounting}>"Correct the number of cubes"</menus.MenuItem>
+        <menus.MenuItem on.click={@mending = :recounting}>
+          "Correct the number of cubes"
+        </menus.MenuItem>
       }
       if may_void and pour.tests.all(test => test.results.is_empty()) {
         <menus.MenuItem on.click={@mending = :voiding}>"Void this pour"</menus.MenuItem>

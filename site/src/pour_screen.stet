@@ -37,7 +37,11 @@ view PourScreen(number: Int) at "/pours/{number}" in Shell {
     }
     if @me.jobs.has(:sign_pours) { <ReopenButton pour={@pour.summary}/> }
     if @me.jobs.has(:handle_cubes) and @pour.void_reason is none {
-      <PourMenu pour={@pour} may_recount={@me.jobs.has(:count_cubes)} may_void={@me.jobs.has(:void_pours)}/>
+      <PourMenu
+        pour={@pour}
+        may_recount={@me.jobs.has(:count_cubes)}
+        may_void={@me.jobs.has(:void_pours)}
+      />
     }
   </header>
   if @pour.void_reason is some(reason) {
