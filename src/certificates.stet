@@ -67,6 +67,9 @@ export mutation sign(
       and added.remark == if has_remark { remark } else { none }
   }
 
+  // The proof of `State.rules` leans on this.
+  claim if succeeds and (old db).is_valid() { db.is_valid() }
+
   saved = access.pour_to_change(db, tx.role, :sign_pours, number)
   if not saved.is_ready_to_sign() { fail calls.invalid(why_not_ready(saved)) }
   seen.check_unchanged(
