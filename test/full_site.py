@@ -100,6 +100,17 @@ def check_corrected_day():
     assert f",{due},7,900.0," in first_row and first_row.endswith(",yes,Done,"), first_row
 
 
+def check_recounts():
+    """Takes the pour with all those tests down to the fewest cubes that it can have, and up to the most."""
+    started = time.monotonic()
+    for seen, count in enumerate([4, 60]):
+        call("pours/recount", number=1, seen=seen, count=count, reason="é" * 120)
+        pour = call("pours/one", number=1)
+        assert [cube["number"] for cube in pour["cubes"]] == list(range(1, count + 1))
+        assert pour["counts"]["spare"] == count - 4
+    print(f"corrected the largest pour's cubes twice in {time.monotonic() - started:.2f} s")
+
+
 def sign_off(number):
     """Cancels the pour's 28-day test, which leaves it ready, and signs it with the longest remark."""
     if not call("pours/one", number=number)["is_ready_to_sign"]:
@@ -137,6 +148,7 @@ with open("server.log", "w") as log:
         check_canceled_tests()
         sign_in_when_ready(CHIEF)
         check_corrected_day()
+        check_recounts()
         check_certificates()
     finally:
         server.terminate()
