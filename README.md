@@ -1,6 +1,6 @@
 # Curing Tank
 
-A viaduct site's register of concrete test cubes. The lab chief sets each mix's required tests. Technicians register pours, see what to crush today and enter the loads. Site engineers see each pour's spares, and ask for early tests, which are granted at once if the required tests can do without those cubes. Once a pour's tests are over, the chief signs it off, which locks it and issues a certificate to print for the client. NOTES.md says who may do what, and has the rules.
+A viaduct site's register of concrete test cubes. The lab chief sets each mix's required tests. Technicians register pours, see what to crush today and enter the loads. They can correct a pour's number of cubes from the More menu on its page. Site engineers see each pour's spares, and ask for early tests, which are granted at once if the required tests can do without those cubes. Once a pour's tests are over, the chief signs it off, which locks it and issues a certificate to print for the client. NOTES.md says who may do what, and has the rules.
 
     ADMIN_EMAIL=you@example.com ADMIN_PASSWORD=a-long-password stet run --watch
 
@@ -12,7 +12,8 @@ Open http://127.0.0.1:8081 and sign in with those, as the lab chief. Set the sit
 **For every mutation,** including any that's added later, `stet prove` shows these. The server also checks them before it saves a change.
 - While an early test is waiting, the tank has enough cubes for it and for all of that pour's required tests, going by the results that each test really has. Changes are saved one at a time, so that covers two engineers asking at once.
 - A new pour has the tests of the mix that it names, and enough cubes for them. Only a write-off can leave its required tests short, and by no more than the cubes that it takes.
-- A crushed cube stays crushed, for the same test. No test has more results than it takes cubes, and a canceled one gains none. No result is dated before its test's day, or after the day on which that date is saved.
+- Only a technician or the chief changes a pour's number of cubes, to one from 1 to 60. The cubes that it keeps are as they were, any new ones are in the tank, and none of its tests changes.
+- A crushed cube is never taken away, and stays crushed, for the same test. No test has more results than it takes cubes, and a canceled one gains none. No result is dated before its test's day, or after the day on which that date is saved.
 - An engineer never enters or changes a result, touches a cube, or registers or describes a pour. A result is in the name of whoever entered it or last corrected its load or its day, and a result that has changed is marked as corrected.
 - A finished test is never canceled, and a canceled one never comes back. No test's day, cubes or target ever changes. A verdict can still change, if the lab corrects a load, a day or the cube size while the pour isn't signed.
 - Only an engineer asks for an early test, in their own name, and they change nobody else's. A technician only cancels one by a write-off that leaves too few cubes for it, once the required tests and all the older early ones are counted.
@@ -29,6 +30,7 @@ Open http://127.0.0.1:8081 and sign in with those, as the lab chief. Set the sit
 - The lab's load is accepted exactly when its cube is in the tank, and its test is still waiting and was due by the day of crushing, which isn't in the future. A load's correction is accepted exactly when the cube has the load that they saw, and the new one differs. Each saves that load on that cube, and leaves every other result as it was. Of correcting the cube size, it only shows that no load changes.
 - The lab's correction of a day is accepted exactly when the result has the day that they saw, and the new one differs and is from its test's day to today. It changes only that result's day, its name and its mark.
 - The lab's write-off is accepted exactly when it names cubes that are in the tank, each once. It withdraws just those waiting early tests that no longer fit after the required tests and the older early ones.
+- The lab's correction of the number of cubes is accepted exactly when the number is new, the pour isn't void and has had as many such corrections as they say they saw, none of the cubes that would go has a result, and any of those in the tank are spares. The pour then has exactly that many cubes. That the page numbers them from 1, and that the form sends what was so when it opened, are only tested.
 - The lab's new pour is accepted exactly when its mix exists, it has enough cubes, and it was cast today or up to 365 days ago. It's saved with that mix's tests, and that day, size and number of cubes.
 - The chief's voiding is accepted exactly when the pour isn't void, has no result, and is still described as they saw it.
 - The chief's signing is accepted exactly when the pour isn't void, no test is waiting, its history has as many lines as they say they saw, and there's a remark that isn't blank or the finding is "Passed". It writes off just the cubes that were in the tank, and adds one certificate, with that remark and the pour's finding. That the preview shows that certificate, and counts those lines, is only tested.
@@ -51,7 +53,7 @@ That nothing changes a pour without a signed-in user is checked on every change,
 
 These are only tested: everything on the page, the lists and the spreadsheet, the history's wording, the site's date, the names and dates of a certificate's signing and withdrawal, what's saved for a mix, a description or a cube that's put back, and accounts, including who may invite people and give roles. So is the rule that only the chief sees an email address, by playing a scene with two different ones and comparing all that the others are sent. package.stet also limits which files may look up an account by its id, or list them.
 
-src/model.tests compares the server with a plain model of a pour, over generated runs in which every role tries each step. src/typing.tests, src/broken_cubes.tests and src/decisions.tests change the site under someone who has begun a form. Other tests have people acting at once, in about ten orders each, and stale screens, lost replies, crashes and generated requests. test/full_site.py runs the built server with 1,500 pours, one of which has 2,000 canceled tests, and signs them all. The test of a certificate's print styles needs Chromium, so it only runs with `stet test --browser`.
+src/model.tests compares the server with a plain model of a pour, over generated runs in which every role tries each step. src/typing.tests, src/broken_cubes.tests, src/recount_form.tests and src/decisions.tests change the site under someone who has begun a form. Other tests have people acting at once, in about ten orders each, and stale screens, lost replies, crashes and generated requests. test/full_site.py runs the built server with 1,500 pours, one of which has 2,000 canceled tests, and signs them all. The test of a certificate's print styles needs Chromium, so it only runs with `stet test --browser`.
 
 ## The code
 - src/pour.stet has a pour and counts its spares. booking.stet and cubes.stet change one, and state.stet and pour_rules.stet hold every change to the rules.
@@ -67,6 +69,6 @@ Stet's pages are experimental.
 For a hosting service, run `stet release --verify --target x86_64-linux-gnu` and then `stet deploy docker`, which adds a Dockerfile and out/backup. Ship everything in out/, and give it these settings. `stet doc DEPLOY BACKUPS` has the rest.
 - HOST=0.0.0.0 serves other machines, and PORT is 8080 by default. HOSTS lists the names that people call it by, separated by commas, such as notes.example.com or a router's nas.lan or nas.fritz.box. The server refuses any other, apart from an address or a local name such as localhost.
 - STET_BEHIND_PROXY=https says that a proxy in front of it handles TLS. With no proxy, as on a local network, set it to `none`. Passwords and cookies then travel unencrypted.
-- DATA is the folder that it saves in, which has to be on a disk that lasts. After the first start, set DATA_THERE=1, so that it won't start empty if that disk is missing. Back it up with `out/backup --from FOLDER --to NEW_FOLDER`, and never with cp. A release from before certificates refuses the data of this one, so going back to it takes a backup.
+- DATA is the folder that it saves in, which has to be on a disk that lasts. After the first start, set DATA_THERE=1, so that it won't start empty if that disk is missing. Back it up with `out/backup --from FOLDER --to NEW_FOLDER`, and never with cp. A release from before a pour's number of cubes could be corrected refuses the data of this one, so going back to it takes a backup.
 - ADMIN_EMAIL and ADMIN_PASSWORD add a lab chief. Use an address that's yours, since its mail can reset the password. If no chief can sign in, a new address adds another. Any chief can demote or disable the others.
 - SMTP is the mail relay's HOST:PORT, and SMTP_LOGIN is user:password@HOST if it needs a login. MAIL_FROM is the sender's address, and SITE_URL is where a mail's links lead.
