@@ -6,14 +6,16 @@ A viaduct site's register of concrete test cubes. The lab chief sets each mix's 
 
 Open http://127.0.0.1:8081 and sign in with those, as the lab chief. Set the site's time zone, add a mix, and invite the others. With no mail settings, their links are printed in the terminal. That command and `stet test` need Node 22.15 or later.
 
-**If a test is canceled after its cube is crushed,** the app only knows of the broken cube from a load that has been typed, and only in the browser where it was typed. It then offers to write that cube off. If nothing was typed, the lab has to write the cube off by hand, on its pour's page. Until then it counts as a spare.
+**If a test is canceled after its cube is crushed,** the app only knows of the broken cube from a load that has been typed, and only tells whoever typed it, in that browser. It then offers to write that cube off. If nothing was typed, the lab has to write the cube off by hand, on its pour's page. Until then it counts as a spare.
 
 ## What's proved
-**For every mutation,** including any that's added later, `stet prove` shows these. The server also checks them before it saves a change.
-- While an early test is waiting, the tank has enough cubes for it and for all of that pour's required tests, going by the results that each test really has. Changes are saved one at a time, so that covers two engineers asking at once.
-- A new pour has the tests of the mix that it names, and enough cubes for them. Only a write-off can leave its required tests short, and by no more than the cubes that it takes.
-- Only a technician or the chief changes a pour's number of cubes, to one from 1 to 60. The cubes that it keeps are as they were, any new ones are in the tank, and none of its tests changes.
-- A crushed cube is never taken away, and stays crushed, for the same test. No test has more results than it takes cubes, and a canceled one gains none. No result is dated before its test's day, or after the day on which that date is saved.
+"The lab" means a technician or the chief. A test is "waiting" until it's finished or canceled.
+
+**Of every change that's saved,** including any kind that's added later, `stet prove` shows these. The server also checks them before it saves.
+- While an early test is waiting, the tank has enough cubes for it and for all of that pour's required tests. Changes are saved one at a time, so that covers two engineers asking at once.
+- A new pour has its mix's tests, and enough cubes for them. Only a write-off can leave its required tests short, and by no more than the cubes that it takes.
+- Only the lab changes a pour's number of cubes, which stays from 1 to 60. The cubes that it keeps are as they were, any new ones are in the tank, and none of its tests changes.
+- A cube that has a result is never taken away, put back in the tank or moved to another test. No test has more results than it takes cubes, and a canceled one gains none. No result is dated before its test's day, or after the day on which that date is saved.
 - An engineer never enters or changes a result, touches a cube, or registers or describes a pour. A result is in the name of whoever entered it or last corrected its load or its day, and a result that has changed is marked as corrected.
 - A finished test is never canceled, and a canceled one never comes back. No test's day, cubes or target ever changes. A verdict can still change, if the lab corrects a load, a day or the cube size while the pour isn't signed.
 - Only an engineer asks for an early test, in their own name, and they change nobody else's. A technician only cancels one by a write-off that leaves too few cubes for it, once the required tests and all the older early ones are counted.
@@ -21,31 +23,36 @@ Open http://127.0.0.1:8081 and sign in with those, as the lab chief. Set the sit
 - No pour is deleted. Each change to one adds a line to its history, with who made it and when, and no line is ever edited. It's the account that's recorded, and the chief can change the name on that.
 - Only the chief signs or reopens a pour. Nothing about a signed pour changes, apart from its being reopened.
 - A certificate is never removed, and never changes except to be withdrawn, once and for good. The numbers run from 1 with no gaps, so none is used twice.
-- A pour is signed exactly while it has a certificate in force, and it has one at most. When that's issued, the pour isn't void and no test is waiting, and it has the description, mix, day of casting, cube size, tests, results and write-offs that the certificate gives. So it still has, for as long as that's in force. The means and verdicts there are those of `verdict.of_test`. The names are only tested.
-- A certificate only says "Passed" if some required test has a target, and none that has was missed, reached late, scattered or canceled. That goes by the loads and their days, and not by the verdicts.
+- A signed pour has exactly one certificate in force, and any other pour has none. A pour that's void or has a test waiting is never signed.
+- A certificate in force has its pour's description, mix, day of casting, cube size, tests, results and written-off cubes. That its names and each test's mean and status are right is only tested.
+- A certificate only says "Passed" if some required test has a target, and no such test was missed, reached late, scattered or canceled. That's proved from the loads and their days.
 
-**Of the requests below,** it also shows when each is accepted, and what it saves. None of these changes another pour. All but reopening are refused on a signed pour, which their lines leave unsaid.
-- An early test is granted exactly when an engineer asks, its day is allowed and the pour has the spares. The chief's extra required test is likewise added exactly when its day hasn't passed and there are the spares. Each is saved as it was asked for.
-- A cancellation is accepted exactly when it comes from the chief or the test's own engineer, and the test is still waiting for the cubes that they saw. It changes only that test.
-- The lab's load is accepted exactly when its cube is in the tank, and its test is still waiting and was due by the day of crushing, which isn't in the future. A load's correction is accepted exactly when the cube has the load that they saw, and the new one differs. Each saves that load on that cube, and leaves every other result as it was. Of correcting the cube size, it only shows that no load changes.
-- The lab's correction of a day is accepted exactly when the result has the day that they saw, and the new one differs and is from its test's day to today. It changes only that result's day, its name and its mark.
+**Of these requests,** it also shows when each is accepted, and what it saves. None changes another pour, and a signed pour refuses all but reopening.
+- An early test is granted exactly when an engineer asks, its day is allowed and the pour has the spares. The chief's extra required test is added exactly when its day hasn't passed and the pour has the spares. Each is saved as it was asked for.
+- A test is canceled exactly when the chief or its own engineer asks, it's still waiting, and it has gained no result since they looked. Only that test changes.
+- The lab's load is accepted exactly when its cube is in the tank, its test is waiting, and the day of crushing is from the test's day to today. It's saved on that cube, and no other result changes.
+- The lab's correction of a load or a day is accepted exactly when the result still has the one that they saw, and the new one differs. A new day also has to be from the test's day to today. Only that result changes.
+- The lab's correction of the cube size changes no load. When it's accepted is only tested.
 - The lab's write-off is accepted exactly when it names cubes that are in the tank, each once. It withdraws just those waiting early tests that no longer fit after the required tests and the older early ones.
-- The lab's correction of the number of cubes is accepted exactly when the number is new, the pour isn't void and has had as many such corrections as they say they saw, none of the cubes that would go has a result, and any of those in the tank are spares. The pour then has exactly that many cubes. That the page numbers them from 1, and that the form sends what was so when it opened, are only tested.
+- The lab's correction of the number of cubes is accepted exactly when the number is new, nobody has corrected it since they looked, the pour isn't void, and only spares or written-off cubes would go. The pour then has exactly that many cubes.
 - The lab's new pour is accepted exactly when its mix exists, it has enough cubes, and it was cast today or up to 365 days ago. It's saved with that mix's tests, and that day, size and number of cubes.
 - The chief's voiding is accepted exactly when the pour isn't void, has no result, and is still described as they saw it.
-- The chief's signing is accepted exactly when the pour isn't void, no test is waiting, its history has as many lines as they say they saw, and there's a remark that isn't blank or the finding is "Passed". It writes off just the cubes that were in the tank, and adds one certificate, with that remark and the pour's finding. That the preview shows that certificate, and counts those lines, is only tested.
+- The chief's signing is accepted exactly when the pour isn't void, no test is waiting, the pour hasn't changed since they looked, and there's a remark or the finding is "Passed". It writes off just the cubes that were in the tank, and adds one certificate, with that remark and the pour's finding.
 - The chief's reopening is accepted exactly when the certificate that they name is the pour's one in force. It withdraws just that one, with their reason, and leaves the rest of the pour as it was.
 
-**Of the functions that work them out,** it shows that a strength is its load over the cube's face, to the nearest 0.1 MPa, and that a target is reached, on time or late, exactly when the mean of the strengths meets it. That they're given the right loads is only tested.
-- A required test's verdict is never "Target reached" if one of its cubes was crushed after its allowance, and only such a test is "Reached late". Putting that verdict on the page, in the spreadsheet and in a pour's standing is only tested.
-- A finding is "Failed" exactly when a required test with a target is "Below target", and "Passed" exactly when there's such a test and each is "Target reached" and isn't scattered. That a test is only called scattered when it is, is only tested.
-- The number of cubes that a waiting early test is said to need in the tank is exactly the one below which a write-off withdraws it. The warning that goes by that number is only tested.
+**Of the arithmetic,** it shows these.
+- A strength is its load over the cube's face, to the nearest 0.1 MPa.
+- Given a test's strengths, its target is reached, on time or late, exactly when their mean meets it. Picking out those strengths is only tested, and so is the figure that's given as the mean.
+- A required test is never "Target reached" if one of its cubes was crushed after its allowance, and only such a test is "Reached late".
+- A finding is "Failed" exactly when a required test is "Below target". It's "Passed" exactly when some required test has a target, and each that has is "Target reached" and isn't marked as scattered. That no test is wrongly marked is only tested.
+- The write-off's warning starts from the right figure for each early test: the fewest cubes in the tank with which it isn't withdrawn.
 
 **Where the proofs stop.**
+- They stop at the server. What a screen, the preview, a printed certificate or the spreadsheet shows is only tested, including spares, cube numbers, standings and warnings. So is what a form sends: the cube, the day, and what its user saw when they looked.
+- They go by the register. A cube that's lost or broken counts as in the tank until the lab enters that.
+- They don't protect a write-off. The lab can put the cube back, or take it away by lowering the number of cubes, and then no new certificate lists it as a loss. That includes one that was written off as "Crushed at 800.0 kN for a canceled test", since it has no result.
+- Working out today's date on site, and a pour's age, is only tested.
 - They trust Stet's store, and its word for the time, and for who is calling and in what role.
-- "Today" and a pour's age are whatever `calendar.today` and `Pour.age_on` say, and those are only tested.
-- They're about what's saved. They don't cover what a screen is sent, or that a form sends the cube and the day that its user meant.
-- "In the tank" means by the register. A cube that's lost or broken counts until the lab enters that.
 - They're about this build's changes. A new release checks the pours that it finds for the cover of the required tests, results that fit their tests, empty void pours, and certificates that have no gaps and pair with their pours, and doesn't start if one fails.
 
 ## What's only checked or tested
