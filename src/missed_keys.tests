@@ -4,15 +4,16 @@ import server/scenarios
 import server/scenarios { wait }
 import ../share/units { Load }
 import ./main { play }
-import ./pours { Crew, crew_for_28_days }
+import ./mix { Requirement }
+import ./pours { Crew, crew_for_28_days, crew_requiring }
 
 with scenarios
 
-// Presses each key wherever the focus is, at four a second.
-fn type_blind(tab: BrowserTab, keys: Str) {
+// Presses each key wherever the focus is, usually at four a second.
+fn type_blind(tab: BrowserTab, keys: Str, gap: Duration = 250ms) {
   for key in keys.words() {
     tab.press(key)
-    wait(250ms)
+    wait(gap)
   }
 }
 
@@ -65,5 +66,50 @@ test "with quick saves, the same keys save every load" with test_tabs {
 
     expect site.saved_loads() == [(1, 1130), (2, 1150), (3, 1200)]
     expect not tab.has_text(css("body"), "missed")
+  })
+}
+
+// ## Any typist, on any connection
+
+type Sending = enter | enter_twice | tab_and_enter | click | double_click
+type Tenths = Int where 0 <= it <= 30
+
+// One line of the paper. The technician starts on it after `pause`, and its save takes `delay`.
+data Line { pause: Tenths, clicks_field: Bool, sending: Sending, delay: Tenths }
+type Paper = List<Line> where 2 <= it.size <= 4
+
+test "a load is only saved whole and under its own cube, and the form tells of any that isn't" (
+  paper: Paper,
+  is_quick: Bool,
+  is_overdue: Bool,
+) with test_tabs {
+  set_time_limit(5m)
+  play(() => {
+    site = crew_requiring([Requirement { age: 28, cubes: 5 }])
+    _ = site.cast(age: if is_overdue { 29 } else { 28 }, cubes: 9)
+    (tab, gap) = (site.tom.open_tab("/today"), if is_quick { 80ms } else { 250ms })
+
+    var meant = List<(Int, Load)>()
+    for i, line in paper {
+      wait(100ms * line.pause)
+      if i == 0 or line.clicks_field { tab.click("Load (kN)") }
+      type_blind(tab, "1 {i + 1} 3 4 . 5", gap: gap)
+      meant.push((i + 1, Load.units(11_345 + 1_000 * i)))
+
+      tab.set_network(:late_reply(100ms * line.delay), optional: true)
+      match line.sending {
+        :enter => tab.press("enter")
+        :enter_twice => type_blind(tab, "enter enter", gap: gap)
+        :tab_and_enter if not is_overdue => type_blind(tab, "tab enter", gap: gap)
+        :tab_and_enter => tab.press_in("Save", "enter")
+        :click => tab.click("Save")
+        :double_click => tab.double_click("Save")
+      }
+    }
+
+    wait(10s)
+    saved = site.saved_loads()
+    expect saved.has(meant[0]) and saved.all(it => meant.has(it))
+    expect says_it_missed(tab) == (saved.size < meant.size)
   })
 }
