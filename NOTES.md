@@ -22,6 +22,7 @@
 15. No certificate says "Passed" if a required test with a target was missed, reached late, scattered or canceled.
 16. Only a technician or the chief changes a pour's number of cubes.
 17. Once a correction of that number is accepted, the pour has exactly that many cubes, numbered from 1 with no gaps, and each cube that it keeps is as it was.
+18. A load is only saved whole, and under the cube that it was typed for.
 
 | | Engineer | Technician | Lab chief |
 |-|-|-|-|
@@ -54,7 +55,9 @@ Someone who isn't signed in sees nothing, and nobody joins without an invitation
 - The lab can correct a result's load, with a reason, and the old one stays in the pour's history. Correcting a load, a day or the cube size can change a finished test's verdict, and a technician needs nobody's approval for it.
 - A load that's saved under the wrong cube or test stays there. Nor can a pour's day of casting or mix be mended once it has a result.
 - The lab can correct a result's day, with a reason, to any other from its test's day to today. The result is then in their name and marked as corrected, and the history gives both days. They're stopped if someone else has just changed that day, but not by a change to the load.
-- A result's form offers the first cube in the tank, and holds to its cube once the technician has begun, even through a reload. It takes no typing while it's being saved, and keeps the day of crushing for the next cube.
+- A result's form offers the first cube in the tank, and holds to its cube once the technician has begun, even through a reload. It keeps the day of crushing for the next cube, and however it's sent, the keyboard goes back to the load. It can't be begun until the page has finished loading.
+- A result's form takes no typing while it's being saved, and no Tab. If it misses a key then, or a character that's typed on one of its buttons, it says so, and takes and saves nothing until the technician presses "Go on". A key that enters nothing, such as a second Enter or a lone Shift, isn't missed. If the form goes first, as after a test's last cube or a link, a toast says that it missed some typing. A reload starts it afresh.
+- A load that's refused or can't be sent stays in its field with the reason, so any keys that follow are added to it.
 - If a test is canceled or withdrawn under a typed load, whoever typed it is told the pour, the test and the cube, on every screen of that browser, until they discard the load or write the cube off. That's an ordinary write-off with its warning, for the reason "Crushed at 800.0 kN for a canceled test", and adds no result. They can mend the load first. It isn't offered if the cube has left the tank.
 - If a colleague finishes a test with another cube under a typed load, that isn't a cancellation, so no write-off is offered. The technician is shown the cube and the load, with Discard, and the cube counts as a spare until the lab writes it off by hand.
 - Strength is the failure load over the cube's face, rounded to 0.1 MPa. A test's mean is that of those strengths, rounded down, so that rounding it never reaches a target.

@@ -62,6 +62,8 @@ main > .alert { max-width: none }
 .crush > button, .crush > output { margin-top: 1.65rem }
 .crush button + button { margin-inline-start: .5rem }
 .crush > output { font-size: 1.15rem; font-weight: 600; line-height: 2.1rem }
+.crush[inert] { opacity: .5 }
+.crush > .missed { flex: 1 0 100%; flex-wrap: wrap; align-items: center; max-width: none }
 .broken-cube { gap: .6rem; max-width: none; border-inline-start: 4px solid var(--warning-mark); overflow-wrap: anywhere; scroll-margin: 5rem }
 .broken-cube input { width: 7.5rem }
 .other-drafts:empty { display: none }

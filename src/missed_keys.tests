@@ -47,7 +47,8 @@ test "a form that has missed keys in a slow save says so, and saves no more unti
     expect site.saved_loads() == [(1, 1130)] and says_it_missed(tab)
 
     tab.click("Go on")
-    expect not says_it_missed(tab) and tab.value("Cube") == "2" and tab.value("Load (kN)") == ""
+    expect not tab.has_text(css("body"), "missed")
+    expect tab.value("Cube") == "2" and tab.value("Load (kN)") == ""
     type_blind(tab, "1 1 5 0 enter 1 2 0 0 enter")
     expect site.saved_loads() == [(1, 1130), (2, 1150), (3, 1200)]
     expect tab.texts(css(".mean")) == ["Mean 51.5 MPa"]
@@ -66,6 +67,104 @@ test "with quick saves, the same keys save every load" with test_tabs {
 
     expect site.saved_loads() == [(1, 1130), (2, 1150), (3, 1200)]
     expect not tab.has_text(css("body"), "missed")
+  })
+}
+
+test "only the button ends the stop, and nothing that's typed meanwhile is kept" with test_tabs {
+  play(() => {
+    site = crew_for_28_days()
+    tab = site.ready_to_type()
+    tab.set_network(:late_reply(600ms))
+    type_blind(tab, "1 1 3 0 enter 1 1 5 0 enter enter 1 2 tab enter 1 3 tab enter 1 4 enter")
+    tab.press_in("Load (kN)", "enter")
+    wait(1m)
+    expect site.saved_loads() == [(1, 1130)] and says_it_missed(tab)
+    expect tab.value("Load (kN)") == ""
+    tab.reload()
+    expect tab.value("Load (kN)") == "" and tab.value("Cube") == "2"
+  })
+}
+
+test "a key that's part of an entry is missed, and one that enters nothing isn't" with test_tabs {
+  play(() => {
+    site = crew_for_28_days()
+    tab = site.ready_to_type()
+    (keys, is_missed) = each(
+      ("backspace", true),
+      (".", true),
+      ("shift+tab", true),
+      ("tab 1", true),
+      ("enter", false),
+      ("shift", false),
+      ("escape", false),
+    )
+
+    tab.set_network(:late_reply(1500ms))
+    type_blind(tab, "1 1 3 0 enter {keys}")
+    wait(5s)
+    expect says_it_missed(tab) == is_missed and site.saved_loads() == [(1, 1130)]
+
+    if is_missed { tab.click("Go on") }
+    type_blind(tab, "1 1 5 0 enter")
+    expect site.saved_loads() == [(1, 1130), (2, 1150)]
+  })
+}
+
+test "a digit whose key comes up after Enter isn't missed" with test_tabs {
+  play(() => {
+    site = crew_for_28_days()
+    tab = site.ready_to_type()
+    tab.set_network(:late_reply(1500ms))
+    type_blind(tab, "1 1 3")
+    tab.key_down("0")
+    tab.press("enter")
+    tab.key_up("0")
+    wait(5s)
+    expect site.saved_loads() == [(1, 1130)] and not says_it_missed(tab)
+  })
+}
+
+test "a load that's pasted during a save is missed too" with test_tabs {
+  play(() => {
+    tab = crew_for_28_days().ready_to_type()
+    tab.set_network(:late_reply(1500ms))
+    type_blind(tab, "1 1 3 0 enter")
+    tab.paste("Load (kN)", "1150")
+    wait(5s)
+    expect says_it_missed(tab)
+  })
+}
+
+test "a load whose save failed stays whole through missed keys, and can be sent again"
+    with test_tabs {
+  play(() => {
+    site = crew_for_28_days()
+    tab = site.ready_to_type()
+    type_blind(tab, "4 0")
+    tab.set_network(:lost_request(1000), only: "/_calls/results/enter")
+    type_blind(tab, "enter 3 0 enter")
+    wait(1m)
+    tab.set_network(:ok)
+    type_blind(tab, "2 0 enter")
+    expect site.saved_loads().is_empty() and says_it_missed(tab)
+
+    tab.click("Go on")
+    tab.press("enter")
+    expect site.saved_loads() == [(1, 40)]
+  })
+}
+
+test "keys that are missed in a test's last save are told of, though its form has gone"
+    with test_tabs {
+  play(() => {
+    site = crew_for_28_days()
+    tab = site.ready_to_type()
+    type_blind(tab, "1 1 3 0 enter 1 1 5 0 enter 1 2 0 0")
+    tab.set_network(:late_reply(1500ms))
+    type_blind(tab, "enter 9 0 0 enter")
+    wait(1m)
+    expect tab.is_visible("The form for the 28-day test of P-001 missed some typing.")
+    expect site.saved_loads() == [(1, 1130), (2, 1150), (3, 1200)]
   })
 }
 
@@ -92,7 +191,7 @@ test "a load is only saved whole and under its own cube, and the form tells of a
     var meant = List<(Int, Load)>()
     for i, line in paper {
       wait(100ms * line.pause)
-      if i == 0 or line.clicks_field { tab.click("Load (kN)") }
+      if i == 0 or line.clicks_field { tab.focus("Load (kN)") }
       type_blind(tab, "1 {i + 1} 3 4 . 5", gap: gap)
       meant.push((i + 1, Load.units(11_345 + 1_000 * i)))
 

@@ -1,6 +1,7 @@
 // Where a technician enters the load at which a cube failed.
 import drafts
 import editing { Draft }
+import page { Window }
 import time
 import widgets/toasts
 import ../../share/units { Load }
@@ -14,6 +15,14 @@ data Reading { cube: Int? = none, load: Load, day: time.Date? = none }
 
 const cube_label = "Cube"
 const load_label = "Load (kN)"
+
+// The server draws a visit's first screen, where a form could miss keys and never know of it.
+var has_script = false
+
+task note_script {
+  await next_draw()
+  @has_script = true
+}
 
 pub view CrushForm(pour: PourSummary, test: ShownTest) {
   // Loads that were noted on paper tend to share a day, so it's kept from one cube to the next.
@@ -31,6 +40,30 @@ pub view CrushForm(pour: PourSummary, test: ShownTest) {
   // A form that's being sent may keep just part of what's entered meanwhile. That could pair one
   // cube with another's load, so it's locked until the answer has come.
   var is_saving = false
+
+  // After a key that wasn't taken, the rest are part of a load, or are for a later cube. So the
+  // form then stays locked until the technician has looked up and pressed "Go on".
+  var has_missed = false
+  live is_locked = @is_saving or @has_missed
+  live load_id: HtmlName = "load-{pour.number}-{test.index}"
+
+  // The keyboard goes back to the load, so that keys that are typed blind never reach "Go on".
+  fn stop() {
+    @has_missed = true
+    Window.focus(@load_id)
+  }
+
+  // The form goes with its test's last cube, which may be before anyone has read its notice.
+  task tell_if_gone {
+    run while @has_missed
+
+    name = "{test_parts.name_of(test)} of {words.pour_mark(pour.number)}"
+    on_exit(() => if @has_missed {
+      toasts.show("The form for the {name} missed some typing.", kind: :warning, duration: 0s)
+    })
+
+    await until false
+  }
 
   fn save(reading: Reading) {
     (number, load, day) = (@cube, reading.load, reading.day)
@@ -55,7 +88,24 @@ pub view CrushForm(pour: PourSummary, test: ShownTest) {
     aria-label="Result for the {test_parts.name_of(test)} of {words.pour_mark(pour.number)}"
     edits={edit @draft}
     key={(pour.number, test.index)}
+    inert={not @has_script}
+    // Without `prevent_default`, Stet would stop the form too, and again after "Go on".
+    on.keydown={
+      if is_missed(event, @is_saving) {
+        event.prevent_default()
+        stop()
+      }
+    }
+    on.paste={
+      if @is_saving {
+        event.prevent_default()
+        stop()
+      }
+    }
     on.submit={
+      // However it was sent, the next load's keys come to this field, where they're heard.
+      Window.focus(@load_id)
+      if @has_missed { return }
       await save(form)
       form.reset()
     }
@@ -66,7 +116,7 @@ pub view CrushForm(pour: PourSummary, test: ShownTest) {
         value={@cube}
         on.change={@draft.cube.set(value)}
         form-part={edit @draft.cube}
-        disabled={@is_saving}
+        disabled={@is_locked}
       >
         if not pour.curing.has(@cube) { <option value={@cube}>"{@cube} (gone)"</option> }
         for number in pour.curing { <option value={number}>{number}</option> }
@@ -74,11 +124,12 @@ pub view CrushForm(pour: PourSummary, test: ShownTest) {
     </label>
     <Field
       label={load_label}
+      id={@load_id}
       inputmode="decimal"
       autocomplete="off"
       value={edit @draft.load}
       on.input={hold_cube()}
-      readonly={@is_saving}
+      readonly={@is_locked}
       required
     />
     if test.status is :overdue {
@@ -87,15 +138,50 @@ pub view CrushForm(pour: PourSummary, test: ShownTest) {
         type="date"
         value={edit @draft.day}
         on.input={hold_cube()}
-        readonly={@is_saving}
+        readonly={@is_locked}
       />
     }
-    <button class="primary">"Save"</button>
+
+    // If this were disabled, a blind Tab would pass it and reach "Go on". It mustn't get the focus
+    // during a save, since no handler hears what's typed on a busy form's button.
+    <button
+      class="primary"
+      aria-disabled={@has_missed}
+      on.mousedown={if @is_saving { event.prevent_default() }}
+    >
+      "Save"
+    </button>
     <output>
       if @draft.load.value() is some(load) { "{units.strength(load, pour.cube_size)} MPa" }
     </output>
+    if @has_missed {
+      <MissedTyping
+        on.go_on={
+          @has_missed = false
+          Window.focus(@load_id)
+        }
+      />
+    }
     <drafts.Autosave name={draft_name(pour.number, test.index)}/>
   </form>
+}
+
+// Whether this key is part of an entry, and the form can't take it. Some phones call every key
+// "Unidentified". A space isn't part of any entry, and presses a button.
+fn is_missed(pressed: KeyEvent, is_saving: Bool) -> Bool {
+  if pressed.ctrl or pressed.meta or pressed.key == " " { return false }
+  if pressed.key.char_count() == 1 { return is_saving or not pressed.in_text_field }
+  is_saving and pressed.key is "Backspace" | "Delete" | "Tab" | "Unidentified"
+}
+
+view MissedTyping(on.go_on) {
+  <div class="alert warning missed">
+    <p class="grow" role="alert">
+      <strong>"This form missed some typing, so it has stopped."</strong>
+      " See which loads are saved, and then enter the rest again."
+    </p>
+    <button type="button" on.click={on.go_on()}>"Go on"</button>
+  </div>
 }
 
 pub fn draft_name(number: Int, index: Int) -> Text { "result for test {index} of pour {number}" }
