@@ -1,11 +1,13 @@
 // A technician has crushed a cube and typed its load, and the test is canceled before that's saved.
 import test_tabs { BrowserTab, css }
 import server/scenarios
-import server/scenarios { TestClient, becomes_true, wait }
+import server/scenarios { TestClient, becomes_true, kill, start, wait }
 import ./losses { warned_of }
 import ./main { play }
 import ./people { invited }
 import ./pours { Crew, crew_for_28_days }
+import ./recounts { recounting }
+import ./results { crush }
 import ./schedule { ask, cancel_test }
 import ./shown { Counts, CubeState }
 
@@ -152,5 +154,55 @@ test "other unsaved typing is shown again once the broken cube is dealt with" wi
     expect becomes_true(15s, () => told(tab).size == 1)
     tab.click("Write off cube 1")
     expect tab.is_visible("555") and not tab.is_visible("400")
+  })
+}
+
+// ## A cube that's written off as crushed
+
+const as_crushed = "Crushed at 400.0 kN for a canceled test"
+
+test "a cube that's written off by the notice's button is never put back" with test_tabs {
+  play(() => {
+    site = crew_for_28_days()
+    tab = site.cancel_under_tom()
+    warning = tab.texts(css(".broken-cube")).join("")
+    tab.click("Write off cube 1")
+    history = site.history()
+    if each(false, true) {
+      kill()
+      start([])
+    }
+
+    for person in [copy site.tom, copy site.chief] {
+      expect person.send(Server.losses.put_back(1, 1)) fails e
+        and e.message == "Cube 1 was crushed for a canceled test, so it can't be put back."
+    }
+
+    expect site.read().counts.spare == 0 and site.history() == history
+    expect warning.contains("That can't be undone.")
+
+    site.tom.send(Server.losses.write_off(1, [2], "Dropped"))
+    tab.visit("/pours/1")
+    expect tab.texts(css(".loss p")) == ["Cube 1: {as_crushed}", "Cube 2: Dropped"]
+    expect not tab.is_visible("Put back cube 1")
+    tab.click("Put back cube 2")
+    expect site.read().summary.curing == [2, 3, 4]
+  })
+}
+
+test "a lower number of cubes doesn't take it off the certificate" with test_tabs {
+  play(() => {
+    site = crew_for_28_days()
+    _ = site.cast(age: 28, cubes: 5)
+    for cube in 1..=3 { site.tom.send(crush(1, 0, cube, 1150)) }
+    site.tom.send(Server.losses.write_off(1, [4], as_crushed))
+    site.tom.send(Server.losses.write_off(1, [5], "Never cast"))
+    expect site.tom.send(recounting(1, 3)) fails e
+      and e.message == "Cube 4 was crushed for a canceled test, so it has to stay."
+    site.tom.send(recounting(1, 4))
+
+    tab = site.ann.open_tab("/certificates/{site.sign(1)}")
+    expect tab.has_text(css(".conclusion h2"), "Passed")
+    expect tab.texts(css(".losses li")) == ["Cube 4: {as_crushed}"]
   })
 }
