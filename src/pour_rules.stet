@@ -1,6 +1,7 @@
 // What may happen to a pour in one change, whatever makes it. `State.rules` holds every change to
 // these. They're written apart from the code that they judge, so that one slip can't alter both.
 import time
+import ../share/broken_cube
 import ./mix { Mix }
 import ./pour { Cube, Pour, Test }
 
@@ -73,14 +74,18 @@ pub fn is_empty_if_void(judged: Pour) -> Bool {
       and judged.tests.all(test => test.cancel_reason is not none))
 }
 
-// A crushed cube is never taken away, and all that can change about it is its result.
+// A crushed cube is never taken away, and all that can change about it is its result. One that's
+// written off as crushed has none, so it stays just as it is.
 pub fn crushes_once(was: Pour, now: Pour) -> Bool {
   every i in 0..was.cubes.size { stays_crushed(was.cubes[i], now.cubes.get(i)) }
 }
 
 fn stays_crushed(was: Cube, now: Cube?) -> Bool {
-  :crushed(first) = was else return true
-  now is some(:crushed(second)) and second.test == first.test
+  match was {
+    :curing => true
+    :crushed(first) => now is some(:crushed(second)) and second.test == first.test
+    :written_off(reason) => not broken_cube.says_crushed(reason) or now == was
+  }
 }
 
 // A change to the number of cubes leaves 1 to 60, and is counted. The cubes that are kept stay as

@@ -114,6 +114,20 @@ test "each cube is crushed once" {
     == "each cube is crushed once"
 }
 
+test "so is a cube that's written off as crushed" {
+  (reason, rule) = each<(Text, Text?)>(
+    ("Crushed at 400.0 kN for a canceled test", "each cube is crushed once"),
+    ("Dropped", none),
+  )
+
+  slip = each(0..3)
+  expect rule_against_after(it => { it.cubes[7] = :written_off(reason) }, :chief, it => match slip {
+    0 => it.cubes[7] = :curing
+    1 => it.cubes[7] = :written_off("Lost")
+    else => recount(edit it, 7)
+  }) == rule
+}
+
 fn recount(edit changed: Pour, count: Int) {
   changed.cubes = List.filled_by(count, at => changed.cubes.get(at) else Cube.curing)
   changed.recounts += 1
