@@ -7,7 +7,7 @@
 ## Rules that always hold
 1. An early test only gets cubes that the remaining required tests don't need, even when two engineers ask at once.
 2. While an early test is waiting, the tank has enough cubes for it and for every required test of that pour.
-3. Each cube is crushed once. It's never taken away, put back in the tank or moved to another test, and a canceled test gains no result.
+3. Each cube is crushed once. One that's recorded as crushed, by a result or by being written off as crushed, is never taken away, put back in the tank or moved to another test, and a canceled test gains no result.
 4. An engineer never enters a result, changes its load or its day, or takes a cube out of the tank.
 5. Only the lab chief decides which tests are required, at what ages and on how many cubes.
 6. An early test is asked for by an engineer in their own name, and no other engineer can cancel it.
@@ -58,7 +58,8 @@ Someone who isn't signed in sees nothing, and nobody joins without an invitation
 - A result's form offers the first cube in the tank, and holds to its cube once the technician has begun, even through a reload. It keeps the day of crushing for the next cube, and however it's sent, the keyboard goes back to the load. It can't be begun until the page has finished loading.
 - A result's form takes no typing while it's being saved, and no Tab. If it misses a key then, or a character that's typed on one of its buttons, it says so, and takes and saves nothing until the technician presses "Go on". A key that enters nothing, such as a second Enter or a lone Shift, isn't missed. If the form goes first, as after a test's last cube or a link, a toast says that it missed some typing. A reload starts it afresh.
 - A load that's refused or can't be sent stays in its field with the reason, so any keys that follow are added to it.
-- If a test is canceled or withdrawn under a typed load, whoever typed it is told the pour, the test and the cube, on every screen of that browser, until they discard the load or write the cube off. That's an ordinary write-off with its warning, for the reason "Crushed at 800.0 kN for a canceled test", and adds no result. They can mend the load first. It isn't offered if the cube has left the tank.
+- If a test is canceled or withdrawn under a typed load, whoever typed it is told the pour, the test and the cube, on every screen of that browser, until they discard the load or write the cube off. That's a write-off with the usual warning, for the reason "Crushed at 800.0 kN for a canceled test". It adds no result, and the notice says that it can't be undone. They can mend the load first. It isn't offered if the cube has left the tank.
+- A cube is written off as crushed if its reason is in just those words, whoever typed them and whenever. The load may be anything that has a digit, and spaces at either end don't count. "Put back" isn't offered for it, and is refused with the reason.
 - If a colleague finishes a test with another cube under a typed load, that isn't a cancellation, so no write-off is offered. The technician is shown the cube and the load, with Discard, and the cube counts as a spare until the lab writes it off by hand.
 - Strength is the failure load over the cube's face, rounded to 0.1 MPa. A test's mean is that of those strengths, rounded down, so that rounding it never reaches a target.
 - The lab can correct a pour's cube size, with a reason. That works out all of its strengths again.
@@ -72,7 +73,7 @@ Someone who isn't signed in sees nothing, and nobody joins without an invitation
 - A write-off's warning names each early test that it would withdraw, with its day and its engineer, and keeps up while it's open. The write-off doesn't stop for a test that's granted just as it's sent.
 - If losses leave too few cubes even for the required tests, the pour is marked as short, and the chief decides which to cancel.
 - Putting a written-off cube back doesn't bring back an early test that was withdrawn.
-- A pour that was registered by mistake can be voided until one of its cubes is crushed. It keeps its number. If its description has changed since the chief opened it, they're told, and have to press again.
+- A pour that was registered by mistake can be voided until one of its cubes has a result. It keeps its number, and a cube that's written off as crushed keeps its reason. If its description has changed since the chief opened it, they're told, and have to press again.
 - A pour's results and history show each person's present name. Nothing records a renaming, or a change of role, mix or time zone.
 - A search of the tank or the register finds the pours that have all of its words, in any order, in their mark, part, ticket or mix. In the register, a word may also be the whole number of one of a pour's certificates, such as C-001, even a withdrawn one.
 - The spreadsheet's "Test status" is Waiting, Canceled, Done, Target reached, Reached late or Below target. Its last column, "Certificate", has the number in force, or nothing.
@@ -86,7 +87,7 @@ Someone who isn't signed in sees nothing, and nobody joins without an invitation
 - It's done from the pour's page, which shows the present number. The right one is from 1 to 60, counts all the cubes that were cast, and takes a reason. The history gains one line, with both numbers and the reason.
 - Raising it adds cubes to the tank, numbered on from the last, even if they're too few to end a shortage. It doesn't bring back an early test that was withdrawn.
 - Lowering it takes away the highest-numbered cubes, including any that were written off. They aren't losses, and neither the pour's page nor a new certificate lists them. The history and a withdrawn certificate still do.
-- Lowering is refused if it would take away a cube that has a result (rule 3), or more cubes from the tank than the pour has spare (rules 2 and 10). So a correction never changes a test.
+- Lowering is refused if it would take away a cube that has a result or is written off as crushed (rule 3), or more cubes from the tank than the pour has spare (rules 2 and 10). So a correction never changes a test.
 - The same number is refused, and so is a void or signed pour.
 - Whoever is correcting it is stopped and told if someone else has changed the number since they opened the form, even if it has been changed back. They may then press again. No other change stops them.
 

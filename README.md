@@ -8,6 +8,8 @@ Open http://127.0.0.1:8081 and sign in with those, as the lab chief. Set the sit
 
 **If a test is canceled after its cube is crushed,** the app only knows of the broken cube from a load that has been typed, and only tells whoever typed it, in that browser. It then offers to write that cube off. If nothing was typed, the lab has to write the cube off by hand, on its pour's page. Until then it counts as a spare.
 
+**A write-off is only final if its reason is in the app's words,** "Crushed at 800.0 kN for a canceled test", with any load. That includes one that's typed by hand, or that an earlier release saved. With any other words, even "Crushed by mistake", the lab can put the cube back, or take it away by lowering the number of cubes. A cube that an earlier release let back into the tank is still there, so write it off again.
+
 ## What's proved
 "The lab" means a technician or the chief. A test is "waiting" until it's finished or canceled.
 
@@ -16,6 +18,7 @@ Open http://127.0.0.1:8081 and sign in with those, as the lab chief. Set the sit
 - A new pour has its mix's tests, and enough cubes for them. Only a write-off can leave its required tests short, and by no more than the cubes that it takes.
 - Only the lab changes a pour's number of cubes, which stays from 1 to 60. The cubes that it keeps are as they were, any new ones are in the tank, and none of its tests changes.
 - A cube that has a result is never taken away, put back in the tank or moved to another test. No test has more results than it takes cubes, and a canceled one gains none. No result is dated before its test's day, or after the day on which that date is saved.
+- A cube that's written off in the words above stays so, with that reason, and is never taken away. The reason that the app writes counts as those words, whatever the load. Which reasons that are typed by hand count is only tested.
 - An engineer never enters or changes a result, touches a cube, or registers or describes a pour. A result is in the name of whoever entered it or last corrected its load or its day, and a result that has changed is marked as corrected.
 - A finished test is never canceled, and a canceled one never comes back. No test's day, cubes or target ever changes. A verdict can still change, if the lab corrects a load, a day or the cube size while the pour isn't signed.
 - Only an engineer asks for an early test, in their own name, and they change nobody else's. A technician only cancels one by a write-off that leaves too few cubes for it, once the required tests and all the older early ones are counted.
@@ -34,7 +37,7 @@ Open http://127.0.0.1:8081 and sign in with those, as the lab chief. Set the sit
 - The lab's correction of a load or a day is accepted exactly when the result still has the one that they saw, and the new one differs. A new day also has to be from the test's day to today. Only that result changes.
 - The lab's correction of the cube size changes no load. When it's accepted is only tested.
 - The lab's write-off is accepted exactly when it names cubes that are in the tank, each once. It withdraws just those waiting early tests that no longer fit after the required tests and the older early ones.
-- The lab's correction of the number of cubes is accepted exactly when the number is new, nobody has corrected it since they looked, the pour isn't void, and only spares or written-off cubes would go. The pour then has exactly that many cubes.
+- The lab's correction of the number of cubes is accepted exactly when the number is new, nobody has corrected it since they looked, the pour isn't void, and only spares would go, or cubes that are written off in other words than those above. The pour then has exactly that many cubes.
 - The lab's new pour is accepted exactly when its mix exists, it has enough cubes, and it was cast today or up to 365 days ago. It's saved with that mix's tests, and that day, size and number of cubes.
 - The chief's voiding is accepted exactly when the pour isn't void, has no result, and is still described as they saw it.
 - The chief's signing is accepted exactly when the pour isn't void, no test is waiting, the pour hasn't changed since they looked, and there's a remark or the finding is "Passed". It writes off just the cubes that were in the tank, and adds one certificate, with that remark and the pour's finding.
@@ -50,7 +53,7 @@ Open http://127.0.0.1:8081 and sign in with those, as the lab chief. Set the sit
 **Where the proofs stop.**
 - They stop at the server. What a screen, the preview, a printed certificate or the spreadsheet shows is only tested, including spares, cube numbers, standings and warnings. So is what a form sends: the cube, the day, and what its user saw when they looked.
 - They go by the register. A cube that's lost or broken counts as in the tank until the lab enters that.
-- They don't protect a write-off. The lab can put the cube back, or take it away by lowering the number of cubes, and then no new certificate lists it as a loss. That includes one that was written off as "Crushed at 800.0 kN for a canceled test", since it has no result.
+- They don't protect any other write-off. The lab can put the cube back, or take it away by lowering the number of cubes, and then no new certificate lists it as a loss.
 - Working out today's date on site, and a pour's age, is only tested.
 - They trust Stet's store, and its word for the time, and for who is calling and in what role.
 - They're about this build's changes. A new release checks the pours that it finds for the cover of the required tests, results that fit their tests, empty void pours, and certificates that have no gaps and pair with their pours, and doesn't start if one fails.

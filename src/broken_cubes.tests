@@ -206,3 +206,16 @@ test "a lower number of cubes doesn't take it off the certificate" with test_tab
     expect tab.texts(css(".losses li")) == ["Cube 4: {as_crushed}"]
   })
 }
+
+test "its pour can still be voided, and it keeps its reason" {
+  play(() => {
+    site = crew_for_28_days()
+    site.tom.send(Server.losses.write_off(site.cast(cubes: 3), [1], as_crushed))
+    site.tom.send(Server.losses.write_off(1, [2], "Dropped"))
+    site.chief.send(site.voiding(1, "Registered twice"))
+    expect site.read().cubes.map(it => it.state)
+      == [as_crushed, "The pour was voided.", "The pour was voided."].map(
+        it => CubeState.written_off(it)
+      )
+  })
+}

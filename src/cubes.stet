@@ -1,5 +1,6 @@
 // What happens to a cube. Each function takes the number that's written on it, which starts at 1.
 import calls
+import ../share/broken_cube
 import ../share/units { CubeCount, CubeSize, Load }
 import ../share/words
 import ./booking
@@ -159,9 +160,12 @@ pub fn recount(edit changed: Pour, count: CubeCount) {
   claim if succeeds { recounts_to(was, changed, count) }
   claim if succeeds and pour_rules.is_sound(was) { pour_rules.does_no_harm(was, changed) }
 
-  // The harms to avoid are a result that vanishes, and a test that loses a cube it was counting on.
+  // The harms to avoid are a crushed cube that vanishes, and a test that loses a cube it was
+  // counting on.
   claim if succeeds {
     changed.cubes.count(cube => cube is :crushed(_)) == was.cubes.count(cube => cube is :crushed(_))
+      and changed.cubes.count(cube => cube.is_crushed())
+        == was.cubes.count(cube => cube.is_crushed())
       and changed.spare() >= min(0, was.spare())
   }
 
@@ -183,8 +187,9 @@ pub fn recount(edit changed: Pour, count: CubeCount) {
 // Fails unless the pour can do without every cube after the first `kept`.
 fn check_unneeded(owner: Pour, kept: Int) {
   going = owner.cubes[kept..]
-  if going.find_last_where(cube => cube is :crushed(_)) is some(at) {
-    fail calls.invalid("Cube {kept + at + 1} has a result, so it has to stay.", field: "count")
+  if going.find_last_where(cube => cube.is_crushed()) is some(at) {
+    why = if going[at] is :crushed(_) { "has a result" } else { "was crushed for a canceled test" }
+    fail calls.invalid("Cube {kept + at + 1} {why}, so it has to stay.", field: "count")
   }
 
   (taken, spare) = (going.count(cube => cube is :curing), max(0, owner.spare()))
@@ -196,13 +201,13 @@ fn check_unneeded(owner: Pour, kept: Int) {
   )
 }
 
-// The pour isn't void, and the number is new. Of the cubes that would go, none has a result, and
-// any that are in the tank are spares.
+// The pour isn't void, and the number is new. Of the cubes that would go, none has been crushed,
+// and any that are in the tank are spares.
 pub spec fn may_recount(was: Pour, count: Int) -> Bool {
   going = was.cubes[min(count, was.cubes.size)..]
   was.void_reason is none
     and count != was.cubes.size
-    and not going.any(cube => cube is :crushed(_))
+    and not going.any(cube => cube.is_crushed())
     and going.count(cube => cube is :curing) <= max(0, was.spare())
 }
 
@@ -270,7 +275,11 @@ spec fn writes_off(was: [Cube], now: [Cube], numbers: [Int], reason: Str) -> Boo
 
 pub fn put_back(edit changed: Pour, number: Int) {
   spec was = old changed
-  claim succeeds == (was.void_reason is none and was.cubes.get(number - 1) is some(:written_off(_)))
+  claim succeeds
+    == (was.void_reason is none
+      and was.cubes.get(number - 1) is some(:written_off(reason))
+      and not broken_cube.says_crushed(reason))
+
   claim if succeeds {
     changed.cubes == was.cubes.with_item_at(number - 1, :curing)
       and changed == Pour { ..was, cubes: changed.cubes }
@@ -279,14 +288,17 @@ pub fn put_back(edit changed: Pour, number: Int) {
   claim if succeeds and pour_rules.is_sound(was) { pour_rules.does_no_harm(was, changed) }
 
   check_not_void(changed)
-  if cube_at(changed, number) is not :written_off(_) {
-    fail calls.invalid("Cube {number} isn't written off.")
+  cube = cube_at(changed, number)
+  if cube is not :written_off(_) { fail calls.invalid("Cube {number} isn't written off.") }
+  if cube.is_crushed() {
+    fail calls.invalid("Cube {number} was crushed for a canceled test, so it can't be put back.")
   }
 
   changed.cubes[number - 1] = :curing
 }
 
-// Writes off all of a pour's cubes, and cancels its tests.
+// Writes off all of a pour's cubes, and cancels its tests. One that's written off as crushed keeps
+// that reason.
 pub fn void_pour(edit changed: Pour, reason: Str) {
   spec was = old changed
   claim succeeds == (was.void_reason is none and not was.cubes.any(cube => cube is :crushed(_)))
@@ -300,7 +312,8 @@ pub fn void_pour(edit changed: Pour, reason: Str) {
   }
 
   changed.void_reason = reason
-  changed.cubes.fill(:written_off(voided))
+  changed.cubes =
+    changed.cubes.map(cube => if cube.is_crushed() { cube } else { :written_off(voided) })
   for edit test in changed.tests {
     if test.is_in_force() { test.cancel_reason = voided }
   }

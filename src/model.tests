@@ -59,6 +59,7 @@ type Step =
   | resize
   | recount(Count)
   | lose(cube: Pick, more_cubes: Small)
+  | lose_as_crushed(cube: Pick)
   | put_back(cube: Pick)
   | cancel_next
   | sign(has_remark: Bool)
@@ -73,7 +74,7 @@ type Turns = List<Turn> where it.size <= 30
 // ## The model
 
 data Result { test: Int, age: Int, reading: Reading, by: Person, is_corrected: Bool = false }
-type ModelCube = in_tank | lost | discarded | crushed(Result)
+type ModelCube = in_tank | lost | broken | discarded | crushed(Result)
 data ModelTest { age: Int, cubes: Int, asked_by: Person? = none, is_canceled: Bool = false }
 
 // `strengths` has none for a cube that's written off.
@@ -239,22 +240,15 @@ fn Model.apply(edit self, person: Person, step: Step) -> Bool {
       var after = copy self
       while after.cubes.size < count { after.cubes.push(:in_tank) }
       while after.cubes.size > count {
-        if after.cubes.pop() is some(:crushed(_)) { return false }
+        if after.cubes.pop() is some(:crushed(_) | :broken) { return false }
       }
 
       if count == @cubes.size or (after.spare() < 0 and after.spare() < @spare()) { return false }
       @cubes = after.cubes
       @recounts += 1
     }
-    :lose(at, more_cubes) => {
-      positions = @run_of(at, more_cubes)
-      if positions.any(it => @cubes[it] is not :in_tank) { return false }
-      for position in positions { @cubes[position] = :lost }
-      while @spare() < 0 {
-        newest = @indexes().last_where(it => @tests[it].asked_by is not none and @needs(it) > 0)
-        @tests[newest else break].is_canceled = true
-      }
-    }
+    :lose(at, more_cubes) => if not @lose(@run_of(at, more_cubes), :lost) { return false }
+    :lose_as_crushed(at) => if not @lose([@pick_cube(at)], :broken) { return false }
     :put_back(cube) => {
       at = @pick_cube(cube)
       if @cubes[at] is not :lost | :discarded { return false }
@@ -281,7 +275,20 @@ fn Model.apply(edit self, person: Person, step: Step) -> Bool {
   true
 }
 
+fn Model.lose(edit self, positions: List<Int>, fate: ModelCube) -> Bool {
+  if positions.any(it => @cubes[it] is not :in_tank) { return false }
+  for position in positions { @cubes[position] = fate }
+  while @spare() < 0 {
+    newest = @indexes().last_where(it => @tests[it].asked_by is not none and @needs(it) > 0)
+    @tests[newest else break].is_canceled = true
+  }
+
+  true
+}
+
 // ## The server
+
+const as_crushed = "Crushed at 812.5 kN for a canceled test"
 
 fn send_step(client: TestClient, model: Model, step: Step) {
   :sign(has_remark) = step else return client.send(request(model, step))
@@ -323,6 +330,7 @@ fn request(model: Model, step: Step) -> ExportCall<()> {
     :recount(count) => recounting(1, count, seen: model.recounts)
     :lose(at, more_cubes) =>
       Server.losses.write_off(1, model.run_of(at, more_cubes).map(it => it + 1), "Dropped")
+    :lose_as_crushed(at) => Server.losses.write_off(1, [model.pick_cube(at) + 1], as_crushed)
     :put_back(cube) => Server.losses.put_back(1, model.pick_cube(cube) + 1)
     :reopen => reopening(1, model.issued.size)
     :sign(_) | :cancel_next | :crush_next(_) | :next_day | :restart =>
@@ -387,6 +395,7 @@ fn compare(model: Model, person: Person, client: TestClient) {
   expect pour.cubes.map(it => it.state) == model.cubes.map(cube => match cube {
     :in_tank => shown.CubeState.curing
     :lost => :written_off("Dropped")
+    :broken => :written_off(as_crushed)
     :discarded => :written_off("Discarded at sign-off")
     :crushed(result) => :crushed(Strength.units(model.strength(result.reading) * 10))
   })
@@ -499,6 +508,7 @@ test "every kind of step is saved, in a pour's whole life" {
     :crush(0, 3, :fair, 1), :correct(0, :weak), :resize, :lose(9, 1), :put_back(9), :ask(1, 0),
     :cancel(5), :crush_next(:fair), :crush_next(:strong), :next_day, :next_day, :lose(6, 1),
     :crush_next(:weak), :crush_next(:weak), :cancel(1), :redate(0, 1), :recount(14),
+    :lose_as_crushed(13),
   ]
 
   requests = steps.count(step => step is not :next_day | :restart)
@@ -541,6 +551,13 @@ test "the server agrees with the model as the number of cubes goes up and down" 
   play(() => {
     turns = opening + ([Step.recount(9)] + saved + refused).map(step => Turn { step, first: :bo })
     expect play_turns(turns) == opening.size + saved.size
+  })
+}
+
+test "the server agrees with the model on a cube that's written off as crushed" {
+  steps: List<Step> = [:lose_as_crushed(10), :put_back(10), :restart, :recount(10), :recount(11)]
+  play(() => {
+    expect play_turns(opening + steps.map(step => Turn { step, first: :bo })) == opening.size + 2
   })
 }
 

@@ -1,6 +1,7 @@
 // A pour, with its cubes and its tests, and how its spares are counted.
 import calls
 import time
+import ../share/broken_cube
 import ../share/units { Age, CubeCount, CubeSize, Load, Target }
 import ../share/words
 import ./mix { Mix }
@@ -19,6 +20,15 @@ pub data Crushing { test: Int, age: Int, load: Load, entered_by: Text, is_correc
 
 // A cube has one state, and so one result at most.
 pub type Cube = curing | crushed(Crushing) | written_off(reason: Text)
+
+// It has a result, or it's written off as crushed for a canceled test. Either is for good.
+pub fn Cube.is_crushed(self) -> Bool {
+  match self {
+    :curing => false
+    :crushed(_) => true
+    :written_off(reason) => broken_cube.says_crushed(reason)
+  }
+}
 
 pub data Request { engineer_id: Text, purpose: Phrase }
 

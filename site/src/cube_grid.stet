@@ -1,6 +1,7 @@
 // A pour's cubes by number, where the lab writes them off and puts them back.
 import locale
 import widgets/dialog
+import ../../share/broken_cube
 import ../../share/words
 import ../../src/losses
 import ../../src/shown { ShownCube, ShownPour }
@@ -24,7 +25,9 @@ pub view CubeGrid(pour: ShownPour, may_handle: Bool) {
       :written_off(reason) = cube.state else continue
       <div class="row loss">
         <p class="grow muted">"Cube {cube.number}: {reason}"</p>
-        if may_handle and pour.summary.certificate is none {
+        if may_handle
+            and pour.summary.certificate is none
+            and not broken_cube.says_crushed(reason) {
           <button
             class="small ghost"
             aria-label="Put back cube {cube.number}"

@@ -103,6 +103,7 @@ view RecountForm(pour: ShownPour, on.close) {
       <p>
         "It has {words.cubes(pour.cubes.size)} now. Count all that were cast, and not just those in the tank."
         " A lower number takes away the highest-numbered cubes, even if they were written off."
+        " It can't take one that has been crushed."
       </p>
     </hgroup>
     <Field label="Right number of cubes" name="count" inputmode="numeric" required/>

@@ -2,6 +2,7 @@
 // would go on counting as a spare.
 import drafts
 import page { Window }
+import ../../share/broken_cube
 import ../../share/units { Load }
 import ../../share/words
 import ../../src/losses
@@ -75,8 +76,7 @@ view BrokenCube(
   }
 
   fn write_off(load: Load) {
-    reason = "Crushed at {load} kN for a canceled test"
-    await Server.losses.write_off(pour.number, [typed.cube], reason)
+    await Server.losses.write_off(pour.number, [typed.cube], broken_cube.reason(load))
     drafts.discard(draft)
   }
 
@@ -94,6 +94,7 @@ view BrokenCube(
     } else {
       <p>
         "Cube {typed.cube} still counts as in the tank. If it's broken, it has to be written off."
+        " That can't be undone."
       </p>
     }
     if @is_offered {
