@@ -10,6 +10,8 @@ Open http://127.0.0.1:8081 and sign in with those, as the lab chief. Set the sit
 
 **A write-off is only final if its reason is in the app's words,** "Crushed at 800.0 kN for a canceled test", with any load. That includes one that's typed by hand, or that an earlier release saved. With any other words, even "Crushed by mistake", the lab can put the cube back, or take it away by lowering the number of cubes. A cube that an earlier release let back into the tank is still there, so write it off again.
 
+**When a chief is disabled or loses that role,** their invitations that haven't been accepted are withdrawn. Those sent by a release that didn't yet record the sender stay, so look for "Invited" on People, and withdraw each or send it again. Anyone who has already accepted keeps their account.
+
 ## What's proved
 "The lab" means a technician or the chief. A test is "waiting" until it's finished or canceled.
 
@@ -59,11 +61,11 @@ Open http://127.0.0.1:8081 and sign in with those, as the lab chief. Set the sit
 - They're about this build's changes. A new release checks the pours that it finds for the cover of the required tests, results that fit their tests, empty void pours, and certificates that have no gaps and pair with their pours, and doesn't start if one fails.
 
 ## What's only checked or tested
-That nothing changes a pour without a signed-in user is checked on every change, and isn't proved.
+Two rules are checked on every change, and aren't proved: nothing changes a pour without a signed-in user, and whoever is recorded as sending an invitation that's waiting is still a chief who can sign in.
 
 These are only tested: everything on the page, the lists and the spreadsheet, the history's wording, the site's date, the names and dates of a certificate's signing and withdrawal, what's saved for a mix, a description or a cube that's put back, and accounts, including who may invite people and give roles. So is the rule that only the chief sees an email address, by playing a scene with two different ones and comparing all that the others are sent. package.stet also limits which files may look up an account by its id, or list them.
 
-src/model.tests compares the server with a plain model of a pour, over generated runs in which every role tries each step. src/typing.tests, src/broken_cubes.tests, src/recount_form.tests and src/decisions.tests change the site under someone who has begun a form. src/missed_keys.tests has generated typists enter loads without looking, on slow connections. Other tests have people acting at once, in about ten orders each, and stale screens, lost replies, crashes and generated requests. test/full_site.py runs the built server with 1,500 pours, one of which has 2,000 canceled tests, and signs them all. The test of a certificate's print styles needs Chromium, so it only runs with `stet test --browser`.
+src/model.tests compares the server with a plain model of a pour, over generated runs in which every role tries each step. src/invitations.tests does the same for the accounts and their links. src/typing.tests, src/broken_cubes.tests, src/recount_form.tests and src/decisions.tests change the site under someone who has begun a form. src/missed_keys.tests has generated typists enter loads without looking, on slow connections. Other tests have people acting at once, in about ten orders each, and stale screens, lost replies, crashes and generated requests. test/full_site.py runs the built server with 1,500 pours, one of which has 2,000 canceled tests, and signs them all. The test of a certificate's print styles needs Chromium, so it only runs with `stet test --browser`.
 
 ## The code
 - src/pour.stet has a pour and counts its spares. booking.stet and cubes.stet change one, and state.stet and pour_rules.stet hold every change to the rules.
@@ -79,6 +81,6 @@ Stet's pages are experimental.
 For a hosting service, run `stet release --verify --target x86_64-linux-gnu` and then `stet deploy docker`, which adds a Dockerfile and out/backup. Ship everything in out/, and give it these settings. `stet doc DEPLOY BACKUPS` has the rest.
 - HOST=0.0.0.0 serves other machines, and PORT is 8080 by default. HOSTS lists the names that people call it by, separated by commas, such as notes.example.com or a router's nas.lan or nas.fritz.box. The server refuses any other, apart from an address or a local name such as localhost.
 - STET_BEHIND_PROXY=https says that a proxy in front of it handles TLS. With no proxy, as on a local network, set it to `none`. Passwords and cookies then travel unencrypted.
-- DATA is the folder that it saves in, which has to be on a disk that lasts. After the first start, set DATA_THERE=1, so that it won't start empty if that disk is missing. Back it up with `out/backup --from FOLDER --to NEW_FOLDER`, and never with cp. A release from before a pour's number of cubes could be corrected refuses the data of this one, so going back to it takes a backup.
+- DATA is the folder that it saves in, which has to be on a disk that lasts. After the first start, set DATA_THERE=1, so that it won't start empty if that disk is missing. Back it up with `out/backup --from FOLDER --to NEW_FOLDER`, and never with cp. A release from before a pour's number of cubes could be corrected refuses the data of this one, and so may one from before an invitation's sender was recorded, so going back to either takes a backup.
 - ADMIN_EMAIL and ADMIN_PASSWORD add a lab chief. Use an address that's yours, since its mail can reset the password. If no chief can sign in, a new address adds another. Any chief can demote or disable the others.
 - SMTP is the mail relay's HOST:PORT, and SMTP_LOGIN is user:password@HOST if it needs a login. MAIL_FROM is the sender's address, and SITE_URL is where a mail's links lead.

@@ -1,5 +1,6 @@
 // What becomes of a chief's invitations when that chief goes.
 import calls { ExportCall }
+import tasks
 import test_tabs { css }
 import server/scenarios
 import server/scenarios { TestClient, anonymous, checkpoint, kill, start, wait }
@@ -36,6 +37,7 @@ fn listed(chief: TestClient) -> List<Text> {
 }
 
 test "a chief who is disabled or demoted loses the invitations that they sent last" with test_tabs {
+  set_time_limit(2m)
   play(() => {
     (first, (cy, cy_id)) = (signed_in("chief"), invited("cy", :chief))
     (di, ed) = (invite(cy, "di", role: :chief), invite(cy, "ed"))
@@ -70,6 +72,26 @@ test "a chief who is disabled or demoted loses the invitations that they sent la
     expect joins_by(invite(first, "di")) and not joins_by(di)
     expect signed_in("di").send(Server.account.me()).role is :engineer
     expect first.send(Server.people.list()).any(it => it.id == cy_id and it.role is :chief)
+  })
+}
+
+test "an invitation that's sent or accepted just as its chief is removed leaves no way in" {
+  play(() => {
+    simulate(only: [], () => {
+      (first, (cy, cy_id)) = (signed_in("chief"), invited("cy", :chief))
+      code = invite(cy, "di", role: :chief)
+      removal =
+        each(Server.people.set_disabled(cy_id, true), Server.people.set_role(cy_id, :technician))
+      replies = tasks.map_index(3, i => match i {
+        0 => cy.post_call(inviting("ed", :chief))
+        1 => anonymous().post_call(Server.reset.set_password(code, "a-password"))
+        else => first.post_call(removal)
+      })
+
+      expect replies.all(it => it.status() < 500) and replies[2].status() == 200
+      expect not first.send(Server.people.list()).any(it => it.is_invited)
+      expect listed(first).has("di") == (replies[1].status() == 200)
+    })
   })
 }
 

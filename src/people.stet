@@ -62,13 +62,30 @@ Invitation is backend.Change {
     member = password_reset.invite(edit tx, @email, members.as_staff(staff), database)
     members.set_role(edit tx, member.id, @role.rank(), members.as_staff(staff), database)
     db.names.put(member.id, @name)
+    db.inviters.put(member.id, staff.id)
   }
 }
 
 // Removes someone who hasn't accepted, which ends their link and frees their address.
 export mutation withdraw(staff: Staff, edit db: State, edit tx: Tx, id: Text) {
+  remove_invited(staff, edit db, edit tx, id)
+}
+
+fn remove_invited(staff: Staff, edit db: State, edit tx: Tx, id: Str) {
   members.withdraw_invitation(edit tx, id, members.as_staff(staff), database)
   db.names.remove(id)
+  db.inviters.remove(id)
+}
+
+// Otherwise a chief who has been removed could come back by an invitation to a second address.
+fn withdraw_all_sent_by(staff: Staff, edit db: State, edit tx: Tx, sender: Str) {
+  for id in db.inviters.all().keys() {
+    if db.inviters.get(id) == sender { remove_invited(staff, edit db, edit tx, id) }
+  }
+}
+
+pub fn is_working_chief(tx: Tx, id: Str) -> Bool {
+  tx.members.get(id) is some(member) and member.role >= Role.chief.rank() and not member.disabled
 }
 
 // Results are shown under people's names, so only the chief changes one. That includes their own.
@@ -78,20 +95,22 @@ export mutation rename(_: Staff, edit db: State, id: Text, change: Edit<UserName
   name
 }
 
-export mutation set_role(staff: Staff, edit _db: State, edit tx: Tx, id: Text, role: Role) {
+export mutation set_role(staff: Staff, edit db: State, edit tx: Tx, id: Text, role: Role) {
   members.set_role(edit tx, id, role.rank(), members.as_staff(staff), database)
+  if role is not :chief { withdraw_all_sent_by(staff, edit db, edit tx, id) }
 }
 
 // For someone who has left. They're signed out and can't sign in, and their rows stay.
 export mutation set_disabled(
   staff: Staff,
-  edit _db: State,
+  edit db: State,
   edit tx: Tx,
   id: Text,
   is_disabled: Bool,
 ) {
   if is_disabled {
     members.disable(edit tx, id, members.as_staff(staff), database)
+    withdraw_all_sent_by(staff, edit db, edit tx, id)
   } else {
     members.enable(edit tx, id, members.as_staff(staff), database)
   }

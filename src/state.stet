@@ -8,6 +8,7 @@ import ./calendar
 import ./certificate { Certificate }
 import ./certificate_rules
 import ./mix { Mix }
+import ./people
 import ./pour { Pour }
 import ./pour_rules
 import ./roles { Role }
@@ -56,6 +57,10 @@ pub type State {
   // By number.
   pub certificates: store.Table<Int, Certificate, store.InMemory, CertificateIndexes> =
     store.Table(),
+
+  // The id of the chief who last sent each invitation that's waiting, by the id of whoever it's
+  // for. One that was sent before this was recorded has no row.
+  pub inviters: store.Table<Text, Text> = store.Table(),
 }
 
 pub State is store.Tables
@@ -94,7 +99,8 @@ pub State is saved_state.Stored {
   fn rules(before: State, after: State, edit tx: saved_state.Tx) {
     // so none is forgotten
     // A new table won't compile until it's listed here, so that it's given its rules.
-    State { names: _, mixes: _, pours: _, history: _, time_zone: _, certificates: _ } = after
+    State { names: _, mixes: _, pours: _, history: _, time_zone: _, certificates: _, inviters: _ } =
+      after
     keep_site_rules(before, after, edit tx)
     keep_result_rules(before, after, edit tx)
     keep_test_rules(before, after, edit tx)
@@ -202,6 +208,12 @@ inline fn keep_site_rules(before: State, after: State, edit tx: saved_state.Tx) 
   kept_zone =
     tx.keeps_rule("only the chief sets the time zone", is_chief or time_zone == before.time_zone)
   proved require kept_zone
+
+  // This is only checked as it runs, since a proof doesn't follow the accounts.
+  tx.guard_rule(
+    "whoever sent an invitation that's waiting is still a chief",
+    after.inviters.all().values().all(sender => people.is_working_chief(tx, sender)),
+  )
 }
 
 inline fn keep_result_rules(before: State, after: State, edit tx: saved_state.Tx) {

@@ -86,6 +86,12 @@ test "only the chief sets the time zone" {
     == "only the chief sets the time zone"
 }
 
+// The fake has no accounts, so nobody is a chief there.
+test "whoever sent an invitation that's waiting is still a chief" {
+  expect broken_rule(:chief, db => db.inviters.put("di", "cy"))
+    == "whoever sent an invitation that's waiting is still a chief"
+}
+
 test "early tests leave enough for the required ones" {
   rule = "early tests leave enough for the required ones"
   expect rule_against(:engineer, it => it.tests.push(early_test(3, 1, "engineer"))) is none
