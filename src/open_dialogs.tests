@@ -3,8 +3,9 @@ import test_tabs { BrowserTab, css }
 import server/scenarios
 import server/scenarios { wait }
 import ./main { play }
+import ./people { id_of }
 import ./pours { Crew, crew_for_28_days }
-import ./schedule { cancel_test }
+import ./schedule { ask, cancel_test }
 import ./results
 
 with scenarios
@@ -76,5 +77,91 @@ test "a cancellation outlasts its test's place on Today" with test_tabs {
     tab.click("Cancel the test")
     expect refusals(tab) == ["All of that test's cubes have been crushed."]
     expect tab.value("Reason") == "Cores were taken" and site.badges(1) == ["Target reached"]
+  })
+}
+
+// ## Each dialog whose button can go, on each screen that has it
+
+const voided = "This pour has been voided."
+
+// Add any new one here. `if_void` is what it's refused with on a void pour, or "" if it isn't.
+table Dialog | opener: Str                            | field: Str            | last_button: Str  | if_void: Str {
+  ask        | "Ask for an early test on P-001"       | "What it's for"       | "Ask"             | voided
+  cancel     | "Cancel the 3-day early test of P-001" | "Reason"              | "Cancel the test" | "That test has been canceled: The pour was voided."
+  load       | "Correct cube 1 of P-001"              | "Reason"              | "Correct it"      | ""
+  day        | "Correct the day of cube 1 of P-001"   | "Reason"              | "Correct it"      | ""
+  describe   | "Edit the description"                 | "Part of the viaduct" | "Save changes"    | ""
+  resize     | "Correct the cube size"                | "Reason"              | "Correct it"      | voided
+  recount    | "Correct the number of cubes"          | "Reason"              | "Correct it"      | voided
+  void       | "Void this pour"                       | "Reason"              | "Void it"         | voided
+}
+
+table screens_with(dialog: Dialog) -> List<Text> {
+  :ask          => ["/tank", "/pours/1"]
+  :cancel       => ["/today", "/tank", "/pours/1"]
+  :load or :day => ["/today", "/pours/1"]
+  else          => ["/pours/1"]
+}
+
+// Ann's test of two cubes is over a week overdue, so it leaves every list as soon as it's ended.
+fn Crew.begin(self, dialog: Dialog, address: Str) -> BrowserTab {
+  @ann.send(ask(@cast(age: 3, cubes: 6), 2, on_day: 0))
+  wait(9 * 24h)
+  if dialog is :load | :day { @crush_at(1, 1, 400, [3]) }
+
+  tab = (if dialog is :ask | :cancel { copy @ann } else { copy @chief }).open_tab(address)
+  if dialog is :describe | :resize | :recount | :void { tab.click("More") }
+  tab.click(dialog.opener)
+  tab.type(dialog.field, "My own words")
+  match dialog {
+    :load => tab.type("Right load (kN)", "410")
+    :day => tab.type("Crushed on", "2027-03-02")
+    :recount => tab.type("Right number of cubes", "7")
+    else => {}
+  }
+
+  tab
+}
+
+test "a dialog keeps its typing when its pour is signed or voided, and is told of that"
+    with test_tabs {
+  set_time_limit(5m)
+  play(() => {
+    (site, dialog) = (crew_for_28_days(), each(Dialog.all))
+    tab = site.begin(dialog, each(screens_with(dialog)))
+
+    // A pour that has a result can't be voided.
+    is_voided = dialog is not :load | :day and each(false, true)
+    if is_voided {
+      site.chief.send(site.voiding(1, "Registered twice"))
+    } else {
+      for test in site.read().tests { site.chief.send(cancel_test(1, test.index, test.to_crush)) }
+      _ = site.sign(1, remark: "Demolished")
+    }
+
+    wait(15s)
+    expect tab.count(css("dialog")) == 1 and tab.value(dialog.field) == "My own words"
+    lines = site.history().size
+    tab.click(dialog.last_button)
+
+    refusal = if is_voided { dialog.if_void } else { signed_notice }
+    expect refusals(tab).join("") == refusal
+    expect site.history().size == lines + if refusal == "" { 1 } else { 0 }
+  })
+}
+
+test "a renaming outlasts its invitation, and is told that it has gone" with test_tabs {
+  play(() => {
+    site = crew_for_28_days()
+    site.chief.send(Server.people.invite("Di", "di@example.com", :engineer))
+    tab = site.chief.open_tab("/people")
+    for label in ["Change di@example.com", "Rename"] { tab.click(label) }
+    tab.type("Name for di@example.com", "Diana")
+    site.chief.send(Server.people.withdraw(id_of(site.chief, "di")))
+    wait(15s)
+    expect tab.count(css("dialog")) == 1 and tab.value("Name for di@example.com") == "Diana"
+
+    tab.click("Save")
+    expect refusals(tab) == ["That person's invitation has been withdrawn."]
   })
 }
