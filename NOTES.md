@@ -76,6 +76,7 @@ Someone who isn't signed in sees nothing, and nobody joins without an invitation
 - Putting a written-off cube back doesn't bring back an early test that was withdrawn.
 - A pour that was registered by mistake can be voided until one of its cubes has a result. It keeps its number, and a cube that's written off as crushed keeps its reason. If its description has changed since the chief opened it, they're told, and have to press again.
 - A pour's results and history show each person's present name. Nothing records a renaming, or a change of role, mix or time zone.
+- An open dialog stays, with its typing, when its pour, test or person leaves the list, or its pour is voided. Sending it is then accepted, or refused with the real reason. A correction or a cancellation is stopped once by a colleague's change to what it shows, from when it's opened.
 - An invitation belongs to the chief who last sent it. If they're disabled or given another role, each of theirs that hasn't been accepted is withdrawn, and enabling them brings none back. Changing an invited person's role, or a link from "Forgot your password?", doesn't make it someone else's.
 - A search of the tank or the register finds the pours that have all of its words, in any order, in their mark, part, ticket or mix. In the register, a word may also be the whole number of one of a pour's certificates, such as C-001, even a withdrawn one.
 - The spreadsheet's "Test status" is Waiting, Canceled, Done, Target reached, Reached late or Below target. Its last column, "Certificate", has the number in force, or nothing.

@@ -26,6 +26,12 @@ pub fn grant_early(
     booked.in_tank() - booked.held_for_early() >= was.held_for_required()
   }
 
+  // No other day or number of cubes would help, so this is said first.
+  if not booked.is_open() {
+    booked.check_not_void()
+    fail calls.invalid("This pour has no cubes left in the tank.")
+  }
+
   if age < age_today { fail calls.invalid("That day has passed.", field: "day") }
   if age < 1 {
     fail calls.invalid("Cubes have to cure for at least a day.", field: "day")

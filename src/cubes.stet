@@ -128,7 +128,7 @@ pub fn correct_size(edit changed: Pour, size: CubeSize) {
   claim if succeeds { corrects_size(was, changed, size) }
   claim if succeeds and pour_rules.is_sound(was) { pour_rules.does_no_harm(was, changed) }
 
-  check_not_void(changed)
+  changed.check_not_void()
   if size == changed.cube_size {
     fail calls.invalid("Its cubes are already {size.side_mm} mm.")
   }
@@ -169,7 +169,7 @@ pub fn recount(edit changed: Pour, count: CubeCount) {
       and changed.spare() >= min(0, was.spare())
   }
 
-  check_not_void(changed)
+  changed.check_not_void()
   if count == changed.cubes.size {
     fail calls.invalid("That's the number that it has now.", field: "count")
   }
@@ -287,7 +287,7 @@ pub fn put_back(edit changed: Pour, number: Int) {
 
   claim if succeeds and pour_rules.is_sound(was) { pour_rules.does_no_harm(was, changed) }
 
-  check_not_void(changed)
+  changed.check_not_void()
   cube = cube_at(changed, number)
   if cube is not :written_off(_) { fail calls.invalid("Cube {number} isn't written off.") }
   if cube.is_crushed() {
@@ -306,7 +306,7 @@ pub fn void_pour(edit changed: Pour, reason: Str) {
   claim if succeeds { changed.tests.all(test => not test.is_in_force()) }
   claim if succeeds and pour_rules.is_sound(was) { pour_rules.does_no_harm(was, changed) }
 
-  check_not_void(changed)
+  changed.check_not_void()
   if changed.cubes.any(cube => cube is :crushed(_)) {
     fail calls.invalid("This pour has a result, so it can't be voided.")
   }
@@ -344,10 +344,6 @@ pub spec fn empties_tank(was: Pour, now: Pour) -> Bool {
 }
 
 const discarded = "Discarded at sign-off"
-
-fn check_not_void(owner: Pour) {
-  if owner.void_reason is not none { fail calls.invalid("This pour has been voided.") }
-}
 
 fn cube_at(owner: Pour, number: Int) -> Cube {
   if not (1 <= number <= owner.cubes.size) { fail calls.not_found("This pour has no such cube.") }

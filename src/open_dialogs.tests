@@ -2,9 +2,12 @@
 import test_tabs { BrowserTab, css }
 import server/scenarios
 import server/scenarios { wait }
+import ./losses
 import ./main { play }
+import ./mix { Requirement }
 import ./people { id_of }
 import ./pours { Crew, crew_for_28_days }
+import ./results { correction }
 import ./schedule { ask, cancel_test }
 import ./results
 
@@ -46,6 +49,26 @@ test "a load's correction outlasts its test's place on Today" with test_tabs {
   })
 }
 
+test "a correction that has outlasted its card is still stopped by a colleague's" with test_tabs {
+  play(() => {
+    site = crew_with_two_results()
+    tab = site.tom.open_tab("/today")
+    tab.click("Correct cube 1 of P-001")
+    tab.type("Right load (kN)", "900")
+    tab.type("Reason", "Misread")
+    site.crush_at(1, 0, 1150, [28])
+    wait(15s)
+    site.chief.send(correction(1, 1, from: 1150, to: 950))
+    wait(15s)
+    tab.click("Correct it")
+    expect site.read().tests[0].results[0].load == 950 and refusals(tab).size == 1
+    expect tab.has_text(css("dialog"), "It has 950.0 kN now")
+
+    tab.click("Correct it")
+    expect site.read().tests[0].results[0].load == 900
+  })
+}
+
 test "a request for an early test outlasts its pour's place in the tank" with test_tabs {
   play(() => {
     site = crew_for_28_days()
@@ -61,6 +84,28 @@ test "a request for an early test outlasts its pour's place in the tank" with te
 
     tab.click("Ask")
     expect refusals(tab) == [signed_notice]
+  })
+}
+
+test "a request is told that its pour has no cubes left, and is granted if one is put back"
+    with test_tabs {
+  play(() => {
+    site = crew_for_28_days()
+    _ = site.cast(age: 3, cubes: 4)
+    tab = site.ann.open_tab("/tank")
+    tab.click("Ask for an early test on P-001")
+    site.chief.send(cancel_test(1, 0, to_crush: 3))
+    site.tom.send(Server.losses.write_off(1, [1, 2, 3, 4], "Frozen"))
+    wait(15s)
+    tab.click("Ask")
+    expect refusals(tab) == ["This pour has no cubes left in the tank."]
+
+    for cube in [1, 2] { site.tom.send(Server.losses.put_back(1, cube)) }
+    site.chief.send(Server.schedule.add_required(1, Requirement { age: 28, cubes: 1 }))
+    wait(15s)
+    expect tab.has_text(css("dialog"), "has 1 spare cube.")
+    tab.click("Ask")
+    expect tab.count(css("dialog")) == 0 and site.read().counts.early == 1
   })
 }
 

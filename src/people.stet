@@ -90,7 +90,8 @@ pub fn is_working_chief(tx: Tx, id: Str) -> Bool {
 
 // Results are shown under people's names, so only the chief changes one. That includes their own.
 export mutation rename(_: Staff, edit db: State, id: Text, change: Edit<UserName>) -> UserName {
-  name = change.over(db.names.get(id) else fail calls.not_found())
+  saved = db.names.get(id) else fail calls.not_found("That person's invitation has been withdrawn.")
+  name = change.over(saved)
   db.names.put(id, name)
   name
 }

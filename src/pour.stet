@@ -95,6 +95,10 @@ pub fn Pour.test_at(self, index: Int) -> Test {
   @tests.get(index) else fail calls.not_found("This pour has no such test.")
 }
 
+pub fn Pour.check_not_void(self) {
+  if @void_reason is not none { fail calls.invalid("This pour has been voided.") }
+}
+
 pub fn Pour.in_tank(self) -> Int { @cubes.count(cube => cube is :curing) }
 
 pub fn Pour.held_for_required(self) -> Int {

@@ -5,7 +5,7 @@ import ../../share/words
 import ../../src/account
 import ../../src/agenda { Day }
 import ../../src/mixes
-import ./correction_form { DayDialog, Redating }
+import ./errand { Errand, ErrandDialog }
 import ./shell { Shell }
 import ./test_card { TestCard }
 
@@ -13,7 +13,7 @@ view BenchScreen() at "/today" in Shell {
   live me = await Server.account.me()
   live listed_mixes = await Server.mixes.list()
   live bench = await Server.agenda.bench()
-  var redating: Redating? = none
+  var errand: Errand? = none
 
   <title>"To crush today"</title>
   <header>
@@ -44,7 +44,7 @@ view BenchScreen() at "/today" in Shell {
           test={item.test}
           jobs={@me.jobs}
           names_pour
-          on.redate={@redating = value}
+          on.begin={@errand = value}
         />
       }
     </div>
@@ -55,9 +55,7 @@ view BenchScreen() at "/today" in Shell {
       </ul>
     </section>
   </div>
-  if @redating is some(begun) {
-    <DayDialog redating={begun} on.close={@redating = none}/>
-  }
+  if @errand is some(begun) { <ErrandDialog errand={begun} on.close={@errand = none}/> }
 }
 
 view Totals(today: List<agenda.Item>) {

@@ -1,39 +1,52 @@
 // Canceling a test, which frees the cubes that it's waiting for.
-import calls
+import calls { Seen }
 import widgets/dialog
 import ../../share/words
+import ../../src/pours
 import ../../src/schedule
 import ../../src/shown { PourSummary, ShownTest }
+import ./errand { Errand }
 import ./layout { DialogButtons, Field }
 import ./test_parts
 
-pub view CancelButton(pour: PourSummary, test: ShownTest) {
-  live name = "{test_parts.name_of(test)} of {words.pour_mark(pour.number)}"
-  live decision = calls.deciding_on(test.to_crush)
-  var is_asking = false
-
+pub view CancelButton(pour: PourSummary, test: ShownTest, on.begin: Errand) {
   if test.may_cancel {
-    <button class="small ghost" aria-label="Cancel the {@name}" on.click={@is_asking = true}>
+    <button
+      class="small ghost"
+      aria-label="Cancel the {test_parts.name_of(test)} of {words.pour_mark(pour.number)}"
+      on.click={on.begin(:cancel(pour.number, test))}
+    >
       "Cancel test"
     </button>
   }
-  if @is_asking {
-    <dialog.Dialog aria-label="Cancel a test" on.close={@is_asking = false}>
-      <form
-        on.submit={
-          await Server.schedule.cancel(pour.number, test.index, @decision.seen, form)
-          @is_asking = false
+}
+
+pub view CancelDialog(number: Int, begun: ShownTest, on.close) {
+  live pour = Server.pours.one(number)
+  live to_crush =
+    @pour?.tests.first_where(it => it.index == begun.index)?.to_crush else begun.to_crush
+  live decision = calls.deciding_on(@to_crush)
+
+  // allow(unchecked-edit): a test that has ended can't be canceled, and the server says why.
+  live seen = if @to_crush == 0 { Seen.of(0) } else { @decision.seen }
+
+  <dialog.Dialog aria-label="Cancel a test" on.close={on.close()}>
+    <form
+      on.submit={
+        await Server.schedule.cancel(number, begun.index, @seen, form)
+        on.close()
+      }
+    >
+      <hgroup>
+        <h2>"Cancel the {test_parts.name_of(begun)} of {words.pour_mark(number)}?"</h2>
+        if @to_crush == 0 {
+          <p>"It's no longer waiting for any cubes."</p>
+        } else {
+          <p>"It's waiting for {words.cubes(@to_crush)}, which any other test may then take."</p>
         }
-      >
-        <hgroup>
-          <h2>"Cancel the {@name}?"</h2>
-          <p>
-            "It's waiting for {words.cubes(test.to_crush)}, which any other test may then take."
-          </p>
-        </hgroup>
-        <Field label="Reason" name="reason" required/>
-        <DialogButtons accept="Cancel the test" decline="Keep it" on.close={@is_asking = false}/>
-      </form>
-    </dialog.Dialog>
-  }
+      </hgroup>
+      <Field label="Reason" name="reason" required/>
+      <DialogButtons accept="Cancel the test" decline="Keep it" on.close={on.close()}/>
+    </form>
+  </dialog.Dialog>
 }

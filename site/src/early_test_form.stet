@@ -3,36 +3,40 @@ import time
 import widgets/dialog
 import widgets/toasts
 import ../../share/words
+import ../../src/pours
 import ../../src/schedule
 import ../../src/shown { ShownPour }
+import ./errand { Errand }
 import ./layout { DialogButtons, Field }
 
-// The dialog stays open if the spares go meanwhile, so that the engineer is told why.
-pub view AskButton(pour: ShownPour, ...button) {
-  var is_asking = false
-  live first_age = max(1, pour.age)
+fn first_age(pour: ShownPour) -> Int { max(1, pour.age) }
+
+pub view AskButton(pour: ShownPour, on.begin: Errand, ...button) {
   live has_a_day = pour.tests.any(
-    test => test.request is none and test.status != :canceled and test.age > @first_age
+    test => test.request is none and test.status != :canceled and test.age > first_age(pour)
   )
 
   if pour.counts.spare > 0 and @has_a_day {
     <button
       aria-label="Ask for an early test on {words.pour_mark(pour.number)}"
-      on.click={@is_asking = true}
+      on.click={on.begin(:ask(pour))}
       ...
     >
       "Ask for an early test"
     </button>
   }
-  if @is_asking {
-    <dialog.Dialog aria-label="Ask for an early test" on.close={@is_asking = false}>
-      <AskForm
-        pour={pour}
-        first_day={pour.cast_on.plus_days(@first_age)}
-        on.close={@is_asking = false}
-      />
-    </dialog.Dialog>
-  }
+}
+
+pub view AskDialog(begun: ShownPour, on.close) {
+  live latest = Server.pours.one(begun.number)
+
+  <dialog.Dialog aria-label="Ask for an early test" on.close={on.close()}>
+    <AskForm
+      pour={@latest else begun}
+      first_day={begun.cast_on.plus_days(first_age(begun))}
+      on.close={on.close()}
+    />
+  </dialog.Dialog>
 }
 
 view AskForm(pour: ShownPour, first_day: time.Date?, on.close) {

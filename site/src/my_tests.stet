@@ -1,18 +1,21 @@
 // An engineer's own early tests, each with its answer so far.
 import ../../src/agenda { Item }
 import ./cancel_form { CancelButton }
+import ./errand { Errand }
 import ./test_parts { Lateness, PourLink, StatusBadge, Terms }
 
-pub view MyEarlyTests(items: List<Item>) {
+pub view MyEarlyTests(items: List<Item>, on.begin: Errand) {
   <div class="card stack my-tests">
     <h2>"Your early tests"</h2>
     <ul class="list">
-      for item in items key (item.pour.number, item.test.index) { <MyTest item={item}/> }
+      for item in items key (item.pour.number, item.test.index) {
+        <MyTest item={item} on.begin={on.begin(value)}/>
+      }
     </ul>
   </div>
 }
 
-view MyTest(item: Item) {
+view MyTest(item: Item, on.begin: Errand) {
   live test = item.test
 
   <li>
@@ -28,7 +31,7 @@ view MyTest(item: Item) {
         if outcome.is_scattered { <span class="badge warning">"Scattered"</span> }
       }
       <StatusBadge pour={item.pour} test={@test}/>
-      <CancelButton pour={item.pour} test={@test}/>
+      <CancelButton pour={item.pour} test={@test} on.begin={on.begin(value)}/>
     </div>
   </li>
 }

@@ -13,16 +13,29 @@ import ./shell { Shell }
 view PeopleScreen() at "/people" in Shell {
   live everyone = await Server.people.list()
 
+  // The dialog is drawn here, since a person leaves the list if their invitation is withdrawn.
+  var renaming: Person? = none
+
   <title>"People"</title>
   <h1>"People"</h1>
   <div class="columns">
     <div class="wide">
       <ul class="list">
-        for person in @everyone { <PersonRow person={person}/> }
+        for person in @everyone {
+          <PersonRow person={person} on.rename={@renaming = person}/>
+        }
       </ul>
     </div>
     <InviteForm/>
   </div>
+  if @renaming is some(begun) {
+    <dialog.Dialog aria-label="Rename" on.close={@renaming = none}>
+      <RenameForm
+        person={@everyone.first_where(it => it.id == begun.id) else begun}
+        on.close={@renaming = none}
+      />
+    </dialog.Dialog>
+  }
 }
 
 view InviteForm() {
@@ -49,30 +62,23 @@ view InviteForm() {
   </form>
 }
 
-view PersonRow(person: Person) {
+view PersonRow(person: Person, on.rename) {
   <li tabindex="-1">
     <Avatar name={person.name}/>
     <div>{person.name}<small>{person.email}</small></div>
     if person.is_invited { <span class="badge warning">"Invited"</span> }
     if person.is_disabled { <span class="badge danger">"Disabled"</span> }
     <span class="badge">{person.role.title}</span>
-    <PersonMenu person={person}/>
+    <PersonMenu person={person} on.rename={on.rename()}/>
   </li>
 }
 
-view PersonMenu(person: Person) {
-  var is_renaming = false
-
+view PersonMenu(person: Person, on.rename) {
   <menus.Menu class="ghost icon" aria-label="Change {person.email}">
     view label() { <Icon name={icons.ellipsis}/> }
-    <menus.MenuItem on.click={@is_renaming = true}>"Rename"</menus.MenuItem>
+    <menus.MenuItem on.click={on.rename()}>"Rename"</menus.MenuItem>
     if person.may_change { <AccountItems person={person}/> }
   </menus.Menu>
-  if @is_renaming {
-    <dialog.Dialog aria-label="Rename" on.close={@is_renaming = false}>
-      <RenameForm person={person} on.close={@is_renaming = false}/>
-    </dialog.Dialog>
-  }
 }
 
 view AccountItems(person: Person) {

@@ -7,9 +7,9 @@ import ../../src/certificates { ListedCertificate }
 import ../../src/pours { HistoryLine }
 import ../../src/shown { Counts, ShownPour }
 import ./certificate_sheet
-import ./correction_form { DayDialog, Redating }
 import ./cube_grid { CubeGrid }
 import ./early_test_form { AskButton }
+import ./errand { Errand, ErrandDialog }
 import ./pour_menu { PourMenu }
 import ./reopen_form { ReopenButton }
 import ./required_test_form { RequireButton }
@@ -23,12 +23,14 @@ view PourScreen(number: Int) at "/pours/{number}" in Shell {
   live pour = await Server.pours.one(number)
   live history = await Server.pours.history(number)
   live issued = await Server.certificates.of_pour(number)
-  var redating: Redating? = none
+  var errand: Errand? = none
 
   <title>"{words.pour_mark(number)} {@pour.description.element}"</title>
   <header>
     <Heading pour={@pour}/>
-    if @me.jobs.has(:ask_early) { <AskButton pour={@pour} class="primary"/> }
+    if @me.jobs.has(:ask_early) {
+      <AskButton pour={@pour} class="primary" on.begin={@errand = value}/>
+    }
     if @pour.is_ready_to_sign {
       <span class="badge primary">"Ready to sign"</span>
       if @me.jobs.has(:sign_pours) {
@@ -36,7 +38,7 @@ view PourScreen(number: Int) at "/pours/{number}" in Shell {
       }
     }
     if @me.jobs.has(:sign_pours) { <ReopenButton pour={@pour.summary}/> }
-    if @me.jobs.has(:handle_cubes) and @pour.void_reason is none {
+    if @me.jobs.has(:handle_cubes) {
       <PourMenu
         pour={@pour}
         may_recount={@me.jobs.has(:count_cubes)}
@@ -63,7 +65,7 @@ view PourScreen(number: Int) at "/pours/{number}" in Shell {
         if @me.jobs.has(:set_tests) { <RequireButton pour={@pour}/> }
       </div>
       for test in @pour.tests {
-        <TestCard pour={@pour.summary} test={test} jobs={@me.jobs} on.redate={@redating = value}/>
+        <TestCard pour={@pour.summary} test={test} jobs={@me.jobs} on.begin={@errand = value}/>
       }
     </section>
     <div class="stack side">
@@ -75,9 +77,7 @@ view PourScreen(number: Int) at "/pours/{number}" in Shell {
       <History lines={@history} time_zone={@site_day.time_zone else "UTC"}/>
     </div>
   </div>
-  if @redating is some(begun) {
-    <DayDialog redating={begun} on.close={@redating = none}/>
-  }
+  if @errand is some(begun) { <ErrandDialog errand={begun} on.close={@errand = none}/> }
 }
 
 view Heading(pour: ShownPour) {

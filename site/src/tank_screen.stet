@@ -9,6 +9,7 @@ import ../../src/agenda
 import ../../src/pours
 import ../../src/shown { Counts, ShownPour }
 import ./early_test_form { AskButton }
+import ./errand { Errand, ErrandDialog }
 import ./my_tests { MyEarlyTests }
 import ./shell { Shell }
 import ./test_parts { PourLink, StatusBadge }
@@ -21,6 +22,7 @@ view TankScreen(edit search: Text = "") at "/tank" in Shell {
   live found = @open.filter(pour => has_words(pour, @wanted))
   live in_tank = @open.sum(pour => pour.counts.in_tank)
   live spare = @open.sum(pour => pour.counts.spare)
+  var errand: Errand? = none
 
   <title>"In the tank"</title>
   <header>
@@ -32,7 +34,7 @@ view TankScreen(edit search: Text = "") at "/tank" in Shell {
       <a class="button primary" href="/pours/new"><Icon name={icons.plus}/>"Register a pour"</a>
     }
   </header>
-  if not @mine.is_empty() { <MyEarlyTests items={@mine}/> }
+  if not @mine.is_empty() { <MyEarlyTests items={@mine} on.begin={@errand = value}/> }
   if @open.is_empty() {
     <div class="empty">
       <h2>"The tank is empty"</h2>
@@ -52,10 +54,11 @@ view TankScreen(edit search: Text = "") at "/tank" in Shell {
     if @found.is_empty() { <p class="empty">"No pour in the tank matches that."</p> }
     <div class="cards">
       for pour in @found {
-        <PourCard pour={pour} may_ask={@me.jobs.has(:ask_early)}/>
+        <PourCard pour={pour} may_ask={@me.jobs.has(:ask_early)} on.begin={@errand = value}/>
       }
     </div>
   }
+  if @errand is some(begun) { <ErrandDialog errand={begun} on.close={@errand = none}/> }
 }
 
 // This looks where the register's search does.
@@ -73,7 +76,7 @@ view Legend() {
   </div>
 }
 
-view PourCard(pour: ShownPour, may_ask: Bool) {
+view PourCard(pour: ShownPour, may_ask: Bool, on.begin: Errand) {
   <article class="card stack pour">
     <div class="row top">
       <div class="grow">
@@ -98,7 +101,9 @@ view PourCard(pour: ShownPour, may_ask: Bool) {
       } else {
         <span class="muted">"No tests left"</span>
       }
-      if may_ask { <AskButton pour={pour} class="small end"/> }
+      if may_ask {
+        <AskButton pour={pour} class="small end" on.begin={on.begin(value)}/>
+      }
     </div>
   </article>
 }

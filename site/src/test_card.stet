@@ -3,8 +3,9 @@ import ../../share/words
 import ../../src/access { Job }
 import ../../src/shown { PourSummary, ShownResult, ShownTest }
 import ./cancel_form { CancelButton }
-import ./correction_form { CorrectButtons, Redating }
+import ./correction_form { CorrectButtons }
 import ./crush_form { CrushForm }
+import ./errand { Errand }
 import ./test_parts { Lateness, PourLink, Reasons, StatusBadge, Terms }
 
 // `names_pour` is for a list that has the tests of several pours.
@@ -12,7 +13,7 @@ pub view TestCard(
   pour: PourSummary,
   test: ShownTest,
   jobs: List<Job>,
-  on.redate: Redating,
+  on.begin: Errand,
   names_pour: Bool = false,
 ) {
   <article
@@ -30,7 +31,7 @@ pub view TestCard(
       </div>
       <div class="row standing">
         <StatusBadge pour={pour} test={test}/>
-        <CancelButton pour={pour} test={test}/>
+        <CancelButton pour={pour} test={test} on.begin={on.begin(value)}/>
       </div>
     </div>
     <Reasons test={test}/>
@@ -38,8 +39,8 @@ pub view TestCard(
       <Results
         pour={pour}
         test={test}
-        may_correct={jobs.has(:enter_results)}
-        on.redate={on.redate(value)}
+        may_correct={jobs.has(:enter_results) and pour.certificate is none}
+        on.begin={on.begin(value)}
       />
     }
     if test.status is :due | :overdue {
@@ -57,18 +58,13 @@ pub view TestCard(
   </article>
 }
 
-view Results(pour: PourSummary, test: ShownTest, may_correct: Bool, on.redate: Redating) {
+view Results(pour: PourSummary, test: ShownTest, may_correct: Bool, on.begin: Errand) {
   <ul class="results">
     for result in test.results {
       <li>
         <Reading test={test} result={result}/>
         if may_correct {
-          <CorrectButtons
-            number={pour.number}
-            result={result}
-            is_signed={pour.certificate is not none}
-            on.redate={on.redate(value)}
-          />
+          <CorrectButtons number={pour.number} result={result} on.begin={on.begin(value)}/>
         }
       </li>
     }
