@@ -1,8 +1,9 @@
-import test_tabs
+import test_tabs { css }
 import server/scenarios
 import server/scenarios { wait }
 import ./account { signed_in }
 import ./main { play }
+import ./pours { crew_for_28_days }
 
 with scenarios
 
@@ -33,5 +34,28 @@ test "a time zone that doesn't exist is refused" {
     chief = signed_in("chief")
     expect chief.send(Server.calendar.set_time_zone("Mars/Olympus")) fails e and e.kind is :invalid
     expect chief.send(Server.calendar.current()) == SiteDay { today: day(0), time_zone: none }
+  })
+}
+
+test "a pour that's cast tomorrow after a move west is 0 days old, and no date changes"
+    with test_tabs {
+  play(() => {
+    site = crew_for_28_days()
+    wait(70m)
+    site.chief.send(Server.calendar.set_time_zone("Pacific/Kiritimati"))
+    _ = site.cast(age: -1, cubes: 6)
+    (zone, countdown) =
+      each(("Pacific/Honolulu", "In 29 days"), ("Pacific/Pago_Pago", "In 30 days"))
+    site.chief.send(Server.calendar.set_time_zone(zone))
+
+    tab = site.chief.open_tab("/tank")
+    expect tab.is_visible("C40/50 deck · cast Mar 2 · 0 days old")
+    expect tab.texts(css(".next .badge")) == [countdown]
+    tab.visit("/pours/1")
+    expect tab.is_visible("C40/50 deck · cast Mar 2, 2027 · 0 days old · 150 mm cubes")
+    expect tab.texts(css(".test .terms")) == ["Mar 30 · 3 cubes · target 50.0 MPa"]
+    expect tab.texts(css(".test .badge")) == [countdown]
+    tab.click("Require another test")
+    expect tab.has_text(css("dialog"), "This pour is 0 days old")
   })
 }
