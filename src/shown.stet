@@ -87,6 +87,12 @@ pub fn Viewer.new(db: State, user: User, now: Moment) -> Viewer {
 }
 
 pub fn Viewer.show(self, db: State, number: Int, saved: Pour) -> ShownPour {
+  // A move west can put today before the day of casting. That makes no age negative, and doesn't
+  // change the count of days to a test.
+  spec days = time.days_between(saved.cast_on, @today)
+  claim result.age >= 0 and (result.age == days or (days < 0 and result.age == 0))
+  claim result.summary.age == days and result.cast_on == saved.cast_on
+
   tests = List.filled_by(saved.tests.size, index => @show_test(db, saved, index))
   ShownPour {
     number,
