@@ -43,7 +43,7 @@ Someone who isn't signed in sees nothing, and nobody joins without an invitation
 
 ## Other rules
 - "Today" is the date in the site's time zone, which is UTC until the chief sets it. An age is in whole days from the day of casting.
-- The chief may set a time zone in which today's results are dated tomorrow, so a move west can leave one dated after today for some hours.
+- The chief may set a time zone in which today's results are dated tomorrow, so a move west can leave one dated after today for some hours. It can also put today before a pour's day of casting. That pour is "0 days old" until the site's date passes that day, and the days to its tests are still counted from today.
 - A pour can't be registered with fewer cubes than its mix's tests take, or as cast in the future or over a year ago.
 - A new pour's form suggests today as its day of casting, and holds to that day once it's begun, even past midnight.
 - Changing a mix doesn't change the pours that are already in the tank, since their cubes were cast for the old tests. The chief changes such a pour on its own page.

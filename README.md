@@ -50,13 +50,14 @@ Open http://127.0.0.1:8081 and sign in with those, as the lab chief. Set the sit
 - Given a test's strengths, its target is reached, on time or late, exactly when their mean meets it. Picking out those strengths is only tested, and so is the figure that's given as the mean.
 - A required test is never "Target reached" if one of its cubes was crushed after its allowance, and only such a test is "Reached late".
 - A finding is "Failed" exactly when a required test is "Below target". It's "Passed" exactly when some required test has a target, and each that has is "Target reached" and isn't marked as scattered. That no test is wrongly marked is only tested.
+- The age that's sent for a pour's "days old" is the days since its casting, or 0 if that day is still to come.
 - The write-off's warning starts from the right figure for each early test: the fewest cubes in the tank with which it isn't withdrawn.
 
 **Where the proofs stop.**
 - They stop at the server. What a screen, the preview, a printed certificate or the spreadsheet shows is only tested, including spares, cube numbers, standings and warnings. So is what a form sends: the cube, the day, and what its user saw when they looked.
 - They go by the register. A cube that's lost or broken counts as in the tank until the lab enters that.
 - They don't protect any other write-off. The lab can put the cube back, or take it away by lowering the number of cubes, and then no new certificate lists it as a loss.
-- Working out today's date on site, and a pour's age, is only tested.
+- Working out today's date on site, and the days between two dates, is only tested.
 - They trust Stet's store, and its word for the time, and for who is calling and in what role.
 - They're about this build's changes. A new release checks the pours that it finds for the cover of the required tests, results that fit their tests, empty void pours, and certificates that have no gaps and pair with their pours, and doesn't start if one fails.
 

@@ -51,7 +51,8 @@ pub data Counts { in_tank: Int, required: Int, early: Int, spare: Int, short: In
 
 // What's needed of a pour to show one of its tests. A list sends this with each test, so it mustn't
 // have the other tests, of which there can be any number. `curing` has the numbers of the cubes
-// that are in the tank, and `certificate` is the number of the one in force.
+// that are in the tank, and `certificate` is the number of the one in force. `age` is for counting
+// the days to a test, and can be negative, so show a ShownPour's instead.
 pub data PourSummary {
   number: Int,
   element: Text,
@@ -99,7 +100,7 @@ pub fn Viewer.show(self, db: State, number: Int, saved: Pour) -> ShownPour {
     description: saved.description,
     mix_name: saved.mix_name,
     cast_on: saved.cast_on,
-    age: saved.age_on(@today),
+    age: max(0, saved.age_on(@today)),
     cube_size: saved.cube_size,
     counts: counts(saved),
     cubes: List.filled_by(saved.cubes.size, position => show_cube(saved, position)),
