@@ -1,8 +1,7 @@
 # Notes
 
 ## Open questions
-1. **Should lowering a pour's number of cubes withdraw early tests, or leave the pour short?** The ticket doesn't say what happens when a test is waiting for the cubes that would go. They aren't losses, and rules 2 and 10 give way only to a loss, so for now the correction is refused. A test has to be canceled first, or the cubes written off, with the usual warning.
-2. **May a pour that's already short lose its written-off cubes that way?** For now it may, since its tank doesn't change and it's no shorter. It can then be "Short of cubes" with no loss on its page, though the write-off stays in its history.
+None.
 
 ## Rules that always hold
 1. An early test only gets cubes that the remaining required tests don't need, even when two engineers ask at once.
@@ -90,7 +89,8 @@ Someone who isn't signed in sees nothing, and nobody joins without an invitation
 - It's done from the pour's page, which shows the present number. The right one is from 1 to 60, counts all the cubes that were cast, and takes a reason. The history gains one line, with both numbers and the reason.
 - Raising it adds cubes to the tank, numbered on from the last, even if they're too few to end a shortage. It doesn't bring back an early test that was withdrawn.
 - Lowering it takes away the highest-numbered cubes, including any that were written off. They aren't losses, and neither the pour's page nor a new certificate lists them. The history and a withdrawn certificate still do.
-- Lowering is refused if it would take away a cube that has a result or is written off as crushed (rule 3), or more cubes from the tank than the pour has spare (rules 2 and 10). So a correction never changes a test.
+- Lowering is refused if it would take away a cube that has a result or is written off as crushed (rule 3), or more cubes from the tank than the pour has spare (rules 2 and 10). So a correction never changes a test. The refusal for spares says that a test has to be canceled first, or that cubes which were never cast can be written off first.
+- A pour that's already short may lose written-off cubes that way, since it gets no shorter. It can then be "Short of cubes" with no loss on its page, though the write-off stays in its history.
 - The same number is refused, and so is a void or signed pour.
 - Whoever is correcting it is stopped and told if someone else has changed the number since they opened the form, even if it has been changed back. They may then press again. No other change stops them.
 

@@ -1,6 +1,7 @@
 // Correcting a pour's number of cubes, by calls to the server.
 import calls { ExportCall, Seen }
 import tasks
+import test_tabs
 import server/scenarios
 import server/scenarios { kill, start }
 import ./certificates { reopening }
@@ -82,23 +83,38 @@ test "a lower number never takes away a result, even a canceled test's" {
   })
 }
 
+const advice =
+  "A test has to be canceled first. Or cubes which were never cast can be written off first."
+
 test "a lower number takes only spares from the tank, until a test is canceled" {
   play(() => {
     site = crew()
     site.ann.send(ask(site.cast(cubes: 9), 2))
     site.tom.send(Server.losses.write_off(1, [9], "Never cast"))
     expect site.refusal_of(6)
-      == "That takes 2 cubes from the tank, and this pour has only 1 spare cube. A test has to be canceled first."
+      == "That takes 2 cubes from the tank, and this pour has only 1 spare cube. {advice}"
     site.tom.send(recounting(1, 7))
     expect site.read().counts == Counts { in_tank: 7, required: 5, early: 2, spare: 0, short: 0 }
 
     site.ann.send(cancel_test(1, 2, to_crush: 2))
     site.tom.send(recounting(1, 5, seen: 1))
     expect site.refusal_of(4)
-      == "That takes 1 cube from the tank, and this pour has no spare cubes. A test has to be canceled first."
+      == "That takes 1 cube from the tank, and this pour has no spare cubes. {advice}"
     site.chief.send(cancel_test(1, 0, to_crush: 2))
     site.tom.send(recounting(1, 3, seen: 2))
     expect site.read().counts == Counts { in_tank: 3, required: 3, early: 0, spare: 0, short: 0 }
+  })
+}
+
+test "a cube that was never cast is written off first, and then taken away" with test_tabs {
+  play(() => {
+    site = crew_for_28_days()
+    _ = site.cast(age: 0, cubes: 3)
+    expect site.refusal_of(2)
+      == "That takes 1 cube from the tank, and this pour has no spare cubes. {advice}"
+    site.tom.send(Server.losses.write_off(1, [3], "Never cast"))
+    site.tom.send(recounting(1, 2))
+    expect site.read().cubes.size == 2 and site.standings() == ["Short of cubes"]
   })
 }
 
