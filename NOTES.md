@@ -1,7 +1,7 @@
 # Notes
 
 ## Open questions
-None.
+1. **Should a result's form also stop when a load is refused or can't be sent?** For now it doesn't, since no key was missed, and the ticket then allows no extra step. The load stays in its field with the reason, so someone who doesn't look up adds the next one to it. That's nearly always out of range and refused. But 40 and then 38 make 4038 kN, which is saved if the network has just come back, and rule 18 doesn't stop that.
 
 ## Rules that always hold
 1. An early test only gets cubes that the remaining required tests don't need, even when two engineers ask at once.
@@ -57,7 +57,6 @@ Someone who isn't signed in sees nothing, and nobody joins without an invitation
 - The lab can correct a result's day, with a reason, to any other from its test's day to today. The result is then in their name and marked as corrected, and the history gives both days. They're stopped if someone else has just changed that day, but not by a change to the load.
 - A result's form offers the first cube in the tank, and holds to its cube once the technician has begun, even through a reload. It keeps the day of crushing for the next cube, and however it's sent, the keyboard goes back to the load. It can't be begun until the page has finished loading.
 - A result's form takes no typing while it's being saved, and no Tab. If it misses a key then, or a character that's typed on one of its buttons, it says so, and takes and saves nothing until the technician presses "Go on". A key that enters nothing, such as a second Enter or a lone Shift, isn't missed. If the form goes first, as after a test's last cube or a link, a toast says that it missed some typing. A reload starts it afresh.
-- A load that's refused or can't be sent stays in its field with the reason, so any keys that follow are added to it.
 - If a test is canceled or withdrawn under a typed load, whoever typed it is told the pour, the test and the cube, on every screen of that browser, until they discard the load or write the cube off. That's a write-off with the usual warning, for the reason "Crushed at 800.0 kN for a canceled test". It adds no result, and the notice says that it can't be undone. They can mend the load first. It isn't offered if the cube has left the tank.
 - A cube is written off as crushed if its reason is in just those words, whoever typed them and whenever. The load may be anything that has a digit, and spaces at either end don't count. "Put back" isn't offered for it, and is refused with the reason.
 - If a colleague finishes a test with another cube under a typed load, that isn't a cancellation, so no write-off is offered. The technician is shown the cube and the load, with Discard, and the cube counts as a spare until the lab writes it off by hand.

@@ -66,7 +66,7 @@ Two rules are checked on every change, and aren't proved: nothing changes a pour
 
 These are only tested: everything on the page, the lists and the spreadsheet, the history's wording, the site's date, the names and dates of a certificate's signing and withdrawal, what's saved for a mix, a description or a cube that's put back, and accounts, including who may invite people and give roles. So is the rule that only the chief sees an email address, by playing a scene with two different ones and comparing all that the others are sent. package.stet also limits which files may look up an account by its id, or list them.
 
-src/model.tests compares the server with a plain model of a pour, over generated runs in which every role tries each step. src/invitations.tests does the same for the accounts and their links. src/typing.tests, src/broken_cubes.tests, src/open_dialogs.tests, src/recount_form.tests and src/decisions.tests change the site under someone who has begun a form. src/missed_keys.tests has generated typists enter loads without looking, on slow connections. Other tests have people acting at once, in about ten orders each, and stale screens, lost replies, crashes and generated requests. test/full_site.py runs the built server with 1,500 pours, one of which has 2,000 canceled tests, and signs them all. The test of a certificate's print styles needs Chromium, so it only runs with `stet test --browser`.
+src/model.tests compares the server with a plain model of a pour, over generated runs in which every role tries each step. src/invitations.tests does the same for the accounts and their links. src/typing.tests, src/broken_cubes.tests, src/open_dialogs.tests, src/recount_form.tests and src/decisions.tests change the site under someone who has begun a form. src/missed_keys.tests has generated typists enter loads without looking, on slow connections. Other tests have people acting at once, in about ten orders each, and stale screens, lost replies, crashes and generated requests. test/full_site.py runs the built server with 1,500 pours, one of which has 2,000 canceled tests, and signs them all. It also disables a chief who has 1,000 invitations waiting. The test of a certificate's print styles needs Chromium, so it only runs with `stet test --browser`.
 
 ## The code
 - src/pour.stet has a pour and counts its spares. booking.stet and cubes.stet change one, and state.stet and pour_rules.stet hold every change to the rules.

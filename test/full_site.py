@@ -12,18 +12,20 @@ from concurrent.futures import ThreadPoolExecutor
 
 POURS = 1500
 CANCELED_TESTS = 2000
+INVITATIONS = 1000
 PORT = int(os.environ["PORT"])
 CHIEF = {"email": "chief@example.com", "password": "a-long-password"}
 ENGINEER = {"email": "ann@example.com", "password": "another-password"}
+SECOND_CHIEF = {"email": "cy@example.com", "password": "a-third-password"}
 headers = {"Content-Type": "application/json"}
 
 
-def send(method, path, body=None):
+def send(method, path, body=None, status=200):
     connection = http.client.HTTPConnection("127.0.0.1", PORT, timeout=60)
     connection.request(method, path, body, {**headers, "Idempotency-Key": str(uuid.uuid4())})
     reply = connection.getresponse()
     text = reply.read().decode()
-    assert reply.status == 200, (path, reply.status, text)
+    assert reply.status == status, (path, reply.status, text)
     return reply, text
 
 
@@ -68,14 +70,16 @@ def check_full_site():
     print(f"read {POURS} pours three ways in {time.monotonic() - started:.2f} s")
 
 
-def become_an_engineer():
-    call("people/invite", name="Ann", email=ENGINEER["email"], role="engineer")
+def become(name, account, role):
+    since = os.path.getsize("server.log")
+    call("people/invite", name=name, email=account["email"], role=role)
     for _ in range(300):
         with open("server.log") as log:
+            log.seek(since)
             link = re.search(r"/reset#(\w+)", log.read())
         if link:
-            call("reset/set_password", code=link[1], password=ENGINEER["password"])
-            return sign_in_when_ready(ENGINEER)
+            call("reset/set_password", code=link[1], password=account["password"])
+            return sign_in_when_ready(account)
         time.sleep(0.1)
     raise SystemExit("no invitation was sent")
 
@@ -111,6 +115,32 @@ def check_recounts():
     print(f"corrected the largest pour's cubes twice in {time.monotonic() - started:.2f} s")
 
 
+def check_broken_cube():
+    """Writes off the last cube of the pour with all those tests as crushed, which is for good."""
+    call("losses/write_off", number=1, chosen=[60], reason="Crushed at 5000.0 kN for a canceled test")
+    for export, arguments in [
+        ("losses/put_back", {"cube": 60}),
+        ("pours/recount", {"seen": 2, "count": 4, "reason": "Miscounted"}),
+    ]:
+        _, refusal = send("POST", f"/_calls/{export}", json.dumps({"number": 1, **arguments}), 400)
+        assert "Cube 60 was crushed for a canceled test" in refusal, refusal
+
+
+def check_invitations():
+    """A second chief invites a crowd, and is disabled."""
+    become("Cy", SECOND_CHIEF, "chief")
+    for i in range(INVITATIONS):
+        call("people/invite", name="Guest", email=f"guest{i}@example.com", role="chief")
+    sign_in_when_ready(CHIEF)
+    everyone = call("people/list")
+    assert len(everyone) == 3 + INVITATIONS and everyone[2]["name"] == "Cy"
+
+    started = time.monotonic()
+    call("people/set_disabled", id=everyone[2]["id"], is_disabled=True)
+    print(f"withdrew {INVITATIONS} invitations in {time.monotonic() - started:.2f} s")
+    assert len(call("people/list")) == 3
+
+
 def sign_off(number):
     """Cancels the pour's 28-day test, which leaves it ready, and signs it with the longest remark."""
     if not call("pours/one", number=number)["is_ready_to_sign"]:
@@ -144,12 +174,14 @@ with open("server.log", "w") as log:
     try:
         sign_in_when_ready(CHIEF)
         check_full_site()
-        become_an_engineer()
+        become("Ann", ENGINEER, "engineer")
         check_canceled_tests()
         sign_in_when_ready(CHIEF)
         check_corrected_day()
         check_recounts()
+        check_broken_cube()
         check_certificates()
+        check_invitations()
     finally:
         server.terminate()
         server.wait()
