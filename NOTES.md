@@ -1,8 +1,5 @@
 # Notes
 
-## Open questions
-1. **Should a result's form also stop when a load is refused or can't be sent?** For now it doesn't, since no key was missed, and the ticket then allows no extra step. The load stays in its field with the reason, so someone who doesn't look up adds the next one to it. That's nearly always out of range and refused. But 40 and then 38 make 4038 kN, which is saved if the network has just come back, and rule 18 doesn't stop that.
-
 ## Rules that always hold
 1. An early test only gets cubes that the remaining required tests don't need, even when two engineers ask at once.
 2. While an early test is waiting, the tank has enough cubes for it and for every required test of that pour.
@@ -21,7 +18,7 @@
 15. No certificate says "Passed" if a required test with a target was missed, reached late, scattered or canceled.
 16. Only a technician or the chief changes a pour's number of cubes.
 17. Once a correction of that number is accepted, the pour has exactly that many cubes, numbered from 1 with no gaps, and each cube that it keeps is as it was.
-18. A load is only saved whole, and under the cube that it was typed for.
+18. A load is never saved with some of its keys missed, or under another cube than the one that it was typed for.
 19. Once someone is no longer a chief who can sign in, nobody joins by an invitation that's known to be theirs.
 
 | | Engineer | Technician | Lab chief |
@@ -57,6 +54,7 @@ Someone who isn't signed in sees nothing, and nobody joins without an invitation
 - The lab can correct a result's day, with a reason, to any other from its test's day to today. The result is then in their name and marked as corrected, and the history gives both days. They're stopped if someone else has just changed that day, but not by a change to the load.
 - A result's form offers the first cube in the tank, and holds to its cube once the technician has begun, even through a reload. It keeps the day of crushing for the next cube, and however it's sent, the keyboard goes back to the load. It can't be begun until the page has finished loading.
 - A result's form takes no typing while it's being saved, and no Tab. If it misses a key then, or a character that's typed on one of its buttons, it says so, and takes and saves nothing until the technician presses "Go on". A key that enters nothing, such as a second Enter or a lone Shift, isn't missed. If the form goes first, as after a test's last cube or a link, a toast says that it missed some typing. A reload starts it afresh.
+- A load that's refused or can't be sent stays in its field, with the reason, and takes no extra step to send again.
 - If a test is canceled or withdrawn under a typed load, whoever typed it is told the pour, the test and the cube, on every screen of that browser, until they discard the load or write the cube off. That's a write-off with the usual warning, for the reason "Crushed at 800.0 kN for a canceled test". It adds no result, and the notice says that it can't be undone. They can mend the load first. It isn't offered if the cube has left the tank.
 - A cube is written off as crushed if its reason is in just those words, whoever typed them and whenever. The load may be anything that has a digit, and spaces at either end don't count. "Put back" isn't offered for it, and is refused with the reason.
 - If a colleague finishes a test with another cube under a typed load, that isn't a cancellation, so no write-off is offered. The technician is shown the cube and the load, with Discard, and the cube counts as a spare until the lab writes it off by hand.
@@ -74,7 +72,7 @@ Someone who isn't signed in sees nothing, and nobody joins without an invitation
 - Putting a written-off cube back doesn't bring back an early test that was withdrawn.
 - A pour that was registered by mistake can be voided until one of its cubes has a result. It keeps its number, and a cube that's written off as crushed keeps its reason. If its description has changed since the chief opened it, they're told, and have to press again.
 - A pour's results and history show each person's present name. Nothing records a renaming, or a change of role, mix or time zone.
-- An open dialog stays, with its typing, when its pour, test or person leaves the list, or its pour is voided. Sending it is then accepted, or refused with the real reason. A correction or a cancellation is stopped once by a colleague's change to what it shows, from when it's opened.
+- An open dialog stays, with its typing, when its pour, test or person leaves the list, or its pour is voided. Sending it is then accepted, or refused with the reason. On a pour that has just been voided, a write-off and "Require another test" are refused without a word of the voiding. A correction or a cancellation is stopped once by a colleague's change to what it shows, from when it's opened.
 - An invitation belongs to the chief who last sent it. If they're disabled or given another role, each of theirs that hasn't been accepted is withdrawn, and enabling them brings none back. Changing an invited person's role, or a link from "Forgot your password?", doesn't make it someone else's.
 - A search of the tank or the register finds the pours that have all of its words, in any order, in their mark, part, ticket or mix. In the register, a word may also be the whole number of one of a pour's certificates, such as C-001, even a withdrawn one.
 - The spreadsheet's "Test status" is Waiting, Canceled, Done, Target reached, Reached late or Below target. Its last column, "Certificate", has the number in force, or nothing.

@@ -8,6 +8,8 @@ Open http://127.0.0.1:8081 and sign in with those, as the lab chief. Set the sit
 
 **If a test is canceled after its cube is crushed,** the app only knows of the broken cube from a load that has been typed, and only tells whoever typed it, in that browser. It then offers to write that cube off. If nothing was typed, the lab has to write the cube off by hand, on its pour's page. Until then it counts as a spare.
 
+**A load that's refused or can't be sent stays in its field,** and more typing is added to it. So 40 and then 38 can be saved as 4038 kN.
+
 **A write-off is only final if its reason is in the app's words,** "Crushed at 800.0 kN for a canceled test", with any load. That includes one that's typed by hand, or that an earlier release saved. With any other words, even "Crushed by mistake", the lab can put the cube back, or take it away by lowering the number of cubes. A cube that an earlier release let back into the tank is still there, so write it off again.
 
 **When a chief is disabled or loses that role,** their invitations that haven't been accepted are withdrawn. Those sent by a release that didn't yet record the sender stay, so look for "Invited" on People, and withdraw each or send it again. Anyone who has already accepted keeps their account.
