@@ -1,21 +1,21 @@
 import calls { Edit, Seen }
 import server/access_test { Customer }
 import server/request_search
-import server/scenarios { Reply, TestClient, anonymous, checkpoint }
+import server/scenarios { Reply, TestClient, anonymous }
 import server/two_worlds
 import ../share/units { Load }
-import ./account { mailed_code, signed_in }
+import ./account
 import ./calendar
 import ./certificates { reopening }
 import ./losses
 import ./main { play }
 import ./mixes { deck_mix }
-import ./people { id_of, invited }
+import ./people
 import ./pours { new_pour }
 import ./recounts { recounting }
 import ./results { correction, crush, day_correction }
 import ./schedule { ask, cancel_test }
-import ./reset
+import ./helpers/accounts { accepting, id_of, invite, invited, inviting, signed_in }
 
 // The whole site shares one register, so this checks the roles. It finds each export by itself.
 test "each role is refused what isn't its job" with scenarios {
@@ -75,14 +75,12 @@ test "only the chief can tell what someone's email address is" with scenarios {
 // enters a result. Then as a chief she signs a pour and reopens it, so that she's named wherever a
 // person can be.
 fn work_as_ann(chief: TestClient, mailbox: Str, number: Int, finished: Int) -> Reply {
-  since = checkpoint()
-  chief.send(Server.people.invite("Ann", "{mailbox}@example.com", :engineer))
-  anonymous().send(Server.reset.set_password(mailed_code(mailbox, since), "a-password"))
-  ann = signed_in(mailbox)
+  anonymous().send(accepting(invite(chief, "Ann", mailbox: mailbox)))
+  (ann, id) = (signed_in(mailbox), id_of(chief, mailbox))
   ann.send(ask(number, cubes: 1))
-  chief.send(Server.people.set_role(id_of(chief, mailbox), :technician))
+  chief.send(Server.people.set_role(id, :technician))
   ann.send(crush(number, index: 0, cube: 1, load: 800))
-  chief.send(Server.people.set_role(id_of(chief, mailbox), :chief))
+  chief.send(Server.people.set_role(id, :chief))
   ann.send(reopening(finished, sign_off(ann, finished)))
 
   // The outsiders repeat this scene's sign-ins, and mustn't have her password.
@@ -159,10 +157,7 @@ fn set_up_users(name: Str) -> Customer {
   _ = sign_off(chief, finished)
   spare_mix = chief.send(Server.mixes.add(deck_mix("Spare {name}")))
   chief.send(Server.mixes.remove(Seen.of(chief.send(Server.mixes.one(spare_mix)))))
-  for guest in ["wrong-{name}", "slow-{name}"] {
-    chief.send(Server.people.invite(guest, "{guest}@example.com", :engineer))
-  }
-
+  for guest in ["wrong-{name}", "slow-{name}"] { chief.send(inviting(guest)) }
   chief.send(Server.people.withdraw(id_of(chief, "wrong-{name}")))
 
   Customer {

@@ -1,14 +1,13 @@
 import test_tabs { BrowserTab, css }
 import server/scenarios
 import server/scenarios { TestClient, becomes_true, wait }
-import ./account
 import ./calendar { day }
 import ./losses
 import ./main { play }
-import ./people { invited }
 import ./pours { crew, figures }
 import ./results { crush }
 import ./schedule { ask, cancel_test }
+import ./helpers/accounts { invited, signed_in }
 
 with scenarios
 
@@ -157,7 +156,7 @@ test "an engineer sees their own early tests, with results and withdrawals, for 
 
 test "a new site's chief is shown where to start" with test_tabs {
   play(() => {
-    tab = account.signed_in("chief").open_tab("/")
+    tab = signed_in("chief").open_tab("/")
     expect tab.is_visible("Nothing to crush today") and figures(tab) == "0 0 0"
     tab.click("add a mix")
     tab.type("Name", "C40/50 deck")

@@ -4,12 +4,13 @@ import server/scenarios
 import server/scenarios { TestClient, becomes_true, kill, start, wait }
 import ./losses { warned_of }
 import ./main { play }
-import ./people { invited }
+import ./people
 import ./pours { Crew, crew_for_28_days }
 import ./recounts { recounting }
 import ./results { crush }
 import ./schedule { ask, cancel_test }
 import ./shown { Counts, CubeState }
+import ./helpers/accounts { invited }
 
 with scenarios
 

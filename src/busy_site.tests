@@ -1,15 +1,14 @@
 // A site in mid-construction, for tests that need many pours, and for taking screenshots.
 import server/scenarios { TestClient }
 import ../share/units { Load }
-import ./account { signed_in }
 import ./calendar { day }
 import ./losses
 import ./mix { Requirement }
 import ./mixes { MixForm, deck_mix }
-import ./people { invited }
 import ./pours { Crew, new_pour }
 import ./results
 import ./schedule { ask }
+import ./helpers/accounts { invited, signed_in }
 
 pub fn busy_site() -> Crew {
   chief = signed_in("chief")

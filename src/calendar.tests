@@ -1,9 +1,9 @@
 import test_tabs { css }
 import server/scenarios
 import server/scenarios { wait }
-import ./account { signed_in }
 import ./main { play }
 import ./pours { crew_for_28_days }
+import ./helpers/accounts { signed_in }
 
 with scenarios
 

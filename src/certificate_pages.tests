@@ -9,10 +9,11 @@ import ./certificates { reopening }
 import ./losses
 import ./main { play }
 import ./mix { Requirement }
-import ./people { id_of }
+import ./people
 import ./pours { NewPour, crew_for_28_days, crew_requiring, new_pour }
 import ./results { correction, crush }
 import ./schedule { ask, cancel_test }
+import ./helpers/accounts { id_of }
 
 with scenarios
 

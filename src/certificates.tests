@@ -9,11 +9,11 @@ import ./losses
 import ./main { play }
 import ./mix { Requirement }
 import ./mixes { MixForm }
-import ./people { invited }
 import ./pours { Crew, crew_for_28_days, crew_requiring, new_pour, redescribe }
 import ./recounts { recounting }
 import ./results { correction, crush, day_correction }
 import ./schedule { ask, cancel_test }
+import ./helpers/accounts { invited }
 
 with scenarios
 

@@ -8,10 +8,10 @@ import server/scenarios { wait }
 import ./certificates { reopening }
 import ./main { play }
 import ./mixes { deck_mix }
-import ./people { invited }
 import ./pours { Crew, crew, redescribe }
 import ./results { crush }
 import ./schedule { cancel_test }
+import ./helpers/accounts { invited }
 
 with scenarios
 

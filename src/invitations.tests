@@ -1,30 +1,19 @@
 // What becomes of a chief's invitations when that chief goes.
-import calls { ExportCall }
 import tasks
 import test_tabs { css }
 import server/scenarios
 import server/scenarios { TestClient, anonymous, checkpoint, kill, start, wait }
-import ./account { mailed_code, signed_in }
+import ./account
 import ./main { play }
-import ./people { id_of, invited }
+import ./people
 import ./reset
 import ./roles { Role }
+import ./helpers/accounts { accepting, id_of, invite, invited, inviting, signed_in }
 
 with scenarios
 
-fn inviting(name: Str, role: Role) -> ExportCall<()> {
-  Server.people.invite(name, "{name}@example.com", role)
-}
-
-// Returns the code in their link.
-fn invite(sender: TestClient, name: Str, role: Role = :engineer) -> Text {
-  since = checkpoint()
-  sender.send(inviting(name, role))
-  mailed_code(name, since)
-}
-
 fn joins_by(code: Str) -> Bool {
-  anonymous().send(Server.reset.set_password(code, "a-password")) catch error {
+  anonymous().send(accepting(code)) catch error {
     expect error.code == "bad-link"
     return false
   }
@@ -83,8 +72,8 @@ test "an invitation that's sent or accepted just as its chief is removed leaves 
       removal =
         each(Server.people.set_disabled(cy_id, true), Server.people.set_role(cy_id, :technician))
       replies = tasks.map_index(3, i => match i {
-        0 => cy.post_call(inviting("ed", :chief))
-        1 => anonymous().post_call(Server.reset.set_password(code, "a-password"))
+        0 => cy.post_call(inviting("ed", role: :chief))
+        1 => anonymous().post_call(accepting(code))
         else => first.post_call(removal)
       })
 

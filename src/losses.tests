@@ -3,11 +3,11 @@ import test_tabs { BrowserTab, css }
 import server/scenarios
 import server/scenarios { becomes_true }
 import ./main { play }
-import ./people { invited }
 import ./pours { crew, crew_for_28_days, figures }
 import ./results { crush }
 import ./schedule { ask, cancel_test }
 import ./shown
+import ./helpers/accounts { invited }
 
 with scenarios
 

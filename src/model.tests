@@ -7,7 +7,6 @@ import extra/data_table { Query }
 import server/scenarios
 import server/scenarios { TestClient, kill, start, wait }
 import ../share/units { Load, Strength }
-import ./account { signed_in }
 import ./agenda
 import ./calendar { day }
 import ./certificates { reopening }
@@ -15,7 +14,6 @@ import ./losses
 import ./main { play }
 import ./mix { Requirement }
 import ./mixes { MixForm }
-import ./people { invited }
 import ./pours { new_pour }
 import ./recounts { recounting }
 import ./register { Line }
@@ -23,6 +21,7 @@ import ./results { day_correction }
 import ./schedule { ask }
 import ./shown { Counts, ShownPour, ShownTest }
 import ./spreadsheet { certificate_column, status_column }
+import ./helpers/accounts { invited, signed_in }
 
 with scenarios
 

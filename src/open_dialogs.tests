@@ -5,11 +5,12 @@ import server/scenarios { wait }
 import ./losses
 import ./main { play }
 import ./mix { Requirement }
-import ./people { id_of }
+import ./people
 import ./pours { Crew, crew_for_28_days }
 import ./results { correction }
-import ./schedule { ask, cancel_test }
 import ./results
+import ./schedule { ask, cancel_test }
+import ./helpers/accounts { id_of, inviting }
 
 with scenarios
 
@@ -198,7 +199,7 @@ test "a dialog keeps its typing when its pour is signed or voided, and is told o
 test "a renaming outlasts its invitation, and is told that it has gone" with test_tabs {
   play(() => {
     site = crew_for_28_days()
-    site.chief.send(Server.people.invite("Di", "di@example.com", :engineer))
+    site.chief.send(inviting("Di"))
     tab = site.chief.open_tab("/people")
     for label in ["Change di@example.com", "Rename"] { tab.click(label) }
     tab.type("Name for di@example.com", "Diana")

@@ -1,24 +1,9 @@
 import test_tabs { open_tab }
-import server/scenarios { TestClient, anonymous, checkpoint }
-import ./account { mailed_code, signed_in }
+import server/scenarios { anonymous, checkpoint }
+import ./account
 import ./main { play }
 import ./people
-import ./reset
-import ./roles { Role }
-
-// Returns someone whom the chief has invited, and their account's id.
-pub fn invited(name: Str, role: Role = :engineer) -> (TestClient, Text) {
-  (chief, since) = (signed_in("chief"), checkpoint())
-  chief.send(Server.people.invite(name, "{name.lower_ascii()}@example.com", role))
-  anonymous().send(Server.reset.set_password(mailed_code(name, since), "a-password"))
-  (signed_in(name), id_of(chief, name))
-}
-
-pub fn id_of(chief: TestClient, name: Str) -> Text {
-  everyone = chief.send(Server.people.list())
-  copy (everyone.first_where(it => it.email == "{name.lower_ascii()}@example.com")
-    else panic("not listed")).id
-}
+import ./helpers/accounts { accepting, id_of, invited, inviting, mailed_code, signed_in }
 
 test "the chief invites a technician, makes them an engineer, and disables them"
     with scenarios, test_tabs {
@@ -28,7 +13,7 @@ test "the chief invites a technician, makes them an engineer, and disables them"
     office.type("Their email", "ann@example.com")
     office.type("Their role", "technician")
     office.click("Invite")
-    anonymous().send(Server.reset.set_password(mailed_code("ann", since), "a-password"))
+    anonymous().send(accepting(mailed_code("ann", since)))
 
     ann = signed_in("ann")
     expect ann.send(Server.account.me()).role is :technician
@@ -44,8 +29,7 @@ test "the chief invites a technician, makes them an engineer, and disables them"
 test "nobody but the chief can invite someone, give a role or disable an account" with scenarios {
   play(() => {
     ((ann, ann_id), (_, bo_id)) = (invited("ann", each(:engineer, :technician)), invited("bo"))
-    inviting = Server.people.invite("cy", "cy@example.com", :engineer)
-    expect ann.send(inviting) fails e and e.kind is :forbidden
+    expect ann.send(inviting("cy")) fails e and e.kind is :forbidden
     expect ann.send(Server.people.set_role(ann_id, :chief)) fails e and e.kind is :forbidden
     expect ann.send(Server.people.set_disabled(bo_id, true)) fails e and e.kind is :forbidden
   })

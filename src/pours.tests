@@ -3,18 +3,17 @@ import test_tabs { BrowserTab, css }
 import server/scenarios
 import server/scenarios { TestClient, anonymous, becomes_true }
 import ../share/units { Load, Target }
-import ./account { signed_in }
 import ./busy_site { busy_site }
 import ./calendar { day }
 import ./certificate { Remark }
 import ./certificates { Preview, ShownCertificate }
+import ./losses
 import ./main { play }
 import ./mix { Requirement }
 import ./mixes { MixForm, deck_mix }
-import ./people { invited }
 import ./results { crush }
 import ./schedule { ask }
-import ./losses
+import ./helpers/accounts { invited, signed_in }
 
 with scenarios
 

@@ -5,9 +5,10 @@ import server/scenarios
 import server/scenarios { wait }
 import ./calendar { day }
 import ./main { play }
-import ./people { invited }
+import ./people
 import ./pours { crew, crew_for_28_days }
 import ./schedule { ask, cancel_test }
+import ./helpers/accounts { invited }
 
 with scenarios
 

@@ -5,8 +5,9 @@ import server/scenarios
 import server/scenarios { becomes_true, kill, start, wait }
 import ./calendar { day }
 import ./main { play }
-import ./people { invited }
+import ./people
 import ./pours { crew, figures }
+import ./helpers/accounts { invited }
 
 with scenarios
 

@@ -7,10 +7,10 @@ import ./certificate_pages { rows }
 import ./certificates { reopening }
 import ./main { play }
 import ./mix { Requirement }
-import ./people { invited }
 import ./pours { crew_for_28_days }
 import ./results { correction, crush }
 import ./schedule { cancel_test }
+import ./helpers/accounts { invited }
 
 with scenarios
 
