@@ -6,16 +6,17 @@ import server/two_worlds
 import ../share/units { Load }
 import ./account
 import ./calendar
-import ./certificates { reopening }
+import ./certificates
 import ./losses
 import ./main { play }
-import ./mixes { deck_mix }
+import ./mixes
 import ./people
-import ./pours { new_pour }
-import ./recounts { recounting }
-import ./results { correction, crush, day_correction }
-import ./schedule { ask, cancel_test }
+import ./pours
 import ./helpers/accounts { accepting, id_of, invite, invited, inviting, signed_in }
+import ./helpers/requests {
+  ask, cancel_test, correction, crush, day_correction, recounting, reopening,
+}
+import ./helpers/samples { deck_mix, new_pour }
 
 // The whole site shares one register, so this checks the roles. It finds each export by itself.
 test "each role is refused what isn't its job" with scenarios {

@@ -1,13 +1,12 @@
 import test_tabs { BrowserTab, css }
 import server/scenarios
 import server/scenarios { TestClient, becomes_true, wait }
-import ./calendar { day }
 import ./losses
 import ./main { play }
 import ./pours { crew, figures }
-import ./results { crush }
-import ./schedule { ask, cancel_test }
 import ./helpers/accounts { invited, signed_in }
+import ./helpers/requests { ask, cancel_test, crush }
+import ./helpers/samples { day }
 
 with scenarios
 

@@ -1,4 +1,5 @@
-import ./pour { Phrase, sample_pour }
+import ./pour { Phrase }
+import ./helpers/samples { sample_pour }
 
 fn ask(edit booked: Pour, age: Int, cubes: CubeCount, age_today: Int = 1) {
   grant_early(

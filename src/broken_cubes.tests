@@ -6,11 +6,9 @@ import ./losses { warned_of }
 import ./main { play }
 import ./people
 import ./pours { Crew, crew_for_28_days }
-import ./recounts { recounting }
-import ./results { crush }
-import ./schedule { ask, cancel_test }
 import ./shown { Counts, CubeState }
 import ./helpers/accounts { invited }
+import ./helpers/requests { ask, cancel_test, crush, recounting }
 
 with scenarios
 

@@ -1,14 +1,15 @@
 // A site in mid-construction, for tests that need many pours, and for taking screenshots.
 import server/scenarios { TestClient }
 import ../share/units { Load }
-import ./calendar { day }
+import ./calendar
 import ./losses
 import ./mix { Requirement }
-import ./mixes { MixForm, deck_mix }
-import ./pours { Crew, new_pour }
+import ./mixes { MixForm }
+import ./pours { Crew }
 import ./results
-import ./schedule { ask }
 import ./helpers/accounts { invited, signed_in }
+import ./helpers/requests { ask }
+import ./helpers/samples { deck_mix, new_pour }
 
 pub fn busy_site() -> Crew {
   chief = signed_in("chief")

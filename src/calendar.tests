@@ -4,13 +4,9 @@ import server/scenarios { wait }
 import ./main { play }
 import ./pours { crew_for_28_days }
 import ./helpers/accounts { signed_in }
+import ./helpers/samples { day }
 
 with scenarios
-
-// Every scene starts on 2027-03-01 at 09:00 UTC. This is the date that many days later.
-pub fn day(offset: Int) -> time.Date {
-  time.Date.of(2027, 3, 1)?.plus_days(offset) else panic("that's a date")
-}
 
 test "the day turns at the site's midnight, once the chief has set its time zone" with test_tabs {
   play(() => {

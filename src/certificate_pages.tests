@@ -4,16 +4,17 @@ import test_tabs { BrowserTab, browser_only, css, open_tab }
 import server/scenarios
 import server/scenarios { becomes_true, kill, start, wait }
 import ../share/units { Load }
-import ./calendar { day }
-import ./certificates { reopening }
+import ./calendar
 import ./losses
 import ./main { play }
 import ./mix { Requirement }
 import ./people
-import ./pours { NewPour, crew_for_28_days, crew_requiring, new_pour }
-import ./results { correction, crush }
-import ./schedule { ask, cancel_test }
+import ./pours { NewPour, crew_for_28_days, crew_requiring }
+import ./results
+import ./schedule
 import ./helpers/accounts { id_of }
+import ./helpers/requests { ask, cancel_test, correction, crush, reopening }
+import ./helpers/samples { day, new_pour }
 
 with scenarios
 

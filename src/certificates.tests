@@ -1,19 +1,20 @@
-import calls { ExportCall }
 import tasks
 import server/scenarios
 import server/scenarios { anonymous, kill, start }
 import ../share/units { Strength }
-import ./calendar { day }
 import ./certificate { CertifiedCube }
 import ./losses
 import ./main { play }
 import ./mix { Requirement }
 import ./mixes { MixForm }
-import ./pours { Crew, crew_for_28_days, crew_requiring, new_pour, redescribe }
-import ./recounts { recounting }
-import ./results { correction, crush, day_correction }
-import ./schedule { ask, cancel_test }
+import ./pours { Crew, crew_for_28_days, crew_requiring }
+import ./results
+import ./schedule
 import ./helpers/accounts { invited }
+import ./helpers/requests {
+  ask, cancel_test, correction, crush, day_correction, recounting, redescribe, reopening,
+}
+import ./helpers/samples { day, new_pour }
 
 with scenarios
 
@@ -158,10 +159,6 @@ test "a signing is stopped by a change to the pour since its preview, even one t
       and e.message.starts_with("Someone has just changed this pour.")
     expect site.sign(1) == 1
   })
-}
-
-pub fn reopening(number: Int, certificate: Int) -> ExportCall<()> {
-  Server.certificates.reopen(number, Seen.of(certificate), "Cube 3 misread")
 }
 
 test "reopening withdraws a certificate for good, and signing again issues a new one" {

@@ -1,4 +1,5 @@
-import ./pour { early_test, sample_pour }
+import ./pour
+import ./helpers/samples { early_test, sample_pour }
 
 fn at_age(age: Int, test: Int = 0) -> Crushing {
   Crushing { test, age, load: 800, entered_by: "tom" }

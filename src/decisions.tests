@@ -5,13 +5,12 @@ import calls { Edit }
 import test_tabs { BrowserTab }
 import server/scenarios
 import server/scenarios { wait }
-import ./certificates { reopening }
 import ./main { play }
-import ./mixes { deck_mix }
-import ./pours { Crew, crew, redescribe }
-import ./results { crush }
-import ./schedule { cancel_test }
+import ./mixes
+import ./pours { Crew, crew }
 import ./helpers/accounts { invited }
+import ./helpers/requests { cancel_test, crush, redescribe, reopening }
+import ./helpers/samples { deck_mix }
 
 with scenarios
 

@@ -1,5 +1,6 @@
 import ../share/units { Load }
-import ./pour { Crushing, Test, early_test, sample_pour }
+import ./pour { Crushing, Test }
+import ./helpers/samples { early_test, sample_pour }
 
 // How a 28-day test of two cubes ended, with a target of 50 MPa if it has one.
 type Ending = reached | scattered | late | missed | missed_late_and_scattered | canceled | cut_short

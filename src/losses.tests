@@ -4,10 +4,9 @@ import server/scenarios
 import server/scenarios { becomes_true }
 import ./main { play }
 import ./pours { crew, crew_for_28_days, figures }
-import ./results { crush }
-import ./schedule { ask, cancel_test }
 import ./shown
 import ./helpers/accounts { invited }
+import ./helpers/requests { ask, cancel_test, crush }
 
 with scenarios
 

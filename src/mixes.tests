@@ -2,18 +2,9 @@ import test_tabs { css }
 import server/scenarios
 import ./main { play }
 import ./helpers/accounts { invited, signed_in }
+import ./helpers/samples { deck_mix }
 
 with scenarios
-
-// The mix that most tests pour. Its tests take five cubes.
-pub fn deck_mix(name: Str = "C40/50 deck") -> MixForm {
-  tests: List<Requirement> = [
-    Requirement { age: 7, cubes: 2 },
-    Requirement { age: 28, cubes: 3, target: 50 },
-  ]
-
-  MixForm { name, tests }
-}
 
 test "the chief adds a mix, and everyone sees its tests in order of age" with test_tabs {
   play(() => {

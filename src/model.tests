@@ -8,20 +8,20 @@ import server/scenarios
 import server/scenarios { TestClient, kill, start, wait }
 import ../share/units { Load, Strength }
 import ./agenda
-import ./calendar { day }
-import ./certificates { reopening }
+import ./certificates
 import ./losses
 import ./main { play }
 import ./mix { Requirement }
 import ./mixes { MixForm }
-import ./pours { new_pour }
-import ./recounts { recounting }
+import ./pours
 import ./register { Line }
-import ./results { day_correction }
-import ./schedule { ask }
+import ./results
+import ./schedule
 import ./shown { Counts, ShownPour, ShownTest }
 import ./spreadsheet { certificate_column, status_column }
 import ./helpers/accounts { invited, signed_in }
+import ./helpers/requests { ask, crush, day_correction, recounting, reopening }
+import ./helpers/samples { day, new_pour }
 
 with scenarios
 

@@ -7,10 +7,10 @@ import ./main { play }
 import ./mix { Requirement }
 import ./people
 import ./pours { Crew, crew_for_28_days }
-import ./results { correction }
 import ./results
-import ./schedule { ask, cancel_test }
+import ./schedule
 import ./helpers/accounts { id_of, inviting }
+import ./helpers/requests { ask, cancel_test, correction }
 
 with scenarios
 

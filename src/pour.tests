@@ -1,19 +1,4 @@
-import ./calendar { day }
-import ./mix { Requirement }
-
-// A pour whose required tests take two cubes at 7 days, and three at 28.
-pub fn sample_pour(cubes: CubeCount = 8) -> Pour {
-  tests: List<Requirement> = [
-    Requirement { age: 7, cubes: 2 },
-    Requirement { age: 28, cubes: 3, target: 50 },
-  ]
-
-  Pour(Description { element: "Pier 4" }, Mix { name: "Deck", tests }, day(0), :large, cubes)
-}
-
-pub fn early_test(age: Age, cubes: CubeCount, engineer_id: Str = "ann") -> Test {
-  Test { age, cubes, request: Request { engineer_id, purpose: "Strike the forms" } }
-}
+import ./helpers/samples { early_test, sample_pour }
 
 test "a spare is a cube in the tank that no test is waiting for" {
   var sample = sample_pour(12)

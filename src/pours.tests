@@ -4,16 +4,17 @@ import server/scenarios
 import server/scenarios { TestClient, anonymous, becomes_true }
 import ../share/units { Load, Target }
 import ./busy_site { busy_site }
-import ./calendar { day }
+import ./calendar
 import ./certificate { Remark }
 import ./certificates { Preview, ShownCertificate }
 import ./losses
 import ./main { play }
 import ./mix { Requirement }
-import ./mixes { MixForm, deck_mix }
-import ./results { crush }
-import ./schedule { ask }
+import ./mixes { MixForm }
+import ./results
 import ./helpers/accounts { invited, signed_in }
+import ./helpers/requests { ask, crush, redescribe }
+import ./helpers/samples { day, deck_mix, new_pour }
 
 with scenarios
 
@@ -32,11 +33,6 @@ pub fn crew_requiring(tests: List<Requirement>) -> Crew {
   chief = signed_in("chief")
   mix_id = chief.send(Server.mixes.add(MixForm { ..deck_mix(), tests }))
   Crew { chief, tom: invited("Tom", :technician).0, ann: invited("Ann").0, mix_id }
-}
-
-// `age` is how old it is when the scene starts.
-pub fn new_pour(mix_id: Str, element: Str, age: Int, cubes: Int) -> NewPour {
-  NewPour { element, mix_id, cast_on: day(-age), cube_size: :large, cubes }
 }
 
 pub fn Crew.cast(self, element: Str = "Pier 4", age: Int = 1, cubes: Int = 8) -> Int {
@@ -252,11 +248,6 @@ test "only the chief voids a pour, and not once it has a result" {
 
 pub fn Crew.voiding(self, number: Int, reason: Str) -> ExportCall<()> {
   Server.pours.void(number, Seen.of(@read(number).description), reason)
-}
-
-pub fn redescribe(number: Int, from: Str, to: Str) -> ExportCall<Description> {
-  change = Edit.of(Description { element: from }, Description { element: to })
-  Server.pours.describe(number, change)
 }
 
 test "a duplicate that the lab has just made into another pour isn't voided" with test_tabs {

@@ -2,13 +2,12 @@
 import test_tabs { BrowserTab, css }
 import server/scenarios
 import server/scenarios { TestClient, becomes_true, kill, start, wait }
-import ./calendar { day }
 import ./losses
 import ./main { play }
 import ./pours { crew, figures }
-import ./recounts { recounting }
-import ./results { crush }
-import ./schedule { ask }
+import ./results
+import ./helpers/requests { ask, crush, recounting }
+import ./helpers/samples { day }
 
 with scenarios
 

@@ -1,23 +1,16 @@
 // Correcting a pour's number of cubes, by calls to the server.
-import calls { ExportCall, Seen }
+import calls { Seen }
 import tasks
 import test_tabs
 import server/scenarios
 import server/scenarios { kill, start }
-import ./certificates { reopening }
 import ./losses
 import ./main { play }
 import ./pours { Crew, crew, crew_for_28_days }
-import ./results { crush }
-import ./schedule { ask, cancel_test }
 import ./shown { Counts, CubeState }
+import ./helpers/requests { ask, cancel_test, crush, recounting, reopening }
 
 with scenarios
-
-// `seen` is how many times the number had been corrected when the person looked.
-pub fn recounting(number: Int, count: Int, seen: Int = 0) -> ExportCall<()> {
-  Server.pours.recount(number, Seen.of(seen), count, "Miscounted")
-}
 
 // Returns why Tom is refused that number for pour 1, having checked that nothing changed.
 fn Crew.refusal_of(self, count: Int) -> Text {

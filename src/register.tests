@@ -3,11 +3,10 @@ import server/scenarios
 import server/scenarios { wait }
 import ../share/units { Load }
 import ./busy_site { busy_site }
-import ./certificates { reopening }
 import ./main { play }
-import ./pours { NewPour, crew, crew_for_28_days, new_pour }
-import ./results { crush }
-import ./schedule { ask, cancel_test }
+import ./pours { NewPour, crew, crew_for_28_days }
+import ./helpers/requests { ask, cancel_test, crush, reopening }
+import ./helpers/samples { new_pour }
 
 with scenarios
 

@@ -1,20 +1,15 @@
-import calls { ExportCall }
 import tasks
 import test_tabs { BrowserTab, css }
 import server/scenarios
 import server/scenarios { wait }
-import ./calendar { day }
 import ./main { play }
 import ./people
 import ./pours { crew, crew_for_28_days }
-import ./schedule { ask, cancel_test }
 import ./helpers/accounts { invited }
+import ./helpers/requests { ask, cancel_test, correction, crush, day_correction }
+import ./helpers/samples { day }
 
 with scenarios
-
-pub fn crush(number: Int, index: Int, cube: Int, load: Load) -> ExportCall<()> {
-  Server.results.enter(number, index, cube, load, none)
-}
 
 test "an engineer can't enter a result, even for their own early test" {
   play(() => {
@@ -97,10 +92,6 @@ test "if a test is canceled just as its last cube is crushed, only one of those 
   })
 }
 
-pub fn correction(number: Int, cube: Int, from: Load, to: Load) -> ExportCall<()> {
-  Server.results.correct(number, cube, Seen.of(from), to, "Mistyped")
-}
-
 test "the lab corrects a load, which changes the mean and is kept in the history" with test_tabs {
   play(() => {
     site = crew()
@@ -157,11 +148,6 @@ test "of two corrections to one load at once, one is saved, and a third to anoth
       expect site.read().tests[0].results.map(result => result.load) == [load, 930]
     })
   })
-}
-
-// `from` and `to` count days from the start of the scene.
-pub fn day_correction(number: Int, cube: Int, from: Int, to: Int) -> ExportCall<()> {
-  Server.results.correct_day(number, cube, Seen.of(day(from)), day(to), "Noted on paper")
 }
 
 test "a day is only corrected by the lab, to another from its test's day to today" {

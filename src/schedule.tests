@@ -1,29 +1,14 @@
-import calls { ExportCall }
 import tasks
 import test_tabs { css }
 import server/scenarios
 import server/scenarios { becomes_true, kill, start, wait }
-import ./calendar { day }
 import ./main { play }
 import ./people
 import ./pours { crew, figures }
 import ./helpers/accounts { invited }
+import ./helpers/requests { ask, cancel_test }
 
 with scenarios
-
-// `on_day` counts from the start of the scene.
-pub fn ask(number: Int, cubes: Int, on_day: Int = 2, target: Target? = none) -> ExportCall<()> {
-  Server.schedule.ask_early(number, EarlyTest {
-    day: day(on_day),
-    cubes,
-    target,
-    purpose: "Strike the forms",
-  })
-}
-
-pub fn cancel_test(number: Int, index: Int, to_crush: Int) -> ExportCall<()> {
-  Server.schedule.cancel(number, index, Seen.of(to_crush), "Not needed")
-}
 
 test "five engineers ask at once for three spares, and exactly three are granted" {
   play(() => {

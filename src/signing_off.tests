@@ -4,13 +4,12 @@ import server/scenarios
 import server/scenarios { becomes_true, wait }
 import ../share/words
 import ./certificate_pages { rows }
-import ./certificates { reopening }
 import ./main { play }
 import ./mix { Requirement }
 import ./pours { crew_for_28_days }
-import ./results { correction, crush }
-import ./schedule { cancel_test }
+import ./schedule
 import ./helpers/accounts { invited }
+import ./helpers/requests { cancel_test, correction, crush, reopening }
 
 with scenarios
 

@@ -1,10 +1,9 @@
 import server/scenarios
 import server/scenarios { TestClient, anonymous }
-import ./certificates { reopening }
 import ./main { play }
-import ./pours { NewPour, crew, crew_for_28_days, new_pour }
-import ./results { correction, crush }
-import ./schedule { cancel_test }
+import ./pours { NewPour, crew, crew_for_28_days }
+import ./helpers/requests { cancel_test, correction, crush, reopening }
+import ./helpers/samples { new_pour }
 
 test "the spreadsheet has a row for each crushed cube, and is only for the site" with scenarios {
   play(() => {

@@ -2,7 +2,8 @@
 // would notice if a rule were weakened or removed.
 import ./certificate { Contents, Signature, Withdrawal }
 import ./cubes
-import ./pour { Crushing, Cube, Test, early_test, sample_pour }
+import ./pour { Crushing, Cube, Test }
+import ./helpers/samples { day, early_test, sample_pour }
 
 fn sample_mix(name: Str) -> Mix { Mix { name, tests: [mix.Requirement { age: 28, cubes: 3 }] } }
 
@@ -237,7 +238,7 @@ test "a test's terms never change" {
   expect rule_against(:chief, it => { it.tests[1].target = none }) == rule
   expect rule_against(:chief, it => { it.tests[2].request = none }) == rule
   expect rule_against(:chief, it => it.tests.truncate(2)) == rule
-  expect rule_against(:chief, it => { it.cast_on = calendar.day(-1) }) == rule
+  expect rule_against(:chief, it => { it.cast_on = day(-1) }) == rule
   expect rule_against(:chief, it => { it.mix_name = "Piles" }) == rule
 }
 
@@ -250,7 +251,7 @@ test "only the chief changes a pour's required tests" {
 }
 
 fn deck_pour(cubes: Int) -> Pour {
-  Pour(pour.Description { element: "Pier 5" }, sample_mix("Deck"), calendar.day(0), :large, cubes)
+  Pour(pour.Description { element: "Pier 5" }, sample_mix("Deck"), day(0), :large, cubes)
 }
 
 test "a new pour has its mix's tests" {
@@ -447,7 +448,7 @@ fn finished_state() -> State {
   sample
 }
 
-fn by_chief() -> Signature { Signature { name: "Lab chief", day: calendar.day(10) } }
+fn by_chief() -> Signature { Signature { name: "Lab chief", day: day(10) } }
 
 // Signs pour 1 as the mutation would, and then lets `tamper` change the certificate.
 fn issue(edit db: State, number: Int, role: Role, tamper: fn(edit Certificate)) {
@@ -581,7 +582,7 @@ test "a new certificate is true of a finished pour" {
       6 => said.cubes[0] = :written_off("Lost")
       7 => if edit said.cubes[0] is :crushed(given) { given.load = 1201 }
       8 => if edit said.cubes[0] is :crushed(given) { given.strength = 60 }
-      9 => if edit said.cubes[0] is :crushed(given) { given.day = calendar.day(8) }
+      9 => if edit said.cubes[0] is :crushed(given) { given.day = day(8) }
       else => if edit said.cubes[0] is :crushed(given) { given.is_corrected = true }
     }
   })) == rule

@@ -5,15 +5,16 @@ import server/scenarios
 import server/scenarios { becomes_true, wait }
 import ../share/units { Load }
 import ./broken_cubes { told }
-import ./calendar { day }
+import ./calendar
 import ./losses
 import ./main { play }
 import ./mix { Requirement }
-import ./mixes { deck_mix }
+import ./mixes
 import ./pours { Crew, crew, crew_for_28_days }
-import ./results { crush }
-import ./schedule { ask, cancel_test }
+import ./schedule
 import ./shown { CubeState }
+import ./helpers/requests { ask, cancel_test, crush }
+import ./helpers/samples { day, deck_mix }
 
 with scenarios
 

@@ -5,8 +5,8 @@ import ./losses
 import ./main { play }
 import ./mix { Requirement }
 import ./pours { crew_for_28_days, crew_requiring }
-import ./schedule { ask }
 import ./spreadsheet { status_column }
+import ./helpers/requests { ask }
 
 with scenarios
 
