@@ -13,6 +13,7 @@ import ./mixes
 import ./people
 import ./pours
 import ./helpers/accounts { accepting, id_of, invite, invited, inviting, signed_in }
+import ./helpers/crew { Crew }
 import ./helpers/requests {
   ask, cancel_test, correction, crush, day_correction, recounting, reopening,
 }
@@ -45,12 +46,13 @@ test "only the chief can tell what someone's email address is" with scenarios {
     (chief, (bo, _), (tom, _)) = (signed_in("chief"), invited("bo"), invited("tom", :technician))
     mix_id = chief.send(Server.mixes.add(deck_mix()))
     number = chief.send(Server.pours.register(new_pour(mix_id, "Pier 4", age: 8, cubes: 9)))
+    site = Crew { chief, tom, ann: bo, mix_id }
     finished = cut_short(chief, mix_id, "Pier 5")
     _ = worlds.secretly_either(
       owner: chief,
       outsiders: [copy bo, copy tom, anonymous()],
-      () => work_as_ann(chief, "ann", number, finished),
-      () => work_as_ann(chief, "amy", number, finished),
+      () => work_as_ann(site, "ann", number, finished),
+      () => work_as_ann(site, "amy", number, finished),
     )
 
     // The test can't make up arguments for these.
@@ -75,14 +77,15 @@ test "only the chief can tell what someone's email address is" with scenarios {
 // Ann joins with an address that begins with `mailbox`. She asks for a test, moves to the lab and
 // enters a result. Then as a chief she signs a pour and reopens it, so that she's named wherever a
 // person can be.
-fn work_as_ann(chief: TestClient, mailbox: Str, number: Int, finished: Int) -> Reply {
+fn work_as_ann(site: Crew, mailbox: Str, number: Int, finished: Int) -> Reply {
+  chief = site.chief
   anonymous().send(accepting(invite(chief, "Ann", mailbox: mailbox)))
   (ann, id) = (signed_in(mailbox), id_of(chief, mailbox))
   ann.send(ask(number, cubes: 1))
   chief.send(Server.people.set_role(id, :technician))
   ann.send(crush(number, index: 0, cube: 1, load: 800))
   chief.send(Server.people.set_role(id, :chief))
-  ann.send(reopening(finished, sign_off(ann, finished)))
+  ann.send(reopening(finished, ann.send(site.signing(finished, remark: "Cut short"))))
 
   // The outsiders repeat this scene's sign-ins, and mustn't have her password.
   ann.post_call(Server.account.change_password("a-password", "known-only-to-ann"))
@@ -94,11 +97,6 @@ fn cut_short(chief: TestClient, mix_id: Str, element: Str) -> Int {
   chief.send(crush(number, index: 0, cube: 1, load: 800))
   for (index, to_crush) in [(0, 1), (1, 3)] { chief.send(cancel_test(number, index, to_crush)) }
   number
-}
-
-fn sign_off(chief: TestClient, number: Int) -> Int {
-  revision = chief.send(Server.certificates.preview(number)).revision
-  chief.send(Server.certificates.sign(number, Seen.of(revision), "Cut short"))
 }
 
 // What a role may use comes after `except`, so that a route that's added later is refused too.
@@ -123,6 +121,7 @@ fn set_up_users(name: Str) -> Customer {
   (leaver, leaver_id) = invited("left-{name}", :chief)
   chief.send(Server.people.set_disabled(leaver_id, true))
   mix_id = chief.send(Server.mixes.add(deck_mix("Mix {name}")))
+  site = Crew { chief, tom: technician, ann: engineer, mix_id }
   number = chief.send(Server.pours.register(new_pour(mix_id, "Pier {name}", age: 8, cubes: 9)))
   for _ in 0..2 { engineer.send(ask(number, cubes: 1)) }
   engineer.send(cancel_test(number, index: 2, to_crush: 1))
@@ -154,8 +153,8 @@ fn set_up_users(name: Str) -> Customer {
   description = chief.send(Server.pours.one(duplicate)).description
   chief.send(Server.pours.void(duplicate, Seen.of(description), "Registered twice"))
   finished = cut_short(chief, mix_id, "Deck {name}")
-  chief.send(reopening(finished, sign_off(chief, finished)))
-  _ = sign_off(chief, finished)
+  chief.send(reopening(finished, site.sign(finished, remark: "Cut short")))
+  _ = site.sign(finished, remark: "Cut short")
   spare_mix = chief.send(Server.mixes.add(deck_mix("Spare {name}")))
   chief.send(Server.mixes.remove(Seen.of(chief.send(Server.mixes.one(spare_mix)))))
   for guest in ["wrong-{name}", "slow-{name}"] { chief.send(inviting(guest)) }

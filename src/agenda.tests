@@ -3,10 +3,12 @@ import server/scenarios
 import server/scenarios { TestClient, becomes_true, wait }
 import ./losses
 import ./main { play }
-import ./pours { crew, figures }
+import ./pours
 import ./helpers/accounts { invited, signed_in }
+import ./helpers/crew { crew }
 import ./helpers/requests { ask, cancel_test, crush }
 import ./helpers/samples { day }
+import ./helpers/screens { figures }
 
 with scenarios
 

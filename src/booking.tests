@@ -1,4 +1,4 @@
-import ./pour { Phrase }
+import ./pour
 import ./helpers/samples { sample_pour }
 
 fn ask(edit booked: Pour, age: Int, cubes: CubeCount, age_today: Int = 1) {

@@ -2,18 +2,16 @@
 import test_tabs { BrowserTab, css }
 import server/scenarios
 import server/scenarios { TestClient, becomes_true, kill, start, wait }
-import ./losses { warned_of }
+import ./losses
 import ./main { play }
 import ./people
-import ./pours { Crew, crew_for_28_days }
 import ./shown { Counts, CubeState }
 import ./helpers/accounts { invited }
+import ./helpers/crew { Crew, crew_for_28_days }
 import ./helpers/requests { ask, cancel_test, crush, recounting }
+import ./helpers/screens { broken_cube_notices, withdrawal_warnings }
 
 with scenarios
-
-// What the page says of each load whose test has been canceled.
-pub fn told(tab: BrowserTab) -> List<Text> { tab.texts(css(".broken-cube [role=alert]")) }
 
 const news = "The 3-day early test of P-001 Pier 4 was canceled before you saved 400 kN for cube 1."
 
@@ -28,7 +26,7 @@ fn Crew.type_load(self, technician: TestClient, load: Str) -> BrowserTab {
 fn Crew.cancel_under_tom(self) -> BrowserTab {
   tab = @type_load(@tom, "400")
   @ann.send(cancel_test(1, 1, to_crush: 1))
-  expect becomes_true(15s, () => told(tab) == [news])
+  expect becomes_true(15s, () => broken_cube_notices(tab) == [news])
   tab
 }
 
@@ -38,7 +36,7 @@ test "a technician is told that their load's test was canceled, and writes off t
     site = crew_for_28_days()
     tab = site.cancel_under_tom()
     if each(false, true) { tab.reload() }
-    expect told(tab) == [news] and warned_of(tab).is_empty()
+    expect broken_cube_notices(tab) == [news] and withdrawal_warnings(tab).is_empty()
     tab.click("Write off cube 1")
 
     pour = site.read()
@@ -68,7 +66,7 @@ test "a broken cube that has been granted again is written off with a warning" w
     site = crew_for_28_days()
     tab = site.cancel_under_tom()
     invited("Bo").0.send(ask(1, 1, on_day: 1))
-    expect becomes_true(15s, () => warned_of(tab) == ["Bo's 4-day early test, due Mar 2"])
+    expect becomes_true(15s, () => withdrawal_warnings(tab) == ["Bo's 4-day early test, due Mar 2"])
     tab.click("Write off cube 1")
 
     expect site.read().tests.map(it => (it.age, it.to_crush)) == [(3, 0), (4, 0), (28, 3)]
@@ -81,13 +79,13 @@ test "the technician is told on any screen, and in a new tab" with test_tabs {
     site = crew_for_28_days()
     tab = site.cancel_under_tom()
     tab.click("Mixes")
-    expect told(tab) == [news]
+    expect broken_cube_notices(tab) == [news]
     tab.close()
 
     later = site.tom.open_tab("/tank")
-    expect told(later) == [news]
+    expect broken_cube_notices(later) == [news]
     later.click("Write off cube 1")
-    expect site.read().counts.in_tank == 3 and told(later).is_empty()
+    expect site.read().counts.in_tank == 3 and broken_cube_notices(later).is_empty()
   })
 }
 
@@ -123,7 +121,7 @@ test "nothing is offered for a load that was rubbed out, or that was saved in ti
 
     site.ann.send(cancel_test(1, 1, to_crush: 2 - results))
     wait(1m)
-    expect told(tab).is_empty() and site.read().tests[0].results.size == results
+    expect broken_cube_notices(tab).is_empty() and site.read().tests[0].results.size == results
   })
 }
 
@@ -135,7 +133,7 @@ test "a technician who has been made an engineer is told, but can't write the cu
     site.ann.send(cancel_test(1, 1, to_crush: 1))
     site.chief.send(Server.people.set_role(una_id, :engineer))
     tab.reload()
-    expect told(tab) == [news] and not tab.is_visible("Write off cube 1")
+    expect broken_cube_notices(tab) == [news] and not tab.is_visible("Write off cube 1")
   })
 }
 
@@ -150,7 +148,7 @@ test "other unsaved typing is shown again once the broken cube is dealt with" wi
     wait(15s)
     tab.type("Load (kN)", "400")
     site.ann.send(cancel_test(2, 1, to_crush: 1))
-    expect becomes_true(15s, () => told(tab).size == 1)
+    expect becomes_true(15s, () => broken_cube_notices(tab).size == 1)
     tab.click("Write off cube 1")
     expect tab.is_visible("555") and not tab.is_visible("400")
   })

@@ -2,8 +2,8 @@ import test_tabs { css }
 import server/scenarios
 import server/scenarios { wait }
 import ./main { play }
-import ./pours { crew_for_28_days }
 import ./helpers/accounts { signed_in }
+import ./helpers/crew { crew_for_28_days }
 import ./helpers/samples { day }
 
 with scenarios

@@ -1,6 +1,6 @@
 // A certificate's page, as someone reads it or prints it.
 import calls { Edit, Seen }
-import test_tabs { BrowserTab, browser_only, css, open_tab }
+import test_tabs { browser_only, css, open_tab }
 import server/scenarios
 import server/scenarios { becomes_true, kill, start, wait }
 import ../share/units { Load }
@@ -9,21 +9,16 @@ import ./losses
 import ./main { play }
 import ./mix { Requirement }
 import ./people
-import ./pours { NewPour, crew_for_28_days, crew_requiring }
+import ./pours { NewPour }
 import ./results
 import ./schedule
 import ./helpers/accounts { id_of }
+import ./helpers/crew { crew_for_28_days, crew_requiring }
 import ./helpers/requests { ask, cancel_test, correction, crush, reopening }
 import ./helpers/samples { day, new_pour }
+import ./helpers/screens { certificate_rows }
 
 with scenarios
-
-// Each row of the table of "tests" or "readings", with bars between its cells.
-pub fn rows(tab: BrowserTab, table: Str) -> List<Text> {
-  List.filled_by(tab.count(css(".{table} tbody tr")), at => {
-    tab.texts(css(".{table} tbody tr:nth-child({at + 1}) td")).join(" | ")
-  })
-}
 
 test "a certificate has its own page, with no menus, for anyone who is signed in" with test_tabs {
   play(() => {
@@ -41,10 +36,10 @@ test "a certificate has its own page, with no menus, for anyone who is signed in
     expect tab.texts(css("h1")) == ["Certificate C-001"] and tab.title() == "Certificate C-001"
     expect tab.texts(css(".facts dd"))
       == ["P-001", "Pier 4", "T-81", "C40/50 deck", "Jan 31, 2027", "150 mm"]
-    expect rows(tab, "tests") == [
+    expect certificate_rows(tab, "tests") == [
       "28-day test | 1, 2, 3 | 50.0 MPa | 53.3 MPa | Target reached, scattered by more than 15% of the mean",
     ]
-    expect rows(tab, "readings") == [
+    expect certificate_rows(tab, "readings") == [
       "Cube 1 | 28-day test | Feb 28, 2027 | 28 days | 1600.0 kN | 71.1 MPa | Tom | No",
       "Cube 2 | 28-day test | Feb 28, 2027 | 28 days | 1600.0 kN | 71.1 MPa | Tom | No",
       "Cube 3 | 28-day test | Mar 1, 2027 | 29 days | 400.0 kN | 17.8 MPa | Lab chief | Yes",
@@ -83,7 +78,7 @@ test "a certificate lists early and canceled tests, which needn't count against 
     expect site.preview(1).prospect is :ready(_, 2)
 
     tab = site.ann.open_tab("/certificates/{site.sign(1)}")
-    expect rows(tab, "tests") == [
+    expect certificate_rows(tab, "tests") == [
       "3-day early test | 4 | 30.0 MPa | 17.8 MPa | Below target",
       "7-day test | None | None | None | Canceled: Not needed",
       "28-day test | 1, 2, 3 | 50.0 MPa | 51.5 MPa | Target reached",
@@ -124,7 +119,7 @@ test "a certificate keeps its names and its date, through a renaming, a new zone
     tab = site.ann.open_tab("/pours/1")
     expect tab.texts(css(".results li"))[0] == "Cube 1 50.2 MPa 1130.0 kN · Thomas"
     tab.click("C-001")
-    expect rows(tab, "readings")[0]
+    expect certificate_rows(tab, "readings")[0]
       == "Cube 1 | 28-day test | Mar 1, 2027 | 28 days | 1130.0 kN | 50.2 MPa | Tom | No"
     expect tab.is_visible("Signed by Lab chief on Mar 1, 2027")
 
@@ -132,7 +127,7 @@ test "a certificate keeps its names and its date, through a renaming, a new zone
     site.chief.send(reopening(1, 1))
     tab.visit("/certificates/{site.sign(1)}")
     expect tab.is_visible("Signed by Ines on Feb 28, 2027")
-    expect rows(tab, "readings")[0].ends_with("Thomas | No")
+    expect certificate_rows(tab, "readings")[0].ends_with("Thomas | No")
   })
 }
 
@@ -140,7 +135,7 @@ test "a certificate that's withdrawn while it's open says so, and stays linked" 
   play(() => {
     site = crew_for_28_days()
     tab = site.ann.open_tab("/certificates/{site.sign(site.tested())}")
-    before = rows(tab, "readings")
+    before = certificate_rows(tab, "readings")
     site.chief.send(reopening(1, 1))
     site.tom.send(correction(1, 3, from: 1200, to: 1175))
     _ = site.sign(1)
@@ -148,7 +143,8 @@ test "a certificate that's withdrawn while it's open says so, and stays linked" 
     expect becomes_true(15s, () => tab.title() == "Certificate C-001 (Withdrawn)")
     expect tab.texts(css(".withdrawal"))
       == ["Withdrawn by Lab chief on Mar 1, 2027: Cube 3 misread"]
-    expect rows(tab, "readings") == before and rows(tab, "tests")[0].contains("51.5 MPa")
+    expect certificate_rows(tab, "readings") == before
+      and certificate_rows(tab, "tests")[0].contains("51.5 MPa")
     tab.click("Back to P-001")
     expect tab.texts(css(".certificates li")) == ["C-002 Passed", "C-001 Withdrawn"]
   })

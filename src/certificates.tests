@@ -7,14 +7,16 @@ import ./losses
 import ./main { play }
 import ./mix { Requirement }
 import ./mixes { MixForm }
-import ./pours { Crew, crew_for_28_days, crew_requiring }
+import ./pours
 import ./results
 import ./schedule
 import ./helpers/accounts { invited }
+import ./helpers/crew { Crew, crew_for_28_days }
 import ./helpers/requests {
   ask, cancel_test, correction, crush, day_correction, recounting, redescribe, reopening,
 }
 import ./helpers/samples { day, new_pour }
+import ./helpers/screens { signed_notice }
 
 with scenarios
 
@@ -23,9 +25,6 @@ fn strengths(contents: Contents) -> List<Strength> {
 }
 
 const not_ready = "This pour isn't ready to sign, since a test is still waiting."
-
-const is_signed =
-  "This pour is signed, as C-001, so it can't change unless the lab chief reopens it."
 
 test "the chief signs a pour once its tests are done, which discards its spares" {
   play(() => {
@@ -126,26 +125,26 @@ test "a signed pour refuses every change, even the chief's, and says why" {
         recounting(1, 5),
         recounting(1, 7),
       ] {
-        expect lab.send(change) fails e and e.message == is_signed
+        expect lab.send(change) fails e and e.message == signed_notice
       }
 
       expect lab.send(redescribe(1, from: "Pier 4", to: "Pier 5")) fails e
-        and e.message == is_signed
+        and e.message == signed_notice
     }
 
     requiring = Server.schedule.add_required(1, Requirement { age: 56, cubes: 1 })
     for change in [requiring, cancel_test(1, 0, to_crush: 0)] {
-      expect site.chief.send(change) fails e and e.message == is_signed
+      expect site.chief.send(change) fails e and e.message == signed_notice
     }
 
-    expect site.ann.send(ask(1, 1)) fails e and e.message == is_signed
-    expect site.sign(1) fails e and e.message == is_signed
+    expect site.ann.send(ask(1, 1)) fails e and e.message == signed_notice
+    expect site.sign(1) fails e and e.message == signed_notice
     expect site.history() == history and site.read() == before
 
     site.chief.send(cancel_test(site.tested([]), 0, to_crush: 3))
     _ = site.sign(2, remark: "Never tested")
     expect site.chief.send(site.voiding(2, "Never cast")) fails e
-      and e.message == is_signed.replace("C-001", "C-002")
+      and e.message == signed_notice.replace("C-001", "C-002")
   })
 }
 
@@ -231,7 +230,7 @@ test "of a correction and a signing that are sent at once, exactly one is accept
 
       load = site.read().tests[0].results[0].load
       if replies[0].status() == 200 {
-        expect replies[1].contains(is_signed) and load == 1130
+        expect replies[1].contains(signed_notice) and load == 1130
         expect strengths(site.certificate(1).contents) == [50.2, 51.1, 53.3]
       } else {
         expect replies[0].contains("Someone has just changed this pour.")

@@ -7,8 +7,8 @@ import server/scenarios
 import server/scenarios { wait }
 import ./main { play }
 import ./mixes
-import ./pours { Crew, crew }
 import ./helpers/accounts { invited }
+import ./helpers/crew { Crew, crew }
 import ./helpers/requests { cancel_test, crush, redescribe, reopening }
 import ./helpers/samples { deck_mix }
 

@@ -1,12 +1,13 @@
 import tasks
-import test_tabs { BrowserTab, css }
+import test_tabs { css }
 import server/scenarios
 import server/scenarios { becomes_true }
 import ./main { play }
-import ./pours { crew, crew_for_28_days, figures }
 import ./shown
 import ./helpers/accounts { invited }
+import ./helpers/crew { crew, crew_for_28_days }
 import ./helpers/requests { ask, cancel_test, crush }
+import ./helpers/screens { figures, withdrawal_warnings }
 
 with scenarios
 
@@ -22,7 +23,7 @@ test "a lost spare harms nobody, and the next loss withdraws the newest early te
 
     tab.click("Write off cubes")
     tab.click("Cube 2")
-    expect warned_of(tab) == ["Ann's 2-day early test, due Mar 2"]
+    expect withdrawal_warnings(tab) == ["Ann's 2-day early test, due Mar 2"]
     for cube in ["Cube 3", "Cube 4", "Cube 5"] { tab.click(cube) }
     expect tab.has_text(css("dialog"), "too few for the required tests")
     tab.click("Cube 5")
@@ -40,9 +41,6 @@ test "a lost spare harms nobody, and the next loss withdraws the newest early te
   })
 }
 
-// The early tests that a write-off's warning names.
-pub fn warned_of(tab: BrowserTab) -> List<Text> { tab.texts(css(".withdrawals li")) }
-
 test "a write-off's warning names the tests that it would withdraw, and keeps up" with test_tabs {
   play(() => {
     (site, bo) = (crew_for_28_days(), invited("Bo").0)
@@ -59,14 +57,15 @@ test "a write-off's warning names the tests that it would withdraw, and keeps up
         else => [anns, bos]
       }
 
-      expect warned_of(tab) == named and (tab.count(css("dialog .alert")) == 0) == (ticked == 1)
+      expect withdrawal_warnings(tab) == named
+        and (tab.count(css("dialog .alert")) == 0) == (ticked == 1)
       expect tab.has_text(css("dialog"), "too few for the required tests") == (ticked == 7)
     }
 
     bo.send(cancel_test(1, 2, to_crush: 2))
-    expect becomes_true(15s, () => warned_of(tab) == [anns])
+    expect becomes_true(15s, () => withdrawal_warnings(tab) == [anns])
     bo.send(ask(1, 1, on_day: 4))
-    expect becomes_true(15s, () => warned_of(tab) == [anns, bos])
+    expect becomes_true(15s, () => withdrawal_warnings(tab) == [anns, bos])
   })
 }
 
@@ -100,7 +99,7 @@ test "a write-off withdraws just the tests that its warning named" (
       tab.click("Cube {cube}")
     }
 
-    named = warned_of(tab)
+    named = withdrawal_warnings(tab)
     tab.type("Reason", "Dropped")
     tab.click("Write off")
 

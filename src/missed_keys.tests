@@ -5,7 +5,7 @@ import server/scenarios { wait }
 import ../share/units { Load }
 import ./main { play }
 import ./mix { Requirement }
-import ./pours { Crew, crew_for_28_days, crew_requiring }
+import ./helpers/crew { Crew, crew_for_28_days, crew_requiring }
 
 with scenarios
 

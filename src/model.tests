@@ -17,11 +17,11 @@ import ./pours
 import ./register { Line }
 import ./results
 import ./schedule
-import ./shown { Counts, ShownPour, ShownTest }
-import ./spreadsheet { certificate_column, status_column }
+import ./shown { Counts, ShownTest }
 import ./helpers/accounts { invited, signed_in }
 import ./helpers/requests { ask, crush, day_correction, recounting, reopening }
 import ./helpers/samples { day, new_pour }
+import ./helpers/screens { certificate_column, status_column }
 
 with scenarios
 

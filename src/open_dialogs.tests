@@ -6,20 +6,14 @@ import ./losses
 import ./main { play }
 import ./mix { Requirement }
 import ./people
-import ./pours { Crew, crew_for_28_days }
 import ./results
 import ./schedule
 import ./helpers/accounts { id_of, inviting }
+import ./helpers/crew { Crew, crew_for_28_days }
 import ./helpers/requests { ask, cancel_test, correction }
+import ./helpers/screens { refusals, signed_notice }
 
 with scenarios
-
-const signed_notice =
-  "This pour is signed, as C-001, so it can't change unless the lab chief reopens it."
-
-fn refusals(tab: BrowserTab) -> List<Text> {
-  tab.texts(css("dialog :is(.form-error, .field-error)"))
-}
 
 // Pour 1 is 30 days old. Its test is overdue for one cube, and leaves Today if that's dated back.
 fn crew_with_two_results() -> Crew {

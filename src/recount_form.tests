@@ -4,10 +4,11 @@ import server/scenarios
 import server/scenarios { TestClient, becomes_true, kill, start, wait }
 import ./losses
 import ./main { play }
-import ./pours { crew, figures }
 import ./results
+import ./helpers/crew { crew }
 import ./helpers/requests { ask, crush, recounting }
 import ./helpers/samples { day }
+import ./helpers/screens { figures }
 
 with scenarios
 

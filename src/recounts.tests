@@ -6,8 +6,9 @@ import server/scenarios
 import server/scenarios { kill, start }
 import ./losses
 import ./main { play }
-import ./pours { Crew, crew, crew_for_28_days }
+import ./pours
 import ./shown { Counts, CubeState }
+import ./helpers/crew { Crew, crew, crew_for_28_days }
 import ./helpers/requests { ask, cancel_test, crush, recounting, reopening }
 
 with scenarios

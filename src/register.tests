@@ -1,16 +1,16 @@
-import test_tabs { BrowserTab, css }
+import test_tabs { css }
 import server/scenarios
 import server/scenarios { wait }
 import ../share/units { Load }
-import ./busy_site { busy_site }
 import ./main { play }
-import ./pours { NewPour, crew, crew_for_28_days }
+import ./pours { NewPour }
+import ./helpers/busy_site { busy_site }
+import ./helpers/crew { crew, crew_for_28_days }
 import ./helpers/requests { ask, cancel_test, crush, reopening }
 import ./helpers/samples { new_pour }
+import ./helpers/screens { marks }
 
 with scenarios
-
-fn marks(tab: BrowserTab) -> Text { tab.texts(css(".row-link")).join(" ") }
 
 test "the register has each pour's latest mean and standing, newest first" with test_tabs {
   play(() => {

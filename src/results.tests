@@ -4,8 +4,8 @@ import server/scenarios
 import server/scenarios { wait }
 import ./main { play }
 import ./people
-import ./pours { crew, crew_for_28_days }
 import ./helpers/accounts { invited }
+import ./helpers/crew { crew, crew_for_28_days }
 import ./helpers/requests { ask, cancel_test, correction, crush, day_correction }
 import ./helpers/samples { day }
 

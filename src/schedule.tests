@@ -4,9 +4,11 @@ import server/scenarios
 import server/scenarios { becomes_true, kill, start, wait }
 import ./main { play }
 import ./people
-import ./pours { crew, figures }
+import ./pours
 import ./helpers/accounts { invited }
+import ./helpers/crew { crew }
 import ./helpers/requests { ask, cancel_test }
+import ./helpers/screens { figures }
 
 with scenarios
 

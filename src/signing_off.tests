@@ -2,14 +2,13 @@
 import test_tabs { css }
 import server/scenarios
 import server/scenarios { becomes_true, wait }
-import ../share/words
-import ./certificate_pages { rows }
 import ./main { play }
 import ./mix { Requirement }
-import ./pours { crew_for_28_days }
 import ./schedule
 import ./helpers/accounts { invited }
+import ./helpers/crew { crew_for_28_days }
 import ./helpers/requests { cancel_test, correction, crush, reopening }
+import ./helpers/screens { certificate_rows, signed_notice }
 
 with scenarios
 
@@ -56,7 +55,7 @@ test "a chief who was about to sign a pass is stopped by a correction, and shown
     tab.set_network(:ok)
     expect tab.has_text(css("form [role=alert]"), "changed")
     expect tab.is_visible("Finding: Failed")
-    expect rows(tab, "tests") == [
+    expect certificate_rows(tab, "tests") == [
       "28-day test | 1, 2, 3 | 50.0 MPa | 49.6 MPa | Below target, scattered by more than 15% of the mean",
     ]
 
@@ -119,7 +118,7 @@ test "no screen offers a change to a signed pour, until it's reopened" with test
     tab.visit("/pours/1")
     expect tab.texts(css("main :is(button, .button, input)"))
       == if is_chief { ["Reopen"] } else { [] }
-    expect tab.is_visible(words.signed_notice(1)) and not tab.is_visible("Ready to sign")
+    expect tab.is_visible(signed_notice) and not tab.is_visible("Ready to sign")
     expect site.ann.open_tab("/pours/1").count(css("main button")) == 0
 
     site.chief.send(reopening(1, 1))
@@ -159,7 +158,7 @@ test "someone whose correction was open as the pour was signed is told so" with 
     _ = site.sign(1)
     wait(15s)
     tab.click("Correct it")
-    expect tab.texts(css("dialog [role=alert]")) == [words.signed_notice(1)]
+    expect tab.texts(css("dialog [role=alert]")) == [signed_notice]
   })
 }
 

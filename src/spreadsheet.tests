@@ -1,9 +1,11 @@
 import server/scenarios
-import server/scenarios { TestClient, anonymous }
+import server/scenarios { anonymous }
 import ./main { play }
-import ./pours { NewPour, crew, crew_for_28_days }
+import ./pours { NewPour }
+import ./helpers/crew { crew, crew_for_28_days }
 import ./helpers/requests { cancel_test, correction, crush, reopening }
 import ./helpers/samples { new_pour }
+import ./helpers/screens { certificate_column, status_column }
 
 test "the spreadsheet has a row for each crushed cube, and is only for the site" with scenarios {
   play(() => {
@@ -25,16 +27,6 @@ test "the spreadsheet has a row for each crushed cube, and is only for the site"
     expect anonymous().get("/results.csv").status() == 401
   })
 }
-
-// One cell of each row, beginning with the heading.
-fn column(client: TestClient, from_end: Int) -> List<Text> {
-  lines = client.get("/results.csv").body.replace("\"", "").lines()
-  lines.map(line => Text(line.split(',').list().reversed()[from_end]))
-}
-
-pub fn status_column(client: TestClient) -> List<Text> { column(client, from_end: 1) }
-
-pub fn certificate_column(client: TestClient) -> List<Text> { column(client, from_end: 0) }
 
 test "each row has its test's status, so a cancellation isn't hidden" with scenarios {
   play(() => {

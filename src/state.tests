@@ -59,8 +59,10 @@ fn rule_against_after(prepare: fn(edit Pour), role: Role, make_edit: fn(edit Pou
   })
 }
 
+// Adds the next line to a pour's history.
 fn record(edit db: State, number: Int, role: Role) {
-  db.history.insert((number, "1"), Entry { at: change_time(), user_id: role.name, text: "Changed" })
+  entry = Entry { at: change_time(), user_id: role.name, text: "Changed" }
+  db.history.insert((number, "{db.history.size()}"), entry)
 }
 
 test "only the chief changes a name" {
@@ -462,12 +464,7 @@ fn issue(edit db: State, number: Int, role: Role, tamper: fn(edit Certificate)) 
   tamper(edit issued)
   db.certificates.put(number, issued)
   db.pours.put(1, signed)
-  record_next(edit db, role)
-}
-
-fn record_next(edit db: State, role: Role) {
-  entry = Entry { at: change_time(), user_id: role.name, text: "Changed" }
-  db.history.insert((1, "{db.history.size()}"), entry)
+  record(edit db, 1, role)
 }
 
 fn withdraw(edit db: State) {
@@ -478,7 +475,7 @@ fn withdraw(edit db: State) {
 
 fn unlock(edit db: State, role: Role) {
   _ = db.pours.update(1, it => { it.certificate = none })
-  record_next(edit db, role)
+  record(edit db, 1, role)
 }
 
 fn reopen(edit db: State, role: Role) {
@@ -514,7 +511,7 @@ test "a signed pour is locked, even in the change that reopens it" {
       it.cubes[2] = :curing
     })
 
-    record_next(edit db, :chief)
+    record(edit db, 1, :chief)
   })
 
   expect broken == "a signed pour is locked"
@@ -556,7 +553,7 @@ test "a certificate is in force just while its pour names it" {
 
   expect broken_rule_from(reopened_state(), :chief, db => {
     _ = db.pours.update(1, it => { it.certificate = each(1, 2) })
-    record_next(edit db, :chief)
+    record(edit db, 1, :chief)
   }) == rule
 }
 

@@ -4,17 +4,17 @@ import test_tabs { BrowserTab, css }
 import server/scenarios
 import server/scenarios { becomes_true, wait }
 import ../share/units { Load }
-import ./broken_cubes { told }
 import ./calendar
 import ./losses
 import ./main { play }
 import ./mix { Requirement }
 import ./mixes
-import ./pours { Crew, crew, crew_for_28_days }
 import ./schedule
 import ./shown { CubeState }
+import ./helpers/crew { Crew, crew, crew_for_28_days }
 import ./helpers/requests { ask, cancel_test, crush }
 import ./helpers/samples { day, deck_mix }
+import ./helpers/screens { broken_cube_notices }
 
 with scenarios
 
@@ -98,7 +98,7 @@ test "the day of crushing is kept for the next cube, and a load outlasts its can
     tab.type("Load (kN)", "812.5")
     site.chief.send(cancel_test(number, 0, 1))
     expect becomes_true(15s, () => tab.is_visible("Nothing to crush today"))
-    expect told(tab)
+    expect broken_cube_notices(tab)
       == ["The 7-day test of P-001 Pier 4 was canceled before you saved 812.5 kN for cube 2."]
   })
 }
@@ -226,7 +226,7 @@ test "however a test ends under a typed load, its cube is named, and one press g
       site.end_early_test(ending, 3 - results)
     })
 
-    expect told(tab) == [
+    expect broken_cube_notices(tab) == [
       "The 3-day early test of P-001 Pier 4 was canceled before you saved 412.5 kN for cube {cube}.",
     ]
     expect tab.count(css("button", text: "Discard")) == 1

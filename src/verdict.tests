@@ -4,9 +4,9 @@ import server/scenarios { wait }
 import ./losses
 import ./main { play }
 import ./mix { Requirement }
-import ./pours { crew_for_28_days, crew_requiring }
-import ./spreadsheet { status_column }
+import ./helpers/crew { crew_for_28_days, crew_requiring }
 import ./helpers/requests { ask }
+import ./helpers/screens { status_column }
 
 with scenarios
 
