@@ -1,12 +1,13 @@
 // Someone has a dialog open, and a colleague's change takes what it's about off their screen.
 import test_tabs { BrowserTab, css }
 import server/scenarios
-import server/scenarios { wait }
+import server/scenarios { TestClient, wait }
 import ./losses
 import ./main { play }
 import ./mix { Requirement }
 import ./people
 import ./results
+import ./roles { Role }
 import ./schedule
 import ./helpers/accounts { id_of, inviting }
 import ./helpers/crew { Crew, crew_for_28_days }
@@ -134,6 +135,8 @@ table Dialog | opener: Str                            | field: Str            | 
   resize     | "Correct the cube size"                | "Reason"              | "Correct it"      | voided
   recount    | "Correct the number of cubes"          | "Reason"              | "Correct it"      | voided
   void       | "Void this pour"                       | "Reason"              | "Void it"         | voided
+  write_off  | "Write off cubes"                      | "Reason"              | "Write off"       | "Tick at least one cube."
+  require    | "Require another test"                 | "Target (MPa)"        | "Add the test"    | "This pour has no spare cubes now. The rest are held for other tests."
 }
 
 table screens_with(dialog: Dialog) -> List<Text> {
@@ -143,32 +146,51 @@ table screens_with(dialog: Dialog) -> List<Text> {
   else          => ["/pours/1"]
 }
 
+table roles_with(dialog: Dialog) -> List<Role> {
+  :ask or :cancel   => [:engineer]
+  :void or :require => [:chief]
+  else              => [:technician, :chief]
+}
+
+// It's a valid entry for each dialog's `field`.
+const own_typing = "47.5"
+
 // Ann's test of two cubes is over a week overdue, so it leaves every list as soon as it's ended.
-fn Crew.begin(self, dialog: Dialog, address: Str) -> BrowserTab {
+fn Crew.begin(self, dialog: Dialog, person: TestClient, address: Str) -> BrowserTab {
   @ann.send(ask(@cast(age: 3, cubes: 6), 2, on_day: 0))
   wait(9 * 24h)
   if dialog is :load | :day { @crush_at(1, 1, 400, [3]) }
 
-  tab = (if dialog is :ask | :cancel { copy @ann } else { copy @chief }).open_tab(address)
+  tab = person.open_tab(address)
   if dialog is :describe | :resize | :recount | :void { tab.click("More") }
   tab.click(dialog.opener)
-  tab.type(dialog.field, "My own words")
+  tab.type(dialog.field, own_typing)
   match dialog {
     :load => tab.type("Right load (kN)", "410")
     :day => tab.type("Crushed on", "2027-03-02")
     :recount => tab.type("Right number of cubes", "7")
+    :write_off => tab.click("Cube 6")
+    :require => for (field, text) in [("Age (days)", "56"), ("Cubes", "1")] {
+      tab.type(field, text)
+    }
     else => {}
   }
 
   tab
 }
 
-test "a dialog keeps its typing when its pour is signed or voided, and is told of that"
+test "a dialog keeps its typing when its pour is signed or voided, and says why it's refused"
     with test_tabs {
   set_time_limit(5m)
   play(() => {
     (site, dialog) = (crew_for_28_days(), each(Dialog.all))
-    tab = site.begin(dialog, each(screens_with(dialog)))
+    person = match each(roles_with(dialog)) {
+      :engineer => copy site.ann
+      :technician => copy site.tom
+      :chief => copy site.chief
+    }
+
+    tab = site.begin(dialog, person, each(screens_with(dialog)))
 
     // A pour that has a result can't be voided.
     is_voided = dialog is not :load | :day and each(false, true)
@@ -180,12 +202,16 @@ test "a dialog keeps its typing when its pour is signed or voided, and is told o
     }
 
     wait(15s)
-    expect tab.count(css("dialog")) == 1 and tab.value(dialog.field) == "My own words"
+    expect tab.count(css("dialog")) == 1 and tab.value(dialog.field) == own_typing
     lines = site.history().size
     tab.click(dialog.last_button)
 
     refusal = if is_voided { dialog.if_void } else { signed_notice }
     expect refusals(tab).join("") == refusal
+    if not is_voided {
+      expect tab.texts(css("dialog [role=alert]")) == [signed_notice]
+    }
+
     expect site.history().size == lines + if refusal == "" { 1 } else { 0 }
   })
 }

@@ -134,34 +134,6 @@ test "no screen offers a change to a signed pour, until it's reopened" with test
   })
 }
 
-test "someone whose correction was open as the pour was signed is told so" with test_tabs {
-  play(() => {
-    site = crew_for_28_days()
-    tab = site.tom.open_tab("/pours/{site.tested()}")
-    match each("load", "day", "number", "size") {
-      "load" => {
-        tab.click("Correct cube 1 of P-001")
-        tab.type("Right load (kN)", "1000")
-      }
-      "day" => {
-        tab.click("Correct the day of cube 1 of P-001")
-        tab.type("Crushed on", "2027-02-28")
-      }
-      "number" => {
-        for label in ["More", "Correct the number of cubes"] { tab.click(label) }
-        tab.type("Right number of cubes", "7")
-      }
-      else => for label in ["More", "Correct the cube size"] { tab.click(label) }
-    }
-
-    tab.type("Reason", "Misread")
-    _ = site.sign(1)
-    wait(15s)
-    tab.click("Correct it")
-    expect tab.texts(css("dialog [role=alert]")) == [signed_notice]
-  })
-}
-
 test "the chief reopens a pour, and one who had its old certificate open is stopped every time"
     with test_tabs {
   play(() => {
