@@ -1,4 +1,4 @@
-import test_tabs { open_tab }
+import test_tabs { css, open_tab }
 import server/scenarios { anonymous }
 import ./main { play }
 import ./helpers/accounts { invited, sign_in_by_form }
@@ -22,6 +22,14 @@ test "nobody joins without an invitation" with scenarios {
     joining = Server.account.join("Mal", "mal@example.com", "a-password", each(none, "123456"))
     expect anonymous().send(joining) fails e and e.message == "You need an invitation to join."
     expect anonymous().send(Server.account.sign_in("mal@example.com", "a-password")) fails _
+  })
+}
+
+test "a visitor is offered a sign-in, and no way to create an account" with scenarios, test_tabs {
+  play(() => {
+    tab = open_tab("/")
+    expect tab.texts(css("label")) == ["Email", "Password"]
+    expect tab.texts(css("button, a")) == ["Sign in", "Forgot your password?"]
   })
 }
 

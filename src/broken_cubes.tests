@@ -8,7 +8,7 @@ import ./people
 import ./shown { Counts, CubeState }
 import ./helpers/accounts { invited }
 import ./helpers/crew { Crew, crew_for_28_days }
-import ./helpers/requests { ask, cancel_test, crush, recounting }
+import ./helpers/requests { ask, cancel_test, crush, recounting, reopening }
 import ./helpers/screens { broken_cube_notices, withdrawal_warnings }
 
 with scenarios
@@ -214,5 +214,29 @@ test "its pour can still be voided, and it keeps its reason" {
       == [as_crushed, "The pour was voided.", "The pour was voided."].map(
         it => CubeState.written_off(it)
       )
+  })
+}
+
+test "it's no bar to voiding, and keeps its reason through a signing and a reopening"
+    with test_tabs {
+  play(() => {
+    site = crew_for_28_days()
+    site.tom.send(Server.losses.write_off(site.cast(age: 3, cubes: 6), [1], as_crushed))
+    site.tom.send(Server.losses.write_off(1, [2], "Crushed by mistake"))
+    tab = site.chief.open_tab("/pours/1")
+    tab.click("More")
+    expect tab.is_visible("Void this pour")
+    tab.press("escape")
+    expect tab.count(css(".loss button")) == 1
+    tab.click("Put back cube 2")
+
+    site.chief.send(cancel_test(1, 0, to_crush: 3))
+    site.chief.send(reopening(1, site.sign(1, remark: "Demolished")))
+    tab.reload()
+    discarded = [2, 3, 4, 5, 6]
+    expect tab.texts(css(".loss p"))
+      == ["Cube 1: {as_crushed}"] + discarded.map(cube => "Cube {cube}: Discarded at sign-off")
+    expect not tab.is_visible("Put back cube 1")
+    expect discarded.all(cube => tab.is_visible("Put back cube {cube}"))
   })
 }

@@ -5,6 +5,7 @@ import ./main { play }
 import ./helpers/accounts { signed_in }
 import ./helpers/crew { crew_for_28_days }
 import ./helpers/samples { day }
+import ./helpers/screens { refusals }
 
 with scenarios
 
@@ -53,5 +54,31 @@ test "a pour that's cast tomorrow after a move west is 0 days old, and no date c
     expect tab.texts(css(".test .badge")) == [countdown]
     tab.click("Require another test")
     expect tab.has_text(css("dialog"), "This pour is 0 days old")
+  })
+}
+
+test "an early test on such a pour is from the day after its casting, and is counted from today"
+    with test_tabs {
+  play(() => {
+    site = crew_for_28_days()
+    wait(70m)
+    site.chief.send(Server.calendar.set_time_zone("Pacific/Kiritimati"))
+    _ = site.cast(age: -1, cubes: 6)
+    site.chief.send(Server.calendar.set_time_zone("Pacific/Honolulu"))
+
+    tab = site.ann.open_tab("/tank")
+    tab.click("Ask for an early test on P-001")
+    expect tab.value("Day") == "2027-03-03" and tab.is_visible("The cubes will be 1 day old.")
+    tab.type("Day", "2027-03-02")
+    tab.click("Ask")
+    expect refusals(tab) == ["Cubes have to cure for at least a day."]
+    tab.type("Day", "2027-03-03")
+    tab.click("Ask")
+
+    expect tab.is_visible("C40/50 deck · cast Mar 2 · 0 days old")
+    expect tab.texts(css(".spares")) == ["2 spare"]
+    expect tab.texts(css(".next .badge, .my-tests .badge")) == ["In 2 days", "In 2 days"]
+    tab.visit("/today")
+    expect tab.texts(css(".week li:not(.muted)")) == ["Wed, Mar 3 P-001 1 cube"]
   })
 }

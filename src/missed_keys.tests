@@ -154,6 +154,28 @@ test "a load whose save failed stays whole through missed keys, and can be sent 
   })
 }
 
+test "a load that can't be sent stays in its field, and the next one is added to it"
+    with test_tabs {
+  play(() => {
+    site = crew_for_28_days()
+    tab = site.ready_to_type()
+    tab.set_network(:lost_request(1000), only: "/_calls/results/enter")
+    type_blind(tab, "1 1 3 0 enter")
+    wait(1m)
+    expect tab.is_visible("This may or may not have been saved. Please check.")
+    expect tab.value("Load (kN)") == "1130"
+
+    tab.set_network(:ok)
+    type_blind(tab, "1 1 5 0 enter")
+    expect tab.value("Load (kN)") == "11301150" and site.saved_loads().is_empty()
+    expect tab.is_visible("Enter a load from 0.1 to 5,000 kN.")
+
+    tab.type("Load (kN)", "1130")
+    tab.press("enter")
+    expect site.saved_loads() == [(1, 1130)]
+  })
+}
+
 test "keys that are missed in a test's last save are told of, though its form has gone"
     with test_tabs {
   play(() => {

@@ -7,7 +7,7 @@ import ./losses
 import ./main { play }
 import ./mixes
 import ./helpers/busy_site { busy_site }
-import ./helpers/crew { crew }
+import ./helpers/crew { crew, crew_for_28_days }
 import ./helpers/requests { ask, crush, redescribe }
 import ./helpers/samples { day, new_pour }
 import ./helpers/screens { figures }
@@ -184,5 +184,23 @@ test "a duplicate that the lab has just made into another pour isn't voided" wit
     // The chief has now been told, and may still go ahead.
     tab.click("Void it")
     expect site.read(duplicate).void_reason == "Registered twice"
+  })
+}
+
+test "a voiding is also stopped by an edit from before its dialog was opened" with test_tabs {
+  play(() => {
+    site = crew_for_28_days()
+    tab = site.chief.open_tab("/pours/{site.cast("Pier 4", age: 3, cubes: 6)}")
+    _ = site.tom.send(redescribe(1, from: "Pier 4", to: "Pier 5"))
+    expect becomes_true(15s, () => tab.texts(css("h1")) == ["P-001 Pier 5"])
+    for label in ["More", "Void this pour"] { tab.click(label) }
+    expect tab.texts(css("dialog h2")) == ["Void P-001 Pier 5?"]
+
+    tab.type("Reason", "Registered twice")
+    tab.click("Void it")
+    expect tab.has_text(css("dialog [role=alert]"), "this has changed since you opened it")
+    expect site.read().void_reason is none
+    tab.click("Void it")
+    expect site.read().void_reason == "Registered twice"
   })
 }

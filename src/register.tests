@@ -2,6 +2,7 @@ import test_tabs { css }
 import server/scenarios
 import server/scenarios { wait }
 import ../share/units { Load }
+import ./losses
 import ./main { play }
 import ./pours { NewPour }
 import ./helpers/busy_site { busy_site }
@@ -39,6 +40,22 @@ test "the register can be searched, filtered and sorted" with test_tabs {
     expect marks(tab) == "P-005 P-002"
     tab.visit("/register?sort=-strength")
     expect marks(tab).starts_with("P-001 P-003 P-002 P-006")
+  })
+}
+
+test "the register sorts by part in any case, by spares and by day of casting" with test_tabs {
+  play(() => {
+    site = crew_for_28_days()
+    _ = site.cast("pier 2", age: 5, cubes: 9)
+    _ = site.cast("Deck", age: 1, cubes: 4)
+    _ = site.cast("Pier 3", age: 9, cubes: 6)
+    for (column, order) in [
+      ("element", "P-002 P-001 P-003"),
+      ("spare", "P-002 P-003 P-001"),
+      ("cast_on", "P-003 P-001 P-002"),
+    ] {
+      expect marks(site.ann.open_tab("/register?sort={column}")) == order
+    }
   })
 }
 
@@ -131,5 +148,23 @@ test "the register has each pour's certificate, to filter, sort and search by" w
     tab.click(css("button:not(th button)", text: "Certificate"))
     tab.click(css("label", text: "Ready to sign"))
     expect marks(tab) == "P-004"
+  })
+}
+
+test "a withdrawn certificate's number finds its pour in the register, but not in the tank"
+    with test_tabs {
+  play(() => {
+    site = crew_for_28_days()
+    site.chief.send(reopening(1, site.sign(site.tested())))
+    site.tom.send(Server.losses.put_back(1, 4))
+
+    tab = site.ann.open_tab("/register?search=C-001")
+    expect marks(tab) == "P-001" and tab.texts(css("tbody td:nth-child(8)")) == ["Ready to sign"]
+    tab.visit("/tank")
+    tab.type("Find a pour", "C-001")
+    expect tab.is_visible("No pour in the tank matches that.")
+    tab.type("Find a pour", "p-001 DECK")
+    expect tab.texts(css(".pour .mark")) == ["P-001"] and tab.texts(css(".spares")) == ["1 spare"]
+    expect tab.is_visible("No tests left")
   })
 }

@@ -217,6 +217,32 @@ test "correcting a day wins back a pass, and stops someone who was correcting it
   })
 }
 
+test "a correction of a day isn't stopped by one of that cube's load, or the other way round"
+    with test_tabs {
+  play(() => {
+    site = crew_for_28_days()
+    site.crush_at(site.cast(age: 31, cubes: 6), 0, 1130, [28, 28, 31])
+    tab = site.tom.open_tab(each("/today", "/pours/1"))
+    if each("day", "load") == "day" {
+      begin_correcting_day(tab, to: -3)
+      site.chief.send(correction(1, 3, from: 1130, to: 1200))
+    } else {
+      tab.click("Correct cube 3 of P-001")
+      tab.type("Right load (kN)", "1200")
+      tab.type("Reason", "Misread")
+      site.chief.send(day_correction(1, 3, from: 0, to: -3))
+    }
+
+    wait(15s)
+    tab.click("Correct it")
+    expect tab.count(css("dialog")) == 0 and site.read().tests[0].results[2].age == 28
+    tab.visit("/pours/1")
+    expect tab.texts(css(".results li"))[2..]
+      == ["Cube 3 53.3 MPa 1200.0 kN · Tom Corrected", "Mean 51.2 MPa"]
+    expect site.badges(1) == ["Target reached"]
+  })
+}
+
 test "of two corrections to one day at once, one is saved, and so is one to that cube's load" {
   play(() => {
     simulate(only: [], () => {
