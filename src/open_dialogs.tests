@@ -9,7 +9,7 @@ import ./people
 import ./results
 import ./roles { Role }
 import ./schedule
-import ./helpers/accounts { id_of, inviting }
+import ./helpers/accounts { id_of, invited, inviting }
 import ./helpers/crew { Crew, crew_for_28_days }
 import ./helpers/requests { ask, cancel_test, correction }
 import ./helpers/screens { refusals, signed_notice }
@@ -213,6 +213,41 @@ test "a dialog keeps its typing when its pour is signed or voided, and says why 
     }
 
     expect site.history().size == lines + if refusal == "" { 1 } else { 0 }
+  })
+}
+
+test "a dialog of a pour's own page closes if its user loses the job, unless it's a write-off"
+    with test_tabs {
+  play(() => {
+    (site, (una, una_id)) = (crew_for_28_days(), invited("Una", :chief))
+    (dialog, role, stays) = each<(Dialog, Role, Bool)>(
+      (:describe, :engineer, false),
+      (:void, :engineer, false),
+      (:void, :technician, true),
+      (:require, :technician, false),
+      (:write_off, :engineer, true),
+      (:load, :engineer, true),
+    )
+
+    tab = site.begin(dialog, una, "/pours/1")
+    for next in [role, :chief] {
+      site.chief.send(Server.people.set_role(una_id, next))
+      wait(15s)
+      expect tab.is_visible(css("dialog")) == stays
+      expect tab.has_text(css("body"), "You had typed") == not stays
+    }
+  })
+}
+
+test "a reopening's dialog closes if its user is no longer a chief" with test_tabs {
+  play(() => {
+    (site, (una, una_id)) = (crew_for_28_days(), invited("Una", :chief))
+    _ = site.sign(site.tested())
+    tab = una.open_tab("/pours/1")
+    tab.click("Reopen")
+    site.chief.send(Server.people.set_role(una_id, :technician))
+    wait(15s)
+    expect tab.count(css("dialog")) == 0
   })
 }
 

@@ -244,6 +244,33 @@ test "however a test ends under a typed load, its cube is named, and one press g
   })
 }
 
+// ## A load that an earlier release kept
+
+// What Tom's browser stored when he typed 1130 kN for cube 2, dated February 28. Devices hold such
+// drafts now, so if this stops opening, mend the page and not this file.
+const kept_draft: [u8] = embed "golden/typed_load.json"
+
+test "a load that an earlier release kept on a device is still saved, or written off"
+    with test_tabs {
+  play(() => {
+    site = crew_for_28_days()
+    _ = site.cast(age: 30, cubes: 6)
+    tab = site.tom.open_tab("/mixes")
+    tab.store(:unsent, "stet-draft/1f261fed-fb90-48be-945c-198f1314039f", kept_draft.utf8())
+    if each("saved", "written off") == "saved" {
+      tab.visit("/today")
+      resume(tab)
+      tab.click("Save")
+      expect site.read().tests[0].results.map(it => (it.cube, it.load, it.age)) == [(2, 1130, 29)]
+    } else {
+      site.chief.send(cancel_test(1, 0, to_crush: 3))
+      tab.reload()
+      expect broken_cube_notices(tab)
+        == ["The 28-day test of P-001 Pier 4 was canceled before you saved 1130 kN for cube 2."]
+    }
+  })
+}
+
 // ## A new pour's day and mix
 
 // Opens the form five minutes before midnight on March 1, and fills in all but what it suggests.
