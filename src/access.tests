@@ -14,7 +14,9 @@ import ./people
 import ./pours
 import ./helpers/accounts { accepting, id_of, invite, invited, inviting, signed_in }
 import ./helpers/crew { Crew }
-import ./helpers/requests { ask, cancel_test, correction, crush, day_correction, recounting, reopening }
+import ./helpers/requests {
+  ask, cancel_test, correction, crush, day_correction, recounting, reopening,
+}
 import ./helpers/samples { deck_mix, new_pour }
 
 // The whole site shares one register, so this checks the roles. It finds each export by itself.

@@ -12,7 +12,9 @@ import ./results
 import ./schedule
 import ./helpers/accounts { invited }
 import ./helpers/crew { Crew, crew_for_28_days }
-import ./helpers/requests { ask, cancel_test, correction, crush, day_correction, recounting, redescribe, reopening }
+import ./helpers/requests {
+  ask, cancel_test, correction, crush, day_correction, recounting, redescribe, reopening,
+}
 import ./helpers/samples { day, new_pour }
 import ./helpers/screens { signed_notice }
 
