@@ -12,6 +12,7 @@ import ./finding { Finding }
 import ./pour { Phrase, Pour }
 import ./roles { Role }
 import ./state { State }
+import ./whole_pour
 
 pub type Prospect = ready(contents: Contents, discards: Int) | not_ready(reason: Text)
 
@@ -24,7 +25,8 @@ export query preview(user: User, db: State, now: Now, number: Int) -> Preview {
   access.permit(user.role, :sign_pours)
   saved = access.pour_to_read(db, number)
   prospect: Prospect = if saved.is_ready_to_sign() {
-    :ready(contents_of(db, number, cubes.with_tank_emptied(saved), user.id, now), saved.in_tank())
+    emptied = whole_pour.with_tank_emptied(saved)
+    :ready(contents_of(db, number, emptied, user.id, now), saved.in_tank())
   } else {
     :not_ready(why_not_ready(saved))
   }
@@ -47,14 +49,14 @@ export mutation sign(
       and was.certificate is none
       and certificate_rules.is_finished(was)
       and seen.value == (old db).history.count_in(:under(number))
-      and (has_remark or finding.of_pour(cubes.with_tank_emptied(was)) is :passed))
+      and (has_remark or finding.of_pour(whole_pour.with_tank_emptied(was)) is :passed))
 
   claim if succeeds {
     db.changes_only_pour(old db, number)
       and (old db).pours.row(number) is some(was)
       and db.pours.row(number) is some(now)
       and now.certificate == result
-      and cubes.empties_tank(was, Pour { ..now, certificate: none })
+      and whole_pour.empties_tank(was, Pour { ..now, certificate: none })
   }
 
   claim if succeeds {
@@ -78,7 +80,7 @@ export mutation sign(
   )
 
   issued = (db.certificates.all().keys().last() else 0) + 1
-  emptied = cubes.with_tank_emptied(saved)
+  emptied = whole_pour.with_tank_emptied(saved)
   contents = contents_of(db, number, emptied, tx.user_id, tx.now)
   written = if remark?.is_blank() == false { remark } else { none }
   if written is none and contents.finding is not :passed {

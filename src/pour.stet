@@ -21,8 +21,9 @@ pub data Crushing { test: Int, age: Int, load: Load, entered_by: Text, is_correc
 // A cube has one state, and so one result at most.
 pub type Cube = curing | crushed(Crushing) | written_off(reason: Text)
 
-// It has a result, or it's written off as crushed for a canceled test. Either is for good.
-pub fn Cube.is_crushed(self) -> Bool {
+// It has been through the press, so it can never be tested again. Either it has a result, or it's
+// written off as crushed for a canceled test.
+pub fn Cube.is_spent(self) -> Bool {
   match self {
     :curing => false
     :crushed(_) => true

@@ -14,6 +14,7 @@ import ./pour_rules
 import ./roles { Role }
 import ./shown { ShownPour, Viewer }
 import ./state { State }
+import ./whole_pour
 
 pub data NewPour {
   element: Phrase,
@@ -106,13 +107,13 @@ export mutation recount(
       and (old db).pours.row(number) is some(was)
       and was.certificate is none
       and seen.value == was.recounts
-      and cubes.may_recount(was, count))
+      and whole_pour.may_recount(was, count))
 
   claim if succeeds {
     db.changes_only_pour(old db, number)
       and (old db).pours.row(number) is some(was)
       and db.pours.row(number) is some(now)
-      and cubes.recounts_to(was, now, count)
+      and whole_pour.recounts_to(was, now, count)
   }
 
   var changed = access.pour_to_change(db, tx.role, :count_cubes, number)
@@ -122,7 +123,7 @@ export mutation recount(
     message: "Someone else has just changed the number of cubes. It's {old_count} now.",
   )
 
-  cubes.recount(edit changed, count)
+  whole_pour.recount(edit changed, count)
   text = "Corrected the number of cubes from {old_count} to {count}: {reason}"
   db.save_pour(edit tx, number, changed, text)
 }
@@ -150,7 +151,7 @@ export mutation void(
 
   var changed = access.pour_to_change(db, tx.role, :void_pours, number)
   seen.check_unchanged(changed.description, message: "Someone has just edited this pour.")
-  cubes.void_pour(edit changed, reason)
+  whole_pour.void_pour(edit changed, reason)
   db.save_pour(edit tx, number, changed, "Voided the pour: {reason}")
 }
 

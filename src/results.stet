@@ -9,6 +9,7 @@ import ./cubes
 import ./pour { Crushing, Phrase }
 import ./roles { Role }
 import ./state { State }
+import ./whole_pour
 
 // `day` is for a load that was noted on paper. Without it, the cube was crushed today.
 export mutation enter(
@@ -80,7 +81,7 @@ export mutation correct(
   var changed = access.pour_to_change(db, tx.role, :enter_results, number)
   old_load = cubes.crushing_of(changed, cube).load
   seen.check_unchanged(old_load, message: "Someone else has just corrected this result.")
-  cubes.correct(edit changed, cube, load, tx.user_id)
+  cubes.correct_load(edit changed, cube, load, tx.user_id)
   db.save_pour(
     edit tx,
     number,
@@ -136,11 +137,11 @@ export mutation correct_size(
     db.changes_only_pour(old db, number)
       and (old db).pours.row(number) is some(was)
       and db.pours.row(number) is some(now)
-      and cubes.corrects_size(was, now, size)
+      and whole_pour.corrects_size(was, now, size)
   }
 
   var changed = access.pour_to_change(db, tx.role, :enter_results, number)
   text = "Corrected the cubes' size from {changed.cube_size.side_mm} to {size.side_mm} mm: {reason}"
-  cubes.correct_size(edit changed, size)
+  whole_pour.correct_size(edit changed, size)
   db.save_pour(edit tx, number, changed, text)
 }

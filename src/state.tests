@@ -1,9 +1,9 @@
 // These tests break each rule in `State.rules` on purpose. The mutations never do, so nothing else
 // would notice if a rule were weakened or removed.
 import ./certificate { Contents, Signature, Withdrawal }
-import ./cubes
 import ./pour { Crushing, Cube, Test }
 import ./helpers/samples { day, early_test, sample_pour }
+import ./whole_pour
 
 fn sample_mix(name: Str) -> Mix { Mix { name, tests: [mix.Requirement { age: 28, cubes: 3 }] } }
 
@@ -289,7 +289,7 @@ test "only the lab edits a description" {
 
 fn make_void(edit changed: Pour) {
   changed = sample_pour(8)
-  cubes.void_pour(edit changed, "Registered twice") catch _ { panic("it has no results") }
+  whole_pour.void_pour(edit changed, "Registered twice") catch _ { panic("it has no results") }
 }
 
 test "only the chief voids a pour, and it stays void" {
@@ -455,7 +455,7 @@ fn by_chief() -> Signature { Signature { name: "Lab chief", day: day(10) } }
 // Signs pour 1 as the mutation would, and then lets `tamper` change the certificate.
 fn issue(edit db: State, number: Int, role: Role, tamper: fn(edit Certificate)) {
   saved = db.pours.get(1) else panic("that's the sample")
-  signed = Pour { ..cubes.with_tank_emptied(saved), certificate: number }
+  signed = Pour { ..whole_pour.with_tank_emptied(saved), certificate: number }
   var issued = Certificate {
     contents: Contents(1, signed, by_chief(), id => Text(id)),
     remark: none,
