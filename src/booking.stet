@@ -81,7 +81,7 @@ pub fn add_required(edit booked: Pour, wanted: Requirement, age_today: Int) {
 fn check_spares(booked: Pour, cubes: CubeCount) {
   spare = booked.spare()
   if cubes <= spare { return }
-  left = if spare > 0 { "only {words.spare_cubes(spare)}" } else { "no spare cubes" }
+  left = words.too_few_spares(spare)
   fail calls.invalid("This pour has {left} now. The rest are held for other tests.", field: "cubes")
 }
 

@@ -152,7 +152,7 @@ fn revision_of(db: State, number: Int) -> Int { db.history.count_under(number) }
 
 fn why_not_ready(saved: Pour) -> Text {
   if saved.certificate is some(in_force) { return words.signed_notice(in_force) }
-  if saved.void_reason is not none { return "This pour has been voided." }
+  if saved.void_reason is not none { return words.void_notice }
   "This pour isn't ready to sign, since a test is still waiting."
 }
 

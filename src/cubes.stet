@@ -60,6 +60,11 @@ pub fn crushing_of(owner: Pour, number: Int) -> Crushing {
 }
 
 pub fn correct_load(edit changed: Pour, number: Int, load: Load, user_id: Str) {
+  spec was = old changed
+  claim succeeds == (was.cubes.get(number - 1) is some(:crushed(first)) and load != first.load)
+  claim if succeeds { corrects_load(was, changed, number, load, user_id) }
+  claim if succeeds and pour_rules.is_sound(was) { pour_rules.does_no_harm(was, changed) }
+
   first = crushing_of(changed, number)
   if load == first.load {
     fail calls.invalid("That's the load that it has now.", field: "load")

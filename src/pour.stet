@@ -97,7 +97,7 @@ pub fn Pour.test_at(self, index: Int) -> Test {
 }
 
 pub fn Pour.check_not_void(self) {
-  if @void_reason is not none { fail calls.invalid("This pour has been voided.") }
+  if @void_reason is not none { fail calls.invalid(words.void_notice) }
 }
 
 pub fn Pour.in_tank(self) -> Int { @cubes.count(cube => cube is :curing) }

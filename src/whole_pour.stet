@@ -78,7 +78,7 @@ fn check_unneeded(owner: Pour, kept: Int) {
 
   (taken, spare) = (going.count(cube => cube is :curing), max(0, owner.spare()))
   if taken <= spare { return }
-  left = if spare > 0 { "only {words.spare_cubes(spare)}" } else { "no spare cubes" }
+  left = words.too_few_spares(spare)
   advice =
     "A test has to be canceled first. Or cubes which were never cast can be written off first."
   fail calls.invalid(
