@@ -1,7 +1,8 @@
 // Tests from across the pours, as each person's list of what's coming.
 import time
 import server/backend { Now, User }
-import ./shown { PourSummary, ShownTest, Viewer }
+import ../share/shown_pour { PourSummary, ShownTest }
+import ./shown { Viewer }
 import ./state { State }
 
 pub data Item { pour: PourSummary, test: ShownTest }

@@ -2,10 +2,10 @@
 import test_tabs { BrowserTab, css }
 import server/scenarios
 import server/scenarios { TestClient, becomes_true, kill, start, wait }
+import ../share/shown_pour { Counts, CubeState }
 import ./losses
 import ./main { play }
 import ./people
-import ./shown { Counts, CubeState }
 import ./helpers/accounts { invited }
 import ./helpers/crew { Crew, crew_for_28_days }
 import ./helpers/requests { ask, cancel_test, crush, recounting, reopening }

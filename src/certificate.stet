@@ -1,11 +1,13 @@
 // The signed record of a pour. It keeps each name, strength and verdict as it was at signing, so
 // that neither a renaming nor a later release can change what it says.
 import time
+import ../share/description { Description, Phrase }
+import ../share/outcome { Outcome }
 import ../share/units { Age, CubeSize, Load, Strength, Target }
 import ./certificate_rules
 import ./finding { Finding }
-import ./pour { Description, Phrase, Pour }
-import ./verdict { Outcome }
+import ./pour { Pour }
+import ./verdict
 
 pub type Remark = Text where it.char_count() <= 500, "Enter up to 500 characters."
 

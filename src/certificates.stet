@@ -1,6 +1,7 @@
 // Signing a pour off, reopening it, and reading its certificates.
 import calls { Seen }
 import server/backend { Now, Tx, User }
+import ../share/description { Phrase }
 import ../share/words
 import ./access
 import ./account
@@ -9,7 +10,7 @@ import ./certificate { Certificate, Contents, Remark, Signature, Withdrawal }
 import ./certificate_rules
 import ./cubes
 import ./finding { Finding }
-import ./pour { Phrase, Pour }
+import ./pour { Pour }
 import ./roles { Role }
 import ./state { State }
 import ./whole_pour

@@ -1,9 +1,10 @@
 // Cubes that leave the tank without a result.
 import calls
 import server/backend { Tx }
+import ../share/description { Phrase }
 import ./access
 import ./cubes
-import ./pour { Phrase, Pour }
+import ./pour { Pour }
 import ./roles { Role }
 import ./state { State }
 

@@ -2,8 +2,8 @@ import tasks
 import test_tabs { css }
 import server/scenarios
 import server/scenarios { becomes_true }
+import ../share/shown_pour { Counts }
 import ./main { play }
-import ./shown
 import ./helpers/accounts { invited }
 import ./helpers/crew { crew, crew_for_28_days }
 import ./helpers/requests { ask, cancel_test, crush }
@@ -155,8 +155,7 @@ test "if the last spare is asked for just as it's dropped, the required tests ke
         site.tom.post_call(Server.losses.write_off(number, [6], "Dropped"))
       })
 
-      expect site.read().counts
-        == shown.Counts { in_tank: 5, required: 5, early: 0, spare: 0, short: 0 }
+      expect site.read().counts == Counts { in_tank: 5, required: 5, early: 0, spare: 0, short: 0 }
     })
   })
 }

@@ -6,6 +6,7 @@ import time
 import extra/data_table { Query }
 import server/scenarios
 import server/scenarios { TestClient, kill, start, wait }
+import ../share/shown_pour { Counts, CubeState, ShownTest }
 import ../share/units { Load, Strength }
 import ./agenda
 import ./certificates
@@ -17,7 +18,6 @@ import ./pours
 import ./register { Line }
 import ./results
 import ./schedule
-import ./shown { Counts, ShownTest }
 import ./helpers/accounts { invited, signed_in }
 import ./helpers/requests { ask, crush, day_correction, recounting, reopening }
 import ./helpers/samples { day, new_pour }
@@ -392,7 +392,7 @@ fn compare(model: Model, person: Person, client: TestClient) {
   }
 
   expect pour.cubes.map(it => it.state) == model.cubes.map(cube => match cube {
-    :in_tank => shown.CubeState.curing
+    :in_tank => CubeState.curing
     :lost => :written_off("Dropped")
     :broken => :written_off(as_crushed)
     :discarded => :written_off("Discarded at sign-off")

@@ -2,18 +2,11 @@
 import calls
 import time
 import ../share/broken_cube
+import ../share/description { Description, Phrase }
 import ../share/units { Age, CubeCount, CubeSize, Load, Target }
 import ../share/words
 import ./mix { Mix }
 import ./pour_rules
-
-pub type Phrase = Text
-  where not it.is_blank() and it.char_count() <= 120, "Enter a few words, up to 120 characters."
-
-pub type Ticket = Text where it.char_count() <= 40, "Enter up to 40 characters."
-
-// `element` is the part of the viaduct that was poured, and `ticket` is from the delivery note.
-pub data Description { element: Phrase, ticket: Ticket = "" }
 
 // `test` is a position in the pour's tests, and `age` is the pour's on the day of crushing.
 pub data Crushing { test: Int, age: Int, load: Load, entered_by: Text, is_corrected: Bool = false }

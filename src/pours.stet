@@ -2,6 +2,8 @@
 import calls { Edit, Seen }
 import time
 import server/backend { Now, Tx, User }
+import ../share/description { Description, Phrase, Ticket }
+import ../share/shown_pour { ShownPour }
 import ../share/units { CubeCount, CubeSize, max_age }
 import ../share/words
 import ./access
@@ -9,10 +11,10 @@ import ./account
 import ./calendar
 import ./cubes
 import ./mixes
-import ./pour { Description, Phrase, Pour, Ticket }
+import ./pour { Pour }
 import ./pour_rules
 import ./roles { Role }
-import ./shown { ShownPour, Viewer }
+import ./shown { Viewer }
 import ./state { State }
 import ./whole_pour
 

@@ -4,10 +4,10 @@ import tasks
 import test_tabs
 import server/scenarios
 import server/scenarios { kill, start }
+import ../share/shown_pour { Counts, CubeState }
 import ./losses
 import ./main { play }
 import ./pours
-import ./shown { Counts, CubeState }
 import ./helpers/crew { Crew, crew, crew_for_28_days }
 import ./helpers/requests { ask, cancel_test, crush, recounting, reopening }
 

@@ -5,12 +5,13 @@ import time
 import unicode
 import extra/data_table { Query, ServerPage }
 import server/backend { Now, User }
+import ../share/outcome { Verdict }
+import ../share/shown_pour { ShownPour, ShownTest }
 import ../share/units { Strength }
 import ../share/words
 import ./finding { Finding }
-import ./shown { ShownPour, ShownTest, Viewer }
+import ./shown { Viewer }
 import ./state { State }
-import ./verdict { Verdict }
 
 // The first of these that applies. An early test that's below its target only means "not yet", so
 // it doesn't count against the pour.

@@ -2,11 +2,12 @@
 import calls { Seen }
 import time
 import server/backend { Tx }
+import ../share/description { Phrase }
 import ../share/units { CubeSize, Load }
 import ./access
 import ./calendar
 import ./cubes
-import ./pour { Crushing, Phrase }
+import ./pour { Crushing }
 import ./roles { Role }
 import ./state { State }
 import ./whole_pour

@@ -3,13 +3,14 @@
 import calls { Seen }
 import time
 import server/backend { Tx }
+import ../share/description { Phrase }
 import ../share/units { CubeCount, Target }
 import ../share/words
 import ./access
 import ./booking
 import ./calendar
 import ./mix { Requirement }
-import ./pour { Phrase, Request, Test }
+import ./pour { Request, Test }
 import ./roles { Role }
 import ./state { State }
 

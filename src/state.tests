@@ -1,5 +1,6 @@
 // These tests break each rule in `State.rules` on purpose. The mutations never do, so nothing else
 // would notice if a rule were weakened or removed.
+import ../share/description { Description }
 import ./certificate { Contents, Signature, Withdrawal }
 import ./pour { Crushing, Cube, Test }
 import ./helpers/samples { day, early_test, sample_pour }
@@ -253,7 +254,7 @@ test "only the chief changes a pour's required tests" {
 }
 
 fn deck_pour(cubes: Int) -> Pour {
-  Pour(pour.Description { element: "Pier 5" }, sample_mix("Deck"), day(0), :large, cubes)
+  Pour(Description { element: "Pier 5" }, sample_mix("Deck"), day(0), :large, cubes)
 }
 
 test "a new pour has its mix's tests" {

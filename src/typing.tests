@@ -3,6 +3,7 @@
 import test_tabs { BrowserTab, css }
 import server/scenarios
 import server/scenarios { becomes_true, wait }
+import ../share/shown_pour { CubeState }
 import ../share/units { Load }
 import ./calendar
 import ./losses
@@ -10,7 +11,6 @@ import ./main { play }
 import ./mix { Requirement }
 import ./mixes
 import ./schedule
-import ./shown { CubeState }
 import ./helpers/crew { Crew, crew, crew_for_28_days }
 import ./helpers/requests { ask, cancel_test, crush }
 import ./helpers/samples { day, deck_mix }

@@ -1,16 +1,7 @@
 // What a test's cubes say together.
+import ../share/outcome { Outcome, Verdict }
 import ../share/units { Strength, Target }
 import ./pour { Pour }
-
-pub table Verdict | title: Str {
-  no_target       | "Done"
-  reached         | "Target reached"
-  reached_late    | "Reached late"
-  below           | "Below target"
-}
-
-// `is_scattered` suggests a badly made cube, or a mistyped load.
-pub data Outcome { mean: Strength, verdict: Verdict, is_scattered: Bool }
 
 const scatter_limit_percent = 15
 

@@ -1,10 +1,10 @@
 // Canceling a test, which frees the cubes that it's waiting for.
 import calls { Seen }
 import widgets/dialog
+import ../../share/shown_pour { PourSummary, ShownTest }
 import ../../share/words
 import ../../src/pours
 import ../../src/schedule
-import ../../src/shown { PourSummary, ShownTest }
 import ./errand { Errand }
 import ./layout { DialogButtons, Field }
 import ./test_parts

@@ -3,10 +3,10 @@ import calls
 import icons { Icon }
 import locale
 import widgets/dialog
+import ../../share/shown_pour { ShownPour, ShownResult }
 import ../../share/words
 import ../../src/pours
 import ../../src/results
-import ../../src/shown { ShownPour, ShownResult }
 import ./errand { Errand }
 import ./layout { DialogButtons, Field }
 

@@ -4,10 +4,10 @@ import editing { Draft }
 import page { Window }
 import time
 import widgets/toasts
+import ../../share/shown_pour { PourSummary, ShownTest }
 import ../../share/units { Load }
 import ../../share/words
 import ../../src/results
-import ../../src/shown { PourSummary, ShownTest }
 import ./layout { Field }
 import ./test_parts
 

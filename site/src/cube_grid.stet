@@ -2,9 +2,9 @@
 import locale
 import widgets/dialog
 import ../../share/broken_cube
+import ../../share/shown_pour { ShownCube, ShownPour }
 import ../../share/words
 import ../../src/losses
-import ../../src/shown { ShownCube, ShownPour }
 import ./layout { DialogButtons, Field }
 import ./test_parts
 

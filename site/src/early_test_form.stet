@@ -2,10 +2,10 @@
 import time
 import widgets/dialog
 import widgets/toasts
+import ../../share/shown_pour { ShownPour }
 import ../../share/words
 import ../../src/pours
 import ../../src/schedule
-import ../../src/shown { ShownPour }
 import ./errand { Errand }
 import ./layout { DialogButtons, Field }
 

@@ -1,6 +1,6 @@
 // The dialogs that are opened from a pour's or a test's card. A screen draws them, and not the
 // card, since a colleague's change can take that off its list.
-import ../../src/shown { ShownPour, ShownResult, ShownTest }
+import ../../share/shown_pour { ShownPour, ShownResult, ShownTest }
 import ./cancel_form { CancelDialog }
 import ./correction_form { DayDialog, LoadDialog }
 import ./early_test_form { AskDialog }

@@ -4,12 +4,12 @@ import editing { Draft }
 import icons { Icon }
 import widgets/dialog
 import widgets/menus
+import ../../share/description { Description }
+import ../../share/shown_pour { ShownPour }
 import ../../share/units { CubeSize }
 import ../../share/words
-import ../../src/pour { Description }
 import ../../src/pours
 import ../../src/results
-import ../../src/shown { ShownPour }
 import ./layout { DialogButtons, Field }
 
 type Mending = describing | resizing | recounting | voiding

@@ -1,11 +1,11 @@
 // One pour: its spares, its tests and all that has happened to it.
 import locale
+import ../../share/shown_pour { Counts, ShownPour }
 import ../../share/words
 import ../../src/account
 import ../../src/calendar
 import ../../src/certificates { ListedCertificate }
 import ../../src/pours { HistoryLine }
-import ../../src/shown { Counts, ShownPour }
 import ./certificate_sheet
 import ./cube_grid { CubeGrid }
 import ./early_test_form { AskButton }

@@ -1,9 +1,9 @@
 // Where the lab chief reopens a signed pour.
 import calls { Seen }
 import widgets/dialog
+import ../../share/shown_pour { PourSummary }
 import ../../share/words
 import ../../src/certificates
-import ../../src/shown { PourSummary }
 import ./layout { DialogButtons, Field }
 
 // The dialog holds to the certificate that it was opened for, so that a reason that was written for

@@ -1,8 +1,8 @@
 // Where the lab chief requires another test of one pour, such as a 56-day test after a low result.
 import widgets/dialog
+import ../../share/shown_pour { ShownPour }
 import ../../share/words
 import ../../src/schedule
-import ../../src/shown { ShownPour }
 import ./layout { DialogButtons, Field }
 
 pub view RequireButton(pour: ShownPour) {

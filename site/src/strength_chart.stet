@@ -1,6 +1,6 @@
 // A pour's strength against its age, with a dot for each cube and a dash for each target.
+import ../../share/shown_pour { ShownPour, ShownTest }
 import ../../share/units { Strength }
-import ../../src/shown { ShownPour, ShownTest }
 
 // The edges of the plot, in the drawing's units.
 const left = 34.0

@@ -3,11 +3,11 @@ import icons { Icon }
 import locale
 import text_search
 import extra/data_table { Query }
+import ../../share/shown_pour { Counts, ShownPour }
 import ../../share/words
 import ../../src/account
 import ../../src/agenda
 import ../../src/pours
-import ../../src/shown { Counts, ShownPour }
 import ./early_test_form { AskButton }
 import ./errand { Errand, ErrandDialog }
 import ./my_tests { MyEarlyTests }

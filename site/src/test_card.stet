@@ -1,7 +1,7 @@
 // A test with its results, and whatever this person may do about it.
+import ../../share/shown_pour { PourSummary, ShownResult, ShownTest }
 import ../../share/words
 import ../../src/access { Job }
-import ../../src/shown { PourSummary, ShownResult, ShownTest }
 import ./cancel_form { CancelButton }
 import ./correction_form { CorrectButtons }
 import ./crush_form { CrushForm }

@@ -1,8 +1,8 @@
 // How a test is shown, wherever it appears.
 import locale
+import ../../share/outcome { Verdict }
+import ../../share/shown_pour { PourSummary, ShownTest }
 import ../../share/words
-import ../../src/shown { PourSummary, ShownTest }
-import ../../src/verdict { Verdict }
 
 pub fn name_of(test: ShownTest) -> Text { words.test_name(test.age, test.request is not none) }
 

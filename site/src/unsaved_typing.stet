@@ -3,11 +3,11 @@
 import drafts
 import page { Window }
 import ../../share/broken_cube
+import ../../share/shown_pour { ShownPour, ShownTest }
 import ../../share/units { Load }
 import ../../share/words
 import ../../src/losses
 import ../../src/pours
-import ../../src/shown { ShownPour, ShownTest }
 import ./crush_form { TypedLoad }
 import ./cube_grid { LossWarning }
 import ./layout { Field }

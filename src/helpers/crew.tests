@@ -2,6 +2,7 @@
 import calls { ExportCall, Seen }
 import test_tabs { css }
 import server/scenarios { TestClient }
+import ../../share/shown_pour { ShownPour }
 import ../../share/units { Load, Target }
 import ../certificate { Remark }
 import ../certificates { Preview, ShownCertificate }
@@ -9,7 +10,6 @@ import ../mix { Requirement }
 import ../mixes { MixForm }
 import ../pours
 import ../results
-import ../shown { ShownPour }
 import ./accounts { invited, signed_in }
 import ./requests { crush }
 import ./samples { deck_mix, new_pour }

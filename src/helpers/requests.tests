@@ -1,9 +1,9 @@
 // The calls that change a pour, for anyone to send, as in `site.ann.send(ask(1, 2))`. Each takes
 // the pour's number first, and `index` is a test's position in that pour.
 import calls { Edit, ExportCall, Seen }
+import ../../share/description { Description }
 import ../../share/units { Load, Target }
 import ../certificates
-import ../pour { Description }
 import ../pours
 import ../results
 import ../schedule { EarlyTest }

@@ -1,9 +1,10 @@
 // The dates, mixes and pours that tests start from.
 import time
+import ../../share/description { Description }
 import ../../share/units { Age, CubeCount }
 import ../mix { Mix, Requirement }
 import ../mixes { MixForm }
-import ../pour { Description, Pour, Request, Test }
+import ../pour { Pour, Request, Test }
 import ../pours { NewPour }
 
 // Every scene starts on 2027-03-01 at 09:00 UTC. This is the date that many days later.
