@@ -1,10 +1,17 @@
 // A pour as the page gets it, with the counting and the dates already worked out by src/shown.stet.
+import text_search
 import time
 import ./description { Description }
 import ./outcome { Outcome }
 import ./units { CubeSize, Load, Strength, Target }
+import ./words
 
-pub type TestStatus = upcoming | due | overdue | finished(Outcome) | canceled
+pub type TestStatus =
+  | upcoming(days_left: Int)
+  | due
+  | overdue(days_over: Int)
+  | finished(Outcome)
+  | canceled
 
 pub data ShownResult {
   key cube: Int,
@@ -41,24 +48,17 @@ pub data ShownTest {
   withdrawn_below: Int?,
 }
 
+// A test is early if an engineer asked for it, and otherwise it's required.
+pub fn ShownTest.is_early(self) -> Bool { @request is not none }
+
+pub fn ShownTest.is_required(self) -> Bool { @request is none }
+
+pub fn ShownTest.name(self) -> Text { words.test_name(@age, @is_early()) }
+
 // `required`, `early` and `spare` add up to `in_tank`, unless the pour is `short` of some cubes.
 pub data Counts { in_tank: Int, required: Int, early: Int, spare: Int, short: Int }
 
-// What's needed of a pour to show one of its tests. A list sends this with each test, so it mustn't
-// have the other tests, of which there can be any number. `curing` has the numbers of the cubes
-// that are in the tank, and `certificate` is the number of the one in force. `age` is for counting
-// the days to a test, and can be negative, so show a ShownPour's instead.
-pub data PourSummary {
-  number: Int,
-  element: Text,
-  age: Int,
-  cube_size: CubeSize,
-  short: Int,
-  curing: List<Int>,
-  certificate: Int?,
-}
-
-// Its tests are in order of age.
+// Its tests are in order of age, and `certificate` is the number of the one in force.
 pub data ShownPour {
   key number: Int,
   description: Description,
@@ -71,6 +71,39 @@ pub data ShownPour {
   recounts: Int,
   tests: List<ShownTest>,
   void_reason: Text?,
+  certificate: Int?,
   is_ready_to_sign: Bool,
-  summary: PourSummary,
+}
+
+// The numbers of the cubes that are in the tank.
+pub fn ShownPour.curing(self) -> List<Int> {
+  @cubes.filter_map(cube => if cube.state is :curing { some(cube.number) } else { none })
+}
+
+// Where a search of the tank or the register looks.
+pub fn ShownPour.has_word(self, word: Str) -> Bool {
+  text = "{words.pour_mark(@number)} {@description.element} {@description.ticket} {@mix_name}"
+  text_search.contains(text, word)
+}
+
+// The part of a pour that's needed to show one of its tests. A list of tests sends this with each,
+// so it mustn't have the other tests, of which there can be any number.
+pub data PourSummary {
+  number: Int,
+  element: Text,
+  cube_size: CubeSize,
+  short: Int,
+  curing: List<Int>,
+  certificate: Int?,
+}
+
+pub fn ShownPour.summary(self) -> PourSummary {
+  PourSummary {
+    number: @number,
+    element: @description.element,
+    cube_size: @cube_size,
+    short: @counts.short,
+    curing: @curing(),
+    certificate: @certificate,
+  }
 }

@@ -20,11 +20,11 @@ export query bench(user: User, db: State, now: Now) -> Bench {
   all = items(db, viewer, open + crushed.filter(number => not open.has(number)))
 
   week = List.filled_by(7, i => day_ahead(all, viewer.today.plus_days(i + 1) else never))
-  Bench { date: viewer.today, today: all.filter(is_for_today), week }
+  Bench { date: viewer.today, today: all.filter(item => is_for(viewer.today, item.test)), week }
 }
 
-fn is_for_today(item: Item) -> Bool {
-  item.test.status is :due | :overdue or item.test.results.any(it => it.age == item.pour.age)
+fn is_for(today: time.Date, test: ShownTest) -> Bool {
+  test.status is :due | :overdue(_) or test.results.any(it => it.day == today)
 }
 
 fn day_ahead(all: [Item], date: time.Date) -> Day {
@@ -43,10 +43,11 @@ const recent_days = 7
 // includes canceled ones, so that they find out if one has been withdrawn.
 export query my_early_tests(user: User, db: State, now: Now) -> List<Item> {
   numbers = db.pours.all_with_key(it => it.asked_by, user.id).keys()
-  items(db, Viewer(db, user, now), numbers).filter(item => {
-    last_age = item.test.last_crushed_at else item.test.age
+  viewer = Viewer(db, user, now)
+  items(db, viewer, numbers).filter(item => {
+    last_day = item.test.results.max_by(it => it.age)?.day else item.test.due
     item.test.request?.is_mine == true
-      and (item.test.to_crush > 0 or item.pour.age - last_age <= recent_days)
+      and (item.test.to_crush > 0 or time.days_between(last_day, viewer.today) <= recent_days)
   })
 }
 
@@ -55,7 +56,8 @@ fn items(db: State, viewer: Viewer, numbers: [Int]) -> List<Item> {
   var found = List<Item>()
   for (number, saved) in db.pours.get_all(numbers) {
     pour = viewer.show(db, number, saved)
-    for test in pour.tests { found.push(Item { pour: pour.summary, test }) }
+    summary = pour.summary()
+    for test in pour.tests { found.push(Item { pour: summary, test }) }
   }
 
   found.sorted_by(item => (item.test.due, item.pour.number))

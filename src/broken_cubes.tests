@@ -183,7 +183,7 @@ test "a cube that's written off by the notice's button is never put back" with t
     expect tab.texts(css(".loss p")) == ["Cube 1: {as_crushed}", "Cube 2: Dropped"]
     expect not tab.is_visible("Put back cube 1")
     tab.click("Put back cube 2")
-    expect site.read().summary.curing == [2, 3, 4]
+    expect site.read().curing() == [2, 3, 4]
   })
 }
 

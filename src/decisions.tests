@@ -63,8 +63,8 @@ fn Crew.is_decided(self, decision: Decision) -> Bool {
     :void_pour => @read().void_reason is not none
     :cancel_test => @read().tests[0].status is :canceled
     :remove_mix => @ann.send(Server.mixes.list()).is_empty()
-    :sign_pour => @read().summary.certificate is not none
-    :reopen_pour => @read().summary.certificate is none
+    :sign_pour => @read().certificate is not none
+    :reopen_pour => @read().certificate is none
   }
 }
 

@@ -95,9 +95,7 @@ test "a write-off withdraws just the tests that its warning named" (
 
     (before, tab) = (site.read(), site.tom.open_tab("/pours/1"))
     tab.click("Write off cubes")
-    for cube in before.summary.curing[..min(ticks, before.counts.in_tank)] {
-      tab.click("Cube {cube}")
-    }
+    for cube in before.curing()[..min(ticks, before.counts.in_tank)] { tab.click("Cube {cube}") }
 
     named = withdrawal_warnings(tab)
     tab.type("Reason", "Dropped")

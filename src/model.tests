@@ -480,9 +480,9 @@ fn compare_test(model: Model, person: Person, test: ShownTest) {
       and results.size == wanted.cubes
       and outcome.mean == Strength.units(total * 10 / wanted.cubes)
       and model.verdict(test.index) == outcome.verdict.name
-    :upcoming => test.to_crush > 0 and model.age < wanted.age
+    :upcoming(days) => test.to_crush > 0 and days > 0 and model.age + days == wanted.age
     :due => test.to_crush > 0 and model.age == wanted.age
-    :overdue => test.to_crush > 0 and model.age > wanted.age
+    :overdue(days) => test.to_crush > 0 and days > 0 and model.age - days == wanted.age
   }
 }
 

@@ -1,6 +1,5 @@
 // Every pour that the site has had, a page at a time.
 import fields
-import text_search
 import time
 import unicode
 import extra/data_table { Query, ServerPage }
@@ -47,14 +46,18 @@ pub Line is fields.Fields
 
 export query lines(user: User, db: State, now: Now, query: Query) -> ServerPage<Line> {
   viewer = Viewer(db, user, now)
-  (search, standings) = (query.search_words(), query.filter_values("standing"))
-  var found = db.pours.all().map(row => line(db, viewer.show(db, row.key(), row.value())))
-  found.retain(it => standings.is_empty() or standings.has(it.standing.name))
-  stages = query.filter_values("certificate")
-  found.retain(it => stages.is_empty() or stages.any(stage => is_at(it, stage)))
-  for word in search {
-    certified = pour_certified_as(db, word)
-    found.retain(it => it.number == certified or has_word(it, word))
+  (standings, stages) = (query.filter_values("standing"), query.filter_values("certificate"))
+
+  // Each word goes with the pour whose certificate it names, if any.
+  search = query.search_words().map(word => (copy word, pour_certified_as(db, word)))
+  var found = List<Line>()
+  for row in db.pours.all() {
+    pour = viewer.show(db, row.key(), row.value())
+    it = line(db, pour)
+    is_wanted = (standings.is_empty() or standings.has(it.standing.name))
+      and (stages.is_empty() or stages.any(stage => is_at(it, stage)))
+      and search.all(((word, certified)) => pour.number == certified or pour.has_word(word))
+    if is_wanted { found.push(it) }
   }
 
   order = query.order("-number")
@@ -86,13 +89,9 @@ fn pour_certified_as(db: State, word: Str) -> Int? {
   db.certificates.read(number, it => it.contents.pour)
 }
 
-fn has_word(it: Line, word: Str) -> Bool {
-  text_search.contains("{words.pour_mark(it.number)} {it.element} {it.ticket} {it.mix_name}", word)
-}
-
 fn line(db: State, pour: ShownPour) -> Line {
   finished = pour.tests.filter(test => test.status is :finished(_))
-  latest = finished.max_by(test => (test.last_crushed_at else never, test.request is none))
+  latest = finished.max_by(test => (test.last_crushed_at else never, test.is_required()))
   Line {
     number: pour.number,
     element: pour.description.element,
@@ -103,8 +102,8 @@ fn line(db: State, pour: ShownPour) -> Line {
     strength: if latest?.status is some(:finished(outcome)) { outcome.mean } else { none },
     strength_age: latest?.last_crushed_at,
     standing: standing(pour),
-    in_force: pour.summary.certificate,
-    finding: pour.summary.certificate.map(number => {
+    in_force: pour.certificate,
+    finding: pour.certificate.map(number => {
       db.certificates.read(number, it => it.contents.finding) else panic("none is ever removed")
     }),
     is_ready_to_sign: pour.is_ready_to_sign,
@@ -112,7 +111,7 @@ fn line(db: State, pour: ShownPour) -> Line {
 }
 
 fn standing(pour: ShownPour) -> Standing {
-  required = pour.tests.filter(test => test.request is none)
+  required = pour.tests.filter(test => test.is_required())
   if pour.void_reason is not none { return :void }
   if required.any(test => has_verdict(test, :below)) { return :below_target }
   if pour.counts.short > 0 { return :short }

@@ -1,8 +1,8 @@
 // Works out what the page is sent of a pour, for one person on one day.
 import time
 import server/backend { User }
-import ../share/shown_pour { Counts, CubeState, PourSummary, ShownCube, ShownPour, ShownRequest }
-import ../share/shown_pour { ShownResult, ShownTest, TestStatus }
+import ../share/shown_pour { Counts, CubeState, ShownCube, ShownPour, ShownRequest, ShownResult }
+import ../share/shown_pour { ShownTest, TestStatus }
 import ../share/units
 import ./access
 import ./account
@@ -24,7 +24,8 @@ pub fn Viewer.show(self, db: State, number: Int, saved: Pour) -> ShownPour {
   // change the count of days to a test.
   spec days = time.days_between(saved.cast_on, @today)
   claim result.age >= 0 and (result.age == days or (days < 0 and result.age == 0))
-  claim result.summary.age == days and result.cast_on == saved.cast_on
+  claim result.cast_on == saved.cast_on
+  claim every test in result.tests { counts_days_from(days, test) }
 
   tests = List.filled_by(saved.tests.size, index => @show_test(db, saved, index))
   ShownPour {
@@ -39,25 +40,22 @@ pub fn Viewer.show(self, db: State, number: Int, saved: Pour) -> ShownPour {
     recounts: saved.recounts,
     tests: tests.sorted_by(test => test.age),
     void_reason: saved.void_reason,
-    is_ready_to_sign: saved.is_ready_to_sign(),
-    summary: @summarize(number, saved),
-  }
-}
-
-fn Viewer.summarize(self, number: Int, saved: Pour) -> PourSummary {
-  numbers = List.filled_by(saved.cubes.size, position => position + 1)
-  PourSummary {
-    number,
-    element: saved.description.element,
-    age: saved.age_on(@today),
-    cube_size: saved.cube_size,
-    short: counts(saved).short,
-    curing: numbers.filter(cube => saved.cubes[cube - 1] is :curing),
     certificate: saved.certificate,
+    is_ready_to_sign: saved.is_ready_to_sign(),
   }
 }
 
-pub fn counts(saved: Pour) -> Counts {
+// If the test is waiting, its status counts the days between this age and its own.
+spec fn counts_days_from(age_today: Int, test: ShownTest) -> Bool {
+  match test.status {
+    :upcoming(days_left) => days_left > 0 and age_today + days_left == test.age
+    :due => age_today == test.age
+    :overdue(days_over) => days_over > 0 and age_today - days_over == test.age
+    :finished(_) | :canceled => true
+  }
+}
+
+fn counts(saved: Pour) -> Counts {
   Counts {
     in_tank: saved.in_tank(),
     required: saved.held_for_required(),
@@ -129,6 +127,6 @@ fn status(saved: Pour, index: Int, age_today: Int) -> TestStatus {
   test = saved.tests[index]
   if test.cancel_reason is not none { return :canceled }
   if verdict.of_test(saved, index) is some(outcome) { return :finished(outcome) }
-  if age_today < test.age { return :upcoming }
-  if age_today == test.age { :due } else { :overdue }
+  if age_today < test.age { return :upcoming(test.age - age_today) }
+  if age_today == test.age { :due } else { :overdue(age_today - test.age) }
 }

@@ -91,7 +91,7 @@ test "a chief is told when a pour stops being ready, and is still stopped once i
     tab.click("Sign the certificate")
     expect tab.has_text(css("form [role=alert]"), "changed")
       and tab.value("Remark") == "All in order."
-    expect tab.is_visible("Finding: Inconclusive") and site.read().summary.certificate is none
+    expect tab.is_visible("Finding: Inconclusive") and site.read().certificate is none
   })
 }
 

@@ -231,7 +231,7 @@ test "however a test ends under a typed load, its cube is named, and one press g
     ]
     expect tab.count(css("button", text: "Discard")) == 1
 
-    was_in_tank = site.read().summary.curing.has(cube)
+    was_in_tank = site.read().curing().has(cube)
     expect tab.is_visible("Write off cube {cube}") == was_in_tank
     if was_in_tank {
       tab.click("Write off cube {cube}")

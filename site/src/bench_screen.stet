@@ -3,7 +3,7 @@ import icons { Icon }
 import locale
 import ../../share/words
 import ../../src/account
-import ../../src/agenda { Day }
+import ../../src/agenda { Bench, Day }
 import ../../src/mixes
 import ./errand { Errand, ErrandDialog }
 import ./shell { Shell }
@@ -30,7 +30,7 @@ view BenchScreen() at "/today" in Shell {
       </span>
     </p>
   }
-  <Totals today={@bench.today}/>
+  <Totals bench={@bench}/>
   <div class="two-columns bench">
     <div class="stack">
       if @bench.today.is_empty() {
@@ -58,10 +58,11 @@ view BenchScreen() at "/today" in Shell {
   if @errand is some(begun) { <ErrandDialog errand={begun} on.close={@errand = none}/> }
 }
 
-view Totals(today: List<agenda.Item>) {
+view Totals(bench: Bench) {
+  today = bench.today
   to_crush = today.sum(item => item.test.to_crush)
-  overdue = today.sum(item => if item.test.status is :overdue { item.test.to_crush } else { 0 })
-  crushed = today.sum(item => item.test.results.count(result => result.age == item.pour.age))
+  overdue = today.sum(item => if item.test.status is :overdue(_) { item.test.to_crush } else { 0 })
+  crushed = today.sum(item => item.test.results.count(result => result.day == bench.date))
 
   <dl class="stats three">
     <div><dt>"Cubes to crush"</dt><dd>{to_crush}</dd></div>

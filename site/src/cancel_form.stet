@@ -1,20 +1,19 @@
 // Canceling a test, which frees the cubes that it's waiting for.
 import calls { Seen }
 import widgets/dialog
-import ../../share/shown_pour { PourSummary, ShownTest }
+import ../../share/shown_pour { ShownTest }
 import ../../share/words
 import ../../src/pours
 import ../../src/schedule
 import ./errand { Errand }
 import ./layout { DialogButtons, Field }
-import ./test_parts
 
-pub view CancelButton(pour: PourSummary, test: ShownTest, on.begin: Errand) {
+pub view CancelButton(number: Int, test: ShownTest, on.begin: Errand) {
   if test.may_cancel {
     <button
       class="small ghost"
-      aria-label="Cancel the {test_parts.name_of(test)} of {words.pour_mark(pour.number)}"
-      on.click={on.begin(:cancel(pour.number, test))}
+      aria-label="Cancel the {test.name()} of {words.pour_mark(number)}"
+      on.click={on.begin(:cancel(number, test))}
     >
       "Cancel test"
     </button>
@@ -38,7 +37,7 @@ pub view CancelDialog(number: Int, begun: ShownTest, on.close) {
       }
     >
       <hgroup>
-        <h2>"Cancel the {test_parts.name_of(begun)} of {words.pour_mark(number)}?"</h2>
+        <h2>"Cancel the {begun.name()} of {words.pour_mark(number)}?"</h2>
         if @to_crush == 0 {
           <p>"It's no longer waiting for any cubes."</p>
         } else {

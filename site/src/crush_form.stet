@@ -9,7 +9,6 @@ import ../../share/units { Load }
 import ../../share/words
 import ../../src/results
 import ./layout { Field }
-import ./test_parts
 
 data Reading { cube: Int? = none, load: Load, day: time.Date? = none }
 
@@ -57,7 +56,7 @@ pub view CrushForm(pour: PourSummary, test: ShownTest) {
   task tell_if_gone {
     run while @has_missed
 
-    name = "{test_parts.name_of(test)} of {words.pour_mark(pour.number)}"
+    name = "{test.name()} of {words.pour_mark(pour.number)}"
     on_exit(() => if @has_missed {
       toasts.show("The form for the {name} missed some typing.", kind: :warning, duration: 0s)
     })
@@ -85,7 +84,7 @@ pub view CrushForm(pour: PourSummary, test: ShownTest) {
 
   <form
     class="crush"
-    aria-label="Result for the {test_parts.name_of(test)} of {words.pour_mark(pour.number)}"
+    aria-label="Result for the {test.name()} of {words.pour_mark(pour.number)}"
     edits={edit @draft}
     key={(pour.number, test.index)}
     inert={not @has_script}
@@ -132,7 +131,7 @@ pub view CrushForm(pour: PourSummary, test: ShownTest) {
       readonly={@is_locked}
       required
     />
-    if test.status is :overdue {
+    if test.status is :overdue(_) {
       <Field
         label="Crushed on, if not today"
         type="date"

@@ -6,7 +6,6 @@ import ../../share/shown_pour { ShownCube, ShownPour }
 import ../../share/words
 import ../../src/losses
 import ./layout { DialogButtons, Field }
-import ./test_parts
 
 pub view CubeGrid(pour: ShownPour, may_handle: Bool) {
   var is_writing_off = false
@@ -25,9 +24,7 @@ pub view CubeGrid(pour: ShownPour, may_handle: Bool) {
       :written_off(reason) = cube.state else continue
       <div class="row loss">
         <p class="grow muted">"Cube {cube.number}: {reason}"</p>
-        if may_handle
-            and pour.summary.certificate is none
-            and not broken_cube.says_crushed(reason) {
+        if may_handle and pour.certificate is none and not broken_cube.says_crushed(reason) {
           <button
             class="small ghost"
             aria-label="Put back cube {cube.number}"
@@ -61,7 +58,7 @@ view CubeTile(cube: ShownCube) {
 
 view WriteOffForm(pour: ShownPour, on.close) {
   var ticked: List<Int> = []
-  live curing = pour.summary.curing
+  live curing = pour.curing()
   live chosen = @ticked.filter(number => @curing.has(number))
 
   fn tick(number: Int, is_ticked: Bool) {
@@ -105,9 +102,7 @@ pub view LossWarning(pour: ShownPour, lost: Int) {
       <ul>
         for test in @withdrawn {
           request = test.request else continue
-          <li>
-            "{request.engineer}'s {test_parts.name_of(test)}, due {locale.date(test.due, :month_and_day)}"
-          </li>
+          <li>"{request.engineer}'s {test.name()}, due {locale.date(test.due, :month_and_day)}"</li>
         }
       </ul>
     </div>

@@ -13,7 +13,7 @@ fn first_age(pour: ShownPour) -> Int { max(1, pour.age) }
 
 pub view AskButton(pour: ShownPour, on.begin: Errand, ...button) {
   live has_a_day = pour.tests.any(
-    test => test.request is none and test.status != :canceled and test.age > first_age(pour)
+    test => test.is_required() and test.status != :canceled and test.age > first_age(pour)
   )
 
   if pour.counts.spare > 0 and @has_a_day {

@@ -20,7 +20,10 @@ view MyTest(item: Item, on.begin: Errand) {
 
   <li>
     <div class="grow">
-      <h3><PourLink pour={item.pour}/> " · {@test.request?.purpose else ""}"</h3>
+      <h3>
+        <PourLink number={item.pour.number} element={item.pour.element}/>
+        " · {@test.request?.purpose else ""}"
+      </h3>
       <Terms test={@test}/>
       if @test.cancel_reason is some(reason) { <p class="warning">{reason}</p> }
     </div>
@@ -30,8 +33,8 @@ view MyTest(item: Item, on.begin: Errand) {
         if @test.last_crushed_at is some(age) { <Lateness test={@test} crushed_at={age}/> }
         if outcome.is_scattered { <span class="badge warning">"Scattered"</span> }
       }
-      <StatusBadge pour={item.pour} test={@test}/>
-      <CancelButton pour={item.pour} test={@test} on.begin={on.begin(value)}/>
+      <StatusBadge test={@test}/>
+      <CancelButton number={item.pour.number} test={@test} on.begin={on.begin(value)}/>
     </div>
   </li>
 }

@@ -18,7 +18,7 @@ pub view PourMenu(pour: ShownPour, may_recount: Bool, may_void: Bool) {
   var mending: Mending? = none
   live decision = calls.deciding_on(pour.description)
 
-  if pour.summary.certificate is none and pour.void_reason is none {
+  if pour.certificate is none and pour.void_reason is none {
     <menus.Menu class="icon" aria-label="More">
       view label() { <Icon name={icons.ellipsis}/> }
       <menus.MenuItem on.click={@mending = :describing}>"Edit the description"</menus.MenuItem>

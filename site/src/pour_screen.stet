@@ -23,6 +23,7 @@ view PourScreen(number: Int) at "/pours/{number}" in Shell {
   live pour = await Server.pours.one(number)
   live history = await Server.pours.history(number)
   live issued = await Server.certificates.of_pour(number)
+  live summary = @pour.summary()
   var errand: Errand? = none
 
   <title>"{words.pour_mark(number)} {@pour.description.element}"</title>
@@ -37,7 +38,7 @@ view PourScreen(number: Int) at "/pours/{number}" in Shell {
         <a class="button primary" href="/pours/{number}/sign">"Sign off"</a>
       }
     }
-    if @me.jobs.has(:sign_pours) { <ReopenButton pour={@pour.summary}/> }
+    if @me.jobs.has(:sign_pours) { <ReopenButton pour={@pour}/> }
     if @me.jobs.has(:handle_cubes) {
       <PourMenu
         pour={@pour}
@@ -49,7 +50,7 @@ view PourScreen(number: Int) at "/pours/{number}" in Shell {
   if @pour.void_reason is some(reason) {
     <p class="alert warning">"This pour is void: {reason}"</p>
   }
-  if @pour.summary.certificate is some(in_force) {
+  if @pour.certificate is some(in_force) {
     <p class="alert primary">{words.signed_notice(in_force)}</p>
   }
   if @pour.counts.short > 0 {
@@ -65,7 +66,7 @@ view PourScreen(number: Int) at "/pours/{number}" in Shell {
         if @me.jobs.has(:set_tests) { <RequireButton pour={@pour}/> }
       </div>
       for test in @pour.tests {
-        <TestCard pour={@pour.summary} test={test} jobs={@me.jobs} on.begin={@errand = value}/>
+        <TestCard pour={@summary} test={test} jobs={@me.jobs} on.begin={@errand = value}/>
       }
     </section>
     <div class="stack side">

@@ -1,14 +1,14 @@
 // Where the lab chief reopens a signed pour.
 import calls { Seen }
 import widgets/dialog
-import ../../share/shown_pour { PourSummary }
+import ../../share/shown_pour { ShownPour }
 import ../../share/words
 import ../../src/certificates
 import ./layout { DialogButtons, Field }
 
 // The dialog holds to the certificate that it was opened for, so that a reason that was written for
 // one never withdraws the next.
-pub view ReopenButton(pour: PourSummary) {
+pub view ReopenButton(pour: ShownPour) {
   var withdrawing: Int? = none
 
   if pour.certificate is some(in_force) {
@@ -24,7 +24,7 @@ pub view ReopenButton(pour: PourSummary) {
         }
       >
         <hgroup>
-          <h2>"Reopen {words.pour_mark(pour.number)} {pour.element}?"</h2>
+          <h2>"Reopen {words.pour_mark(pour.number)} {pour.description.element}?"</h2>
           <p>
             "This withdraws {words.certificate_mark(seen)} for good. Signing again issues a new number."
           </p>

@@ -68,7 +68,7 @@ pub view StrengthChart(pour: ShownPour) {
       }
       for result in test.results {
         <circle
-          class.early={test.request is not none}
+          class.early={test.is_early()}
           cx={@scale.x(result.age)}
           cy={@scale.y(result.strength)}
           r="3.5"

@@ -1,7 +1,6 @@
 // The pours that are curing, and how many spares each has.
 import icons { Icon }
 import locale
-import text_search
 import extra/data_table { Query }
 import ../../share/shown_pour { Counts, ShownPour }
 import ../../share/words
@@ -19,7 +18,7 @@ view TankScreen(edit search: Text = "") at "/tank" in Shell {
   live open = await Server.pours.open()
   live mine = await Server.agenda.my_early_tests()
   live wanted = Query { search: @search }.search_words()
-  live found = @open.filter(pour => has_words(pour, @wanted))
+  live found = @open.filter(pour => @wanted.all(word => pour.has_word(word)))
   live in_tank = @open.sum(pour => pour.counts.in_tank)
   live spare = @open.sum(pour => pour.counts.spare)
   var errand: Errand? = none
@@ -61,13 +60,6 @@ view TankScreen(edit search: Text = "") at "/tank" in Shell {
   if @errand is some(begun) { <ErrandDialog errand={begun} on.close={@errand = none}/> }
 }
 
-// This looks where the register's search does.
-fn has_words(pour: ShownPour, wanted: [Text]) -> Bool {
-  about = pour.description
-  text = "{words.pour_mark(pour.number)} {about.element} {about.ticket} {pour.mix_name}"
-  wanted.all(word => text_search.contains(text, word))
-}
-
 view Legend() {
   <div class="row end legend">
     <span><span class="cube required"></span>"For required tests"</span>
@@ -80,7 +72,7 @@ view PourCard(pour: ShownPour, may_ask: Bool, on.begin: Errand) {
   <article class="card stack pour">
     <div class="row top">
       <div class="grow">
-        <h2><PourLink pour={pour.summary}/></h2>
+        <h2><PourLink number={pour.number} element={pour.description.element}/></h2>
         <p class="muted">
           "{pour.mix_name} · cast {locale.date(pour.cast_on, :month_and_day)} · {words.days(pour.age)} old"
         </p>
@@ -96,8 +88,8 @@ view PourCard(pour: ShownPour, may_ask: Bool, on.begin: Errand) {
     <CubeRack counts={pour.counts}/>
     <div class="row next">
       if pour.tests.first_where(test => test.to_crush > 0) is some(next) {
-        <span>{test_parts.name_of(next)}</span>
-        <StatusBadge pour={pour.summary} test={next}/>
+        <span>{next.name()}</span>
+        <StatusBadge test={next}/>
       } else {
         <span class="muted">"No tests left"</span>
       }

@@ -18,20 +18,22 @@ pub view TestCard(
 ) {
   <article
     class="card stack test"
-    class.early={test.request is not none}
+    class.early={test.is_early()}
     class.canceled={test.status is :canceled}
   >
     <div class="row">
       <div class="grow">
         <h3>
-          if names_pour { <PourLink pour={pour}/> " · " }
-          {test_parts.name_of(test)}
+          if names_pour {
+            <PourLink number={pour.number} element={pour.element}/> " · "
+          }
+          {test.name()}
         </h3>
         <Terms test={test}/>
       </div>
       <div class="row standing">
-        <StatusBadge pour={pour} test={test}/>
-        <CancelButton pour={pour} test={test} on.begin={on.begin(value)}/>
+        <StatusBadge test={test}/>
+        <CancelButton number={pour.number} test={test} on.begin={on.begin(value)}/>
       </div>
     </div>
     <Reasons test={test}/>
@@ -43,7 +45,7 @@ pub view TestCard(
         on.begin={on.begin(value)}
       />
     }
-    if test.status is :due | :overdue {
+    if test.status is :due | :overdue(_) {
       if pour.curing.is_empty() {
         <p class="danger">"No cubes are left for this test. The lab chief can cancel it."</p>
       } else if jobs.has(:enter_results) {

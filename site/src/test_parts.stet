@@ -1,14 +1,12 @@
 // How a test is shown, wherever it appears.
 import locale
 import ../../share/outcome { Verdict }
-import ../../share/shown_pour { PourSummary, ShownTest }
+import ../../share/shown_pour { ShownTest }
 import ../../share/words
 
-pub fn name_of(test: ShownTest) -> Text { words.test_name(test.age, test.request is not none) }
-
-pub view PourLink(pour: PourSummary) {
-  <a class="pour-link" href="/pours/{pour.number}">
-    <span class="mark">{words.pour_mark(pour.number)}</span> " {pour.element}"
+pub view PourLink(number: Int, element: Str) {
+  <a class="pour-link" href="/pours/{number}">
+    <span class="mark">{words.pour_mark(number)}</span> " {element}"
   </a>
 }
 
@@ -27,12 +25,12 @@ pub view Reasons(test: ShownTest) {
   if test.cancel_reason is some(reason) { <p class="reason muted">"Canceled: {reason}"</p> }
 }
 
-pub view StatusBadge(pour: PourSummary, test: ShownTest) {
+pub view StatusBadge(test: ShownTest) {
   match test.status {
-    :upcoming if test.age == pour.age + 1 => <span class="badge">"Tomorrow"</span>
-    :upcoming => <span class="badge">"In {words.days(test.age - pour.age)}"</span>
+    :upcoming(1) => <span class="badge">"Tomorrow"</span>
+    :upcoming(days_left) => <span class="badge">"In {words.days(days_left)}"</span>
     :due => <span class="badge primary">"Due today"</span>
-    :overdue => <span class="badge danger">"{words.days(pour.age - test.age)} overdue"</span>
+    :overdue(days_over) => <span class="badge danger">"{words.days(days_over)} overdue"</span>
     :finished(outcome) => <span class="badge {tone(outcome.verdict)}">{outcome.verdict.title}</span>
     :canceled => <span class="badge">"Canceled"</span>
   }

@@ -67,7 +67,7 @@ view BrokenCube(
   may_write_off: Bool,
   on.appear,
 ) {
-  live is_in_tank = pour.summary.curing.has(typed.cube)
+  live is_in_tank = pour.curing().has(typed.cube)
   live is_offered = @is_in_tank and may_write_off
 
   task announce {
@@ -84,7 +84,7 @@ view BrokenCube(
   <form id="broken-{draft.id}" class="card broken-cube" on.submit={await write_off(form)}>
     <p role="alert">
       <strong>
-        "The {test_parts.name_of(test)} of {words.pour_mark(pour.number)} {pour.description.element}"
+        "The {test.name()} of {words.pour_mark(pour.number)} {pour.description.element}"
         " was canceled before you saved {typed.load} kN for cube {typed.cube}."
       </strong>
     </p>

@@ -42,7 +42,7 @@ pub fn Crew.crush_at(self, number: Int, index: Int, load: Load, ages: [Int]) {
   for age in ages {
     pour = @read(number)
     crushed_on = pour.cast_on.plus_days(age) else panic("that's a date")
-    @tom.send(Server.results.enter(number, index, pour.summary.curing[0], load, crushed_on))
+    @tom.send(Server.results.enter(number, index, pour.curing()[0], load, crushed_on))
   }
 }
 
