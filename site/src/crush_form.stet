@@ -5,15 +5,11 @@ import page { Window }
 import time
 import widgets/toasts
 import ../../share/shown_pour { PourSummary, ShownTest }
-import ../../share/units { Load }
+import ../../share/units
 import ../../share/words
 import ../../src/results
 import ./layout { Field }
-
-data Reading { cube: Int? = none, load: Load, day: time.Date? = none }
-
-const cube_label = "Cube"
-const load_label = "Load (kN)"
+import ./load_draft { Reading }
 
 // The server draws a visit's first screen, where a form could miss keys and never know of it.
 var has_script = false
@@ -31,7 +27,7 @@ pub view CrushForm(pour: PourSummary, test: ShownTest) {
 
   // The form offers the next cube until the technician begins. From then on the draft holds to its
   // cube, even through a reload, or a load could be saved under another's number. That's an edit
-  // and not a preset, so that `typed_load` can read it once the form has gone.
+  // and not a preset, so that `load_draft.typed_load` can read it once the form has gone.
   live cube = @draft.cube.value() else (pour.curing.first() else 0)
 
   fn hold_cube() { @draft.cube.set(@cube) }
@@ -110,7 +106,7 @@ pub view CrushForm(pour: PourSummary, test: ShownTest) {
     }
   >
     <label>
-      {cube_label}
+      {load_draft.cube_label}
       <select
         value={@cube}
         on.change={@draft.cube.set(value)}
@@ -122,7 +118,7 @@ pub view CrushForm(pour: PourSummary, test: ShownTest) {
       </select>
     </label>
     <Field
-      label={load_label}
+      label={load_draft.load_label}
       id={@load_id}
       inputmode="decimal"
       autocomplete="off"
@@ -161,7 +157,7 @@ pub view CrushForm(pour: PourSummary, test: ShownTest) {
         }
       />
     }
-    <drafts.Autosave name={draft_name(pour.number, test.index)}/>
+    <drafts.Autosave name={load_draft.name(pour.number, test.index)}/>
   </form>
 }
 
@@ -181,24 +177,4 @@ view MissedTyping(on.go_on) {
     </p>
     <button type="button" on.click={on.go_on()}>"Go on"</button>
   </div>
-}
-
-pub fn draft_name(number: Int, index: Int) -> Text { "result for test {index} of pour {number}" }
-
-// The pour's number and the test's index, if this is a CrushForm's draft.
-pub fn test_of(draft: drafts.Summary) -> (Int, Int)? {
-  name = try draft.place.cut_text("result for test ").1
-  (index, number) = name.cut_text(" of pour ")
-  (try (try number).to_int(), try index.to_int())
-}
-
-// `load` is as it was typed, so it may not be a Load.
-pub data TypedLoad { cube: Int, load: Text }
-
-// What's in a CrushForm's draft, once its form has gone. It's none if no load was typed.
-pub fn typed_load(draft: drafts.Summary) -> TypedLoad? {
-  cube = try draft.unshown.first_where(field => field.label == cube_label)
-  load = try draft.unshown.first_where(field => field.label == load_label)
-  if load.text.is_blank() { return none }
-  TypedLoad { cube: try cube.text.cut(' ').0.to_int(), load: load.text }
 }

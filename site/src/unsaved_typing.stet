@@ -8,9 +8,9 @@ import ../../share/units { Load }
 import ../../share/words
 import ../../src/losses
 import ../../src/pours
-import ./crush_form { TypedLoad }
 import ./cube_grid { LossWarning }
 import ./layout { Field }
+import ./load_draft { TypedLoad }
 import ./test_parts
 
 pub view UnsavedTyping(may_write_off: Bool) {
@@ -18,12 +18,12 @@ pub view UnsavedTyping(may_write_off: Bool) {
   var explained: List<Text> = []
   live is_explaining = drafts.all.any(draft => {
     @explained.has(draft.id)
-      and crush_form.test_of(draft) is some((number, index))
-      and drafts.exists(crush_form.draft_name(number, index))
+      and load_draft.test_of(draft) is some((number, index))
+      and drafts.exists(load_draft.name(number, index))
   })
 
   for draft in drafts.all key draft.id {
-    (number, index) = crush_form.test_of(draft) else continue
+    (number, index) = load_draft.test_of(draft) else continue
     <UnsavedLoad
       draft={draft}
       number={number}
@@ -46,7 +46,7 @@ view UnsavedLoad(draft: drafts.Summary, number: Int, index: Int, may_write_off: 
       and @pour is some(pour)
       and pour.tests.first_where(it => it.index == index) is some(test)
       and test.status is :canceled
-      and crush_form.typed_load(draft) is some(typed) {
+      and load_draft.typed_load(draft) is some(typed) {
     <BrokenCube
       key={draft.id}
       draft={draft}
