@@ -5,7 +5,8 @@ import ../../share/words
 import ../../src/account
 import ../../src/agenda { Bench, Day }
 import ../../src/mixes
-import ./errand { Errand, ErrandDialog }
+import ./open_dialog { CardDialog }
+import ./pour_dialog { PourDialog }
 import ./shell { Shell }
 import ./test_card { TestCard }
 
@@ -13,7 +14,7 @@ view BenchScreen() at "/today" in Shell {
   live me = await Server.account.me()
   live listed_mixes = await Server.mixes.list()
   live bench = await Server.agenda.bench()
-  var errand: Errand? = none
+  var opened: PourDialog? = none
 
   <title>"To crush today"</title>
   <header>
@@ -44,7 +45,7 @@ view BenchScreen() at "/today" in Shell {
           test={item.test}
           jobs={@me.jobs}
           names_pour
-          on.begin={@errand = value}
+          on.open={@opened = value}
         />
       }
     </div>
@@ -55,7 +56,7 @@ view BenchScreen() at "/today" in Shell {
       </ul>
     </section>
   </div>
-  if @errand is some(begun) { <ErrandDialog errand={begun} on.close={@errand = none}/> }
+  <CardDialog opened={@opened} on.close={@opened = none}/>
 }
 
 view Totals(bench: Bench) {

@@ -5,15 +5,15 @@ import ../../share/shown_pour { ShownTest }
 import ../../share/words
 import ../../src/pours
 import ../../src/schedule
-import ./errand { Errand }
 import ./layout { DialogButtons, Field }
+import ./pour_dialog { PourDialog }
 
-pub view CancelButton(number: Int, test: ShownTest, on.begin: Errand) {
+pub view CancelButton(number: Int, test: ShownTest, on.open: PourDialog) {
   if test.may_cancel {
     <button
       class="small ghost"
       aria-label="Cancel the {test.name()} of {words.pour_mark(number)}"
-      on.click={on.begin(:cancel(number, test))}
+      on.click={on.open(:cancel(number, test))}
     >
       "Cancel test"
     </button>

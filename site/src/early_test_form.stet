@@ -6,12 +6,12 @@ import ../../share/shown_pour { ShownPour }
 import ../../share/words
 import ../../src/pours
 import ../../src/schedule
-import ./errand { Errand }
 import ./layout { DialogButtons, Field }
+import ./pour_dialog { PourDialog }
 
 fn first_age(pour: ShownPour) -> Int { max(1, pour.age) }
 
-pub view AskButton(pour: ShownPour, on.begin: Errand, ...button) {
+pub view AskButton(pour: ShownPour, on.open: PourDialog, ...button) {
   live has_a_day = pour.tests.any(
     test => test.is_required() and test.status != :canceled and test.age > first_age(pour)
   )
@@ -19,7 +19,7 @@ pub view AskButton(pour: ShownPour, on.begin: Errand, ...button) {
   if pour.counts.spare > 0 and @has_a_day {
     <button
       aria-label="Ask for an early test on {words.pour_mark(pour.number)}"
-      on.click={on.begin(:ask(pour))}
+      on.click={on.open(:ask(pour))}
       ...
     >
       "Ask for an early test"

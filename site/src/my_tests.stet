@@ -1,21 +1,21 @@
 // An engineer's own early tests, each with its answer so far.
 import ../../src/agenda { Item }
 import ./cancel_form { CancelButton }
-import ./errand { Errand }
+import ./pour_dialog { PourDialog }
 import ./test_parts { Lateness, PourLink, StatusBadge, Terms }
 
-pub view MyEarlyTests(items: List<Item>, on.begin: Errand) {
+pub view MyEarlyTests(items: List<Item>, on.open: PourDialog) {
   <div class="card stack my-tests">
     <h2>"Your early tests"</h2>
     <ul class="list">
       for item in items key (item.pour.number, item.test.index) {
-        <MyTest item={item} on.begin={on.begin(value)}/>
+        <MyTest item={item} on.open={on.open(value)}/>
       }
     </ul>
   </div>
 }
 
-view MyTest(item: Item, on.begin: Errand) {
+view MyTest(item: Item, on.open: PourDialog) {
   live test = item.test
 
   <li>
@@ -34,7 +34,7 @@ view MyTest(item: Item, on.begin: Errand) {
         if outcome.is_scattered { <span class="badge warning">"Scattered"</span> }
       }
       <StatusBadge test={@test}/>
-      <CancelButton number={item.pour.number} test={@test} on.begin={on.begin(value)}/>
+      <CancelButton number={item.pour.number} test={@test} on.open={on.open(value)}/>
     </div>
   </li>
 }

@@ -9,7 +9,8 @@ import ../../src/pours { HistoryLine }
 import ./certificate_sheet
 import ./cube_grid { CubeGrid }
 import ./early_test_form { AskButton }
-import ./errand { Errand, ErrandDialog }
+import ./open_dialog { CardDialog }
+import ./pour_dialog { PourDialog }
 import ./pour_menu { PourMenu }
 import ./reopen_form { ReopenButton }
 import ./required_test_form { RequireButton }
@@ -24,13 +25,13 @@ view PourScreen(number: Int) at "/pours/{number}" in Shell {
   live history = await Server.pours.history(number)
   live issued = await Server.certificates.of_pour(number)
   live summary = @pour.summary()
-  var errand: Errand? = none
+  var opened: PourDialog? = none
 
   <title>"{words.pour_mark(number)} {@pour.description.element}"</title>
   <header>
     <Heading pour={@pour}/>
     if @me.jobs.has(:ask_early) {
-      <AskButton pour={@pour} class="primary" on.begin={@errand = value}/>
+      <AskButton pour={@pour} class="primary" on.open={@opened = value}/>
     }
     if @pour.is_ready_to_sign {
       <span class="badge primary">"Ready to sign"</span>
@@ -66,7 +67,7 @@ view PourScreen(number: Int) at "/pours/{number}" in Shell {
         if @me.jobs.has(:set_tests) { <RequireButton pour={@pour}/> }
       </div>
       for test in @pour.tests {
-        <TestCard pour={@summary} test={test} jobs={@me.jobs} on.begin={@errand = value}/>
+        <TestCard pour={@summary} test={test} jobs={@me.jobs} on.open={@opened = value}/>
       }
     </section>
     <div class="stack side">
@@ -78,7 +79,7 @@ view PourScreen(number: Int) at "/pours/{number}" in Shell {
       <History lines={@history} time_zone={@site_day.time_zone else "UTC"}/>
     </div>
   </div>
-  if @errand is some(begun) { <ErrandDialog errand={begun} on.close={@errand = none}/> }
+  <CardDialog opened={@opened} on.close={@opened = none}/>
 }
 
 view Heading(pour: ShownPour) {

@@ -8,8 +8,9 @@ import ../../src/account
 import ../../src/agenda
 import ../../src/pours
 import ./early_test_form { AskButton }
-import ./errand { Errand, ErrandDialog }
 import ./my_tests { MyEarlyTests }
+import ./open_dialog { CardDialog }
+import ./pour_dialog { PourDialog }
 import ./shell { Shell }
 import ./test_parts { PourLink, StatusBadge }
 
@@ -21,7 +22,7 @@ view TankScreen(edit search: Text = "") at "/tank" in Shell {
   live found = @open.filter(pour => @wanted.all(word => pour.has_word(word)))
   live in_tank = @open.sum(pour => pour.counts.in_tank)
   live spare = @open.sum(pour => pour.counts.spare)
-  var errand: Errand? = none
+  var opened: PourDialog? = none
 
   <title>"In the tank"</title>
   <header>
@@ -33,7 +34,7 @@ view TankScreen(edit search: Text = "") at "/tank" in Shell {
       <a class="button primary" href="/pours/new"><Icon name={icons.plus}/>"Register a pour"</a>
     }
   </header>
-  if not @mine.is_empty() { <MyEarlyTests items={@mine} on.begin={@errand = value}/> }
+  if not @mine.is_empty() { <MyEarlyTests items={@mine} on.open={@opened = value}/> }
   if @open.is_empty() {
     <div class="empty">
       <h2>"The tank is empty"</h2>
@@ -53,11 +54,11 @@ view TankScreen(edit search: Text = "") at "/tank" in Shell {
     if @found.is_empty() { <p class="empty">"No pour in the tank matches that."</p> }
     <div class="cards">
       for pour in @found {
-        <PourCard pour={pour} may_ask={@me.jobs.has(:ask_early)} on.begin={@errand = value}/>
+        <PourCard pour={pour} may_ask={@me.jobs.has(:ask_early)} on.open={@opened = value}/>
       }
     </div>
   }
-  if @errand is some(begun) { <ErrandDialog errand={begun} on.close={@errand = none}/> }
+  <CardDialog opened={@opened} on.close={@opened = none}/>
 }
 
 view Legend() {
@@ -68,7 +69,7 @@ view Legend() {
   </div>
 }
 
-view PourCard(pour: ShownPour, may_ask: Bool, on.begin: Errand) {
+view PourCard(pour: ShownPour, may_ask: Bool, on.open: PourDialog) {
   <article class="card stack pour">
     <div class="row top">
       <div class="grow">
@@ -94,7 +95,7 @@ view PourCard(pour: ShownPour, may_ask: Bool, on.begin: Errand) {
         <span class="muted">"No tests left"</span>
       }
       if may_ask {
-        <AskButton pour={pour} class="small end" on.begin={on.begin(value)}/>
+        <AskButton pour={pour} class="small end" on.open={on.open(value)}/>
       }
     </div>
   </article>

@@ -5,7 +5,7 @@ import ../../src/access { Job }
 import ./cancel_form { CancelButton }
 import ./correction_form { CorrectButtons }
 import ./crush_form { CrushForm }
-import ./errand { Errand }
+import ./pour_dialog { PourDialog }
 import ./test_parts { Lateness, PourLink, Reasons, StatusBadge, Terms }
 
 // `names_pour` is for a list that has the tests of several pours.
@@ -13,7 +13,7 @@ pub view TestCard(
   pour: PourSummary,
   test: ShownTest,
   jobs: List<Job>,
-  on.begin: Errand,
+  on.open: PourDialog,
   names_pour: Bool = false,
 ) {
   <article
@@ -33,7 +33,7 @@ pub view TestCard(
       </div>
       <div class="row standing">
         <StatusBadge test={test}/>
-        <CancelButton number={pour.number} test={test} on.begin={on.begin(value)}/>
+        <CancelButton number={pour.number} test={test} on.open={on.open(value)}/>
       </div>
     </div>
     <Reasons test={test}/>
@@ -42,7 +42,7 @@ pub view TestCard(
         pour={pour}
         test={test}
         may_correct={jobs.has(:enter_results) and pour.certificate is none}
-        on.begin={on.begin(value)}
+        on.open={on.open(value)}
       />
     }
     if test.status is :due | :overdue(_) {
@@ -60,13 +60,13 @@ pub view TestCard(
   </article>
 }
 
-view Results(pour: PourSummary, test: ShownTest, may_correct: Bool, on.begin: Errand) {
+view Results(pour: PourSummary, test: ShownTest, may_correct: Bool, on.open: PourDialog) {
   <ul class="results">
     for result in test.results {
       <li>
         <Reading test={test} result={result}/>
         if may_correct {
-          <CorrectButtons number={pour.number} result={result} on.begin={on.begin(value)}/>
+          <CorrectButtons number={pour.number} result={result} on.open={on.open(value)}/>
         }
       </li>
     }
