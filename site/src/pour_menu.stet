@@ -11,35 +11,39 @@ import ../../share/words
 import ../../src/pours
 import ../../src/results
 import ./layout { DialogButtons, Field }
+import ./pour_dialog { MenuChoice, PourDialog }
 
-type Mending = describing | resizing | recounting | voiding
-
-pub view PourMenu(pour: ShownPour, may_recount: Bool, may_void: Bool) {
-  var mending: Mending? = none
-  live decision = calls.deciding_on(pour.description)
-
+pub view PourMenu(pour: ShownPour, may_recount: Bool, may_void: Bool, on.open: PourDialog) {
   if pour.certificate is none and pour.void_reason is none {
     <menus.Menu class="icon" aria-label="More">
       view label() { <Icon name={icons.ellipsis}/> }
-      <menus.MenuItem on.click={@mending = :describing}>"Edit the description"</menus.MenuItem>
-      <menus.MenuItem on.click={@mending = :resizing}>"Correct the cube size"</menus.MenuItem>
+      <menus.MenuItem on.click={on.open(:menu(:describe))}>"Edit the description"</menus.MenuItem>
+      <menus.MenuItem on.click={on.open(:menu(:resize))}>"Correct the cube size"</menus.MenuItem>
       if may_recount {
-        <menus.MenuItem on.click={@mending = :recounting}>
+        <menus.MenuItem on.click={on.open(:menu(:recount))}>
           "Correct the number of cubes"
         </menus.MenuItem>
       }
       if may_void and pour.tests.all(test => test.results.is_empty()) {
-        <menus.MenuItem on.click={@mending = :voiding}>"Void this pour"</menus.MenuItem>
+        <menus.MenuItem on.click={on.open(:menu(:void))}>"Void this pour"</menus.MenuItem>
       }
     </menus.Menu>
   }
-  if @mending is some(chosen) {
-    <dialog.Dialog aria-label="Change this pour" on.close={@mending = none}>
+}
+
+// Shows nothing while `choice` is none.
+pub view MenuDialog(choice: MenuChoice?, pour: ShownPour, on.close) {
+  // A chief picks a duplicate by its description, before they reach for the menu. So this begins
+  // with the page and not with VoidForm, or they could void a pour that the lab had just mended.
+  live decision = calls.deciding_on(pour.description)
+
+  if choice is some(chosen) {
+    <dialog.Dialog aria-label="Change this pour" on.close={on.close()}>
       match chosen {
-        :describing => <DescriptionForm pour={pour} on.close={@mending = none}/>
-        :resizing => <SizeForm key={pour.number} pour={pour} on.close={@mending = none}/>
-        :recounting => <RecountForm key={pour.number} pour={pour} on.close={@mending = none}/>
-        :voiding => <VoidForm pour={pour} seen={@decision.seen} on.close={@mending = none}/>
+        :describe => <DescriptionForm pour={pour} on.close={on.close()}/>
+        :resize => <SizeForm key={pour.number} pour={pour} on.close={on.close()}/>
+        :recount => <RecountForm key={pour.number} pour={pour} on.close={on.close()}/>
+        :void => <VoidForm pour={pour} seen={@decision.seen} on.close={on.close()}/>
       }
     </dialog.Dialog>
   }

@@ -9,7 +9,7 @@ import ../../src/pours { HistoryLine }
 import ./certificate_sheet
 import ./cube_grid { CubeGrid }
 import ./early_test_form { AskButton }
-import ./open_dialog { CardDialog }
+import ./open_dialog { PageDialog }
 import ./pour_dialog { PourDialog }
 import ./pour_menu { PourMenu }
 import ./reopen_form { ReopenButton }
@@ -39,12 +39,13 @@ view PourScreen(number: Int) at "/pours/{number}" in Shell {
         <a class="button primary" href="/pours/{number}/sign">"Sign off"</a>
       }
     }
-    if @me.jobs.has(:sign_pours) { <ReopenButton pour={@pour}/> }
+    if @me.jobs.has(:sign_pours) { <ReopenButton pour={@pour} on.open={@opened = value}/> }
     if @me.jobs.has(:handle_cubes) {
       <PourMenu
         pour={@pour}
         may_recount={@me.jobs.has(:count_cubes)}
         may_void={@me.jobs.has(:void_pours)}
+        on.open={@opened = value}
       />
     }
   </header>
@@ -64,7 +65,7 @@ view PourScreen(number: Int) at "/pours/{number}" in Shell {
     <section class="stack">
       <div class="row">
         <h2>"Tests"</h2>
-        if @me.jobs.has(:set_tests) { <RequireButton pour={@pour}/> }
+        if @me.jobs.has(:set_tests) { <RequireButton pour={@pour} on.open={@opened = value}/> }
       </div>
       for test in @pour.tests {
         <TestCard pour={@summary} test={test} jobs={@me.jobs} on.open={@opened = value}/>
@@ -75,11 +76,11 @@ view PourScreen(number: Int) at "/pours/{number}" in Shell {
       if @pour.tests.any(test => not test.results.is_empty()) {
         <section class="stack"><h2>"Strength gain"</h2><StrengthChart pour={@pour}/></section>
       }
-      <CubeGrid pour={@pour} may_handle={@me.jobs.has(:handle_cubes)}/>
+      <CubeGrid pour={@pour} may_handle={@me.jobs.has(:handle_cubes)} on.open={@opened = value}/>
       <History lines={@history} time_zone={@site_day.time_zone else "UTC"}/>
     </div>
   </div>
-  <CardDialog opened={@opened} on.close={@opened = none}/>
+  <PageDialog opened={@opened} pour={@pour} jobs={@me.jobs} on.close={@opened = none}/>
 }
 
 view Heading(pour: ShownPour) {

@@ -8,10 +8,10 @@ import ../../share/units { Load }
 import ../../share/words
 import ../../src/losses
 import ../../src/pours
-import ./cube_grid { LossWarning }
 import ./layout { Field }
 import ./load_draft { TypedLoad }
 import ./test_parts
+import ./write_off_form { LossWarning }
 
 pub view UnsavedTyping(may_write_off: Bool) {
   // The ids of the drafts that have had a BrokenCube.
