@@ -1,85 +1,92 @@
 # Curing Tank
 
-A viaduct site's register of concrete test cubes. The lab chief sets each mix's required tests. Technicians register pours, see what to crush today and enter the loads. They can correct a pour's number of cubes from the More menu on its page. Site engineers see each pour's spares, and ask for early tests, which are granted at once if the required tests can do without those cubes. Once a pour's tests are over, the chief signs it off, which locks it and issues a certificate to print for the client. NOTES.md says who may do what, and has the rules.
+Curing Tank is a viaduct site's register of concrete test cubes. Each pour of concrete comes with a few cubes, which cure in water and are later crushed to measure their strength. The app lets engineers have extra early tests, but only from the cubes that the required tests can do without.
+
+Three kinds of people sign in to it.
+- **The lab chief** sets the tests that each mix requires, invites the others, and signs a certificate for each finished pour.
+- **Technicians** register pours, see which cubes to crush today, and enter the loads. The chief can do all of that too, and "the lab" means either of them.
+- **Site engineers** see each pour's spare cubes and ask for early tests, which are granted or refused at once.
+
+NOTES.md has the rules in full, with a table of who may do what.
+
+## Try it
+You need Stet, and Node 22.15 or later. Run this in the project's folder.
 
     ADMIN_EMAIL=you@example.com ADMIN_PASSWORD=a-long-password stet run --watch
 
-Open http://127.0.0.1:8081 and sign in with those, as the lab chief. Set the site's time zone, add a mix, and invite the others. With no mail settings, their links are printed in the terminal. That command and `stet test` need Node 22.15 or later.
+Open http://127.0.0.1:8081, and sign in with that address and password. You're the lab chief of an empty site. It counts days in UTC until you set its time zone, under **Site**.
 
-**If a test is canceled after its cube is crushed,** the app only knows of the broken cube from a load that has been typed, and only tells whoever typed it, in that browser. It then offers to write that cube off. If nothing was typed, the lab has to write the cube off by hand, on its pour's page. Until then it counts as a spare.
-
-**A load that's refused or can't be sent stays in its field,** and more typing is added to it. So 40 and then 38 can be saved as 4038 kN.
-
-**A write-off is only final if its reason is in the app's words,** "Crushed at 800.0 kN for a canceled test", with any load. That includes one that's typed by hand, or that an earlier release saved. With any other words, even "Crushed by mistake", the lab can put the cube back, or take it away by lowering the number of cubes. A cube that an earlier release let back into the tank is still there, so write it off again.
-
-**When a chief is disabled or loses that role,** their invitations that haven't been accepted are withdrawn. Those sent by a release that didn't yet record the sender stay, so look for "Invited" on People, and withdraw each or send it again. Anyone who has already accepted keeps their account.
+1. **Add a mix.** Choose **Mixes** and then **Add a mix**, and name it "C40/50 deck". Remove the 7-day test with its ×, give the 28-day test a target of 50, and press **Save mix**. Each pour of it now needs 3 cubes.
+2. **Register a pour.** Choose **Today** and then **Register a pour**. Enter "Pier 4" as the part and 6 as the cubes made, and press **Register the pour**. It becomes P-001, with 3 spares.
+3. **Invite an engineer.** Under **People**, invite Ann, at ann@example.com, as a site engineer. There are no mail settings yet, so her link is printed in the terminal. Open it in a private window, choose a password, and sign in there as Ann.
+4. **Have an early test granted.** As Ann, press **Ask for an early test** on P-001. Change the cubes to 2, and press **Ask**. It's granted, which leaves 1 spare.
+5. **Have one refused.** Ask for 2 cubes again. Ann is told "This pour has only 1 spare cube now. The rest are held for other tests."
+6. **Enter results.** None of P-001's tests is due yet. So as the chief, register "Pier 3" with 3 cubes, and set its day of casting to 28 days ago. On its page, type the loads 1130, 1150 and 1200, and press Enter after each. The test says "Target reached", with a mean of 51.5 MPa.
+7. **Issue a certificate.** Press **Sign off**, read the preview, and press **Sign the certificate**. That locks the pour and opens certificate C-001, whose finding is "Passed". You can print it for the client.
 
 ## What's proved
-"The lab" means a technician or the chief. A test is "waiting" until it's finished or canceled.
+`stet prove` shows that these hold for every change that the server saves, including any kind that's added later. The server also checks them before it saves. A test is "waiting" until it's finished or canceled.
+- **Early tests never take the required tests' cubes.** While an early test is waiting, the tank has enough for it and for all of that pour's required tests. Changes are saved one at a time, so that covers two engineers who ask at once. Only a write-off can leave the required tests short.
+- **Each cube is crushed once.** A cube that has a result, or is written off as crushed, is never taken away, put back or moved to another test.
+- **People keep to their jobs.** An engineer never enters or changes a result, and only asks for or cancels their own early tests. Only the chief changes a mix, adds or cancels a required test, or voids, signs or reopens a pour.
+- **The record is kept.** No pour is deleted, and each change to one adds a line to its history, which is never edited. A result is in the name of whoever entered it or last corrected its load or day, and is marked if it has been corrected.
+- **A certificate stays true.** It has its pour's tests and results, and the pour can't change unless the certificate is withdrawn. It only says "Passed" if some required test has a target, and no such test was missed, reached late, scattered or canceled.
 
-**Of every change that's saved,** including any kind that's added later, `stet prove` shows these. The server also checks them before it saves.
-- While an early test is waiting, the tank has enough cubes for it and for all of that pour's required tests. Changes are saved one at a time, so that covers two engineers asking at once.
-- A new pour has its mix's tests, and enough cubes for them. Only a write-off can leave its required tests short, and by no more than the cubes that it takes.
-- Only the lab changes a pour's number of cubes, which stays from 1 to 60. The cubes that it keeps are as they were, any new ones are in the tank, and none of its tests changes.
-- A cube that has a result is never taken away, put back in the tank or moved to another test. No test has more results than it takes cubes, and a canceled one gains none. No result is dated before its test's day, or after the day on which that date is saved.
-- A cube that's written off in the words above stays so, with that reason, and is never taken away. The reason that the app writes counts as those words, whatever the load. Which reasons that are typed by hand count is only tested.
-- An engineer never enters or changes a result, touches a cube, or registers or describes a pour. A result is in the name of whoever entered it or last corrected its load or its day, and a result that has changed is marked as corrected.
-- A finished test is never canceled, and a canceled one never comes back. No test's day, cubes or target ever changes. A verdict can still change, if the lab corrects a load, a day or the cube size while the pour isn't signed.
-- Only an engineer asks for an early test, in their own name, and they change nobody else's. A technician only cancels one by a write-off that leaves too few cubes for it, once the required tests and all the older early ones are counted.
-- Only the chief changes a mix, the time zone or someone's name, adds or cancels a required test, or voids a pour. A void pour stays void, and has no results, no cubes in the tank and no tests in force.
-- No pour is deleted. Each change to one adds a line to its history, with who made it and when, and no line is ever edited. It's the account that's recorded, and the chief can change the name on that.
-- Only the chief signs or reopens a pour. Nothing about a signed pour changes, apart from its being reopened.
-- A certificate is never removed, and never changes except to be withdrawn, once and for good. The numbers run from 1 with no gaps, so none is used twice.
-- A signed pour has exactly one certificate in force, and any other pour has none. A pour that's void or has a test waiting is never signed.
-- A certificate in force has its pour's description, mix, day of casting, cube size, tests, results and written-off cubes. That its names and each test's mean and status are right is only tested.
-- A certificate only says "Passed" if some required test has a target, and no such test was missed, reached late, scattered or canceled. That's proved from the loads and their days.
+It also proves two things about the code that makes those changes.
+- **Requests are accepted just when the rules allow, and change only their own pour.** For example, an early test is granted exactly when an engineer asks for an allowed day, and the pour is unsigned and has the spares. The other requests that are covered are registering, voiding, signing and reopening a pour; adding and canceling a test; entering a result; correcting a load, a day or the number of cubes; and a write-off.
+- **The arithmetic is right.** A strength is its load over the cube's face, to the nearest 0.1 MPa, and a test's strengths reach a target exactly when their mean meets it. A pour's age is never sent as negative.
 
-**Of these requests,** it also shows when each is accepted, and what it saves. None changes another pour, and a signed pour refuses all but reopening.
-- An early test is granted exactly when an engineer asks, its day is allowed and the pour has the spares. The chief's extra required test is added exactly when its day hasn't passed and the pour has the spares. Each is saved as it was asked for.
-- A test is canceled exactly when the chief or its own engineer asks, it's still waiting, and it has gained no result since they looked. Only that test changes.
-- The lab's load is accepted exactly when its cube is in the tank, its test is waiting, and the day of crushing is from the test's day to today. It's saved on that cube, and no other result changes.
-- The lab's correction of a load or a day is accepted exactly when the result still has the one that they saw, and the new one differs. A new day also has to be from the test's day to today. Only that result changes.
-- The lab's correction of the cube size changes no load. When it's accepted is only tested.
-- The lab's write-off is accepted exactly when it names cubes that are in the tank, each once. It withdraws just those waiting early tests that no longer fit after the required tests and the older early ones.
-- The lab's correction of the number of cubes is accepted exactly when the number is new, nobody has corrected it since they looked, the pour isn't void, and only spares would go, or cubes that are written off in other words than those above. The pour then has exactly that many cubes.
-- The lab's new pour is accepted exactly when its mix exists, it has enough cubes, and it was cast today or up to 365 days ago. It's saved with that mix's tests, and that day, size and number of cubes.
-- The chief's voiding is accepted exactly when the pour isn't void, has no result, and is still described as they saw it.
-- The chief's signing is accepted exactly when the pour isn't void, no test is waiting, the pour hasn't changed since they looked, and there's a remark or the finding is "Passed". It writes off just the cubes that were in the tank, and adds one certificate, with that remark and the pour's finding.
-- The chief's reopening is accepted exactly when the certificate that they name is the pour's one in force. It withdraws just that one, with their reason, and leaves the rest of the pour as it was.
+The proofs trust Stet's store, and its word for the time and for who is calling. A new release checks some of these rules on the data that it finds, and doesn't start if one is broken.
 
-**Of the arithmetic,** it shows these.
-- A strength is its load over the cube's face, to the nearest 0.1 MPa.
-- Given a test's strengths, its target is reached, on time or late, exactly when their mean meets it. Picking out those strengths is only tested, and so is the figure that's given as the mean.
-- A required test is never "Target reached" if one of its cubes was crushed after its allowance, and only such a test is "Reached late".
-- A finding is "Failed" exactly when a required test is "Below target". It's "Passed" exactly when some required test has a target, and each that has is "Target reached" and isn't marked as scattered. That no test is wrongly marked is only tested.
-- The age that's sent for a pour's "days old" is the days since its casting, or 0 if that day is still to come.
-- The write-off's warning starts from the right figure for each early test: the fewest cubes in the tank with which it isn't withdrawn.
+## What's only tested
+The proofs stop at the server, and don't cover all of that.
+- Everything on the page is only tested. That includes what a screen or a printed certificate shows, and which cube and day a form sends.
+- So are the lists, the search, the spreadsheet, the history's wording, and working out the site's date.
+- So are picking out a test's strengths, the figure that's given as their mean, the mark for scatter, and the names on a certificate.
+- So are mixes, descriptions, and when a cube can be put back or its size corrected. So is which typed reasons count as a write-off of a crushed cube.
+- So are the accounts, including who may invite people, and that only the chief sees an email address.
 
-**Where the proofs stop.**
-- They stop at the server. What a screen, the preview, a printed certificate or the spreadsheet shows is only tested, including spares, cube numbers, standings and warnings. So is what a form sends: the cube, the day, and what its user saw when they looked.
-- They go by the register. A cube that's lost or broken counts as in the tank until the lab enters that.
-- They don't protect any other write-off. The lab can put the cube back, or take it away by lowering the number of cubes, and then no new certificate lists it as a loss.
-- Working out today's date on site, and the days between two dates, is only tested.
-- They trust Stet's store, and its word for the time, and for who is calling and in what role.
-- They're about this build's changes. A new release checks the pours that it finds for the cover of the required tests, results that fit their tests, empty void pours, and certificates that have no gaps and pair with their pours, and doesn't start if one fails.
+Two more rules aren't proved, but are checked on every change. Only someone who is signed in changes a pour, and whoever sent an invitation that's waiting is still a chief who can sign in.
 
-## What's only checked or tested
-Two rules are checked on every change, and aren't proved: nothing changes a pour without a signed-in user, and whoever is recorded as sending an invitation that's waiting is still a chief who can sign in.
+`stet test` runs the real page against the real server, with people acting at once, stale screens, lost replies and crashes. It also compares the server with plain models of a pour and of the accounts, and follows the example above. `--scripts` adds a built server with 1,500 pours, and `--browser` adds a check of the printed certificate, in Chromium.
 
-These are only tested: everything on the page, the lists and the spreadsheet, the history's wording, the site's date, the names and dates of a certificate's signing and withdrawal, what's saved for a mix, a description or a cube that's put back, and accounts, including who may invite people and give roles. So is the rule that only the chief sees an email address, by playing a scene with two different ones and comparing all that the others are sent. package.stet also limits which files may look up an account by its id, or list them.
+## Known limits
+**Entering loads**
+- A load that's refused or can't be sent stays in its field, ready to send again, and more typing is added to it. So 40 and then 38 can be saved as 4038 kN.
+- A load is dated on the day that it's saved, unless another is entered. One that's held up past midnight can make a test "Reached late", until its day is corrected.
+- A load that's saved under the wrong cube or test stays there. Nor can a pour's mix or day of casting be mended once it has a result.
 
-src/model.tests compares the server with a plain model of a pour, over generated runs in which every role tries each step. src/invitations.tests does the same for the accounts and their links. src/typing.tests, src/broken_cubes.tests, src/open_dialogs.tests, src/recount_form.tests and src/decisions.tests change the site under someone who has begun a form. src/missed_keys.tests has generated typists enter loads without looking, on slow connections. Other tests have people acting at once, in about ten orders each, and stale screens, lost replies, crashes and generated requests. test/full_site.py runs the built server with 1,500 pours, one of which has 2,000 canceled tests, and signs them all. It also disables a chief who has 1,000 invitations waiting. The test of a certificate's print styles needs Chromium, so it only runs with `stet test --browser`.
+**Broken and lost cubes**
+- A lost or broken cube counts as in the tank until the lab writes it off.
+- If a test is canceled after its cube is crushed, the app only knows that from a load that has been typed. It only tells whoever typed it, in that browser.
+- If a colleague finishes a test with another cube, the load that was being typed is only shown on its own screen, with its cube but not its pour. The lab has to write that cube off by hand.
+- A write-off is only final if its reason is in the app's words, "Crushed at 800.0 kN for a canceled test", with any load. After any other, even "Crushed by mistake", the lab can put the cube back. It can also take the last cubes away by lowering their number, and then only the history shows the loss, and a new certificate doesn't.
+
+**Verdicts and records**
+- A verdict compares a mean with a target. It isn't a conformity assessment to EN 206 or any other code.
+- A test that's canceled after a poor first result has no verdict, so its pour is never "Below target" for it. If that test had no target, the pour can still pass on another, with no remark.
+- Nothing records a change of name, role, mix or time zone. A pour's results and history show each person's present name.
+
+**Screens and size**
+- On a pour that has just been voided, the write-off and "Require another test" dialogs are refused without a word of the voiding.
+- A search matches parts of words, so "pier 4" finds every pier whose mix is "C40/50 deck". The register sorts "Pier 10" before "Pier 2".
+- There's no limit on early tests, and a canceled one stays in its pour. Thousands of them slow that pour down, and a script that adds them quickly can take gigabytes of disk.
+
+**Data from earlier releases**
+- A crushed cube that an earlier release let back into the tank is still there, so write it off again.
+- An invitation from before senders were recorded isn't withdrawn when its chief goes. Look for "Invited" under People, and withdraw each or send it again.
 
 ## The code
-- src/pour.stet has a pour and counts its spares. booking.stet and cubes.stet change one, and state.stet and pour_rules.stet hold every change to the rules.
-- src/verdict.stet judges a finished test, for the screens and the spreadsheet alike.
-- src/certificates.stet signs and reopens a pour. certificate.stet has what's saved, finding.stet works out the finding, and certificate_rules.stet judges both.
+- src/ is the server. pour.stet has a pour and counts its spares. booking.stet changes its tests, cubes.stet its cubes one by one, and whole_pour.stet all of them at once.
+- src/state.stet holds every change to the rules in pour_rules.stet and certificate_rules.stet.
+- src/verdict.stet judges a test, and finding.stet a pour. certificates.stet signs and reopens a pour, and certificate.stet has what that saves.
 - src/access.stet says who may do what. No table is private, since everyone who is signed in may read the whole register.
-- The other files in src/ are what the screens in site/src/ call, and share/ is used by both sides.
-- The page uses Stet's data table, dialogs, menus, toasts and combobox. A test's results are tiles and not a data table, since there are only a few and nothing to sort. Stet has no chart part, so that's drawn by hand.
+- The rest of src/ is mostly what the page calls. The tests are there too, and src/helpers/ has what they share.
+- share/ is used by both sides. Its shown_pour.stet is a pour as the page gets it, which src/shown.stet fills in.
+- site/src/ is the page. It uses Stet's data table, dialogs, menus, toasts and combobox. A test's results are tiles and not a data table, since there are only a few and nothing to sort. Stet has no chart part, so that's drawn by hand.
 
 ## Putting it online
-Stet's pages are experimental.
+Stet's pages are experimental. Nobody has yet tried the Dockerfile or out/backup with this app.
 
 For a hosting service, run `stet release --verify --target x86_64-linux-gnu` and then `stet deploy docker`, which adds a Dockerfile and out/backup. Ship everything in out/, and give it these settings. `stet doc DEPLOY BACKUPS` has the rest.
 - HOST=0.0.0.0 serves other machines, and PORT is 8080 by default. HOSTS lists the names that people call it by, separated by commas, such as notes.example.com or a router's nas.lan or nas.fritz.box. The server refuses any other, apart from an address or a local name such as localhost.
