@@ -12,13 +12,14 @@ NOTES.md has the rules in full, with a table of who may do what.
 ## Try it
 You need Stet, and Node 22.15 or later. Run this in the project's folder.
 
-    ADMIN_EMAIL=you@example.com ADMIN_PASSWORD=a-long-password stet run --watch
+    ADMIN_EMAIL=you@example.com ADMIN_PASSWORD=a-long-password \
+      SMTP=log SITE_URL=http://127.0.0.1:8081 stet run --watch
 
 Open http://127.0.0.1:8081, and sign in with that address and password. You're the lab chief of an empty site. It counts days in UTC until you set its time zone, under **Site**.
 
 1. **Add a mix.** Choose **Mixes** and then **Add a mix**, and name it "C40/50 deck". Remove the 7-day test with its ×, give the 28-day test a target of 50, and press **Save mix**. Each pour of it now needs 3 cubes.
 2. **Register a pour.** Choose **Today** and then **Register a pour**. Enter "Pier 4" as the part and 6 as the cubes made, and press **Register the pour**. It becomes P-001, with 3 spares.
-3. **Invite an engineer.** Under **People**, invite Ann, at ann@example.com, as a site engineer. There are no mail settings yet, so her link is printed in the terminal. Open it in a private window, choose a password, and sign in there as Ann.
+3. **Invite an engineer.** Under **People**, invite Ann, at ann@example.com, as a site engineer. With `SMTP=log`, her link is printed in the terminal and isn't mailed. Open it in a private window, choose a password, and sign in there as Ann.
 4. **Have an early test granted.** As Ann, press **Ask for an early test** on P-001. Change the cubes to 2, and press **Ask**. It's granted, which leaves 1 spare.
 5. **Have one refused.** Ask for 2 cubes again. Ann is told "This pour has only 1 spare cube now. The rest are held for other tests."
 6. **Enter results.** None of P-001's tests is due yet. So as the chief, register "Pier 3" with 3 cubes, and set its day of casting to 28 days ago. On its page, type the loads 1130, 1150 and 1200, and press Enter after each. The test says "Target reached", with a mean of 51.5 MPa.
